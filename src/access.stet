@@ -1,5 +1,53 @@
-// Who may see and do what. State's tables are private, so queries get their rows from here.
+// Who may see and do what. State's tables are private, so queries get their rows from here, and
+// every change begins with `permit`.
 part of state
 
+pub table Duty | refusal: Str {
+  plan         | "Only a planner can enter or change an order."
+  wash         | "Only a washer can start or finish a wash."
+  inspect      | "Only an inspector can divide a batch."
+}
+
+table has_duty(role: Role, duty: Duty) -> Bool {
+  :manager   | _        => true
+  :planner   | :plan    => true
+  :washer    | :wash    => true
+  :inspector | :inspect => true
+  _          | _        => false
+}
+
+// Someone who has only just joined can change nothing.
+claim every duty: Duty { not has_duty(:newcomer, duty) }
+
+// Only a manager can both wash a batch and pass it.
+claim every role: Role {
+  role == :manager or not (has_duty(role, :wash) and has_duty(role, :inspect))
+}
+
+fn may(tx: Tx, duty: Duty) -> Bool { has_duty(roles.with_rank(tx.role), duty) }
+
+fn permit(tx: Tx, duty: Duty) {
+  if not may(tx, duty) { fail calls.forbidden(duty.refusal) }
+}
+
+// The page offers only these, so it doesn't test roles itself.
+pub fn duties_of(user: User) -> List<Duty> {
+  Duty.all.filter(duty => has_duty(roles.with_rank(user.role), duty))
+}
+
+// Someone who works at the laundry. Only this module can make one, so a query can't skip the test.
+pub check Viewer { role: Role }
+
+pub fn as_viewer(user: User) -> Viewer {
+  claim succeeds == (roles.with_rank(user.role) != :newcomer)
+
+  role = roles.with_rank(user.role)
+  if role == :newcomer {
+    fail calls.forbidden("You've joined. Now ask a manager to give you a role.")
+  }
+
+  Viewer { role }
+}
+
 // Each order with its number, oldest first.
-pub fn State.all_orders(self, _user: User) -> List<(Int, Order)> { @orders.all().to_list() }
+pub fn State.all_orders(self, _viewer: Viewer) -> List<(Int, Order)> { @orders.all().to_list() }

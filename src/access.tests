@@ -1,12 +1,14 @@
 import server/access_test { Customer }
 import server/scenarios { anonymous }
 import server/two_worlds
+import ../share/terms { Terms }
 import ./account { joined, signed_in }
 import ./main { play }
 import ./people { invited }
+import ./orders
 
-// This fails if a user can see or change what's another's, or use what's only for staff. It finds
-// each export by itself. What the app is meant to share is listed here.
+// This fails if a user can see or change what's another's, or use what's only for another role. It
+// finds each export by itself. What the app is meant to share is listed here.
 test "each route keeps users apart" with scenarios {
   set_time_limit(5m)
   access_test.run(play, set_up_users, [
@@ -16,40 +18,57 @@ test "each route keeps users apart" with scenarios {
   ])
 }
 
-// The test above lets a `:shared` route send anything. This one plays a scene twice, changing only
-// a secret, and fails if any route then sends an outsider something different. Copy it for each
-// thing that your app hides, such as a private title or a bid.
-test "only staff can tell what a member's email address is" with scenarios {
+// The test above lets a `:shared` route send anything. These two play a scene twice, changing only
+// a secret, and fail if any route then sends an outsider something different.
+test "only a manager can tell what someone's email address is" with scenarios {
   set_time_limit(5m)
   two_worlds.run(play, worlds => {
-    (admin, (bo, _)) = (signed_in("admin"), invited("bo"))
+    (manager, (bo, _)) = (signed_in("manager"), invited("bo", :planner))
     _ = worlds.secretly_either(
-      owner: admin,
+      owner: manager,
       outsiders: [bo, anonymous()],
-      () => admin.post_call(Server.people.invite("Ann", "ann@example.com", :member)),
-      () => admin.post_call(Server.people.invite("Ann", "amy@example.com", :member)),
+      () => manager.post_call(Server.people.invite("Ann", "ann@example.com", :washer)),
+      () => manager.post_call(Server.people.invite("Ann", "amy@example.com", :washer)),
     )
   })
 }
 
-// List what a lower role may use after `except`, so that a route that's added later is refused too.
-const only_for_admins = """
-  /_calls/people/* except /_calls/people/list /_calls/people/invite /_calls/people/withdraw
-  /_calls/people/set_disabled
-  """
+test "a newcomer can't tell that there's an order" with scenarios {
+  set_time_limit(5m)
+  two_worlds.run(play, worlds => {
+    (manager, newcomer) = (signed_in("manager"), joined("bo"))
+    terms = Terms { customer: "Harbor", style: "Slim", required: 90, wash_limit: 2 }
+    _ = worlds.secretly(
+      owner: manager,
+      outsiders: [newcomer, anonymous()],
+      () => manager.post_call(Server.orders.enter(terms, 100)),
+    )
+  })
+}
 
-// This is called for each of two users, on one server. If the test can't make an export work, it
-// prints a line to add here, and a release waits for that.
+// Each list says what a role may use, so that a route that's added later is refused too.
+const for_everyone = "/_calls/account/* /_calls/reset/* /_calls/session /_calls/sign_out"
+const for_viewers = "{for_everyone} /_calls/orders/board"
+
+// This is called for each of two users, on one server.
 fn set_up_users(name: Str) -> Customer {
-  (user, signed_out, admin) = (joined(name), joined("old-{name}"), signed_in("admin"))
+  (newcomer, signed_out, manager) = (joined(name), joined("old-{name}"), signed_in("manager"))
   expect signed_out.post("/_calls/sign_out", "").status() == 204
-  ((clerk, _), (leaver, leaver_id)) =
-    (invited("clerk-{name}", :staff), invited("left-{name}", :staff))
+  (planner, _) = invited("planner-{name}", :planner)
+  (washer, _) = invited("washer-{name}", :washer)
+  (inspector, _) = invited("inspector-{name}", :inspector)
+  (leaver, leaver_id) = invited("left-{name}", :planner)
   Customer {
-    people: [user],
-    staff: [copy admin, copy clerk],  // They may see every user's data.
+    people: [copy planner, copy washer, copy inspector],
+    staff: [copy manager],
     staff_only: ["/_calls/people/*"],
-    refused: [(signed_out, "/_calls/account/my_name"), (clerk, only_for_admins)],
-    leavers: [(leaver, admin.new_call(Server.people.set_disabled(leaver_id, true)))],
+    refused: [
+      (signed_out, "/_calls/account/me"),
+      (newcomer, "/_calls/* except {for_everyone}"),
+      (planner, "/_calls/* except {for_viewers} /_calls/orders/*"),
+      (washer, "/_calls/* except {for_viewers}"),
+      (inspector, "/_calls/* except {for_viewers}"),
+    ],
+    leavers: [(leaver, manager.new_call(Server.people.set_disabled(leaver_id, true)))],
   }
 }

@@ -5,7 +5,8 @@ part of state
 const first_order_number = 101
 
 // Returns the new order's number.
-pub fn State.enter_order(edit self, take terms: Terms, received: Pairs) -> Int {
+pub fn State.enter_order(edit self, tx: Tx, take terms: Terms, received: Pairs) -> Int {
+  permit(tx, :plan)
   number = first_order_number + @orders.size()
   @orders.insert(number, Order { terms, tally: Tally { received, unfinished: received } })
   number

@@ -2,12 +2,14 @@
 // synced to a log on disk before the reply is sent.
 part access, planning
 
-import server/backend { User }
+import calls
+import server/backend { Tx, User }
 import server/members
 import server/saved_state
 import server/store
 import ../share/tally { Tally }
 import ../share/terms { Pairs, Terms }
+import ./roles
 import ./roles { Role }
 
 // A form shows the message that follows each `where`.
@@ -33,16 +35,15 @@ pub const store_options: saved_state.Options = saved_state.Options {
   members: members.Options {
     token_transport: :cookie,
     names: :confirmed_emails,
-    // So that an admin who leaves can be removed by another. Any admin can then demote or disable
-    // the rest, so say that in your README.
-    top_role: Role.admin.rank(),
+    // So that a manager who leaves can be removed by another.
+    top_role: Role.manager.rank(),
   },
 }
 
 pub State is saved_state.Stored {
   keeps_members = true
   keeps_jobs = true
-  staff_role = Role.staff.rank()  // The lowest rank for an export that takes `Staff`.
+  staff_role = Role.manager.rank()  // The lowest rank for an export that takes `Staff`.
 
   // This runs after every change, whichever mutation, job or sign-up made it. If a rule is broken,
   // nothing is saved. To add a rule, copy one of these, and test it in state.tests.
@@ -52,9 +53,12 @@ pub State is saved_state.Stored {
 
     only_own_name = names.all_changes(before.names, (member_id, _, _) => member_id == tx.user_id)
     tx.guard_rule(
-      "only staff can set someone else's name",
-      only_own_name or tx.role >= Role.staff.rank(),
+      "only a manager can set someone else's name",
+      only_own_name or tx.role >= Role.manager.rank(),
     )
+
+    only_planners = may(tx, :plan) or orders.all_changes(before.orders, (_, _, _) => false)
+    tx.guard_rule("only a planner can enter or change an order", only_planners)
 
     orders_stay = orders.all_changes(before.orders, (_, _, order) => order is not none)
     tx.guard_rule("an order is never removed", orders_stay)

@@ -1,24 +1,39 @@
 // These tests break each rule in `State.rules` on purpose. The mutations never do, so nothing else
 // would notice if a rule were weakened or removed. The same works for a rule that you add.
 
-// Returns whether the rules let `user_id` make this edit, starting from a State that has
-// one order.
-fn is_allowed(user_id: Str, role: Int = 0, make_edit: fn(edit State)) -> Bool {
+fn tx_of(role: Role) -> Tx { saved_state.fake_tx(role.name, Moment.epoch(), role.rank()) }
+
+// Returns the rule that this edit breaks, starting from a State that has one order.
+fn broken_rule(role: Role, make_edit: fn(edit State)) -> Text? {
   var before = State {}
   terms = Terms { customer: "Harbor", style: "Slim", required: 90, wash_limit: 2 }
-  _ = before.enter_order(terms, 100)
-  var after = copy before, tx = saved_state.fake_tx(user_id, Moment.epoch(), role)
+  _ = before.enter_order(tx_of(:planner), terms, 100)
+  var after = copy before, tx = tx_of(role)
   make_edit(edit after)
   saved_state.run_rules(before, after, edit tx)
-  tx.broken_rule is none  // It's an Error, whose text() is the rule's message, or else its name.
+  tx.broken_rule.map(rule => "{rule.text()}")
 }
 
-test "only staff can set someone else's name" {
-  expect is_allowed("ann", current => current.names.put("ann", "Ann"))
-  expect not is_allowed("bo", current => current.names.put("ann", "Ann"))
-  expect is_allowed("bo", Role.staff.rank(), current => current.names.put("ann", "Ann"))
+test "only a manager can set someone else's name" {
+  expect broken_rule(:washer, db => db.names.put("washer", "Ann")) is none
+  expect broken_rule(:manager, db => db.names.put("washer", "Ann")) is none
+  expect broken_rule(:planner, db => db.names.put("washer", "Ann"))
+    == "only a manager can set someone else's name"
+}
+
+test "only a planner can enter or change an order" {
+  role = each(Role.all)
+  broken = broken_rule(role, db => {
+    _ = db.orders.update(101, order => { order.terms.required = 1 })
+  })
+
+  if role is :planner | :manager {
+    expect broken is none
+  } else {
+    expect broken == "only a planner can enter or change an order"
+  }
 }
 
 test "an order is never removed" {
-  expect not is_allowed("ann", current => current.orders.remove(101))
+  expect broken_rule(:manager, db => db.orders.remove(101)) == "an order is never removed"
 }

@@ -1,13 +1,12 @@
 // The first screen, which lists the orders.
 import ../../src/orders
-import ./layout { Layout }
+import ./layout { Shell }
 
-view BoardScreen() at "/" in Layout {
+view BoardScreen() at "/" in Shell {
   live board = await Server.orders.board()
 
   <header>
     <h1>"Orders"</h1>
-    <button on.click={Server.sign_out("/")}>"Sign out"</button>
   </header>
   <ul class="list">
     for order in @board {

@@ -1,18 +1,76 @@
 // What the screens share.
+import avatar { Avatar }
+import icons { Icon }
+import router
+import widgets/dialog
+import widgets/toasts
+import ../../src/account
 import ./sign_in { SignInAgain }
 
 // Goes around every screen.
-pub view Layout(children: view()) {
+view Layout(children: view()) {
   <title>"Back Through the Wash"</title>
   if Server.session_ended { <SignInAgain/> }
 
-  // Put any header in here too. An invisible screen keeps its typing and its scroll position.
-  <div class.signed-out={Server.session_ended}>
-    <main class="flow narrow">children()</main>
-  </div>
+  // An invisible screen keeps its typing and its scroll position.
+  <div class.signed-out={Server.session_ended}>children()</div>
+  <dialog.ConfirmDialog/>
+  <toasts.ToastList/>
 
   // The last title wins, and the screen's may be private.
   if Server.session_ended { <title>"Sign in again"</title> }
+}
+
+// Goes around the screens for someone who isn't in yet.
+pub view Doorway(children: view()) in Layout {
+  <div class="doorway">
+    <aside class="denim">
+      <Icon name={icons.washing_machine}/>
+      <p class="doorway-title">"Back Through the Wash"</p>
+      <p>"Every pair accounted for: passed, rewashed or spoiled."</p>
+    </aside>
+    <main class="stack">children()</main>
+  </div>
+}
+
+// Goes around the screens that need an account.
+pub view Shell(children: view()) in Layout {
+  live me = await Server.account.me()
+
+  task live { await Server.follow_changes() }
+
+  <div class="shell">
+    <header>
+      <a class="brand" href="/"><Icon name={icons.washing_machine}/>"Back Through the Wash"</a>
+      <nav>
+        <a href="/" aria-current={current_if("")}><Icon name={icons.gauge}/>"Board"</a>
+        if @me.may_manage_people {
+          <a href="/people" aria-current={current_if("people")}>
+            <Icon name={icons.users}/>"People"
+          </a>
+        }
+      </nav>
+      <div class="row">
+        <a class="me" href="/account" aria-label="Your account">
+          <Avatar name={@me.name}/>
+          <span class="wide-only">{@me.name} <small>{@me.role.label}</small></span>
+        </a>
+        <button
+          class="ghost icon"
+          aria-label="Sign out"
+          title="Sign out"
+          on.click={Server.sign_out("/")}
+        >
+          <Icon name={icons.log_out}/>
+        </button>
+      </div>
+    </header>
+    <main class="flow">children()</main>
+  </div>
+}
+
+fn current_if(section: Str) -> Literal? {
+  if (router.segments().first() else "") == section { "page" } else { none }
 }
 
 // An input and its label. If what's typed is refused, Stet puts the reason after the label, inside

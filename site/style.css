@@ -6,7 +6,22 @@
 :root {
   --denim: #1d2f5f;
   --thread: #e3a04a;
+  --passed: light-dark(#23875a, #43b583);
+  --unfinished: light-dark(#7f98d4, #5c79c2);
+  --rewashed: light-dark(#dd9020, #e8a845);
+  --spoiled: light-dark(#c9372c, #ef6a5f);
 }
+
+/* Each kind of pair has one color, wherever it's drawn. */
+.passed { --kind: var(--passed) }
+.unfinished { --kind: var(--unfinished) }
+.rewashed { --kind: var(--rewashed) }
+.spoiled { --kind: var(--spoiled) }
+
+.legend { display: flex; flex-wrap: wrap; gap: .125rem 1rem; font-size: .8125rem; color: var(--muted-foreground) }
+.key { display: inline-flex; align-items: center; gap: .375rem; white-space: nowrap }
+.key::before { content: ""; width: .625rem; height: .625rem; border-radius: 2px; background: var(--kind) }
+.facts { display: flex; flex-wrap: wrap; gap: 0 .75rem; color: var(--muted-foreground) }
 
 .denim {
   color: white;

@@ -1,8 +1,8 @@
 import server/access_test { Customer }
 import server/scenarios { anonymous }
 import server/two_worlds
-import ../share/terms { Terms }
 import ./account { joined, signed_in }
+import ./laundry { terms_for }
 import ./main { play }
 import ./people { invited }
 import ./orders
@@ -37,11 +37,10 @@ test "a newcomer can't tell that there's an order" with scenarios {
   set_time_limit(5m)
   two_worlds.run(play, worlds => {
     (manager, newcomer) = (signed_in("manager"), joined("bo"))
-    terms = Terms { customer: "Harbor", style: "Slim", required: 90, wash_limit: 2 }
     _ = worlds.secretly(
       owner: manager,
       outsiders: [newcomer, anonymous()],
-      () => manager.post_call(Server.orders.enter(terms, 100)),
+      () => manager.post_call(Server.orders.enter(terms_for("Harbor", 90), 100)),
     )
   })
 }

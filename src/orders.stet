@@ -1,14 +1,17 @@
 // The orders, as the page reads and changes them.
 import server/backend { Tx, User }
-import ../share/tally { Tally }
 import ../share/terms { Pairs, Terms }
-import ./state { as_viewer, State }
-
-pub data Summary { key number: Int, terms: Terms, tally: Tally }
+import ./ranking
+import ./ranking { Summary }
+import ./state { as_viewer, Order, State }
 
 export query board(user: User, db: State) -> List<Summary> {
-  db.all_orders(as_viewer(user))
-    .map(((number, order)) => Summary { number, terms: order.terms, tally: order.tally })
+  orders = db.all_orders(as_viewer(user))
+  ranking.tightest_first(orders.map(((number, order)) => summary(number, order)))
+}
+
+fn summary(number: Int, order: Order) -> Summary {
+  Summary { number, terms: order.terms, tally: order.tally }
 }
 
 // Returns the new order's number.

@@ -32,6 +32,9 @@
 .me { display: flex; align-items: center; gap: .5rem; color: inherit; text-decoration: none; line-height: 1.2 }
 .me small { display: block; color: var(--muted-foreground) }
 .short-form { max-width: 28rem }
+.long-form { max-width: 42rem }
+.fields { display: grid; grid-template-columns: repeat(auto-fit, minmax(9rem, 1fr)); gap: 1rem }
+.hint { margin-top: -.5rem; font-size: .8125rem }
 
 .doorway { display: grid; grid-template-columns: 1fr 1fr; min-height: 100dvh }
 .doorway > aside { display: grid; align-content: center; gap: 1rem; padding: 4rem; font-size: 1.125rem; outline: 2px dashed var(--thread); outline-offset: -1rem }

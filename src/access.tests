@@ -2,7 +2,7 @@ import server/access_test { Customer }
 import server/scenarios { anonymous }
 import server/two_worlds
 import ./account { joined, signed_in }
-import ./laundry { terms_for }
+import ./laundry { order_for }
 import ./main { play }
 import ./people { invited }
 import ./orders
@@ -40,7 +40,7 @@ test "a newcomer can't tell that there's an order" with scenarios {
     _ = worlds.secretly(
       owner: manager,
       outsiders: [newcomer, anonymous()],
-      () => manager.post_call(Server.orders.enter(terms_for("Harbor", 90), 100)),
+      () => manager.post_call(Server.orders.enter(order_for("Harbor", 90, 100))),
     )
   })
 }

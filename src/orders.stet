@@ -1,9 +1,11 @@
 // The orders, as the page reads and changes them.
 import server/backend { Tx, User }
-import ../share/terms { Pairs, Terms }
+import ../share/delivery { Delivery }
+import ../share/terms { Terms }
 import ./ranking
 import ./ranking { Summary }
-import ./state { as_viewer, Order, State }
+import ./records { Order }
+import ./state { as_viewer, State }
 
 export query board(user: User, db: State) -> List<Summary> {
   orders = db.all_orders(as_viewer(user))
@@ -14,7 +16,9 @@ fn summary(number: Int, order: Order) -> Summary {
   Summary { number, terms: order.terms, tally: order.tally }
 }
 
+pub data NewOrder { terms: Terms, delivery: Delivery }
+
 // Returns the new order's number.
-export mutation enter(edit db: State, edit tx: Tx, terms: Terms, received: Pairs) -> Int {
-  db.enter_order(tx, terms, received)
+export mutation enter(edit db: State, edit tx: Tx, order: NewOrder) -> Int {
+  db.enter_order(tx, order.terms, order.delivery)
 }

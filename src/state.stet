@@ -7,8 +7,10 @@ import server/backend { Tx, User }
 import server/members
 import server/saved_state
 import server/store
-import ../share/tally { Tally }
-import ../share/terms { Pairs, Terms }
+import ../share/delivery { Delivery, max_batches_at_once }
+import ../share/tally { Count, Tally }
+import ../share/terms { max_pairs, Pairs, Terms }
+import ./records { Batch, Order }
 import ./roles
 import ./roles { Role }
 
@@ -16,14 +18,14 @@ import ./roles { Role }
 pub type UserName = Text
   where not it.is_blank() and it.char_count() <= 100, "Enter a name of up to 100 characters."
 
-pub data Order { terms: Terms, tally: Tally = Tally {} }
-
 // The laundry's tables are private to this module. Other code reads them through access.stet, and
 // changes them through planning.stet.
 pub type State {
   // By user id. Show these to others, and not email addresses.
   pub names: store.Table<Text, UserName> = store.Table(),
-  orders: store.Table<Int, Order> = store.Table(),  // by number
+  orders: store.Table<Int, Order> = store.Table(),   // by number
+  batches: store.Table<Int, Batch> = store.Table(),  // by number
+  last_batch_number: Int = 0,
 }
 
 pub State is store.Tables
@@ -49,7 +51,7 @@ pub State is saved_state.Stored {
   // nothing is saved. To add a rule, copy one of these, and test it in state.tests.
   fn rules(before: State, after: State, edit tx: saved_state.Tx) {
     // A new table won't compile until it's listed here. Give it a rule, or write `name: _`.
-    State { names, orders } = after
+    State { names, orders, batches: _, last_batch_number: _ } = after
 
     only_own_name = names.all_changes(before.names, (member_id, _, _) => member_id == tx.user_id)
     tx.guard_rule(
@@ -63,4 +65,39 @@ pub State is saved_state.Stored {
     orders_stay = orders.all_changes(before.orders, (_, _, order) => order is not none)
     tx.guard_rule("an order is never removed", orders_stay)
   }
+
+  // These are also tested on all of the saved rows, when a new release starts.
+  fn invariants(before: State, after: State, edit checks: saved_state.Checks) {
+    adds_up = totals_match(before, after, batch => batch.received(), tally => tally.received)
+      and totals_match(before, after, batch => batch.unfinished(), tally => tally.unfinished)
+    kept_adds_up = checks.keeps_rule("an order's figures are what its batches add up to", adds_up)
+    proved require kept_adds_up
+  }
+}
+
+fn totals_match(
+  before: State,
+  after: State,
+  amount: fn(Batch) -> Int,
+  total: fn(Tally) -> Int,
+) -> Bool {
+  after.batches.totals_match(
+    before.batches,
+    key: batch => batch.order,
+    amount: amount,
+    totals: after.orders,
+    totals_before: before.orders,
+    total: order => total(order.tally),
+  )
+}
+
+fn State.find_order(self, number: Int) -> Order {
+  @orders.get(number) else fail calls.not_found("There's no order {number}.")
+}
+
+// Returns the batch's number.
+fn State.add_batch(edit self, take batch: Batch) -> Int {
+  @last_batch_number += 1
+  @batches.insert(@last_batch_number, batch)
+  @last_batch_number
 }

@@ -7,7 +7,7 @@ fn tx_of(role: Role) -> Tx { saved_state.fake_tx(role.name, Moment.epoch(), role
 fn broken_rule(role: Role, make_edit: fn(edit State)) -> Text? {
   var before = State {}
   terms = Terms { customer: "Harbor", style: "Slim", required: 90, wash_limit: 2 }
-  _ = before.enter_order(tx_of(:planner), terms, 100)
+  _ = before.enter_order(tx_of(:planner), terms, Delivery { pairs: 100, batch_size: 60 })
   var after = copy before, tx = tx_of(role)
   make_edit(edit after)
   saved_state.run_rules(before, after, edit tx)
@@ -36,4 +36,16 @@ test "only a planner can enter or change an order" {
 
 test "an order is never removed" {
   expect broken_rule(:manager, db => db.orders.remove(101)) == "an order is never removed"
+}
+
+test "an order's figures are what its batches add up to" {
+  rule = "an order's figures are what its batches add up to"
+  expect broken_rule(:planner, db => db.batches.remove(1)) == rule
+  expect broken_rule(:planner, db => {
+    _ = db.batches.update(1, batch => { batch.pairs = 59 })
+  }) == rule
+
+  expect broken_rule(:planner, db => {
+    _ = db.batches.update(1, batch => { batch.order = 102 })
+  }) == rule
 }

@@ -1,11 +1,13 @@
 // The first screen, which has the orders with the tightest first.
 import icons { Icon }
+import ../../src/account
 import ../../src/orders
 import ../../src/ranking { Summary }
 import ./figures { count_of_pairs, DueDate, Margin, StandingBadge, TallyBar }
 import ./layout { Shell }
 
 view BoardScreen() at "/" in Shell {
+  live me = await Server.account.me()
   live board = await Server.orders.board()
 
   <header>
@@ -13,6 +15,9 @@ view BoardScreen() at "/" in Shell {
       <h1>"Orders in the laundry"</h1>
       <p>"The ones that can take the fewest losses come first."</p>
     </hgroup>
+    if @me.duties.has(:plan) {
+      <a class="button primary" href="/orders/new"><Icon name={icons.plus}/>"New order"</a>
+    }
   </header>
   <ShortWarning board={@board}/>
   if @board.is_empty() {

@@ -1,0 +1,35 @@
+// Pairs that arrive for an order, and the batches that they're loaded into.
+import ./terms { Pairs }
+
+pub data Delivery { pairs: Pairs, batch_size: Pairs }
+
+// More than this is surely a mistyped batch size, and would bury the floor in batches.
+pub const max_batches_at_once = 200
+
+pub fn Delivery.batch_count(self) -> Int { @pairs.ceil_div(@batch_size) }
+
+// Full batches, and then one for what's left over.
+pub fn Delivery.batch_sizes(self) -> List<Pairs> {
+  claim result.sum() == @pairs
+  claim every size in result { size <= @batch_size }
+
+  var sizes = List<Pairs>(), left: Int = @pairs
+  while left > 0 {
+    invariant 0 <= left and sizes.sum() + left == @pairs
+
+    size = min(left, @batch_size)
+    sizes.push(size)
+    left -= size
+  }
+
+  sizes
+}
+
+expect Delivery { pairs: 130, batch_size: 60 }.batch_sizes() == [60, 60, 10]
+expect Delivery { pairs: 120, batch_size: 60 }.batch_sizes() == [60, 60]
+expect Delivery { pairs: 5, batch_size: 60 }.batch_sizes() == [5]
+
+test "the count of batches is the number that are made" (pairs: u8, batch_size: u8) {
+  delivery = Delivery { pairs: Int(pairs) + 1, batch_size: Int(batch_size) + 1 }
+  expect delivery.batch_count() == delivery.batch_sizes().size
+}

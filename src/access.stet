@@ -51,3 +51,10 @@ pub fn as_viewer(user: User) -> Viewer {
 
 // Each order with its number, oldest first.
 pub fn State.all_orders(self, _viewer: Viewer) -> List<(Int, Order)> { @orders.all().to_list() }
+
+// An order's batches with their numbers, oldest first.
+pub fn State.batches_of(self, _viewer: Viewer, order: Int) -> List<(Int, Batch)> {
+  @batches.all_with_key(it => it.order, order).to_list()
+}
+
+pub fn State.batch(self, _viewer: Viewer, number: Int) -> Batch { @find_batch(number) }

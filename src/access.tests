@@ -1,8 +1,10 @@
+import calls { Seen }
 import server/access_test { Customer }
 import server/scenarios { anonymous }
 import server/two_worlds
 import ./account { joined, signed_in }
-import ./laundry { order_for }
+import ./floor
+import ./laundry { Crew, order_for, shown_batch }
 import ./main { play }
 import ./people { invited }
 import ./orders
@@ -15,6 +17,7 @@ test "each route keeps users apart" with scenarios {
     :shared("/_calls/account/join"),
     :shared("/_calls/reset/*"),
     :shared("/_calls/orders/*"),
+    :shared("/_calls/floor/*"),
   ])
 }
 
@@ -47,7 +50,8 @@ test "a newcomer can't tell that there's an order" with scenarios {
 
 // Each list says what a role may use, so that a route that's added later is refused too.
 const for_everyone = "/_calls/account/* /_calls/reset/* /_calls/session /_calls/sign_out"
-const for_viewers = "{for_everyone} /_calls/orders/board"
+const for_viewers = "{for_everyone} /_calls/orders/board /_calls/floor/work"
+const for_washers = "/_calls/floor/start_wash /_calls/floor/put_back /_calls/floor/finish_wash"
 
 // This is called for each of two users, on one server.
 fn set_up_users(name: Str) -> Customer {
@@ -57,6 +61,7 @@ fn set_up_users(name: Str) -> Customer {
   (washer, _) = invited("washer-{name}", :washer)
   (inspector, _) = invited("inspector-{name}", :inspector)
   (leaver, leaver_id) = invited("left-{name}", :planner)
+  try_each_job(name, Crew { planner, washer, inspector })
   Customer {
     people: [copy planner, copy washer, copy inspector],
     staff: [copy manager],
@@ -65,9 +70,19 @@ fn set_up_users(name: Str) -> Customer {
       (signed_out, "/_calls/account/me"),
       (newcomer, "/_calls/* except {for_everyone}"),
       (planner, "/_calls/* except {for_viewers} /_calls/orders/*"),
-      (washer, "/_calls/* except {for_viewers}"),
+      (washer, "/_calls/* except {for_viewers} {for_washers}"),
       (inspector, "/_calls/* except {for_viewers}"),
     ],
     leavers: [(leaver, manager.new_call(Server.people.set_disabled(leaver_id, true)))],
   }
+}
+
+// These are the test's examples of the calls that only work on a batch at the right stage.
+fn try_each_job(name: Str, team: Crew) {
+  number = team.planner.send(Server.orders.enter(order_for(name, 90, 100)))
+  work = team.washer.send(Server.floor.work())
+  batch = (work.first_where(load => load.order.number == number)
+    else panic("it's open")).batches[0].number
+  team.washer.send(Server.floor.start_wash(batch))
+  team.washer.send(Server.floor.put_back(Seen.of(shown_batch(team.washer, batch))))
 }

@@ -8,15 +8,13 @@ import ./state { database, Duty, State }
 
 pub type UserName = state.UserName
 
-pub fn name_of(db: State, user_id: Str) -> Text { db.names.get(user_id) else "" }
-
 pub data Me { name: Text, role: Role, duties: List<Duty>, may_manage_people: Bool }
 
 // This is all that a newcomer may see.
 export query me(user: User, db: State) -> Me {
   role = roles.with_rank(user.role)
   Me {
-    name: name_of(db, user.id),
+    name: db.name_of(user.id),
     role,
     duties: state.duties_of(user),
     may_manage_people: role == :manager,

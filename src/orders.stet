@@ -4,16 +4,12 @@ import ../share/delivery { Delivery }
 import ../share/terms { Terms }
 import ./ranking
 import ./ranking { Summary }
-import ./records { Order }
+import ./shown
 import ./state { as_viewer, State }
 
 export query board(user: User, db: State) -> List<Summary> {
   orders = db.all_orders(as_viewer(user))
-  ranking.tightest_first(orders.map(((number, order)) => summary(number, order)))
-}
-
-fn summary(number: Int, order: Order) -> Summary {
-  Summary { number, terms: order.terms, tally: order.tally }
+  ranking.tightest_first(orders.map(((number, order)) => shown.summary(number, order)))
 }
 
 pub data NewOrder { terms: Terms, delivery: Delivery }

@@ -1,5 +1,6 @@
-// These tests break each rule in `State.rules` on purpose. The mutations never do, so nothing else
-// would notice if a rule were weakened or removed. The same works for a rule that you add.
+// These tests break each rule on purpose. The mutations never do, so nothing else would notice if
+// one were weakened or removed.
+import ./records { Stage }
 
 fn tx_of(role: Role) -> Tx { saved_state.fake_tx(role.name, Moment.epoch(), role.rank()) }
 
@@ -39,13 +40,23 @@ test "an order is never removed" {
 }
 
 test "an order's figures are what its batches add up to" {
-  rule = "an order's figures are what its batches add up to"
-  expect broken_rule(:planner, db => db.batches.remove(1)) == rule
+  wrong =
+    each(Tally { received: 99, unfinished: 99 }, Tally { received: 100, passed: 1, unfinished: 99 })
   expect broken_rule(:planner, db => {
-    _ = db.batches.update(1, batch => { batch.pairs = 59 })
-  }) == rule
+    _ = db.orders.update(101, order => { order.tally = wrong })
+  }) == "an order's figures are what its batches add up to"
+}
 
-  expect broken_rule(:planner, db => {
-    _ = db.batches.update(1, batch => { batch.order = 102 })
-  }) == rule
+fn set_stage(edit db: State, number: Int, stage: Stage) {
+  _ = db.batches.update(number, batch => { batch.stage = stage })
+}
+
+fn stamp_of(role: Role) -> Stamp { stamp(tx_of(role)) }
+
+test "a batch moves one step at a time, by whoever has that duty" {
+  rule = "a batch moves one step at a time, by whoever has that duty"
+  expect broken_rule(:washer, db => set_stage(edit db, 1, :washing(stamp_of(:washer)))) is none
+  expect broken_rule(:washer, db => set_stage(edit db, 1, :washed(stamp_of(:washer)))) == rule
+  expect broken_rule(:washer, db => set_stage(edit db, 1, :washing(stamp_of(:manager)))) == rule
+  expect broken_rule(:planner, db => set_stage(edit db, 1, :washing(stamp_of(:planner)))) == rule
 }

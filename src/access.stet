@@ -58,3 +58,5 @@ pub fn State.batches_of(self, _viewer: Viewer, order: Int) -> List<(Int, Batch)>
 }
 
 pub fn State.batch(self, _viewer: Viewer, number: Int) -> Batch { @find_batch(number) }
+
+pub fn State.order(self, _viewer: Viewer, number: Int) -> Order { @find_order(number) }

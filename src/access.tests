@@ -50,7 +50,7 @@ test "a newcomer can't tell that there's an order" with scenarios {
 
 // Each list says what a role may use, so that a route that's added later is refused too.
 const for_everyone = "/_calls/account/* /_calls/reset/* /_calls/session /_calls/sign_out"
-const for_viewers = "{for_everyone} /_calls/orders/board /_calls/floor/work"
+const for_viewers = "{for_everyone} /_calls/orders/board /_calls/floor/work /_calls/floor/one"
 const for_washers = "/_calls/floor/start_wash /_calls/floor/put_back /_calls/floor/finish_wash"
 
 // This is called for each of two users, on one server.
@@ -71,7 +71,7 @@ fn set_up_users(name: Str) -> Customer {
       (newcomer, "/_calls/* except {for_everyone}"),
       (planner, "/_calls/* except {for_viewers} /_calls/orders/*"),
       (washer, "/_calls/* except {for_viewers} {for_washers}"),
-      (inspector, "/_calls/* except {for_viewers}"),
+      (inspector, "/_calls/* except {for_viewers} /_calls/floor/divide"),
     ],
     leavers: [(leaver, manager.new_call(Server.people.set_disabled(leaver_id, true)))],
   }
@@ -85,4 +85,5 @@ fn try_each_job(name: Str, team: Crew) {
     else panic("it's open")).batches[0].number
   team.washer.send(Server.floor.start_wash(batch))
   team.washer.send(Server.floor.put_back(Seen.of(shown_batch(team.washer, batch))))
+  team.wash_and_divide(batch, 50, 8, 2)
 }

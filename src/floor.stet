@@ -1,6 +1,7 @@
 // The batches on the laundry's floor, and what people do to them.
 import calls { Seen }
 import server/backend { Tx, User }
+import ../share/split { Note, Split }
 import ./orders
 import ./ranking { Summary }
 import ./shown
@@ -15,9 +16,20 @@ export query work(user: User, db: State) -> List<Workload> {
   viewer = as_viewer(user)
   orders.board(user, db).map(order => {
     batches =
-      db.batches_of(viewer, order.number).map(((number, batch)) => shown.batch(db, number, batch))
+      shown.batches_of(db, viewer, order.number).filter(it => it.progress is not :divided(_))
     Workload { order, batches: batches.sorted_by(batch => -batch.wash) }
   })
+}
+
+pub data BatchInOrder { batch: ShownBatch, order: Summary }
+
+export query one(user: User, db: State, number: Int) -> BatchInOrder {
+  viewer = as_viewer(user)
+  saved = db.batch(viewer, number)
+  BatchInOrder {
+    batch: shown.batch(db, viewer, number, saved),
+    order: shown.summary(saved.order, db.order(viewer, saved.order)),
+  }
 }
 
 export mutation start_wash(edit db: State, edit tx: Tx, number: Int) { db.start_wash(tx, number) }
@@ -27,7 +39,12 @@ export mutation finish_wash(edit db: State, edit tx: Tx, number: Int) { db.finis
 // This goes by what the washer saw, so that a late press can't undo a newer start.
 export mutation put_back(user: User, edit db: State, edit tx: Tx, seen: Seen<ShownBatch>) {
   number = seen.value.number
-  current = shown.batch(db, number, db.batch(as_viewer(user), number))
+  current = one(user, db, number).batch
   db.put_back(tx, number)
   seen.check_unchanged(current)
+}
+
+// A washed batch can't change except by being divided, so its number says all that was seen.
+export mutation divide(edit db: State, edit tx: Tx, number: Int, split: Split, note: Note) {
+  db.divide(tx, number, split, note)
 }

@@ -1,4 +1,4 @@
-// The changes that washers make.
+// The changes that washers and inspectors make.
 part of state
 
 pub fn State.start_wash(edit self, tx: Tx, number: Int) {
@@ -24,12 +24,38 @@ pub fn State.finish_wash(edit self, tx: Tx, number: Int) {
   @batches.put(number, Batch { ..batch, stage: :washed(stamp(tx)) })
 }
 
+// Changes take effect one at a time, so of two inspectors who submit together, the second finds
+// the batch already divided.
+pub fn State.divide(edit self, tx: Tx, number: Int, split: Split, note: Note) {
+  permit(tx, :inspect)
+  batch = @find_batch(number)
+  :washed(washed) = batch.stage else fail @out_of_turn(number, batch)
+  var order = @find_order(batch.order)
+  if split.refusal(batch.pairs, batch.wash, order.terms.wash_limit) is some(reason) {
+    fail calls.invalid(reason)
+  }
+
+  var rewash_batch: Int? = none
+  if Pairs.of(split.rewashed) is some(pairs) {
+    wash = batch.wash + 1
+    rewash_batch =
+      @add_batch(Batch { order: batch.order, pairs, wash, parent: number, made_at: tx.now })
+    order.highest_wash = max(order.highest_wash, wash)
+  }
+
+  order.tally = split.applied_to(order.tally)
+  @orders.put(batch.order, order)
+  division = Division { split, note, rewash_batch, washed, inspected: stamp(tx) }
+  @batches.put(number, Batch { ..batch, stage: :divided(division) })
+}
+
 // Tells someone whose screen was out of date where the batch really is.
 fn State.out_of_turn(self, number: Int, batch: Batch) -> calls.CallError {
   message: Text = match batch.stage {
     :waiting => "Batch {number} is still waiting to be washed."
     :washing(started) => "Batch {number} is in the machine. {@name_of(started.by)} started it."
     :washed(finished) => "{@name_of(finished.by)} has already finished washing batch {number}."
+    :divided(division) => "{@name_of(division.inspected.by)} has already divided batch {number}."
   }
 
   calls.invalid(message)

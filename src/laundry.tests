@@ -1,7 +1,9 @@
 // What the scenes share.
+import calls { ExportCall }
 import time
 import server/scenarios { TestClient }
 import ../share/delivery { Delivery }
+import ../share/split { Split }
 import ../share/terms { Terms }
 import ./floor
 import ./orders { NewOrder }
@@ -18,10 +20,35 @@ pub fn crew() -> Crew {
   }
 }
 
-// A batch that's on the floor.
 pub fn shown_batch(viewer: TestClient, number: Int) -> ShownBatch {
-  batches = viewer.send(Server.floor.work()).flat_map(load => copy load.batches)
-  copy (batches.first_where(batch => batch.number == number) else panic("it's not on the floor"))
+  viewer.send(Server.floor.one(number)).batch
+}
+
+pub fn Crew.wash(self, batch: Int) {
+  @washer.send(Server.floor.start_wash(batch))
+  @washer.send(Server.floor.finish_wash(batch))
+}
+
+pub fn dividing(
+  batch: Int,
+  passed: Int,
+  rewashed: Int,
+  spoiled: Int,
+  note: Str = "",
+) -> ExportCall<()> {
+  Server.floor.divide(batch, Split { passed, rewashed, spoiled }, note)
+}
+
+pub fn Crew.wash_and_divide(
+  self,
+  batch: Int,
+  passed: Int,
+  rewashed: Int,
+  spoiled: Int,
+  note: Str = "",
+) {
+  @wash(batch)
+  @inspector.send(dividing(batch, passed, rewashed, spoiled, note))
 }
 
 pub fn order_for(

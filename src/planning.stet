@@ -25,7 +25,7 @@ fn State.load_batches(edit self, tx: Tx, number: Int, delivery: Delivery) {
     var order = @find_order(number)
     order.tally = with_received(order.tally, pairs)
     @orders.put(number, order)
-    _ = @add_batch(Batch { order: number, pairs, wash: 1, made_at: tx.now })
+    _ = @add_batch(Batch { order: number, pairs, made_at: tx.now })
   }
 }
 

@@ -1,21 +1,56 @@
 // The rows that the server saves about the laundry's work.
+import ../share/split { Note, Split }
 import ../share/tally { Tally }
 import ../share/terms { Pairs, Terms, Washes }
 
-// `tally` is what the order's batches add up to.
-pub data Order { terms: Terms, tally: Tally = Tally {} }
+pub data Order {
+  terms: Terms,
+  tally: Tally = Tally {},   // What its batches add up to.
+  highest_wash: Washes = 1,  // The furthest wash that any of its pairs has been sent to.
+} where highest_wash <= terms.wash_limit
 
 // Who did something, by their user id, and when.
 pub data Stamp { by: Text, at: Moment }
 
-pub type Stage = waiting | washing(Stamp) | washed(Stamp)
+pub data Division { split: Split, note: Note, rewash_batch: Int?, washed: Stamp, inspected: Stamp }
+  where (rewash_batch is none) == (split.rewashed == 0)
 
-// A batch goes through just one wash, and `wash` says which of its pairs' washes that is.
-pub data Batch { order: Int, pairs: Pairs, wash: Washes, made_at: Moment, stage: Stage = :waiting }
+pub type Stage = waiting | washing(Stamp) | washed(Stamp) | divided(Division)
 
-// The pairs that came into the laundry with this batch, and not from an earlier one.
+// A batch goes through just one wash, and `wash` says which of its pairs' washes that is. Those
+// that need another go on in a new batch, which has this one as its `parent`.
+pub data Batch {
+  order: Int,
+  pairs: Pairs,
+  wash: Washes = 1,
+  parent: Int? = none,
+  made_at: Moment,
+  stage: Stage = :waiting,
+} where (parent is none) == (wash == 1) and accounts_for(stage, pairs)
+
+fn accounts_for(stage: Stage, pairs: Pairs) -> Bool {
+  if stage is :divided(division) { division.split.total() == pairs } else { true }
+}
+
+pub fn Batch.division(self) -> Division? {
+  if @stage is :divided(division) { division } else { none }
+}
+
+// ## What a batch adds to each of its order's figures
+
+// Pairs that were sent back were received with an earlier batch.
 pub fn Batch.received(self) -> Int {
   if @wash == 1 { @pairs } else { 0 }
 }
 
-pub fn Batch.unfinished(self) -> Int { @pairs }
+pub fn Batch.passed(self) -> Int {
+  if @stage is :divided(it) { it.split.passed } else { 0 }
+}
+
+pub fn Batch.spoiled(self) -> Int {
+  if @stage is :divided(it) { it.split.spoiled } else { 0 }
+}
+
+pub fn Batch.unfinished(self) -> Int {
+  if @stage is :divided(_) { 0 } else { @pairs }
+}

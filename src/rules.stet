@@ -18,38 +18,101 @@ pub State is saved_state.Stored {
       only_own_name or tx.role >= Role.manager.rank(),
     )
 
-    only_planners = may(tx, :plan) or orders.all_changes(before.orders, (_, _, _) => false)
-    tx.guard_rule("only a planner can enter or change an order", only_planners)
+    only_planners = may(tx, :plan) or orders.all_changes(before.orders, (_, was, now) => {
+      was?.terms == now?.terms and was?.tally.received == now?.tally.received
+    })
+
+    kept_planners = tx.keeps_rule("only a planner can enter or change an order", only_planners)
+    proved require kept_planners
 
     orders_stay = orders.all_changes(before.orders, (_, _, order) => order is not none)
-    tx.guard_rule("an order is never removed", orders_stay)
+    kept_orders = tx.keeps_rule("an order is never removed", orders_stay)
+    proved require kept_orders
 
-    steps_in_order = batches.all_changes(before.batches, (_, was, now) => is_step(tx, was, now))
-    kept_steps =
-      tx.keeps_rule("a batch moves one step at a time, by whoever has that duty", steps_in_order)
-    proved require kept_steps
+    is_final = batches.all_old_rows(before.batches, batch => batch.stage is not :divided(_))
+    kept_final = tx.keeps_rule("a batch is divided only once", is_final)
+    proved require kept_final
+
+    in_turn = batches.all_changes(before.batches, (_, was, now) => is_step(tx, was, now))
+    kept_turns =
+      tx.keeps_rule("a batch moves one step at a time, by whoever has that duty", in_turn)
+    proved require kept_turns
+
+    is_carried = batches.all_changes(before.batches, (number, was, now) => {
+      batch = now else return true
+      hands_on(before, after, number, batch)
+        and (was is not none or comes_from_parent(after, number, batch))
+    })
+
+    kept_carried =
+      tx.keeps_rule("pairs that go back form one new batch, with their wash count", is_carried)
+    proved require kept_carried
   }
 
   // These are also tested on all of the saved rows, when a new release starts.
   fn invariants(before: State, after: State, edit checks: saved_state.Checks) {
+    State { orders, batches, .. } = after
+
+    // Tally's own `where` then makes the last three add up to the first.
     adds_up = totals_match(before, after, batch => batch.received(), tally => tally.received)
+      and totals_match(before, after, batch => batch.passed(), tally => tally.passed)
+      and totals_match(before, after, batch => batch.spoiled(), tally => tally.spoiled)
       and totals_match(before, after, batch => batch.unfinished(), tally => tally.unfinished)
     kept_adds_up = checks.keeps_rule("an order's figures are what its batches add up to", adds_up)
     proved require kept_adds_up
+
+    // No batch is past its order's highest wash, that never falls, and Order's own `where` keeps it
+    // within the limit.
+    within_limit = batches.all_new_values(
+      before.batches,
+      batch => (batch.order, batch.wash),
+      ((number, wash)) => orders.get(number) is some(order) and wash <= order.highest_wash,
+    )
+      and orders.all_changes(before.orders, (_, was, now) => {
+        (was?.highest_wash else 0) <= (now?.highest_wash else 0)
+      })
+
+    kept_limit = checks.keeps_rule("no batch goes beyond its wash limit", within_limit)
+    proved require kept_limit
   }
 }
 
 // Whether the caller may change a batch in this way. It's none before it's made.
 fn is_step(tx: Tx, was: Batch?, now: Batch?) -> Bool {
   batch = now else return false
-  earlier = was else return batch.stage is :waiting and may(tx, :plan)
-  if batch != Batch { ..earlier, stage: batch.stage } { return false }
+  earlier = was
+    else return batch.stage is :waiting and may(tx, if batch.wash == 1 { :plan } else { :inspect })
+  if not identical_but_for_stage(earlier, batch) { return false }
   match (earlier.stage, batch.stage) {
     (:waiting, :washing(done)) | (:washing(_), :washed(done)) =>
       may(tx, :wash) and done == stamp(tx)
     (:washing(_), :waiting) => may(tx, :wash)
+    (:washed(washed), :divided(division)) =>
+      may(tx, :inspect) and division.washed == washed and division.inspected == stamp(tx)
     else => false
   }
+}
+
+fn identical_but_for_stage(a: Batch, b: Batch) -> Bool {
+  (a.order, a.pairs, a.wash, a.parent, a.made_at) == (b.order, b.pairs, b.wash, b.parent, b.made_at)
+}
+
+// If this batch has sent pairs back, they're all in a new batch of the same order, one wash on.
+fn hands_on(before: State, after: State, number: Int, batch: Batch) -> Bool {
+  division = batch.division() else return true
+  next_number = division.rewash_batch else return true
+  next = after.batches.get(next_number) else return false
+  not before.batches.has(next_number)
+    and next.parent == number
+    and next.order == batch.order
+    and next.pairs == division.split.rewashed
+    and next.wash == batch.wash + 1
+}
+
+// If this new batch is a rewash, it's the one that its parent names.
+fn comes_from_parent(after: State, number: Int, batch: Batch) -> Bool {
+  parent = batch.parent else return true
+  after.batches.get(parent)?.division()?.rewash_batch == number
 }
 
 fn totals_match(

@@ -4,15 +4,45 @@ import ./records { Stage }
 
 fn tx_of(role: Role) -> Tx { saved_state.fake_tx(role.name, Moment.epoch(), role.rank()) }
 
-// Returns the rule that this edit breaks, starting from a State that has one order.
+fn stamp_of(role: Role) -> Stamp { stamp(tx_of(role)) }
+
+// Order 101 has three batches of 30. The first is waiting, the second is washed, and the third has
+// been divided, which sent 5 pairs back as batch 4.
+fn sample_state() -> State {
+  var db = State {}
+  terms = Terms { customer: "Harbor", style: "Slim", required: 80, wash_limit: 3 }
+  _ = db.enter_order(tx_of(:planner), terms, Delivery { pairs: 90, batch_size: 30 })
+  for number in [2, 3] {
+    db.start_wash(tx_of(:washer), number)
+    db.finish_wash(tx_of(:washer), number)
+  }
+
+  db.divide(tx_of(:inspector), 3, Split { passed: 24, rewashed: 5, spoiled: 1 }, "")
+  db
+}
+
+// Returns the first rule that this edit breaks.
 fn broken_rule(role: Role, make_edit: fn(edit State)) -> Text? {
-  var before = State {}
-  terms = Terms { customer: "Harbor", style: "Slim", required: 90, wash_limit: 2 }
-  _ = before.enter_order(tx_of(:planner), terms, Delivery { pairs: 100, batch_size: 60 })
+  before = sample_state()
   var after = copy before, tx = tx_of(role)
   make_edit(edit after)
   saved_state.run_rules(before, after, edit tx)
   tx.broken_rule.map(rule => "{rule.text()}")
+}
+
+fn State.edit_order(edit self, change: fn(edit Order)) { _ = @orders.update(101, change) }
+
+fn State.edit_batch(edit self, number: Int, change: fn(edit Batch)) {
+  _ = @batches.update(number, change)
+}
+
+fn State.set_stage(edit self, number: Int, stage: Stage) {
+  @edit_batch(number, batch => { batch.stage = stage })
+}
+
+// Divides batch 2 as an inspector would, which makes batch 5.
+fn State.divide_second(edit self) {
+  @divide(tx_of(:inspector), 2, Split { passed: 20, rewashed: 10, spoiled: 0 }, "")
 }
 
 test "only a manager can set someone else's name" {
@@ -24,10 +54,7 @@ test "only a manager can set someone else's name" {
 
 test "only a planner can enter or change an order" {
   role = each(Role.all)
-  broken = broken_rule(role, db => {
-    _ = db.orders.update(101, order => { order.terms.required = 1 })
-  })
-
+  broken = broken_rule(role, db => db.edit_order(order => { order.terms.required = 1 }))
   if role is :planner | :manager {
     expect broken is none
   } else {
@@ -39,24 +66,58 @@ test "an order is never removed" {
   expect broken_rule(:manager, db => db.orders.remove(101)) == "an order is never removed"
 }
 
-test "an order's figures are what its batches add up to" {
-  wrong =
-    each(Tally { received: 99, unfinished: 99 }, Tally { received: 100, passed: 1, unfinished: 99 })
-  expect broken_rule(:planner, db => {
-    _ = db.orders.update(101, order => { order.tally = wrong })
-  }) == "an order's figures are what its batches add up to"
+test "a batch is divided only once" {
+  rule = "a batch is divided only once"
+  expect broken_rule(:manager, db => db.set_stage(3, :washed(stamp_of(:manager)))) == rule
+  expect broken_rule(:manager, db => db.batches.remove(3)) == rule
 }
-
-fn set_stage(edit db: State, number: Int, stage: Stage) {
-  _ = db.batches.update(number, batch => { batch.stage = stage })
-}
-
-fn stamp_of(role: Role) -> Stamp { stamp(tx_of(role)) }
 
 test "a batch moves one step at a time, by whoever has that duty" {
   rule = "a batch moves one step at a time, by whoever has that duty"
-  expect broken_rule(:washer, db => set_stage(edit db, 1, :washing(stamp_of(:washer)))) is none
-  expect broken_rule(:washer, db => set_stage(edit db, 1, :washed(stamp_of(:washer)))) == rule
-  expect broken_rule(:washer, db => set_stage(edit db, 1, :washing(stamp_of(:manager)))) == rule
-  expect broken_rule(:planner, db => set_stage(edit db, 1, :washing(stamp_of(:planner)))) == rule
+  expect broken_rule(:washer, db => db.set_stage(1, :washing(stamp_of(:washer)))) is none
+  expect broken_rule(:washer, db => db.set_stage(1, :washed(stamp_of(:washer)))) == rule
+  expect broken_rule(:washer, db => db.set_stage(1, :washing(stamp_of(:manager)))) == rule
+  expect broken_rule(:planner, db => db.set_stage(1, :washing(stamp_of(:planner)))) == rule
+  expect broken_rule(:washer, db => db.set_stage(2, :waiting)) == rule
+  expect broken_rule(:manager, db => db.edit_batch(4, batch => { batch.wash = 3 })) == rule
+  expect broken_rule(:inspector, db => db.divide_second()) is none
+  expect broken_rule(each(Role.washer, Role.manager), db => db.divide_second()) == rule
+}
+
+test "pairs that go back form one new batch, with their wash count" {
+  broken = broken_rule(:inspector, db => {
+    db.divide_second()
+    match each(0..4) {
+      0 => db.edit_batch(5, batch => { batch.wash = 3 })
+      1 => db.edit_batch(5, batch => { batch.pairs = 9 })
+      2 => db.batches.remove(5)
+      else => { _ = db.add_batch(db.find_batch(5)) }
+    }
+  })
+
+  expect broken == "pairs that go back form one new batch, with their wash count"
+}
+
+test "an order's figures are what its batches add up to" {
+  wrong = each(
+    Tally { received: 91, passed: 24, spoiled: 1, unfinished: 66 },
+    Tally { received: 90, passed: 25, spoiled: 0, unfinished: 65 },
+    Tally { received: 90, passed: 24, spoiled: 2, unfinished: 64 },
+  )
+  expect broken_rule(:planner, db => db.edit_order(order => { order.tally = wrong }))
+    == "an order's figures are what its batches add up to"
+}
+
+test "no batch goes beyond its wash limit" {
+  rule = "no batch goes beyond its wash limit"
+  expect broken_rule(:planner, db => db.edit_order(order => { order.highest_wash = 1 })) == rule
+
+  // Batch 4 goes back for a third wash, which the order doesn't record.
+  var before = sample_state(), tx = tx_of(:inspector)
+  before.set_stage(4, :washed(stamp_of(:washer)))
+  var after = copy before
+  after.divide(tx, 4, Split { passed: 0, rewashed: 5, spoiled: 0 }, "")
+  after.edit_order(order => { order.highest_wash = 2 })
+  saved_state.run_rules(before, after, edit tx)
+  expect tx.broken_rule is some(broken) and "{broken.text()}" == rule
 }

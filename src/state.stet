@@ -8,9 +8,10 @@ import server/members
 import server/saved_state
 import server/store
 import ../share/delivery { Delivery, max_batches_at_once }
+import ../share/split { Note, Split }
 import ../share/tally { Count, Tally }
 import ../share/terms { max_pairs, Pairs, Terms }
-import ./records { Batch, Order, Stamp }
+import ./records { Batch, Division, Order, Stamp }
 import ./roles
 import ./roles { Role }
 

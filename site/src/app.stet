@@ -5,6 +5,7 @@ import site
 import ./layout { Doorway }
 import ./account_screen
 import ./board_screen
+import ./floor_screen
 import ./new_order_screen
 import ./people_screen
 import ./reset_screens

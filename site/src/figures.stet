@@ -28,6 +28,20 @@ pub view Margin(tally: Tally, required: Pairs) {
   </p>
 }
 
+// The same, where there's only room for a word or two.
+pub view MarginBadge(tally: Tally, required: Pairs) {
+  live spare = tally.spare(required)
+  live standing = tally.standing(required)
+
+  <span class="badge {@standing.tone}">
+    match @standing {
+      :short => "{@spare.abs().with_commas()} short"
+      :filled => "Filled"
+      :tight | :on_track => "{@spare.with_commas()} to spare"
+    }
+  </span>
+}
+
 // Passed pairs fill the bar from one end, and spoiled ones eat into it from the other. The order is
 // short once those cross the mark for the number required.
 pub view TallyBar(tally: Tally, required: Pairs) {

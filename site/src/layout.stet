@@ -4,6 +4,7 @@ import icons { Icon }
 import router
 import widgets/dialog
 import widgets/toasts
+import widgets/tooltips
 import ../../src/account
 import ./sign_in { SignInAgain }
 
@@ -16,6 +17,7 @@ view Layout(children: view()) {
   <div class.signed-out={Server.session_ended}>children()</div>
   <dialog.ConfirmDialog/>
   <toasts.ToastList/>
+  <tooltips.Tooltips/>
 
   // The last title wins, and the screen's may be private.
   if Server.session_ended { <title>"Sign in again"</title> }
@@ -44,6 +46,9 @@ pub view Shell(children: view()) in Layout {
       <a class="brand" href="/"><Icon name={icons.washing_machine}/>"Back Through the Wash"</a>
       <nav>
         <a href="/" aria-current={current_if("")}><Icon name={icons.gauge}/>"Board"</a>
+        <a href="/floor" aria-current={current_if("floor")}>
+          <Icon name={icons.columns_3}/>"Floor"
+        </a>
         if @me.may_manage_people {
           <a href="/people" aria-current={current_if("people")}>
             <Icon name={icons.users}/>"People"
@@ -58,7 +63,7 @@ pub view Shell(children: view()) in Layout {
         <button
           class="ghost icon"
           aria-label="Sign out"
-          title="Sign out"
+          data-tip="Sign out"
           on.click={Server.sign_out("/")}
         >
           <Icon name={icons.log_out}/>

@@ -1,0 +1,66 @@
+// The pieces that describe a batch, wherever it's drawn.
+import calls
+import icons { Icon }
+import widgets/relative_time { RelativeTime }
+import ../../src/floor
+import ../../src/shown { Progress, ShownBatch }
+import ../../src/state { Duty }
+
+// Which wash a batch is on, with a drop for each wash that the fabric can bear.
+pub view WashCount(wash: Int, limit: Int) {
+  <span class="wash-count" class.is-last={wash == limit}>
+    <span class="drops" aria-hidden="true">
+      for drop in 1..=limit { <i class.is-used={drop <= wash}></i> }
+    </span>
+    <span>"Wash {wash} of {limit}"</span>
+  </span>
+}
+
+// The last thing that happened to a batch.
+pub view LastStep(progress: Progress) {
+  live step: (Text, Moment) = match progress {
+    :waiting(since) => ("Queued", since)
+    :washing(started) => ("Started by {started.name}", started.at)
+    :washed(finished) => ("Washed by {finished.name}", finished.at)
+    :divided(verdict) => ("Divided by {verdict.inspected.name}", verdict.inspected.at)
+  }
+
+  <span class="last-step">"{@step.0} " <RelativeTime at={@step.1} is_past={true}/></span>
+}
+
+pub view InspectorNote(note: Str) {
+  if not note.is_blank() {
+    <p class="note"><Icon name={icons.message_square_text}/><span>{note}</span></p>
+  }
+}
+
+// What a washer can do with this batch now.
+pub view WashButtons(batch: ShownBatch, duties: List<Duty>) {
+  live decision = calls.deciding_on(batch)
+
+  if not duties.has(:wash) { return }
+  if batch.progress is :waiting(_) {
+    <button
+      aria-label="Start batch {batch.number}"
+      on.click={await Server.floor.start_wash(batch.number)}
+    >
+      <Icon name={icons.play}/>"Start"
+    </button>
+  }
+  if batch.progress is :washing(_) {
+    <button
+      class="ghost icon"
+      aria-label="Put back batch {batch.number}"
+      data-tip="Put it back, if it was started by mistake"
+      on.click={await Server.floor.put_back(@decision.seen)}
+    >
+      <Icon name={icons.undo_2}/>
+    </button>
+    <button
+      aria-label="Finish batch {batch.number}"
+      on.click={await Server.floor.finish_wash(batch.number)}
+    >
+      <Icon name={icons.check}/>"Finish"
+    </button>
+  }
+}

@@ -1,0 +1,20 @@
+input[type=search] { width: 16rem }
+.lane-picker > button { flex: 1 }
+
+.lanes { display: grid; grid-template-columns: repeat(auto-fit, minmax(14rem, 1fr)); align-items: start; gap: 1rem }
+.lane { padding: .75rem; border: 0; border-radius: var(--radius); background: var(--muted); outline: 0 }
+.lane > * + * { margin-top: .75rem }
+.lane > header { display: flex; flex-wrap: wrap; align-items: baseline; justify-content: space-between; padding-inline: .25rem }
+.lane h2 { font-size: 1rem }
+small { color: var(--muted-foreground) }
+
+.group { border: 1px solid var(--border); border-radius: var(--radius); background: var(--card); overflow: hidden }
+.group > header { display: flex; align-items: start; justify-content: space-between; gap: .5rem; padding: .625rem .75rem; overflow-wrap: anywhere }
+.group h3 { font-size: .9375rem }
+.group ul { padding: 0; list-style: none }
+.unfold { width: 100%; border-top: 1px solid var(--border); border-radius: 0 }
+
+.batch { display: flex; align-items: center; gap: .25rem; margin: 0; padding: .625rem .75rem; border-top: 1px solid var(--border) }
+.batch.is-rewash { box-shadow: inset 3px 0 var(--rewashed) }
+.about { display: grid; flex: 1; gap: .125rem; min-width: 0 }
+.batch-name b { margin-inline-end: .25rem }

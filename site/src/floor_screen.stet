@@ -1,0 +1,152 @@
+// The unfinished batches, in a lane for each stage, with the tightest orders at the top.
+import icons { Icon }
+import text_search
+import ../../src/account
+import ../../src/floor { Workload }
+import ../../src/shown { Progress, ShownBatch }
+import ../../src/state { Duty }
+import ./batch_parts { InspectorNote, LastStep, WashButtons, WashCount }
+import ./figures { count_of_pairs, MarginBadge }
+import ./layout { Shell }
+
+table Lane | title: Str   | when_empty: Str {
+  waiting  | "To wash"    | "Nothing is waiting for a machine."
+  washing  | "Washing"    | "The machines are empty."
+  washed   | "To inspect" | "Nothing is waiting for an inspector."
+}
+
+table Lane.holds(self, progress: Progress) -> Bool {
+  :waiting | :waiting(_) => true
+  :washing | :washing(_) => true
+  :washed  | :washed(_)  => true
+  _        | _           => false
+}
+
+// A large order would otherwise push every other one off the screen.
+const batches_shown_at_first = 3
+
+// A narrow screen has room for just one `lane`.
+view FloorScreen(edit search: Text = "", edit lane: Lane? = none) at "/floor" in Shell {
+  live me = await Server.account.me()
+  live work = await Server.floor.work()
+  live chosen = @lane else if @me.duties.has(:wash) { Lane.waiting } else { Lane.washed }
+
+  <title>"Floor"</title>
+  <header>
+    <hgroup>
+      <h1>"On the floor"</h1>
+      <p>"Work from the top, where the tightest orders are."</p>
+    </hgroup>
+    <input
+      type="search"
+      aria-label="Search"
+      placeholder="Batch, order or customer"
+      value={edit @search}
+    />
+  </header>
+  <div class="segmented narrow-only lane-picker" role="group" aria-label="Stage">
+    for choice in Lane.all {
+      <button aria-pressed={choice == @chosen} on.click={@lane = choice}>{choice.title}</button>
+    }
+  </div>
+  <div class="lanes">
+    for each_lane in Lane.all {
+      <LaneColumn
+        lane={each_lane}
+        work={work_in(each_lane, @work, @search.trim())}
+        duties={@me.duties}
+        is_searching={not @search.is_blank()}
+        class.wide-only={each_lane != @chosen}
+      />
+    }
+  </div>
+}
+
+fn work_in(lane: Lane, work: [Workload], search: Str) -> List<Workload> {
+  in_lane = work.map(load => Workload {
+    order: load.order,
+    batches: load.batches.filter(
+      batch => lane.holds(batch.progress) and is_found(load, batch, search)
+    ),
+  })
+
+  in_lane.filter(load => not load.batches.is_empty())
+}
+
+fn is_found(load: Workload, batch: ShownBatch, search: Str) -> Bool {
+  terms = load.order.terms
+  search.is_empty()
+    or search.to_int() == batch.number
+    or search.to_int() == load.order.number
+    or text_search.contains("{terms.customer} {terms.style}", search)
+}
+
+view LaneColumn(
+  lane: Lane,
+  work: List<Workload>,
+  duties: List<Duty>,
+  is_searching: Bool,
+  ...section,
+) {
+  live batch_count = work.sum(load => load.batches.size)
+  live pair_count = work.sum(load => load.batches.sum(batch => Int(batch.pairs)))
+
+  <section class="lane lane-{lane.name}" aria-label={lane.title} tabindex="-1" ...>
+    <header>
+      <h2>{lane.title}</h2>
+      <small>"{@batch_count.with_noun("batch", "batches")}, {count_of_pairs(@pair_count)}"</small>
+    </header>
+    if work.is_empty() {
+      <p class="empty">
+        if is_searching { "Nothing here matches." } else { {lane.when_empty} }
+      </p>
+    }
+    for load in work key load.order.number {
+      <OrderGroup load={load} duties={duties} may_fold={lane == :waiting}/>
+    }
+  </section>
+}
+
+view OrderGroup(load: Workload, duties: List<Duty>, may_fold: Bool) {
+  live order = load.order
+  var is_unfolded = false
+  live folded = if may_fold and not @is_unfolded {
+    max(0, load.batches.size - batches_shown_at_first)
+  } else {
+    0
+  }
+
+  <article class="group">
+    <header>
+      <div>
+        <h3>{@order.terms.customer}</h3>
+        <small>"Order {@order.number} · {@order.terms.style}"</small>
+      </div>
+      <MarginBadge tally={@order.tally} required={@order.terms.required}/>
+    </header>
+    <ul>
+      for batch in load.batches[..load.batches.size - @folded] {
+        <BatchRow batch={batch} wash_limit={@order.terms.wash_limit} duties={duties}/>
+      }
+    </ul>
+    if @folded > 0 {
+      <button class="ghost small unfold" on.click={@is_unfolded = true}>
+        <Icon name={icons.chevron_down}/>"Show {@folded} more"
+      </button>
+    }
+  </article>
+}
+
+view BatchRow(batch: ShownBatch, wash_limit: Int, duties: List<Duty>) {
+  <li class="batch" class.is-rewash={batch.wash > 1}>
+    <div class="about">
+      <p class="batch-name"><b>"Batch {batch.number}"</b> " {count_of_pairs(batch.pairs)}"</p>
+      <small class="facts">
+        <WashCount wash={batch.wash} limit={wash_limit}/>
+        <LastStep progress={batch.progress}/>
+      </small>
+      <InspectorNote note={batch.sent_back_for}/>
+    </div>
+    <WashButtons batch={batch} duties={duties}/>
+  </li>
+}

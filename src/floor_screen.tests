@@ -1,0 +1,83 @@
+import test_tabs { BrowserTab, css }
+import server/scenarios { becomes_true, wait }
+import ./account { signed_in }
+import ./laundry { Crew, crew, order_for }
+import ./main { play }
+import ./orders
+import ./floor
+
+with scenarios, test_tabs
+
+fn batches_in(tab: BrowserTab, lane: Str) -> List<Text> {
+  tab.texts(css(".lane-{lane} .batch-name"))
+}
+
+// Roomy has batches 1 to 5, and Harbor 6 and 7. Batch 6 has sent 12 pairs back, as batch 8.
+fn busy_floor() -> Crew {
+  team = crew()
+  _ = team.planner.send(
+    Server.orders.enter(order_for("Roomy", 200, 250, batch_size: 50, wash_limit: 3))
+  )
+  _ = team.planner.send(Server.orders.enter(order_for("Harbor", 96, 100)))
+  team.wash_and_divide(6, 45, 12, 3, note: "Too dark")
+  team
+}
+
+test "the floor has the tightest order first, and its rewashes before its other batches" {
+  play(() => {
+    tab = busy_floor().washer.open_tab("/floor")
+    expect tab.texts(css(".group .badge")) == ["1 to spare", "50 to spare"]
+    expect batches_in(tab, "waiting") == [
+      "Batch 8 12 pairs", "Batch 7 40 pairs", "Batch 1 50 pairs", "Batch 2 50 pairs",
+      "Batch 3 50 pairs",
+    ]
+    expect tab.texts(css(".wash-count"))[..3] == ["Wash 2 of 2", "Wash 1 of 2", "Wash 1 of 3"]
+    expect tab.count(css(".drops i")) == 13 and tab.count(css(".drops i.is-used")) == 6
+    expect tab.texts(css(".note")) == ["Too dark"]
+    expect tab.texts(css(".lane > header small"))
+      == ["7 batches, 302 pairs", "0 batches, 0 pairs", "0 batches, 0 pairs"]
+
+    tab.click("Show 2 more")
+    expect batches_in(tab, "waiting").size == 7
+  })
+}
+
+test "a search finds a batch by its number, its order or its customer" {
+  play(() => {
+    tab = busy_floor().washer.open_tab("/floor")
+    tab.type("Search", "5")
+    expect batches_in(tab, "waiting") == ["Batch 5 50 pairs"]
+    tab.type("Search", each("102", " harb"))
+    expect batches_in(tab, "waiting") == ["Batch 8 12 pairs", "Batch 7 40 pairs"]
+    expect tab.count(css(".empty", text: "Nothing here matches.")) == 2
+  })
+}
+
+test "a washer moves a batch along, while an inspector watches and has no washer's buttons" {
+  play(() => {
+    team = busy_floor()
+    (washer, inspector) = (team.washer.open_tab("/floor"), team.inspector.open_tab("/floor"))
+    washer.click("Start batch 7")
+    washer.click("Put back batch 7")
+    expect batches_in(washer, "washing").is_empty()
+    washer.click("Start batch 7")
+    expect becomes_true(2s, () => batches_in(inspector, "washing") == ["Batch 7 40 pairs"])
+    expect inspector.count(css(".batch button")) == 0
+
+    washer.click("Finish batch 7")
+    expect becomes_true(2s, () => batches_in(inspector, "washed") == ["Batch 7 40 pairs"])
+    expect inspector.has_text(css(".lane-washed"), "Washed by wes")
+  })
+}
+
+test "a washer whose press arrives second is told who has the batch" {
+  play(() => {
+    team = busy_floor()
+    slow = signed_in("manager").open_tab("/floor")
+    slow.set_network(:late_request(2s))
+    slow.click("Start batch 7")
+    team.washer.send(Server.floor.start_wash(7))
+    wait(5s)
+    expect slow.has_text(css("body"), "Batch 7 is in the machine. wes started it.")
+  })
+}

@@ -21,7 +21,7 @@ export query work(user: User, db: State) -> List<Workload> {
   })
 }
 
-pub data BatchInOrder { batch: ShownBatch, order: Summary }
+pub data BatchInOrder { batch: ShownBatch, order: Summary, is_divided_by_me: Bool }
 
 export query one(user: User, db: State, number: Int) -> BatchInOrder {
   viewer = as_viewer(user)
@@ -29,6 +29,7 @@ export query one(user: User, db: State, number: Int) -> BatchInOrder {
   BatchInOrder {
     batch: shown.batch(db, viewer, number, saved),
     order: shown.summary(saved.order, db.order(viewer, saved.order)),
+    is_divided_by_me: saved.division()?.inspected.by == user.id,
   }
 }
 

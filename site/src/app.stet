@@ -4,6 +4,7 @@ import calls { CallError }
 import site
 import ./layout { Doorway }
 import ./account_screen
+import ./batch_screen
 import ./board_screen
 import ./floor_screen
 import ./new_order_screen

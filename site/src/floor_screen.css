@@ -17,4 +17,4 @@ small { color: var(--muted-foreground) }
 .batch { display: flex; align-items: center; gap: .25rem; margin: 0; padding: .625rem .75rem; border-top: 1px solid var(--border) }
 .batch.is-rewash { box-shadow: inset 3px 0 var(--rewashed) }
 .about { display: grid; flex: 1; gap: .125rem; min-width: 0 }
-.batch-name b { margin-inline-end: .25rem }
+.batch-name a { margin-inline-end: .25rem; font-weight: 600 }

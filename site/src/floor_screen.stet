@@ -140,7 +140,7 @@ view OrderGroup(load: Workload, duties: List<Duty>, may_fold: Bool) {
 view BatchRow(batch: ShownBatch, wash_limit: Int, duties: List<Duty>) {
   <li class="batch" class.is-rewash={batch.wash > 1}>
     <div class="about">
-      <p class="batch-name"><b>"Batch {batch.number}"</b> " {count_of_pairs(batch.pairs)}"</p>
+      <p class="batch-name"><a href="/batches/{batch.number}">"Batch {batch.number}"</a> " {count_of_pairs(batch.pairs)}"</p>
       <small class="facts">
         <WashCount wash={batch.wash} limit={wash_limit}/>
         <LastStep progress={batch.progress}/>
@@ -148,5 +148,10 @@ view BatchRow(batch: ShownBatch, wash_limit: Int, duties: List<Duty>) {
       <InspectorNote note={batch.sent_back_for}/>
     </div>
     <WashButtons batch={batch} duties={duties}/>
+    if duties.has(:inspect) and batch.progress is :washed(_) {
+      <a class="button" href="/batches/{batch.number}" aria-label="Inspect batch {batch.number}">
+        <Icon name={icons.scan_search}/>"Inspect"
+      </a>
+    }
   </li>
 }

@@ -1,0 +1,4 @@
+.columns { align-items: start }
+.whereabouts { flex: 1 }
+.outlook { display: flex; align-items: start; justify-content: space-between; gap: 1rem }
+aside { overflow-wrap: anywhere }

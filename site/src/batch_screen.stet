@@ -1,0 +1,96 @@
+// One batch. An inspector divides it here, and anyone can see what became of it.
+import icons { Icon }
+import ../../src/account
+import ../../src/floor
+import ../../src/ranking { Summary }
+import ../../src/shown { ShownBatch, Verdict }
+import ../../src/state { Duty }
+import ./batch_parts { InspectorNote, LastStep, WashButtons, WashCount }
+import ./divide_form { DivideForm }
+import ./figures { count_of_pairs, Margin, StandingBadge, TallyBar }
+import ./layout { Shell }
+
+view BatchScreen(number: Int) at "/batches/{number}" in Shell {
+  live me = await Server.account.me()
+  live found = await Server.floor.one(number)
+  live batch = @found.batch
+  live may_divide = @me.duties.has(:inspect)
+  var came_to_divide = @may_divide and @batch.progress is not :divided(_)
+
+  <title>"Batch {number}"</title>
+  <header>
+    <hgroup>
+      <h1>"Batch {number}"</h1>
+      <p class="facts">
+        <span>{count_of_pairs(@batch.pairs)}</span>
+        <WashCount wash={@batch.wash} limit={@found.order.terms.wash_limit}/>
+        <LastStep progress={@batch.progress}/>
+        if @batch.parent is some(parent) { <a href="/batches/{parent}">"Sent back from batch {parent}"</a> }
+      </p>
+    </hgroup>
+    <a class="button" href="/floor"><Icon name={icons.arrow_left}/>"Back to the floor"</a>
+  </header>
+  <InspectorNote note={@batch.sent_back_for}/>
+  <div class="columns">
+    <div class="wide stack">
+      if @batch.progress is :divided(verdict) {
+        // Without this, they might take the other inspector's counts for their own.
+        if @came_to_divide and not @found.is_divided_by_me {
+          <p class="alert warning" role="alert">
+            "{verdict.inspected.name} divided this batch first. These are their counts, and not yours."
+          </p>
+        }
+        <Outcome verdict={verdict}/>
+      } else if @may_divide and @batch.progress is :washed(_) {
+        <DivideForm batch={@batch} order={@found.order}/>
+      } else {
+        <Undivided batch={@batch} duties={@me.duties}/>
+      }
+    </div>
+    <OrderPanel order={@found.order}/>
+  </div>
+}
+
+view Undivided(batch: ShownBatch, duties: List<Duty>) {
+  <div class="card row">
+    <p class="whereabouts">
+      match batch.progress {
+        :waiting(_) => "This batch is waiting for a machine."
+        :washing(_) => "This batch is being washed."
+        else => "This batch is waiting for an inspector."
+      }
+    </p>
+    <WashButtons batch={batch} duties={duties}/>
+  </div>
+}
+
+view Outcome(verdict: Verdict) {
+  <div class="card stack outcome">
+    <h2>"How it was divided"</h2>
+    <dl class="stats">
+      <div><dt class="key passed">"Passed"</dt><dd>{verdict.split.passed.with_commas()}</dd></div>
+      <div><dt class="key rewashed">"Sent back"</dt><dd>{verdict.split.rewashed.with_commas()}</dd></div>
+      <div><dt class="key spoiled">"Spoiled"</dt><dd>{verdict.split.spoiled.with_commas()}</dd></div>
+    </dl>
+    <InspectorNote note={verdict.note}/>
+    if verdict.rewash_batch is some(next) {
+      <p>"What was sent back is now " <a href="/batches/{next}">"batch {next}"</a> "."</p>
+    }
+  </div>
+}
+
+view OrderPanel(order: Summary) {
+  live required = order.terms.required
+
+  <aside class="card stack">
+    <div>
+      <h2>{order.terms.customer}</h2>
+      <p class="muted">"Order {order.number} · {order.terms.style}"</p>
+    </div>
+    <div class="outlook">
+      <Margin tally={order.tally} required={@required}/>
+      <StandingBadge standing={order.tally.standing(@required)}/>
+    </div>
+    <TallyBar tally={order.tally} required={@required}/>
+  </aside>
+}

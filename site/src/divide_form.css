@@ -1,0 +1,16 @@
+.piles { display: grid; grid-template-columns: repeat(auto-fit, minmax(11.5rem, 1fr)); gap: .75rem }
+
+.pile {
+  display: grid;
+  gap: .5rem;
+  padding: .75rem;
+  border-top: 4px solid var(--kind, var(--border));
+  border-radius: var(--radius);
+  background: color-mix(in srgb, var(--kind, var(--border)) 10%, transparent);
+}
+
+.pile input { height: 3.5rem; font-size: 1.75rem; font-weight: 700; text-align: center }
+.pile.closed { place-content: center; justify-items: center; text-align: center }
+.steps { display: grid; grid-template-columns: auto auto 1fr; gap: .375rem }
+.steps button { min-height: 2.5rem; white-space: nowrap }
+.forecast { display: flex; flex-wrap: wrap; justify-content: space-between; gap: .25rem 1rem }

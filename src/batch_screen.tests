@@ -1,0 +1,120 @@
+import test_tabs { BrowserTab, css }
+import server/scenarios { becomes_true, wait }
+import ./floor
+import ./laundry { Crew, crew, dividing, order_for, shown_batch }
+import ./main { play }
+import ./orders
+import ./people { invited }
+
+with scenarios, test_tabs
+
+// The order has 5 pairs to spare, and batch 1, of 60, is ready to inspect.
+fn washed_batch() -> Crew {
+  team = crew()
+  _ = team.planner.send(Server.orders.enter(order_for("Harbor", 95, 100)))
+  team.wash(1)
+  team
+}
+
+fn forecast(tab: BrowserTab) -> List<Text> { tab.texts(css(".forecast p")) }
+
+fn outcome(tab: BrowserTab) -> List<Text> { tab.texts(css(".outcome dd")) }
+
+test "an inspector divides a batch once, whatever the network does, and sees what that did" {
+  play(() => {
+    tab = washed_batch().inspector.open_tab("/floor")
+    tab.click("Inspect batch 1")
+    expect forecast(tab) == ["60 pairs left to count."]
+    tab.type("Wash again", "12")
+    for _ in 0..3 { tab.click("Spoiled: one more") }
+    tab.click("Spoiled: one fewer")
+    expect forecast(tab) == ["46 pairs left to count.", "The order will have 3 pairs to spare."]
+    tab.click("Passed: the rest")
+    expect tab.value("Passed") == "46" and forecast(tab)[0] == "Every pair is counted."
+    tab.type("What was wrong (optional)", "Streaks")
+    tab.set_network(each(:ok, :lost_reply(1), :repeat(5s)))
+    tab.click("Divide the batch")
+    wait(45s)
+
+    expect outcome(tab) == ["46", "12", "2"] and tab.count(css(".alert")) == 0
+    expect tab.texts(css(".margin b")) == ["3"]
+    expect tab.texts(css(".legend .key"))
+      == ["46 passed", "52 unfinished", "2 spoiled", "95 required of 100"]
+    expect tab.attribute(css(".bar .spoiled"), "style") == "width: 2%;"
+    tab.click("batch 3")
+    expect tab.is_visible("12 pairs")
+      and tab.is_visible("Wash 2 of 2")
+      and tab.is_visible("Streaks")
+  })
+}
+
+test "counts that don't add up aren't saved" {
+  play(() => {
+    team = washed_batch()
+    tab = team.inspector.open_tab("/batches/1")
+    tab.type("Passed", "56")
+    tab.type("Spoiled", "40")
+    expect forecast(tab) == ["That's 36 pairs too many."]
+    tab.click("Divide the batch")
+    expect tab.is_visible("Those add up to 96, but the batch has 60.")
+    expect shown_batch(team.washer, 1).progress is :washed(_)
+  })
+}
+
+test "an inspector is asked before they sink an order, and the planner's board then warns" {
+  play(() => {
+    team = washed_batch()
+    (tab, board) = (team.inspector.open_tab("/batches/1"), team.planner.open_tab("/"))
+    tab.type("Spoiled", "6")
+    tab.click("Passed: the rest")
+    expect forecast(tab)[1] == "The order will be 1 pair short."
+    tab.click("Divide the batch")
+    tab.click("Count again")
+    expect shown_batch(team.washer, 1).progress is :washed(_) and board.count(css(".alert")) == 0
+
+    tab.click("Divide the batch")
+    tab.click("Spoil them")
+    expect outcome(tab) == ["54", "0", "6"] and tab.is_visible("Can't be filled")
+    expect becomes_true(2s, () => board.is_visible("1 order can no longer be filled."))
+  })
+}
+
+test "nothing can be sent back from a last wash, and losing just the spare pairs needs no question" {
+  play(() => {
+    team = washed_batch()
+    team.inspector.send(dividing(1, 50, 10, 0))
+    team.wash(3)
+    tab = team.inspector.open_tab("/batches/3")
+    expect tab.is_visible("This fabric can't bear another wash.")
+      and not tab.is_visible("Wash again")
+    tab.type("Spoiled", "5")
+    tab.type("Passed", "5")
+    tab.click("Divide the batch")
+    expect outcome(tab) == ["5", "0", "5"] and tab.is_visible("Tight")
+  })
+}
+
+test "an inspector whose counts arrive second is told, and shown the other's" {
+  play(() => {
+    team = washed_batch()
+    slow = invited("ivy", :inspector).0.open_tab("/batches/1")
+    slow.click("Passed: the rest")
+    slow.set_network(:late_request(2s))
+    slow.click("Divide the batch")
+    team.inspector.send(dividing(1, 50, 9, 1))
+    wait(10s)
+    expect slow.is_visible("ida divided this batch first. These are their counts, and not yours.")
+    expect outcome(slow) == ["50", "9", "1"]
+  })
+}
+
+test "a washer gets no form, and a batch that doesn't exist is explained" {
+  play(() => {
+    tab = washed_batch().washer.open_tab("/floor")
+    expect not tab.is_visible("Inspect batch 1")
+    tab.click("Batch 1")
+    expect tab.is_visible("This batch is waiting for an inspector.") and tab.count(css("form")) == 0
+    tab.visit("/batches/77")
+    expect tab.is_visible("There's no batch 77.")
+  })
+}

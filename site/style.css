@@ -28,6 +28,11 @@
   background: repeating-linear-gradient(125deg, #ffffff0d 0 2px, transparent 2px 5px), var(--denim);
 }
 
+/* The look spaces text for reading from top to bottom. These parts set their own gaps. */
+.compact :is(h2, h3, p, ul, header) { margin: 0 }
+
+.alert { max-width: none }
+.refusal { font-size: 1.25rem }
 .shell > header { border-bottom: 2px dashed var(--thread) }
 .me { display: flex; align-items: center; gap: .5rem; color: inherit; text-decoration: none; line-height: 1.2 }
 .me small { display: block; color: var(--muted-foreground) }

@@ -1,6 +1,5 @@
 import test_tabs { BrowserTab, css }
 import server/scenarios { becomes_true, wait }
-import ./floor
 import ./laundry { Crew, crew, dividing, order_for, shown_batch }
 import ./main { play }
 import ./orders

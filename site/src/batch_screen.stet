@@ -25,7 +25,9 @@ view BatchScreen(number: Int) at "/batches/{number}" in Shell {
         <span>{count_of_pairs(@batch.pairs)}</span>
         <WashCount wash={@batch.wash} limit={@found.order.terms.wash_limit}/>
         <LastStep progress={@batch.progress}/>
-        if @batch.parent is some(parent) { <a href="/batches/{parent}">"Sent back from batch {parent}"</a> }
+        if @batch.parent is some(parent) {
+          <a href="/batches/{parent}">"Sent back from batch {parent}"</a>
+        }
       </p>
     </hgroup>
     <a class="button" href="/floor"><Icon name={icons.arrow_left}/>"Back to the floor"</a>
@@ -69,8 +71,12 @@ view Outcome(verdict: Verdict) {
     <h2>"How it was divided"</h2>
     <dl class="stats">
       <div><dt class="key passed">"Passed"</dt><dd>{verdict.split.passed.with_commas()}</dd></div>
-      <div><dt class="key rewashed">"Sent back"</dt><dd>{verdict.split.rewashed.with_commas()}</dd></div>
-      <div><dt class="key spoiled">"Spoiled"</dt><dd>{verdict.split.spoiled.with_commas()}</dd></div>
+      <div>
+        <dt class="key rewashed">"Sent back"</dt><dd>{verdict.split.rewashed.with_commas()}</dd>
+      </div>
+      <div>
+        <dt class="key spoiled">"Spoiled"</dt><dd>{verdict.split.spoiled.with_commas()}</dd>
+      </div>
     </dl>
     <InspectorNote note={verdict.note}/>
     if verdict.rewash_batch is some(next) {
@@ -82,7 +88,7 @@ view Outcome(verdict: Verdict) {
 view OrderPanel(order: Summary) {
   live required = order.terms.required
 
-  <aside class="card stack">
+  <aside class="card stack compact">
     <div>
       <h2>{order.terms.customer}</h2>
       <p class="muted">"Order {order.number} · {order.terms.style}"</p>

@@ -6,6 +6,7 @@
   grid-template-columns: minmax(0, 15rem) minmax(0, 1fr) 10.5rem;
   align-items: center;
   gap: 1rem 2rem;
+  padding-block: .875rem;
   border-inline-start: 5px solid var(--unfinished);
 }
 

@@ -23,7 +23,7 @@ view BoardScreen() at "/" in Shell {
   if @board.is_empty() {
     <p class="empty">"There are no open orders. They appear here when a planner enters them."</p>
   }
-  <ol class="board">
+  <ol class="board compact">
     for order in @board { <OrderRow order={order}/> }
   </ol>
 }

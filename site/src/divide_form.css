@@ -12,5 +12,5 @@
 .pile input { height: 3.5rem; font-size: 1.75rem; font-weight: 700; text-align: center }
 .pile.closed { place-content: center; justify-items: center; text-align: center }
 .steps { display: grid; grid-template-columns: auto auto 1fr; gap: .375rem }
-.steps button { min-height: 2.5rem; white-space: nowrap }
+.steps button { min-height: 2.5rem; border: 1px solid var(--border); background: var(--card); white-space: nowrap }
 .forecast { display: flex; flex-wrap: wrap; justify-content: space-between; gap: .25rem 1rem }

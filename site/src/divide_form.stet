@@ -22,6 +22,7 @@ pub view DivideForm(batch: ShownBatch, order: Summary) {
     rewashed: if @may_rewash { @rewashed else 0 } else { 0 },
     spoiled: @spoiled else 0,
   }
+
   live uncounted = batch.pairs - @split.total()
   live spare = order.tally.spare(order.terms.required)
 
@@ -54,12 +55,16 @@ pub view DivideForm(batch: ShownBatch, order: Summary) {
       if @may_rewash {
         <Pile label="Wash again" kind="rewashed" count={edit @rewashed} uncounted={@uncounted}/>
       } else {
-        <p class="pile closed muted"><Icon name={icons.ban}/>"This fabric can't bear another wash."</p>
+        <p class="pile closed muted">
+          <Icon name={icons.ban}/>"This fabric can't bear another wash."
+        </p>
       }
       <Pile label="Passed" kind="passed" count={edit @passed} uncounted={@uncounted}/>
     </div>
-    <div class="forecast" role="status">
-      <p class.success={@uncounted == 0} class.danger={@uncounted < 0}><b>{describe_count(@uncounted)}</b></p>
+    <div class="forecast compact" role="status">
+      <p class.success={@uncounted == 0} class.danger={@uncounted < 0}>
+        <b>{describe_count(@uncounted)}</b>
+      </p>
       if @split.spoiled > 0 and @uncounted >= 0 {
         <p class.danger={@spare < @split.spoiled}>{describe_margin(@spare - @split.spoiled)}</p>
       }
@@ -87,15 +92,30 @@ view Pile(label: Str, kind: Literal, edit count: Count?, uncounted: Int) {
   }
 
   <div class="pile {kind}">
-    <div><label>{label} <input inputmode="numeric" placeholder="0" autocomplete="off" value={edit @count}/></label></div>
+    <div>
+      <label>
+        {label} <input inputmode="numeric" placeholder="0" autocomplete="off" value={edit @count}/>
+      </label>
+    </div>
     <div class="steps">
-      <button type="button" class="icon" aria-label="{label}: one fewer" disabled={(@count else 0) == 0} on.click={add(-1)}>
+      <button
+        type="button"
+        class="icon"
+        aria-label="{label}: one fewer"
+        disabled={(@count else 0) == 0}
+        on.click={add(-1)}
+      >
         <Icon name={icons.minus}/>
       </button>
       <button type="button" class="icon" aria-label="{label}: one more" on.click={add(1)}>
         <Icon name={icons.plus}/>
       </button>
-      <button type="button" aria-label="{label}: the rest" disabled={uncounted <= 0} on.click={add(uncounted)}>
+      <button
+        type="button"
+        aria-label="{label}: the rest"
+        disabled={uncounted <= 0}
+        on.click={add(uncounted)}
+      >
         "The rest"
       </button>
     </div>

@@ -1,4 +1,4 @@
-input[type=search] { width: 16rem }
+input[type=search] { flex: 0 1 18rem }
 .lane-picker > button { flex: 1 }
 
 .lanes { display: grid; grid-template-columns: repeat(auto-fit, minmax(14rem, 1fr)); align-items: start; gap: 1rem }

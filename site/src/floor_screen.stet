@@ -49,7 +49,7 @@ view FloorScreen(edit search: Text = "", edit lane: Lane? = none) at "/floor" in
       <button aria-pressed={choice == @chosen} on.click={@lane = choice}>{choice.title}</button>
     }
   </div>
-  <div class="lanes">
+  <div class="lanes compact">
     for each_lane in Lane.all {
       <LaneColumn
         lane={each_lane}
@@ -140,7 +140,10 @@ view OrderGroup(load: Workload, duties: List<Duty>, may_fold: Bool) {
 view BatchRow(batch: ShownBatch, wash_limit: Int, duties: List<Duty>) {
   <li class="batch" class.is-rewash={batch.wash > 1}>
     <div class="about">
-      <p class="batch-name"><a href="/batches/{batch.number}">"Batch {batch.number}"</a> " {count_of_pairs(batch.pairs)}"</p>
+      <p class="batch-name">
+        <a href="/batches/{batch.number}">"Batch {batch.number}"</a>
+        " {count_of_pairs(batch.pairs)}"
+      </p>
       <small class="facts">
         <WashCount wash={batch.wash} limit={wash_limit}/>
         <LastStep progress={batch.progress}/>

@@ -9,7 +9,7 @@ import ../../src/account
 import ./sign_in { SignInAgain }
 
 // Goes around every screen.
-view Layout(children: view()) {
+pub view Layout(children: view()) {
   <title>"Back Through the Wash"</title>
   if Server.session_ended { <SignInAgain/> }
 
@@ -23,8 +23,8 @@ view Layout(children: view()) {
   if Server.session_ended { <title>"Sign in again"</title> }
 }
 
-// Goes around the screens for someone who isn't in yet.
-pub view Doorway(children: view()) in Layout {
+// The frame for someone who isn't in yet.
+pub view Doorway(children: view()) {
   <div class="doorway">
     <aside class="denim">
       <Icon name={icons.washing_machine}/>
@@ -42,7 +42,7 @@ pub view Shell(children: view()) in Layout {
   task live { await Server.follow_changes() }
 
   <div class="shell">
-    <header>
+    <header class="dark denim">
       <a class="brand" href="/"><Icon name={icons.washing_machine}/>"Back Through the Wash"</a>
       <nav>
         <a href="/" aria-current={current_if("")}><Icon name={icons.gauge}/>"Board"</a>

@@ -21,7 +21,7 @@ view PeopleScreen() at "/people" in Shell {
     @everyone,
     person => person.id,
     @columns,
-    default_sort: "role,name",
+    default_sort: "role",
     is_paged: false,
   )
 

@@ -49,8 +49,10 @@ pub fn as_viewer(user: User) -> Viewer {
   Viewer { role }
 }
 
-// Each order with its number, oldest first.
-pub fn State.all_orders(self, _viewer: Viewer) -> List<(Int, Order)> { @orders.all().to_list() }
+// Each open order with its number, oldest first.
+pub fn State.open_orders(self, _viewer: Viewer) -> List<(Int, Order)> {
+  @orders.all_by(it => it.open).to_list()
+}
 
 // An order's batches with their numbers, oldest first.
 pub fn State.batches_of(self, _viewer: Viewer, order: Int) -> List<(Int, Batch)> {
@@ -60,3 +62,8 @@ pub fn State.batches_of(self, _viewer: Viewer, order: Int) -> List<(Int, Batch)>
 pub fn State.batch(self, _viewer: Viewer, number: Int) -> Batch { @find_batch(number) }
 
 pub fn State.order(self, _viewer: Viewer, number: Int) -> Order { @find_order(number) }
+
+// Newest first.
+pub fn State.history_of(self, _viewer: Viewer, order: Int) -> List<Entry> {
+  @history.all().under(order).reversed().values()
+}

@@ -1,10 +1,11 @@
-import calls { Seen }
+import calls { Edit, Seen }
 import server/access_test { Customer }
 import server/scenarios { anonymous }
 import server/two_worlds
+import ../share/terms { Terms }
 import ./account { joined, signed_in }
 import ./floor
-import ./laundry { Crew, order_for, shown_batch }
+import ./laundry { Crew, order_for, recounting, shown_batch, whole_order }
 import ./main { play }
 import ./people { invited }
 import ./orders
@@ -50,7 +51,10 @@ test "a newcomer can't tell that there's an order" with scenarios {
 
 // Each list says what a role may use, so that a route that's added later is refused too.
 const for_everyone = "/_calls/account/* /_calls/reset/* /_calls/session /_calls/sign_out"
-const for_viewers = "{for_everyone} /_calls/orders/board /_calls/floor/work /_calls/floor/one"
+
+const for_viewers =
+  "{for_everyone} /_calls/orders/board /_calls/orders/one /_calls/floor/work /_calls/floor/one"
+
 const for_washers = "/_calls/floor/start_wash /_calls/floor/put_back /_calls/floor/finish_wash"
 
 // This is called for each of two users, on one server.
@@ -77,13 +81,20 @@ fn set_up_users(name: Str) -> Customer {
   }
 }
 
-// These are the test's examples of the calls that only work on a batch at the right stage.
+// These are the test's examples of the calls that have to agree with what's saved.
 fn try_each_job(name: Str, team: Crew) {
   number = team.planner.send(Server.orders.enter(order_for(name, 90, 100)))
-  work = team.washer.send(Server.floor.work())
-  batch = (work.first_where(load => load.order.number == number)
-    else panic("it's open")).batches[0].number
+  batch = whole_order(team.planner, number).batches[0].number
+  _ = team.planner.send(recounting(batch + 1, 40, 41))
   team.washer.send(Server.floor.start_wash(batch))
   team.washer.send(Server.floor.put_back(Seen.of(shown_batch(team.washer, batch))))
   team.wash_and_divide(batch, 50, 8, 2)
+  order = whole_order(team.planner, number).summary
+  _ = team.planner.send(Server.orders.revise(number, Edit.of(order.terms, Terms {
+    ..order.terms,
+    required: 91,
+  })))
+
+  team.close(number, true)
+  team.close(number, false)
 }

@@ -3,7 +3,7 @@ part of state
 
 pub fn State.start_wash(edit self, tx: Tx, number: Int) {
   permit(tx, :wash)
-  batch = @find_batch(number)
+  batch = @find_open_batch(number)
   if batch.stage is not :waiting { fail @out_of_turn(number, batch) }
   @batches.put(number, Batch { ..batch, stage: :washing(stamp(tx)) })
 }
@@ -11,7 +11,7 @@ pub fn State.start_wash(edit self, tx: Tx, number: Int) {
 // For a batch that was started by mistake.
 pub fn State.put_back(edit self, tx: Tx, number: Int) {
   permit(tx, :wash)
-  batch = @find_batch(number)
+  batch = @find_open_batch(number)
   if batch.stage is not :washing(_) { fail @out_of_turn(number, batch) }
   @batches.put(number, Batch { ..batch, stage: :waiting })
 }
@@ -19,7 +19,7 @@ pub fn State.put_back(edit self, tx: Tx, number: Int) {
 // Any washer may finish a wash, since it can outlast the shift of the one who started it.
 pub fn State.finish_wash(edit self, tx: Tx, number: Int) {
   permit(tx, :wash)
-  batch = @find_batch(number)
+  batch = @find_open_batch(number)
   if batch.stage is not :washing(_) { fail @out_of_turn(number, batch) }
   @batches.put(number, Batch { ..batch, stage: :washed(stamp(tx)) })
 }
@@ -28,7 +28,7 @@ pub fn State.finish_wash(edit self, tx: Tx, number: Int) {
 // the batch already divided.
 pub fn State.divide(edit self, tx: Tx, number: Int, split: Split, note: Note) {
   permit(tx, :inspect)
-  batch = @find_batch(number)
+  batch = @find_open_batch(number)
   :washed(washed) = batch.stage else fail @out_of_turn(number, batch)
   var order = @find_order(batch.order)
   if split.refusal(batch.pairs, batch.wash, order.terms.wash_limit) is some(reason) {

@@ -1,12 +1,13 @@
 // What the scenes share.
-import calls { ExportCall }
+import calls { Edit, ExportCall, Seen }
 import time
 import server/scenarios { TestClient }
 import ../share/delivery { Delivery }
 import ../share/split { Split }
+import ../share/tally { Count }
 import ../share/terms { Terms }
 import ./floor
-import ./orders { NewOrder }
+import ./orders { NewOrder, WholeOrder }
 import ./people { invited }
 import ./shown { ShownBatch }
 
@@ -22,6 +23,19 @@ pub fn crew() -> Crew {
 
 pub fn shown_batch(viewer: TestClient, number: Int) -> ShownBatch {
   viewer.send(Server.floor.one(number)).batch
+}
+
+pub fn whole_order(viewer: TestClient, number: Int) -> WholeOrder {
+  viewer.send(Server.orders.one(number))
+}
+
+pub fn Crew.close(self, order: Int, is_closed: Bool) {
+  seen = Seen.of(whole_order(@planner, order).summary)
+  @planner.send(Server.orders.set_closed(seen, is_closed))
+}
+
+pub fn recounting(batch: Int, was: Count, now: Count) -> ExportCall<Count> {
+  Server.orders.recount(batch, Edit.of(was, now))
 }
 
 pub fn Crew.wash(self, batch: Int) {

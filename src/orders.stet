@@ -1,15 +1,34 @@
 // The orders, as the page reads and changes them.
+import calls { Edit, Seen }
 import server/backend { Tx, User }
+import ../share/amendment { Amendment }
 import ../share/delivery { Delivery }
+import ../share/tally { Count }
 import ../share/terms { Terms }
 import ./ranking
 import ./ranking { Summary }
 import ./shown
+import ./shown { ShownBatch, Signature }
 import ./state { as_viewer, State }
 
 export query board(user: User, db: State) -> List<Summary> {
-  orders = db.all_orders(as_viewer(user))
+  orders = db.open_orders(as_viewer(user))
   ranking.tightest_first(orders.map(((number, order)) => shown.summary(number, order)))
+}
+
+pub data HistoryLine { amendment: Amendment, signature: Signature }
+pub data WholeOrder { summary: Summary, batches: List<ShownBatch>, history: List<HistoryLine> }
+
+export query one(user: User, db: State, number: Int) -> WholeOrder {
+  viewer = as_viewer(user)
+  WholeOrder {
+    summary: shown.summary(number, db.order(viewer, number)),
+    batches: shown.batches_of(db, viewer, number),
+    history: db.history_of(viewer, number).map(entry => HistoryLine {
+      amendment: entry.amendment,
+      signature: shown.signature(db, entry.stamp),
+    }),
+  }
 }
 
 pub data NewOrder { terms: Terms, delivery: Delivery }
@@ -17,4 +36,44 @@ pub data NewOrder { terms: Terms, delivery: Delivery }
 // Returns the new order's number.
 export mutation enter(edit db: State, edit tx: Tx, order: NewOrder) -> Int {
   db.enter_order(tx, order.terms, order.delivery)
+}
+
+export mutation receive(edit db: State, edit tx: Tx, number: Int, delivery: Delivery) {
+  db.receive(tx, number, delivery)
+}
+
+export mutation revise(
+  user: User,
+  edit db: State,
+  edit tx: Tx,
+  number: Int,
+  change: Edit<Terms>,
+) -> Terms {
+  terms = change.over(db.order(as_viewer(user), number).terms)
+  db.revise(tx, number, terms)
+  terms
+}
+
+export mutation recount(
+  user: User,
+  edit db: State,
+  edit tx: Tx,
+  batch: Int,
+  change: Edit<Count>,
+) -> Count {
+  count = change.over(db.batch(as_viewer(user), batch).pairs)
+  db.recount(tx, batch, count)
+  count
+}
+
+export mutation set_closed(
+  user: User,
+  edit db: State,
+  edit tx: Tx,
+  seen: Seen<Summary>,
+  is_closed: Bool,
+) {
+  number = seen.value.number
+  seen.check_unchanged(shown.summary(number, db.order(as_viewer(user), number)))
+  db.set_closed(tx, number, is_closed)
 }

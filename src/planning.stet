@@ -10,7 +10,65 @@ pub fn State.enter_order(edit self, tx: Tx, take terms: Terms, delivery: Deliver
   number = first_order_number + @orders.size()
   @orders.insert(number, Order { terms })
   @load_batches(tx, number, delivery)
+  @record(tx, number, :entered(delivery.pairs))
   number
+}
+
+// For a later delivery, such as pairs to replace those that were spoiled.
+pub fn State.receive(edit self, tx: Tx, number: Int, delivery: Delivery) {
+  permit(tx, :plan)
+  _ = @find_open_order(number)
+  @load_batches(tx, number, delivery)
+  @record(tx, number, :received(delivery.pairs))
+}
+
+pub fn State.revise(edit self, tx: Tx, number: Int, terms: Terms) {
+  permit(tx, :plan)
+  order = @find_open_order(number)
+  if terms == order.terms { return }
+  if terms.wash_limit < order.highest_wash {
+    fail calls.invalid(
+      "Some pairs have already been sent to wash {order.highest_wash}, so the limit can't be lower.",
+      field: "wash_limit",
+    )
+  }
+
+  @orders.put(number, Order { ..order, terms })
+  @record(tx, number, :revised(order.terms, terms))
+}
+
+// Corrects the number received, while the batch is still dry. A count of 0 removes the batch.
+pub fn State.recount(edit self, tx: Tx, number: Int, count: Count) {
+  permit(tx, :plan)
+  batch = @find_open_batch(number)
+  if not batch.is_dry() {
+    fail calls.invalid("A batch can only be recounted before its first wash.")
+  }
+
+  if count == batch.pairs { return }
+  @add_received(batch.order, count - batch.pairs)
+  match Pairs.of(count) {
+    some(pairs) => @batches.put(number, Batch { ..batch, pairs })
+    none => @batches.remove(number)
+  }
+
+  @record(tx, batch.order, :recounted(number, batch.pairs, count))
+}
+
+// A closed order leaves the board and the floor, with its figures as they stand.
+pub fn State.set_closed(edit self, tx: Tx, number: Int, is_closed: Bool) {
+  permit(tx, :plan)
+  order = @find_order(number)
+  if order.is_closed == is_closed { return }
+  @orders.put(number, Order { ..order, is_closed })
+  @record(tx, number, if is_closed { :closed } else { :reopened })
+}
+
+fn State.record(edit self, tx: Tx, number: Int, take amendment: Amendment) {
+  var order = @find_order(number)
+  order.revision += 1
+  @history.insert((number, order.revision), Entry { amendment, stamp: stamp(tx) })
+  @orders.put(number, order)
 }
 
 fn State.load_batches(edit self, tx: Tx, number: Int, delivery: Delivery) {
@@ -22,17 +80,16 @@ fn State.load_batches(edit self, tx: Tx, number: Int, delivery: Delivery) {
   }
 
   for pairs in delivery.batch_sizes() {
-    var order = @find_order(number)
-    order.tally = with_received(order.tally, pairs)
-    @orders.put(number, order)
+    @add_received(number, pairs)
     _ = @add_batch(Batch { order: number, pairs, made_at: tx.now })
   }
 }
 
-fn with_received(tally: Tally, pairs: Pairs) -> Tally {
-  received = Count.of(tally.received + pairs) else fail calls.invalid(
-    "An order can't have more than {max_pairs.with_commas()} pairs.",
-    field: "pairs",
-  )
-  Tally { ..tally, received, unfinished: tally.unfinished + pairs }
+// `pairs` is negative if a recount has found fewer.
+fn State.add_received(edit self, number: Int, pairs: Int) {
+  order = @find_order(number)
+  received = Count.of(order.tally.received + pairs)
+    else fail calls.invalid("An order can't have more than {max_pairs.with_commas()} pairs.")
+  tally = Tally { ..order.tally, received, unfinished: order.tally.unfinished + pairs }
+  @orders.put(number, Order { ..order, tally })
 }

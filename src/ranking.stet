@@ -2,7 +2,13 @@
 import ../share/tally { Standing, Tally }
 import ../share/terms { Terms }
 
-pub data Summary { key number: Int, terms: Terms, tally: Tally }
+pub data Summary {
+  key number: Int,
+  terms: Terms,
+  tally: Tally,
+  is_closed: Bool = false,
+  revision: Int = 0,  // This tells an order that was closed and reopened from one that wasn't.
+}
 
 spec fn is_filled(order: Summary) -> Bool { order.tally.passed >= order.terms.required }
 

@@ -1,4 +1,5 @@
 // The rows that the server saves about the laundry's work.
+import ../share/amendment { Amendment }
 import ../share/split { Note, Split }
 import ../share/tally { Tally }
 import ../share/terms { Pairs, Terms, Washes }
@@ -7,10 +8,15 @@ pub data Order {
   terms: Terms,
   tally: Tally = Tally {},   // What its batches add up to.
   highest_wash: Washes = 1,  // The furthest wash that any of its pairs has been sent to.
+  is_closed: Bool = false,
+  revision: Int = 0,  // How many entries its history has.
 } where highest_wash <= terms.wash_limit
 
 // Who did something, by their user id, and when.
 pub data Stamp { by: Text, at: Moment }
+
+// What a planner did to an order. What was done to its batches on the floor is in their stages.
+pub data Entry { amendment: Amendment, stamp: Stamp }
 
 pub data Division { split: Split, note: Note, rewash_batch: Int?, washed: Stamp, inspected: Stamp }
   where (rewash_batch is none) == (split.rewashed == 0)
@@ -35,6 +41,9 @@ fn accounts_for(stage: Stage, pairs: Pairs) -> Bool {
 pub fn Batch.division(self) -> Division? {
   if @stage is :divided(division) { division } else { none }
 }
+
+// Whether its pairs have yet to go into a machine for the first time.
+pub fn Batch.is_dry(self) -> Bool { @wash == 1 and @stage is :waiting }
 
 // ## What a batch adds to each of its order's figures
 

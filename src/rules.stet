@@ -10,7 +10,7 @@ pub State is saved_state.Stored {
   // nothing is saved. To add a rule, copy one of these, and test it in state.tests.
   fn rules(before: State, after: State, edit tx: saved_state.Tx) {
     // A new table won't compile until it's listed here. Give it a rule, or write `name: _`.
-    State { names, orders, batches, last_batch_number: _ } = after
+    State { names, orders, batches, history, last_batch_number: _ } = after
 
     only_own_name = names.all_changes(before.names, (member_id, _, _) => member_id == tx.user_id)
     tx.guard_rule(
@@ -19,7 +19,9 @@ pub State is saved_state.Stored {
     )
 
     only_planners = may(tx, :plan) or orders.all_changes(before.orders, (_, was, now) => {
-      was?.terms == now?.terms and was?.tally.received == now?.tally.received
+      was?.terms == now?.terms
+        and was?.tally.received == now?.tally.received
+        and was?.is_closed == now?.is_closed
     })
 
     kept_planners = tx.keeps_rule("only a planner can enter or change an order", only_planners)
@@ -28,6 +30,22 @@ pub State is saved_state.Stored {
     orders_stay = orders.all_changes(before.orders, (_, _, order) => order is not none)
     kept_orders = tx.keeps_rule("an order is never removed", orders_stay)
     proved require kept_orders
+
+    is_kept =
+      history.all_changes(before.history, (_, was, now) => was is none and now?.stamp == stamp(tx))
+    kept_history = tx.keeps_rule("an order's history is only added to, in one's own name", is_kept)
+    proved require kept_history
+
+    only_open = orders.all_changes(before.orders, (_, was, now) => {
+      was?.is_closed != true or (was?.terms == now?.terms and was?.tally == now?.tally)
+    })
+      and batches.all_old_rows(
+        before.batches,
+        batch => before.orders.get(batch.order)?.is_closed != true,
+      )
+    kept_closed =
+      tx.keeps_rule("a closed order's terms, figures and batches stay as they are", only_open)
+    proved require kept_closed
 
     is_final = batches.all_old_rows(before.batches, batch => batch.stage is not :divided(_))
     kept_final = tx.keeps_rule("a batch is divided only once", is_final)
@@ -77,11 +95,13 @@ pub State is saved_state.Stored {
   }
 }
 
-// Whether the caller may change a batch in this way. It's none before it's made.
+// Whether the caller may change a batch in this way. It's none before it's made, and after
+// a recount has removed it.
 fn is_step(tx: Tx, was: Batch?, now: Batch?) -> Bool {
-  batch = now else return false
+  batch = now else return was?.is_dry() == true and may(tx, :plan)
   earlier = was
     else return batch.stage is :waiting and may(tx, if batch.wash == 1 { :plan } else { :inspect })
+  if earlier.is_dry() and batch.is_dry() { return batch.order == earlier.order and may(tx, :plan) }
   if not identical_but_for_stage(earlier, batch) { return false }
   match (earlier.stage, batch.stage) {
     (:waiting, :washing(done)) | (:washing(_), :washed(done)) =>

@@ -23,7 +23,10 @@ fn sample_state() -> State {
 
 // Returns the first rule that this edit breaks.
 fn broken_rule(role: Role, make_edit: fn(edit State)) -> Text? {
-  before = sample_state()
+  broken_rule_from(sample_state(), role, make_edit)
+}
+
+fn broken_rule_from(before: State, role: Role, make_edit: fn(edit State)) -> Text? {
   var after = copy before, tx = tx_of(role)
   make_edit(edit after)
   saved_state.run_rules(before, after, edit tx)
@@ -66,6 +69,26 @@ test "an order is never removed" {
   expect broken_rule(:manager, db => db.orders.remove(101)) == "an order is never removed"
 }
 
+test "an order's history is only added to, in one's own name" {
+  rule = "an order's history is only added to, in one's own name"
+  entry = Entry { amendment: :closed, stamp: stamp_of(:planner) }
+  expect broken_rule(:planner, db => db.history.put((101, 2), entry)) is none
+  expect broken_rule(:manager, db => db.history.put((101, 2), entry)) == rule
+  expect broken_rule(:planner, db => db.history.put((101, 1), entry)) == rule
+  expect broken_rule(:planner, db => db.history.remove((101, 1))) == rule
+}
+
+test "a closed order's terms, figures and batches stay as they are" {
+  rule = "a closed order's terms, figures and batches stay as they are"
+  var closed = sample_state()
+  closed.set_closed(tx_of(:planner), 101, true)
+  expect broken_rule_from(closed, :planner, db => db.edit_order(it => { it.terms.required = 1 }))
+    == rule
+  expect broken_rule_from(closed, :planner, db => db.add_received(101, 1)) == rule
+  expect broken_rule_from(closed, :washer, db => db.set_stage(1, :washing(stamp_of(:washer))))
+    == rule
+}
+
 test "a batch is divided only once" {
   rule = "a batch is divided only once"
   expect broken_rule(:manager, db => db.set_stage(3, :washed(stamp_of(:manager)))) == rule
@@ -79,6 +102,8 @@ test "a batch moves one step at a time, by whoever has that duty" {
   expect broken_rule(:washer, db => db.set_stage(1, :washing(stamp_of(:manager)))) == rule
   expect broken_rule(:planner, db => db.set_stage(1, :washing(stamp_of(:planner)))) == rule
   expect broken_rule(:washer, db => db.set_stage(2, :waiting)) == rule
+  expect broken_rule(:planner, db => db.batches.remove(each(2, 4))) == rule
+  expect broken_rule(:planner, db => db.edit_batch(4, batch => { batch.pairs = 4 })) == rule
   expect broken_rule(:manager, db => db.edit_batch(4, batch => { batch.wash = 3 })) == rule
   expect broken_rule(:inspector, db => db.divide_second()) is none
   expect broken_rule(each(Role.washer, Role.manager), db => db.divide_second()) == rule
@@ -113,11 +138,12 @@ test "no batch goes beyond its wash limit" {
   expect broken_rule(:planner, db => db.edit_order(order => { order.highest_wash = 1 })) == rule
 
   // Batch 4 goes back for a third wash, which the order doesn't record.
-  var before = sample_state(), tx = tx_of(:inspector)
+  var before = sample_state()
   before.set_stage(4, :washed(stamp_of(:washer)))
-  var after = copy before
-  after.divide(tx, 4, Split { passed: 0, rewashed: 5, spoiled: 0 }, "")
-  after.edit_order(order => { order.highest_wash = 2 })
-  saved_state.run_rules(before, after, edit tx)
-  expect tx.broken_rule is some(broken) and "{broken.text()}" == rule
+  broken = broken_rule_from(before, :inspector, db => {
+    db.divide(tx_of(:inspector), 4, Split { passed: 0, rewashed: 5, spoiled: 0 }, "")
+    db.edit_order(order => { order.highest_wash = 2 })
+  })
+
+  expect broken == rule
 }

@@ -31,7 +31,8 @@ pub data ShownBatch {
 }
 
 pub fn summary(number: Int, order: Order) -> Summary {
-  Summary { number, terms: order.terms, tally: order.tally }
+  Order { terms, tally, is_closed, revision, .. } = order
+  Summary { number, terms, tally, is_closed, revision }
 }
 
 pub fn signature(db: State, stamp: Stamp) -> Signature {

@@ -7,11 +7,12 @@ import server/backend { Tx, User }
 import server/members
 import server/saved_state
 import server/store
+import ../share/amendment { Amendment }
 import ../share/delivery { Delivery, max_batches_at_once }
 import ../share/split { Note, Split }
 import ../share/tally { Count, Tally }
 import ../share/terms { max_pairs, Pairs, Terms }
-import ./records { Batch, Division, Order, Stamp }
+import ./records { Batch, Division, Entry, Order, Stamp }
 import ./roles
 import ./roles { Role }
 
@@ -24,12 +25,21 @@ pub type UserName = Text
 pub type State {
   // By user id. Show these to others, and not email addresses.
   pub names: store.Table<Text, UserName> = store.Table(),
-  orders: store.Table<Int, Order> = store.Table(),                                 // by number
+  orders: store.Table<Int, Order, store.InMemory, OrderIndexes> = store.Table(),   // by number
   batches: store.Table<Int, Batch, store.InMemory, BatchIndexes> = store.Table(),  // by number
   last_batch_number: Int = 0,
+  history: store.Table<(Int, Int), Entry> = store.Table(),  // by order and revision
 }
 
 pub State is store.Tables
+
+pub data OrderIndexes { open: store.Index<Int> }
+
+pub OrderIndexes is store.Indexes<Int, Order> {
+  fn add_keys(edit self, number: Int, order: Order) {
+    if not order.is_closed { @open.add(number) }
+  }
+}
 
 pub data BatchIndexes { order: store.Index<Int> }
 
@@ -51,6 +61,22 @@ pub const store_options: saved_state.Options = saved_state.Options {
 
 fn State.find_order(self, number: Int) -> Order {
   @orders.get(number) else fail calls.not_found("There's no order {number}.")
+}
+
+fn State.find_open_order(self, number: Int) -> Order {
+  order = @find_order(number)
+  if order.is_closed {
+    fail calls.invalid("Order {number} has been closed. A planner can reopen it.")
+  }
+
+  order
+}
+
+// A batch that can be worked on, since its order is open.
+fn State.find_open_batch(self, number: Int) -> Batch {
+  batch = @find_batch(number)
+  _ = @find_open_order(batch.order)
+  batch
 }
 
 fn State.find_batch(self, number: Int) -> Batch {

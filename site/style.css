@@ -18,6 +18,8 @@
 .rewashed { --kind: var(--rewashed) }
 .spoiled { --kind: var(--spoiled) }
 
+.bar { display: flex; height: 1.125rem; background: var(--muted) }
+.bar > span { background: var(--kind); transition: width .4s }
 .legend { display: flex; flex-wrap: wrap; gap: .125rem 1rem; font-size: .8125rem; color: var(--muted-foreground) }
 .key { display: inline-flex; align-items: center; gap: .375rem; white-space: nowrap }
 .key::before { content: ""; width: .625rem; height: .625rem; border-radius: 2px; background: var(--kind) }

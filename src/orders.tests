@@ -84,6 +84,7 @@ test "a planner enters an order once, whatever the network does" with test_tabs 
     tab.set_network(each(:ok, :lost_request(1), :lost_reply(1)))
     tab.click("Enter the order")
     wait(45s)
+    expect tab.address() == "/orders/101"
     tab.visit("/")
     expect tab.texts(css(".key"))
       == ["0 passed", "130 unfinished", "0 spoiled", "120 required of 130"]

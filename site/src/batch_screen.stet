@@ -90,7 +90,7 @@ view OrderPanel(order: Summary) {
 
   <aside class="card stack compact">
     <div>
-      <h2>{order.terms.customer}</h2>
+      <h2><a href="/orders/{order.number}">{order.terms.customer}</a></h2>
       <p class="muted">"Order {order.number} · {order.terms.style}"</p>
     </div>
     <div class="outlook">

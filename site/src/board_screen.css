@@ -16,6 +16,9 @@
 
 .order-name { display: grid; gap: .125rem; overflow-wrap: anywhere }
 .order-name h2 { font-size: 1.125rem }
+.order-name a { color: inherit; text-decoration: none }
+.order-name a::after { content: ""; position: absolute; inset: 0; z-index: 1 }
+.order:hover { background: var(--muted) }
 .order-outlook { display: grid; justify-items: end; gap: .375rem; text-align: end }
 
 @media (width < 52rem) {

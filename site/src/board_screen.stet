@@ -49,7 +49,7 @@ view OrderRow(order: Summary) {
 
   <li class="card order is-{@standing.name}">
     <div class="order-name">
-      <h2>{@terms.customer}</h2>
+      <h2><a href="/orders/{order.number}">{@terms.customer}</a></h2>
       <p>{@terms.style}</p>
       <small class="facts">
         <span>"Order {order.number}"</span>

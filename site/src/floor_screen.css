@@ -11,6 +11,7 @@ small { color: var(--muted-foreground) }
 .group { border: 1px solid var(--border); border-radius: var(--radius); background: var(--card); overflow: hidden }
 .group > header { display: flex; align-items: start; justify-content: space-between; gap: .5rem; padding: .625rem .75rem; overflow-wrap: anywhere }
 .group h3 { font-size: .9375rem }
+.group h3 a:not(:hover) { color: inherit; text-decoration: none }
 .group ul { padding: 0; list-style: none }
 .unfold { width: 100%; border-top: 1px solid var(--border); border-radius: 0 }
 

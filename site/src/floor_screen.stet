@@ -119,7 +119,7 @@ view OrderGroup(load: Workload, duties: List<Duty>, may_fold: Bool) {
   <article class="group">
     <header>
       <div>
-        <h3>{@order.terms.customer}</h3>
+        <h3><a href="/orders/{@order.number}">{@order.terms.customer}</a></h3>
         <small>"Order {@order.number} · {@order.terms.style}"</small>
       </div>
       <MarginBadge tally={@order.tally} required={@order.terms.required}/>

@@ -31,7 +31,7 @@ view NewOrderForm() {
       number = await Server.orders.enter(form)
       form.reset()
       toasts.show("Order {number} is ready to wash.", kind: :success)
-      router.push("/")
+      router.push("/orders/{number}")
     }
   >
     <h2>"What's wanted"</h2>

@@ -40,6 +40,7 @@
 .me small { display: block; color: var(--muted-foreground) }
 .short-form { max-width: 28rem }
 .long-form { max-width: 42rem }
+.wide-dialog { width: 38rem }
 .fields { display: grid; grid-template-columns: repeat(auto-fit, minmax(9rem, 1fr)); gap: 1rem }
 .hint { margin-top: -.5rem; font-size: .8125rem }
 

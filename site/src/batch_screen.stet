@@ -9,6 +9,7 @@ import ./batch_parts { InspectorNote, LastStep, WashButtons, WashCount }
 import ./divide_form { DivideForm }
 import ./figures { count_of_pairs, Margin, StandingBadge, TallyBar }
 import ./layout { Shell }
+import ./recount_form { RecountForm }
 
 view BatchScreen(number: Int) at "/batches/{number}" in Shell {
   live me = await Server.account.me()
@@ -43,10 +44,15 @@ view BatchScreen(number: Int) at "/batches/{number}" in Shell {
           </p>
         }
         <Outcome verdict={verdict}/>
+      } else if @found.order.is_closed {
+        <p class="alert">"Order {@found.order.number} is closed, so nobody can work on this batch."</p>
       } else if @may_divide and @batch.progress is :washed(_) {
         <DivideForm batch={@batch} order={@found.order}/>
       } else {
         <Undivided batch={@batch} duties={@me.duties}/>
+        if @me.duties.has(:plan) and @batch.wash == 1 and @batch.progress is :waiting(_) {
+          <RecountForm batch={@batch} order_number={@found.order.number}/>
+        }
       }
     </div>
     <OrderPanel order={@found.order}/>

@@ -1,13 +1,16 @@
 // One order: its figures, where its pairs have gone, and what's been changed.
 import icons { Icon }
+import ../../src/account
 import ../../src/orders { WholeOrder }
 import ./batch_lines { BatchLines }
 import ./figures { count_of_pairs, DueDate, Margin, StandingBadge, TallyBar }
 import ./history { History }
 import ./layout { Shell }
+import ./order_actions { OrderActions }
 import ./wash_flow { WashFlow }
 
 view OrderScreen(number: Int) at "/orders/{number}" in Shell {
+  live me = await Server.account.me()
   live whole = await Server.orders.one(number)
   live order = @whole.summary
   live terms = @order.terms
@@ -26,6 +29,7 @@ view OrderScreen(number: Int) at "/orders/{number}" in Shell {
         }
       </p>
     </hgroup>
+    if @me.duties.has(:plan) { <OrderActions order={@order}/> }
   </header>
   <Warning whole={@whole}/>
   <div class="card overview compact">

@@ -1,0 +1,29 @@
+// Where a planner corrects the count of a batch that hasn't been washed yet.
+import calls { Edit }
+import editing { Draft }
+import router
+import widgets/toasts
+import ../../share/tally { Count }
+import ../../src/orders
+import ../../src/shown { ShownBatch }
+import ./layout { Field }
+
+pub view RecountForm(batch: ShownBatch, order_number: Int) {
+  live counted: Count = batch.pairs
+  var draft = Draft.of(@counted)
+
+  <form
+    class="card"
+    edits={edit @draft}
+    key={batch.number}
+    on.submit={
+      await Server.orders.recount(batch.number, form)
+      router.push("/orders/{order_number}")
+    }
+  >
+    <h2>"Was it miscounted?"</h2>
+    <Field label="Pairs in this batch" inputmode="numeric" value={edit @draft} required/>
+    <p class="muted hint">"This corrects the order's number received too. Enter 0 to remove the batch."</p>
+    <footer><button>"Save the count"</button></footer>
+  </form>
+}

@@ -49,7 +49,9 @@ pub fn as_viewer(user: User) -> Viewer {
   Viewer { role }
 }
 
-// Each open order with its number, oldest first.
+// Each order with its number, oldest first.
+pub fn State.all_orders(self, _viewer: Viewer) -> List<(Int, Order)> { @orders.all().to_list() }
+
 pub fn State.open_orders(self, _viewer: Viewer) -> List<(Int, Order)> {
   @orders.all_by(it => it.open).to_list()
 }

@@ -7,8 +7,9 @@ import ./account { joined, signed_in }
 import ./floor
 import ./laundry { Crew, order_for, recounting, shown_batch, whole_order }
 import ./main { play }
-import ./people { invited }
 import ./orders
+import ./people { invited }
+import ./shown { Progress, ShownBatch }
 
 // This fails if a user can see or change what's another's, or use what's only for another role. It
 // finds each export by itself. What the app is meant to share is listed here.
@@ -17,6 +18,7 @@ test "each route keeps users apart" with scenarios {
   access_test.run(play, set_up_users, [
     :shared("/_calls/account/join"),
     :shared("/_calls/reset/*"),
+    :shared("/_calls/order_book/page"),
     :shared("/_calls/orders/*"),
     :shared("/_calls/floor/*"),
   ])
@@ -37,23 +39,34 @@ test "only a manager can tell what someone's email address is" with scenarios {
   })
 }
 
+// The test would try signing in with the manager's password, which it has seen in the scene. That's
+// meant to let someone in, and its reply has a random token, so it's left out.
 test "a newcomer can't tell that there's an order" with scenarios {
   set_time_limit(5m)
-  two_worlds.run(play, worlds => {
-    (manager, newcomer) = (signed_in("manager"), joined("bo"))
+  two_worlds.run(play, except: ["POST /_calls/account/sign_in"], worlds => {
+    (manager, newcomer, order) = (signed_in("manager"), joined("bo"), order_for("Harbor", 90, 100))
     _ = worlds.secretly(
       owner: manager,
       outsiders: [newcomer, anonymous()],
-      () => manager.post_call(Server.orders.enter(order_for("Harbor", 90, 100))),
+      () => manager.post_call(Server.orders.enter(order)),
     )
+
+    // These compare a guess with what's saved, so the guesses here are right.
+    _ = newcomer.post_call(Server.orders.revise(101, Edit.of(order.terms, order.terms)))
+    _ = newcomer.post_call(recounting(1, 60, 61))
+    progress = Progress.waiting(Moment.epoch())
+    batch = ShownBatch { number: 1, pairs: 60, wash: 1, parent: none, sent_back_for: "", progress }
+    _ = newcomer.post_call(Server.floor.put_back(Seen.of(batch)))
   })
 }
 
 // Each list says what a role may use, so that a route that's added later is refused too.
 const for_everyone = "/_calls/account/* /_calls/reset/* /_calls/session /_calls/sign_out"
 
-const for_viewers =
-  "{for_everyone} /_calls/orders/board /_calls/orders/one /_calls/floor/work /_calls/floor/one"
+const for_viewers = """
+  {for_everyone} /_calls/order_book/page /_calls/orders/board /_calls/orders/one
+  /_calls/floor/work /_calls/floor/one
+  """
 
 const for_washers = "/_calls/floor/start_wash /_calls/floor/put_back /_calls/floor/finish_wash"
 
@@ -65,6 +78,7 @@ fn set_up_users(name: Str) -> Customer {
   (washer, _) = invited("washer-{name}", :washer)
   (inspector, _) = invited("inspector-{name}", :inspector)
   (leaver, leaver_id) = invited("left-{name}", :planner)
+  _ = leaver.send(Server.orders.enter(order_for("left-{name}", 9, 10)))
   try_each_job(name, Crew { planner, washer, inspector })
   Customer {
     people: [copy planner, copy washer, copy inspector],

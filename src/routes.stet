@@ -4,6 +4,7 @@ import server/http
 import ./account
 import ./account_mail
 import ./floor
+import ./order_book
 import ./orders
 import ./people
 import ./reset
@@ -20,6 +21,7 @@ pub fn config() -> http.Config {
 pub fn add(edit router: backend.Router) {
   account.add_routes(edit router)
   floor.add_routes(edit router)
+  order_book.add_routes(edit router)
   orders.add_routes(edit router)
   people.add_routes(edit router)
   reset.add_routes(edit router)

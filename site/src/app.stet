@@ -8,6 +8,7 @@ import ./batch_screen
 import ./board_screen
 import ./floor_screen
 import ./new_order_screen
+import ./order_book_screen
 import ./order_screen
 import ./people_screen
 import ./reset_screens

@@ -45,7 +45,9 @@ view BatchScreen(number: Int) at "/batches/{number}" in Shell {
         }
         <Outcome verdict={verdict}/>
       } else if @found.order.is_closed {
-        <p class="alert">"Order {@found.order.number} is closed, so nobody can work on this batch."</p>
+        <p class="alert">
+          "Order {@found.order.number} is closed, so nobody can work on this batch."
+        </p>
       } else if @may_divide and @batch.progress is :washed(_) {
         <DivideForm batch={@batch} order={@found.order}/>
       } else {

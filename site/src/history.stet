@@ -24,7 +24,8 @@ fn describe(amendment: Amendment) -> Text {
     :received(pairs) => "Received another {count_of_pairs(pairs)}"
     :revised(was, now) => "Changed {locale.list(differences(was, now))}"
     :recounted(batch, was, 0) => "Removed batch {batch}, of {count_of_pairs(was)}"
-    :recounted(batch, was, now) => "Recounted batch {batch} from {was.with_commas()} to {now.with_commas()}"
+    :recounted(batch, was, now) =>
+      "Recounted batch {batch} from {was.with_commas()} to {now.with_commas()}"
     :closed => "Closed"
     :reopened => "Reopened"
   }

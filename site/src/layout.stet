@@ -49,6 +49,9 @@ pub view Shell(children: view()) in Layout {
         <a href="/floor" aria-current={current_if("floor")}>
           <Icon name={icons.columns_3}/>"Floor"
         </a>
+        <a href="/orders" aria-current={current_if("orders")}>
+          <Icon name={icons.book_open}/>"All orders"
+        </a>
         if @me.may_manage_people {
           <a href="/people" aria-current={current_if("people")}>
             <Icon name={icons.users}/>"People"

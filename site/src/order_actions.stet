@@ -29,7 +29,9 @@ pub view OrderActions(order: Summary) {
       >
         <Icon name={icons.archive}/>"Close"
       </button>
-      <button class="ghost" on.click={@open_form = :terms}><Icon name={icons.pencil}/>"Edit"</button>
+      <button class="ghost" on.click={@open_form = :terms}>
+        <Icon name={icons.pencil}/>"Edit"
+      </button>
       <button class="primary" on.click={@open_form = :delivery}>
         <Icon name={icons.package_plus}/>"Receive more"
       </button>
@@ -49,7 +51,11 @@ fn confirm_closing(order: Summary) -> Bool {
     detail += " Nobody will be able to work on the unfinished {count_of_pairs(tally.unfinished)}."
   }
 
-  await dialog.confirm("Close order {order.number}?", detail: "{detail} You can reopen it.", accept: "Close the order")
+  await dialog.confirm(
+    "Close order {order.number}?",
+    detail: "{detail} You can reopen it.",
+    accept: "Close the order",
+  )
 }
 
 view DeliveryDialog(order: Summary, on.close) {

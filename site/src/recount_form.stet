@@ -2,7 +2,6 @@
 import calls { Edit }
 import editing { Draft }
 import router
-import widgets/toasts
 import ../../share/tally { Count }
 import ../../src/orders
 import ../../src/shown { ShownBatch }
@@ -23,7 +22,9 @@ pub view RecountForm(batch: ShownBatch, order_number: Int) {
   >
     <h2>"Was it miscounted?"</h2>
     <Field label="Pairs in this batch" inputmode="numeric" value={edit @draft} required/>
-    <p class="muted hint">"This corrects the order's number received too. Enter 0 to remove the batch."</p>
+    <p class="muted hint">
+      "This corrects the order's number received too. Enter 0 to remove the batch."
+    </p>
     <footer><button>"Save the count"</button></footer>
   </form>
 }

@@ -32,7 +32,9 @@ fn rounds_of(batches: [ShownBatch]) -> List<Round> {
 
 pub view WashFlow(batches: List<ShownBatch>, wash_limit: Int) {
   <ol class="rounds compact">
-    for round in rounds_of(batches) { <RoundBar round={round} is_last={round.wash == wash_limit}/> }
+    for round in rounds_of(batches) {
+      <RoundBar round={round} is_last={round.wash == wash_limit}/>
+    }
   </ol>
 }
 
@@ -41,7 +43,9 @@ view RoundBar(round: Round, is_last: Bool) {
 
   <li class="round">
     <p class="round-name">
-      <b>"Wash {round.wash}" if is_last { " (last)" }</b>
+      <b>
+        "Wash {round.wash}" if is_last { " (last)" }
+      </b>
       " "
       <small>{count_of_pairs(round.pairs)}</small>
     </p>
@@ -49,7 +53,9 @@ view RoundBar(round: Round, is_last: Bool) {
       <span class="key passed">"{round.passed.with_commas()} passed"</span>
       <span class="key spoiled">"{round.spoiled.with_commas()} spoiled"</span>
       <span class="key unfinished">"{round.unfinished.with_commas()} unfinished"</span>
-      if not is_last { <span class="key rewashed">"{round.rewashed.with_commas()} sent back"</span> }
+      if not is_last {
+        <span class="key rewashed">"{round.rewashed.with_commas()} sent back"</span>
+      }
     </p>
     <div class="bar" aria-hidden="true">
       <span class="passed" style.width="{percent(round.passed, round.pairs)}%"></span>

@@ -36,6 +36,7 @@
 .alert { max-width: none }
 .refusal { font-size: 1.25rem }
 .shell > header { border-bottom: 2px dashed var(--thread) }
+.short-count { padding: 0 .375rem; border-radius: 1rem; background: #c9372c; color: white; font-size: .75rem; font-weight: 600; white-space: nowrap }
 .me { display: flex; align-items: center; gap: .5rem; color: inherit; text-decoration: none; line-height: 1.2 }
 .me small { display: block; color: var(--muted-foreground) }
 .short-form { max-width: 28rem }

@@ -65,7 +65,7 @@ const for_everyone = "/_calls/account/* /_calls/reset/* /_calls/session /_calls/
 
 const for_viewers = """
   {for_everyone} /_calls/order_book/page /_calls/orders/board /_calls/orders/one
-  /_calls/floor/work /_calls/floor/one
+  /_calls/orders/short_count /_calls/floor/work /_calls/floor/one
   """
 
 const for_washers = "/_calls/floor/start_wash /_calls/floor/put_back /_calls/floor/finish_wash"

@@ -81,3 +81,16 @@ test "a washer whose press arrives second is told who has the batch" {
     expect slow.has_text(css("body"), "Batch 7 is in the machine. wes started it.")
   })
 }
+
+test "a washer on the floor is warned when an order goes short, until it's closed" {
+  play(() => {
+    team = busy_floor()
+    tab = team.washer.open_tab("/floor")
+    expect tab.count(css(".short-count")) == 0
+    team.wash_and_divide(8, 9, 0, 3)
+    expect becomes_true(2s, () => tab.texts(css(".short-count")) == ["1 short"])
+    expect tab.texts(css(".group .badge")) == ["2 short", "50 to spare"]
+    team.close(102, true)
+    expect becomes_true(2s, () => tab.count(css(".short-count")) == 0)
+  })
+}

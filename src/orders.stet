@@ -16,6 +16,11 @@ export query board(user: User, db: State) -> List<Summary> {
   ranking.tightest_first(orders.map(((number, order)) => shown.summary(number, order)))
 }
 
+// How many of the open orders can no longer be filled.
+export query short_count(user: User, db: State) -> Int {
+  board(user, db).count(order => order.tally.standing(order.terms.required) == :short)
+}
+
 pub data HistoryLine { amendment: Amendment, signature: Signature }
 pub data WholeOrder { summary: Summary, batches: List<ShownBatch>, history: List<HistoryLine> }
 

@@ -6,6 +6,7 @@ import widgets/dialog
 import widgets/toasts
 import widgets/tooltips
 import ../../src/account
+import ../../src/orders
 import ./sign_in { SignInAgain }
 
 // Goes around every screen.
@@ -44,20 +45,7 @@ pub view Shell(children: view()) in Layout {
   <div class="shell">
     <header class="dark denim">
       <a class="brand" href="/"><Icon name={icons.washing_machine}/>"Back Through the Wash"</a>
-      <nav>
-        <a href="/" aria-current={current_if("")}><Icon name={icons.gauge}/>"Board"</a>
-        <a href="/floor" aria-current={current_if("floor")}>
-          <Icon name={icons.columns_3}/>"Floor"
-        </a>
-        <a href="/orders" aria-current={current_if("orders")}>
-          <Icon name={icons.book_open}/>"All orders"
-        </a>
-        if @me.may_manage_people {
-          <a href="/people" aria-current={current_if("people")}>
-            <Icon name={icons.users}/>"People"
-          </a>
-        }
-      </nav>
+      if @me.role != :newcomer { <Navigation may_manage_people={@me.may_manage_people}/> }
       <div class="row">
         <a class="me" href="/account" aria-label="Your account">
           <Avatar name={@me.name}/>
@@ -75,6 +63,27 @@ pub view Shell(children: view()) in Layout {
     </header>
     <main class="flow">children()</main>
   </div>
+}
+
+// The count of short orders is here so that people are warned on whichever screen they're working.
+view Navigation(may_manage_people: Bool) {
+  live short_count = Server.orders.short_count()
+
+  <nav>
+    <a href="/" aria-current={current_if("")}>
+      <Icon name={icons.gauge}/>"Board"
+      if @short_count is some(count) and count > 0 {
+        <span class="short-count" data-tip="{count.with_noun("order", "orders")} can no longer be filled">
+          "{count} short"
+        </span>
+      }
+    </a>
+    <a href="/floor" aria-current={current_if("floor")}><Icon name={icons.columns_3}/>"Floor"</a>
+    <a href="/orders" aria-current={current_if("orders")}><Icon name={icons.book_open}/>"All orders"</a>
+    if may_manage_people {
+      <a href="/people" aria-current={current_if("people")}><Icon name={icons.users}/>"People"</a>
+    }
+  </nav>
 }
 
 fn current_if(section: Str) -> Literal? {

@@ -1,0 +1,163 @@
+// Random days at the laundry, compared with a plain model that follows each pair by itself. The
+// rules would all hold if every change were refused, so this also checks which ones are accepted.
+
+type Few = Int where 0 <= it <= 4
+type Pick = Int where 0 <= it <= 7
+
+// `pick` chooses one of the batches. An inspector passes whatever they don't send back or spoil.
+type Step =
+  | receive(pairs: Few)
+  | set_limit(extra_washes: Few)
+  | recount(pick: Pick, count: Few)
+  | wash(pick: Pick)
+  | inspect(pick: Pick, rewashed: Few, spoiled: Few)
+  | wash_and_inspect(pick: Pick, rewashed: Few, spoiled: Few)
+
+type Fate = dirty | washed | passed | spoiled
+
+data Pair { batch: Int, washes: Int = 0, fate: Fate = :dirty }
+
+type Model { pairs: List<Pair> = [], wash_limit: Int = 2, batch_count: Int = 0 }
+
+fn Model.in_batch(self, batch: Int, fate: Fate) -> Int {
+  @pairs.count(pair => pair.batch == batch and pair.fate == fate)
+}
+
+fn Model.with_fate(self, fate: Fate) -> Int { @pairs.count(pair => pair.fate == fate) }
+
+fn Model.add_pairs(edit self, batch: Int, count: Int) { @pairs.grow_by(count, Pair { batch }) }
+
+// ## The model's steps, each of which returns whether it was allowed
+
+fn Model.set_limit(edit self, limit: Int) -> Bool {
+  if @pairs.any(pair => pair.washes + (if pair.fate == :dirty { 1 } else { 0 }) > limit) {
+    return false
+  }
+
+  @wash_limit = limit
+  true
+}
+
+fn Model.recount(edit self, batch: Int, count: Int) -> Bool {
+  if not @pairs.any(pair => pair.batch == batch and pair.washes == 0) { return false }
+  @pairs.retain(pair => pair.batch != batch)
+  @add_pairs(batch, count)
+  true
+}
+
+fn Model.wash(edit self, batch: Int) -> Bool {
+  if @in_batch(batch, :dirty) == 0 { return false }
+  for edit pair in @pairs {
+    if pair.batch == batch {
+      pair = Pair { batch, washes: pair.washes + 1, fate: :washed }
+    }
+  }
+
+  true
+}
+
+fn Model.inspect(edit self, batch: Int, rewashed: Int, spoiled: Int) -> Bool {
+  size = @in_batch(batch, :washed)
+  is_worn_out = @pairs.any(pair => pair.batch == batch and pair.washes >= @wash_limit)
+  if size == 0 or rewashed + spoiled > size or (rewashed > 0 and is_worn_out) { return false }
+  if rewashed > 0 { @batch_count += 1 }
+  var seen = 0
+  for edit pair in @pairs {
+    if pair.batch != batch { continue }
+    seen += 1
+    if seen <= rewashed {
+      pair = Pair { batch: @batch_count, washes: pair.washes }
+    } else {
+      pair.fate = if seen <= rewashed + spoiled { :spoiled } else { :passed }
+    }
+  }
+
+  true
+}
+
+// ## Both together
+
+type Day { db: State = State {}, model: Model = Model {} }
+
+fn manager() -> Tx {
+  saved_state.fake_tx("manager", Moment.epoch(), Role.manager.rank())
+}
+
+fn terms_with(wash_limit: Int) -> Terms {
+  Terms { customer: "Harbor", style: "Slim", required: 10, wash_limit }
+}
+
+// As in the store, a change that fails saves nothing, and any other has to follow the rules.
+fn State.accepts(edit self, change: fn(edit State) fails calls.CallError) -> Bool {
+  var after = copy self, tx = manager()
+  change(edit after) catch _ { return false }
+  saved_state.run_rules(self, after, edit tx)
+  expect tx.broken_rule is none
+  self = after
+  true
+}
+
+fn Day.wash(edit self, batch: Int) {
+  is_accepted = @db.accepts(db => db.start_wash(manager(), batch))
+    and @db.accepts(db => db.finish_wash(manager(), batch))
+  expect is_accepted == @model.wash(batch)
+}
+
+fn Day.inspect(edit self, batch: Int, rewashed: Few, spoiled: Few) {
+  split = Split {
+    passed: max(0, @model.in_batch(batch, :washed) - rewashed - spoiled),
+    rewashed,
+    spoiled,
+  }
+
+  expect @db.accepts(db => db.divide(manager(), batch, split, ""))
+    == @model.inspect(batch, rewashed, spoiled)
+}
+
+// The newest batches are the likeliest to be picked, so that pairs often reach their last wash.
+fn Day.picked(self, pick: Pick) -> Int { @model.batch_count - pick / 3 }
+
+fn Day.take_step(edit self, step: Step) {
+  match step {
+    :receive(extra) => {
+      expect @db.accepts(db => db.receive(manager(), 101, Delivery {
+        pairs: 6 + extra,
+        batch_size: 10,
+      }))
+
+      @model.batch_count += 1
+      @model.add_pairs(@model.batch_count, 6 + extra)
+    }
+    :set_limit(extra) => {
+      expect @db.accepts(db => db.revise(manager(), 101, terms_with(1 + extra)))
+        == @model.set_limit(1 + extra)
+    }
+    :recount(pick, count) => {
+      batch = @picked(pick)
+      expect @db.accepts(db => db.recount(manager(), batch, count)) == @model.recount(batch, count)
+    }
+    :wash(pick) => @wash(@picked(pick))
+    :inspect(pick, rewashed, spoiled) => @inspect(@picked(pick), rewashed, spoiled)
+    :wash_and_inspect(pick, rewashed, spoiled) => {
+      @wash(@picked(pick))
+      @inspect(@picked(pick), rewashed, spoiled)
+    }
+  }
+}
+
+test "an order's figures are what following each pair gives" (steps: List<Step>) {
+  var day = Day {}
+  _ = day.db.enter_order(manager(), terms_with(2), Delivery { pairs: 12, batch_size: 12 })
+  day.model.batch_count = 1
+  day.model.add_pairs(1, 12)
+  for step in steps {
+    day.take_step(step)
+    expect day.model.pairs.all(pair => pair.washes <= day.model.wash_limit)
+    expect day.db.find_order(101).tally == Tally {
+      received: day.model.pairs.size,
+      passed: day.model.with_fate(:passed),
+      spoiled: day.model.with_fate(:spoiled),
+      unfinished: day.model.with_fate(:dirty) + day.model.with_fate(:washed),
+    }
+  }
+}

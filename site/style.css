@@ -34,24 +34,32 @@
 .compact :is(h2, h3, p, ul, header) { margin: 0 }
 
 .alert { max-width: none }
-.refusal { font-size: 1.25rem }
-.shell > header { border-bottom: 2px dashed var(--thread) }
-.short-count { padding: 0 .375rem; border-radius: 1rem; background: #c9372c; color: white; font-size: .75rem; font-weight: 600; white-space: nowrap }
+.refusal h1 { font-size: 1.25rem }
+
+.shell > header { border-bottom: 2px dashed var(--thread); --muted-foreground: #c5d0ea }
+.shell > header nav a:is(:hover, [aria-current]) { background: #ffffff24 }
+.shell > header nav [aria-current] svg { color: var(--thread) }
+.short-count { margin-inline-start: .375rem; padding: .0625rem .375rem; border-radius: 1rem; background: #c9372c; color: white; font-size: .85em; font-weight: 600; white-space: nowrap }
 .me { display: flex; align-items: center; gap: .5rem; color: inherit; text-decoration: none; line-height: 1.2 }
 .me small { display: block; color: var(--muted-foreground) }
 .short-form { max-width: 28rem }
 .long-form { max-width: 42rem }
 .wide-dialog { width: 38rem }
 .fields { display: grid; grid-template-columns: repeat(auto-fit, minmax(9rem, 1fr)); gap: 1rem }
-.hint { margin-top: -.5rem; font-size: .8125rem }
+.hint { margin-block: -.5rem 0; font-size: .8125rem }
 
 .doorway { display: grid; grid-template-columns: 1fr 1fr; min-height: 100dvh }
 .doorway > aside { display: grid; align-content: center; gap: 1rem; padding: 4rem; font-size: 1.125rem; outline: 2px dashed var(--thread); outline-offset: -1rem }
 .doorway > aside svg { width: 3.5rem; height: 3.5rem; color: var(--thread) }
-.doorway-title { font-size: clamp(1.75rem, 4vw, 3rem); font-weight: 700; line-height: 1.1; letter-spacing: -.02em }
+.doorway-title { margin: 0; font-size: clamp(1.75rem, 4vw, 3rem); font-weight: 700; line-height: 1.1; letter-spacing: -.02em }
 .doorway > main { place-self: center; width: min(26rem, 100%); padding: 1.5rem 1rem }
 
+@media (width < 60rem) {
+  .my-name { display: none }
+}
+
 @media (width < 48rem) {
+  .shell > header nav { background: var(--denim) }
   .doorway { grid-template-columns: 1fr; align-content: start }
   .doorway > aside { padding: 2.5rem }
 }

@@ -38,7 +38,7 @@ test "an inspector divides a batch once, whatever the network does, and sees wha
     expect outcome(tab) == ["46", "12", "2"] and tab.count(css(".alert")) == 0
     expect tab.texts(css(".margin b")) == ["3"]
     expect tab.texts(css(".legend .key"))
-      == ["46 passed", "52 unfinished", "2 spoiled", "95 required of 100"]
+      == ["46 passed", "52 unfinished", "2 spoiled", "95 required of 100 received"]
     expect tab.attribute(css(".bar .spoiled"), "style") == "width: 2%;"
     tab.click("batch 3")
     expect tab.is_visible("12 pairs")
@@ -115,5 +115,15 @@ test "a washer gets no form, and a batch that doesn't exist is explained" {
     expect tab.is_visible("This batch is waiting for an inspector.") and tab.count(css("form")) == 0
     tab.visit("/batches/77")
     expect tab.is_visible("There's no batch 77.")
+  })
+}
+
+test "a double click on Start doesn't finish the wash too" {
+  play(() => {
+    team = washed_batch()
+    tab = team.washer.open_tab("/batches/2")
+    tab.double_click("Start batch 2")
+    wait(2s)
+    expect tab.is_visible("This batch is being washed.")
   })
 }

@@ -1,4 +1,4 @@
-import test_tabs { BrowserTab, css }
+import test_tabs { BrowserTab, css, role }
 import server/scenarios { becomes_true, wait }
 import ./account { signed_in }
 import ./laundry { Crew, crew, order_for }
@@ -92,5 +92,15 @@ test "a washer on the floor is warned when an order goes short, until it's close
     expect tab.texts(css(".group .badge")) == ["2 short", "50 to spare"]
     team.close(102, true)
     expect becomes_true(2s, () => tab.count(css(".short-count")) == 0)
+  })
+}
+
+test "a phone opens on its owner's lane, and can switch to another" {
+  play(() => {
+    tab = busy_floor().inspector.open_tab("/floor")
+    tab.resize(390, 800)
+    expect tab.is_visible("Nothing is waiting for an inspector.") and not tab.is_visible("Batch 8")
+    tab.click(role(:button, "To wash"))
+    expect tab.is_visible("Batch 8") and not tab.overflows_horizontally(css("html"))
   })
 }

@@ -32,7 +32,7 @@ test "an order's screen follows its pairs through each wash" {
     tab.click("Harbor")
     expect tab.texts(css(".margin b")) == ["3"]
     expect tab.texts(css(".tally .key"))
-      == ["84 passed", "109 unfinished", "7 spoiled", "190 required of 200"]
+      == ["84 passed", "109 unfinished", "7 spoiled", "190 required of 200 received"]
     expect widths(tab, ".tally .bar")
       == ["width: 42%;", "width: 54.5%;", "width: 3.5%;", "inset-inline-start: 95%;"]
 
@@ -137,11 +137,11 @@ test "a planner recounts a dry batch or removes it, and can't once it's wet" {
     tab = order_under_way().planner.open_tab("/batches/4")
     tab.type("Pairs in this batch", "48")
     tab.click("Save the count")
-    expect tab.address() == "/orders/101" and tab.is_visible("190 required of 198")
+    expect tab.address() == "/orders/101" and tab.is_visible("190 required of 198 received")
     tab.visit("/batches/4")
     tab.type("Pairs in this batch", "0")
     tab.click("Save the count")
-    expect tab.address() == "/orders/101" and tab.is_visible("190 required of 150")
+    expect tab.address() == "/orders/101" and tab.is_visible("190 required of 150 received")
     expect history(tab)[..2] == ["Removed batch 4, of 48 pairs", "Recounted batch 4 from 50 to 48"]
     tab.visit(each("/batches/3", "/batches/7"))
     expect not tab.is_visible("Save the count")

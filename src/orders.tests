@@ -87,7 +87,7 @@ test "a planner enters an order once, whatever the network does" with test_tabs 
     expect tab.address() == "/orders/101"
     tab.visit("/")
     expect tab.texts(css(".key"))
-      == ["0 passed", "130 unfinished", "0 spoiled", "120 required of 130"]
+      == ["0 passed", "130 unfinished", "0 spoiled", "120 required of 130 received"]
   })
 }
 

@@ -49,7 +49,8 @@ test "a newcomer sees the board once a manager gives them a role" with scenarios
     expect office.texts(css(".alert")) == ["1 newcomer is waiting for a role."]
     office.click("Change bo@example.com")
     office.click("Make inspector")
-    expect becomes_true(15s, () => tab.is_visible("Inspector"))
+    expect becomes_true(15s, () => tab.is_visible("Orders in the laundry"))
+    expect tab.is_visible("Inspector")
     expect not tab.is_visible("People")
   })
 }

@@ -1,6 +1,7 @@
 // The page. Each screen is a view with an address. To add one, write it in a file of its own and
 // import that file here.
 import calls { CallError }
+import icons { Icon }
 import site
 import ./layout { Doorway, Layout }
 import ./account_screen
@@ -20,18 +21,14 @@ const config = site.Config {}
 // This takes a screen's place if there's no such address, or if a query that the screen awaits is
 // refused.
 view ErrorPage(error: CallError) at else in Layout {
-  <Doorway>
-    // If a session has just ended, the layout is already offering a sign-in.
-    if error.kind is :signed_out and not Server.session_ended {
-      <SignInForm/>
-    } else {
-      <div class="card stack">
-        <h1 class="refusal">{error.message}</h1>
-        <div class="row">
-          <a class="button" href="/">"Go to the board"</a>
-          <button class="ghost" on.click={Server.sign_out("/")}>"Sign out"</button>
-        </div>
-      </div>
-    }
-  </Doorway>
+  // If a session has just ended, the layout is already offering a sign-in.
+  if error.kind is :signed_out and not Server.session_ended {
+    <Doorway><SignInForm/></Doorway>
+  } else {
+    <div class="empty refusal">
+      <Icon name={icons.washing_machine}/>
+      <h1>{error.message}</h1>
+      if error.kind is :not_found { <a class="button" href="/">"Go to the board"</a> }
+    </div>
+  }
 }

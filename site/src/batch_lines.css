@@ -1,6 +1,6 @@
-.lines { display: flex; flex-wrap: wrap; gap: .5rem 1.5rem; padding: 0; list-style: none }
+.lines { display: flex; flex-wrap: wrap; gap: .5rem; padding: 0; list-style: none }
 .line { display: flex; flex-wrap: wrap; align-items: center; gap: .5rem .25rem; margin: 0; color: var(--rewashed) }
-.line.has-rewash { width: 100%; order: -1 }
+.line.has-rewash { width: 100%; order: -1; padding-bottom: .5rem; border-bottom: 1px solid var(--border) }
 .line > :global(svg) { width: 1rem }
 
 .tile {

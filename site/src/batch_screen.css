@@ -1,4 +1,4 @@
 .columns { align-items: start }
-.whereabouts { flex: 1 }
+.whereabouts { flex: 1; max-width: none }
 .outlook { display: flex; align-items: start; justify-content: space-between; gap: 1rem }
 aside { overflow-wrap: anywhere }

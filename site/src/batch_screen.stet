@@ -1,5 +1,6 @@
 // One batch. An inspector divides it here, and anyone can see what became of it.
 import icons { Icon }
+import locale
 import ../../src/account
 import ../../src/floor
 import ../../src/ranking { Summary }
@@ -90,6 +91,10 @@ view Outcome(verdict: Verdict) {
     if verdict.rewash_batch is some(next) {
       <p>"What was sent back is now " <a href="/batches/{next}">"batch {next}"</a> "."</p>
     }
+    <small class="facts">
+      <span>"Washed by {verdict.washed.name}, {locale.date_time(verdict.washed.at)}"</span>
+      <span>"Divided by {verdict.inspected.name}, {locale.date_time(verdict.inspected.at)}"</span>
+    </small>
   </div>
 }
 

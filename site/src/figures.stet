@@ -59,7 +59,7 @@ pub view TallyBar(tally: Tally, required: Pairs) {
       <span class="key unfinished">"{tally.unfinished.with_commas()} unfinished"</span>
       <span class="key spoiled">"{tally.spoiled.with_commas()} spoiled"</span>
       <span class="key mark">
-        "{required.with_commas()} required of {tally.received.with_commas()}"
+        "{required.with_commas()} required of {tally.received.with_commas()} received"
       </span>
     </p>
   </div>

@@ -1,7 +1,7 @@
 input[type=search] { flex: 0 1 18rem }
-.lane-picker > button { flex: 1 }
+.lane-picker { display: none }
 
-.lanes { display: grid; grid-template-columns: repeat(auto-fit, minmax(14rem, 1fr)); align-items: start; gap: 1rem }
+.lanes { display: grid; grid-template-columns: repeat(3, minmax(0, 1fr)); align-items: start; gap: 1rem }
 .lane { padding: .75rem; border: 0; border-radius: var(--radius); background: var(--muted); outline: 0 }
 .lane > * + * { margin-top: .75rem }
 .lane > header { display: flex; flex-wrap: wrap; align-items: baseline; justify-content: space-between; padding-inline: .25rem }
@@ -19,3 +19,11 @@ small { color: var(--muted-foreground) }
 .batch.is-rewash { box-shadow: inset 3px 0 var(--rewashed) }
 .about { display: grid; flex: 1; gap: .125rem; min-width: 0 }
 .batch-name a { margin-inline-end: .25rem; font-weight: 600 }
+
+@media (width < 62rem) {
+  input[type=search] { flex-grow: 1 }
+  .lane-picker { display: flex; width: 100% }
+  .lane-picker > button { flex: 1; min-height: 2.5rem }
+  .lanes { grid-template-columns: minmax(0, 1fr) }
+  .lane:not(.is-chosen) { display: none }
+}

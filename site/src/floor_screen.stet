@@ -44,7 +44,7 @@ view FloorScreen(edit search: Text = "", edit lane: Lane? = none) at "/floor" in
       value={edit @search}
     />
   </header>
-  <div class="segmented narrow-only lane-picker" role="group" aria-label="Stage">
+  <div class="segmented lane-picker" role="group" aria-label="Stage">
     for choice in Lane.all {
       <button aria-pressed={choice == @chosen} on.click={@lane = choice}>{choice.title}</button>
     }
@@ -56,7 +56,7 @@ view FloorScreen(edit search: Text = "", edit lane: Lane? = none) at "/floor" in
         work={work_in(each_lane, @work, @search.trim())}
         duties={@me.duties}
         is_searching={not @search.is_blank()}
-        class.wide-only={each_lane != @chosen}
+        class.is-chosen={each_lane == @chosen}
       />
     }
   </div>

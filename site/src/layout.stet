@@ -49,7 +49,7 @@ pub view Shell(children: view()) in Layout {
       <div class="row">
         <a class="me" href="/account" aria-label="Your account">
           <Avatar name={@me.name}/>
-          <span class="wide-only">{@me.name} <small>{@me.role.label}</small></span>
+          <span class="my-name">{@me.name} <small>{@me.role.label}</small></span>
         </a>
         <button
           class="ghost icon"
@@ -71,15 +71,23 @@ view Navigation(may_manage_people: Bool) {
 
   <nav>
     <a href="/" aria-current={current_if("")}>
-      <Icon name={icons.gauge}/>"Board"
-      if @short_count is some(count) and count > 0 {
-        <span class="short-count" data-tip="{count.with_noun("order", "orders")} can no longer be filled">
-          "{count} short"
-        </span>
-      }
+      <Icon name={icons.gauge}/>
+      <span>
+        "Board"
+        if @short_count is some(count) and count > 0 {
+          <span
+            class="short-count"
+            data-tip="{count.with_noun("order", "orders")} can no longer be filled"
+          >
+            "{count} short"
+          </span>
+        }
+      </span>
     </a>
     <a href="/floor" aria-current={current_if("floor")}><Icon name={icons.columns_3}/>"Floor"</a>
-    <a href="/orders" aria-current={current_if("orders")}><Icon name={icons.book_open}/>"All orders"</a>
+    <a href="/orders" aria-current={current_if("orders")}>
+      <Icon name={icons.book_open}/>"All orders"
+    </a>
     if may_manage_people {
       <a href="/people" aria-current={current_if("people")}><Icon name={icons.users}/>"People"</a>
     }

@@ -60,14 +60,16 @@ view OrderBookScreen(
         "status" => <span class="badge" class.primary={line.status == :open}>
           {@table.cell_text(line, field)}
         </span>
-        else => "{@table.cell_text(line, field)}"
+        else => "{with_commas(@table.cell_text(line, field))}"
       }
     }
   </DataTable>
 }
 
+fn with_commas(figure: Str) -> Text { figure.to_int()?.with_commas() else figure }
+
 view OrderLink(line: Line) {
-  <div>
+  <div class="customer">
     <a class="row-link" href="/orders/{line.number}">{line.customer}</a>
     <div class="muted">{line.style}</div>
   </div>

@@ -1,0 +1,2 @@
+.customer { padding-block: .375rem }
+.customer a { font-weight: 600 }

@@ -1,4 +1,6 @@
 // Pairs that arrive for an order, and the batches that they're loaded into.
+must only panic explicitly
+
 import ./terms { Pairs }
 
 pub data Delivery { pairs: Pairs, batch_size: Pairs }

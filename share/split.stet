@@ -1,4 +1,6 @@
 // How an inspector divides a batch.
+must only panic explicitly
+
 import ./tally { Count, Tally }
 import ./terms { Pairs, Washes }
 

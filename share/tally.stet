@@ -1,4 +1,6 @@
 // Where an order's pairs are.
+must only panic explicitly
+
 import ./terms { max_pairs, Pairs }
 
 pub type Count = Int where 0 <= it <= max_pairs, "Enter a number of pairs from 0 to 1,000,000."

@@ -27,6 +27,12 @@ pub fn State.finish_wash(edit self, tx: Tx, number: Int) {
 // Changes take effect one at a time, so of two inspectors who submit together, the second finds
 // the batch already divided.
 pub fn State.divide(edit self, tx: Tx, number: Int, split: Split, note: Note) {
+  // The rules can't see what was asked for. What's recorded is what the inspector counted.
+  claim if succeeds { @batches.row(number)?.division()?.split == split }
+
+  // A second inspector is refused, and isn't led to think that their counts were saved.
+  claim if (old @batches).row(number)?.division() is not none { fails }
+
   permit(tx, :inspect)
   batch = @find_open_batch(number)
   :washed(washed) = batch.stage else fail @out_of_turn(number, batch)

@@ -1,4 +1,6 @@
-// The rules that every change has to follow.
+// The rules that every change has to follow, whichever mutation, job or sign-up made it. If one is
+// broken, nothing is saved. Those with a `proved require` are also proved for every mutation.
+// rules.tests breaks each on purpose.
 part of state
 
 pub State is saved_state.Stored {
@@ -6,9 +8,7 @@ pub State is saved_state.Stored {
   keeps_jobs = true
   staff_role = Role.manager.rank()  // The lowest rank for an export that takes `Staff`.
 
-  // This runs after every change, whichever mutation, job or sign-up made it. If a rule is broken,
-  // nothing is saved. To add a rule, copy one of these, and test it in state.tests.
-  fn rules(before: State, after: State, edit tx: saved_state.Tx) {
+  fn rules(before: State, after: State, edit tx: Tx) {
     // A new table won't compile until it's listed here. Give it a rule, or write `name: _`.
     State { names, orders, batches, history, last_batch_number: _ } = after
 
@@ -18,12 +18,8 @@ pub State is saved_state.Stored {
       only_own_name or tx.role >= Role.manager.rank(),
     )
 
-    only_planners = may(tx, :plan) or orders.all_changes(before.orders, (_, was, now) => {
-      was?.terms == now?.terms
-        and was?.tally.received == now?.tally.received
-        and was?.is_closed == now?.is_closed
-    })
-
+    only_planners =
+      may(tx, :plan) or orders.all_changes(before.orders, (_, was, now) => same_plan(was, now))
     kept_planners = tx.keeps_rule("only a planner can enter or change an order", only_planners)
     proved require kept_planners
 
@@ -31,18 +27,13 @@ pub State is saved_state.Stored {
     kept_orders = tx.keeps_rule("an order is never removed", orders_stay)
     proved require kept_orders
 
-    is_kept =
+    only_added =
       history.all_changes(before.history, (_, was, now) => was is none and now?.stamp == stamp(tx))
-    kept_history = tx.keeps_rule("an order's history is only added to, in one's own name", is_kept)
+    kept_history =
+      tx.keeps_rule("an order's history is only added to, in one's own name", only_added)
     proved require kept_history
 
-    only_open = orders.all_changes(before.orders, (_, was, now) => {
-      was?.is_closed != true or (was?.terms == now?.terms and was?.tally == now?.tally)
-    })
-      and batches.all_old_rows(
-        before.batches,
-        batch => before.orders.get(batch.order)?.is_closed != true,
-      )
+    only_open = leaves_closed_orders(before, after)
     kept_closed =
       tx.keeps_rule("a closed order's terms, figures and batches stay as they are", only_open)
     proved require kept_closed
@@ -56,12 +47,7 @@ pub State is saved_state.Stored {
       tx.keeps_rule("a batch moves one step at a time, by whoever has that duty", in_turn)
     proved require kept_turns
 
-    is_carried = batches.all_changes(before.batches, (number, was, now) => {
-      batch = now else return true
-      hands_on(before, after, number, batch)
-        and (was is not none or comes_from_parent(after, number, batch))
-    })
-
+    is_carried = carries_rewashes(before, after)
     kept_carried =
       tx.keeps_rule("pairs that go back form one new batch, with their wash count", is_carried)
     proved require kept_carried
@@ -69,31 +55,77 @@ pub State is saved_state.Stored {
 
   // These are also tested on all of the saved rows, when a new release starts.
   fn invariants(before: State, after: State, edit checks: saved_state.Checks) {
-    State { orders, batches, .. } = after
-
-    // Tally's own `where` then makes the last three add up to the first.
-    adds_up = totals_match(before, after, batch => batch.received(), tally => tally.received)
-      and totals_match(before, after, batch => batch.passed(), tally => tally.passed)
-      and totals_match(before, after, batch => batch.spoiled(), tally => tally.spoiled)
-      and totals_match(before, after, batch => batch.unfinished(), tally => tally.unfinished)
+    adds_up = figures_match_batches(before, after)
     kept_adds_up = checks.keeps_rule("an order's figures are what its batches add up to", adds_up)
     proved require kept_adds_up
 
-    // No batch is past its order's highest wash, that never falls, and Order's own `where` keeps it
-    // within the limit.
-    within_limit = batches.all_new_values(
-      before.batches,
-      batch => (batch.order, batch.wash),
-      ((number, wash)) => orders.get(number) is some(order) and wash <= order.highest_wash,
-    )
-      and orders.all_changes(before.orders, (_, was, now) => {
-        (was?.highest_wash else 0) <= (now?.highest_wash else 0)
-      })
-
+    within_limit = keeps_wash_limits(before, after)
     kept_limit = checks.keeps_rule("no batch goes beyond its wash limit", within_limit)
     proved require kept_limit
   }
 }
+
+// ## Orders
+
+// Whether all that a planner decides about an order is unchanged.
+fn same_plan(was: Order?, now: Order?) -> Bool {
+  was?.terms == now?.terms
+    and was?.tally.received == now?.tally.received
+    and was?.is_closed == now?.is_closed
+}
+
+fn leaves_closed_orders(before: State, after: State) -> Bool {
+  orders_left = after.orders.all_changes(before.orders, (_, was, now) => {
+    was?.is_closed != true or (was?.terms == now?.terms and was?.tally == now?.tally)
+  })
+
+  batches_left = after.batches.all_old_rows(
+    before.batches,
+    batch => before.orders.get(batch.order)?.is_closed != true,
+  )
+  orders_left and batches_left
+}
+
+// Tally's own `where` then makes the last three add up to the first.
+fn figures_match_batches(before: State, after: State) -> Bool {
+  totals_match(before, after, batch => batch.received(), tally => tally.received)
+    and totals_match(before, after, batch => batch.passed(), tally => tally.passed)
+    and totals_match(before, after, batch => batch.spoiled(), tally => tally.spoiled)
+    and totals_match(before, after, batch => batch.unfinished(), tally => tally.unfinished)
+}
+
+fn totals_match(
+  before: State,
+  after: State,
+  amount: fn(Batch) -> Int,
+  total: fn(Tally) -> Int,
+) -> Bool {
+  after.batches.totals_match(
+    before.batches,
+    key: batch => batch.order,
+    amount: amount,
+    totals: after.orders,
+    totals_before: before.orders,
+    total: order => total(order.tally),
+  )
+}
+
+// No batch is past its order's highest wash, and that never falls. Order's own `where` keeps it
+// within the limit.
+fn keeps_wash_limits(before: State, after: State) -> Bool {
+  is_recorded = after.batches.all_new_values(
+    before.batches,
+    batch => (batch.order, batch.wash),
+    ((number, wash)) => after.orders.get(number) is some(order) and wash <= order.highest_wash,
+  )
+  never_falls = after.orders.all_changes(before.orders, (_, was, now) => {
+    (was?.highest_wash else 0) <= (now?.highest_wash else 0)
+  })
+
+  is_recorded and never_falls
+}
+
+// ## Batches
 
 // Whether the caller may change a batch in this way. It's none before it's made, and after
 // a recount has removed it.
@@ -117,6 +149,14 @@ fn identical_but_for_stage(a: Batch, b: Batch) -> Bool {
   (a.order, a.pairs, a.wash, a.parent, a.made_at) == (b.order, b.pairs, b.wash, b.parent, b.made_at)
 }
 
+fn carries_rewashes(before: State, after: State) -> Bool {
+  after.batches.all_changes(before.batches, (number, was, now) => {
+    batch = now else return true
+    hands_on(before, after, number, batch)
+      and (was is not none or comes_from_parent(after, number, batch))
+  })
+}
+
 // If this batch has sent pairs back, they're all in a new batch of the same order, one wash on.
 fn hands_on(before: State, after: State, number: Int, batch: Batch) -> Bool {
   division = batch.division() else return true
@@ -133,20 +173,4 @@ fn hands_on(before: State, after: State, number: Int, batch: Batch) -> Bool {
 fn comes_from_parent(after: State, number: Int, batch: Batch) -> Bool {
   parent = batch.parent else return true
   after.batches.get(parent)?.division()?.rewash_batch == number
-}
-
-fn totals_match(
-  before: State,
-  after: State,
-  amount: fn(Batch) -> Int,
-  total: fn(Tally) -> Int,
-) -> Bool {
-  after.batches.totals_match(
-    before.batches,
-    key: batch => batch.order,
-    amount: amount,
-    totals: after.orders,
-    totals_before: before.orders,
-    total: order => total(order.tally),
-  )
 }

@@ -1,0 +1,71 @@
+#!/usr/bin/env node
+// Gives the built server ten of the largest orders that it takes, has twenty inspections race for
+// one batch on its real cores, and checks the figures after killing it.
+import assert from "node:assert/strict";
+import { spawn } from "node:child_process";
+import { once } from "node:events";
+import { mkdtempSync, rmSync } from "node:fs";
+import { tmpdir } from "node:os";
+import { join } from "node:path";
+import { setTimeout as sleep } from "node:timers/promises";
+
+const { PROGRAM, URL } = process.env;
+const manager = { email: "manager@example.com", password: "a-long-password" };
+const folder = mkdtempSync(join(tmpdir(), "laundry-"));
+let server;
+let cookie = "";
+
+async function start() {
+  const settings = { ADMIN_EMAIL: manager.email, ADMIN_PASSWORD: manager.password };
+  server = spawn(PROGRAM, { cwd: folder, env: { ...process.env, ...settings }, stdio: "ignore" });
+  for (let tries = 0; tries < 600; tries++) {
+    if (await fetch(`${URL}/healthz`).then((reply) => reply.ok, () => false)) return;
+    await sleep(100);
+  }
+  throw new Error("the server didn't start");
+}
+
+async function kill() {
+  if (server.kill("SIGKILL")) await once(server, "exit");
+}
+
+function post(name, body) {
+  const headers = { "content-type": "application/json", origin: URL, cookie };
+  return fetch(`${URL}/_calls/${name}`, { method: "POST", headers, body: JSON.stringify(body) });
+}
+
+async function call(name, body = {}) {
+  const reply = await post(name, body);
+  const text = await reply.text();
+  assert.equal(reply.status, 200, `${name}: ${text}`);
+  return JSON.parse(text);
+}
+
+try {
+  await start();
+  cookie = (await post("account/sign_in", manager)).headers.get("set-cookie").split(";")[0];
+  for (let i = 0; i < 10; i++) {
+    const terms = { customer: "é".repeat(80), style: "Slim", required: 999_990, wash_limit: 20 };
+    await call("orders/enter", { order: { terms, delivery: { pairs: 1_000_000, batch_size: 5_000 } } });
+  }
+
+  // Batch 2000 is the last of order 110.
+  await call("floor/start_wash", { number: 2000 });
+  await call("floor/finish_wash", { number: 2000 });
+  const division = { number: 2000, split: { passed: 4_000, rewashed: 989, spoiled: 11 }, note: "" };
+  const replies = await Promise.all(Array.from({ length: 20 }, () => post("floor/divide", division)));
+  assert.deepEqual(replies.map((reply) => reply.status).sort(), [200, ...Array(19).fill(400)]);
+
+  await kill();
+  await start();
+  const began = performance.now();
+  const work = await call("floor/work");
+  console.log(`The floor's 2,000 batches came in ${Math.round(performance.now() - began)} ms.`);
+  assert.equal(work.flatMap((load) => load.batches).length, 2000);
+  assert.equal(work[0].order.number, 110);
+  assert.deepEqual(work[0].order.tally, { received: 1_000_000, passed: 4_000, spoiled: 11, unfinished: 995_989 });
+  assert.equal(await call("orders/short_count"), 1);
+} finally {
+  await kill();
+  rmSync(folder, { recursive: true });
+}

@@ -1,5 +1,6 @@
 import test_tabs { BrowserTab, css }
 import server/scenarios { becomes_true, wait }
+import ./account { signed_in }
 import ./laundry { Crew, crew, dividing, order_for, shown_batch }
 import ./main { play }
 import ./orders
@@ -125,5 +126,27 @@ test "a double click on Start doesn't finish the wash too" {
     tab.double_click("Start batch 2")
     wait(2s)
     expect tab.is_visible("This batch is being washed.")
+  })
+}
+
+test "an inspector isn't asked again about an order that's already short" {
+  play(() => {
+    team = washed_batch()
+    team.wash_and_divide(2, 34, 0, 6)
+    tab = team.inspector.open_tab("/batches/1")
+    tab.type("Spoiled", "1")
+    tab.click("Passed: the rest")
+    tab.click("Divide the batch")
+    expect outcome(tab) == ["59", "0", "1"] and tab.texts(css(".margin b")) == ["2"]
+  })
+}
+
+test "no steps that someone takes at random break a screen" {
+  set_time_limit(2m)
+  play(() => {
+    team = washed_batch()
+    team.wash_and_divide(2, 30, 8, 2)
+    tab = signed_in("manager").open_tab(each("/floor", "/batches/1", "/orders/101"))
+    tab.run_random_steps(40)
   })
 }

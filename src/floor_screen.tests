@@ -104,3 +104,15 @@ test "a phone opens on its owner's lane, and can switch to another" {
     expect tab.is_visible("Batch 8") and not tab.overflows_horizontally(css("html"))
   })
 }
+
+test "only a last wash is marked as one, and no batch that's washing is folded away" {
+  play(() => {
+    team = busy_floor()
+    team.wash_and_divide(1, 43, 7, 0)
+    for batch in 2..=5 { team.washer.send(Server.floor.start_wash(batch)) }
+    tab = team.washer.open_tab("/floor")
+    expect tab.texts(css(".is-rewash .wash-count")) == ["Wash 2 of 2", "Wash 2 of 3"]
+    expect tab.texts(css(".wash-count.is-last")) == ["Wash 2 of 2"]
+    expect batches_in(tab, "washing").size == 4
+  })
+}

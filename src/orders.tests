@@ -1,7 +1,7 @@
 import test_tabs { BrowserTab, css, open_blank_tab }
 import server/scenarios { becomes_true, kill, start, wait }
 import ./account { sign_in_by_form, signed_in }
-import ./laundry { order_for }
+import ./laundry { crew, order_for }
 import ./main { play }
 import ./people { invited }
 import ./roles { Role }
@@ -117,5 +117,19 @@ test "only a planner is offered a new order, or can enter one" with test_tabs {
     expect worker.open_tab("/orders/new").is_visible("Only a planner can enter an order.")
     expect worker.send(Server.orders.enter(order_for("Harbor", 90, 100))) fails e
       and e.message == "Only a planner can enter or change an order."
+  })
+}
+
+test "a bar leaves room for pairs that never came, and a filled order isn't overdue"
+    with test_tabs {
+  play(() => {
+    team = crew()
+    _ = team.planner.send(Server.orders.enter(order_for("Done", 10, 10, due: "2027-02-01")))
+    _ = team.planner.send(Server.orders.enter(order_for("Few", 50, 40, due: "2027-02-02")))
+    team.wash_and_divide(1, 10, 0, 0)
+    tab = team.washer.open_tab("/")
+    expect tab.texts(css(".due")) == ["Overdue since Feb 2, 2027", "Due Feb 1, 2027"]
+    expect tab.attribute(css(".is-short .bar .unfinished"), "style") == "width: 80%;"
+    expect tab.attribute(css(".is-short .bar .mark"), "style") == "inset-inline-start: 100%;"
   })
 }

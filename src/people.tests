@@ -74,3 +74,17 @@ test "a manager can disable another, even the first, but not themselves" with sc
     expect ann.send(Server.people.set_disabled(ann_id, true)) fails e and e.kind is :forbidden
   })
 }
+
+test "an open screen follows its owner's new role, and is hidden once they're disabled"
+    with scenarios, test_tabs {
+  play(() => {
+    ((ann, ann_id), manager) = (invited("ann", :planner), signed_in("manager"))
+    tab = ann.open_tab("/")
+    expect tab.is_visible("New order")
+    manager.send(Server.people.set_role(ann_id, :washer))
+    expect becomes_true(1m, () => tab.is_visible("Washer") and not tab.is_visible("New order"))
+    manager.send(Server.people.set_disabled(ann_id, true))
+    expect becomes_true(1m, () => tab.is_visible("Your session has ended."))
+    expect not tab.is_visible("Orders in the laundry")
+  })
+}

@@ -28,3 +28,17 @@
 8. Anyone can create an account, but they're a newcomer, and see nothing of the laundry until a manager gives them a role.
 9. Work is recorded under the name of whoever did it.
 10. Only managers see email addresses.
+
+## Other rules
+- An order is **tight** if losing one in twenty of its unfinished pairs would leave it short, and **filled** once enough have passed.
+- Orders with the same number to spare go by due date, with undated ones last, and then oldest first.
+- An order may be entered with fewer pairs than are required, or with a due date that has passed. It's overdue from the day after that date, by the reader's calendar, unless it's filled or closed.
+- Pairs are loaded into full batches, and one more for what's left. A delivery makes at most 200 batches, an order has at most 1,000,000 pairs, and a wash limit is from 1 to 20.
+- Orders are numbered from 101 and batches from 1, and no number is used twice.
+- A wash is started and then finished, by any washer. One that was started by mistake can be put back, and doesn't count. Finishing can't be undone.
+- Within an order, the floor lists the batches that have had the most washes first.
+- An inspector is asked to confirm a division that would make an order short. Their note goes with the pairs that are sent back.
+- A planner can receive more pairs for an order, and change its terms. The wash limit can't go below a wash that some pairs have already been sent to.
+- A planner can recount a batch until its first wash starts, which corrects the number received. A count of 0 removes the batch.
+- An order is never deleted. A planner can close it at any time, even with pairs unfinished. It then leaves the board and the floor, and nothing can be done to it or its batches until it's reopened.
+- Each thing that a planner does to an order is kept in its history.

@@ -15,7 +15,7 @@ Managers can demote or disable each other. [NOTES.md](NOTES.md) has the rules, w
 - An order's received, passed, spoiled and unfinished pairs are each what its batches add up to.
 - A batch is divided only after its wash, and only once. Pairs that go back are all in one new batch of the same order, one wash further on.
 - No batch is past the highest wash that its order records.
-- Only someone with the duty for it changes an order or moves a batch, and it's recorded in their name.
+- Only someone with the duty for it enters, changes or closes an order, or moves a batch. Nothing is recorded in another person's name.
 - A closed order's terms, figures and batches stay as they are, and no history is rewritten.
 
 Three rules are part of the saved types, so they're checked whenever a row is made or read: passed, spoiled and unfinished add up to received, a division counts every pair in its batch, and an order's highest wash is within its limit.
@@ -28,6 +28,7 @@ These are proved of the functions that decide them.
 
 ## What's only tested
 - Everything that the screens show, including that they pass those functions the right figures, and how ties are ranked.
+- That each of a planner's changes is added to the order's history.
 - That work which should be allowed is. Random days are compared with a model that follows each pair.
 - Inspectors who submit together, lost replies, screens that are out of date, crashes and restarts.
 - Which role has which duty, and that a newcomer or a visitor learns nothing about the orders. The laundry's tables are private to one module, whose readers take a `Viewer` that a newcomer can't get.

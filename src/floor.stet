@@ -37,7 +37,8 @@ export mutation start_wash(edit db: State, edit tx: Tx, number: Int) { db.start_
 
 export mutation finish_wash(edit db: State, edit tx: Tx, number: Int) { db.finish_wash(tx, number) }
 
-// This goes by what the washer saw, so that a late press can't undo a newer start.
+// This goes by what the washer saw, so that a late press can't undo a newer start. That's
+// compared last, since `put_back`'s own refusals say more, and a failure saves nothing.
 export mutation put_back(user: User, edit db: State, edit tx: Tx, seen: Seen<ShownBatch>) {
   number = seen.value.number
   current = one(user, db, number).batch

@@ -8,7 +8,7 @@ A board for a denim laundry. Planners enter orders, washers take batches through
 
 Open http://127.0.0.1:8081 and sign in. That account is a manager, who can do every job, so you can enter an order, wash a batch and divide it straight away. Invite the others from People, or let them join and then give them a role. `stet run` prints the mail that it would send. It and the tests need Node 22.15 or later.
 
-Managers can demote or disable each other. [NOTES.md](NOTES.md) has the rules, who may do what, and the questions that the brief left open.
+Managers can demote or disable each other. [NOTES.md](NOTES.md) has the rules, and who may do what.
 
 ## What's proved
 `stet prove` shows that no mutation breaks these, taking Stet's store on trust. The server also checks them on every change.

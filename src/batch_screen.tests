@@ -9,16 +9,16 @@ import ./people { invited }
 with scenarios, test_tabs
 
 // The order has 5 pairs to spare, and batch 1, of 60, is ready to inspect.
-fn washed_batch() -> Crew {
+pub fn washed_batch() -> Crew {
   team = crew()
   _ = team.planner.send(Server.orders.enter(order_for("Harbor", 95, 100)))
   team.wash(1)
   team
 }
 
-fn forecast(tab: BrowserTab) -> List<Text> { tab.texts(css(".forecast p")) }
+pub fn forecast(tab: BrowserTab) -> List<Text> { tab.texts(css(".forecast p")) }
 
-fn outcome(tab: BrowserTab) -> List<Text> { tab.texts(css(".outcome dd")) }
+pub fn outcome(tab: BrowserTab) -> List<Text> { tab.texts(css(".outcome dd")) }
 
 test "an inspector divides a batch once, whatever the network does, and sees what that did" {
   play(() => {

@@ -1,0 +1,141 @@
+// What happens while a box holds something that isn't a count.
+import calls { Edit }
+import test_tabs { BrowserTab, css }
+import server/scenarios { wait }
+import ../share/terms { Terms }
+import ./batch_screen { forecast, outcome, washed_batch }
+import ./laundry { Crew, crew, order_for, shown_batch }
+import ./main { play }
+import ./orders
+
+with scenarios, test_tabs
+
+const wanted = "Enter a whole number of pairs, from 0 to 1,000,000."
+const no_forecast = "Retype what's marked to go on."
+
+// A person can press a disabled button, but a test's tab won't.
+fn press(tab: BrowserTab, button: Str) {
+  if tab.is_enabled(button) { tab.click(button) }
+}
+
+// `kind` is the class of the box's pile.
+fn messages(tab: BrowserTab, kind: Str) -> List<Text> {
+  tab.texts(css(".pile.{kind} .field-error"))
+}
+
+fn figures(tab: BrowserTab) -> List<Text> { tab.texts(css(".legend .key"))[..3] }
+
+fn is_undivided(team: Crew) -> Bool { shown_batch(team.washer, 1).progress is :washed(_) }
+
+test "a mistyped count stays in its box, and nothing is saved until it's retyped" {
+  play(() => {
+    team = washed_batch()
+    tab = team.inspector.open_tab("/batches/1")
+    typo = each("8.", "8,", "8-", "1 2", "1O", "3+5", "1.5", "-1", "1000001")
+    tab.type("Spoiled", typo)
+    press(tab, "Passed: the rest")
+    press(tab, "Divide the batch")
+    tab.press_in("Spoiled", "enter")
+    expect tab.value("Spoiled") == typo and tab.value("Passed") == ""
+    expect messages(tab, "spoiled") == [wanted] and is_undivided(team)
+
+    tab.type("Spoiled", "8")
+    expect tab.count(css(".field-error, .form-error")) == 0
+    tab.click("Passed: the rest")
+    expect tab.value("Passed") == "52"
+    tab.click("Divide the batch")
+    tab.click("Spoil them")
+    expect figures(tab) == ["52 passed", "40 unfinished", "8 spoiled"]
+    expect tab.texts(css(".margin b")) == ["3"] and tab.is_visible("Can't be filled")
+  })
+}
+
+test "pairs that were mistyped under Wash again aren't passed" {
+  play(() => {
+    team = washed_batch()
+    tab = team.inspector.open_tab("/batches/1")
+    tab.type("Wash again", "12.")
+    tab.type("Spoiled", "2")
+    press(tab, "Passed: the rest")
+    press(tab, "Divide the batch")
+    expect is_undivided(team) and forecast(tab) == [no_forecast]
+
+    tab.type("Wash again", "12")
+    tab.click("Passed: the rest")
+    tab.click("Divide the batch")
+    expect figures(tab) == ["46 passed", "52 unfinished", "2 spoiled"]
+    tab.click("batch 3")
+    expect tab.is_visible("12 pairs") and tab.is_visible("Wash 2 of 2")
+  })
+}
+
+test "pairs that were mistyped under Passed aren't spoiled" {
+  play(() => {
+    tab = washed_batch().inspector.open_tab("/batches/1")
+    tab.type("Passed", "50.")
+    press(tab, "Spoiled: the rest")
+    expect tab.value("Spoiled") == "" and tab.value("Passed") == "50."
+  })
+}
+
+test "a mistyped box's own plus and minus do nothing, but the others' work" {
+  play(() => {
+    tab = washed_batch().inspector.open_tab("/batches/1")
+    tab.type("Spoiled", "8.")
+    press(tab, each("Spoiled: one more", "Spoiled: one fewer"))
+    expect tab.value("Spoiled") == "8."
+    tab.click("Wash again: one more")
+    expect tab.value("Wash again") == "1" and tab.value("Spoiled") == "8."
+  })
+}
+
+test "a mistyped count isn't taken for 0, but an empty box is" {
+  play(() => {
+    team = washed_batch()
+    tab = team.inspector.open_tab("/batches/1")
+    tab.type("Spoiled", "8.")
+    tab.type("Passed", "60")
+    expect forecast(tab) == [no_forecast]
+    press(tab, "Divide the batch")
+    expect is_undivided(team)
+
+    tab.type("Spoiled", "")
+    expect forecast(tab) == ["Every pair is counted."]
+    tab.click("Divide the batch")
+    expect outcome(tab) == ["60", "0", "0"]
+  })
+}
+
+test "a count may have a comma or a leading zero" {
+  play(() => {
+    team = crew()
+    _ = team.planner.send(Server.orders.enter(order_for("Harbor", 1400, 1500, batch_size: 1500)))
+    team.wash(1)
+    tab = team.inspector.open_tab("/batches/1")
+    tab.type("Passed", "1,200")
+    tab.type("Spoiled", "08")
+    tab.click("Wash again: the rest")
+    expect tab.value("Wash again") == "292"
+    tab.click("Divide the batch")
+    expect outcome(tab) == ["1,200", "292", "8"]
+  })
+}
+
+test "what was typed under Wash again stops nothing once a lower limit takes that box away" {
+  play(() => {
+    team = washed_batch()
+    tab = team.inspector.open_tab("/batches/1")
+    tab.type("Wash again", each("12", "12."))
+    terms = order_for("Harbor", 95, 100).terms
+    _ = team.planner.send(Server.orders.revise(101, Edit.of(terms, Terms {
+      ..terms,
+      wash_limit: 1,
+    })))
+
+    wait(3s)  // Keys are ignored just after the box that has the focus goes.
+    expect forecast(tab) == ["60 pairs left to count."] and not tab.is_visible("Wash again")
+    tab.type("Passed", "60")
+    tab.click("Divide the batch")
+    expect outcome(tab) == ["60", "0", "0"]
+  })
+}

@@ -10,16 +10,16 @@ import ./orders
 
 with scenarios, test_tabs
 
-const wanted = "Enter a whole number of pairs, from 0 to 1,000,000."
-const no_forecast = "Retype what's marked to go on."
+pub const wanted = "Enter a whole number of pairs, from 0 to 1,000,000."
+pub const no_forecast = "Retype what's marked to go on."
 
 // A person can press a disabled button, but a test's tab won't.
-fn press(tab: BrowserTab, button: Str) {
+pub fn press(tab: BrowserTab, button: Str) {
   if tab.is_enabled(button) { tab.click(button) }
 }
 
 // `kind` is the class of the box's pile.
-fn messages(tab: BrowserTab, kind: Str) -> List<Text> {
+pub fn messages(tab: BrowserTab, kind: Str) -> List<Text> {
   tab.texts(css(".pile.{kind} .field-error"))
 }
 
@@ -137,5 +137,41 @@ test "what was typed under Wash again stops nothing once a lower limit takes tha
     tab.type("Passed", "60")
     tab.click("Divide the batch")
     expect outcome(tab) == ["60", "0", "0"]
+  })
+}
+
+// Fills in each number of the form that's open, with a typo in one, and tries to save it.
+fn expect_typo_to_stop(tab: BrowserTab, labels: [Str], save: Str) {
+  for mistyped in labels {
+    for label in labels {
+      tab.type(label, if label == mistyped { "8." } else { "8" })
+    }
+
+    tab.click(save)
+    expect tab.value(mistyped) == "8."
+      and tab.texts(css(".field-error")) == ["Enter a whole number."]
+  }
+}
+
+test "a planner's forms keep a mistyped number too, and save nothing" {
+  play(() => {
+    planner = washed_batch().planner
+    board = planner.send(Server.orders.board())
+    terms: [Str] = ["Pairs required", "Washes it can bear"]
+    delivery: [Str] = ["Pairs received", "Pairs to a batch"]
+
+    tab = planner.open_tab("/orders/new")
+    tab.type("Customer", "Quay")
+    tab.type("Style and finish", "Raw")
+    expect_typo_to_stop(tab, terms + delivery, "Enter the order")
+    tab.visit("/orders/101")
+    tab.click("Edit")
+    expect_typo_to_stop(tab, terms, "Save")
+    tab.click("Cancel")
+    tab.click("Receive more")
+    expect_typo_to_stop(tab, delivery, "Add to the order")
+    tab.visit("/batches/2")
+    expect_typo_to_stop(tab, ["Pairs in this batch"], "Save the count")
+    expect planner.send(Server.orders.board()) == board
   })
 }

@@ -27,6 +27,10 @@ None.
 9. Work is recorded under the name of whoever did it.
 10. Only managers see email addresses.
 
+### The inspector's boxes
+11. No button ever drops a count that was typed, or takes one that it can't read for 0.
+12. The division that's saved is the one that the three boxes showed when the button was pressed.
+
 ## Other rules
 - An order is **tight** if losing one in twenty of its unfinished pairs would leave it short, and **filled** once enough have passed.
 - Orders with the same number to spare go by due date, with undated ones last, and then oldest first.
@@ -35,6 +39,8 @@ None.
 - Orders are numbered from 101 and batches from 1, and no number is used twice.
 - A wash is started and then finished, by any washer. One that was started by mistake can be put back, and doesn't count. Finishing can't be undone.
 - Within an order, the floor lists the batches that have had the most washes first.
+- An inspector's empty box means 0, and `08` and `1,200` are counts. A box that holds anything but a count keeps it, and says what's wanted. Until it's retyped, its own plus and minus, every "The rest" and "Divide the batch" are disabled, and the form doesn't say how many are left or what the order will have to spare.
+- If a planner lowers the wash limit so that a batch can't go back, its Wash again box goes. Whatever was in it isn't counted, and stops nothing.
 - An inspector is asked to confirm a division that would make an order short. Their note goes with the pairs that are sent back.
 - A planner can receive more pairs for an order, and change its terms. The wash limit can't go below a wash that some pairs have already been sent to.
 - A planner can recount a batch until its first wash starts, which corrects the number received. A count of 0 removes the batch.

@@ -28,6 +28,7 @@ These are proved of the functions that decide them.
 
 ## What's only tested
 - Everything that the screens show, including that they pass those functions the right figures, and how ties are ranked.
+- That no button drops a typed count or takes a typo for 0, and that the counts sent to the server are those in the inspector's boxes. Random typing and pressing is compared with a model of the boxes.
 - That each of a planner's changes is added to the order's history.
 - That work which should be allowed is. Random days are compared with a model that follows each pair.
 - Inspectors who submit together, lost replies, screens that are out of date, crashes and restarts.

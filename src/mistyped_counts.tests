@@ -11,7 +11,7 @@ import ./orders
 with scenarios, test_tabs
 
 pub const wanted = "Enter a whole number of pairs, from 0 to 1,000,000."
-pub const no_forecast = "Retype what's marked to go on."
+pub const no_forecast = "A count needs retyping."
 
 // A person can press a disabled button, but a test's tab won't.
 pub fn press(tab: BrowserTab, button: Str) {

@@ -2,6 +2,7 @@
 
 .pile {
   display: grid;
+  align-content: space-between;
   gap: .5rem;
   padding: .75rem;
   border-top: 4px solid var(--kind, var(--border));
@@ -17,6 +18,7 @@
 
 @media (width < 30rem) {
   .pile:not(.closed) { grid-template-columns: minmax(0, 1fr) auto; align-items: end }
+  .pile .field-error { grid-area: 2 / 1 / auto / -1 }
   .pile input { height: 2.75rem; font-size: 1.375rem }
   .steps button { min-width: 2.5rem; min-height: 2.75rem }
 }

@@ -1,6 +1,7 @@
 // Where an inspector divides a batch. That can't be undone, so they enter all three counts, and a
 // mistyped one shows up as a total that's wrong.
 import calls
+import editing { Draft }
 import icons { Icon }
 import widgets/dialog
 import ../../share/split { Note, Split }
@@ -12,24 +13,25 @@ import ./figures { count_of_pairs }
 import ./layout { Field }
 
 pub view DivideForm(batch: ShownBatch, order: Summary) {
-  var passed: Count? = none
-  var rewashed: Count? = none
-  var spoiled: Count? = none
+  // A draft keeps whatever is typed, where a plain `Count?` can't tell a typo from an empty box.
+  // The form doesn't say `edits`, or a typo in a box that has been taken away would stop it.
+  var passed = Draft<Count?>.blank()
+  var rewashed = Draft<Count?>.blank()
+  var spoiled = Draft<Count?>.blank()
 
   live may_rewash = batch.wash < order.terms.wash_limit
-  live split = Split {
-    passed: @passed else 0,
-    rewashed: if @may_rewash { @rewashed else 0 } else { 0 },
-    spoiled: @spoiled else 0,
-  }
 
-  live uncounted = batch.pairs - @split.total()
+  // These two are none while any box can't be read.
+  live split =
+    split_in(@passed, if @may_rewash { @rewashed } else { Draft<Count?>.blank() }, @spoiled)
+  live uncounted = @split.map(split => batch.pairs - split.total())
+
   live spare = order.tally.spare(order.terms.required)
 
   action divide(note: Note) {
     skip if running
 
-    counted = copy @split
+    counted = @split else return
     if counted.refusal(batch.pairs, batch.wash, order.terms.wash_limit) is some(reason) {
       fail calls.invalid(reason)
     }
@@ -51,27 +53,44 @@ pub view DivideForm(batch: ShownBatch, order: Summary) {
   <form class="card" on.submit={divide(form)}>
     <h2>"Divide its {count_of_pairs(batch.pairs)}"</h2>
     <div class="piles">
-      <Pile label="Spoiled" kind="spoiled" count={edit @spoiled} uncounted={@uncounted}/>
+      <Pile label="Spoiled" kind="spoiled" box={edit @spoiled} uncounted={@uncounted}/>
       if @may_rewash {
-        <Pile label="Wash again" kind="rewashed" count={edit @rewashed} uncounted={@uncounted}/>
+        <Pile label="Wash again" kind="rewashed" box={edit @rewashed} uncounted={@uncounted}/>
       } else {
         <p class="pile closed muted">
           <Icon name={icons.ban}/>"This fabric can't bear another wash."
         </p>
       }
-      <Pile label="Passed" kind="passed" count={edit @passed} uncounted={@uncounted}/>
+      <Pile label="Passed" kind="passed" box={edit @passed} uncounted={@uncounted}/>
     </div>
     <div class="forecast compact" role="status">
-      <p class.success={@uncounted == 0} class.danger={@uncounted < 0}>
-        <b>{describe_count(@uncounted)}</b>
-      </p>
-      if @split.spoiled > 0 and @uncounted >= 0 {
-        <p class.danger={@spare < @split.spoiled}>{describe_margin(@spare - @split.spoiled)}</p>
+      if @split is some(split) and @uncounted is some(uncounted) {
+        <p class.success={uncounted == 0} class.danger={uncounted < 0}>
+          <b>{describe_count(uncounted)}</b>
+        </p>
+        if split.spoiled > 0 and uncounted >= 0 {
+          <p class.danger={@spare < split.spoiled}>{describe_margin(@spare - split.spoiled)}</p>
+        }
+      } else {
+        <p class="danger"><b>"A count needs retyping."</b></p>
       }
     </div>
     <Field label="What was wrong (optional)" name="note" maxlength="200" autocomplete="off"/>
-    <footer><button class="primary">"Divide the batch"</button></footer>
+    <footer><button class="primary" disabled={@split is none}>"Divide the batch"</button></footer>
   </form>
+}
+
+// An empty box means 0. This is none if the box holds anything that isn't a count.
+fn count_in(box: Draft<Count?>) -> Count? {
+  if box.is_on() { box.value() } else { 0 }
+}
+
+fn split_in(passed: Draft<Count?>, rewashed: Draft<Count?>, spoiled: Draft<Count?>) -> Split? {
+  Split {
+    passed: try count_in(passed),
+    rewashed: try count_in(rewashed),
+    spoiled: try count_in(spoiled),
+  }
 }
 
 fn describe_count(uncounted: Int) -> Text {
@@ -86,35 +105,57 @@ fn describe_margin(spare: Int) -> Text {
 }
 
 // One of the three counts, with buttons that are big enough for a finger.
-view Pile(label: Str, kind: Literal, edit count: Count?, uncounted: Int) {
+view Pile(label: Str, kind: Literal, edit box: Draft<Count?>, uncounted: Int?) {
+  live count = count_in(@box)
+  live rest = uncounted else 0  // There's no rest to give while any box can't be read.
+
   fn add(pairs: Int) {
-    if Count.of((@count else 0) + pairs) is some(sum) { @count = sum }
+    if @count is some(count) and Count.of(count + pairs) is some(sum) { @box.set(sum) }
   }
 
   <div class="pile {kind}">
     <div>
       <label>
-        {label} <input inputmode="numeric" placeholder="0" autocomplete="off" value={edit @count}/>
+        {label}
+        <input
+          inputmode="numeric"
+          placeholder="0"
+          autocomplete="off"
+          value={edit @box}
+          aria-invalid={@count is none}
+          aria-describedby={if @count is none { "{kind}-wanted" }}
+        />
       </label>
     </div>
+    if @count is none {
+      <small id="{kind}-wanted" class="field-error">
+        "Enter a whole number of pairs, from 0 to 1,000,000."
+      </small>
+    }
     <div class="steps">
       <button
         type="button"
         class="icon"
         aria-label="{label}: one fewer"
-        disabled={(@count else 0) == 0}
+        disabled={@count is none or @count == 0}
         on.click={add(-1)}
       >
         <Icon name={icons.minus}/>
       </button>
-      <button type="button" class="icon" aria-label="{label}: one more" on.click={add(1)}>
+      <button
+        type="button"
+        class="icon"
+        aria-label="{label}: one more"
+        disabled={@count is none}
+        on.click={add(1)}
+      >
         <Icon name={icons.plus}/>
       </button>
       <button
         type="button"
         aria-label="{label}: the rest"
-        disabled={uncounted <= 0}
-        on.click={add(uncounted)}
+        disabled={@rest <= 0}
+        on.click={add(@rest)}
       >
         "The rest"
       </button>

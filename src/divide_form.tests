@@ -38,6 +38,9 @@ type Entry = empty | spaces | plain(Digits) | padded(Digits) | mistyped(Digits, 
 
 type Step = enter(Pile, Entry) | one_more(Pile) | one_fewer(Pile) | the_rest(Pile)
 
+// That's enough to fill each box and press several buttons, and a page's steps are slow.
+type Steps = List<Step> where it.size <= 10
+
 // `count` is none if the text isn't a count.
 data Shown { text: Text = "", count: Int? = 0 }
 
@@ -99,7 +102,7 @@ fn Model.take_step(edit self, tab: BrowserTab, step: Step) {
 }
 
 test "no button drops or misreads a count, and what's saved is what the boxes showed" (
-  steps: List<Step>,
+  steps: Steps,
   last: Pile,
 ) {
   set_time_limit(2m)

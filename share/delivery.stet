@@ -14,10 +14,16 @@ pub fn Delivery.batch_count(self) -> Int { @pairs.ceil_div(@batch_size) }
 pub fn Delivery.batch_sizes(self) -> List<Pairs> {
   claim result.sum() == @pairs
   claim every size in result { size <= @batch_size }
+  claim every i in 0..result.size - 1 { result[i] == @batch_size }
+
+  // The limit on a delivery goes by this count, so it has to be the number that are made.
+  claim result.size == @batch_count()
 
   var sizes = List<Pairs>(), left: Int = @pairs
   while left > 0 {
     invariant 0 <= left and sizes.sum() + left == @pairs
+    invariant left == max(0, @pairs - sizes.size * @batch_size)
+    invariant (sizes.size - 1) * @batch_size < @pairs
 
     size = min(left, @batch_size)
     sizes.push(size)

@@ -36,6 +36,12 @@ pub fn Tally.standing(self, required: Pairs) -> Standing {
   claim (result == :short) == (@passed + @unfinished < required)
   claim (result == :filled) == (@passed >= required)
 
+  // Any other order is tight if losing a twentieth of what's unfinished would leave it short. A
+  // part of a pair counts as a whole one.
+  claim (result == :tight)
+    == (@passed < required <= @passed + @unfinished
+      and @passed + @unfinished - @unfinished.ceil_div(20) < required)
+
   // Nobody is told that an order is on track when one more loss would sink it.
   claim if result == :on_track { @passed + @unfinished - 1 >= required }
 

@@ -16,6 +16,13 @@ table has_duty(role: Role, duty: Duty) -> Bool {
   _          | _        => false
 }
 
+// NOTES.md's table of the people, by the ranks that accounts are saved with. Any other has no duty.
+claim every rank: Int {
+  has_duty(roles.with_rank(rank), :wash) == (rank == 10 or rank == 50)
+    and has_duty(roles.with_rank(rank), :inspect) == (rank == 20 or rank == 50)
+    and has_duty(roles.with_rank(rank), :plan) == (rank == 30 or rank == 50)
+}
+
 // Someone who has only just joined can change nothing.
 claim every duty: Duty { not has_duty(:newcomer, duty) }
 
@@ -32,6 +39,10 @@ fn permit(tx: Tx, duty: Duty) {
 
 // The page offers only these, so it doesn't test roles itself.
 pub fn duties_of(user: User) -> List<Duty> {
+  claim every duty: Duty {
+    result.has(duty) == has_duty(roles.with_rank(user.role), duty)
+  }
+
   Duty.all.filter(duty => has_duty(roles.with_rank(user.role), duty))
 }
 

@@ -10,7 +10,7 @@ pub State is saved_state.Stored {
 
   fn rules(before: State, after: State, edit tx: Tx) {
     // A new table won't compile until it's listed here. Give it a rule, or write `name: _`.
-    State { names, orders, batches, history, last_batch_number: _ } = after
+    State { names, orders, batches, history, last_batch_number } = after
 
     only_own_name = names.all_changes(before.names, (member_id, _, _) => member_id == tx.user_id)
     tx.guard_rule(
@@ -51,6 +51,15 @@ pub State is saved_state.Stored {
     kept_carried =
       tx.keeps_rule("pairs that go back form one new batch, with their wash count", is_carried)
     proved require kept_carried
+
+    // With the invariant on the count, this covers the numbers of batches that were removed.
+    is_unused = last_batch_number >= before.last_batch_number
+      and batches.all_changes(
+        before.batches,
+        (number, was, _) => was is not none or number > before.last_batch_number,
+      )
+    kept_unused = tx.keeps_rule("a batch's number is never used twice", is_unused)
+    proved require kept_unused
   }
 
   // These are also tested on all of the saved rows, when a new release starts.
@@ -62,6 +71,13 @@ pub State is saved_state.Stored {
     within_limit = keeps_wash_limits(before, after)
     kept_limit = checks.keeps_rule("no batch goes beyond its wash limit", within_limit)
     proved require kept_limit
+
+    is_counted = after.batches.all_changes(
+      before.batches,
+      (number, was, _) => was is not none or number <= after.last_batch_number,
+    )
+    kept_count = checks.keeps_rule("no batch's number is above the last one given out", is_counted)
+    proved require kept_count
   }
 }
 
@@ -79,11 +95,15 @@ fn leaves_closed_orders(before: State, after: State) -> Bool {
     was?.is_closed != true or (was?.terms == now?.terms and was?.tally == now?.tally)
   })
 
-  batches_left = after.batches.all_old_rows(
-    before.batches,
-    batch => before.orders.get(batch.order)?.is_closed != true,
-  )
+  batches_left = after.batches.all_changes(before.batches, (_, was, now) => {
+    not is_in_closed_order(before, was) and not is_in_closed_order(before, now)
+  })
+
   orders_left and batches_left
+}
+
+fn is_in_closed_order(state: State, batch: Batch?) -> Bool {
+  batch is some(it) and state.orders.get(it.order)?.is_closed == true
 }
 
 // Tally's own `where` then makes the last three add up to the first.
@@ -133,7 +153,10 @@ fn is_step(tx: Tx, was: Batch?, now: Batch?) -> Bool {
   batch = now else return was?.is_dry() == true and may(tx, :plan)
   earlier = was
     else return batch.stage is :waiting and may(tx, if batch.wash == 1 { :plan } else { :inspect })
-  if earlier.is_dry() and batch.is_dry() { return batch.order == earlier.order and may(tx, :plan) }
+  if earlier.is_dry() and batch.is_dry() {
+    return batch == Batch { ..earlier, pairs: batch.pairs } and may(tx, :plan)
+  }
+
   if not identical_but_for_stage(earlier, batch) { return false }
   match (earlier.stage, batch.stage) {
     (:waiting, :washing(done)) | (:washing(_), :washed(done)) =>

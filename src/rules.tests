@@ -87,6 +87,7 @@ test "a closed order's terms, figures and batches stay as they are" {
   expect broken_rule_from(closed, :planner, db => db.add_received(101, 1)) == rule
   expect broken_rule_from(closed, :washer, db => db.set_stage(1, :washing(stamp_of(:washer))))
     == rule
+  expect broken_rule_from(closed, :planner, db => { _ = db.add_batch(db.find_batch(1)) }) == rule
 }
 
 test "a batch is divided only once" {
@@ -105,6 +106,7 @@ test "a batch moves one step at a time, by whoever has that duty" {
   expect broken_rule(:planner, db => db.batches.remove(each(2, 4))) == rule
   expect broken_rule(:planner, db => db.edit_batch(4, batch => { batch.pairs = 4 })) == rule
   expect broken_rule(:manager, db => db.edit_batch(4, batch => { batch.wash = 3 })) == rule
+  expect broken_rule(:planner, db => db.edit_batch(1, batch => { batch.made_at += 1s })) == rule
   expect broken_rule(:inspector, db => db.divide_second()) is none
   expect broken_rule(each(Role.washer, Role.manager), db => db.divide_second()) == rule
 }
@@ -121,6 +123,28 @@ test "pairs that go back form one new batch, with their wash count" {
   })
 
   expect broken == "pairs that go back form one new batch, with their wash count"
+}
+
+// Receives ten more pairs, and saves their batch under this number.
+fn State.receive_as(edit self, number: Int) {
+  @receive(tx_of(:planner), 101, Delivery { pairs: 10, batch_size: 10 })
+  batch = @find_batch(@last_batch_number)
+  @batches.remove(@last_batch_number)
+  @batches.insert(number, batch)
+}
+
+test "a batch's number is never used twice" {
+  rule = "a batch's number is never used twice"
+  var removed = sample_state()
+  removed.recount(tx_of(:planner), 1, 0)
+  expect broken_rule_from(removed, :planner, db => db.receive_as(5)) is none
+  expect broken_rule_from(removed, :planner, db => db.receive_as(1)) == rule
+  expect broken_rule(:manager, db => { db.last_batch_number -= 1 }) == rule
+}
+
+test "no batch's number is above the last one given out" {
+  expect broken_rule(:planner, db => db.receive_as(6))
+    == "no batch's number is above the last one given out"
 }
 
 test "an order's figures are what its batches add up to" {

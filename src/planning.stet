@@ -72,6 +72,8 @@ fn State.record(edit self, tx: Tx, number: Int, take amendment: Amendment) {
 }
 
 fn State.load_batches(edit self, tx: Tx, number: Int, delivery: Delivery) {
+  proved require @orders.has(number)
+
   if delivery.batch_count() > max_batches_at_once {
     fail calls.invalid(
       "That would make {delivery.batch_count().with_commas()} batches, and the most at once is {max_batches_at_once}.",
@@ -79,7 +81,16 @@ fn State.load_batches(edit self, tx: Tx, number: Int, delivery: Delivery) {
     )
   }
 
-  for pairs in delivery.batch_sizes() {
+  for loaded, pairs in delivery.batch_sizes() {
+    invariant @orders.differs_only_at(old @orders, number)
+    invariant has_gained(
+      (old @orders).row(number),
+      @orders.row(number),
+      min(delivery.pairs, loaded * delivery.batch_size),
+    )
+    invariant @last_batch_number == old @last_batch_number + loaded
+    invariant @has_loaded(old self, number, delivery, tx.now)
+
     @add_received(number, pairs)
     _ = @add_batch(Batch { order: number, pairs, made_at: tx.now })
   }
@@ -92,4 +103,34 @@ fn State.add_received(edit self, number: Int, pairs: Int) {
     else fail calls.invalid("An order can't have more than {max_pairs.with_commas()} pairs.")
   tally = Tally { ..order.tally, received, unfinished: order.tally.unfinished + pairs }
   @orders.put(number, Order { ..order, tally })
+}
+
+// Whether an order differs only in having this many more pairs, which are unfinished.
+spec fn has_gained(earlier: Order?, later: Order?, pairs: Int) -> Bool {
+  earlier is some(was)
+    and later is some(now)
+    and (now.terms, now.highest_wash, now.is_closed, now.revision)
+      == (was.terms, was.highest_wash, was.is_closed, was.revision)
+    and now.tally.received == was.tally.received + pairs
+    and (now.tally.passed, now.tally.spoiled) == (was.tally.passed, was.tally.spoiled)
+}
+
+// Whether the batches that have been made since `before` are dry ones from this delivery, each as
+// full as it can be, and every other batch is as it was.
+spec fn State.has_loaded(self, before: State, order: Int, delivery: Delivery, at: Moment) -> Bool {
+  every number: Int {
+    if before.last_batch_number < number <= @last_batch_number {
+      before.batches.row(number) is none
+        and @batches.row(number) is some(batch)
+        and batch.order == order
+        and batch.is_dry()
+        and batch.made_at == at
+        and batch.pairs == min(
+          delivery.batch_size,
+          delivery.pairs - (number - before.last_batch_number - 1) * delivery.batch_size,
+        )
+    } else {
+      identical(@batches.row(number), before.batches.row(number))
+    }
+  }
 }

@@ -60,6 +60,11 @@ pub State is saved_state.Stored {
       )
     kept_unused = tx.keeps_rule("a batch's number is never used twice", is_unused)
     proved require kept_unused
+
+    is_told = history_tells_changes(before, after)
+    kept_told =
+      tx.keeps_rule("each of a planner's changes adds a line that tells what changed", is_told)
+    proved require kept_told
   }
 
   // These are also tested on all of the saved rows, when a new release starts.
@@ -196,4 +201,58 @@ fn hands_on(before: State, after: State, number: Int, batch: Batch) -> Bool {
 fn comes_from_parent(after: State, number: Int, batch: Batch) -> Bool {
   parent = batch.parent else return true
   after.batches.get(parent)?.division()?.rewash_batch == number
+}
+
+// ## The history
+
+fn history_tells_changes(before: State, after: State) -> Bool {
+  orders_told = after.orders.all_changes(before.orders, (number, was, now) => {
+    order = now else return false
+    line = added_line(before, after, number)
+      else return same_plan(was, now) and was?.revision == order.revision
+    order.revision == (was?.revision else 0) + 1 and tells_of_order(line, was, order)
+  })
+
+  // An order's figures wouldn't show pairs that were moved from one of its batches to another.
+  batches_told = after.batches.all_changes(before.batches, (number, was, now) => {
+    match (was, now) {
+      (none, some(made)) if made.wash == 1 =>
+        added_line(before, after, made.order) is some(:entered(_) | :received(_))
+      (some(batch), _) if now?.pairs != batch.pairs => added_line(before, after, batch.order)
+        == Amendment.recounted(number, batch.pairs, now?.pairs else 0)
+      else => true
+    }
+  })
+
+  // Each new line is one that `orders_told` has tested, so none is added where nothing has changed.
+  none_made_up = after.history.all_changes(before.history, ((number, revision), _, _) => {
+    after.orders.get(number)?.revision == revision
+      and before.orders.get(number)?.revision != revision
+  })
+
+  orders_told and batches_told and none_made_up
+}
+
+// The line that this change has put at the top of an order's history.
+fn added_line(before: State, after: State, number: Int) -> Amendment? {
+  order = try after.orders.get(number)
+  if before.history.has((number, order.revision)) { return none }
+  after.history.get((number, order.revision))?.amendment
+}
+
+// Whether a line accounts for all that's different in what a planner decides about an order.
+fn tells_of_order(line: Amendment, earlier: Order?, now: Order) -> Bool {
+  was = earlier
+    else return line is :entered(pairs) and pairs == now.tally.received and not now.is_closed
+  gained = now.tally.received - was.tally.received
+  (same_terms, same_status) = (now.terms == was.terms, now.is_closed == was.is_closed)
+  match line {
+    :entered(_) => false
+    :received(pairs) => gained == pairs and same_terms and same_status
+    :recounted(_, from, to) => gained == to - from and gained != 0 and same_terms and same_status
+    :revised(from, to) =>
+      from == was.terms and to == now.terms and not same_terms and gained == 0 and same_status
+    :closed => now.is_closed and not was.is_closed and same_terms and gained == 0
+    :reopened => was.is_closed and not now.is_closed and same_terms and gained == 0
+  }
 }

@@ -6,12 +6,15 @@ fn tx_of(role: Role) -> Tx { saved_state.fake_tx(role.name, Moment.epoch(), role
 
 fn stamp_of(role: Role) -> Stamp { stamp(tx_of(role)) }
 
+fn first_terms() -> Terms {
+  Terms { customer: "Harbor", style: "Slim", required: 80, wash_limit: 3 }
+}
+
 // Order 101 has three batches of 30. The first is waiting, the second is washed, and the third has
 // been divided, which sent 5 pairs back as batch 4.
 fn sample_state() -> State {
   var db = State {}
-  terms = Terms { customer: "Harbor", style: "Slim", required: 80, wash_limit: 3 }
-  _ = db.enter_order(tx_of(:planner), terms, Delivery { pairs: 90, batch_size: 30 })
+  _ = db.enter_order(tx_of(:planner), first_terms(), Delivery { pairs: 90, batch_size: 30 })
   for number in [2, 3] {
     db.start_wash(tx_of(:washer), number)
     db.finish_wash(tx_of(:washer), number)
@@ -35,6 +38,10 @@ fn broken_rule_from(before: State, role: Role, make_edit: fn(edit State)) -> Tex
 
 fn State.edit_order(edit self, change: fn(edit Order)) { _ = @orders.update(101, change) }
 
+fn State.require_only(edit self, pairs: Pairs) {
+  @edit_order(order => { order.terms.required = pairs })
+}
+
 fn State.edit_batch(edit self, number: Int, change: fn(edit Batch)) {
   _ = @batches.update(number, change)
 }
@@ -57,7 +64,11 @@ test "only a manager can set someone else's name" {
 
 test "only a planner can enter or change an order" {
   role = each(Role.all)
-  broken = broken_rule(role, db => db.edit_order(order => { order.terms.required = 1 }))
+  broken = broken_rule(role, db => {
+    db.require_only(1)
+    db.record(tx_of(role), 101, :revised(first_terms(), db.find_order(101).terms))
+  })
+
   if role is :planner | :manager {
     expect broken is none
   } else {
@@ -72,7 +83,7 @@ test "an order is never removed" {
 test "an order's history is only added to, in one's own name" {
   rule = "an order's history is only added to, in one's own name"
   entry = Entry { amendment: :closed, stamp: stamp_of(:planner) }
-  expect broken_rule(:planner, db => db.history.put((101, 2), entry)) is none
+  expect broken_rule(:planner, db => db.set_closed(tx_of(:planner), 101, true)) is none
   expect broken_rule(:manager, db => db.history.put((101, 2), entry)) == rule
   expect broken_rule(:planner, db => db.history.put((101, 1), entry)) == rule
   expect broken_rule(:planner, db => db.history.remove((101, 1))) == rule
@@ -153,8 +164,12 @@ test "an order's figures are what its batches add up to" {
     Tally { received: 90, passed: 25, spoiled: 0, unfinished: 65 },
     Tally { received: 90, passed: 24, spoiled: 2, unfinished: 64 },
   )
-  expect broken_rule(:planner, db => db.edit_order(order => { order.tally = wrong }))
-    == "an order's figures are what its batches add up to"
+  broken = broken_rule(:planner, db => {
+    db.edit_order(order => { order.tally = wrong })
+    if wrong.received == 91 { db.record(tx_of(:planner), 101, :received(1)) }
+  })
+
+  expect broken == "an order's figures are what its batches add up to"
 }
 
 test "no batch goes beyond its wash limit" {
@@ -170,4 +185,107 @@ test "no batch goes beyond its wash limit" {
   })
 
   expect broken == rule
+}
+
+// ## What the history tells
+
+const history_rule = "each of a planner's changes adds a line that tells what changed"
+
+type Change = enter | receive | revise | recount | remove | close | reopen
+
+// Order 101 is open and 102, which has batch 5, is closed.
+fn two_orders() -> State {
+  var db = sample_state()
+  _ = db.enter_order(tx_of(:planner), first_terms(), Delivery { pairs: 10, batch_size: 10 })
+  db.set_closed(tx_of(:planner), 102, true)
+  db
+}
+
+// Returns the key of the line that the change adds.
+fn State.make(edit self, change: Change) -> (Int, Int) {
+  (tx, delivery) = (tx_of(:planner), Delivery { pairs: 10, batch_size: 6 })
+  match change {
+    :enter => return (@enter_order(tx, first_terms(), delivery), 1)
+    :receive => @receive(tx, 101, delivery)
+    :revise => @revise(tx, 101, Terms { ..first_terms(), required: 1 })
+    :recount => @recount(tx, 1, 40)
+    :remove => @recount(tx, 1, 0)
+    :close => @set_closed(tx, 101, true)
+    :reopen => {
+      @set_closed(tx, 102, false)
+      return (102, 3)
+    }
+  }
+
+  (101, 2)
+}
+
+fn line_for(change: Change) -> Amendment {
+  match change {
+    :enter => :entered(10)
+    :receive => :received(10)
+    :revise => :revised(first_terms(), Terms { ..first_terms(), required: 1 })
+    :recount => :recounted(1, 30, 40)
+    :remove => :recounted(1, 30, 0)
+    :close => :closed
+    :reopen => :reopened
+  }
+}
+
+test "a planner's change can't go without a line" {
+  broken = broken_rule_from(two_orders(), :planner, db => {
+    key = db.make(each(Change.all))
+    db.history.remove(key)
+    if each(true, false) {
+      _ = db.orders.update(key.0, order => { order.revision -= 1 })
+    }
+  })
+
+  expect broken == history_rule
+}
+
+test "only the line that tells a change will do for it" {
+  near_misses: List<Amendment> = [
+    :entered(11),
+    :received(11),
+    :revised(first_terms(), Terms { ..first_terms(), required: 2 }),
+    :revised(Terms { ..first_terms(), required: 2 }, Terms { ..first_terms(), required: 1 }),
+    :recounted(2, 30, 40),
+    :recounted(1, 31, 41),
+    :recounted(1, 30, 41),
+  ]
+  change = each(Change.all)
+  for line in Change.all.map(line_for) + near_misses {
+    broken = broken_rule_from(two_orders(), :planner, db => {
+      key = db.make(change)
+      _ = db.history.update(key, entry => { entry.amendment = line })
+    })
+
+    if line == line_for(change) { expect broken is none } else { expect broken == history_rule }
+  }
+}
+
+test "a line can't hide a second change" {
+  broken = broken_rule_from(two_orders(), :planner, db => {
+    _ = db.make(each(Change.receive, Change.revise, Change.recount, Change.close))
+    db.require_only(2)
+  })
+
+  expect broken == history_rule
+}
+
+test "a line isn't added where nothing has changed" {
+  line = line_for(each(Change.all))
+  entry = Entry { amendment: line, stamp: stamp_of(:planner) }
+  expect broken_rule(:planner, db => db.record(tx_of(:planner), 101, line)) == history_rule
+  expect broken_rule(:planner, db => db.history.put((101, 2), entry)) == history_rule
+}
+
+test "pairs aren't moved between batches without a line" {
+  broken = broken_rule(:planner, db => {
+    db.edit_batch(1, batch => { batch.pairs = 15 })
+    _ = db.add_batch(db.find_batch(1))
+  })
+
+  expect broken == history_rule
 }

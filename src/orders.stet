@@ -40,10 +40,16 @@ pub data NewOrder { terms: Terms, delivery: Delivery }
 
 // Returns the new order's number.
 export mutation enter(edit db: State, edit tx: Tx, order: NewOrder) -> Int {
+  claim if succeeds {
+    db.has_entered(old db, old tx, result, order.terms, order.delivery)
+  }
+
   db.enter_order(tx, order.terms, order.delivery)
 }
 
 export mutation receive(edit db: State, edit tx: Tx, number: Int, delivery: Delivery) {
+  claim if succeeds { db.has_received(old db, old tx, number, delivery) }
+
   db.receive(tx, number, delivery)
 }
 
@@ -54,6 +60,13 @@ export mutation revise(
   number: Int,
   change: Edit<Terms>,
 ) -> Terms {
+  claim if succeeds { db.has_revised(old db, old tx, number, result) }
+  claim if succeeds {
+    (old db).order_row(number) is some(was)
+      and change.over(was.terms) returns typed
+      and result == typed
+  }
+
   terms = change.over(db.order(as_viewer(user), number).terms)
   db.revise(tx, number, terms)
   terms
@@ -66,6 +79,13 @@ export mutation recount(
   batch: Int,
   change: Edit<Count>,
 ) -> Count {
+  claim if succeeds { db.has_recounted(old db, old tx, batch, result) }
+  claim if succeeds {
+    (old db).batch_row(batch) is some(was)
+      and change.over(was.pairs) returns typed
+      and result == typed
+  }
+
   count = change.over(db.batch(as_viewer(user), batch).pairs)
   db.recount(tx, batch, count)
   count
@@ -78,6 +98,10 @@ export mutation set_closed(
   seen: Seen<Summary>,
   is_closed: Bool,
 ) {
+  claim if succeeds {
+    db.has_set_closed(old db, old tx, seen.value.number, is_closed)
+  }
+
   number = seen.value.number
   seen.check_unchanged(shown.summary(number, db.order(as_viewer(user), number)))
   db.set_closed(tx, number, is_closed)

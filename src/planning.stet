@@ -88,6 +88,7 @@ fn State.load_batches(edit self, tx: Tx, number: Int, delivery: Delivery) {
       @orders.row(number),
       min(delivery.pairs, loaded * delivery.batch_size),
     )
+    invariant @orders.row(number)?.revision == (old @orders).row(number)?.revision
     invariant @last_batch_number == old @last_batch_number + loaded
     invariant @has_loaded(old self, number, delivery, tx.now)
 
@@ -103,34 +104,4 @@ fn State.add_received(edit self, number: Int, pairs: Int) {
     else fail calls.invalid("An order can't have more than {max_pairs.with_commas()} pairs.")
   tally = Tally { ..order.tally, received, unfinished: order.tally.unfinished + pairs }
   @orders.put(number, Order { ..order, tally })
-}
-
-// Whether an order differs only in having this many more pairs, which are unfinished.
-spec fn has_gained(earlier: Order?, later: Order?, pairs: Int) -> Bool {
-  earlier is some(was)
-    and later is some(now)
-    and (now.terms, now.highest_wash, now.is_closed, now.revision)
-      == (was.terms, was.highest_wash, was.is_closed, was.revision)
-    and now.tally.received == was.tally.received + pairs
-    and (now.tally.passed, now.tally.spoiled) == (was.tally.passed, was.tally.spoiled)
-}
-
-// Whether the batches that have been made since `before` are dry ones from this delivery, each as
-// full as it can be, and every other batch is as it was.
-spec fn State.has_loaded(self, before: State, order: Int, delivery: Delivery, at: Moment) -> Bool {
-  every number: Int {
-    if before.last_batch_number < number <= @last_batch_number {
-      before.batches.row(number) is none
-        and @batches.row(number) is some(batch)
-        and batch.order == order
-        and batch.is_dry()
-        and batch.made_at == at
-        and batch.pairs == min(
-          delivery.batch_size,
-          delivery.pairs - (number - before.last_batch_number - 1) * delivery.batch_size,
-        )
-    } else {
-      identical(@batches.row(number), before.batches.row(number))
-    }
-  }
 }

@@ -1,6 +1,6 @@
 // What the server saves. rules.stet has the rules that it follows. Rows are held in memory, and
 // each change is synced to a log on disk before the reply is sent.
-part access, floor_work, planning, rules
+part access, floor_work, outcomes, planning, rules
 
 import calls
 import server/backend { Tx, User }

@@ -1,0 +1,146 @@
+// What each mutation leaves in the tables, for the claims in orders.stet and floor.stet. The rules
+// can't see a request, so these say that what was asked for is saved, and that nothing else is.
+part of state
+
+pub spec fn State.order_row(self, number: Int) -> Order? { @orders.row(number) }
+
+pub spec fn State.batch_row(self, number: Int) -> Batch? { @batches.row(number) }
+
+// ## A planner's changes
+
+pub spec fn State.has_entered(
+  self,
+  before: State,
+  tx: Tx,
+  number: Int,
+  terms: Terms,
+  delivery: Delivery,
+) -> Bool {
+  number == 101 + before.orders.size()
+    and before.orders.row(number) is none
+    and @orders.row(number) == Order {
+      terms,
+      tally: Tally { received: delivery.pairs, unfinished: delivery.pairs },
+      revision: 1,
+    }
+    and @has_loaded_all(before, number, delivery, tx.now)
+    and @has_amended_only(before, tx, number, :entered(delivery.pairs))
+}
+
+pub spec fn State.has_received(
+  self,
+  before: State,
+  tx: Tx,
+  number: Int,
+  delivery: Delivery,
+) -> Bool {
+  has_gained(before.orders.row(number), @orders.row(number), delivery.pairs)
+    and @has_loaded_all(before, number, delivery, tx.now)
+    and @has_amended_only(before, tx, number, :received(delivery.pairs))
+}
+
+pub spec fn State.has_revised(self, before: State, tx: Tx, number: Int, terms: Terms) -> Bool {
+  was = before.orders.row(number) else return false
+  if was.terms == terms { return identical(self, before) }
+  @orders.row(number) is some(now)
+    and now.terms == terms
+    and (now.tally, now.highest_wash, now.is_closed) == (was.tally, was.highest_wash, was.is_closed)
+    and @has_same_batches(before)
+    and @has_amended_only(before, tx, number, :revised(was.terms, terms))
+}
+
+pub spec fn State.has_recounted(self, before: State, tx: Tx, number: Int, count: Count) -> Bool {
+  was = before.batches.row(number) else return false
+  if was.pairs == count { return identical(self, before) }
+  is_saved = if count == 0 {
+    @batches.row(number) is none
+  } else {
+    @batches.row(number) == Batch { ..was, pairs: count }
+  }
+
+  is_saved
+    and @batches.differs_only_at(before.batches, number)
+    and @last_batch_number == before.last_batch_number
+    and has_gained(before.orders.row(was.order), @orders.row(was.order), count - was.pairs)
+    and @has_amended_only(before, tx, was.order, :recounted(number, was.pairs, count))
+}
+
+pub spec fn State.has_set_closed(
+  self,
+  before: State,
+  tx: Tx,
+  number: Int,
+  is_closed: Bool,
+) -> Bool {
+  was = before.orders.row(number) else return false
+  if was.is_closed == is_closed { return identical(self, before) }
+  @orders.row(number) is some(now)
+    and now.is_closed == is_closed
+    and (now.terms, now.tally, now.highest_wash) == (was.terms, was.tally, was.highest_wash)
+    and @has_same_batches(before)
+    and @has_amended_only(before, tx, number, if is_closed { :closed } else { :reopened })
+}
+
+// Whether this order's history has gained just this line, and no other order has changed.
+spec fn State.has_amended_only(
+  self,
+  before: State,
+  tx: Tx,
+  number: Int,
+  amendment: Amendment,
+) -> Bool {
+  revision = @orders.row(number)?.revision else return false
+  revision == (before.orders.row(number)?.revision else 0) + 1
+    and @history.row((number, revision))
+      == Entry { amendment, stamp: Stamp { by: tx.user_id, at: tx.now } }
+    and @history.differs_only_at(before.history, (number, revision))
+    and @orders.differs_only_at(before.orders, number)
+    and identical(@names, before.names)
+}
+
+spec fn State.has_same_batches(self, before: State) -> Bool {
+  identical(@batches, before.batches) and @last_batch_number == before.last_batch_number
+}
+
+spec fn State.has_loaded_all(
+  self,
+  before: State,
+  order: Int,
+  delivery: Delivery,
+  at: Moment,
+) -> Bool {
+  made = @last_batch_number - before.last_batch_number
+  (made - 1) * delivery.batch_size < delivery.pairs <= made * delivery.batch_size
+    and made <= 200
+    and @has_loaded(before, order, delivery, at)
+}
+
+// Whether an order has this many more pairs, all unfinished, and is otherwise the same but for its
+// history.
+spec fn has_gained(earlier: Order?, later: Order?, pairs: Int) -> Bool {
+  earlier is some(was)
+    and later is some(now)
+    and (now.terms, now.highest_wash, now.is_closed) == (was.terms, was.highest_wash, was.is_closed)
+    and now.tally.received == was.tally.received + pairs
+    and (now.tally.passed, now.tally.spoiled) == (was.tally.passed, was.tally.spoiled)
+}
+
+// Whether the batches that have been made since `before` are dry ones from this delivery, each as
+// full as it can be, and every other batch is as it was.
+spec fn State.has_loaded(self, before: State, order: Int, delivery: Delivery, at: Moment) -> Bool {
+  every number: Int {
+    if before.last_batch_number < number <= @last_batch_number {
+      before.batches.row(number) is none
+        and @batches.row(number) is some(batch)
+        and batch.order == order
+        and batch.is_dry()
+        and batch.made_at == at
+        and batch.pairs == min(
+          delivery.batch_size,
+          delivery.pairs - (number - before.last_batch_number - 1) * delivery.batch_size,
+        )
+    } else {
+      identical(@batches.row(number), before.batches.row(number))
+    }
+  }
+}

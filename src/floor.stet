@@ -4,6 +4,7 @@ import server/backend { Tx, User }
 import ../share/split { Note, Split }
 import ./orders
 import ./ranking { Summary }
+import ./records { Stamp }
 import ./shown
 import ./shown { ShownBatch }
 import ./state { as_viewer, State }
@@ -33,13 +34,27 @@ export query one(user: User, db: State, number: Int) -> BatchInOrder {
   }
 }
 
-export mutation start_wash(edit db: State, edit tx: Tx, number: Int) { db.start_wash(tx, number) }
+export mutation start_wash(edit db: State, edit tx: Tx, number: Int) {
+  claim if succeeds {
+    db.has_moved(old db, number, :washing(Stamp { by: tx.user_id, at: tx.now }))
+  }
 
-export mutation finish_wash(edit db: State, edit tx: Tx, number: Int) { db.finish_wash(tx, number) }
+  db.start_wash(tx, number)
+}
+
+export mutation finish_wash(edit db: State, edit tx: Tx, number: Int) {
+  claim if succeeds {
+    db.has_moved(old db, number, :washed(Stamp { by: tx.user_id, at: tx.now }))
+  }
+
+  db.finish_wash(tx, number)
+}
 
 // This goes by what the washer saw, so that a late press can't undo a newer start. That's
 // compared last, since `put_back`'s own refusals say more, and a failure saves nothing.
 export mutation put_back(user: User, edit db: State, edit tx: Tx, seen: Seen<ShownBatch>) {
+  claim if succeeds { db.has_moved(old db, seen.value.number, :waiting) }
+
   number = seen.value.number
   current = one(user, db, number).batch
   db.put_back(tx, number)
@@ -48,5 +63,7 @@ export mutation put_back(user: User, edit db: State, edit tx: Tx, seen: Seen<Sho
 
 // A washed batch can't change except by being divided, so its number says all that was seen.
 export mutation divide(edit db: State, edit tx: Tx, number: Int, split: Split, note: Note) {
+  claim if succeeds { db.has_divided(old db, number, split, note) }
+
   db.divide(tx, number, split, note)
 }

@@ -2,6 +2,8 @@
 part of state
 
 pub fn State.start_wash(edit self, tx: Tx, number: Int) {
+  claim succeeds == (may(tx, :wash) and (old self).open_batch_row(number)?.stage is some(:waiting))
+
   permit(tx, :wash)
   batch = @find_open_batch(number)
   if batch.stage is not :waiting { fail @out_of_turn(number, batch) }
@@ -10,6 +12,9 @@ pub fn State.start_wash(edit self, tx: Tx, number: Int) {
 
 // For a batch that was started by mistake.
 pub fn State.put_back(edit self, tx: Tx, number: Int) {
+  claim succeeds
+    == (may(tx, :wash) and (old self).open_batch_row(number)?.stage is some(:washing(_)))
+
   permit(tx, :wash)
   batch = @find_open_batch(number)
   if batch.stage is not :washing(_) { fail @out_of_turn(number, batch) }
@@ -18,6 +23,9 @@ pub fn State.put_back(edit self, tx: Tx, number: Int) {
 
 // Any washer may finish a wash, since it can outlast the shift of the one who started it.
 pub fn State.finish_wash(edit self, tx: Tx, number: Int) {
+  claim succeeds
+    == (may(tx, :wash) and (old self).open_batch_row(number)?.stage is some(:washing(_)))
+
   permit(tx, :wash)
   batch = @find_open_batch(number)
   if batch.stage is not :washing(_) { fail @out_of_turn(number, batch) }
@@ -32,6 +40,14 @@ pub fn State.divide(edit self, tx: Tx, number: Int, split: Split, note: Note) {
 
   // A second inspector is refused, and isn't led to think that their counts were saved.
   claim if (old @batches).row(number)?.division() is not none { fails }
+
+  claim succeeds
+    == (may(tx, :inspect)
+      and (old self).open_batch_row(number) is some(was)
+      and was.stage is :washed(_)
+      and split.passed + split.rewashed + split.spoiled == was.pairs
+      and (split.rewashed == 0
+        or was.wash < ((old @orders).row(was.order)?.terms.wash_limit else 0)))
 
   permit(tx, :inspect)
   batch = @find_open_batch(number)

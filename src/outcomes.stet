@@ -6,6 +6,17 @@ pub spec fn State.order_row(self, number: Int) -> Order? { @orders.row(number) }
 
 pub spec fn State.batch_row(self, number: Int) -> Batch? { @batches.row(number) }
 
+spec fn State.open_order_row(self, number: Int) -> Order? {
+  order = try @orders.row(number)
+  if order.is_closed { none } else { order }
+}
+
+// A batch, if its order is open.
+spec fn State.open_batch_row(self, number: Int) -> Batch? {
+  batch = try @batches.row(number)
+  if @open_order_row(batch.order) is none { none } else { batch }
+}
+
 // ## A planner's changes
 
 pub spec fn State.has_entered(
@@ -143,4 +154,35 @@ spec fn State.has_loaded(self, before: State, order: Int, delivery: Delivery, at
       identical(@batches.row(number), before.batches.row(number))
     }
   }
+}
+
+// ## Changes on the floor
+
+// Whether this batch has gone to `stage`, and nothing else has changed.
+pub spec fn State.has_moved(self, before: State, number: Int, stage: Stage) -> Bool {
+  before.batches.row(number) is some(was)
+    and @batches.row(number) == Batch { ..was, stage }
+    and @batches.differs_only_at(before.batches, number)
+    and identical(self, State { ..before, batches: @batches })
+}
+
+// The rules say what the new batch holds, and how the order's figures follow.
+pub spec fn State.has_divided(self, before: State, number: Int, split: Split, note: Note) -> Bool {
+  was = before.batches.row(number) else return false
+  division = @batches.row(number)?.division() else return false
+  others_left = every other: Int {
+    other == number
+      or division.rewash_batch == other
+      or identical(@batches.row(other), before.batches.row(other))
+  }
+
+  (earlier, later) = (before.orders.row(was.order), @orders.row(was.order))
+  furthest_wash = if split.rewashed > 0 { was.wash + 1 } else { 1 }
+  (division.split, division.note) == (split, note)
+    and others_left
+    and @orders.differs_only_at(before.orders, was.order)
+    and (later?.terms, later?.is_closed) == (earlier?.terms, earlier?.is_closed)
+    and later?.highest_wash == max(earlier?.highest_wash else 1, furthest_wash)
+    and identical(@history, before.history)
+    and identical(@names, before.names)
 }

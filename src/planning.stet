@@ -6,6 +6,8 @@ const first_order_number = 101
 
 // Returns the new order's number.
 pub fn State.enter_order(edit self, tx: Tx, take terms: Terms, delivery: Delivery) -> Int {
+  claim succeeds == (may(tx, :plan) and delivery.pairs <= 200 * delivery.batch_size)
+
   permit(tx, :plan)
   number = first_order_number + @orders.size()
   @orders.insert(number, Order { terms })
@@ -16,6 +18,12 @@ pub fn State.enter_order(edit self, tx: Tx, take terms: Terms, delivery: Deliver
 
 // For a later delivery, such as pairs to replace those that were spoiled.
 pub fn State.receive(edit self, tx: Tx, number: Int, delivery: Delivery) {
+  claim succeeds
+    == (may(tx, :plan)
+      and delivery.pairs <= 200 * delivery.batch_size
+      and (old self).open_order_row(number) is some(was)
+      and was.tally.received + delivery.pairs <= 1_000_000)
+
   permit(tx, :plan)
   _ = @find_open_order(number)
   @load_batches(tx, number, delivery)
@@ -23,6 +31,11 @@ pub fn State.receive(edit self, tx: Tx, number: Int, delivery: Delivery) {
 }
 
 pub fn State.revise(edit self, tx: Tx, number: Int, terms: Terms) {
+  claim succeeds
+    == (may(tx, :plan)
+      and (old self).open_order_row(number) is some(was)
+      and terms.wash_limit >= was.highest_wash)
+
   permit(tx, :plan)
   order = @find_open_order(number)
   if terms == order.terms { return }
@@ -39,6 +52,14 @@ pub fn State.revise(edit self, tx: Tx, number: Int, terms: Terms) {
 
 // Corrects the number received, while the batch is still dry. A count of 0 removes the batch.
 pub fn State.recount(edit self, tx: Tx, number: Int, count: Count) {
+  claim succeeds
+    == (may(tx, :plan)
+      and (old @batches).row(number) is some(was)
+      and was.wash == 1
+      and was.stage is :waiting
+      and (old self).open_order_row(was.order) is some(its_order)
+      and 0 <= its_order.tally.received + count - was.pairs <= 1_000_000)
+
   permit(tx, :plan)
   batch = @find_open_batch(number)
   if not batch.is_dry() {
@@ -57,6 +78,8 @@ pub fn State.recount(edit self, tx: Tx, number: Int, count: Count) {
 
 // A closed order leaves the board and the floor, with its figures as they stand.
 pub fn State.set_closed(edit self, tx: Tx, number: Int, is_closed: Bool) {
+  claim succeeds == (may(tx, :plan) and (old @orders).row(number) is not none)
+
   permit(tx, :plan)
   order = @find_order(number)
   if order.is_closed == is_closed { return }

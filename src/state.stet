@@ -12,7 +12,7 @@ import ../share/delivery { Delivery, max_batches_at_once }
 import ../share/split { Note, Split }
 import ../share/tally { Count, Tally }
 import ../share/terms { max_pairs, Pairs, Terms }
-import ./records { Batch, Division, Entry, Order, Stamp }
+import ./records { Batch, Division, Entry, Order, Stage, Stamp }
 import ./roles
 import ./roles { Role }
 

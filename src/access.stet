@@ -64,11 +64,25 @@ pub fn as_viewer(user: User) -> Viewer {
 pub fn State.all_orders(self, _viewer: Viewer) -> List<(Int, Order)> { @orders.all().to_list() }
 
 pub fn State.open_orders(self, _viewer: Viewer) -> List<(Int, Order)> {
-  @orders.all_by(it => it.open).to_list()
+  claim every (number, order) in result { @order_row(number) == order and not order.is_closed }
+  claim every number: Int {
+    if @open_order_row(number) is some(order) { result.has((number, order)) }
+  }
+
+  claim every i in 1..result.size { result[i - 1].0 < result[i].0 }
+
+  @orders.all_with_key(it => it.is_open, true).to_list()
 }
 
 // An order's batches with their numbers, oldest first.
 pub fn State.batches_of(self, _viewer: Viewer, order: Int) -> List<(Int, Batch)> {
+  claim every (number, batch) in result { @batch_row(number) == batch and batch.order == order }
+  claim every number: Int {
+    if @batch_row(number) is some(batch) and batch.order == order { result.has((number, batch)) }
+  }
+
+  claim every i in 1..result.size { result[i - 1].0 < result[i].0 }
+
   @batches.all_with_key(it => it.order, order).to_list()
 }
 

@@ -7,17 +7,51 @@ import ../share/tally { Count }
 import ../share/terms { Terms }
 import ./ranking
 import ./ranking { Summary }
+import ./roles
 import ./shown
 import ./shown { ShownBatch, Signature }
 import ./state { as_viewer, State }
 
+// Whether this has each open order once, as it's saved, and in the right order.
+pub spec fn is_board(listed: [Summary], db: State) -> Bool {
+  are_open = every order in listed {
+    db.open_order_row(order.number) is some(saved) and shown.is_summary_of(order, saved)
+  }
+
+  none_missing = every number: Int {
+    if db.open_order_row(number) is not none {
+      any order in listed { order.number == number }
+    }
+  }
+
+  none_twice = listed.all_distinct(order => order.number)
+  are_open and none_missing and none_twice and ranking.is_ranked(listed)
+}
+
 export query board(user: User, db: State) -> List<Summary> {
+  claim succeeds == (roles.with_rank(user.role) != :newcomer)
+  claim if succeeds { is_board(result, db) }
+
   orders = db.open_orders(as_viewer(user))
   ranking.tightest_first(orders.map(((number, order)) => shown.summary(number, order)))
 }
 
 // How many of the open orders can no longer be filled.
 export query short_count(user: User, db: State) -> Int {
+  claim succeeds == (roles.with_rank(user.role) != :newcomer)
+  claim if succeeds {
+    result == board(user, db).count(it => it.tally.passed + it.tally.unfinished < it.terms.required)
+  }
+
+  // No saved order that's open can be short without a warning.
+  claim every number: Int {
+    if succeeds
+        and db.open_order_row(number) is some(order)
+        and order.tally.received - order.tally.spoiled < order.terms.required {
+      result > 0
+    }
+  }
+
   board(user, db).count(order => order.tally.standing(order.terms.required) == :short)
 }
 

@@ -6,7 +6,7 @@ pub spec fn State.order_row(self, number: Int) -> Order? { @orders.row(number) }
 
 pub spec fn State.batch_row(self, number: Int) -> Batch? { @batches.row(number) }
 
-spec fn State.open_order_row(self, number: Int) -> Order? {
+pub spec fn State.open_order_row(self, number: Int) -> Order? {
   order = try @orders.row(number)
   if order.is_closed { none } else { order }
 }

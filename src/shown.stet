@@ -30,6 +30,11 @@ pub data ShownBatch {
   progress: Progress,
 }
 
+pub spec fn is_summary_of(shown: Summary, saved: Order) -> Bool {
+  (shown.terms, shown.tally, shown.is_closed, shown.revision)
+    == (saved.terms, saved.tally, saved.is_closed, saved.revision)
+}
+
 pub fn summary(number: Int, order: Order) -> Summary {
   Order { terms, tally, is_closed, revision, .. } = order
   Summary { number, terms, tally, is_closed, revision }

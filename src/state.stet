@@ -33,11 +33,11 @@ pub type State {
 
 pub State is store.Tables
 
-pub data OrderIndexes { open: store.Index<Int> }
+pub data OrderIndexes { is_open: store.Index<Bool> }
 
 pub OrderIndexes is store.Indexes<Int, Order> {
-  fn add_keys(edit self, number: Int, order: Order) {
-    if not order.is_closed { @open.add(number) }
+  fn add_keys(edit self, _number: Int, order: Order) {
+    if not order.is_closed { @is_open.add(true) }
   }
 }
 

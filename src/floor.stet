@@ -7,24 +7,61 @@ import ./ranking { Summary }
 import ./records { Stamp }
 import ./shown
 import ./shown { ShownBatch }
-import ./state { as_viewer, State }
+import ./state { as_viewer, State, Viewer }
 
 pub data Workload { order: Summary, batches: List<ShownBatch> }
 
 // The unfinished batches of each order on the board. Those that have had the most washes come
 // first, since their pairs have been here longest.
 export query work(user: User, db: State) -> List<Workload> {
+  claim if succeeds { result.map(load => load.order) == orders.board(user, db) }
+  claim if succeeds {
+    every load in result { is_queue(load.batches, db, load.order.number) }
+  }
+
   viewer = as_viewer(user)
-  orders.board(user, db).map(order => {
-    batches =
-      shown.batches_of(db, viewer, order.number).filter(it => it.progress is not :divided(_))
-    Workload { order, batches: batches.sorted_by(batch => -batch.wash) }
-  })
+  orders.board(user, db).map(order => Workload { order, batches: queue(db, viewer, order.number) })
+}
+
+// Whether this has each of the order's undivided batches once, and those with most washes first.
+spec fn is_queue(listed: [ShownBatch], db: State, order: Int) -> Bool {
+  are_unfinished = every batch in listed {
+    shown.is_batch_of(batch, db, order) and batch.progress is not :divided(_)
+  }
+
+  none_missing = every number: Int {
+    if db.batch_row(number) is some(saved)
+        and saved.order == order
+        and saved.stage is not :divided(_) {
+      any batch in listed { batch.number == number }
+    }
+  }
+
+  none_twice = listed.all_distinct(batch => batch.number)
+  in_order = every i in 1..listed.size { listed[i - 1].wash >= listed[i].wash }
+  are_unfinished and none_missing and none_twice and in_order
+}
+
+fn queue(db: State, viewer: Viewer, order: Int) -> List<ShownBatch> {
+  claim if succeeds { is_queue(result, db, order) }
+
+  every_batch = shown.batches_of(db, viewer, order)
+  prove every_batch.all_distinct(batch => batch.number)
+  batches = every_batch.filter(it => it.progress is not :divided(_))
+  prove batches.all_distinct(batch => batch.number)
+  batches.sorted_by(batch => -batch.wash)
 }
 
 pub data BatchInOrder { batch: ShownBatch, order: Summary, is_divided_by_me: Bool }
 
 export query one(user: User, db: State, number: Int) -> BatchInOrder {
+  claim if succeeds {
+    result.batch.number == number
+      and shown.is_batch_of(result.batch, db, result.order.number)
+      and db.order_row(result.order.number) is some(order)
+      and shown.is_summary_of(result.order, order)
+  }
+
   viewer = as_viewer(user)
   saved = db.batch(viewer, number)
   BatchInOrder {

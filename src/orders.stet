@@ -59,6 +59,12 @@ pub data HistoryLine { amendment: Amendment, signature: Signature }
 pub data WholeOrder { summary: Summary, batches: List<ShownBatch>, history: List<HistoryLine> }
 
 export query one(user: User, db: State, number: Int) -> WholeOrder {
+  claim if succeeds {
+    result.summary.number == number
+      and db.order_row(number) is some(saved)
+      and shown.is_summary_of(result.summary, saved)
+  }
+
   viewer = as_viewer(user)
   WholeOrder {
     summary: shown.summary(number, db.order(viewer, number)),

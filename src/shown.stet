@@ -44,7 +44,26 @@ pub fn signature(db: State, stamp: Stamp) -> Signature {
   Signature { name: db.name_of(stamp.by), at: stamp.at }
 }
 
+// Whether the page gets this batch's figures and stage as they're saved.
+pub spec fn is_view_of(shown: ShownBatch, saved: Batch) -> Bool {
+  same_stage = match (shown.progress, saved.stage) {
+    (:waiting(_), :waiting) | (:washing(_), :washing(_)) | (:washed(_), :washed(_)) => true
+    (:divided(verdict), :divided(division)) =>
+      (verdict.split, verdict.rewash_batch) == (division.split, division.rewash_batch)
+    else => false
+  }
+
+  same_stage and (shown.pairs, shown.wash, shown.parent) == (saved.pairs, saved.wash, saved.parent)
+}
+
+// Whether this is one of the order's batches, as it's saved.
+pub spec fn is_batch_of(shown: ShownBatch, db: State, order: Int) -> Bool {
+  db.batch_row(shown.number) is some(saved) and saved.order == order and is_view_of(shown, saved)
+}
+
 pub fn batch(db: State, viewer: Viewer, number: Int, saved: Batch) -> ShownBatch {
+  claim if succeeds { result.number == number and is_view_of(result, saved) }
+
   parent = saved.parent.map(it => db.batch(viewer, it))
   ShownBatch {
     number,
@@ -57,6 +76,20 @@ pub fn batch(db: State, viewer: Viewer, number: Int, saved: Batch) -> ShownBatch
 }
 
 pub fn batches_of(db: State, viewer: Viewer, order: Int) -> List<ShownBatch> {
+  claim if succeeds {
+    every shown in result { is_batch_of(shown, db, order) }
+  }
+
+  claim every number: Int {
+    if succeeds and db.batch_row(number)?.order == order {
+      any shown in result { shown.number == number }
+    }
+  }
+
+  claim if succeeds {
+    every i in 1..result.size { result[i - 1].number < result[i].number }
+  }
+
   db.batches_of(viewer, order).map(((number, saved)) => batch(db, viewer, number, saved))
 }
 

@@ -1,14 +1,15 @@
 import calls { Edit, Seen }
 import server/access_test { Customer }
-import server/scenarios { anonymous }
+import server/scenarios { anonymous, checkpoint }
 import server/two_worlds
 import ../share/terms { Terms }
-import ./account { joined, signed_in }
+import ./account { joined, mailed_code, signed_in }
 import ./floor
-import ./laundry { Crew, order_for, recounting, shown_batch, whole_order }
+import ./laundry { Crew, dividing, order_for, recounting, shown_batch, whole_order }
 import ./main { play }
 import ./orders
 import ./people { invited }
+import ./reset
 import ./shown { Progress, ShownBatch }
 
 // This fails if a user can see or change what's another's, or use what's only for another role. It
@@ -30,12 +31,28 @@ test "only a manager can tell what someone's email address is" with scenarios {
   set_time_limit(5m)
   two_worlds.run(play, worlds => {
     (manager, (bo, _)) = (signed_in("manager"), invited("bo", :planner))
+    ((wes, _), (ida, _)) = (invited("wes", :washer), invited("ida", :inspector))
     _ = worlds.secretly_either(
       owner: manager,
-      outsiders: [bo, anonymous()],
+      outsiders: [bo, wes, ida, anonymous()],
       () => manager.post_call(Server.people.invite("Ann", "ann@example.com", :washer)),
       () => manager.post_call(Server.people.invite("Ann", "amy@example.com", :washer)),
     )
+
+    // The test can't make up arguments for these, which have to agree with what's saved.
+    order = order_for("Harbor", 90, 100)
+    _ = bo.send(Server.orders.enter(order))
+    _ = bo.post_call(Server.orders.revise(101, Edit.of(order.terms, Terms {
+      ..order.terms,
+      required: 91,
+    })))
+
+    _ = bo.post_call(recounting(2, 40, 41))
+    manager.send(Server.floor.start_wash(1))
+    started = Seen.of(shown_batch(bo, 1))
+    for outsider in [copy wes, copy bo] { _ = outsider.post_call(Server.floor.put_back(started)) }
+    Crew { planner: copy bo, washer: copy wes, inspector: copy ida }.wash_and_divide(1, 50, 8, 2)
+    for outsider in [copy ida, copy bo] { _ = outsider.post_call(dividing(1, 60, 0, 0)) }
   })
 }
 
@@ -57,6 +74,11 @@ test "a newcomer can't tell that there's an order" with scenarios {
     progress = Progress.waiting(Moment.epoch())
     batch = ShownBatch { number: 1, pairs: 60, wash: 1, parent: none, sent_back_for: "", progress }
     _ = newcomer.post_call(Server.floor.put_back(Seen.of(batch)))
+
+    // A link's code can't be guessed, so this has a real one, for another newcomer's account.
+    (_, since) = (joined("cy"), checkpoint())
+    newcomer.send(Server.reset.send_link("cy@example.com"))
+    _ = newcomer.post_call(Server.reset.set_password(mailed_code("cy", since), "another-password"))
   })
 }
 

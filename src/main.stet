@@ -12,6 +12,7 @@ import server/earlier_pages
 import server/http
 import server/saved_state
 import ./people
+import ./privacy  // so that its claim is proved
 import ./routes
 import ./state { database }
 

@@ -1,11 +1,14 @@
 // Random typing and pressing in the form that divides a batch, compared with a plain model of its
 // three boxes. The model is told what each entry means, so it shares no reading with the page.
+import calls { Edit }
 import test_tabs { BrowserTab, css }
-import server/scenarios
+import server/scenarios { wait }
+import ../share/terms { Terms }
 import ./batch_screen { forecast, washed_batch }
-import ./laundry { shown_batch }
+import ./laundry { Crew, dividing, shown_batch, whole_order }
 import ./main { play }
 import ./mistyped_counts { messages, no_forecast, press, wanted }
+import ./orders
 
 with scenarios, test_tabs
 
@@ -36,7 +39,8 @@ table Slip  | before: Str | after: Str {
 
 type Entry = empty | spaces | plain(Digits) | padded(Digits) | mistyped(Digits, Slip)
 
-type Step = enter(Pile, Entry) | one_more(Pile) | one_fewer(Pile) | the_rest(Pile)
+// With `change_limit`, a planner makes this the batch's last wash, or else allows it one more.
+type Step = enter(Pile, Entry) | one_more(Pile) | one_fewer(Pile) | the_rest(Pile) | change_limit
 
 // That's enough to fill each box and press several buttons, and a page's steps are slow.
 type Steps = List<Step> where it.size <= 10
@@ -54,13 +58,18 @@ fn typed(entry: Entry) -> Shown {
   }
 }
 
-type Model { boxes: List<Shown> = [Shown {}, Shown {}, Shown {}] }
+type Model { may_rewash: Bool, boxes: List<Shown> = [Shown {}, Shown {}, Shown {}] }
 
-fn Model.box(self, pile: Pile) -> Shown { @boxes[Int(pile)] }
+fn Model.has_box(self, pile: Pile) -> Bool { pile != :rewashed or @may_rewash }
+
+// A box that has been taken away counts as empty, but has its text again if it comes back.
+fn Model.box(self, pile: Pile) -> Shown {
+  if @has_box(pile) { @boxes[Int(pile)] } else { Shown {} }
+}
 
 fn Model.uncounted(self) -> Int? {
   var left = batch_size
-  for box in @boxes { left -= try box.count }
+  for pile in Pile.all { left -= try @box(pile).count }
   left
 }
 
@@ -71,8 +80,10 @@ fn Model.add(edit self, pile: Pile, pairs: Int) {
   }
 }
 
-fn Model.take_step(edit self, tab: BrowserTab, step: Step) {
+fn Model.take_step(edit self, team: Crew, tab: BrowserTab, step: Step) {
   match step {
+    :enter(pile, _) | :one_more(pile) | :one_fewer(pile) | :the_rest(pile) if not @has_box(pile) =>
+      return
     :enter(pile, entry) => {
       tab.type(pile.label, typed(entry).text)
       @boxes[Int(pile)] = typed(entry)
@@ -89,16 +100,58 @@ fn Model.take_step(edit self, tab: BrowserTab, step: Step) {
       press(tab, "{pile.label}: the rest")
       if @uncounted() is some(rest) and rest > 0 { @add(pile, rest) }
     }
+    :change_limit => {
+      terms = whole_order(team.planner, 101).summary.terms
+      wash_limit = terms.wash_limit + if @may_rewash { -1 } else { 1 }
+      _ = team.planner.send(Server.orders.revise(101, Edit.of(terms, Terms {
+        ..terms,
+        wash_limit,
+      })))
+
+      wait(3s)  // Keys are ignored just after the box that has the focus goes.
+      @may_rewash = not @may_rewash
+    }
   }
 
-  for pile in Pile.all {
-    box = @box(pile)
-    expect tab.value(pile.label) == box.text
-    expect messages(tab, pile.name) == (if box.count is none { [wanted] } else { [] })
-  }
-
+  @expect_boxes(tab)
   expect (forecast(tab) == [no_forecast]) == (@uncounted() is none)
   expect tab.is_visible("Every pair is counted.") == (@uncounted() == 0)
+}
+
+fn Model.expect_boxes(self, tab: BrowserTab) {
+  expect tab.count(css(".pile input")) == Pile.all.count(pile => @has_box(pile))
+  for pile in Pile.all {
+    box = @box(pile)
+    if @has_box(pile) { expect tab.value(pile.label) == box.text }
+    expect messages(tab, pile.name) == (if box.count is none { [wanted] } else { [] })
+  }
+}
+
+// Takes the steps, gives the rest to the `last` pile and tries to divide the batch.
+fn compare_with_model(team: Crew, batch: Int, may_rewash: Bool, steps: [Step], last: Pile) {
+  tab = team.inspector.open_tab("/batches/{batch}")
+  var model = Model { may_rewash }
+  for step in steps { model.take_step(team, tab, step) }
+  model.take_step(team, tab, :the_rest(last))
+  press(tab, "Divide the batch")
+  if tab.is_visible("Spoil them") { tab.click("Spoil them") }
+
+  if shown_batch(team.washer, batch).progress is :divided(verdict) {
+    expect verdict.split.passed == model.box(:passed).count
+    expect verdict.split.rewashed == model.box(:rewashed).count
+    expect verdict.split.spoiled == model.box(:spoiled).count
+  } else {
+    expect model.uncounted() != 0
+    model.expect_boxes(tab)
+  }
+}
+
+// All of batch 1 has gone back, as batch 3, and has had the second of its two washes.
+fn rewashed_batch() -> Crew {
+  team = washed_batch()
+  team.inspector.send(dividing(1, 0, batch_size, 0))
+  team.wash(3)
+  team
 }
 
 test "no button drops or misreads a count, and what's saved is what the boxes showed" (
@@ -106,22 +159,22 @@ test "no button drops or misreads a count, and what's saved is what the boxes sh
   last: Pile,
 ) {
   set_time_limit(2m)
-  play(() => {
-    team = washed_batch()
-    tab = team.inspector.open_tab("/batches/1")
-    var model = Model {}
-    for step in steps { model.take_step(tab, step) }
-    model.take_step(tab, :the_rest(last))
-    press(tab, "Divide the batch")
-    if tab.is_visible("Spoil them") { tab.click("Spoil them") }
+  play(() => compare_with_model(washed_batch(), 1, true, steps, last))
+}
 
-    if shown_batch(team.washer, 1).progress is :divided(verdict) {
-      expect verdict.split.passed == model.box(:passed).count
-      expect verdict.split.rewashed == model.box(:rewashed).count
-      expect verdict.split.spoiled == model.box(:spoiled).count
-    } else {
-      expect model.uncounted() != 0
-      for pile in Pile.all { expect tab.value(pile.label) == model.box(pile).text }
-    }
-  })
+test "that's also so for a batch on its last wash" (steps: Steps, last: Pile) {
+  set_time_limit(2m)
+  play(() => compare_with_model(rewashed_batch(), 3, false, steps, last))
+}
+
+test "a Wash again box that goes and comes back has what was typed, and counts again" {
+  entry = each(Entry.plain(12), Entry.mistyped(12, :full_stop))
+  steps: List<Step> = [
+    :change_limit,
+    :enter(:rewashed, entry),
+    :change_limit,
+    :one_more(:spoiled),
+    :change_limit,
+  ]
+  play(() => compare_with_model(rewashed_batch(), 3, false, steps, :passed))
 }

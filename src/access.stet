@@ -31,7 +31,12 @@ claim every role: Role {
   role == :manager or not (has_duty(role, :wash) and has_duty(role, :inspect))
 }
 
-fn may(tx: Tx, duty: Duty) -> Bool { has_duty(roles.with_rank(tx.role), duty) }
+fn may(tx: Tx, duty: Duty) -> Bool {
+  // The rules and the changes both ask this, so a slip here would get past them both.
+  claim result == (tx.role == 50 or (duty, tx.role) is (:wash, 10) | (:inspect, 20) | (:plan, 30))
+
+  has_duty(roles.with_rank(tx.role), duty)
+}
 
 fn permit(tx: Tx, duty: Duty) {
   if not may(tx, duty) { fail calls.forbidden(duty.refusal) }

@@ -18,7 +18,7 @@ spec fn margin(order: Summary) -> Int {
 }
 
 // Whether `high` may be listed above `low`.
-pub spec fn may_precede(high: Summary, low: Summary) -> Bool {
+spec fn may_precede(high: Summary, low: Summary) -> Bool {
   if is_filled(high) != is_filled(low) { return is_filled(low) }
   if margin(high) != margin(low) { return margin(high) < margin(low) }
   match (high.terms.due, low.terms.due) {

@@ -85,7 +85,12 @@ fn State.find_batch(self, number: Int) -> Batch {
 
 pub fn State.name_of(self, user_id: Str) -> Text { @names.get(user_id) else "" }
 
-fn stamp(tx: Tx) -> Stamp { Stamp { by: tx.user_id, at: tx.now } }
+fn stamp(tx: Tx) -> Stamp {
+  // The rules compare each stamp with this one, so they wouldn't notice if it were wrong.
+  claim result.by == tx.user_id and result.at == tx.now
+
+  Stamp { by: tx.user_id, at: tx.now }
+}
 
 // Returns the batch's number.
 fn State.add_batch(edit self, take batch: Batch) -> Int {

@@ -48,7 +48,6 @@ fn queue(db: State, viewer: Viewer, order: Int) -> List<ShownBatch> {
   every_batch = shown.batches_of(db, viewer, order)
   prove every_batch.all_distinct(batch => batch.number)
   batches = every_batch.filter(it => it.progress is not :divided(_))
-  prove batches.all_distinct(batch => batch.number)
   batches.sorted_by(batch => -batch.wash)
 }
 

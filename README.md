@@ -11,34 +11,51 @@ Open http://127.0.0.1:8081 and sign in. That account is a manager, who can do ev
 Managers can demote or disable each other. [NOTES.md](NOTES.md) has the rules, and who may do what.
 
 ## What's proved
-`stet prove` shows that no mutation breaks these, taking Stet's store on trust. The server also checks them on every change.
+The proofs are about the server and the arithmetic in share/, and stop short of the screens. They take Stet's store and sign-in on trust, and say nothing of a call that panics.
+
+**No mutation breaks these,** even one that's added later. The server also checks them on every change. Rows that another release saved are only checked when this one first starts, and only for their figures, washes and batch numbers.
 - An order's received, passed, spoiled and unfinished pairs are each what its batches add up to.
 - A batch is divided only after its wash, and only once. Pairs that go back are all in one new batch of the same order, one wash further on.
 - No batch is past the highest wash that its order records.
-- Only someone with the duty for it enters, changes or closes an order, or moves a batch. Nothing is recorded in another person's name.
-- A closed order's terms, figures and batches stay as they are, and no history is rewritten.
+- No order is removed, and no batch's number is used twice, even after a recount has removed the batch.
+- Only a planner enters, changes or closes an order, only a washer starts or finishes a wash, and only an inspector divides a batch. A manager may do them all. Nothing is recorded in another person's name.
+- A closed order's terms, figures and batches stay as they are, and it gains no batch.
+- Each of a planner's changes adds one line to the order's history, which tells what changed. No line is added without a change, and none is rewritten.
 
-Three rules are part of the saved types, so they're checked whenever a row is made or read: passed, spoiled and unfinished add up to received, a division counts every pair in its batch, and an order's highest wash is within its limit.
+**Each of today's changes to an order or a batch saves what it was sent,** and changes no other order or batch.
+- A new order has the terms and the number of pairs that were entered. A delivery adds just its pairs, in full batches and one more for what's left.
+- An edit changes just the terms, a recount just that batch and the pairs received and unfinished, and closing or reopening just that.
+- A wash moves just its batch. A division has the inspector's counts and note, and a second one is refused.
+- Each is accepted exactly when the person's duty, the batch's stage, the order's being open and the limits allow it. That leaves out the test for an out-of-date screen, which an edit, a recount, closing and putting back also have to pass.
 
-These are proved of the functions that decide them.
-- An inspector's counts are found valid exactly when they add up, and send nothing back from a last wash. Those are the counts that are saved, and a second division is refused.
-- The number of pairs to spare is exactly how many more can be lost, and an order is called short exactly when passing all that's unfinished wouldn't fill it.
-- Ranking the orders loses none, and never puts one that still needs pairs below one that's filled or has more to spare.
-- Loading a delivery into batches loses no pair, and overfills no batch.
+**The server's answers match what's saved.**
+- Anyone with a role gets the board. It has every open order once, with its saved terms and figures, and no others.
+- Filled orders come last. Otherwise those with the fewest to spare come first, then those due first, with undated ones last, and then the oldest.
+- The count of short orders is the number on the board that couldn't be filled even if all that's unfinished passed.
+- The floor has the board's orders in the same order. Each has all its undivided batches once, with their saved pairs, wash and stage, and the most washed first. An order's or a batch's own screen gets its saved figures too. That these three answer at all is only tested.
+- A newcomer's request about orders or batches is refused, in the same words whatever the laundry holds. That covers the exports listed in src/privacy.stet, and not how long they take.
+
+**The arithmetic is right.**
+- An inspector's counts are found valid exactly when they add up, and send nothing back from a last wash.
+- The number of pairs to spare is exactly how many more can be lost. An order is called short, tight, on track or filled exactly as NOTES.md says, including the one in twenty for "Tight".
+
+## What's checked as it runs
+- Three rules are part of the saved types, so they're checked whenever a row is made or read: passed, spoiled and unfinished add up to received, a division counts every pair in its batch, and an order's highest wash is within its limit.
+- Only a manager can set someone else's name. That's checked on every change.
 
 ## What's only tested
-- Everything that the screens show, including that they pass those functions the right figures, and how ties are ranked.
-- That no button drops a typed count or takes a typo for 0, and that the counts sent to the server are those in the inspector's boxes. Random typing and pressing is compared with a model of the boxes.
-- That each of a planner's changes is added to the order's history.
-- That work which should be allowed is. Random days are compared with a model that follows each pair.
+- Everything that the screens show and send, including that they work out each order's standing from the right figures.
+- That no button drops a typed count or takes a typo for 0, and that the counts sent to the server are those in the inspector's boxes. Random typing and pressing is compared with a model of the boxes, on a first wash, on a last one, and while a planner changes the limit.
+- The table of all the orders, the lists of batches and history on an order's screen, and the names, times and notes that are shown.
+- Whole days of work, which are drawn at random and compared with a model that follows each pair.
 - Inspectors who submit together, lost replies, screens that are out of date, crashes and restarts.
-- Which role has which duty, and that a newcomer or a visitor learns nothing about the orders. The laundry's tables are private to one module, whose readers take a `Viewer` that a newcomer can't get.
+- That only a manager invites people, gives out roles or sees an email address, and that a visitor learns nothing about the orders.
 
-`stet test --scripts` runs it all. A page takes every open batch at once, which has been tried on the server with 2,000 of them, but not in a browser.
+`stet test --scripts` runs it all, and needs Chromium for some tests. A page takes every open batch at once, which is tested with 2,000 of them, on the built server and in Chromium. Timed by hand on an eight-core machine, with all 2,000 drawn, the floor took about 2 seconds to open and up to 0.3 seconds to show a press. It hasn't been timed on a phone.
 
 ## Finding your way
 - share/ has the arithmetic that both sides use. Start with tally.stet and split.stet.
-- src/records.stet has the saved rows, src/rules.stet the rules on them, and src/access.stet who may do what. planning.stet and floor_work.stet make the changes, and orders.stet, floor.stet and order_book.stet are what the page calls.
+- src/records.stet has the saved rows, src/rules.stet the rules on them, and src/access.stet who may do what. planning.stet and floor_work.stet make the changes, and orders.stet, floor.stet and order_book.stet are what the page calls. outcomes.stet says what each change should save, for the proofs.
 - site/src/ has the page, with a file for each screen.
 
 The page uses Stet's look, data table, dialogs, menus, toasts and tooltips. It leaves out extra/sortable, since the order of work is calculated and batches aren't dragged; extra/tree_view, since a batch has at most one rewash, so its family is a line; and widgets/tabs, since a wide screen shows all three lanes at once.

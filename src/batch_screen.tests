@@ -1,7 +1,9 @@
+import calls { Edit }
 import test_tabs { BrowserTab, css }
 import server/scenarios { becomes_true, wait }
+import ../share/terms { Terms }
 import ./account { signed_in }
-import ./laundry { Crew, crew, dividing, order_for, shown_batch }
+import ./laundry { Crew, crew, dividing, order_for, recounting, shown_batch }
 import ./main { play }
 import ./orders
 import ./people { invited }
@@ -76,6 +78,37 @@ test "an inspector is asked before they sink an order, and the planner's board t
     tab.click("Spoil them")
     expect outcome(tab) == ["54", "0", "6"] and tab.is_visible("Can't be filled")
     expect becomes_true(2s, () => board.is_visible("1 order can no longer be filled."))
+  })
+}
+
+// Each of these takes 3 of the order's 5 spare pairs.
+type Setback = spoiled_elsewhere | recounted | more_required
+
+fn Crew.set_back(self, setback: Setback) {
+  terms = order_for("Harbor", 95, 100).terms
+  match setback {
+    :spoiled_elsewhere => @wash_and_divide(2, 37, 0, 3)
+    :recounted => { _ = @planner.send(recounting(2, 40, 37)) }
+    :more_required => {
+      _ = @planner.send(Server.orders.revise(101, Edit.of(terms, Terms { ..terms, required: 98 })))
+    }
+  }
+}
+
+test "an inspector is also asked if the order loses its margin while their counts are on the way" {
+  play(() => {
+    team = washed_batch()
+    tab = invited("ivy", :inspector).0.open_tab("/batches/1")
+    tab.type("Spoiled", "3")
+    tab.click("Passed: the rest")
+    tab.set_network(:late_request(1s))
+    tab.click("Divide the batch")
+    team.set_back(each(Setback.all))
+    wait(5s)
+    expect shown_batch(team.washer, 1).progress is :washed(_)
+
+    tab.click("Spoil them")
+    expect outcome(tab) == ["57", "0", "3"] and tab.is_visible("Can't be filled")
   })
 }
 

@@ -98,8 +98,21 @@ export mutation put_back(user: User, edit db: State, edit tx: Tx, seen: Seen<Sho
 }
 
 // A washed batch can't change except by being divided, so its number says all that was seen.
-export mutation divide(edit db: State, edit tx: Tx, number: Int, split: Split, note: Note) {
+// `is_confirmed` says that the inspector has agreed to make the order short.
+export mutation divide(
+  edit db: State,
+  edit tx: Tx,
+  number: Int,
+  split: Split,
+  note: Note,
+  is_confirmed: Bool,
+) {
   claim if succeeds { db.has_divided(old db, number, split, note) }
+
+  // No order goes short without the inspector's word, whatever their screen showed.
+  claim if succeeds and not is_confirmed {
+    every order: Int { db.is_short(order) == (old db).is_short(order) }
+  }
 
   db.divide(tx, number, split, note)
 }

@@ -99,7 +99,8 @@ test "a batch is only divided after its wash, by an inspector, and with every pa
       and e.message == "Those add up to 59, but the batch has 60."
     expect team.inspector.send(dividing(1, 50, 5, 6)) fails e
       and e.message == "Those add up to 61, but the batch has 60."
-    negative = `{"number":1,"split":{"passed":61,"rewashed":0,"spoiled":-1},"note":""}`
+    negative =
+      `{"number":1,"split":{"passed":61,"rewashed":0,"spoiled":-1},"note":"","is_confirmed":true}`
     expect team.inspector.post("/_calls/floor/divide", negative).contains("from 0 to 1,000,000")
 
     team.inspector.send(dividing(1, 60, 0, 0))

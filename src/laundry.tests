@@ -49,8 +49,9 @@ pub fn dividing(
   rewashed: Int,
   spoiled: Int,
   note: Str = "",
+  is_confirmed: Bool = true,
 ) -> ExportCall<()> {
-  Server.floor.divide(batch, Split { passed, rewashed, spoiled }, note)
+  Server.floor.divide(batch, Split { passed, rewashed, spoiled }, note, is_confirmed)
 }
 
 pub fn Crew.wash_and_divide(

@@ -11,6 +11,11 @@ pub spec fn State.open_order_row(self, number: Int) -> Order? {
   if order.is_closed { none } else { order }
 }
 
+pub spec fn State.is_short(self, number: Int) -> Bool {
+  @orders.row(number) is some(order)
+    and order.tally.passed + order.tally.unfinished < order.terms.required
+}
+
 // A batch, if its order is open.
 spec fn State.open_batch_row(self, number: Int) -> Batch? {
   batch = try @batches.row(number)

@@ -32,7 +32,7 @@ pub type Request =
   | start_wash(Int)
   | finish_wash(Int)
   | put_back(Seen<ShownBatch>)
-  | divide(Int, Split, Note)
+  | divide(Int, Split, Note, Bool)
 
 // Whatever two laundries hold, a newcomer's request is refused in both, and in the same words.
 pub fn newcomer_learns_nothing(
@@ -79,6 +79,7 @@ fn send(user: User, edit db: State, edit tx: Tx, request: Request) {
     :start_wash(number) => floor.start_wash(edit db, edit tx, number)
     :finish_wash(number) => floor.finish_wash(edit db, edit tx, number)
     :put_back(seen) => floor.put_back(user, edit db, edit tx, seen)
-    :divide(number, split, note) => floor.divide(edit db, edit tx, number, split, note)
+    :divide(number, split, note, is_confirmed) =>
+      floor.divide(edit db, edit tx, number, split, note, is_confirmed)
   }
 }

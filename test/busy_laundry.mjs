@@ -52,7 +52,8 @@ try {
   // Batch 2000 is the last of order 110.
   await call("floor/start_wash", { number: 2000 });
   await call("floor/finish_wash", { number: 2000 });
-  const division = { number: 2000, split: { passed: 4_000, rewashed: 989, spoiled: 11 }, note: "" };
+  const split = { passed: 4_000, rewashed: 989, spoiled: 11 };
+  const division = { number: 2000, split, note: "", is_confirmed: true };
   const replies = await Promise.all(Array.from({ length: 20 }, () => post("floor/divide", division)));
   assert.deepEqual(replies.map((reply) => reply.status).sort(), [200, ...Array(19).fill(400)]);
 

@@ -36,7 +36,8 @@ pub view DivideForm(batch: ShownBatch, order: Summary) {
       fail calls.invalid(reason)
     }
 
-    if 0 <= @spare < counted.spoiled {
+    is_asked = 0 <= @spare < counted.spoiled
+    if is_asked {
       is_sure = await dialog.confirm(
         "Spoil {count_of_pairs(counted.spoiled)}?",
         detail: "Order {order.number} could then no longer be filled. This can't be undone.",
@@ -47,7 +48,7 @@ pub view DivideForm(batch: ShownBatch, order: Summary) {
       if not is_sure { return }
     }
 
-    await Server.floor.divide(batch.number, counted, note)
+    await Server.floor.divide(batch.number, counted, note, is_asked)
   }
 
   <form class="card" on.submit={divide(form)}>

@@ -41,7 +41,7 @@ None.
 - Within an order, the floor lists the batches that have had the most washes first.
 - An inspector's empty box means 0, and `08` and `1,200` are counts. A box that holds anything but a count keeps it, and says what's wanted. Until it's retyped, its own plus and minus, every "The rest" and "Divide the batch" are disabled, and the form doesn't say how many are left or what the order will have to spare.
 - If a planner lowers the wash limit so that a batch can't go back, its Wash again box goes. Whatever was in it isn't counted, and stops nothing.
-- An inspector is asked to confirm a division that would make an order short. Their note goes with the pairs that are sent back.
+- An inspector is asked to confirm a division that would make an order short. That goes by the order as it is when their counts arrive, and not as their screen showed it. Their note goes with the pairs that are sent back.
 - A planner can receive more pairs for an order, and change its terms. The wash limit can't go below a wash that some pairs have already been sent to.
 - A planner can recount a batch until its first wash starts, which corrects the number received. A count of 0 removes the batch.
 - An order is never deleted. A planner can close it at any time, even with pairs unfinished. It then leaves the board and the floor, and nothing can be done to it or its batches until it's reopened.

@@ -9,6 +9,9 @@ pub data Split { passed: Count, rewashed: Count, spoiled: Count }
 // What the inspector found, for the washer and the planner to read.
 pub type Note = Text where it.char_count() <= 200, "Keep the note to 200 characters."
 
+// The server's code for refusing a division that would make its order short, until it's confirmed.
+pub const needs_confirming = "needs_confirming"
+
 pub fn Split.total(self) -> Int { @passed + @rewashed + @spoiled }
 
 // Says why a batch that has had `wash` washes can't be divided like this, or none if it can.

@@ -75,7 +75,9 @@ test "an inspector is asked before they sink an order, and the planner's board t
     expect shown_batch(team.washer, 1).progress is :washed(_) and board.count(css(".alert")) == 0
 
     tab.click("Divide the batch")
+    tab.set_network(each(:ok, :lost_reply(1)))
     tab.click("Spoil them")
+    wait(5s)
     expect outcome(tab) == ["54", "0", "6"] and tab.is_visible("Can't be filled")
     expect becomes_true(2s, () => board.is_visible("1 order can no longer be filled."))
   })
@@ -109,6 +111,20 @@ test "an inspector is also asked if the order loses its margin while their count
 
     tab.click("Spoil them")
     expect outcome(tab) == ["57", "0", "3"] and tab.is_visible("Can't be filled")
+  })
+}
+
+test "an inspector who leaves before they can be asked is told that nothing was saved" {
+  play(() => {
+    tab = washed_batch().inspector.open_tab("/batches/1")
+    tab.type("Spoiled", "6")
+    tab.click("Passed: the rest")
+    tab.set_network(:late_request(1s))
+    tab.click("Divide the batch")
+    tab.click("Back to the floor")
+    wait(5s)
+    expect tab.has_text(css("body"), "Batch 1 wasn't divided.")
+      and tab.is_visible("Inspect batch 1")
   })
 }
 

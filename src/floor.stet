@@ -97,8 +97,8 @@ export mutation put_back(user: User, edit db: State, edit tx: Tx, seen: Seen<Sho
   seen.check_unchanged(current)
 }
 
-// A washed batch can't change except by being divided, so its number says all that was seen.
-// `is_confirmed` says that the inspector has agreed to make the order short.
+// A washed batch can't change except by being divided, but its order's margin can. So the server
+// says when to ask the inspector, and `is_confirmed` that they've agreed to make the order short.
 export mutation divide(
   edit db: State,
   edit tx: Tx,
@@ -114,5 +114,5 @@ export mutation divide(
     every order: Int { db.is_short(order) == (old db).is_short(order) }
   }
 
-  db.divide(tx, number, split, note)
+  db.divide(tx, number, split, note, is_confirmed)
 }

@@ -127,6 +127,23 @@ test "of three inspectors who submit together, exactly one divides the batch" {
   })
 }
 
+test "of two unconfirmed divisions that would make an order short together, only one is saved" {
+  play(() => {
+    (team, (ivy, _)) = (crew(), invited("ivy", :inspector))
+    _ = team.planner.send(Server.orders.enter(order_for("Harbor", 115, 120)))
+    for batch in [1, 2] { team.wash(batch) }
+    inspectors = [copy team.inspector, ivy]
+    simulate(only: [], () => {
+      replies = tasks.map_index(
+        2,
+        i => inspectors[i].post_call(dividing(1 + i, 57, 0, 3, is_confirmed: false)),
+      )
+      expect replies.count(reply => reply.contains("It would make its order short")) == 1
+      expect team.washer.send(Server.orders.board())[0].tally.spoiled == 3
+    })
+  })
+}
+
 test "a division is saved once, even if the server crashes or its disk fails" {
   play(() => {
     team = crew()

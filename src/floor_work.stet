@@ -34,7 +34,7 @@ pub fn State.finish_wash(edit self, tx: Tx, number: Int) {
 
 // Changes take effect one at a time, so of two inspectors who submit together, the second finds
 // the batch already divided.
-pub fn State.divide(edit self, tx: Tx, number: Int, split: Split, note: Note) {
+pub fn State.divide(edit self, tx: Tx, number: Int, split: Split, note: Note, is_confirmed: Bool) {
   // The rules can't see what was asked for. What's recorded is what the inspector counted.
   claim if succeeds { @batches.row(number)?.division()?.split == split }
 
@@ -46,8 +46,12 @@ pub fn State.divide(edit self, tx: Tx, number: Int, split: Split, note: Note) {
       and (old self).open_batch_row(number) is some(was)
       and was.stage is :washed(_)
       and split.passed + split.rewashed + split.spoiled == was.pairs
-      and (split.rewashed == 0
-        or was.wash < ((old @orders).row(was.order)?.terms.wash_limit else 0)))
+      and (old @orders).row(was.order) is some(its_order)
+      and (split.rewashed == 0 or was.wash < its_order.terms.wash_limit)
+      and (is_confirmed
+        or (old self).is_short(was.order)
+        or its_order.tally.received - its_order.tally.spoiled - split.spoiled
+          >= its_order.terms.required))
 
   permit(tx, :inspect)
   batch = @find_open_batch(number)
@@ -55,6 +59,12 @@ pub fn State.divide(edit self, tx: Tx, number: Int, split: Split, note: Note) {
   var order = @find_order(batch.order)
   if split.refusal(batch.pairs, batch.wash, order.terms.wash_limit) is some(reason) {
     fail calls.invalid(reason)
+  }
+
+  if not is_confirmed and 0 <= order.tally.spare(order.terms.required) < split.spoiled {
+    // The page asks in its own words. These are for an inspector who has left the screen.
+    fail calls.invalid("Batch {number} wasn't divided. It would make its order short, so open it to confirm.")
+      .with_code(needs_confirming)
   }
 
   var rewash_batch: Int? = none

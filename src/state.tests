@@ -110,7 +110,7 @@ fn Day.inspect(edit self, batch: Int, rewashed: Few, spoiled: Few) {
     spoiled,
   }
 
-  expect @db.accepts(db => db.divide(manager(), batch, split, ""))
+  expect @db.accepts(db => db.divide(manager(), batch, split, "", true))
     == @model.inspect(batch, rewashed, spoiled)
 }
 

@@ -4,7 +4,7 @@ import calls
 import editing { Draft }
 import icons { Icon }
 import widgets/dialog
-import ../../share/split { Note, Split }
+import ../../share/split { needs_confirming, Note, Split }
 import ../../share/tally { Count }
 import ../../src/floor
 import ../../src/ranking { Summary }
@@ -36,8 +36,8 @@ pub view DivideForm(batch: ShownBatch, order: Summary) {
       fail calls.invalid(reason)
     }
 
-    is_asked = 0 <= @spare < counted.spoiled
-    if is_asked {
+    await Server.floor.divide(batch.number, counted, note, false) catch refusal {
+      if refusal.code != needs_confirming { fail refusal }
       is_sure = await dialog.confirm(
         "Spoil {count_of_pairs(counted.spoiled)}?",
         detail: "Order {order.number} could then no longer be filled. This can't be undone.",
@@ -45,10 +45,8 @@ pub view DivideForm(batch: ShownBatch, order: Summary) {
         decline: "Count again",
         is_destructive: true,
       )
-      if not is_sure { return }
+      if is_sure { await Server.floor.divide(batch.number, counted, note, true) }
     }
-
-    await Server.floor.divide(batch.number, counted, note, is_asked)
   }
 
   <form class="card" on.submit={divide(form)}>

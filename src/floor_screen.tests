@@ -1,7 +1,8 @@
+import calls { Seen }
 import test_tabs { BrowserTab, css, role }
 import server/scenarios { becomes_true, wait }
 import ./account { signed_in }
-import ./laundry { Crew, crew, order_for }
+import ./laundry { Crew, crew, order_for, shown_batch }
 import ./main { play }
 import ./orders
 import ./floor
@@ -79,6 +80,20 @@ test "a washer whose press arrives second is told who has the batch" {
     team.washer.send(Server.floor.start_wash(7))
     wait(5s)
     expect slow.has_text(css("body"), "Batch 7 is in the machine. wes started it.")
+  })
+}
+
+test "a late press doesn't end a wash that has been put back and started again" {
+  play(() => {
+    team = busy_floor()
+    team.washer.send(Server.floor.start_wash(7))
+    slow = signed_in("manager").open_tab(each("/floor", "/batches/7"))
+    slow.set_network(:late_request(1s))
+    slow.click(each("Finish batch 7", "Put back batch 7"))
+    team.washer.send(Server.floor.put_back(Seen.of(shown_batch(team.washer, 7))))
+    team.washer.send(Server.floor.start_wash(7))
+    wait(5s)
+    expect shown_batch(team.washer, 7).progress is :washing(_)
   })
 }
 

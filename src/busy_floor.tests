@@ -2,7 +2,7 @@
 import test_tabs { BrowserTab, css }
 import server/scenarios { becomes_true }
 import ./floor
-import ./laundry { Crew, crew, order_for }
+import ./laundry { Crew, crew, finishing, order_for }
 import ./main { play }
 import ./orders
 
@@ -52,7 +52,7 @@ test "a floor of 2,000 batches in the machines draws them all, and follows a cha
     expect not tab.overflows_horizontally(css("html"))
     expect tab.count(css(".lane-washing .batch")) == 2000
 
-    team.washer.send(Server.floor.finish_wash(1))
+    team.washer.send(finishing(team.washer, 1))
     expect becomes_true(
       2s,
       () => tab.texts(css(".lane-washed .batch-name")) == ["Batch 1 50 pairs"],

@@ -78,18 +78,28 @@ export mutation start_wash(edit db: State, edit tx: Tx, number: Int) {
   db.start_wash(tx, number)
 }
 
-export mutation finish_wash(edit db: State, edit tx: Tx, number: Int) {
+// Whether the wash that's under way is the one that a washer was shown, and not a later one.
+spec fn is_same_wash(shown_batch: ShownBatch, db: State) -> Bool {
+  shown_batch.progress is :washing(shown_start)
+    and db.batch_row(shown_batch.number)?.stage is some(:washing(start))
+    and start.at == shown_start.at
+}
+
+export mutation finish_wash(edit db: State, edit tx: Tx, seen: Seen<ShownBatch>) {
   claim if succeeds {
-    db.has_moved(old db, number, :washed(Stamp { by: tx.user_id, at: tx.now }))
+    db.has_moved(old db, seen.value.number, :washed(Stamp { by: tx.user_id, at: tx.now }))
   }
 
-  db.finish_wash(tx, number)
+  claim if succeeds { is_same_wash(seen.value, old db) }
+
+  db.finish_wash(tx, seen.value.number)
 }
 
 // This goes by what the washer saw, so that a late press can't undo a newer start. That's
 // compared last, since `put_back`'s own refusals say more, and a failure saves nothing.
 export mutation put_back(user: User, edit db: State, edit tx: Tx, seen: Seen<ShownBatch>) {
   claim if succeeds { db.has_moved(old db, seen.value.number, :waiting) }
+  claim if succeeds { is_same_wash(seen.value, old db) }
 
   number = seen.value.number
   current = one(user, db, number).batch

@@ -1,7 +1,7 @@
 import tasks
 import server/scenarios { kill, start }
 import ../share/tally { Tally }
-import ./laundry { crew, dividing, order_for, shown_batch }
+import ./laundry { crew, dividing, finishing, order_for, shown_batch }
 import ./main { play }
 import ./people { invited }
 
@@ -11,13 +11,14 @@ test "a batch is started and then finished, and a washer who's behind is told wh
   play(() => {
     (team, (will, _)) = (crew(), invited("will", :washer))
     _ = team.planner.send(Server.orders.enter(order_for("Harbor", 90, 100)))
-    expect will.send(Server.floor.finish_wash(1)) fails e
+    expect will.send(finishing(will, 1)) fails e
       and e.message == "Batch 1 is still waiting to be washed."
     team.washer.send(Server.floor.start_wash(1))
     expect will.send(Server.floor.start_wash(1)) fails e
       and e.message == "Batch 1 is in the machine. wes started it."
-    will.send(Server.floor.finish_wash(1))
-    expect team.washer.send(Server.floor.finish_wash(1)) fails e
+    late_finish = finishing(team.washer, 1)
+    will.send(finishing(will, 1))
+    expect team.washer.send(late_finish) fails e
       and e.message == "will has already finished washing batch 1."
     expect will.send(Server.floor.put_back(Seen.of(shown_batch(will, 1)))) fails e
       and e.message == "will has already finished washing batch 1."
@@ -48,7 +49,7 @@ test "only a washer can start, put back or finish a wash" {
       for call in [
         Server.floor.start_wash(2),
         Server.floor.put_back(seen),
-        Server.floor.finish_wash(1),
+        Server.floor.finish_wash(seen),
       ] {
         expect other.send(call) fails e and e.message == "Only a washer can start or finish a wash."
       }
@@ -89,7 +90,7 @@ test "a batch is only divided after its wash, by an inspector, and with every pa
     team.washer.send(Server.floor.start_wash(1))
     expect team.inspector.send(dividing(1, 60, 0, 0)) fails e
       and e.message == "Batch 1 is in the machine. wes started it."
-    team.washer.send(Server.floor.finish_wash(1))
+    team.washer.send(finishing(team.washer, 1))
     for other in [copy team.planner, copy team.washer] {
       expect other.send(dividing(1, 60, 0, 0)) fails e
         and e.message == "Only an inspector can divide a batch."

@@ -63,8 +63,9 @@ pub fn State.divide(edit self, tx: Tx, number: Int, split: Split, note: Note, is
 
   if not is_confirmed and 0 <= order.tally.spare(order.terms.required) < split.spoiled {
     // The page asks in its own words. These are for an inspector who has left the screen.
-    fail calls.invalid("Batch {number} wasn't divided. It would make its order short, so open it to confirm.")
-      .with_code(needs_confirming)
+    fail calls.invalid(
+      "Batch {number} wasn't divided. It would make its order short, so open it to confirm."
+    ).with_code(needs_confirming)
   }
 
   var rewash_batch: Int? = none

@@ -38,9 +38,14 @@ pub fn recounting(batch: Int, was: Count, now: Count) -> ExportCall<Count> {
   Server.orders.recount(batch, Edit.of(was, now))
 }
 
+// Finishes a batch's wash as `viewer` sees it now.
+pub fn finishing(viewer: TestClient, batch: Int) -> ExportCall<()> {
+  Server.floor.finish_wash(Seen.of(shown_batch(viewer, batch)))
+}
+
 pub fn Crew.wash(self, batch: Int) {
   @washer.send(Server.floor.start_wash(batch))
-  @washer.send(Server.floor.finish_wash(batch))
+  @washer.send(finishing(@washer, batch))
 }
 
 pub fn dividing(

@@ -142,6 +142,11 @@ export mutation set_closed(
     db.has_set_closed(old db, old tx, seen.value.number, is_closed)
   }
 
+  // The planner decided on the order as it really was.
+  claim if succeeds {
+    (old db).order_row(seen.value.number) is some(was) and shown.is_summary_of(seen.value, was)
+  }
+
   number = seen.value.number
   seen.check_unchanged(shown.summary(number, db.order(as_viewer(user), number)))
   db.set_closed(tx, number, is_closed)

@@ -47,7 +47,8 @@ pub fn signature(db: State, stamp: Stamp) -> Signature {
 // Whether the page gets this batch's figures and stage as they're saved.
 pub spec fn is_view_of(shown: ShownBatch, saved: Batch) -> Bool {
   same_stage = match (shown.progress, saved.stage) {
-    (:waiting(_), :waiting) | (:washing(_), :washing(_)) | (:washed(_), :washed(_)) => true
+    (:waiting(_), :waiting) | (:washed(_), :washed(_)) => true
+    (:washing(shown_start), :washing(start)) => shown_start.at == start.at
     (:divided(verdict), :divided(division)) =>
       (verdict.split, verdict.rewash_batch) == (division.split, division.rewash_batch)
     else => false

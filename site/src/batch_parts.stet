@@ -58,7 +58,7 @@ pub view WashButtons(batch: ShownBatch, duties: List<Duty>) {
     </button>
     <button
       aria-label="Finish batch {batch.number}"
-      on.click={await Server.floor.finish_wash(batch.number)}
+      on.click={await Server.floor.finish_wash(@decision.seen)}
     >
       <Icon name={icons.check}/>"Finish"
     </button>

@@ -74,6 +74,7 @@ test "a newcomer can't tell that there's an order" with scenarios {
     progress = Progress.waiting(Moment.epoch())
     batch = ShownBatch { number: 1, pairs: 60, wash: 1, parent: none, sent_back_for: "", progress }
     _ = newcomer.post_call(Server.floor.put_back(Seen.of(batch)))
+    _ = newcomer.post_call(Server.floor.finish_wash(Seen.of(batch)))
 
     // A link's code can't be guessed, so this has a real one, for another newcomer's account.
     (_, since) = (joined("cy"), checkpoint())

@@ -85,18 +85,21 @@ spec fn is_same_wash(shown_batch: ShownBatch, db: State) -> Bool {
     and start.at == shown_start.at
 }
 
-export mutation finish_wash(edit db: State, edit tx: Tx, seen: Seen<ShownBatch>) {
+// This and `put_back` go by what the washer saw, so that a late press can't end a newer wash.
+// That's compared last, since the change's own refusals say more, and a failure saves nothing.
+export mutation finish_wash(user: User, edit db: State, edit tx: Tx, seen: Seen<ShownBatch>) {
   claim if succeeds {
     db.has_moved(old db, seen.value.number, :washed(Stamp { by: tx.user_id, at: tx.now }))
   }
 
   claim if succeeds { is_same_wash(seen.value, old db) }
 
-  db.finish_wash(tx, seen.value.number)
+  number = seen.value.number
+  current = one(user, db, number).batch
+  db.finish_wash(tx, number)
+  seen.check_unchanged(current)
 }
 
-// This goes by what the washer saw, so that a late press can't undo a newer start. That's
-// compared last, since `put_back`'s own refusals say more, and a failure saves nothing.
 export mutation put_back(user: User, edit db: State, edit tx: Tx, seen: Seen<ShownBatch>) {
   claim if succeeds { db.has_moved(old db, seen.value.number, :waiting) }
   claim if succeeds { is_same_wash(seen.value, old db) }

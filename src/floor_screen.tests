@@ -2,7 +2,7 @@ import calls { Seen }
 import test_tabs { BrowserTab, css, role }
 import server/scenarios { becomes_true, wait }
 import ./account { signed_in }
-import ./laundry { Crew, crew, order_for, shown_batch }
+import ./laundry { Crew, crew, order_for, recounting, shown_batch }
 import ./main { play }
 import ./orders
 import ./floor
@@ -94,6 +94,19 @@ test "a late press doesn't end a wash that has been put back and started again" 
     team.washer.send(Server.floor.start_wash(7))
     wait(5s)
     expect shown_batch(team.washer, 7).progress is :washing(_)
+  })
+}
+
+test "a washer's first press finishes a wash that someone else started while they watched" {
+  play(() => {
+    team = busy_floor()
+    tab = signed_in("manager").open_tab(each("/floor", "/batches/7"))
+    _ = team.planner.send(recounting(7, 40, 41))
+    wait(3s)
+    team.washer.send(Server.floor.start_wash(7))
+    wait(3s)
+    tab.click("Finish batch 7")
+    expect shown_batch(team.washer, 7).progress is :washed(_)
   })
 }
 

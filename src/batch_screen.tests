@@ -50,6 +50,23 @@ test "an inspector divides a batch once, whatever the network does, and sees wha
   })
 }
 
+test "counts and a note are still there after a look at the order" {
+  play(() => {
+    team = washed_batch()
+    tab = team.inspector.open_tab("/batches/1")
+    for _ in 0..3 { tab.click("Spoiled: one more") }
+    tab.type("Wash again", "12")
+    tab.type("What was wrong (optional)", "Streaks")
+    tab.click("Harbor")
+    tab.back()
+    expect tab.value("Spoiled") == "3" and tab.value("Wash again") == "12"
+
+    tab.click("Passed: the rest")
+    tab.click("Divide the batch")
+    expect outcome(tab) == ["45", "12", "3"] and tab.is_visible("Streaks")
+  })
+}
+
 test "counts that don't add up aren't saved" {
   play(() => {
     team = washed_batch()

@@ -39,8 +39,17 @@ table Slip  | before: Str | after: Str {
 
 type Entry = empty | spaces | plain(Digits) | padded(Digits) | mistyped(Digits, Slip)
 
+// A way of leaving the form and coming back to it.
+type Trip = reload | to_the_order | by_the_floor
+
 // With `change_limit`, a planner makes this the batch's last wash, or else allows it one more.
-type Step = enter(Pile, Entry) | one_more(Pile) | one_fewer(Pile) | the_rest(Pile) | change_limit
+type Step =
+  | enter(Pile, Entry)
+  | one_more(Pile)
+  | one_fewer(Pile)
+  | the_rest(Pile)
+  | change_limit
+  | leave(Trip)
 
 // That's enough to fill each box and press several buttons, and a page's steps are slow.
 type Steps = List<Step> where it.size <= 10
@@ -58,7 +67,7 @@ fn typed(entry: Entry) -> Shown {
   }
 }
 
-type Model { may_rewash: Bool, boxes: List<Shown> = [Shown {}, Shown {}, Shown {}] }
+type Model { batch: Int, may_rewash: Bool, boxes: List<Shown> = [Shown {}, Shown {}, Shown {}] }
 
 fn Model.has_box(self, pile: Pile) -> Bool { pile != :rewashed or @may_rewash }
 
@@ -111,6 +120,15 @@ fn Model.take_step(edit self, team: Crew, tab: BrowserTab, step: Step) {
       wait(3s)  // Keys are ignored just after the box that has the focus goes.
       @may_rewash = not @may_rewash
     }
+    :leave(:reload) => tab.reload()
+    :leave(:to_the_order) => {
+      tab.click("Harbor")
+      tab.back()
+    }
+    :leave(:by_the_floor) => {
+      tab.click("Back to the floor")
+      tab.click("Inspect batch {@batch}")
+    }
   }
 
   @expect_boxes(tab)
@@ -130,7 +148,7 @@ fn Model.expect_boxes(self, tab: BrowserTab) {
 // Takes the steps, gives the rest to the `last` pile and tries to divide the batch.
 fn compare_with_model(team: Crew, batch: Int, may_rewash: Bool, steps: [Step], last: Pile) {
   tab = team.inspector.open_tab("/batches/{batch}")
-  var model = Model { may_rewash }
+  var model = Model { batch, may_rewash }
   for step in steps { model.take_step(team, tab, step) }
   model.take_step(team, tab, :the_rest(last))
   press(tab, "Divide the batch")
@@ -177,4 +195,17 @@ test "a Wash again box that goes and comes back has what was typed, and counts a
     :change_limit,
   ]
   play(() => compare_with_model(rewashed_batch(), 3, false, steps, :passed))
+}
+
+test "every way of filling a box outlasts every way of leaving the screen" {
+  set_time_limit(2m)
+  step = each(
+    Step.enter(:rewashed, :plain(12)),
+    Step.enter(:rewashed, :mistyped(12, :full_stop)),
+    Step.one_more(:spoiled),
+    Step.one_fewer(:passed),
+    Step.the_rest(:rewashed),
+  )
+  steps: List<Step> = [:enter(:passed, :plain(40)), step, :leave(each(Trip.all))]
+  play(() => compare_with_model(washed_batch(), 1, true, steps, :passed))
 }

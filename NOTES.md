@@ -28,7 +28,7 @@ None.
 10. Only managers see email addresses.
 
 ### The inspector's boxes
-11. No button ever drops a count that was typed, or takes one that it can't read for 0.
+11. No button ever drops a count that was typed, or takes one that it can't read for 0. The exception is "Discard", which is offered on coming back to unsaved counts.
 12. The division that's saved is the one that the three boxes showed when the button was pressed.
 
 ## Other rules
@@ -40,6 +40,7 @@ None.
 - A wash is started and then finished, by any washer. One that was started by mistake can be put back, and doesn't count. Finishing can't be undone. A press is refused if the wash that it was meant for has since been put back, even if the batch has been started again.
 - Within an order, the floor lists the batches that have had the most washes first.
 - An inspector's empty box means 0, and `08` and `1,200` are counts. A box that holds anything but a count keeps it, and says what's wanted. Until it's retyped, its own plus and minus, every "The rest" and "Divide the batch" are disabled, and the form doesn't say how many are left or what the order will have to spare.
+- An inspector's unsaved counts and note are kept on their device, for that batch and their account, and are back after a link or a reload.
 - If a planner lowers the wash limit so that a batch can't go back, its Wash again box goes. Whatever was in it isn't counted, and stops nothing.
 - An inspector is asked to confirm a division that would make an order short. That goes by the order as it is when their counts arrive, and not as their screen showed it. Their note goes with the pairs that are sent back.
 - A planner can receive more pairs for an order, and change its terms. The wash limit can't go below a wash that some pairs have already been sent to.

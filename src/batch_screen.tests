@@ -62,8 +62,32 @@ test "counts and a note are still there after a look at the order" {
     expect tab.value("Spoiled") == "3" and tab.value("Wash again") == "12"
 
     tab.click("Passed: the rest")
-    tab.click("Divide the batch")
+    tab.press_in("Passed", "enter")
     expect outcome(tab) == ["45", "12", "3"] and tab.is_visible("Streaks")
+  })
+}
+
+const unsaved = "You typed this earlier, and it hasn't been saved."
+
+test "kept counts stay with their batch, and are only called unsaved if they are" {
+  play(() => {
+    team = washed_batch()
+    team.wash(2)
+    tab = team.inspector.open_tab("/batches/1")
+    tab.click("Spoiled: one more")
+    tab.visit("/batches/2")
+    expect tab.value("Spoiled") == ""
+
+    tab.click("Passed: the rest")
+    tab.set_network(:late_reply(1s))
+    tab.click("Divide the batch")
+    tab.reload()
+    wait(5s)
+    expect outcome(tab) == ["40", "0", "0"] and not tab.is_visible(unsaved)
+
+    signed_in("manager").send(dividing(1, 60, 0, 0))
+    tab.visit("/batches/1")
+    expect outcome(tab) == ["60", "0", "0"] and tab.is_visible(unsaved)
   })
 }
 

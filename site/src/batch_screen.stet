@@ -1,4 +1,5 @@
 // One batch. An inspector divides it here, and anyone can see what became of it.
+import drafts
 import icons { Icon }
 import locale
 import ../../src/account
@@ -57,6 +58,9 @@ view BatchScreen(number: Int) at "/batches/{number}" in Shell {
           <RecountForm batch={@batch} order_number={@found.order.number}/>
         }
       }
+
+      // Counts whose form has gone. A reload during their own save can leave a draft of it behind.
+      if not @found.is_divided_by_me { <drafts.UnsavedDrafts/> }
     </div>
     <OrderPanel order={@found.order}/>
   </div>

@@ -1,6 +1,7 @@
 // Where an inspector divides a batch. That can't be undone, so they enter all three counts, and a
 // mistyped one shows up as a total that's wrong.
 import calls
+import drafts
 import editing { Draft }
 import icons { Icon }
 import widgets/dialog
@@ -12,26 +13,25 @@ import ../../src/shown { ShownBatch }
 import ./figures { count_of_pairs }
 import ./layout { Field }
 
+// A draft of this keeps whatever is typed. A plain `Count?` can't tell a typo from an empty box.
+data Boxes { passed: Count?, rewashed: Count?, spoiled: Count?, note: Note = "" }
+
 pub view DivideForm(batch: ShownBatch, order: Summary) {
-  // A draft keeps whatever is typed, where a plain `Count?` can't tell a typo from an empty box.
-  // The form doesn't say `edits`, or a typo in a box that has been taken away would stop it.
-  var passed = Draft<Count?>.blank()
-  var rewashed = Draft<Count?>.blank()
-  var spoiled = Draft<Count?>.blank()
+  var boxes = Draft<Boxes>.blank()
 
   live may_rewash = batch.wash < order.terms.wash_limit
 
   // These two are none while any box can't be read.
-  live split =
-    split_in(@passed, if @may_rewash { @rewashed } else { Draft<Count?>.blank() }, @spoiled)
+  live split = split_in(@boxes, @may_rewash)
   live uncounted = @split.map(split => batch.pairs - split.total())
 
   live spare = order.tally.spare(order.terms.required)
 
-  action divide(note: Note) {
-    skip if running
-
-    counted = @split else return
+  // Returns whether the division was saved. This doesn't take `form`, which a typo would stop even
+  // in a box that has been taken away.
+  fn divide() -> Bool {
+    counted = @split else return false
+    note = @boxes.note.value() else fail calls.invalid("Keep the note to 200 characters.")
     if counted.refusal(batch.pairs, batch.wash, order.terms.wash_limit) is some(reason) {
       fail calls.invalid(reason)
     }
@@ -45,22 +45,30 @@ pub view DivideForm(batch: ShownBatch, order: Summary) {
         decline: "Count again",
         is_destructive: true,
       )
-      if is_sure { await Server.floor.divide(batch.number, counted, note, true) }
+      if not is_sure { return false }
+      await Server.floor.divide(batch.number, counted, note, true)
     }
+
+    true
   }
 
-  <form class="card" on.submit={divide(form)}>
+  <form
+    class="card"
+    edits={edit @boxes}
+    key={batch.number}
+    on.submit={if await divide() { form.reset() }}
+  >
     <h2>"Divide its {count_of_pairs(batch.pairs)}"</h2>
     <div class="piles">
-      <Pile label="Spoiled" kind="spoiled" box={edit @spoiled} uncounted={@uncounted}/>
+      <Pile label="Spoiled" kind="spoiled" box={edit @boxes.spoiled} uncounted={@uncounted}/>
       if @may_rewash {
-        <Pile label="Wash again" kind="rewashed" box={edit @rewashed} uncounted={@uncounted}/>
+        <Pile label="Wash again" kind="rewashed" box={edit @boxes.rewashed} uncounted={@uncounted}/>
       } else {
         <p class="pile closed muted">
           <Icon name={icons.ban}/>"This fabric can't bear another wash."
         </p>
       }
-      <Pile label="Passed" kind="passed" box={edit @passed} uncounted={@uncounted}/>
+      <Pile label="Passed" kind="passed" box={edit @boxes.passed} uncounted={@uncounted}/>
     </div>
     <div class="forecast compact" role="status">
       if @split is some(split) and @uncounted is some(uncounted) {
@@ -74,7 +82,13 @@ pub view DivideForm(batch: ShownBatch, order: Summary) {
         <p class="danger"><b>"A count needs retyping."</b></p>
       }
     </div>
-    <Field label="What was wrong (optional)" name="note" maxlength="200" autocomplete="off"/>
+    <Field
+      label="What was wrong (optional)"
+      value={edit @boxes.note}
+      maxlength="200"
+      autocomplete="off"
+    />
+    <drafts.Autosave name="division"/>
     <footer><button class="primary" disabled={@split is none}>"Divide the batch"</button></footer>
   </form>
 }
@@ -84,11 +98,11 @@ fn count_in(box: Draft<Count?>) -> Count? {
   if box.is_on() { box.value() } else { 0 }
 }
 
-fn split_in(passed: Draft<Count?>, rewashed: Draft<Count?>, spoiled: Draft<Count?>) -> Split? {
+fn split_in(boxes: Draft<Boxes>, may_rewash: Bool) -> Split? {
   Split {
-    passed: try count_in(passed),
-    rewashed: try count_in(rewashed),
-    spoiled: try count_in(spoiled),
+    passed: try count_in(boxes.passed),
+    rewashed: if may_rewash { try count_in(boxes.rewashed) } else { 0 },
+    spoiled: try count_in(boxes.spoiled),
   }
 }
 

@@ -54,6 +54,16 @@ test "a search finds a batch by its number, its order or its customer" {
   })
 }
 
+test "a search shows a batch that has its order's number, or is asked for as it's labeled" {
+  play(() => {
+    team = crew()
+    _ = team.planner.send(Server.orders.enter(order_for("Harbor", 90, 1200, batch_size: 10)))
+    tab = team.washer.open_tab("/floor")
+    tab.type("Search", each("101", "Batch 101"))
+    expect batches_in(tab, "waiting").has("Batch 101 10 pairs")
+  })
+}
+
 test "a washer moves a batch along, while an inspector watches and has no washer's buttons" {
   play(() => {
     team = busy_floor()

@@ -38,7 +38,8 @@ None.
 - Pairs are loaded into full batches, and one more for what's left. A delivery makes at most 200 batches, an order has at most 1,000,000 pairs, and a wash limit is from 1 to 20.
 - Orders are numbered from 101 and batches from 1, and no number is used twice.
 - A wash is started and then finished, by any washer. One that was started by mistake can be put back, and doesn't count. Finishing can't be undone. A press is refused if the wash that it was meant for has since been put back, even if the batch has been started again.
-- Within an order, the floor lists the batches that have had the most washes first.
+- Within an order, the floor lists the batches that have had the most washes first. A batch that's searched for by its number comes before them.
+- A search takes a number alone or with its label, as in "Batch 7" on the floor, or "Order 101" there and in All orders.
 - An inspector's empty box means 0, and `08` and `1,200` are counts. A box that holds anything but a count keeps it, and says what's wanted. Until it's retyped, its own plus and minus, every "The rest" and "Divide the batch" are disabled, and the form doesn't say how many are left or what the order will have to spare.
 - An inspector's unsaved counts and note are kept on their device, for that batch and their account, and are back after a link or a reload.
 - If a planner lowers the wash limit so that a batch can't go back, its Wash again box goes. Whatever was in it isn't counted, and stops nothing.

@@ -4,6 +4,7 @@ import text_search
 import extra/data_table
 import extra/data_table { Query }
 import server/backend { User }
+import ../share/lookup { number_in }
 import ./records { Order }
 import ./state { as_viewer, State }
 
@@ -26,11 +27,11 @@ pub Line is fields.Fields
 
 export query page(user: User, db: State, query: Query) -> data_table.ServerPage<Line> {
   (words, statuses) = (query.search_words(), query.filter_values("status"))
+  wanted = number_in(query.search, "order")
   var lines = db.all_orders(as_viewer(user)).map(((number, order)) => line_for(number, order))
   lines.retain(
-    line => words.all(
-      word => text_search.contains("{line.number} {line.customer} {line.style}", word)
-    )
+    line => line.number == wanted
+      or words.all(word => text_search.contains("{line.number} {line.customer} {line.style}", word))
   )
   lines.retain(line => statuses.is_empty() or statuses.has(line.status.name))
 

@@ -1,8 +1,10 @@
 // The unfinished batches, in a lane for each stage, with the tightest orders at the top.
 import icons { Icon }
 import text_search
+import ../../share/lookup { number_in }
 import ../../src/account
 import ../../src/floor { Workload }
+import ../../src/ranking { Summary }
 import ../../src/shown { Progress, ShownBatch }
 import ../../src/state { Duty }
 import ./batch_parts { InspectorNote, LastStep, WashButtons, WashCount }
@@ -63,22 +65,24 @@ view FloorScreen(edit search: Text = "", edit lane: Lane? = none) at "/floor" in
 }
 
 fn work_in(lane: Lane, work: [Workload], search: Str) -> List<Workload> {
-  in_lane = work.map(load => Workload {
-    order: load.order,
-    batches: load.batches.filter(
-      batch => lane.holds(batch.progress) and is_found(load, batch, search)
-    ),
+  wanted = number_in(search, "batch")
+  in_lane = work.map(load => {
+    takes_all = is_found(load.order, search)
+    found = load.batches.filter(
+      batch => lane.holds(batch.progress) and (takes_all or batch.number == wanted)
+    )
+
+    // The rest of its order may match too, and mustn't push the wanted batch below the fold.
+    Workload { order: load.order, batches: found.sorted_by(batch => batch.number != wanted) }
   })
 
   in_lane.filter(load => not load.batches.is_empty())
 }
 
-fn is_found(load: Workload, batch: ShownBatch, search: Str) -> Bool {
-  terms = load.order.terms
+fn is_found(order: Summary, search: Str) -> Bool {
   search.is_empty()
-    or search.to_int() == batch.number
-    or search.to_int() == load.order.number
-    or text_search.contains("{terms.customer} {terms.style}", search)
+    or number_in(search, "order") == order.number
+    or text_search.contains("{order.terms.customer} {order.terms.style}", search)
 }
 
 view LaneColumn(

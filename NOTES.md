@@ -1,7 +1,10 @@
 # Notes
 
 ## Open questions
-None.
+- **Can a miscount be corrected once a batch has been washed?** Today it can't. If a batch of 60 turns out to hold 58, the inspector has to count the missing 2 as spoiled or passed. If it holds 62, the other 2 can only be received as a new, unwashed batch. A planner could instead be allowed to recount it until it's divided.
+- **Should two people be able to have the same name?** Today they can, nobody can change theirs, and every manager added by ADMIN_EMAIL is called "Manager". Their work is saved under separate accounts, but the screens can't tell it apart. Names could instead be unique, and editable by a manager.
+- **Should a manager be stopped if another has just changed the same account?** Today the last press wins. If one disables a leaver while another has that person's menu open, its "Disable" turns into "Enable" in the same place. The press could instead be stopped once, as closing an order is.
+- **Is "Discard" an acceptable exception to rule 11?** It comes with keeping an inspector's unsaved counts, and empties the boxes without asking. It could instead be hidden.
 
 ## Rules that always hold
 
@@ -40,7 +43,7 @@ None.
 - A wash is started and then finished, by any washer. One that was started by mistake can be put back, and doesn't count. Finishing can't be undone. A press is refused if the wash that it was meant for has since been put back, even if the batch has been started again.
 - Within an order, the floor lists the batches that have had the most washes first. A batch that's searched for by its number comes before them.
 - A search takes a number alone or with its label, as in "Batch 7" on the floor, or "Order 101" there and in All orders.
-- An inspector's empty box means 0, and `08` and `1,200` are counts. A box that holds anything but a count keeps it, and says what's wanted. Until it's retyped, its own plus and minus, every "The rest" and "Divide the batch" are disabled, and the form doesn't say how many are left or what the order will have to spare.
+- An inspector's empty box means 0, and `08` is a count. So is `1,200`, unless the browser's language uses a comma for decimals. A box that holds anything but a count keeps it, and says what's wanted. Until it's retyped, its own plus and minus, every "The rest" and "Divide the batch" are disabled, and the form doesn't say how many are left or what the order will have to spare.
 - An inspector's unsaved counts and note are kept on their device, for that batch and their account, and are back after a link or a reload.
 - If a planner lowers the wash limit so that a batch can't go back, its Wash again box goes. Whatever was in it isn't counted, and stops nothing.
 - An inspector is asked to confirm a division that would make an order short. That goes by the order as it is when their counts arrive, and not as their screen showed it. Their note goes with the pairs that are sent back.

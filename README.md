@@ -26,7 +26,9 @@ The proofs are about the server and the arithmetic in share/, and stop short of 
 - A new order has the terms and the number of pairs that were entered. A delivery adds just its pairs, in full batches and one more for what's left.
 - An edit changes just the terms, a recount just that batch and the pairs received and unfinished, and closing or reopening just that.
 - A wash moves just its batch. A division has the inspector's counts and note, and a second one is refused.
-- Each is accepted exactly when the person's duty, the batch's stage, the order's being open and the limits allow it. That leaves out the test for an out-of-date screen, which an edit, a recount, closing and putting back also have to pass.
+- No division makes an order short unless it's marked as confirmed. That the screen asks the inspector first is only tested.
+- A wash is only finished or put back if it's the one that the washer was shown. An order is only closed or reopened if it's still as the planner saw it.
+- The functions that make these changes accept one exactly when the person's duty, the batch's stage, the order's being open, the limits and any confirmation allow it. That the exports which call them refuse nothing else, apart from a screen that's out of date, is only tested.
 
 **The server's answers match what's saved.**
 - Anyone with a role gets the board. It has every open order once, with its saved terms and figures, and no others.
@@ -45,20 +47,20 @@ The proofs are about the server and the arithmetic in share/, and stop short of 
 
 ## What's only tested
 - Everything that the screens show and send, including that they work out each order's standing from the right figures.
-- That no button drops a typed count or takes a typo for 0, and that the counts sent to the server are those in the inspector's boxes. Random typing and pressing is compared with a model of the boxes, on a first wash, on a last one, and while a planner changes the limit.
-- The table of all the orders, the lists of batches and history on an order's screen, and the names, times and notes that are shown.
+- That no button drops a typed count or takes a typo for 0, and that the counts sent to the server are those in the inspector's boxes. Random typing and pressing is compared with a model of the boxes, on a first wash, on a last one, while a planner changes the limit, and across links and reloads.
+- Searching, the table of all the orders, the lists of batches and history on an order's screen, and the names, times and notes that are shown.
 - Whole days of work, which are drawn at random and compared with a model that follows each pair.
 - Inspectors who submit together, lost replies, screens that are out of date, crashes and restarts.
 - That only a manager invites people, gives out roles or sees an email address, and that a visitor learns nothing about the orders.
 
-`stet test --scripts` runs it all, and needs Chromium for some tests. A page takes every open batch at once, which is tested with 2,000 of them, on the built server and in Chromium. Timed by hand on an eight-core machine, with all 2,000 drawn, the floor took about 2 seconds to open and up to 0.3 seconds to show a press. It hasn't been timed on a phone.
+`stet test --scripts` runs it all, and needs Chromium for some tests. A page takes every open batch at once, which is tested with 2,000 of them, on the built server and in Chromium. Timed by hand on an eight-core machine, with all 2,000 drawn, the floor took about 2 seconds to open and up to 0.3 seconds to show a press. It hasn't been timed on a real phone. With Chromium slowed four times to stand in for one, it opened in about 1 second with all 2,000 waiting, 4 with 200 in the machines, and 20 with all 2,000 in them.
 
 ## Finding your way
 - share/ has the arithmetic that both sides use. Start with tally.stet and split.stet.
 - src/records.stet has the saved rows, src/rules.stet the rules on them, and src/access.stet who may do what. planning.stet and floor_work.stet make the changes, and orders.stet, floor.stet and order_book.stet are what the page calls. outcomes.stet says what each change should save, for the proofs.
 - site/src/ has the page, with a file for each screen.
 
-The page uses Stet's look, data table, dialogs, menus, toasts and tooltips. It leaves out extra/sortable, since the order of work is calculated and batches aren't dragged; extra/tree_view, since a batch has at most one rewash, so its family is a line; and widgets/tabs, since a wide screen shows all three lanes at once.
+The page uses Stet's look, data table, dialogs, drafts, menus, toasts and tooltips. It leaves out extra/sortable, since the order of work is calculated and batches aren't dragged; extra/tree_view, since a batch has at most one rewash, so its family is a line; and widgets/tabs, since a wide screen shows all three lanes at once.
 
 ## Putting it online
 Stet's pages are experimental. After changing a saved type, run `stet accept` and commit saved/.

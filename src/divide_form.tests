@@ -55,7 +55,7 @@ type Step =
 type Steps = List<Step> where it.size <= 10
 
 // `count` is none if the text isn't a count.
-data Shown { text: Text = "", count: Int? = 0 }
+data Shown { text: Text = "", count: Int? = 0, may_be_emptied: Bool = false }
 
 fn typed(entry: Entry) -> Shown {
   match entry {
@@ -86,6 +86,20 @@ fn Model.add(edit self, pile: Pile, pairs: Int) {
   count = @box(pile).count else return
   if count + pairs >= 0 {
     @boxes[Int(pile)] = Shown { text: "{count + pairs}", count: count + pairs }
+  }
+}
+
+fn take_trip(tab: BrowserTab, trip: Trip, batch: Int) {
+  match trip {
+    :reload => tab.reload()
+    :to_the_order => {
+      tab.click("Harbor")
+      tab.back()
+    }
+    :by_the_floor => {
+      tab.click("Back to the floor")
+      tab.click("Inspect batch {batch}")
+    }
   }
 }
 
@@ -120,14 +134,11 @@ fn Model.take_step(edit self, team: Crew, tab: BrowserTab, step: Step) {
       wait(3s)  // Keys are ignored just after the box that has the focus goes.
       @may_rewash = not @may_rewash
     }
-    :leave(:reload) => tab.reload()
-    :leave(:to_the_order) => {
-      tab.click("Harbor")
-      tab.back()
-    }
-    :leave(:by_the_floor) => {
-      tab.click("Back to the floor")
-      tab.click("Inspect batch {@batch}")
+    :leave(trip) => {
+      take_trip(tab, trip, @batch)
+
+      // Spaces alone mean the same as an empty box, so a draft needn't keep them.
+      for edit box in @boxes { box.may_be_emptied = box.text.is_blank() }
     }
   }
 
@@ -140,7 +151,11 @@ fn Model.expect_boxes(self, tab: BrowserTab) {
   expect tab.count(css(".pile input")) == Pile.all.count(pile => @has_box(pile))
   for pile in Pile.all {
     box = @box(pile)
-    if @has_box(pile) { expect tab.value(pile.label) == box.text }
+    if @has_box(pile) {
+      text = tab.value(pile.label)
+      expect text == box.text or (box.may_be_emptied and text.is_empty())
+    }
+
     expect messages(tab, pile.name) == (if box.count is none { [wanted] } else { [] })
   }
 }
@@ -202,6 +217,7 @@ test "every way of filling a box outlasts every way of leaving the screen" {
   step = each(
     Step.enter(:rewashed, :plain(12)),
     Step.enter(:rewashed, :mistyped(12, :full_stop)),
+    Step.enter(:passed, :spaces),
     Step.one_more(:spoiled),
     Step.one_fewer(:passed),
     Step.the_rest(:rewashed),

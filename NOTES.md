@@ -1,24 +1,18 @@
 # Notes
 
-## Open questions
-- **Can a miscount be corrected once a batch has been washed?** Today it can't. If a batch of 60 turns out to hold 58, the inspector has to count the missing 2 as spoiled or passed. If it holds 62, the other 2 can only be received as a new, unwashed batch. A planner could instead be allowed to recount it until it's divided.
-- **Should two people be able to have the same name?** Today they can, nobody can change theirs, and every manager added by ADMIN_EMAIL is called "Manager". Their work is saved under separate accounts, but the screens can't tell it apart. Names could instead be unique, and editable by a manager.
-- **Should a manager be stopped if another has just changed the same account?** Today the last press wins. If one disables a leaver while another has that person's menu open, its "Disable" turns into "Enable" in the same place. The press could instead be stopped once, as closing an order is.
-- **Is "Discard" an acceptable exception to rule 11?** It comes with keeping an inspector's unsaved counts, and empties the boxes without asking. It could instead be hidden.
-
 ## Rules that always hold
 
 ### The pairs
 1. An order's passed, spoiled and unfinished pairs add up to the number received, and each of those figures is what its batches add up to.
 2. No batch goes back beyond its order's wash limit, even if the limit is changed later. The limit counts the first wash, so a limit of 3 is one wash and two rewashes.
-3. A batch is divided only once, and only after its wash, even if two inspectors submit together. A saved division isn't corrected or changed.
-4. Dividing a batch accounts for every pair in it. The inspector enters all three counts, and they have to add up.
+3. A batch is divided only once, and only after its wash, even if two inspectors submit together. A saved division isn't corrected or changed, even by a recount that arrives with it.
+4. Dividing a batch accounts for every pair in it. The inspector enters all three counts, and they have to add up to the batch as it is when they arrive.
 5. Pairs that are sent back form one new batch, which carries their wash count.
 6. An order can take as many more losses as it has pairs that aren't spoiled, less the number required. When that falls below zero, everyone is warned that it can't be filled.
 7. The tightest orders come first, which are those with the fewest pairs to spare. Filled orders go last.
 
 ### The people
-| | Sees the orders and batches | Enters and changes orders | Starts and finishes washes | Divides batches | Invites people and gives out roles |
+| | Sees the orders and batches | Enters and changes orders | Starts and finishes washes | Divides batches | Invites people, gives out roles and changes names |
 |-|-|-|-|-|-|
 | Newcomer | | | | | |
 | Washer | yes | | yes | | |
@@ -27,12 +21,16 @@
 | Manager | yes | yes | yes | yes | yes |
 
 8. Anyone can create an account, but they're a newcomer, and see nothing of the laundry until a manager gives them a role.
-9. Work is recorded under the name of whoever did it.
+9. Work stays with the account that did it, and is shown under that account's present name. Only a manager changes a name.
 10. Only managers see email addresses.
 
 ### The inspector's boxes
 11. No button ever drops a count that was typed, or takes one that it can't read for 0. The exception is "Discard", which is offered on coming back to unsaved counts.
 12. The division that's saved is the one that the three boxes showed when the button was pressed.
+
+### Presses
+13. Nobody's role or access is changed from a menu that's out of date. If the person's role, or whether they're disabled, isn't as it was when the menu was opened, the press saves nothing and the manager is told, even if it was already on its way.
+14. Work on the floor is accepted whenever the person's duty, the batch's stage, the order and the limits allow it, unless their screen is out of date.
 
 ## Other rules
 - An order is **tight** if losing one in twenty of its unfinished pairs would leave it short, and **filled** once enough have passed.
@@ -44,10 +42,14 @@
 - Within an order, the floor lists the batches that have had the most washes first. A batch that's searched for by its number comes before them.
 - A search takes a number alone or with its label, as in "Batch 7" on the floor, or "Order 101" there and in All orders.
 - An inspector's empty box means 0, and `08` is a count. So is `1,200`, unless the browser's language uses a comma for decimals. A box that holds anything but a count keeps it, and says what's wanted. Until it's retyped, its own plus and minus, every "The rest" and "Divide the batch" are disabled, and the form doesn't say how many are left or what the order will have to spare.
+- The message about a wrong total goes as soon as a count or the batch's size changes. On a first wash, it says to ask a planner for a recount.
 - An inspector's unsaved counts and note are kept on their device, for that batch and their account, and are back after a link or a reload.
 - If a planner lowers the wash limit so that a batch can't go back, its Wash again box goes. Whatever was in it isn't counted, and stops nothing.
 - An inspector is asked to confirm a division that would make an order short. That goes by the order as it is when their counts arrive, and not as their screen showed it. Their note goes with the pairs that are sent back.
 - A planner can receive more pairs for an order, and change its terms. The wash limit can't go below a wash that some pairs have already been sent to.
-- A planner can recount a batch until its first wash starts, which corrects the number received. A count of 0 removes the batch.
+- A planner can recount a batch before its first wash starts, or once that has finished and until the batch is divided. A batch that's in a machine, is divided or is a rewash can't be recounted.
+- A recount corrects the pairs received and unfinished, and may make the order short with no question asked. A count of 0 removes an unwashed batch. A washed one needs at least 1, and stays washed, by the same washer at the same time.
+- After a recount, an inspector's open form shows the new size, and keeps their counts and note.
 - An order is never deleted. A planner can close it at any time, even with pairs unfinished. It then leaves the board and the floor, and nothing can be done to it or its batches until it's reopened.
 - Each thing that a planner does to an order is kept in its history.
+- A manager can change anyone's name, including their own, but can't change their own role or disable themselves. A name isn't blank and has up to 100 characters, and two people may share one.

@@ -14,6 +14,11 @@ pub fn invited(name: Str, role: Role = :newcomer) -> (TestClient, Text) {
   (signed_in(name), id_of(manager, name))
 }
 
+pub fn listed(staff: TestClient, id: Str) -> Person {
+  everyone = staff.send(Server.people.list())
+  copy (everyone.first_where(it => it.id == id) else panic("not listed"))
+}
+
 fn id_of(staff: TestClient, name: Str) -> Text {
   everyone = staff.send(Server.people.list())
   copy (everyone.first_where(it => it.email == "{name}@example.com") else panic("not listed")).id

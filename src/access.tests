@@ -8,7 +8,7 @@ import ./floor
 import ./laundry { Crew, dividing, order_for, recounting, shown_batch, whole_order }
 import ./main { play }
 import ./orders
-import ./people { invited }
+import ./people { invited, seen_by }
 import ./reset
 import ./shown { Progress, ShownBatch }
 
@@ -114,7 +114,9 @@ fn set_up_users(name: Str) -> Customer {
       (washer, "/_calls/* except {for_viewers} {for_washers}"),
       (inspector, "/_calls/* except {for_viewers} /_calls/floor/divide"),
     ],
-    leavers: [(leaver, manager.new_call(Server.people.set_disabled(leaver_id, true)))],
+    leavers: [
+      (leaver, manager.new_call(Server.people.set_disabled(seen_by(manager, leaver_id), true))),
+    ],
   }
 }
 

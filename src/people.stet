@@ -3,6 +3,7 @@
 //
 // Nothing here sets a password or an address, since whoever can do that can sign in as anyone, and
 // read what's private to them. People choose their own passwords, by a link that's mailed to them.
+import calls { Seen }
 import fields
 import server/backend { After, Staff, Tx }
 import server/members
@@ -67,14 +68,33 @@ Invitation is backend.Change {
   }
 }
 
-// Removes someone who hasn't accepted, which ends their link and frees their address.
-export mutation withdraw(staff: Staff, edit db: State, edit tx: Tx, id: Text) {
-  members.withdraw_invitation(edit tx, id, members.as_staff(staff), database)
-  db.names.remove(id)
+// All that a press in someone's menu depends on.
+pub data Access { id: Text, role: Role, is_disabled: Bool }
+
+spec fn is_current(access: Access, tx: Tx) -> Bool {
+  tx.members.get(access.id) is some(member)
+    and roles.with_rank(member.role) == access.role
+    and member.disabled == access.is_disabled
 }
 
-export mutation set_role(staff: Staff, edit _db: State, edit tx: Tx, id: Text, role: Role) {
-  members.set_role(edit tx, id, role.rank(), members.as_staff(staff), database)
+// Removes someone who hasn't accepted, which ends their link and frees their address.
+export mutation withdraw(staff: Staff, edit db: State, edit tx: Tx, seen: Seen<Access>) {
+  claim if succeeds { is_current(seen.value, old tx) }
+
+  members.withdraw_invitation(edit tx, seen.value.id, members.as_staff(staff), database)
+  db.names.remove(seen.value.id)
+}
+
+export mutation set_role(
+  staff: Staff,
+  edit _db: State,
+  edit tx: Tx,
+  seen: Seen<Access>,
+  role: Role,
+) {
+  claim if succeeds { is_current(seen.value, old tx) }
+
+  members.set_role(edit tx, seen.value.id, role.rank(), members.as_staff(staff), database)
 }
 
 // For someone who has left. They're signed out and can't sign in, and their rows stay.
@@ -82,12 +102,14 @@ export mutation set_disabled(
   staff: Staff,
   edit _db: State,
   edit tx: Tx,
-  id: Text,
+  seen: Seen<Access>,
   is_disabled: Bool,
 ) {
+  claim if succeeds { is_current(seen.value, old tx) }
+
   if is_disabled {
-    members.disable(edit tx, id, members.as_staff(staff), database)
+    members.disable(edit tx, seen.value.id, members.as_staff(staff), database)
   } else {
-    members.enable(edit tx, id, members.as_staff(staff), database)
+    members.enable(edit tx, seen.value.id, members.as_staff(staff), database)
   }
 }

@@ -19,7 +19,13 @@ pub fn listed(staff: TestClient, id: Str) -> Person {
   copy (everyone.first_where(it => it.id == id) else panic("not listed"))
 }
 
-fn id_of(staff: TestClient, name: Str) -> Text {
+// What a menu would go by, if `staff` opened it now.
+pub fn seen_by(staff: TestClient, id: Str) -> Seen<Access> {
+  Person { role, is_disabled, .. } = listed(staff, id)
+  Seen.of(Access { id, role, is_disabled })
+}
+
+pub fn id_of(staff: TestClient, name: Str) -> Text {
   everyone = staff.send(Server.people.list())
   copy (everyone.first_where(it => it.email == "{name}@example.com") else panic("not listed")).id
 }
@@ -63,20 +69,23 @@ test "a newcomer sees the board once a manager gives them a role" with scenarios
 test "only a manager can invite someone, give a role or disable an account" with scenarios {
   play(() => {
     (ann, ann_id) = invited("ann", each(Role.newcomer, Role.washer, Role.inspector, Role.planner))
-    (_, bo_id) = invited("bo")
+    ((_, bo_id), manager) = (invited("bo"), signed_in("manager"))
     inviting = Server.people.invite("cy", "cy@example.com", :washer)
     expect ann.send(inviting) fails e and e.kind is :forbidden
-    expect ann.send(Server.people.set_role(ann_id, :manager)) fails e and e.kind is :forbidden
-    expect ann.send(Server.people.set_disabled(bo_id, true)) fails e and e.kind is :forbidden
+    expect ann.send(Server.people.set_role(seen_by(manager, ann_id), :manager)) fails e
+      and e.kind is :forbidden
+    expect ann.send(Server.people.set_disabled(seen_by(manager, bo_id), true)) fails e
+      and e.kind is :forbidden
   })
 }
 
 test "a manager can disable another, even the first, but not themselves" with scenarios {
   play(() => {
     ((ann, ann_id), first) = (invited("ann", :manager), signed_in("manager"))
-    ann.send(Server.people.set_disabled(id_of(ann, "manager"), true))
+    ann.send(Server.people.set_disabled(seen_by(ann, id_of(ann, "manager")), true))
     expect first.send(Server.people.list()) fails e and e.kind is :signed_out
-    expect ann.send(Server.people.set_disabled(ann_id, true)) fails e and e.kind is :forbidden
+    expect ann.send(Server.people.set_disabled(seen_by(ann, ann_id), true)) fails e
+      and e.kind is :forbidden
   })
 }
 
@@ -86,9 +95,9 @@ test "an open screen follows its owner's new role, and is hidden once they're di
     ((ann, ann_id), manager) = (invited("ann", :planner), signed_in("manager"))
     tab = ann.open_tab("/")
     expect tab.is_visible("New order")
-    manager.send(Server.people.set_role(ann_id, :washer))
+    manager.send(Server.people.set_role(seen_by(manager, ann_id), :washer))
     expect becomes_true(1m, () => tab.is_visible("Washer") and not tab.is_visible("New order"))
-    manager.send(Server.people.set_disabled(ann_id, true))
+    manager.send(Server.people.set_disabled(seen_by(manager, ann_id), true))
     expect becomes_true(1m, () => tab.is_visible("Your session has ended."))
     expect not tab.is_visible("Orders in the laundry")
   })

@@ -1,10 +1,11 @@
 // The managers' list of accounts. For anyone else the query is refused, and they get the error
 // page.
+import calls { Seen }
 import icons { Icon }
 import extra/data_table
 import widgets/menus
 import widgets/toasts
-import ../../src/people { Person }
+import ../../src/people { Access, Person }
 import ../../src/roles { Role }
 import ./layout { Field, Shell }
 
@@ -57,18 +58,20 @@ view RoleBadges(person: Person) {
 }
 
 view PersonMenu(person: Person) {
+  live seen = Seen.of(Access { id: person.id, role: person.role, is_disabled: person.is_disabled })
+
   <menus.Menu class="ghost icon" aria-label="Change {person.email}">
     view label() { <Icon name={icons.ellipsis}/> }
     for role in Role.all if role != person.role and role != :newcomer key role {
-      <menus.MenuItem on.click={await Server.people.set_role(person.id, role)}>
+      <menus.MenuItem on.click={await Server.people.set_role(@seen, role)}>
         "Make {role.name}"
       </menus.MenuItem>
     }
-    <menus.MenuItem on.click={await Server.people.set_disabled(person.id, not person.is_disabled)}>
+    <menus.MenuItem on.click={await Server.people.set_disabled(@seen, not person.is_disabled)}>
       if person.is_disabled { "Enable" } else { "Disable" }
     </menus.MenuItem>
     if person.is_invited {
-      <menus.MenuItem on.click={await Server.people.withdraw(person.id)}>
+      <menus.MenuItem on.click={await Server.people.withdraw(@seen)}>
         "Withdraw the invitation"
       </menus.MenuItem>
     }

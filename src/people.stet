@@ -77,12 +77,27 @@ spec fn is_current(access: Access, tx: Tx) -> Bool {
     and member.disabled == access.is_disabled
 }
 
+// Returns the account's id, or refuses the press if its menu is out of date.
+fn unchanged_account(tx: Tx, seen: Seen<Access>) -> Text {
+  message = "That account has just changed, so nothing was saved."
+  member = tx.members.get(seen.value.id) else fail calls.not_found(message)
+  current = Access {
+    id: seen.value.id,
+    role: roles.with_rank(member.role),
+    is_disabled: member.disabled,
+  }
+
+  seen.check_unchanged(current, message: message)
+  current.id
+}
+
 // Removes someone who hasn't accepted, which ends their link and frees their address.
 export mutation withdraw(staff: Staff, edit db: State, edit tx: Tx, seen: Seen<Access>) {
   claim if succeeds { is_current(seen.value, old tx) }
 
-  members.withdraw_invitation(edit tx, seen.value.id, members.as_staff(staff), database)
-  db.names.remove(seen.value.id)
+  id = unchanged_account(tx, seen)
+  members.withdraw_invitation(edit tx, id, members.as_staff(staff), database)
+  db.names.remove(id)
 }
 
 export mutation set_role(
@@ -94,7 +109,8 @@ export mutation set_role(
 ) {
   claim if succeeds { is_current(seen.value, old tx) }
 
-  members.set_role(edit tx, seen.value.id, role.rank(), members.as_staff(staff), database)
+  id = unchanged_account(tx, seen)
+  members.set_role(edit tx, id, role.rank(), members.as_staff(staff), database)
 }
 
 // For someone who has left. They're signed out and can't sign in, and their rows stay.
@@ -107,9 +123,10 @@ export mutation set_disabled(
 ) {
   claim if succeeds { is_current(seen.value, old tx) }
 
+  id = unchanged_account(tx, seen)
   if is_disabled {
-    members.disable(edit tx, seen.value.id, members.as_staff(staff), database)
+    members.disable(edit tx, id, members.as_staff(staff), database)
   } else {
-    members.enable(edit tx, seen.value.id, members.as_staff(staff), database)
+    members.enable(edit tx, id, members.as_staff(staff), database)
   }
 }

@@ -1,3 +1,4 @@
+import tasks
 import test_tabs { css, open_tab }
 import server/scenarios { TestClient, anonymous, becomes_true, checkpoint }
 import ./account { join_by_form, mailed_code, signed_in }
@@ -100,5 +101,27 @@ test "an open screen follows its owner's new role, and is hidden once they're di
     manager.send(Server.people.set_disabled(seen_by(manager, ann_id), true))
     expect becomes_true(1m, () => tab.is_visible("Your session has ended."))
     expect not tab.is_visible("Orders in the laundry")
+  })
+}
+
+test "of two managers who change an account together, one is refused" with scenarios {
+  play(() => {
+    ((ann, _), (_, wes), first) =
+      (invited("ann", :manager), invited("wes", :washer), signed_in("manager"))
+    seen = seen_by(ann, wes)
+    simulate(only: [], () => {
+      replies = tasks.map_index(2, i => {
+        if i == 0 {
+          ann.post_call(Server.people.set_role(seen, :planner))
+        } else {
+          first.post_call(Server.people.set_disabled(seen, true))
+        }
+      })
+
+      expect replies.count(reply => reply.contains("That account has just changed")) == 1
+      Person { role, is_disabled, .. } = listed(ann, wes)
+      expect (role, is_disabled)
+        == (if replies[0].status() == 200 { (Role.planner, false) } else { (Role.washer, true) })
+    })
   })
 }

@@ -88,3 +88,25 @@ test "no item of a menu that's out of date saves anything, and each says so" {
     expect ann.send(Server.people.list()) == everyone and is_told(tab)
   })
 }
+
+test "a change from before the menu was opened stops nothing, and nor does a lost reply" {
+  play(() => {
+    (ann, tab) = (invited("ann", :manager).0, signed_in("manager").open_tab("/people"))
+    ann.send(Server.people.invite("wes", "wes@example.com", :washer))
+    wes = id_of(ann, "wes")
+    wait(3s)
+    tab.click(wes_menu)
+    tab.press("escape")
+    ann.send(Server.people.set_role(seen_by(ann, wes), :planner))
+    wait(3s)
+
+    tab.click(wes_menu)
+    tab.set_network(each(:ok, :lost_reply(1)))
+    tab.click("Make washer")
+    wait(45s)
+    expect listed(ann, wes).role == :washer and not is_told(tab)
+    tab.click(wes_menu)
+    tab.click("Withdraw the invitation")
+    expect not tab.is_visible(wes_menu) and not is_told(tab)
+  })
+}

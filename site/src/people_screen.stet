@@ -58,24 +58,31 @@ view RoleBadges(person: Person) {
 }
 
 view PersonMenu(person: Person) {
-  live seen = Seen.of(Access { id: person.id, role: person.role, is_disabled: person.is_disabled })
-
   <menus.Menu class="ghost icon" aria-label="Change {person.email}">
     view label() { <Icon name={icons.ellipsis}/> }
-    for role in Role.all if role != person.role and role != :newcomer key role {
-      <menus.MenuItem on.click={await Server.people.set_role(@seen, role)}>
-        "Make {role.name}"
-      </menus.MenuItem>
-    }
-    <menus.MenuItem on.click={await Server.people.set_disabled(@seen, not person.is_disabled)}>
-      if person.is_disabled { "Enable" } else { "Disable" }
-    </menus.MenuItem>
-    if person.is_invited {
-      <menus.MenuItem on.click={await Server.people.withdraw(@seen)}>
-        "Withdraw the invitation"
-      </menus.MenuItem>
-    }
+    <MenuItems person={person}/>
   </menus.Menu>
+}
+
+// This appears when the menu opens, and goes by the person as they were then. So no item shifts
+// under the pointer, and the server can tell that a press is out of date.
+view MenuItems(person: Person) {
+  var opened = person
+  live seen = Seen.of(Access { id: @opened.id, role: @opened.role, is_disabled: @opened.is_disabled })
+
+  for role in Role.all if role != @opened.role and role != :newcomer key role {
+    <menus.MenuItem on.click={await Server.people.set_role(@seen, role)}>
+      "Make {role.name}"
+    </menus.MenuItem>
+  }
+  <menus.MenuItem on.click={await Server.people.set_disabled(@seen, not @opened.is_disabled)}>
+    if @opened.is_disabled { "Enable" } else { "Disable" }
+  </menus.MenuItem>
+  if @opened.is_invited {
+    <menus.MenuItem on.click={await Server.people.withdraw(@seen)}>
+      "Withdraw the invitation"
+    </menus.MenuItem>
+  }
 }
 
 view InviteForm() {

@@ -20,6 +20,8 @@ pub fn washed_batch() -> Crew {
 
 pub fn forecast(tab: BrowserTab) -> List<Text> { tab.texts(css(".forecast p")) }
 
+pub fn refusals(tab: BrowserTab) -> List<Text> { tab.texts(css(".form-error")) }
+
 pub fn outcome(tab: BrowserTab) -> List<Text> { tab.texts(css(".outcome dd")) }
 
 test "an inspector divides a batch once, whatever the network does, and sees what that did" {
@@ -101,6 +103,18 @@ test "counts that don't add up aren't saved" {
     tab.click("Divide the batch")
     expect tab.is_visible("Those add up to 96, but the batch has 60.")
     expect shown_batch(team.washer, 1).progress is :washed(_)
+  })
+}
+
+test "the message about a wrong total goes once the counts are mended" {
+  play(() => {
+    tab = washed_batch().inspector.open_tab("/batches/1")
+    tab.type("Spoiled", "3")
+    tab.type("Passed", "50")
+    tab.click("Divide the batch")
+    expect refusals(tab) == ["Those add up to 53, but the batch has 60."]
+    if each(true, false) { tab.type("Passed", "57") } else { tab.click("Passed: the rest") }
+    expect forecast(tab)[0] == "Every pair is counted." and refusals(tab).is_empty()
   })
 }
 

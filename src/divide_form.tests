@@ -4,7 +4,7 @@ import calls { Edit }
 import test_tabs { BrowserTab, css }
 import server/scenarios { wait }
 import ../share/terms { Terms }
-import ./batch_screen { forecast, washed_batch }
+import ./batch_screen { forecast, refusals, washed_batch }
 import ./laundry { Crew, dividing, shown_batch, whole_order }
 import ./main { play }
 import ./mistyped_counts { messages, no_forecast, press, wanted }
@@ -43,11 +43,13 @@ type Entry = empty | spaces | plain(Digits) | padded(Digits) | mistyped(Digits, 
 type Trip = reload | to_the_order | by_the_floor
 
 // With `change_limit`, a planner makes this the batch's last wash, or else allows it one more.
+// `divide_early` presses Divide, unless the counts add up.
 type Step =
   | enter(Pile, Entry)
   | one_more(Pile)
   | one_fewer(Pile)
   | the_rest(Pile)
+  | divide_early
   | change_limit
   | leave(Trip)
 
@@ -67,7 +69,12 @@ fn typed(entry: Entry) -> Shown {
   }
 }
 
-type Model { batch: Int, may_rewash: Bool, boxes: List<Shown> = [Shown {}, Shown {}, Shown {}] }
+type Model {
+  batch: Int,
+  may_rewash: Bool,
+  boxes: List<Shown> = [Shown {}, Shown {}, Shown {}],
+  refusals: List<Text> = [],
+}
 
 fn Model.has_box(self, pile: Pile) -> Bool { pile != :rewashed or @may_rewash }
 
@@ -75,6 +82,8 @@ fn Model.has_box(self, pile: Pile) -> Bool { pile != :rewashed or @may_rewash }
 fn Model.box(self, pile: Pile) -> Shown {
   if @has_box(pile) { @boxes[Int(pile)] } else { Shown {} }
 }
+
+fn Model.counts(self) -> List<Int?> { Pile.all.map(pile => @box(pile).count) }
 
 fn Model.uncounted(self) -> Int? {
   var left = batch_size
@@ -104,6 +113,7 @@ fn take_trip(tab: BrowserTab, trip: Trip, batch: Int) {
 }
 
 fn Model.take_step(edit self, team: Crew, tab: BrowserTab, step: Step) {
+  counts_before = @counts()
   match step {
     :enter(pile, _) | :one_more(pile) | :one_fewer(pile) | :the_rest(pile) if not @has_box(pile) =>
       return
@@ -123,6 +133,12 @@ fn Model.take_step(edit self, team: Crew, tab: BrowserTab, step: Step) {
       press(tab, "{pile.label}: the rest")
       if @uncounted() is some(rest) and rest > 0 { @add(pile, rest) }
     }
+    :divide_early => {
+      if @uncounted() is some(rest) and rest != 0 {
+        tab.click("Divide the batch")
+        @refusals = ["Those add up to {batch_size - rest}, but the batch has {batch_size}."]
+      }
+    }
     :change_limit => {
       terms = whole_order(team.planner, 101).summary.terms
       wash_limit = terms.wash_limit + if @may_rewash { -1 } else { 1 }
@@ -136,12 +152,15 @@ fn Model.take_step(edit self, team: Crew, tab: BrowserTab, step: Step) {
     }
     :leave(trip) => {
       take_trip(tab, trip, @batch)
+      @refusals.clear()
 
       // Spaces alone mean the same as an empty box, so a draft needn't keep them.
       for edit box in @boxes { box.may_be_emptied = box.text.is_blank() }
     }
   }
 
+  if @counts() != counts_before { @refusals.clear() }
+  expect refusals(tab) == @refusals
   @expect_boxes(tab)
   expect (forecast(tab) == [no_forecast]) == (@uncounted() is none)
   expect tab.is_visible("Every pair is counted.") == (@uncounted() == 0)
@@ -223,5 +242,28 @@ test "every way of filling a box outlasts every way of leaving the screen" {
     Step.the_rest(:rewashed),
   )
   steps: List<Step> = [:enter(:passed, :plain(40)), step, :leave(each(Trip.all))]
+  play(() => compare_with_model(washed_batch(), 1, true, steps, :passed))
+}
+
+test "a refusal lasts until a count changes, however that happens" {
+  set_time_limit(2m)
+  step = each(
+    Step.enter(:passed, :plain(7)),
+    Step.enter(:rewashed, :empty),
+    Step.enter(:rewashed, :padded(12)),
+    Step.enter(:spoiled, :mistyped(0, :letter)),
+    Step.one_more(:spoiled),
+    Step.one_fewer(:rewashed),
+    Step.the_rest(:passed),
+    Step.change_limit,
+  )
+
+  // The last step may bring back the counts that were refused, but not the message.
+  steps: List<Step> = [
+    :enter(:rewashed, :plain(12)),
+    :divide_early,
+    step,
+    :enter(:rewashed, :plain(12)),
+  ]
   play(() => compare_with_model(washed_batch(), 1, true, steps, :passed))
 }

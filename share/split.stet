@@ -12,6 +12,9 @@ pub type Note = Text where it.char_count() <= 200, "Keep the note to 200 charact
 // The server's code for refusing a division that would make its order short, until it's confirmed.
 pub const needs_confirming = "needs_confirming"
 
+// Its code for counts that `Split.refusal` objects to.
+pub const counts_refused = "counts_refused"
+
 pub fn Split.total(self) -> Int { @passed + @rewashed + @spoiled }
 
 // Says why a batch that has had `wash` washes can't be divided like this, or none if it can.

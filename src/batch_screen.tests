@@ -118,6 +118,26 @@ test "the message about a wrong total goes once the counts are mended" {
   })
 }
 
+test "an inspector is told if the limit is lowered before their counts arrive" {
+  play(() => {
+    (team, terms) = (washed_batch(), order_for("Harbor", 95, 100).terms)
+    tab = team.inspector.open_tab("/batches/1")
+    tab.click("Wash again: the rest")
+    tab.set_network(:late_request(1s))
+    tab.click("Divide the batch")
+    _ = team.planner.send(Server.orders.revise(101, Edit.of(terms, Terms {
+      ..terms,
+      wash_limit: 1,
+    })))
+
+    wait(5s)
+    expect refusals(tab)
+      == ["This fabric can't bear another wash. Each pair has to pass or be spoiled."]
+    tab.click("Passed: the rest")
+    expect refusals(tab).is_empty()
+  })
+}
+
 test "an inspector is asked before they sink an order, and the planner's board then warns" {
   play(() => {
     team = washed_batch()

@@ -118,6 +118,9 @@ fn Model.take_step(edit self, team: Crew, tab: BrowserTab, step: Step) {
     :enter(pile, _) | :one_more(pile) | :one_fewer(pile) | :the_rest(pile) if not @has_box(pile) =>
       return
     :enter(pile, entry) => {
+      // Retyping a count changes it on the way, since the box is emptied first.
+      if @box(pile).count != 0 { @refusals.clear() }
+      tab.type(pile.label, "")
       tab.type(pile.label, typed(entry).text)
       @boxes[Int(pile)] = typed(entry)
     }

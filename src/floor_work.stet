@@ -58,7 +58,7 @@ pub fn State.divide(edit self, tx: Tx, number: Int, split: Split, note: Note, is
   :washed(washed) = batch.stage else fail @out_of_turn(number, batch)
   var order = @find_order(batch.order)
   if split.refusal(batch.pairs, batch.wash, order.terms.wash_limit) is some(reason) {
-    fail calls.invalid(reason)
+    fail calls.invalid(reason).with_code(counts_refused)
   }
 
   if not is_confirmed and 0 <= order.tally.spare(order.terms.required) < split.spoiled {

@@ -9,7 +9,7 @@ import server/saved_state
 import server/store
 import ../share/amendment { Amendment }
 import ../share/delivery { Delivery, max_batches_at_once }
-import ../share/split { needs_confirming, Note, Split }
+import ../share/split { counts_refused, needs_confirming, Note, Split }
 import ../share/tally { Count, Tally }
 import ../share/terms { max_pairs, Pairs, Terms }
 import ./records { Batch, Division, Entry, Order, Stage, Stamp }

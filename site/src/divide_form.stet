@@ -5,7 +5,7 @@ import drafts
 import editing { Draft }
 import icons { Icon }
 import widgets/dialog
-import ../../share/split { needs_confirming, Note, Split }
+import ../../share/split { counts_refused, needs_confirming, Note, Split }
 import ../../share/tally { Count }
 import ../../src/floor
 import ../../src/ranking { Summary }
@@ -19,6 +19,9 @@ data Boxes { passed: Count?, rewashed: Count?, spoiled: Count?, note: Note = "" 
 pub view DivideForm(batch: ShownBatch, order: Summary) {
   var boxes = Draft<Boxes>.blank()
 
+  // Why the counts were last refused. As a failure, that would be shown until the next press.
+  var refusal: Text? = none
+
   live may_rewash = batch.wash < order.terms.wash_limit
 
   // These two are none while any box can't be read.
@@ -27,17 +30,40 @@ pub view DivideForm(batch: ShownBatch, order: Summary) {
 
   live spare = order.tally.spare(order.terms.required)
 
+  live objection = @split?.refusal(batch.pairs, batch.wash, order.terms.wash_limit)
+
+  task drop_refusal {
+    restart on count_in(@boxes.passed), count_in(@boxes.rewashed), count_in(@boxes.spoiled)
+
+    @refusal = none
+  }
+
+  // The server's refusal can get here before the planner's change that caused it, and has to
+  // outlast that. It may be about the box that the change takes away.
+  task drop_untrue_refusal {
+    restart on batch.pairs, @may_rewash
+
+    of_all_boxes = split_in(@boxes, true)?.refusal(batch.pairs, batch.wash, order.terms.wash_limit)
+    if @refusal != @objection and @refusal != of_all_boxes { @refusal = none }
+  }
+
   // Returns whether the division was saved. This doesn't take `form`, which a typo would stop even
   // in a box that has been taken away.
   fn divide() -> Bool {
     counted = @split else return false
     note = @boxes.note.value() else fail calls.invalid("Keep the note to 200 characters.")
-    if counted.refusal(batch.pairs, batch.wash, order.terms.wash_limit) is some(reason) {
-      fail calls.invalid(reason)
+    @refusal = @objection
+    if @refusal is not none { return false }
+    await send(counted, note) catch error {
+      if error.code != counts_refused { fail error }
+      @refusal = error.message
+      false
     }
+  }
 
-    await Server.floor.divide(batch.number, counted, note, false) catch refusal {
-      if refusal.code != needs_confirming { fail refusal }
+  fn send(counted: Split, note: Note) -> Bool {
+    await Server.floor.divide(batch.number, counted, note, false) catch error {
+      if error.code != needs_confirming { fail error }
       is_sure = await dialog.confirm(
         "Spoil {count_of_pairs(counted.spoiled)}?",
         detail: "Order {order.number} could then no longer be filled. This can't be undone.",
@@ -90,6 +116,7 @@ pub view DivideForm(batch: ShownBatch, order: Summary) {
     />
     <drafts.Autosave name="division"/>
     <footer><button class="primary" disabled={@split is none}>"Divide the batch"</button></footer>
+    if @refusal is some(reason) { <p class="form-error" role="alert">{reason}</p> }
   </form>
 }
 

@@ -81,6 +81,24 @@ test "pairs that are sent back form a new batch, until the fabric can bear no mo
   })
 }
 
+test "a pair can be started, put back, finished and divided on each of twenty washes" {
+  play(() => {
+    team = crew()
+    _ = team.planner.send(Server.orders.enter(order_for("Harbor", 1, 1, wash_limit: 20)))
+    for batch in 1..=20 {
+      expect shown_batch(team.washer, batch).wash == batch
+      team.washer.send(Server.floor.start_wash(batch))
+      team.washer.send(Server.floor.put_back(Seen.of(shown_batch(team.washer, batch))))
+      team.wash(batch)
+      passed = if batch == 20 { 1 } else { 0 }
+      team.inspector.send(dividing(batch, passed, 1 - passed, 0, is_confirmed: false))
+    }
+
+    tally = team.washer.send(Server.orders.board())[0].tally
+    expect tally == Tally { received: 1, passed: 1 } and tally.standing(1) == :filled
+  })
+}
+
 test "a batch is only divided after its wash, by an inspector, and with every pair counted" {
   play(() => {
     team = crew()

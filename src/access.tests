@@ -4,13 +4,12 @@ import server/scenarios { anonymous, checkpoint }
 import server/two_worlds
 import ../share/terms { Terms }
 import ./account { joined, mailed_code, signed_in }
-import ./floor
-import ./laundry { Crew, dividing, order_for, recounting, shown_batch, whole_order }
+import ./floor { Wash }
+import ./laundry { Crew, dividing, order_for, recounting, seen_wash, whole_order }
 import ./main { play }
 import ./orders
 import ./people { invited, seen_by }
 import ./reset
-import ./shown { Progress, ShownBatch }
 
 // This fails if a user can see or change what's another's, or use what's only for another role. It
 // finds each export by itself. What the app is meant to share is listed here.
@@ -49,7 +48,7 @@ test "only a manager can tell what someone's email address is" with scenarios {
 
     _ = bo.post_call(recounting(2, 40, 41))
     manager.send(Server.floor.start_wash(1))
-    started = Seen.of(shown_batch(bo, 1))
+    started = seen_wash(bo, 1)
     for outsider in [copy wes, copy bo] { _ = outsider.post_call(Server.floor.put_back(started)) }
     Crew { planner: copy bo, washer: copy wes, inspector: copy ida }.wash_and_divide(1, 50, 8, 2)
     for outsider in [copy ida, copy bo] { _ = outsider.post_call(dividing(1, 60, 0, 0)) }
@@ -71,10 +70,9 @@ test "a newcomer can't tell that there's an order" with scenarios {
     // These compare a guess with what's saved, so the guesses here are right.
     _ = newcomer.post_call(Server.orders.revise(101, Edit.of(order.terms, order.terms)))
     _ = newcomer.post_call(recounting(1, 60, 61))
-    progress = Progress.waiting(Moment.epoch())
-    batch = ShownBatch { number: 1, pairs: 60, wash: 1, parent: none, sent_back_for: "", progress }
-    _ = newcomer.post_call(Server.floor.put_back(Seen.of(batch)))
-    _ = newcomer.post_call(Server.floor.finish_wash(Seen.of(batch)))
+    wash = Wash { batch: 1, started_at: none }
+    _ = newcomer.post_call(Server.floor.put_back(Seen.of(wash)))
+    _ = newcomer.post_call(Server.floor.finish_wash(Seen.of(wash)))
 
     // A link's code can't be guessed, so this has a real one, for another newcomer's account.
     (_, since) = (joined("cy"), checkpoint())
@@ -126,7 +124,7 @@ fn try_each_job(name: Str, team: Crew) {
   batch = whole_order(team.planner, number).batches[0].number
   _ = team.planner.send(recounting(batch + 1, 40, 41))
   team.washer.send(Server.floor.start_wash(batch))
-  team.washer.send(Server.floor.put_back(Seen.of(shown_batch(team.washer, batch))))
+  team.washer.send(Server.floor.put_back(seen_wash(team.washer, batch)))
   team.wash_and_divide(batch, 50, 8, 2)
   order = whole_order(team.planner, number).summary
   _ = team.planner.send(Server.orders.revise(number, Edit.of(order.terms, Terms {

@@ -78,35 +78,40 @@ export mutation start_wash(edit db: State, edit tx: Tx, number: Int) {
   db.start_wash(tx, number)
 }
 
+// One turn in a machine. `started_at` is none if the batch isn't in one. This leaves out the
+// washer's name, which can change while the wash goes on.
+pub data Wash { batch: Int, started_at: Moment? }
+
 // Whether the wash that's under way is the one that a washer was shown, and not a later one.
-spec fn is_same_wash(shown_batch: ShownBatch, db: State) -> Bool {
-  shown_batch.progress is :washing(shown_start)
-    and db.batch_row(shown_batch.number)?.stage is some(:washing(start))
-    and start.at == shown_start.at
+spec fn is_same_wash(wash: Wash, db: State) -> Bool {
+  db.batch_row(wash.batch)?.stage is some(:washing(start)) and wash.started_at == start.at
+}
+
+fn current_wash(user: User, db: State, batch: Int) -> Wash {
+  stage = db.batch(as_viewer(user), batch).stage
+  Wash { batch, started_at: if stage is :washing(start) { start.at } else { none } }
 }
 
 // This and `put_back` go by what the washer saw, so that a late press can't end a newer wash.
 // That's compared last, since the change's own refusals say more, and a failure saves nothing.
-export mutation finish_wash(user: User, edit db: State, edit tx: Tx, seen: Seen<ShownBatch>) {
+export mutation finish_wash(user: User, edit db: State, edit tx: Tx, seen: Seen<Wash>) {
   claim if succeeds {
-    db.has_moved(old db, seen.value.number, :washed(Stamp { by: tx.user_id, at: tx.now }))
+    db.has_moved(old db, seen.value.batch, :washed(Stamp { by: tx.user_id, at: tx.now }))
   }
 
   claim if succeeds { is_same_wash(seen.value, old db) }
 
-  number = seen.value.number
-  current = one(user, db, number).batch
-  db.finish_wash(tx, number)
+  current = current_wash(user, db, seen.value.batch)
+  db.finish_wash(tx, current.batch)
   seen.check_unchanged(current)
 }
 
-export mutation put_back(user: User, edit db: State, edit tx: Tx, seen: Seen<ShownBatch>) {
-  claim if succeeds { db.has_moved(old db, seen.value.number, :waiting) }
+export mutation put_back(user: User, edit db: State, edit tx: Tx, seen: Seen<Wash>) {
+  claim if succeeds { db.has_moved(old db, seen.value.batch, :waiting) }
   claim if succeeds { is_same_wash(seen.value, old db) }
 
-  number = seen.value.number
-  current = one(user, db, number).batch
-  db.put_back(tx, number)
+  current = current_wash(user, db, seen.value.batch)
+  db.put_back(tx, current.batch)
   seen.check_unchanged(current)
 }
 

@@ -1,7 +1,7 @@
 import tasks
 import server/scenarios { kill, start }
 import ../share/tally { Tally }
-import ./laundry { crew, dividing, finishing, order_for, shown_batch }
+import ./laundry { crew, dividing, finishing, order_for, seen_wash, shown_batch }
 import ./main { play }
 import ./people { invited }
 
@@ -20,7 +20,7 @@ test "a batch is started and then finished, and a washer who's behind is told wh
     will.send(finishing(will, 1))
     expect team.washer.send(late_finish) fails e
       and e.message == "will has already finished washing batch 1."
-    expect will.send(Server.floor.put_back(Seen.of(shown_batch(will, 1)))) fails e
+    expect will.send(Server.floor.put_back(seen_wash(will, 1))) fails e
       and e.message == "will has already finished washing batch 1."
     expect will.send(Server.floor.start_wash(3)) fails e and e.message == "There's no batch 3."
   })
@@ -31,7 +31,7 @@ test "putting a batch back doesn't undo someone's newer start" {
     (team, (will, _)) = (crew(), invited("will", :washer))
     _ = team.planner.send(Server.orders.enter(order_for("Harbor", 90, 100)))
     team.washer.send(Server.floor.start_wash(1))
-    putting_back = Server.floor.put_back(Seen.of(shown_batch(will, 1)))
+    putting_back = Server.floor.put_back(seen_wash(will, 1))
     team.washer.send(putting_back)
     will.send(Server.floor.start_wash(1))
     expect team.washer.send(putting_back) fails e and e.code == "changed_elsewhere"
@@ -44,7 +44,7 @@ test "only a washer can start, put back or finish a wash" {
     team = crew()
     _ = team.planner.send(Server.orders.enter(order_for("Harbor", 90, 100)))
     team.washer.send(Server.floor.start_wash(1))
-    seen = Seen.of(shown_batch(team.washer, 1))
+    seen = seen_wash(team.washer, 1)
     for other in [copy team.planner, copy team.inspector] {
       for call in [
         Server.floor.start_wash(2),
@@ -88,7 +88,7 @@ test "a pair can be started, put back, finished and divided on each of twenty wa
     for batch in 1..=20 {
       expect shown_batch(team.washer, batch).wash == batch
       team.washer.send(Server.floor.start_wash(batch))
-      team.washer.send(Server.floor.put_back(Seen.of(shown_batch(team.washer, batch))))
+      team.washer.send(Server.floor.put_back(seen_wash(team.washer, batch)))
       team.wash(batch)
       passed = if batch == 20 { 1 } else { 0 }
       team.inspector.send(dividing(batch, passed, 1 - passed, 0, is_confirmed: false))

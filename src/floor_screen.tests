@@ -1,8 +1,7 @@
-import calls { Seen }
 import test_tabs { BrowserTab, css, role }
 import server/scenarios { becomes_true, wait }
 import ./account { signed_in }
-import ./laundry { Crew, crew, order_for, recounting, shown_batch }
+import ./laundry { Crew, crew, order_for, recounting, seen_wash, shown_batch }
 import ./main { play }
 import ./orders
 import ./floor
@@ -100,7 +99,7 @@ test "a late press doesn't end a wash that has been put back and started again" 
     slow = signed_in("manager").open_tab(each("/floor", "/batches/7"))
     slow.set_network(:late_request(1s))
     slow.click(each("Finish batch 7", "Put back batch 7"))
-    team.washer.send(Server.floor.put_back(Seen.of(shown_batch(team.washer, 7))))
+    team.washer.send(Server.floor.put_back(seen_wash(team.washer, 7)))
     team.washer.send(Server.floor.start_wash(7))
     wait(5s)
     expect shown_batch(team.washer, 7).progress is :washing(_)

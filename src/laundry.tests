@@ -6,7 +6,7 @@ import ../share/delivery { Delivery }
 import ../share/split { Split }
 import ../share/tally { Count }
 import ../share/terms { Terms }
-import ./floor
+import ./floor { Wash }
 import ./orders { NewOrder, WholeOrder }
 import ./people { invited }
 import ./shown { ShownBatch }
@@ -38,9 +38,14 @@ pub fn recounting(batch: Int, was: Count, now: Count) -> ExportCall<Count> {
   Server.orders.recount(batch, Edit.of(was, now))
 }
 
+pub fn seen_wash(viewer: TestClient, batch: Int) -> Seen<Wash> {
+  progress = shown_batch(viewer, batch).progress
+  Seen.of(Wash { batch, started_at: if progress is :washing(start) { start.at } else { none } })
+}
+
 // Finishes a batch's wash as `viewer` sees it now.
 pub fn finishing(viewer: TestClient, batch: Int) -> ExportCall<()> {
-  Server.floor.finish_wash(Seen.of(shown_batch(viewer, batch)))
+  Server.floor.finish_wash(seen_wash(viewer, batch))
 }
 
 pub fn Crew.wash(self, batch: Int) {

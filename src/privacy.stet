@@ -7,13 +7,12 @@ import ../share/delivery { Delivery }
 import ../share/split { Note, Split }
 import ../share/tally { Count }
 import ../share/terms { Terms }
-import ./floor
+import ./floor { Wash }
 import ./order_book
 import ./orders
 import ./orders { NewOrder }
 import ./ranking { Summary }
 import ./roles
-import ./shown { ShownBatch }
 import ./state { State }
 
 // Each export that reads or changes the laundry's tables, with its arguments. Add any new one.
@@ -30,8 +29,8 @@ pub type Request =
   | recount(Int, Edit<Count>)
   | set_closed(Seen<Summary>, Bool)
   | start_wash(Int)
-  | finish_wash(Seen<ShownBatch>)
-  | put_back(Seen<ShownBatch>)
+  | finish_wash(Seen<Wash>)
+  | put_back(Seen<Wash>)
   | divide(Int, Split, Note, Bool)
 
 // Whatever two laundries hold, a newcomer's request is refused in both, and in the same words.

@@ -51,7 +51,8 @@ try {
 
   // Batch 2000 is the last of order 110.
   await call("floor/start_wash", { number: 2000 });
-  await call("floor/finish_wash", { seen: (await call("floor/one", { number: 2000 })).batch });
+  const { progress } = (await call("floor/one", { number: 2000 })).batch;
+  await call("floor/finish_wash", { seen: { batch: 2000, started_at: progress.washing.at } });
   const split = { passed: 4_000, rewashed: 989, spoiled: 11 };
   const division = { number: 2000, split, note: "", is_confirmed: true };
   const replies = await Promise.all(Array.from({ length: 20 }, () => post("floor/divide", division)));

@@ -2,7 +2,7 @@
 import calls
 import icons { Icon }
 import widgets/relative_time { RelativeTime }
-import ../../src/floor
+import ../../src/floor { Wash }
 import ../../src/shown { Progress, ShownBatch }
 import ../../src/state { Duty }
 
@@ -36,7 +36,8 @@ pub view InspectorNote(note: Str) {
 
 // What a washer can do with this batch now.
 pub view WashButtons(batch: ShownBatch, duties: List<Duty>) {
-  live decision = calls.deciding_on(batch)
+  live started_at: Moment? = if batch.progress is :washing(start) { start.at } else { none }
+  live decision = calls.deciding_on(Wash { batch: batch.number, started_at: @started_at })
 
   if not duties.has(:wash) { return }
   if batch.progress is :waiting(_) {

@@ -68,6 +68,8 @@ view PersonMenu(person: Person) {
 // under the pointer, and the server can tell that a press is out of date.
 view MenuItems(person: Person) {
   var opened = person
+
+  // allow(unchecked-edit): no refresh changes `opened`.
   live seen = Seen.of(Access { id: @opened.id, role: @opened.role, is_disabled: @opened.is_disabled })
 
   for role in Role.all if role != @opened.role and role != :newcomer key role {

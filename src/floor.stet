@@ -71,6 +71,7 @@ export query one(user: User, db: State, number: Int) -> BatchInOrder {
 }
 
 export mutation start_wash(edit db: State, edit tx: Tx, number: Int) {
+  claim succeeds == (old db).allows_starting(old tx, number)
   claim if succeeds {
     db.has_moved(old db, number, :washing(Stamp { by: tx.user_id, at: tx.now }))
   }
@@ -87,32 +88,26 @@ spec fn is_same_wash(wash: Wash, db: State) -> Bool {
   db.batch_row(wash.batch)?.stage is some(:washing(start)) and wash.started_at == start.at
 }
 
-fn current_wash(user: User, db: State, batch: Int) -> Wash {
-  stage = db.batch(as_viewer(user), batch).stage
-  Wash { batch, started_at: if stage is :washing(start) { start.at } else { none } }
-}
-
 // This and `put_back` go by what the washer saw, so that a late press can't end a newer wash.
 // That's compared last, since the change's own refusals say more, and a failure saves nothing.
-export mutation finish_wash(user: User, edit db: State, edit tx: Tx, seen: Seen<Wash>) {
+export mutation finish_wash(edit db: State, edit tx: Tx, seen: Seen<Wash>) {
+  claim succeeds
+    == ((old db).allows_ending(old tx, seen.value.batch) and is_same_wash(seen.value, old db))
   claim if succeeds {
     db.has_moved(old db, seen.value.batch, :washed(Stamp { by: tx.user_id, at: tx.now }))
   }
 
-  claim if succeeds { is_same_wash(seen.value, old db) }
-
-  current = current_wash(user, db, seen.value.batch)
-  db.finish_wash(tx, current.batch)
-  seen.check_unchanged(current)
+  started_at = db.finish_wash(tx, seen.value.batch)
+  seen.check_unchanged(Wash { ..seen.value, started_at })
 }
 
-export mutation put_back(user: User, edit db: State, edit tx: Tx, seen: Seen<Wash>) {
+export mutation put_back(edit db: State, edit tx: Tx, seen: Seen<Wash>) {
+  claim succeeds
+    == ((old db).allows_ending(old tx, seen.value.batch) and is_same_wash(seen.value, old db))
   claim if succeeds { db.has_moved(old db, seen.value.batch, :waiting) }
-  claim if succeeds { is_same_wash(seen.value, old db) }
 
-  current = current_wash(user, db, seen.value.batch)
-  db.put_back(tx, current.batch)
-  seen.check_unchanged(current)
+  started_at = db.put_back(tx, seen.value.batch)
+  seen.check_unchanged(Wash { ..seen.value, started_at })
 }
 
 // A washed batch can't change except by being divided, but its order's margin can. So the server
@@ -125,6 +120,7 @@ export mutation divide(
   note: Note,
   is_confirmed: Bool,
 ) {
+  claim succeeds == (old db).allows_dividing(old tx, number, split, is_confirmed)
   claim if succeeds { db.has_divided(old db, number, split, note) }
 
   // No order goes short without the inspector's word, whatever their screen showed.

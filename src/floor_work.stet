@@ -1,8 +1,39 @@
 // The changes that washers and inspectors make.
 part of state
 
+// ## When each is allowed. Both the methods here and the exports in floor.stet claim these.
+
+pub spec fn State.allows_starting(self, tx: Tx, number: Int) -> Bool {
+  may(tx, :wash) and @open_batch_row(number)?.stage is some(:waiting)
+}
+
+// A wash ends by being finished or put back.
+pub spec fn State.allows_ending(self, tx: Tx, number: Int) -> Bool {
+  may(tx, :wash) and @open_batch_row(number)?.stage is some(:washing(_))
+}
+
+pub spec fn State.allows_dividing(
+  self,
+  tx: Tx,
+  number: Int,
+  split: Split,
+  is_confirmed: Bool,
+) -> Bool {
+  may(tx, :inspect)
+    and @open_batch_row(number) is some(batch)
+    and batch.stage is :washed(_)
+    and split.passed + split.rewashed + split.spoiled == batch.pairs
+    and @orders.row(batch.order) is some(order)
+    and (split.rewashed == 0 or batch.wash < order.terms.wash_limit)
+    and (is_confirmed
+      or @is_short(batch.order)
+      or order.tally.received - order.tally.spoiled - split.spoiled >= order.terms.required)
+}
+
+// ## The changes
+
 pub fn State.start_wash(edit self, tx: Tx, number: Int) {
-  claim succeeds == (may(tx, :wash) and (old self).open_batch_row(number)?.stage is some(:waiting))
+  claim succeeds == (old self).allows_starting(tx, number)
 
   permit(tx, :wash)
   batch = @find_open_batch(number)
@@ -10,26 +41,26 @@ pub fn State.start_wash(edit self, tx: Tx, number: Int) {
   @batches.put(number, Batch { ..batch, stage: :washing(stamp(tx)) })
 }
 
-// For a batch that was started by mistake.
-pub fn State.put_back(edit self, tx: Tx, number: Int) {
-  claim succeeds
-    == (may(tx, :wash) and (old self).open_batch_row(number)?.stage is some(:washing(_)))
+// For a batch that was started by mistake. This and `finish_wash` return when the wash was started.
+pub fn State.put_back(edit self, tx: Tx, number: Int) -> Moment {
+  claim succeeds == (old self).allows_ending(tx, number)
 
   permit(tx, :wash)
   batch = @find_open_batch(number)
-  if batch.stage is not :washing(_) { fail @out_of_turn(number, batch) }
+  :washing(started) = batch.stage else fail @out_of_turn(number, batch)
   @batches.put(number, Batch { ..batch, stage: :waiting })
+  started.at
 }
 
 // Any washer may finish a wash, since it can outlast the shift of the one who started it.
-pub fn State.finish_wash(edit self, tx: Tx, number: Int) {
-  claim succeeds
-    == (may(tx, :wash) and (old self).open_batch_row(number)?.stage is some(:washing(_)))
+pub fn State.finish_wash(edit self, tx: Tx, number: Int) -> Moment {
+  claim succeeds == (old self).allows_ending(tx, number)
 
   permit(tx, :wash)
   batch = @find_open_batch(number)
-  if batch.stage is not :washing(_) { fail @out_of_turn(number, batch) }
+  :washing(started) = batch.stage else fail @out_of_turn(number, batch)
   @batches.put(number, Batch { ..batch, stage: :washed(stamp(tx)) })
+  started.at
 }
 
 // Changes take effect one at a time, so of two inspectors who submit together, the second finds
@@ -41,17 +72,7 @@ pub fn State.divide(edit self, tx: Tx, number: Int, split: Split, note: Note, is
   // A second inspector is refused, and isn't led to think that their counts were saved.
   claim if (old @batches).row(number)?.division() is not none { fails }
 
-  claim succeeds
-    == (may(tx, :inspect)
-      and (old self).open_batch_row(number) is some(was)
-      and was.stage is :washed(_)
-      and split.passed + split.rewashed + split.spoiled == was.pairs
-      and (old @orders).row(was.order) is some(its_order)
-      and (split.rewashed == 0 or was.wash < its_order.terms.wash_limit)
-      and (is_confirmed
-        or (old self).is_short(was.order)
-        or its_order.tally.received - its_order.tally.spoiled - split.spoiled
-          >= its_order.terms.required))
+  claim succeeds == (old self).allows_dividing(tx, number, split, is_confirmed)
 
   permit(tx, :inspect)
   batch = @find_open_batch(number)

@@ -76,8 +76,8 @@ fn send(user: User, edit db: State, edit tx: Tx, request: Request) {
     :recount(batch, change) => { _ = orders.recount(user, edit db, edit tx, batch, change) }
     :set_closed(seen, is_closed) => orders.set_closed(user, edit db, edit tx, seen, is_closed)
     :start_wash(number) => floor.start_wash(edit db, edit tx, number)
-    :finish_wash(seen) => floor.finish_wash(user, edit db, edit tx, seen)
-    :put_back(seen) => floor.put_back(user, edit db, edit tx, seen)
+    :finish_wash(seen) => floor.finish_wash(edit db, edit tx, seen)
+    :put_back(seen) => floor.put_back(edit db, edit tx, seen)
     :divide(number, split, note, is_confirmed) =>
       floor.divide(edit db, edit tx, number, split, note, is_confirmed)
   }

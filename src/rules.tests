@@ -16,7 +16,7 @@ fn sample_state() -> State {
   _ = db.enter_order(tx_of(:planner), first_terms(), Delivery { pairs: 90, batch_size: 30 })
   for number in [2, 3] {
     db.start_wash(tx_of(:washer), number)
-    db.finish_wash(tx_of(:washer), number)
+    _ = db.finish_wash(tx_of(:washer), number)
   }
 
   db.divide(tx_of(:inspector), 3, Split { passed: 24, rewashed: 5, spoiled: 1 }, "", true)

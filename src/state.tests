@@ -99,7 +99,7 @@ fn State.accepts(edit self, change: fn(edit State) fails calls.CallError) -> Boo
 
 fn Day.wash(edit self, batch: Int) {
   is_accepted = @db.accepts(db => db.start_wash(manager(), batch))
-    and @db.accepts(db => db.finish_wash(manager(), batch))
+    and @db.accepts(db => { _ = db.finish_wash(manager(), batch) })
   expect is_accepted == @model.wash(batch)
 }
 

@@ -70,7 +70,8 @@ view MenuItems(person: Person) {
   var opened = person
 
   // allow(unchecked-edit): no refresh changes `opened`.
-  live seen = Seen.of(Access { id: @opened.id, role: @opened.role, is_disabled: @opened.is_disabled })
+  live seen =
+    Seen.of(Access { id: @opened.id, role: @opened.role, is_disabled: @opened.is_disabled })
 
   for role in Role.all if role != @opened.role and role != :newcomer key role {
     <menus.MenuItem on.click={await Server.people.set_role(@seen, role)}>

@@ -5,6 +5,7 @@ import server/scenarios
 import ../share/delivery { Delivery }
 import ../share/tally { Tally }
 import ../share/terms { Terms }
+import ./batch_screen { washed_batch }
 import ./floor
 import ./laundry { Crew, crew, dividing, order_for, recounting, shown_batch, whole_order }
 import ./main { play }
@@ -76,7 +77,7 @@ test "more pairs can be received, up to the most that an order can have" {
   })
 }
 
-test "a batch can be recounted or removed until its first wash, and its number isn't used again" {
+test "an unwashed batch can be recounted or removed, and its number isn't used again" {
   play(() => {
     team = one_order()
     _ = team.planner.send(recounting(1, 60, 63))
@@ -84,11 +85,75 @@ test "a batch can be recounted or removed until its first wash, and its number i
     _ = team.planner.send(recounting(2, 40, 0))
     expect whole_order(team.washer, 101).summary.tally == Tally { received: 63, unfinished: 63 }
 
-    too_late = "A batch can only be recounted before its first wash."
-    team.wash(1)
-    expect team.planner.send(recounting(1, 63, 60)) fails e and e.message == too_late
-    team.inspector.send(dividing(1, 60, 3, 0))
-    expect team.planner.send(recounting(3, 3, 0)) fails e and e.message == too_late
+    team.wash_and_divide(1, 60, 3, 0)
+    expect whole_order(team.washer, 101).batches.map(batch => batch.number) == [1, 3]
+  })
+}
+
+test "a washed batch can be recounted, up to the order's limit, and stays washed" {
+  play(() => {
+    team = washed_batch()
+    washed = shown_batch(team.washer, 1).progress
+    for (was, now, received, spare) in [
+      (60, 62, 102, 7), (62, 54, 94, -1), (54, 1, 41, -54), (1, 999_960, 1_000_000, 999_905),
+    ] {
+      _ = team.planner.send(recounting(1, was, now))
+      order = whole_order(team.washer, 101)
+      expect order.summary.tally == Tally { received, unfinished: received }
+      expect order.summary.tally.spare(95) == spare
+      expect team.washer.send(Server.orders.short_count()) == (if spare < 0 { 1 } else { 0 })
+      expect order.history[0].amendment == :recounted(1, was, now)
+      expect order.batches[0].pairs == now and order.batches[0].progress == washed
+    }
+
+    expect team.planner.send(recounting(1, 999_960, 999_961)) fails e
+      and e.message == "An order can't have more than 1,000,000 pairs."
+  })
+}
+
+test "a washed batch isn't removed, and one that's washing, divided or a rewash isn't recounted" {
+  play(() => {
+    team = washed_batch()
+    _ = team.planner.send(recounting(1, 60, 54))
+    expect team.planner.send(recounting(1, 54, 0)) fails e
+      and e.message == "A washed batch can't be removed, so its count has to be at least 1."
+    expect team.inspector.send(recounting(1, 54, 55)) fails e and e.kind is :forbidden
+    team.washer.send(Server.floor.start_wash(2))
+    expect team.planner.send(recounting(2, 40, 41)) fails e
+      and e.message == "Batch 2 is in the machine. wes started it."
+    team.inspector.send(dividing(1, 50, 4, 0))
+    expect team.planner.send(recounting(1, 54, 55)) fails e
+      and e.message == "ida has already divided batch 1."
+
+    if each(false, true) { team.wash(3) }
+    expect team.planner.send(recounting(3, 4, each(0, 3))) fails e
+      and e.message
+        == "A rewash can't be recounted. A pair that's missing from it is counted as spoiled."
+  })
+}
+
+test "of a recount and a division that arrive together, just one is saved" {
+  play(() => {
+    team = washed_batch()
+    simulate(only: [], () => {
+      replies = tasks.map_index(2, i => {
+        if i == 0 {
+          team.planner.post_call(recounting(1, 60, 58))
+        } else {
+          team.inspector.post_call(dividing(1, 57, 0, 3, is_confirmed: false))
+        }
+      })
+
+      expect replies.map(reply => reply.status()).sorted() == [200, 400]
+      tally = whole_order(team.washer, 101).summary.tally
+      if replies[0].status() == 200 {
+        expect replies[1].contains("Those add up to 60, but the batch has 58.")
+        expect tally == Tally { received: 98, unfinished: 98 }
+      } else {
+        expect replies[0].contains("ida has already divided batch 1.")
+        expect tally == Tally { received: 100, passed: 57, spoiled: 3, unfinished: 40 }
+      }
+    })
   })
 }
 
@@ -103,6 +168,7 @@ test "nothing happens to a closed order until it's reopened" {
       team.washer.post_call(Server.floor.start_wash(2)),
       team.inspector.post_call(dividing(1, 60, 0, 0)),
       team.planner.post_call(receiving(5)),
+      team.planner.post_call(recounting(1, 60, 58)),
       team.planner.post_call(recounting(2, 40, 41)),
       team.planner.post_call(changing_limit(2, 3)),
     ] {

@@ -110,8 +110,9 @@ export mutation put_back(edit db: State, edit tx: Tx, seen: Seen<Wash>) {
   seen.check_unchanged(Wash { ..seen.value, started_at })
 }
 
-// A washed batch can't change except by being divided, but its order's margin can. So the server
-// says when to ask the inspector, and `is_confirmed` that they've agreed to make the order short.
+// The counts have to add up to the batch as it is now, after any recount. Its order's margin can
+// change too, so the server says when to ask the inspector, and `is_confirmed` that they've
+// agreed to make the order short.
 export mutation divide(
   edit db: State,
   edit tx: Tx,

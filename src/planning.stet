@@ -50,20 +50,27 @@ pub fn State.revise(edit self, tx: Tx, number: Int, terms: Terms) {
   @record(tx, number, :revised(order.terms, terms))
 }
 
-// Corrects the number received, while the batch is still dry. A count of 0 removes the batch.
+// Corrects the number received, before or after the first wash. A count of 0 removes a dry batch.
 pub fn State.recount(edit self, tx: Tx, number: Int, count: Count) {
   claim succeeds
     == (may(tx, :plan)
       and (old @batches).row(number) is some(was)
       and was.wash == 1
-      and was.stage is :waiting
+      and (was.stage is :waiting or (was.stage is :washed(_) and count >= 1))
       and (old self).open_order_row(was.order) is some(its_order)
       and 0 <= its_order.tally.received + count - was.pairs <= 1_000_000)
 
   permit(tx, :plan)
   batch = @find_open_batch(number)
-  if not batch.is_dry() {
-    fail calls.invalid("A batch can only be recounted before its first wash.")
+  if batch.wash > 1 {
+    fail calls.invalid(
+      "A rewash can't be recounted. A pair that's missing from it is counted as spoiled."
+    )
+  }
+
+  if batch.stage is :washing(_) | :divided(_) { fail @out_of_turn(number, batch) }
+  if count == 0 and not batch.is_dry() {
+    fail calls.invalid("A washed batch can't be removed, so its count has to be at least 1.")
   }
 
   if count == batch.pairs { return }

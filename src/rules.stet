@@ -158,7 +158,9 @@ fn is_step(tx: Tx, was: Batch?, now: Batch?) -> Bool {
   batch = now else return was?.is_dry() == true and may(tx, :plan)
   earlier = was
     else return batch.stage is :waiting and may(tx, if batch.wash == 1 { :plan } else { :inspect })
-  if earlier.is_dry() and batch.is_dry() {
+
+  // A recount, which keeps a washed batch's washer and time.
+  if batch.wash == 1 and batch.stage == earlier.stage and batch.stage is :waiting | :washed(_) {
     return batch == Batch { ..earlier, pairs: batch.pairs } and may(tx, :plan)
   }
 

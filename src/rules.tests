@@ -121,6 +121,25 @@ test "a batch moves one step at a time, by whoever has that duty" {
   expect broken_rule(each(Role.washer, Role.manager), db => db.divide_second()) == rule
 }
 
+test "only a planner changes a washed batch's count, on its first wash, and nothing else with it" {
+  rule = "a batch moves one step at a time, by whoever has that duty"
+  expect broken_rule(:planner, db => db.recount(tx_of(:planner), 2, 28)) is none
+  expect broken_rule(:inspector, db => db.edit_batch(2, batch => { batch.pairs = 28 })) == rule
+  restamped = broken_rule(:manager, db => {
+    db.recount(tx_of(:manager), 2, 28)
+    db.set_stage(2, :washed(stamp_of(:manager)))
+  })
+
+  expect restamped == rule
+
+  // Batch 1 is in a machine, and batch 4 has had its rewash.
+  var later = sample_state()
+  later.set_stage(1, :washing(stamp_of(:washer)))
+  later.set_stage(4, :washed(stamp_of(:washer)))
+  expect broken_rule_from(later, :planner, db => db.edit_batch(each(1, 4), it => { it.pairs = 4 }))
+    == rule
+}
+
 test "pairs that go back form one new batch, with their wash count" {
   broken = broken_rule(:inspector, db => {
     db.divide_second()

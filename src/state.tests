@@ -39,9 +39,11 @@ fn Model.set_limit(edit self, limit: Int) -> Bool {
 }
 
 fn Model.recount(edit self, batch: Int, count: Int) -> Bool {
-  if not @pairs.any(pair => pair.batch == batch and pair.washes == 0) { return false }
+  is_unwashed = @pairs.has(Pair { batch })
+  washed_once = Pair { batch, washes: 1, fate: :washed }
+  if not is_unwashed and not (@pairs.has(washed_once) and count >= 1) { return false }
   @pairs.retain(pair => pair.batch != batch)
-  @add_pairs(batch, count)
+  @pairs.grow_by(count, if is_unwashed { Pair { batch } } else { washed_once })
   true
 }
 

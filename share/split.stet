@@ -27,7 +27,8 @@ pub fn Split.refusal(self, pairs: Pairs, wash: Washes, wash_limit: Washes) -> Te
   }
 
   if @total() == pairs { return none }
-  "Those add up to {@total().with_commas()}, but the batch has {pairs.with_commas()}."
+  advice = if wash == 1 { " If the batch was miscounted, ask a planner to recount it." } else { "" }
+  "Those add up to {@total().with_commas()}, but the batch has {pairs.with_commas()}.{advice}"
 }
 
 // An order's tally once one of its batches is divided. Pairs that go back are still unfinished.

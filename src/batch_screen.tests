@@ -3,7 +3,7 @@ import test_tabs { BrowserTab, css }
 import server/scenarios { becomes_true, wait }
 import ../share/terms { Terms }
 import ./account { signed_in }
-import ./laundry { Crew, crew, dividing, order_for, recounting, shown_batch }
+import ./laundry { ask_for_recount, Crew, crew, dividing, order_for, recounting, shown_batch }
 import ./main { play }
 import ./orders
 import ./people { invited }
@@ -101,7 +101,7 @@ test "counts that don't add up aren't saved" {
     tab.type("Spoiled", "40")
     expect forecast(tab) == ["That's 36 pairs too many."]
     tab.click("Divide the batch")
-    expect tab.is_visible("Those add up to 96, but the batch has 60.")
+    expect tab.is_visible("Those add up to 96, but the batch has 60.{ask_for_recount}")
     expect shown_batch(team.washer, 1).progress is :washed(_)
   })
 }
@@ -112,7 +112,7 @@ test "the message about a wrong total goes once the counts are mended" {
     tab.type("Spoiled", "3")
     tab.type("Passed", "50")
     tab.click("Divide the batch")
-    expect refusals(tab) == ["Those add up to 53, but the batch has 60."]
+    expect refusals(tab) == ["Those add up to 53, but the batch has 60.{ask_for_recount}"]
     if each(true, false) { tab.type("Passed", "57") } else { tab.click("Passed: the rest") }
     expect forecast(tab)[0] == "Every pair is counted." and refusals(tab).is_empty()
   })

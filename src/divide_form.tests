@@ -5,7 +5,7 @@ import test_tabs { BrowserTab, css }
 import server/scenarios { wait }
 import ../share/terms { Terms }
 import ./batch_screen { forecast, refusals, washed_batch }
-import ./laundry { Crew, dividing, shown_batch, whole_order }
+import ./laundry { ask_for_recount, Crew, dividing, recounting, shown_batch, whole_order }
 import ./main { play }
 import ./mistyped_counts { messages, no_forecast, press, wanted }
 import ./orders
@@ -43,7 +43,7 @@ type Entry = empty | spaces | plain(Digits) | padded(Digits) | mistyped(Digits, 
 type Trip = reload | to_the_order | by_the_floor
 
 // With `change_limit`, a planner makes this the batch's last wash, or else allows it one more.
-// `divide_early` presses Divide, unless the counts add up.
+// `divide_early` presses Divide, unless the counts add up. `recount` makes a first wash 40 to 80.
 type Step =
   | enter(Pile, Entry)
   | one_more(Pile)
@@ -51,6 +51,7 @@ type Step =
   | the_rest(Pile)
   | divide_early
   | change_limit
+  | recount(Digits)
   | leave(Trip)
 
 // That's enough to fill each box and press several buttons, and a page's steps are slow.
@@ -72,6 +73,7 @@ fn typed(entry: Entry) -> Shown {
 type Model {
   batch: Int,
   may_rewash: Bool,
+  size: Int = batch_size,
   boxes: List<Shown> = [Shown {}, Shown {}, Shown {}],
   refusals: List<Text> = [],
 }
@@ -86,7 +88,7 @@ fn Model.box(self, pile: Pile) -> Shown {
 fn Model.counts(self) -> List<Int?> { Pile.all.map(pile => @box(pile).count) }
 
 fn Model.uncounted(self) -> Int? {
-  var left = batch_size
+  var left = @size
   for pile in Pile.all { left -= try @box(pile).count }
   left
 }
@@ -113,7 +115,7 @@ fn take_trip(tab: BrowserTab, trip: Trip, batch: Int) {
 }
 
 fn Model.take_step(edit self, team: Crew, tab: BrowserTab, step: Step) {
-  counts_before = @counts()
+  before = (@counts(), @size)
   match step {
     :enter(pile, _) | :one_more(pile) | :one_fewer(pile) | :the_rest(pile) if not @has_box(pile) =>
       return
@@ -139,7 +141,8 @@ fn Model.take_step(edit self, team: Crew, tab: BrowserTab, step: Step) {
     :divide_early => {
       if @uncounted() is some(rest) and rest != 0 {
         tab.click("Divide the batch")
-        @refusals = ["Those add up to {batch_size - rest}, but the batch has {batch_size}."]
+        advice = if @batch == 1 { ask_for_recount } else { "" }
+        @refusals = ["Those add up to {@size - rest}, but the batch has {@size}.{advice}"]
       }
     }
     :change_limit => {
@@ -153,6 +156,11 @@ fn Model.take_step(edit self, team: Crew, tab: BrowserTab, step: Step) {
       wait(3s)  // Keys are ignored just after the box that has the focus goes.
       @may_rewash = not @may_rewash
     }
+    :recount(extra) => {
+      if @batch != 1 { return }
+      @size = team.planner.send(recounting(1, @size, 40 + extra))
+      wait(3s)
+    }
     :leave(trip) => {
       take_trip(tab, trip, @batch)
       @refusals.clear()
@@ -162,8 +170,8 @@ fn Model.take_step(edit self, team: Crew, tab: BrowserTab, step: Step) {
     }
   }
 
-  if @counts() != counts_before { @refusals.clear() }
-  expect refusals(tab) == @refusals
+  if (@counts(), @size) != before { @refusals.clear() }
+  expect refusals(tab) == @refusals and tab.is_visible("Divide its {@size} pairs")
   @expect_boxes(tab)
   expect (forecast(tab) == [no_forecast]) == (@uncounted() is none)
   expect tab.is_visible("Every pair is counted.") == (@uncounted() == 0)
@@ -248,7 +256,7 @@ test "every way of filling a box outlasts every way of leaving the screen" {
   play(() => compare_with_model(washed_batch(), 1, true, steps, :passed))
 }
 
-test "a refusal lasts until a count changes, however that happens" {
+test "a refusal lasts until a count or the size changes, however that happens" {
   set_time_limit(2m)
   step = each(
     Step.enter(:passed, :plain(7)),
@@ -259,6 +267,7 @@ test "a refusal lasts until a count changes, however that happens" {
     Step.one_fewer(:rewashed),
     Step.the_rest(:passed),
     Step.change_limit,
+    Step.recount(18),
   )
 
   // The last step may bring back the counts that were refused, but not the message.

@@ -1,7 +1,7 @@
 import tasks
 import server/scenarios { kill, start }
 import ../share/tally { Tally }
-import ./laundry { crew, dividing, finishing, order_for, seen_wash, shown_batch }
+import ./laundry { ask_for_recount, crew, dividing, finishing, order_for, seen_wash, shown_batch }
 import ./main { play }
 import ./people { invited }
 
@@ -115,9 +115,9 @@ test "a batch is only divided after its wash, by an inspector, and with every pa
     }
 
     expect team.inspector.send(dividing(1, 50, 5, 4)) fails e
-      and e.message == "Those add up to 59, but the batch has 60."
+      and e.message == "Those add up to 59, but the batch has 60.{ask_for_recount}"
     expect team.inspector.send(dividing(1, 50, 5, 6)) fails e
-      and e.message == "Those add up to 61, but the batch has 60."
+      and e.message == "Those add up to 61, but the batch has 60.{ask_for_recount}"
     negative =
       `{"number":1,"split":{"passed":61,"rewashed":0,"spoiled":-1},"note":"","is_confirmed":true}`
     expect team.inspector.post("/_calls/floor/divide", negative).contains("from 0 to 1,000,000")

@@ -11,6 +11,9 @@ import ./orders { NewOrder, WholeOrder }
 import ./people { invited }
 import ./shown { ShownBatch }
 
+// How the message about a wrong total goes on, on a first wash.
+pub const ask_for_recount = " If the batch was miscounted, ask a planner to recount it."
+
 pub data Crew { planner: TestClient, washer: TestClient, inspector: TestClient }
 
 pub fn crew() -> Crew {

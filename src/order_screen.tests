@@ -132,7 +132,7 @@ test "two planners' edits don't overwrite each other" {
   })
 }
 
-test "a planner recounts a dry batch or removes it, and can't once it's wet" {
+test "a planner recounts a dry batch or removes it, and can't recount a rewash" {
   play(() => {
     tab = order_under_way().planner.open_tab("/batches/4")
     tab.type("Pairs in this batch", "48")
@@ -143,7 +143,7 @@ test "a planner recounts a dry batch or removes it, and can't once it's wet" {
     tab.click("Save the count")
     expect tab.address() == "/orders/101" and tab.is_visible("190 required of 150 received")
     expect history(tab)[..2] == ["Removed batch 4, of 48 pairs", "Recounted batch 4 from 50 to 48"]
-    tab.visit(each("/batches/3", "/batches/7"))
+    tab.visit("/batches/7")
     expect not tab.is_visible("Save the count")
   })
 }

@@ -2,6 +2,7 @@
 import drafts
 import icons { Icon }
 import locale
+import router
 import ../../src/account
 import ../../src/floor
 import ../../src/ranking { Summary }
@@ -18,6 +19,7 @@ view BatchScreen(number: Int) at "/batches/{number}" in Shell {
   live found = await Server.floor.one(number)
   live batch = @found.batch
   live may_divide = @me.duties.has(:inspect)
+  live is_dividing = @may_divide and @batch.progress is :washed(_)
   var came_to_divide = @may_divide and @batch.progress is not :divided(_)
 
   <title>"Batch {number}"</title>
@@ -50,12 +52,19 @@ view BatchScreen(number: Int) at "/batches/{number}" in Shell {
         <p class="alert">
           "Order {@found.order.number} is closed, so nobody can work on this batch."
         </p>
-      } else if @may_divide and @batch.progress is :washed(_) {
-        <DivideForm batch={@batch} order={@found.order}/>
       } else {
-        <Undivided batch={@batch} duties={@me.duties}/>
-        if @me.duties.has(:plan) and @batch.wash == 1 and @batch.progress is :waiting(_) {
-          <RecountForm batch={@batch} order_number={@found.order.number}/>
+        if @is_dividing {
+          <DivideForm batch={@batch} order={@found.order}/>
+        } else {
+          <Undivided batch={@batch} duties={@me.duties}/>
+        }
+
+        // A manager who is dividing the batch stays to finish that.
+        if @me.duties.has(:plan) and @batch.wash == 1 and @batch.progress is not :washing(_) {
+          <RecountForm
+            batch={@batch}
+            on.saved={if not @is_dividing { router.push("/orders/{@found.order.number}") }}
+          />
         }
       }
 

@@ -1,13 +1,12 @@
-// Where a planner corrects the count of a batch that hasn't been washed yet.
+// Where a planner corrects the count of a batch, before or after its first wash.
 import calls { Edit }
 import editing { Draft }
-import router
 import ../../share/tally { Count }
 import ../../src/orders
 import ../../src/shown { ShownBatch }
 import ./layout { Field }
 
-pub view RecountForm(batch: ShownBatch, order_number: Int) {
+pub view RecountForm(batch: ShownBatch, on.saved) {
   live counted: Count = batch.pairs
   var draft = Draft.of(@counted)
 
@@ -17,13 +16,14 @@ pub view RecountForm(batch: ShownBatch, order_number: Int) {
     key={batch.number}
     on.submit={
       await Server.orders.recount(batch.number, form)
-      router.push("/orders/{order_number}")
+      await on.saved()
     }
   >
     <h2>"Was it miscounted?"</h2>
     <Field label="Pairs in this batch" inputmode="numeric" value={edit @draft} required/>
     <p class="muted hint">
-      "This corrects the order's number received too. Enter 0 to remove the batch."
+      "This corrects the order's number received too."
+      if batch.progress is :waiting(_) { " Enter 0 to remove the batch." }
     </p>
     <footer><button>"Save the count"</button></footer>
   </form>

@@ -1,5 +1,5 @@
-// What each mutation leaves in the tables, for the claims in orders.stet and floor.stet. The rules
-// can't see a request, so these say that what was asked for is saved, and that nothing else is.
+// What each mutation leaves in the tables, for the exports' claims. The rules can't see a request,
+// so these say that what was asked for is saved, and that nothing else is.
 part of state
 
 pub spec fn State.order_row(self, number: Int) -> Order? { @orders.row(number) }
@@ -190,4 +190,12 @@ pub spec fn State.has_divided(self, before: State, number: Int, split: Split, no
     and later?.highest_wash == max(earlier?.highest_wash else 1, furthest_wash)
     and identical(@history, before.history)
     and identical(@names, before.names)
+}
+
+// ## A manager's change
+
+pub spec fn State.has_renamed(self, before: State, id: Text, name: UserName) -> Bool {
+  @names.row(id) == name
+    and @names.differs_only_at(before.names, id)
+    and identical(self, State { ..before, names: @names })
 }

@@ -1,9 +1,9 @@
-// What managers do to other people's accounts. They're the only `Staff`. They can demote or disable
-// each other, but nobody can change their own account, so a manager is always left.
+// What managers do to people's accounts. They're the only `Staff`. They can demote or disable each
+// other, but not themselves, so a manager is always left.
 //
 // Nothing here sets a password or an address, since whoever can do that can sign in as anyone, and
 // read what's private to them. People choose their own passwords, by a link that's mailed to them.
-import calls { Seen }
+import calls { Edit, Seen }
 import fields
 import server/backend { After, Staff, Tx }
 import server/members
@@ -33,7 +33,7 @@ pub data Person {
   role: Role,
   is_invited: Bool,
   is_disabled: Bool,
-  may_change: Bool,
+  may_change_access: Bool,
 }
 
 pub Person is fields.Fields
@@ -46,7 +46,7 @@ export query list(staff: Staff) -> List<Person> {
     role: roles.with_rank(member.role),
     is_invited: member.invited,
     is_disabled: member.disabled,
-    may_change: member.id != staff.id,
+    may_change_access: member.id != staff.id,
   })
 }
 
@@ -66,6 +66,18 @@ Invitation is backend.Change {
     members.set_role(edit tx, member.id, @role.rank(), members.as_staff(staff), database)
     db.names.put(member.id, @name)
   }
+}
+
+// Work is saved under an account's id, so past work gets the new name too.
+export mutation rename(_: Staff, edit db: State, id: Text, change: Edit<UserName>) -> UserName {
+  claim if succeeds { db.has_renamed(old db, id, result) }
+  claim if succeeds {
+    (old db).names.row(id) is some(was) and change.over(was) returns typed and result == typed
+  }
+
+  name = change.over(db.names.get(id) else fail calls.not_found("That account has been removed."))
+  db.names.put(id, name)
+  name
 }
 
 // All that a press in someone's menu depends on.

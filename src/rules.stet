@@ -18,6 +18,11 @@ pub State is saved_state.Stored {
       only_own_name or tx.role >= Role.manager.rank(),
     )
 
+    // Anyone may give their own as they join.
+    names_stay = tx.role >= Role.manager.rank() or names.all_old_rows(before.names, _ => false)
+    kept_names = tx.keeps_rule("only a manager can change a name", names_stay)
+    proved require kept_names
+
     only_planners =
       may(tx, :plan) or orders.all_changes(before.orders, (_, was, now) => same_plan(was, now))
     kept_planners = tx.keeps_rule("only a planner can enter or change an order", only_planners)

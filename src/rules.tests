@@ -61,6 +61,21 @@ test "only a manager can set someone else's name" {
     == "only a manager can set someone else's name"
 }
 
+test "only a manager can change a name, even one's own" {
+  role = each(Role.all)
+  var before = sample_state()
+  before.names.put(role.name, "Ann")
+  broken = broken_rule_from(before, role, db => {
+    if each(true, false) { db.names.put(role.name, "Amy") } else { db.names.remove(role.name) }
+  })
+
+  if role == :manager {
+    expect broken is none
+  } else {
+    expect broken == "only a manager can change a name"
+  }
+}
+
 test "only a planner can enter or change an order" {
   role = each(Role.all)
   broken = broken_rule(role, db => {

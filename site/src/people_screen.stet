@@ -1,10 +1,13 @@
 // The managers' list of accounts. For anyone else the query is refused, and they get the error
 // page.
 import calls { Seen }
+import editing { Draft }
 import icons { Icon }
 import extra/data_table
+import widgets/dialog
 import widgets/menus
 import widgets/toasts
+import ../../src/account { UserName }
 import ../../src/people { Access, Person }
 import ../../src/roles { Role }
 import ./layout { Field, Shell }
@@ -12,6 +15,7 @@ import ./layout { Field, Shell }
 view PeopleScreen() at "/people" in Shell {
   live everyone = await Server.people.list()
   live waiting = @everyone.count(person => person.role == :newcomer and not person.is_disabled)
+  var renaming_id: Text? = none
   live columns = [
     data_table.column("name", "Name"),
     data_table.column("email", "Email"),
@@ -39,7 +43,17 @@ view PeopleScreen() at "/people" in Shell {
         view cell(person, field) {
           match field {
             "role" => <RoleBadges person={person}/>
-            "actions" => if person.may_change { <PersonMenu person={person}/> }
+            "actions" => <span class="changes">
+              <button
+                class="ghost icon"
+                aria-label="Rename {person.email}"
+                data-tip="Change the name"
+                on.click={@renaming_id = person.id}
+              >
+                <Icon name={icons.pencil}/>
+              </button>
+              if person.may_change_access { <PersonMenu person={person}/> }
+            </span>
             else => "{@table.cell_text(person, field)}"
           }
         }
@@ -47,6 +61,9 @@ view PeopleScreen() at "/people" in Shell {
     </div>
     <InviteForm/>
   </div>
+  if @everyone.first_where(person => @renaming_id == person.id) is some(person) {
+    <NameDialog person={person} on.close={@renaming_id = none}/>
+  }
 }
 
 view RoleBadges(person: Person) {
@@ -86,6 +103,30 @@ view MenuItems(person: Person) {
       "Withdraw the invitation"
     </menus.MenuItem>
   }
+}
+
+view NameDialog(person: Person, on.close) {
+  live name: UserName = person.name
+  var draft = Draft.of(@name)
+
+  <dialog.AlertDialog aria-label="Change the name" on.close={on.close()}>
+    <form
+      edits={edit @draft}
+      key={person.id}
+      on.submit={
+        await Server.people.rename(person.id, form)
+        on.close()
+      }
+    >
+      <h2>"Change the name"</h2>
+      <Field label="Name" value={edit @draft} required autofocus autocomplete="off"/>
+      <p class="muted hint">"This is shown on all the work of {person.email}, past work too."</p>
+      <footer>
+        <button type="button" on.click={on.close()}>"Cancel"</button>
+        <button class="primary">"Save"</button>
+      </footer>
+    </form>
+  </dialog.AlertDialog>
 }
 
 view InviteForm() {

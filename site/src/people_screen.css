@@ -1,0 +1,2 @@
+.changes { display: flex }
+.hint { overflow-wrap: anywhere }

@@ -1,6 +1,7 @@
 #!/usr/bin/env node
 // Gives the built server ten of the largest orders that it takes, has twenty inspections race for
-// one batch on its real cores, and checks the figures after killing it.
+// one batch on its real cores and a recount race one for another, and checks the figures and a
+// changed name after killing it.
 import assert from "node:assert/strict";
 import { spawn } from "node:child_process";
 import { once } from "node:events";
@@ -41,6 +42,12 @@ async function call(name, body = {}) {
   return JSON.parse(text);
 }
 
+async function wash(number) {
+  await call("floor/start_wash", { number });
+  const { progress } = (await call("floor/one", { number })).batch;
+  await call("floor/finish_wash", { seen: { batch: number, started_at: progress.washing.at } });
+}
+
 try {
   await start();
   cookie = (await post("account/sign_in", manager)).headers.get("set-cookie").split(";")[0];
@@ -50,13 +57,24 @@ try {
   }
 
   // Batch 2000 is the last of order 110.
-  await call("floor/start_wash", { number: 2000 });
-  const { progress } = (await call("floor/one", { number: 2000 })).batch;
-  await call("floor/finish_wash", { seen: { batch: 2000, started_at: progress.washing.at } });
+  await wash(2000);
   const split = { passed: 4_000, rewashed: 989, spoiled: 11 };
   const division = { number: 2000, split, note: "", is_confirmed: true };
   const replies = await Promise.all(Array.from({ length: 20 }, () => post("floor/divide", division)));
   assert.deepEqual(replies.map((reply) => reply.status).sort(), [200, ...Array(19).fill(400)]);
+
+  // Some pairs go back, so the floor has 2,000 batches whichever is saved.
+  await wash(1);
+  const [recount, passing] = await Promise.all([
+    post("orders/recount", { batch: 1, change: { was: 5_000, now: 4_999 } }),
+    post("floor/divide", { ...division, number: 1, split: { passed: 4_000, rewashed: 1_000, spoiled: 0 } }),
+  ]);
+  assert.deepEqual([recount.status, passing.status].sort(), [200, 400]);
+  await wash(201);
+  await call("orders/recount", { batch: 201, change: { was: 5_000, now: 4_999 } });
+
+  const name = "é".repeat(100);
+  await call("people/rename", { id: (await call("people/list"))[0].id, change: { was: "Manager", now: name } });
 
   await kill();
   await start();
@@ -67,6 +85,10 @@ try {
   assert.equal(work[0].order.number, 110);
   assert.deepEqual(work[0].order.tally, { received: 1_000_000, passed: 4_000, spoiled: 11, unfinished: 995_989 });
   assert.equal(await call("orders/short_count"), 1);
+  const { received, passed } = (await call("orders/one", { number: 101 })).summary.tally;
+  assert.deepEqual([received, passed], recount.ok ? [999_999, 0] : [1_000_000, 4_000]);
+  assert.equal((await call("floor/one", { number: 201 })).batch.pairs, 4_999);
+  assert.equal((await call("account/me")).name, name);
 } finally {
   await kill();
   rmSync(folder, { recursive: true });

@@ -8,7 +8,9 @@ A board for a denim laundry. Planners enter orders, washers take batches through
 
 Open http://127.0.0.1:8081 and sign in. That account is a manager, who can do every job, so you can enter an order, wash a batch and divide it straight away. Invite the others from People, or let them join and then give them a role. `stet run` prints the mail that it would send. It and the tests need Node 22.15 or later.
 
-Managers can demote or disable each other. [NOTES.md](NOTES.md) has the rules, and who may do what.
+If a batch was miscounted, a planner can recount it from its screen, before its first wash or while it waits for its first inspection. A rewash can't be recounted, so count a pair that's missing from one as spoiled.
+
+Managers can demote or disable each other, and change anyone's name with the pencil on People. [NOTES.md](NOTES.md) has the rules, and who may do what.
 
 ## What's proved
 The proofs are about the server and the arithmetic in share/, and stop short of the screens. They take Stet's store and sign-in on trust, and say nothing of a call that panics.
@@ -18,7 +20,9 @@ The proofs are about the server and the arithmetic in share/, and stop short of 
 - A batch is divided only after its wash, and only once. Pairs that go back are all in one new batch of the same order, one wash further on.
 - No batch is past the highest wash that its order records.
 - No order is removed, and no batch's number is used twice, even after a recount has removed the batch.
-- Only a planner enters, changes or closes an order, only a washer starts or finishes a wash, and only an inspector divides a batch. A manager may do them all. Nothing is recorded in another person's name.
+- Only a planner enters, changes or closes an order, only a washer starts or finishes a wash, and only an inspector divides a batch. A manager may do them all. Nothing is recorded under another person's account.
+- Only a manager changes or removes a name.
+- A batch's count is only changed by a planner or a manager, and never while it's in a machine, once it's divided or if it's a rewash. A washed batch isn't removed, and keeps its washer and time.
 - A closed order's terms, figures and batches stay as they are, and it gains no batch.
 - Each of a planner's changes adds one line to the order's history, which tells what changed. No line is added without a change, and none is rewritten.
 
@@ -28,7 +32,12 @@ The proofs are about the server and the arithmetic in share/, and stop short of 
 - A wash moves just its batch. A division has the inspector's counts and note, and a second one is refused.
 - No division makes an order short unless it's marked as confirmed. That the screen asks the inspector first is only tested.
 - A wash is only finished or put back if it's the one that the washer was shown. An order is only closed or reopened if it's still as the planner saw it.
-- The functions that make these changes accept one exactly when the person's duty, the batch's stage, the order's being open, the limits and any confirmation allow it. That the exports which call them refuse nothing else, apart from a screen that's out of date, is only tested.
+- Starting, putting back, finishing and dividing are accepted exactly when the person's duty, the batch's stage, the order's being open, the counts, the wash limit and any confirmation allow it, unless the press was for an earlier wash. That's proved of the exports that the page calls.
+- The functions that make a planner's changes likewise accept all that's allowed. That their exports refuse nothing else, apart from a screen that's out of date, is only tested.
+
+**A manager's changes on People.**
+- Nobody is given a role, disabled, enabled or has their invitation withdrawn unless their role, and whether they're disabled, are as the request says that they were. That the page sends what it showed when the menu opened is only tested. An invitation isn't covered: inviting someone again before they accept sets their name and role afresh.
+- Changing a name saves the one that was sent, and changes no other name, and no order, batch or history.
 
 **The server's answers match what's saved.**
 - Anyone with a role gets the board. It has every open order once, with its saved terms and figures, and no others.
@@ -47,10 +56,10 @@ The proofs are about the server and the arithmetic in share/, and stop short of 
 
 ## What's only tested
 - Everything that the screens show and send, including that they work out each order's standing from the right figures.
-- That no button drops a typed count or takes a typo for 0, and that the counts sent to the server are those in the inspector's boxes. Random typing and pressing is compared with a model of the boxes, on a first wash, on a last one, while a planner changes the limit, and across links and reloads.
+- That no button drops a typed count or takes a typo for 0, and that the counts sent to the server are those in the inspector's boxes. Random typing and pressing is compared with a model of the boxes, on a first wash, on a last one, while a planner changes the limit or recounts the batch, and across links and reloads. The model also says when the message about a wrong total is shown.
 - Searching, the table of all the orders, the lists of batches and history on an order's screen, and the names, times and notes that are shown.
 - Whole days of work, which are drawn at random and compared with a model that follows each pair.
-- Inspectors who submit together, lost replies, screens that are out of date, crashes and restarts.
+- Inspectors or managers who submit together, a recount that arrives with a division, lost replies, screens that are out of date, crashes and restarts.
 - That only a manager invites people, gives out roles or sees an email address, and that a visitor learns nothing about the orders.
 
 `stet test --scripts` runs it all, and needs Chromium for some tests. A page takes every open batch at once, which is tested with 2,000 of them, on the built server and in Chromium. Timed by hand on an eight-core machine, with all 2,000 drawn, the floor took about 2 seconds to open and up to 0.3 seconds to show a press. It hasn't been timed on a real phone. With Chromium slowed four times to stand in for one, it opened in about 1 second with all 2,000 waiting, 4 with 200 in the machines, and 20 with all 2,000 in them.

@@ -20,7 +20,7 @@ view PeopleScreen() at "/people" in Shell {
     data_table.column("name", "Name"),
     data_table.column("email", "Email"),
     data_table.column("role", "Role"),
-    data_table.actions_column("Change"),
+    data_table.actions_column("Change", width: 88),
   ]
   live table = data_table.table(
     @everyone,

@@ -3,7 +3,7 @@
 ## Rules that always hold
 
 ### The pairs
-1. An order's passed, spoiled and unfinished pairs add up to the number received, and each of those figures is what its batches add up to.
+1. An order's passed, spoiled and unfinished pairs add up to the number received, and each of those figures is what its batches add up to, leaving out those that were replaced.
 2. No batch goes back beyond its order's wash limit, even if the limit is changed later. The limit counts the first wash, so a limit of 3 is one wash and two rewashes.
 3. A batch is divided only once, and only after its wash, even if two inspectors submit together. A saved division isn't corrected or changed, even by a recount that arrives with it.
 4. Dividing a batch accounts for every pair in it. The inspector enters all three counts, and they have to add up to the batch as it is when they arrive.
@@ -12,13 +12,13 @@
 7. The tightest orders come first, which are those with the fewest pairs to spare. Filled orders go last.
 
 ### The people
-| | Sees the orders and batches | Enters and changes orders | Starts and finishes washes | Divides batches | Invites people, gives out roles and changes names |
-|-|-|-|-|-|-|
-| Newcomer | | | | | |
-| Washer | yes | | yes | | |
-| Inspector | yes | | | yes | |
-| Planner | yes | yes | | | |
-| Manager | yes | yes | yes | yes | yes |
+| | Sees the orders and batches | Enters and changes orders | Starts and finishes washes | Combines and splits batches | Divides batches | Invites people, gives out roles and changes names |
+|-|-|-|-|-|-|-|
+| Newcomer | | | | | | |
+| Washer | yes | | yes | yes | | |
+| Inspector | yes | | | | yes | |
+| Planner | yes | yes | | yes | | |
+| Manager | yes | yes | yes | yes | yes | yes |
 
 8. Anyone can create an account, but they're a newcomer, and see nothing of the laundry until a manager gives them a role.
 9. Work stays with the account that did it, and is shown under that account's present name. Only a manager changes a name.
@@ -32,6 +32,12 @@
 13. Nobody's role or access is changed from a menu that's out of date. If the person's role, or whether they're disabled, isn't as it was when the menu was opened, the press saves nothing and the manager is told, even if it was already on its way.
 14. Work on the floor is accepted whenever the person's duty, the batch's stage, the order and the limits allow it, unless their screen is out of date.
 
+### Combining and splitting
+15. Combining and splitting never gain or lose a pair, move one to another order, or change how many washes it has had. So an order's figures, standing and "Wash by wash" stay as they were.
+16. Every unfinished pair is in exactly one batch that's waiting, in a machine or waiting for an inspector, even when two people act together.
+17. A batch that was combined or split is **replaced** for good. It can't be started, recounted, combined or split.
+18. If a chosen batch is no longer waiting when the press arrives, or isn't the size that was shown, nothing is saved, and the person is told which batch changed.
+
 ## Other rules
 - An order is **tight** if losing one in twenty of its unfinished pairs would leave it short, and **filled** once enough have passed.
 - Orders with the same number to spare go by due date, with undated ones last, and then oldest first.
@@ -39,7 +45,12 @@
 - Pairs are loaded into full batches, and one more for what's left. A delivery makes at most 200 batches, an order has at most 1,000,000 pairs, and a wash limit is from 1 to 20.
 - Orders are numbered from 101 and batches from 1, and no number is used twice.
 - A wash is started and then finished, by any washer. One that was started by mistake can be put back, and doesn't count. Finishing can't be undone. A press is refused if the wash that it was meant for has since been put back, even if the batch has been started again.
-- Within an order, the floor lists the batches that have had the most washes first. A batch that's searched for by its number comes before them.
+- Within an order, the floor lists the batches that have had the most washes first, then the longest queued, and then the lowest number. Batches that a search finds by a number come before them.
+- From 2 to 200 waiting batches of one open order, all on the same wash, can be combined into one. A waiting batch can be split at any size below its own, and is loaded as a delivery is, into 200 batches at most.
+- The new batches take the next numbers, and whoever made them is told those. They're ordinary batches, on the same wash as the old ones, and queued since the earliest of them.
+- Each new batch shows every note that the old ones showed, once, with the number of the batch whose division it came from. Pairs that are sent back again carry only the new note.
+- A replaced batch keeps its screen, which says who replaced it and when, and links to the new batches, or shows one as removed. Those link back. A late Start for it says where the pairs went.
+- Searching the floor for a replaced batch finds the undivided ones that took its place, through any number of combinings and splits, but not past a division.
 - A search takes a number alone or with its label, as in "Batch 7" on the floor, or "Order 101" there and in All orders.
 - An inspector's empty box means 0, and `08` is a count. So is `1,200`, unless the browser's language uses a comma for decimals. A box that holds anything but a count keeps it, and says what's wanted. Until it's retyped, its own plus and minus, every "The rest" and "Divide the batch" are disabled, and the form doesn't say how many are left or what the order will have to spare.
 - The message about a wrong total goes as soon as a count or the batch's size changes. On a first wash, it says to ask a planner for a recount.
@@ -51,5 +62,5 @@
 - A recount corrects the pairs received and unfinished, and may make the order short with no question asked. A count of 0 removes an unwashed batch. A washed one needs at least 1, and stays washed, by the same washer at the same time.
 - After a recount, an inspector's open form shows the new size, and keeps their counts and note.
 - An order is never deleted. A planner can close it at any time, even with pairs unfinished. It then leaves the board and the floor, and nothing can be done to it or its batches until it's reopened.
-- Each thing that a planner does to an order is kept in its history.
+- Each thing that a planner does to an order is kept in its history, and so is each combining or split, whoever did it.
 - A manager can change anyone's name, including their own, but can't change their own role or disable themselves. A name isn't blank and has up to 100 characters, and two people may share one.

@@ -23,7 +23,7 @@ export query work(user: User, db: State) -> List<Workload> {
   orders.board(user, db).map(order => Workload { order, batches: queue(db, viewer, order.number) })
 }
 
-// Whether this has each of the order's undivided batches once, and those with most washes first.
+// Whether this has each of the order's undivided batches once, and in the right order.
 spec fn is_queue(listed: [ShownBatch], db: State, order: Int) -> Bool {
   are_unfinished = every batch in listed {
     shown.is_batch_of(batch, db, order) and batch.progress is not :divided(_)
@@ -38,8 +38,14 @@ spec fn is_queue(listed: [ShownBatch], db: State, order: Int) -> Bool {
   }
 
   none_twice = listed.all_distinct(batch => batch.number)
-  in_order = every i in 1..listed.size { listed[i - 1].wash >= listed[i].wash }
+  in_order = every i in 1..listed.size { may_precede(listed[i - 1], listed[i]) }
   are_unfinished and none_missing and none_twice and in_order
+}
+
+spec fn may_precede(high: ShownBatch, low: ShownBatch) -> Bool {
+  if high.wash != low.wash { return high.wash > low.wash }
+  if high.queued_at != low.queued_at { return high.queued_at < low.queued_at }
+  high.number <= low.number
 }
 
 fn queue(db: State, viewer: Viewer, order: Int) -> List<ShownBatch> {
@@ -48,7 +54,7 @@ fn queue(db: State, viewer: Viewer, order: Int) -> List<ShownBatch> {
   every_batch = shown.batches_of(db, viewer, order)
   prove every_batch.all_distinct(batch => batch.number)
   batches = every_batch.filter(it => it.progress is not :divided(_))
-  batches.sorted_by(batch => -batch.wash)
+  batches.sorted_by(batch => (-batch.wash, batch.queued_at, batch.number))
 }
 
 pub data BatchInOrder { batch: ShownBatch, order: Summary, is_divided_by_me: Bool }

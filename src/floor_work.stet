@@ -93,7 +93,7 @@ pub fn State.divide(edit self, tx: Tx, number: Int, split: Split, note: Note, is
   if Pairs.of(split.rewashed) is some(pairs) {
     wash = batch.wash + 1
     rewash_batch =
-      @add_batch(Batch { order: batch.order, pairs, wash, parent: number, made_at: tx.now })
+      @add_batch(Batch { order: batch.order, pairs, wash, parent: number, queued_at: tx.now })
     order.highest_wash = max(order.highest_wash, wash)
   }
 

@@ -150,7 +150,7 @@ spec fn State.has_loaded(self, before: State, order: Int, delivery: Delivery, at
         and @batches.row(number) is some(batch)
         and batch.order == order
         and batch.is_dry()
-        and batch.made_at == at
+        and batch.queued_at == at
         and batch.pairs == min(
           delivery.batch_size,
           delivery.pairs - (number - before.last_batch_number - 1) * delivery.batch_size,

@@ -123,7 +123,7 @@ fn State.load_batches(edit self, tx: Tx, number: Int, delivery: Delivery) {
     invariant @has_loaded(old self, number, delivery, tx.now)
 
     @add_received(number, pairs)
-    _ = @add_batch(Batch { order: number, pairs, made_at: tx.now })
+    _ = @add_batch(Batch { order: number, pairs, queued_at: tx.now })
   }
 }
 

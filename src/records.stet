@@ -1,4 +1,5 @@
 // The rows that the server saves about the laundry's work.
+import server/store
 import ../share/amendment { Amendment }
 import ../share/split { Note, Split }
 import ../share/tally { Tally }
@@ -30,9 +31,11 @@ pub data Batch {
   pairs: Pairs,
   wash: Washes = 1,
   parent: Int? = none,
-  made_at: Moment,
+  queued_at: Moment,
   stage: Stage = :waiting,
 } where (parent is none) == (wash == 1) and accounts_for(stage, pairs)
+
+pub Batch is store.Row { queued_at as "made_at" }
 
 fn accounts_for(stage: Stage, pairs: Pairs) -> Bool {
   if stage is :divided(division) { division.split.total() == pairs } else { true }

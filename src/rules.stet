@@ -181,7 +181,8 @@ fn is_step(tx: Tx, was: Batch?, now: Batch?) -> Bool {
 }
 
 fn identical_but_for_stage(a: Batch, b: Batch) -> Bool {
-  (a.order, a.pairs, a.wash, a.parent, a.made_at) == (b.order, b.pairs, b.wash, b.parent, b.made_at)
+  (a.order, a.pairs, a.wash, a.parent, a.queued_at)
+    == (b.order, b.pairs, b.wash, b.parent, b.queued_at)
 }
 
 fn carries_rewashes(before: State, after: State) -> Bool {

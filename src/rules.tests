@@ -131,7 +131,7 @@ test "a batch moves one step at a time, by whoever has that duty" {
   expect broken_rule(:planner, db => db.batches.remove(each(2, 4))) == rule
   expect broken_rule(:planner, db => db.edit_batch(4, batch => { batch.pairs = 4 })) == rule
   expect broken_rule(:manager, db => db.edit_batch(4, batch => { batch.wash = 3 })) == rule
-  expect broken_rule(:planner, db => db.edit_batch(1, batch => { batch.made_at += 1s })) == rule
+  expect broken_rule(:planner, db => db.edit_batch(1, batch => { batch.queued_at += 1s })) == rule
   expect broken_rule(:inspector, db => db.divide_second()) is none
   expect broken_rule(each(Role.washer, Role.manager), db => db.divide_second()) == rule
 }

@@ -25,6 +25,7 @@ pub data ShownBatch {
   key number: Int,
   pairs: Pairs,
   wash: Washes,
+  queued_at: Moment,
   parent: Int?,
   sent_back_for: Text,  // The note from its parent's inspection.
   progress: Progress,
@@ -54,7 +55,9 @@ pub spec fn is_view_of(shown: ShownBatch, saved: Batch) -> Bool {
     else => false
   }
 
-  same_stage and (shown.pairs, shown.wash, shown.parent) == (saved.pairs, saved.wash, saved.parent)
+  same_stage
+    and (shown.pairs, shown.wash, shown.parent) == (saved.pairs, saved.wash, saved.parent)
+    and shown.queued_at == saved.queued_at
 }
 
 // Whether this is one of the order's batches, as it's saved.
@@ -70,6 +73,7 @@ pub fn batch(db: State, viewer: Viewer, number: Int, saved: Batch) -> ShownBatch
     number,
     pairs: saved.pairs,
     wash: saved.wash,
+    queued_at: saved.queued_at,
     parent: saved.parent,
     sent_back_for: parent?.division()?.note else "",
     progress: progress(db, saved),
@@ -96,7 +100,7 @@ pub fn batches_of(db: State, viewer: Viewer, order: Int) -> List<ShownBatch> {
 
 fn progress(db: State, saved: Batch) -> Progress {
   match saved.stage {
-    :waiting => :waiting(saved.made_at)
+    :waiting => :waiting(saved.queued_at)
     :washing(started) => :washing(signature(db, started))
     :washed(finished) => :washed(signature(db, finished))
     :divided(division) => :divided(Verdict {

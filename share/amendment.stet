@@ -1,4 +1,5 @@
-// A change that a planner has made to an order, as its history keeps it.
+// A line of an order's history: a planner's change, or anyone's combining or split.
+import ./regrouping { Regrouping }
 import ./tally { Count }
 import ./terms { Pairs, Terms }
 
@@ -9,3 +10,4 @@ pub type Amendment =
   | recounted(batch: Int, was: Pairs, now: Count)
   | closed
   | reopened
+  | regrouped(Regrouping)

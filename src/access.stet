@@ -6,14 +6,16 @@ pub table Duty | refusal: Str {
   plan         | "Only a planner can enter or change an order."
   wash         | "Only a washer can start or finish a wash."
   inspect      | "Only an inspector can divide a batch."
+  regroup      | "Only a washer or a planner can combine or split batches."
 }
 
 table has_duty(role: Role, duty: Duty) -> Bool {
-  :manager   | _        => true
-  :planner   | :plan    => true
-  :washer    | :wash    => true
-  :inspector | :inspect => true
-  _          | _        => false
+  :manager            | _        => true
+  :planner            | :plan    => true
+  :washer             | :wash    => true
+  :inspector          | :inspect => true
+  :washer or :planner | :regroup => true
+  _                   | _        => false
 }
 
 // NOTES.md's table of the people, by the ranks that accounts are saved with. Any other has no duty.
@@ -21,6 +23,7 @@ claim every rank: Int {
   has_duty(roles.with_rank(rank), :wash) == (rank == 10 or rank == 50)
     and has_duty(roles.with_rank(rank), :inspect) == (rank == 20 or rank == 50)
     and has_duty(roles.with_rank(rank), :plan) == (rank == 30 or rank == 50)
+    and has_duty(roles.with_rank(rank), :regroup) == (rank == 10 or rank == 30 or rank == 50)
 }
 
 // Someone who has only just joined can change nothing.
@@ -33,7 +36,9 @@ claim every role: Role {
 
 fn may(tx: Tx, duty: Duty) -> Bool {
   // The rules and the changes both ask this, so a slip here would get past them both.
-  claim result == (tx.role == 50 or (duty, tx.role) is (:wash, 10) | (:inspect, 20) | (:plan, 30))
+  claim result
+    == (tx.role == 50
+      or (duty, tx.role) is (:wash, 10) | (:inspect, 20) | (:plan, 30) | (:regroup, 10 | 30))
 
   has_duty(roles.with_rank(tx.role), duty)
 }

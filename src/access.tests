@@ -2,6 +2,8 @@ import calls { Edit, Seen }
 import server/access_test { Customer }
 import server/scenarios { anonymous, checkpoint }
 import server/two_worlds
+import ../share/delivery { Delivery }
+import ../share/regrouping { Chosen }
 import ../share/terms { Terms }
 import ./account { joined, mailed_code, signed_in }
 import ./floor { Wash }
@@ -52,6 +54,15 @@ test "only a manager can tell what someone's email address is" with scenarios {
     for outsider in [copy wes, copy bo] { _ = outsider.post_call(Server.floor.put_back(started)) }
     Crew { planner: copy bo, washer: copy wes, inspector: copy ida }.wash_and_divide(1, 50, 8, 2)
     for outsider in [copy ida, copy bo] { _ = outsider.post_call(dividing(1, 60, 0, 0)) }
+
+    // The second of these is told who came first.
+    bo.send(Server.orders.receive(101, Delivery { pairs: 20, batch_size: 10 }))
+    for outsider in [copy wes, copy bo, copy ida] {
+      _ = outsider.post_call(Server.floor.combine([4, 5].map(number => Chosen {
+        number,
+        pairs: 10,
+      })))
+    }
   })
 }
 
@@ -73,6 +84,8 @@ test "a newcomer can't tell that there's an order" with scenarios {
     wash = Wash { batch: 1, started_at: none }
     _ = newcomer.post_call(Server.floor.put_back(Seen.of(wash)))
     _ = newcomer.post_call(Server.floor.finish_wash(Seen.of(wash)))
+    (first, second) = (Chosen { number: 1, pairs: 60 }, Chosen { number: 2, pairs: 40 })
+    _ = newcomer.post_call(Server.floor.combine([first, second]))
 
     // A link's code can't be guessed, so this has a real one, for another newcomer's account.
     (_, since) = (joined("cy"), checkpoint())
@@ -90,6 +103,7 @@ const for_viewers = """
   """
 
 const for_washers = "/_calls/floor/start_wash /_calls/floor/put_back /_calls/floor/finish_wash"
+const for_regrouping = "/_calls/floor/combine"
 
 // This is called for each of two users, on one server.
 fn set_up_users(name: Str) -> Customer {
@@ -108,8 +122,8 @@ fn set_up_users(name: Str) -> Customer {
     refused: [
       (signed_out, "/_calls/account/me"),
       (newcomer, "/_calls/* except {for_everyone}"),
-      (planner, "/_calls/* except {for_viewers} /_calls/orders/*"),
-      (washer, "/_calls/* except {for_viewers} {for_washers}"),
+      (planner, "/_calls/* except {for_viewers} {for_regrouping} /_calls/orders/*"),
+      (washer, "/_calls/* except {for_viewers} {for_regrouping} {for_washers}"),
       (inspector, "/_calls/* except {for_viewers} /_calls/floor/divide"),
     ],
     leavers: [
@@ -132,6 +146,8 @@ fn try_each_job(name: Str, team: Crew) {
     required: 91,
   })))
 
+  team.planner.send(Server.orders.receive(number, Delivery { pairs: 20, batch_size: 20 }))
+  team.combine([batch + 1, batch + 3])
   team.close(number, true)
   team.close(number, false)
 }

@@ -1,6 +1,7 @@
 // The batches on the laundry's floor, and what people do to them.
 import calls { Seen }
 import server/backend { Tx, User }
+import ../share/regrouping { Chosen, Regrouping }
 import ../share/split { Note, Split }
 import ./orders
 import ./ranking { Summary }
@@ -23,16 +24,16 @@ export query work(user: User, db: State) -> List<Workload> {
   orders.board(user, db).map(order => Workload { order, batches: queue(db, viewer, order.number) })
 }
 
-// Whether this has each of the order's undivided batches once, and in the right order.
+// Whether this has each of the order's unfinished batches once, and in the right order.
 spec fn is_queue(listed: [ShownBatch], db: State, order: Int) -> Bool {
   are_unfinished = every batch in listed {
-    shown.is_batch_of(batch, db, order) and batch.progress is not :divided(_)
+    shown.is_batch_of(batch, db, order) and batch.progress is not :divided(_) | :replaced(_)
   }
 
   none_missing = every number: Int {
     if db.batch_row(number) is some(saved)
         and saved.order == order
-        and saved.stage is not :divided(_) {
+        and saved.stage is not :divided(_) | :replaced(_) {
       any batch in listed { batch.number == number }
     }
   }
@@ -53,7 +54,7 @@ fn queue(db: State, viewer: Viewer, order: Int) -> List<ShownBatch> {
 
   every_batch = shown.batches_of(db, viewer, order)
   prove every_batch.all_distinct(batch => batch.number)
-  batches = every_batch.filter(it => it.progress is not :divided(_))
+  batches = every_batch.filter(it => it.progress is not :divided(_) | :replaced(_))
   batches.sorted_by(batch => (-batch.wash, batch.queued_at, batch.number))
 }
 
@@ -136,4 +137,10 @@ export mutation divide(
   }
 
   db.divide(tx, number, split, note, is_confirmed)
+}
+
+export mutation combine(edit db: State, edit tx: Tx, chosen: List<Chosen>) -> Regrouping {
+  claim succeeds == (old db).allows_combining(old tx, chosen)
+
+  db.combine(tx, chosen)
 }

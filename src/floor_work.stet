@@ -92,8 +92,15 @@ pub fn State.divide(edit self, tx: Tx, number: Int, split: Split, note: Note, is
   var rewash_batch: Int? = none
   if Pairs.of(split.rewashed) is some(pairs) {
     wash = batch.wash + 1
-    rewash_batch =
-      @add_batch(Batch { order: batch.order, pairs, wash, parent: number, queued_at: tx.now })
+    rewash_batch = @add_batch(Batch {
+      order: batch.order,
+      pairs,
+      wash,
+      parent: number,
+      queued_at: tx.now,
+      replaces: [],
+    })
+
     order.highest_wash = max(order.highest_wash, wash)
   }
 
@@ -110,6 +117,7 @@ fn State.out_of_turn(self, number: Int, batch: Batch) -> calls.CallError {
     :washing(started) => "Batch {number} is in the machine. {@name_of(started.by)} started it."
     :washed(finished) => "{@name_of(finished.by)} has already finished washing batch {number}."
     :divided(division) => "{@name_of(division.inspected.by)} has already divided batch {number}."
+    :replaced(it) => "{@name_of(it.stamp.by)} has put the pairs of batch {number} into {name_run(it.first, it.last)}."
   }
 
   calls.invalid(message)

@@ -1,8 +1,9 @@
 // What the scenes share.
 import calls { Edit, ExportCall, Seen }
 import time
-import server/scenarios { TestClient }
+import server/scenarios { TestClient, wait }
 import ../share/delivery { Delivery }
+import ../share/regrouping { Chosen, Regrouping }
 import ../share/split { Split }
 import ../share/tally { Count }
 import ../share/terms { Terms }
@@ -77,6 +78,37 @@ pub fn Crew.wash_and_divide(
 ) {
   @wash(batch)
   @inspector.send(dividing(batch, passed, rewashed, spoiled, note))
+}
+
+// Combines batches at the sizes that they have now.
+pub fn Crew.combining(self, batches: [Int]) -> ExportCall<Regrouping> {
+  Server.floor.combine(batches.map(number => @chosen(number)))
+}
+
+fn Crew.chosen(self, number: Int) -> Chosen {
+  Chosen { number, pairs: shown_batch(@washer, number).pairs }
+}
+
+pub fn Crew.combine(self, batches: [Int]) { _ = @washer.send(@combining(batches)) }
+
+// The number and the pairs of each batch on the floor, from the top.
+pub fn Crew.on_floor(self) -> List<(Int, Int)> {
+  work = @washer.send(Server.floor.work())
+  work.flat_map(load => load.batches.map(batch => (batch.number, Int(batch.pairs))))
+}
+
+// Order 101 has 257 passed, 3 spoiled and 17 to spare. Batches 1 to 3 were divided half an hour
+// apart, and sent back 12, 20 and 8 pairs as batches 4 to 6.
+pub fn three_rewashes() -> Crew {
+  team = crew()
+  order = order_for("Harbor", 280, 300, batch_size: 100, wash_limit: 3)
+  _ = team.planner.send(Server.orders.enter(order))
+  team.wash_and_divide(1, 86, 12, 2, note: "Too dark")
+  wait(30m)
+  team.wash_and_divide(2, 79, 20, 1, note: "Streaks")
+  wait(30m)
+  team.wash_and_divide(3, 92, 8, 0)
+  team
 }
 
 pub fn order_for(

@@ -68,7 +68,7 @@ pub fn State.recount(edit self, tx: Tx, number: Int, count: Count) {
     )
   }
 
-  if batch.stage is :washing(_) | :divided(_) { fail @out_of_turn(number, batch) }
+  if batch.stage is :washing(_) | :divided(_) | :replaced(_) { fail @out_of_turn(number, batch) }
   if count == 0 and not batch.is_dry() {
     fail calls.invalid("A washed batch can't be removed, so its count has to be at least 1.")
   }

@@ -4,6 +4,7 @@ import error
 import extra/data_table { Query }
 import server/backend { Tx, User }
 import ../share/delivery { Delivery }
+import ../share/regrouping { Chosen }
 import ../share/split { Note, Split }
 import ../share/tally { Count }
 import ../share/terms { Terms }
@@ -32,6 +33,7 @@ pub type Request =
   | finish_wash(Seen<Wash>)
   | put_back(Seen<Wash>)
   | divide(Int, Split, Note, Bool)
+  | combine(List<Chosen>)
 
 // Whatever two laundries hold, a newcomer's request is refused in both, and in the same words.
 pub fn newcomer_learns_nothing(
@@ -80,5 +82,6 @@ fn send(user: User, edit db: State, edit tx: Tx, request: Request) {
     :put_back(seen) => floor.put_back(edit db, edit tx, seen)
     :divide(number, split, note, is_confirmed) =>
       floor.divide(edit db, edit tx, number, split, note, is_confirmed)
+    :combine(chosen) => { _ = floor.combine(edit db, edit tx, chosen) }
   }
 }

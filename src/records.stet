@@ -16,16 +16,25 @@ pub data Order {
 // Who did something, by their user id, and when.
 pub data Stamp { by: Text, at: Moment }
 
-// What a planner did to an order. What was done to its batches on the floor is in their stages.
+// A line of an order's history. Its batches' washes and divisions are in their stages.
 pub data Entry { amendment: Amendment, stamp: Stamp }
 
 pub data Division { split: Split, note: Note, rewash_batch: Int?, washed: Stamp, inspected: Stamp }
   where (rewash_batch is none) == (split.rewashed == 0)
 
-pub type Stage = waiting | washing(Stamp) | washed(Stamp) | divided(Division)
+// A batch was combined or split, and its pairs went into those numbered `first` to `last`.
+pub data Replacement { first: Int, last: Int, stamp: Stamp }
+
+pub type Stage =
+  | waiting
+  | washing(Stamp)
+  | washed(Stamp)
+  | divided(Division)
+  | replaced(Replacement)
 
 // A batch goes through just one wash, and `wash` says which of its pairs' washes that is. Those
-// that need another go on in a new batch, which has this one as its `parent`.
+// that need another go on in a new batch, which has this one as its `parent`. One that was made
+// by combining or splitting has no parent, and names the batches that it `replaces`.
 pub data Batch {
   order: Int,
   pairs: Pairs,
@@ -33,7 +42,8 @@ pub data Batch {
   parent: Int? = none,
   queued_at: Moment,
   stage: Stage = :waiting,
-} where (parent is none) == (wash == 1) and accounts_for(stage, pairs)
+  replaces: List<Int> = [],
+} where (parent is none) == (wash == 1 or not replaces.is_empty()) and accounts_for(stage, pairs)
 
 pub Batch is store.Row { queued_at as "made_at" }
 
@@ -48,11 +58,15 @@ pub fn Batch.division(self) -> Division? {
 // Whether its pairs have yet to go into a machine for the first time.
 pub fn Batch.is_dry(self) -> Bool { @wash == 1 and @stage is :waiting }
 
+// Whether it's waiting, in a machine or waiting for an inspector.
+pub fn Batch.is_on_floor(self) -> Bool { @stage is :waiting | :washing(_) | :washed(_) }
+
 // ## What a batch adds to each of its order's figures
 
-// Pairs that were sent back were received with an earlier batch.
+// Pairs that were sent back were received with an earlier batch. Those of a replaced batch are
+// counted in the new ones.
 pub fn Batch.received(self) -> Int {
-  if @wash == 1 { @pairs } else { 0 }
+  if @wash == 1 and @stage is not :replaced(_) { @pairs } else { 0 }
 }
 
 pub fn Batch.passed(self) -> Int {
@@ -64,5 +78,5 @@ pub fn Batch.spoiled(self) -> Int {
 }
 
 pub fn Batch.unfinished(self) -> Int {
-  if @stage is :divided(_) { 0 } else { @pairs }
+  if @is_on_floor() { @pairs } else { 0 }
 }

@@ -57,6 +57,11 @@ pub State is saved_state.Stored {
       tx.keeps_rule("pairs that go back form one new batch, with their wash count", is_carried)
     proved require kept_carried
 
+    is_kept = regroups_within_a_wash(before, after)
+    kept_regrouped =
+      tx.keeps_rule("pairs that are combined or split keep their order and their wash", is_kept)
+    proved require kept_regrouped
+
     // With the invariant on the count, this covers the numbers of batches that were removed.
     is_unused = last_batch_number >= before.last_batch_number
       and batches.all_changes(
@@ -161,8 +166,7 @@ fn keeps_wash_limits(before: State, after: State) -> Bool {
 // a recount has removed it.
 fn is_step(tx: Tx, was: Batch?, now: Batch?) -> Bool {
   batch = now else return was?.is_dry() == true and may(tx, :plan)
-  earlier = was
-    else return batch.stage is :waiting and may(tx, if batch.wash == 1 { :plan } else { :inspect })
+  earlier = was else return batch.stage is :waiting and may(tx, duty_to_make(batch))
 
   // A recount, which keeps a washed batch's washer and time.
   if batch.wash == 1 and batch.stage == earlier.stage and batch.stage is :waiting | :washed(_) {
@@ -176,13 +180,20 @@ fn is_step(tx: Tx, was: Batch?, now: Batch?) -> Bool {
     (:washing(_), :waiting) => may(tx, :wash)
     (:washed(washed), :divided(division)) =>
       may(tx, :inspect) and division.washed == washed and division.inspected == stamp(tx)
+    (:waiting, :replaced(replacement)) => may(tx, :regroup) and replacement.stamp == stamp(tx)
     else => false
   }
 }
 
+fn duty_to_make(batch: Batch) -> Duty {
+  if not batch.replaces.is_empty() { return :regroup }
+  if batch.wash == 1 { :plan } else { :inspect }
+}
+
 fn identical_but_for_stage(a: Batch, b: Batch) -> Bool {
   (a.order, a.pairs, a.wash, a.parent, a.queued_at)
-    == (b.order, b.pairs, b.wash, b.parent, b.queued_at)
+      == (b.order, b.pairs, b.wash, b.parent, b.queued_at)
+    and a.replaces == b.replaces
 }
 
 fn carries_rewashes(before: State, after: State) -> Bool {
@@ -211,6 +222,52 @@ fn comes_from_parent(after: State, number: Int, batch: Batch) -> Bool {
   after.batches.get(parent)?.division()?.rewash_batch == number
 }
 
+// ## Combining and splitting
+
+// Each batch that's replaced, or replaces others, is named in its order's new line, and all that a
+// line names are on one wash. `tells_of_order` keeps the figures, so no pair is gained or lost.
+fn regroups_within_a_wash(before: State, after: State) -> Bool {
+  all_named = after.batches.all_changes(before.batches, (number, was, now) => {
+    batch = now else return true
+    if batch.stage is :replaced(it) {
+      return added_line(before, after, batch.order) is some(:regrouped(line))
+        and line.from.has(number)
+        and (it.first, it.last) == (line.first, line.last)
+    }
+
+    if was is not none or batch.replaces.is_empty() { return true }
+    added_line(before, after, batch.order) is some(:regrouped(line))
+      and line.first <= number <= line.last
+  })
+
+  all_true = after.history.all_changes(before.history, ((order, _), _, now) => {
+    some(:regrouped(line)) = now?.amendment else return true
+    tells_of_batches(line, order, before, after)
+  })
+
+  all_named and all_true
+}
+
+fn tells_of_batches(line: Regrouping, order: Int, before: State, after: State) -> Bool {
+  wash = after.batches.get(line.first)?.wash else return false
+  if line.from.is_empty() or line.last < line.first { return false }
+  are_replaced = line.from.all(number => {
+    before.batches.get(number)?.stage is some(:waiting)
+      and after.batches.get(number) is some(batch)
+      and batch.stage is :replaced(_)
+      and (batch.order, batch.wash) == (order, wash)
+  })
+
+  are_new = numbers_in(line.first, line.last).all(number => {
+    not before.batches.has(number)
+      and after.batches.get(number) is some(batch)
+      and batch.replaces == line.from
+      and (batch.order, batch.wash) == (order, wash)
+  })
+
+  are_replaced and are_new
+}
+
 // ## The history
 
 fn history_tells_changes(before: State, after: State) -> Bool {
@@ -224,7 +281,7 @@ fn history_tells_changes(before: State, after: State) -> Bool {
   // An order's figures wouldn't show pairs that were moved from one of its batches to another.
   batches_told = after.batches.all_changes(before.batches, (number, was, now) => {
     match (was, now) {
-      (none, some(made)) if made.wash == 1 =>
+      (none, some(made)) if made.wash == 1 and made.replaces.is_empty() =>
         added_line(before, after, made.order) is some(:entered(_) | :received(_))
       (some(batch), _) if now?.pairs != batch.pairs => added_line(before, after, batch.order)
         == Amendment.recounted(number, batch.pairs, now?.pairs else 0)
@@ -262,5 +319,6 @@ fn tells_of_order(line: Amendment, earlier: Order?, now: Order) -> Bool {
       from == was.terms and to == now.terms and not same_terms and gained == 0 and same_status
     :closed => now.is_closed and not was.is_closed and same_terms and gained == 0
     :reopened => was.is_closed and not now.is_closed and same_terms and gained == 0
+    :regrouped(_) => now == Order { ..was, revision: now.revision }
   }
 }

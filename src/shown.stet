@@ -15,11 +15,15 @@ pub data Verdict {
   inspected: Signature,
 }
 
+// The batches that a replaced one's pairs went into.
+pub data Successors { first: Int, last: Int, made: Signature }
+
 pub type Progress =
   | waiting(since: Moment)
   | washing(Signature)
   | washed(Signature)
   | divided(Verdict)
+  | replaced(Successors)
 
 pub data ShownBatch {
   key number: Int,
@@ -52,6 +56,7 @@ pub spec fn is_view_of(shown: ShownBatch, saved: Batch) -> Bool {
     (:washing(shown_start), :washing(start)) => shown_start.at == start.at
     (:divided(verdict), :divided(division)) =>
       (verdict.split, verdict.rewash_batch) == (division.split, division.rewash_batch)
+    (:replaced(next), :replaced(it)) => (next.first, next.last) == (it.first, it.last)
     else => false
   }
 
@@ -110,5 +115,7 @@ fn progress(db: State, saved: Batch) -> Progress {
       washed: signature(db, division.washed),
       inspected: signature(db, division.inspected),
     })
+    :replaced(it) =>
+      :replaced(Successors { first: it.first, last: it.last, made: signature(db, it.stamp) })
   }
 }

@@ -1,6 +1,6 @@
 // What the server saves. rules.stet has the rules that it follows. Rows are held in memory, and
 // each change is synced to a log on disk before the reply is sent.
-part access, floor_work, outcomes, planning, rules
+part access, floor_work, outcomes, planning, regroup, rules
 
 import calls
 import server/backend { Tx, User }
@@ -9,10 +9,13 @@ import server/saved_state
 import server/store
 import ../share/amendment { Amendment }
 import ../share/delivery { Delivery, max_batches_at_once }
+import ../share/regrouping {
+  batch_changed, Chosen, max_combined, name_each, name_run, numbers_in, Regrouping,
+}
 import ../share/split { counts_refused, needs_confirming, Note, Split }
 import ../share/tally { Count, Tally }
 import ../share/terms { max_pairs, Pairs, Terms }
-import ./records { Batch, Division, Entry, Order, Stage, Stamp }
+import ./records { Batch, Division, Entry, Order, Replacement, Stage, Stamp }
 import ./roles
 import ./roles { Role }
 
@@ -21,7 +24,7 @@ pub type UserName = Text
   where not it.is_blank() and it.char_count() <= 100, "Enter a name of up to 100 characters."
 
 // The laundry's tables are private to this module. Other code reads them through access.stet, and
-// changes them through planning.stet and floor_work.stet.
+// changes them through planning.stet, floor_work.stet and regroup.stet.
 pub type State {
   // By user id. Show these to others, and not email addresses.
   pub names: store.Table<Text, UserName> = store.Table(),

@@ -1,5 +1,6 @@
 // An order's batches. Each that was received is followed by those that its pairs went on in.
 import icons { Icon }
+import ../../share/regrouping { name_run, verb_for }
 import ../../src/shown { ShownBatch }
 import ./figures { count_of_pairs }
 
@@ -34,7 +35,11 @@ pub view BatchLines(batches: List<ShownBatch>) {
 }
 
 view BatchTile(batch: ShownBatch) {
-  <a class="tile" class.is-open={batch.progress is not :divided(_)} href="/batches/{batch.number}">
+  <a
+    class="tile"
+    class.is-open={batch.progress is not :divided(_) | :replaced(_)}
+    href="/batches/{batch.number}"
+  >
     <b>"Batch {batch.number}"</b>
     <small>"{count_of_pairs(batch.pairs)}, wash {batch.wash}"</small>
     match batch.progress {
@@ -45,6 +50,9 @@ view BatchTile(batch: ShownBatch) {
         <Portion count={verdict.split.passed} kind="passed" label="passed"/>
         <Portion count={verdict.split.spoiled} kind="spoiled" label="spoiled"/>
         <Portion count={verdict.split.rewashed} kind="rewashed" label="sent back"/>
+      </span>
+      :replaced(next) => <span>
+        "{verb_for(next.first, next.last)} into {name_run(next.first, next.last)}"
       </span>
     }
   </a>

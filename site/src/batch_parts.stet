@@ -2,6 +2,7 @@
 import calls
 import icons { Icon }
 import widgets/relative_time { RelativeTime }
+import ../../share/regrouping { verb_for }
 import ../../src/floor { Wash }
 import ../../src/shown { Progress, ShownBatch }
 import ../../src/state { Duty }
@@ -23,6 +24,7 @@ pub view LastStep(progress: Progress) {
     :washing(started) => ("Started by {started.name}", started.at)
     :washed(finished) => ("Washed by {finished.name}", finished.at)
     :divided(verdict) => ("Divided by {verdict.inspected.name}", verdict.inspected.at)
+    :replaced(next) => ("{verb_for(next.first, next.last)} by {next.made.name}", next.made.at)
   }
 
   <span class="last-step">"{@step.0} " <RelativeTime at={@step.1} is_past={true}/></span>

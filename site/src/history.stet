@@ -1,4 +1,4 @@
-// What planners have done to an order, newest first.
+// What planners have done to an order, and each combining or split, newest first.
 import locale
 import ../../share/amendment { Amendment }
 import ../../share/terms { Terms }
@@ -28,6 +28,7 @@ fn describe(amendment: Amendment) -> Text {
       "Recounted batch {batch} from {was.with_commas()} to {now.with_commas()}"
     :closed => "Closed"
     :reopened => "Reopened"
+    :regrouped(regrouping) => regrouping.describe()
   }
 }
 

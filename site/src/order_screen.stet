@@ -16,6 +16,9 @@ view OrderScreen(number: Int) at "/orders/{number}" in Shell {
   live terms = @order.terms
   live standing = @order.tally.standing(@terms.required)
 
+  // A replaced batch's pairs are counted in the new ones.
+  live counted = @whole.batches.filter(batch => batch.progress is not :replaced(_))
+
   <title>"Order {number}"</title>
   <header>
     <hgroup>
@@ -44,10 +47,12 @@ view OrderScreen(number: Int) at "/orders/{number}" in Shell {
       if @whole.batches.is_empty() {
         <p class="empty">"This order has no batches."</p>
       } else {
-        <section>
-          <h2>"Wash by wash"</h2>
-          <WashFlow batches={@whole.batches} wash_limit={@terms.wash_limit}/>
-        </section>
+        if not @counted.is_empty() {
+          <section>
+            <h2>"Wash by wash"</h2>
+            <WashFlow batches={@counted} wash_limit={@terms.wash_limit}/>
+          </section>
+        }
         <section>
           <h2>"Batches"</h2>
           <BatchLines batches={@whole.batches}/>
@@ -65,7 +70,10 @@ view Warning(whole: WholeOrder) {
   live order = whole.summary
   live spare = @order.tally.spare(@order.terms.required)
   live on_last_wash = whole.batches
-    .filter(batch => batch.wash == @order.terms.wash_limit and batch.progress is not :divided(_))
+    .filter(
+      batch => batch.wash == @order.terms.wash_limit
+        and batch.progress is not :divided(_) | :replaced(_)
+    )
     .sum(batch => Int(batch.pairs))
 
   if @order.is_closed {

@@ -62,6 +62,8 @@ test "only a manager can tell what someone's email address is" with scenarios {
         number,
         pairs: 10,
       })))
+
+      _ = outsider.post_call(Server.floor.split_batch(Chosen { number: 6, pairs: 20 }, 15))
     }
   })
 }
@@ -86,6 +88,7 @@ test "a newcomer can't tell that there's an order" with scenarios {
     _ = newcomer.post_call(Server.floor.finish_wash(Seen.of(wash)))
     (first, second) = (Chosen { number: 1, pairs: 60 }, Chosen { number: 2, pairs: 40 })
     _ = newcomer.post_call(Server.floor.combine([first, second]))
+    _ = newcomer.post_call(Server.floor.split_batch(first, 30))
 
     // A link's code can't be guessed, so this has a real one, for another newcomer's account.
     (_, since) = (joined("cy"), checkpoint())
@@ -103,7 +106,7 @@ const for_viewers = """
   """
 
 const for_washers = "/_calls/floor/start_wash /_calls/floor/put_back /_calls/floor/finish_wash"
-const for_regrouping = "/_calls/floor/combine"
+const for_regrouping = "/_calls/floor/combine /_calls/floor/split_batch"
 
 // This is called for each of two users, on one server.
 fn set_up_users(name: Str) -> Customer {
@@ -148,6 +151,7 @@ fn try_each_job(name: Str, team: Crew) {
 
   team.planner.send(Server.orders.receive(number, Delivery { pairs: 20, batch_size: 20 }))
   team.combine([batch + 1, batch + 3])
+  team.split(batch + 4, 30)
   team.close(number, true)
   team.close(number, false)
 }

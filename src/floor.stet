@@ -3,6 +3,7 @@ import calls { Seen }
 import server/backend { Tx, User }
 import ../share/regrouping { Chosen, Regrouping }
 import ../share/split { Note, Split }
+import ../share/terms { Pairs }
 import ./orders
 import ./ranking { Summary }
 import ./records { Stamp }
@@ -143,4 +144,10 @@ export mutation combine(edit db: State, edit tx: Tx, chosen: List<Chosen>) -> Re
   claim succeeds == (old db).allows_combining(old tx, chosen)
 
   db.combine(tx, chosen)
+}
+
+export mutation split_batch(edit db: State, edit tx: Tx, choice: Chosen, batch_size: Pairs) -> Regrouping {
+  claim succeeds == (old db).allows_splitting(old tx, choice, batch_size)
+
+  db.split(tx, choice, batch_size)
 }

@@ -85,11 +85,19 @@ pub fn Crew.combining(self, batches: [Int]) -> ExportCall<Regrouping> {
   Server.floor.combine(batches.map(number => @chosen(number)))
 }
 
+pub fn Crew.splitting(self, batch: Int, batch_size: Int) -> ExportCall<Regrouping> {
+  Server.floor.split_batch(@chosen(batch), batch_size)
+}
+
 fn Crew.chosen(self, number: Int) -> Chosen {
   Chosen { number, pairs: shown_batch(@washer, number).pairs }
 }
 
 pub fn Crew.combine(self, batches: [Int]) { _ = @washer.send(@combining(batches)) }
+
+pub fn Crew.split(self, batch: Int, batch_size: Int) {
+  _ = @planner.send(@splitting(batch, batch_size))
+}
 
 // The number and the pairs of each batch on the floor, from the top.
 pub fn Crew.on_floor(self) -> List<(Int, Int)> {

@@ -104,13 +104,7 @@ fn State.record(edit self, tx: Tx, number: Int, take amendment: Amendment) {
 fn State.load_batches(edit self, tx: Tx, number: Int, delivery: Delivery) {
   proved require @orders.has(number)
 
-  if delivery.batch_count() > max_batches_at_once {
-    fail calls.invalid(
-      "That would make {delivery.batch_count().with_commas()} batches, and the most at once is {max_batches_at_once}.",
-      field: "batch_size",
-    )
-  }
-
+  check_batch_count(delivery)
   for loaded, pairs in delivery.batch_sizes() {
     invariant @orders.differs_only_at(old @orders, number)
     invariant has_gained(
@@ -124,6 +118,15 @@ fn State.load_batches(edit self, tx: Tx, number: Int, delivery: Delivery) {
 
     @add_received(number, pairs)
     _ = @add_batch(Batch { order: number, pairs, queued_at: tx.now })
+  }
+}
+
+fn check_batch_count(delivery: Delivery) {
+  if delivery.batch_count() > max_batches_at_once {
+    fail calls.invalid(
+      "That would make {delivery.batch_count().with_commas()} batches, and the most at once is {max_batches_at_once}.",
+      field: "batch_size",
+    )
   }
 }
 

@@ -7,7 +7,7 @@ import ../share/delivery { Delivery }
 import ../share/regrouping { Chosen }
 import ../share/split { Note, Split }
 import ../share/tally { Count }
-import ../share/terms { Terms }
+import ../share/terms { Pairs, Terms }
 import ./floor { Wash }
 import ./order_book
 import ./orders
@@ -34,6 +34,7 @@ pub type Request =
   | put_back(Seen<Wash>)
   | divide(Int, Split, Note, Bool)
   | combine(List<Chosen>)
+  | split_batch(Chosen, Pairs)
 
 // Whatever two laundries hold, a newcomer's request is refused in both, and in the same words.
 pub fn newcomer_learns_nothing(
@@ -83,5 +84,6 @@ fn send(user: User, edit db: State, edit tx: Tx, request: Request) {
     :divide(number, split, note, is_confirmed) =>
       floor.divide(edit db, edit tx, number, split, note, is_confirmed)
     :combine(chosen) => { _ = floor.combine(edit db, edit tx, chosen) }
+    :split_batch(choice, size) => { _ = floor.split_batch(edit db, edit tx, choice, size) }
   }
 }

@@ -21,6 +21,10 @@ pub spec fn State.allows_combining(self, tx: Tx, chosen: [Chosen]) -> Bool {
     }
 }
 
+pub spec fn State.allows_splitting(self, tx: Tx, choice: Chosen, batch_size: Pairs) -> Bool {
+  may(tx, :regroup) and @is_as_shown(choice) and batch_size < choice.pairs <= 200 * batch_size
+}
+
 // ## The changes
 
 pub fn State.combine(edit self, tx: Tx, chosen: [Chosen]) -> Regrouping {
@@ -41,6 +45,17 @@ pub fn State.combine(edit self, tx: Tx, chosen: [Chosen]) -> Regrouping {
 
   pairs = chosen.sum(choice => Int(choice.pairs))
   @regroup(tx, successor(chosen, batches, pairs), pairs)
+}
+
+pub fn State.split(edit self, tx: Tx, choice: Chosen, batch_size: Pairs) -> Regrouping {
+  permit(tx, :regroup)
+  batches = @find_chosen([choice])
+  if batch_size >= choice.pairs {
+    fail calls.invalid("Enter fewer pairs than the batch holds.", field: "batch_size")
+  }
+
+  check_batch_count(Delivery { pairs: choice.pairs, batch_size })
+  @regroup(tx, successor([choice], batches, choice.pairs), batch_size)
 }
 
 // Changes take effect one at a time, so of two people who choose a batch together, the second finds

@@ -72,7 +72,7 @@ export query one(user: User, db: State, number: Int) -> BatchInOrder {
   viewer = as_viewer(user)
   saved = db.batch(viewer, number)
   BatchInOrder {
-    batch: shown.batch(db, viewer, number, saved),
+    batch: shown.batch(db, viewer, number, saved, in_full: true),
     order: shown.summary(saved.order, db.order(viewer, saved.order)),
     is_divided_by_me: saved.division()?.inspected.by == user.id,
   }

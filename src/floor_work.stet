@@ -99,6 +99,7 @@ pub fn State.divide(edit self, tx: Tx, number: Int, split: Split, note: Note, is
       parent: number,
       queued_at: tx.now,
       replaces: [],
+      notes_from: [],
     })
 
     order.highest_wash = max(order.highest_wash, wash)

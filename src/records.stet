@@ -43,6 +43,7 @@ pub data Batch {
   queued_at: Moment,
   stage: Stage = :waiting,
   replaces: List<Int> = [],
+  notes_from: List<Int> = [],  // The divided batches whose notes it has taken over from those.
 } where (parent is none) == (wash == 1 or not replaces.is_empty()) and accounts_for(stage, pairs)
 
 pub Batch is store.Row { queued_at as "made_at" }

@@ -44,7 +44,7 @@ pub fn State.combine(edit self, tx: Tx, chosen: [Chosen]) -> Regrouping {
   }
 
   pairs = chosen.sum(choice => Int(choice.pairs))
-  @regroup(tx, successor(chosen, batches, pairs), pairs)
+  @regroup(tx, @successor(chosen, batches, pairs), pairs)
 }
 
 pub fn State.split(edit self, tx: Tx, choice: Chosen, batch_size: Pairs) -> Regrouping {
@@ -55,7 +55,7 @@ pub fn State.split(edit self, tx: Tx, choice: Chosen, batch_size: Pairs) -> Regr
   }
 
   check_batch_count(Delivery { pairs: choice.pairs, batch_size })
-  @regroup(tx, successor([choice], batches, choice.pairs), batch_size)
+  @regroup(tx, @successor([choice], batches, choice.pairs), batch_size)
 }
 
 // Changes take effect one at a time, so of two people who choose a batch together, the second finds
@@ -81,15 +81,25 @@ fn State.news_of(self, number: Int) -> Text {
   @out_of_turn(number, batch).message
 }
 
-// One batch with all the pairs of the chosen ones, and their place in the queue.
-fn successor(chosen: [Chosen], batches: [Batch], pairs: Pairs) -> Batch {
+// One batch with all the pairs of the chosen ones, their notes and their place in the queue.
+fn State.successor(self, chosen: [Chosen], batches: [Batch], pairs: Pairs) -> Batch {
+  var notes_from = batches.flat_map(batch => @noted_divisions(batch)).sorted()
+  notes_from.dedup()
   Batch {
     order: batches[0].order,
     pairs,
     wash: batches[0].wash,
     queued_at: batches.map(batch => batch.queued_at).min() else panic("a batch was chosen"),
     replaces: chosen.map(choice => choice.number),
+    notes_from,
   }
+}
+
+// The divided batches whose notes this one shows.
+fn State.noted_divisions(self, batch: Batch) -> List<Int> {
+  parent = batch.parent else return batch.notes_from
+  has_note = @batches.get(parent)?.division() is some(division) and not division.note.is_blank()
+  if has_note { [parent] } else { [] }
 }
 
 // Loads `whole` into new batches as a delivery is, in place of those that it replaces.

@@ -194,6 +194,7 @@ fn identical_but_for_stage(a: Batch, b: Batch) -> Bool {
   (a.order, a.pairs, a.wash, a.parent, a.queued_at)
       == (b.order, b.pairs, b.wash, b.parent, b.queued_at)
     and a.replaces == b.replaces
+    and a.notes_from == b.notes_from
 }
 
 fn carries_rewashes(before: State, after: State) -> Bool {

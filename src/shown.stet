@@ -25,6 +25,12 @@ pub type Progress =
   | divided(Verdict)
   | replaced(Successors)
 
+// A note that has come through combining or splitting, and the batch whose division it's from.
+pub data CarriedNote { key batch: Int, note: Text }
+
+// Each of 200 batches may carry hundreds of notes, so only a batch's own screen gets them all.
+const notes_in_a_list = 3
+
 pub data ShownBatch {
   key number: Int,
   pairs: Pairs,
@@ -32,6 +38,8 @@ pub data ShownBatch {
   queued_at: Moment,
   parent: Int?,
   sent_back_for: Text,  // The note from its parent's inspection.
+  carried_notes: List<CarriedNote>,
+  notes_left_out: Int,
   progress: Progress,
 }
 
@@ -70,10 +78,11 @@ pub spec fn is_batch_of(shown: ShownBatch, db: State, order: Int) -> Bool {
   db.batch_row(shown.number) is some(saved) and saved.order == order and is_view_of(shown, saved)
 }
 
-pub fn batch(db: State, viewer: Viewer, number: Int, saved: Batch) -> ShownBatch {
+pub fn batch(db: State, viewer: Viewer, number: Int, saved: Batch, in_full: Bool = false) -> ShownBatch {
   claim if succeeds { result.number == number and is_view_of(result, saved) }
 
   parent = saved.parent.map(it => db.batch(viewer, it))
+  note_count = if in_full { saved.notes_from.size } else { min(saved.notes_from.size, notes_in_a_list) }
   ShownBatch {
     number,
     pairs: saved.pairs,
@@ -81,8 +90,15 @@ pub fn batch(db: State, viewer: Viewer, number: Int, saved: Batch) -> ShownBatch
     queued_at: saved.queued_at,
     parent: saved.parent,
     sent_back_for: parent?.division()?.note else "",
+    carried_notes: saved.notes_from[..note_count].map(it => carried_note(db, viewer, it)),
+    notes_left_out: saved.notes_from.size - note_count,
     progress: progress(db, saved),
   }
+}
+
+fn carried_note(db: State, viewer: Viewer, number: Int) -> CarriedNote {
+  division = db.batch(viewer, number).division() else panic("a division is never undone")
+  CarriedNote { batch: number, note: division.note }
 }
 
 pub fn batches_of(db: State, viewer: Viewer, order: Int) -> List<ShownBatch> {

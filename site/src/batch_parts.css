@@ -6,3 +6,4 @@
 
 .note { display: flex; gap: .375rem; font-size: .8125rem; font-style: italic; overflow-wrap: anywhere }
 .note :global(svg) { flex: none; margin-top: .125rem; color: var(--rewashed) }
+.origin { color: var(--muted-foreground); font-style: normal; white-space: nowrap }

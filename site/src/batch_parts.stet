@@ -30,9 +30,26 @@ pub view LastStep(progress: Progress) {
   <span class="last-step">"{@step.0} " <RelativeTime at={@step.1} is_past={true}/></span>
 }
 
-pub view InspectorNote(note: Str) {
+pub view InspectorNote(note: Str, from: Int? = none) {
   if not note.is_blank() {
-    <p class="note"><Icon name={icons.message_square_text}/><span>{note}</span></p>
+    <p class="note">
+      <Icon name={icons.message_square_text}/>
+      <span>
+        {note}
+        if from is some(batch) { " " <span class="origin">"(from batch {batch})"</span> }
+      </span>
+    </p>
+  }
+}
+
+// Why a batch's pairs were sent back.
+pub view BatchNotes(batch: ShownBatch) {
+  <InspectorNote note={batch.sent_back_for}/>
+  for carried in batch.carried_notes { <InspectorNote note={carried.note} from={carried.batch}/> }
+  if batch.notes_left_out > 0 {
+    <a class="note" href="/batches/{batch.number}">
+      {batch.notes_left_out.with_noun("more note", "more notes")}
+    </a>
   }
 }
 

@@ -2,3 +2,4 @@
 .whereabouts { flex: 1; max-width: none }
 .outlook { display: flex; align-items: start; justify-content: space-between; gap: 1rem }
 aside { overflow-wrap: anywhere }
+.notes { --gap: .25rem }

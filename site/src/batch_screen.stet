@@ -8,7 +8,7 @@ import ../../src/floor
 import ../../src/ranking { Summary }
 import ../../src/shown { ShownBatch, Verdict }
 import ../../src/state { Duty }
-import ./batch_parts { InspectorNote, LastStep, WashButtons, WashCount }
+import ./batch_parts { BatchNotes, InspectorNote, LastStep, WashButtons, WashCount }
 import ./divide_form { DivideForm }
 import ./figures { count_of_pairs, Margin, StandingBadge, TallyBar }
 import ./layout { Shell }
@@ -37,7 +37,9 @@ view BatchScreen(number: Int) at "/batches/{number}" in Shell {
     </hgroup>
     <a class="button" href="/floor"><Icon name={icons.arrow_left}/>"Back to the floor"</a>
   </header>
-  <InspectorNote note={@batch.sent_back_for}/>
+  if not @batch.sent_back_for.is_blank() or not @batch.carried_notes.is_empty() {
+    <div class="notes stack compact"><BatchNotes batch={@batch}/></div>
+  }
   <div class="columns">
     <div class="wide stack">
       if @batch.progress is :divided(verdict) {

@@ -7,7 +7,7 @@ import ../../src/floor { Workload }
 import ../../src/ranking { Summary }
 import ../../src/shown { Progress, ShownBatch }
 import ../../src/state { Duty }
-import ./batch_parts { InspectorNote, LastStep, WashButtons, WashCount }
+import ./batch_parts { BatchNotes, LastStep, WashButtons, WashCount }
 import ./figures { count_of_pairs, MarginBadge }
 import ./layout { Shell }
 
@@ -152,7 +152,7 @@ view BatchRow(batch: ShownBatch, wash_limit: Int, duties: List<Duty>) {
         <WashCount wash={batch.wash} limit={wash_limit}/>
         <LastStep progress={batch.progress}/>
       </small>
-      <InspectorNote note={batch.sent_back_for}/>
+      <BatchNotes batch={batch}/>
     </div>
     <WashButtons batch={batch} duties={duties}/>
     if duties.has(:inspect) and batch.progress is :washed(_) {

@@ -98,6 +98,8 @@ pub fn State.batches_of(self, _viewer: Viewer, order: Int) -> List<(Int, Batch)>
 
 pub fn State.batch(self, _viewer: Viewer, number: Int) -> Batch { @find_batch(number) }
 
+pub fn State.has_batch(self, _viewer: Viewer, number: Int) -> Bool { @batches.has(number) }
+
 pub fn State.order(self, _viewer: Viewer, number: Int) -> Order { @find_order(number) }
 
 // Newest first.

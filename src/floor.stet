@@ -1,7 +1,7 @@
 // The batches on the laundry's floor, and what people do to them.
 import calls { Seen }
 import server/backend { Tx, User }
-import ../share/regrouping { Chosen, Regrouping }
+import ../share/regrouping { Chosen, numbers_in, Regrouping }
 import ../share/split { Note, Split }
 import ../share/terms { Pairs }
 import ./orders
@@ -59,7 +59,12 @@ fn queue(db: State, viewer: Viewer, order: Int) -> List<ShownBatch> {
   batches.sorted_by(batch => (-batch.wash, batch.queued_at, batch.number))
 }
 
-pub data BatchInOrder { batch: ShownBatch, order: Summary, is_divided_by_me: Bool }
+pub data BatchInOrder {
+  batch: ShownBatch,
+  order: Summary,
+  is_divided_by_me: Bool,
+  removed: List<Int>,  // The batches that replaced it, and that a recount has since removed.
+}
 
 export query one(user: User, db: State, number: Int) -> BatchInOrder {
   claim if succeeds {
@@ -71,10 +76,12 @@ export query one(user: User, db: State, number: Int) -> BatchInOrder {
 
   viewer = as_viewer(user)
   saved = db.batch(viewer, number)
+  successors: List<Int> = if saved.stage is :replaced(it) { numbers_in(it.first, it.last) } else { [] }
   BatchInOrder {
     batch: shown.batch(db, viewer, number, saved, in_full: true),
     order: shown.summary(saved.order, db.order(viewer, saved.order)),
     is_divided_by_me: saved.division()?.inspected.by == user.id,
+    removed: successors.filter(it => not db.has_batch(viewer, it)),
   }
 }
 

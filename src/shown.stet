@@ -37,6 +37,7 @@ pub data ShownBatch {
   wash: Washes,
   queued_at: Moment,
   parent: Int?,
+  replaces: List<Int>,
   sent_back_for: Text,  // The note from its parent's inspection.
   carried_notes: List<CarriedNote>,
   notes_left_out: Int,
@@ -89,6 +90,7 @@ pub fn batch(db: State, viewer: Viewer, number: Int, saved: Batch, in_full: Bool
     wash: saved.wash,
     queued_at: saved.queued_at,
     parent: saved.parent,
+    replaces: saved.replaces,
     sent_back_for: parent?.division()?.note else "",
     carried_notes: saved.notes_from[..note_count].map(it => carried_note(db, viewer, it)),
     notes_left_out: saved.notes_from.size - note_count,

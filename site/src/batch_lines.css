@@ -19,3 +19,4 @@
 .tile:hover { border-color: var(--primary) }
 .tile small { color: var(--muted-foreground) }
 .counts { display: flex; gap: .625rem }
+.trail { max-width: 24rem }

@@ -1,6 +1,7 @@
-// An order's batches. Each that was received is followed by those that its pairs went on in.
+// An order's batches. Each is followed by the one that it sent pairs back in. One that was combined
+// or split from others begins a line, and names them.
 import icons { Icon }
-import ../../share/regrouping { name_run, verb_for }
+import ../../share/regrouping { name_each, name_run, verb_for }
 import ../../src/shown { ShownBatch }
 import ./figures { count_of_pairs }
 
@@ -42,6 +43,7 @@ view BatchTile(batch: ShownBatch) {
   >
     <b>"Batch {batch.number}"</b>
     <small>"{count_of_pairs(batch.pairs)}, wash {batch.wash}"</small>
+    if not batch.replaces.is_empty() { <small class="trail">"From {name_each(batch.replaces)}"</small> }
     match batch.progress {
       :waiting(_) => <span class="key unfinished">"To wash"</span>
       :washing(_) => <span class="key unfinished">"Washing"</span>
@@ -51,7 +53,7 @@ view BatchTile(batch: ShownBatch) {
         <Portion count={verdict.split.spoiled} kind="spoiled" label="spoiled"/>
         <Portion count={verdict.split.rewashed} kind="rewashed" label="sent back"/>
       </span>
-      :replaced(next) => <span>
+      :replaced(next) => <span class="trail">
         "{verb_for(next.first, next.last)} into {name_run(next.first, next.last)}"
       </span>
     }

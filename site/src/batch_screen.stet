@@ -3,10 +3,11 @@ import drafts
 import icons { Icon }
 import locale
 import router
+import ../../share/regrouping { numbers_in, verb_for }
 import ../../src/account
 import ../../src/floor
 import ../../src/ranking { Summary }
-import ../../src/shown { ShownBatch, Verdict }
+import ../../src/shown { ShownBatch, Successors, Verdict }
 import ../../src/state { Duty }
 import ./batch_parts { BatchNotes, InspectorNote, LastStep, WashButtons, WashCount }
 import ./divide_form { DivideForm }
@@ -50,6 +51,8 @@ view BatchScreen(number: Int) at "/batches/{number}" in Shell {
           </p>
         }
         <Outcome verdict={verdict}/>
+      } else if @batch.progress is :replaced(next) {
+        <Replaced next={next} removed={@found.removed}/>
       } else if @found.order.is_closed {
         <p class="alert">
           "Order {@found.order.number} is closed, so nobody can work on this batch."
@@ -70,6 +73,8 @@ view BatchScreen(number: Int) at "/batches/{number}" in Shell {
         }
       }
 
+      if not @batch.replaces.is_empty() { <Origins replaces={@batch.replaces}/> }
+
       // Counts whose form has gone. A reload during their own save can leave a draft of it behind.
       if not @found.is_divided_by_me { <drafts.UnsavedDrafts/> }
     </div>
@@ -88,6 +93,37 @@ view Undivided(batch: ShownBatch, duties: List<Duty>) {
     </p>
     <WashButtons batch={batch} duties={duties}/>
   </div>
+}
+
+view Replaced(next: Successors, removed: List<Int>) {
+  <div class="card stack replaced">
+    <h2>"Where its pairs went"</h2>
+    <BatchLinks numbers={numbers_in(next.first, next.last)} removed={removed}/>
+    <small class="facts">
+      "{verb_for(next.first, next.last)} by {next.made.name}, {locale.date_time(next.made.at)}"
+    </small>
+  </div>
+}
+
+view Origins(replaces: List<Int>) {
+  <div class="card stack origins">
+    <h2>if replaces.size == 1 { "Split from" } else { "Combined from" }</h2>
+    <BatchLinks numbers={replaces.sorted()}/>
+  </div>
+}
+
+view BatchLinks(numbers: List<Int>, removed: List<Int> = []) {
+  <ul class="batch-links">
+    for number in numbers {
+      <li>
+        if removed.has(number) {
+          <span class="muted">"Batch {number} (removed)"</span>
+        } else {
+          <a class="button" href="/batches/{number}">"Batch {number}"</a>
+        }
+      </li>
+    }
+  </ul>
 }
 
 view Outcome(verdict: Verdict) {

@@ -16,6 +16,16 @@ pub fn numbers_in(first: Int, last: Int) -> List<Int> {
   List.filled_by(last - first + 1, i => first + i)
 }
 
+// A batch, and all that have taken its place. `regroupings` has the oldest first.
+pub fn with_successors(number: Int, regroupings: [Regrouping]) -> Set<Int> {
+  var found = Set.of([number])
+  for step in regroupings {
+    if step.from.any(it => found.has(it)) { found.extend(numbers_in(step.first, step.last)) }
+  }
+
+  found
+}
+
 pub fn Regrouping.describe(self) -> Text {
   "{verb_for(@first, @last)} {name_each(@from)} into {name_run(@first, @last)}"
 }

@@ -11,7 +11,8 @@ import ./shown
 import ./shown { ShownBatch }
 import ./state { as_viewer, State, Viewer }
 
-pub data Workload { order: Summary, batches: List<ShownBatch> }
+// The search follows an old number through the order's `regroupings`, which have the oldest first.
+pub data Workload { order: Summary, batches: List<ShownBatch>, regroupings: List<Regrouping> }
 
 // The unfinished batches of each order on the board. Those that have had the most washes come
 // first, since their pairs have been here longest.
@@ -22,7 +23,16 @@ export query work(user: User, db: State) -> List<Workload> {
   }
 
   viewer = as_viewer(user)
-  orders.board(user, db).map(order => Workload { order, batches: queue(db, viewer, order.number) })
+  orders.board(user, db).map(order => Workload {
+    order,
+    batches: queue(db, viewer, order.number),
+    regroupings: regroupings_of(db, viewer, order.number),
+  })
+}
+
+fn regroupings_of(db: State, viewer: Viewer, order: Int) -> List<Regrouping> {
+  lines = db.history_of(viewer, order).reversed()
+  lines.filter_map(line => if line.amendment is :regrouped(it) { some(copy it) } else { none })
 }
 
 // Whether this has each of the order's unfinished batches once, and in the right order.

@@ -1,7 +1,7 @@
 // Whatever an order is called, it and each of its batches are found as the screens name them.
-import test_tabs { css }
+import test_tabs { BrowserTab, css }
 import server/scenarios { becomes_true }
-import ./laundry { Crew, crew, order_for }
+import ./laundry { Crew, crew, order_for, three_rewashes }
 import ./main { play }
 import ./orders
 
@@ -36,5 +36,43 @@ test "an order is found by its label, on the floor and among all the orders" {
     tab = two_orders(102).washer.open_tab(each("/floor", "/orders"))
     tab.type("Search", each("Order 102", " order 102 "))
     expect becomes_true(2s, () => tab.texts(css(".group h3, .customer a")) == ["Juno"])
+  })
+}
+
+fn found_by(tab: BrowserTab, search: Str) -> List<Text> {
+  tab.type("Search", search)
+  tab.texts(css(".batch-name a"))
+}
+
+test "an old number finds the batches that took its place, in any lane, but not past a division" {
+  play(() => {
+    team = three_rewashes()
+    team.combine([4, 5])
+    team.split(7, 15)
+    team.combine([6, 9, 10])
+    team.wash(11)
+    tab = team.washer.open_tab("/floor")
+    expect found_by(tab, "Batch 4") == ["Batch 8", "Batch 11"]
+    expect found_by(tab, "Batch 6") == ["Batch 11"] and found_by(tab, "9") == ["Batch 11"]
+    expect found_by(tab, "Batch 1").is_empty()
+  })
+}
+
+test "an old number finds nothing once its pairs have been divided" {
+  play(() => {
+    team = three_rewashes()
+    team.combine([4, 5, 6])
+    team.wash_and_divide(7, 33, 5, 2)
+    tab = team.washer.open_tab("/floor")
+    expect found_by(tab, "Batch 4").is_empty() and found_by(tab, "Batch 8") == ["Batch 8"]
+  })
+}
+
+test "none of the batches that an old number finds is folded away" {
+  play(() => {
+    team = three_rewashes()
+    team.split(5, 4)
+    tab = team.washer.open_tab("/floor")
+    expect found_by(tab, "Batch 5") == ["Batch 7", "Batch 8", "Batch 9", "Batch 10", "Batch 11"]
   })
 }

@@ -2,6 +2,7 @@
 import icons { Icon }
 import text_search
 import ../../share/lookup { number_in }
+import ../../share/regrouping { with_successors }
 import ../../src/account
 import ../../src/floor { Workload }
 import ../../src/ranking { Summary }
@@ -64,16 +65,24 @@ view FloorScreen(edit search: Text = "", edit lane: Lane? = none) at "/floor" in
   </div>
 }
 
-fn work_in(lane: Lane, work: [Workload], search: Str) -> List<Workload> {
-  wanted = number_in(search, "batch")
+// The batches of one order that a lane shows. The first `wanted` of them were searched for by number.
+data Group { order: Summary, batches: List<ShownBatch>, wanted: Int }
+
+fn work_in(lane: Lane, work: [Workload], search: Str) -> List<Group> {
+  number = number_in(search, "batch")
   in_lane = work.map(load => {
     takes_all = is_found(load.order, search)
+    wanted = number.map(it => with_successors(it, load.regroupings)) else Set<Int>()
     found = load.batches.filter(
-      batch => lane.holds(batch.progress) and (takes_all or batch.number == wanted)
+      batch => lane.holds(batch.progress) and (takes_all or wanted.has(batch.number))
     )
 
-    // The rest of its order may match too, and mustn't push the wanted batch below the fold.
-    Workload { order: load.order, batches: found.sorted_by(batch => batch.number != wanted) }
+    // The rest of its order may match too, and mustn't push a wanted batch below the fold.
+    Group {
+      order: load.order,
+      batches: found.sorted_by(batch => not wanted.has(batch.number)),
+      wanted: found.count(batch => wanted.has(batch.number)),
+    }
   })
 
   in_lane.filter(load => not load.batches.is_empty())
@@ -87,7 +96,7 @@ fn is_found(order: Summary, search: Str) -> Bool {
 
 view LaneColumn(
   lane: Lane,
-  work: List<Workload>,
+  work: List<Group>,
   duties: List<Duty>,
   is_searching: Bool,
   ...section,
@@ -111,11 +120,11 @@ view LaneColumn(
   </section>
 }
 
-view OrderGroup(load: Workload, duties: List<Duty>, may_fold: Bool) {
+view OrderGroup(load: Group, duties: List<Duty>, may_fold: Bool) {
   live order = load.order
   var is_unfolded = false
   live folded = if may_fold and not @is_unfolded {
-    max(0, load.batches.size - batches_shown_at_first)
+    max(0, load.batches.size - max(batches_shown_at_first, load.wanted))
   } else {
     0
   }

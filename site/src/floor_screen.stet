@@ -2,7 +2,7 @@
 import icons { Icon }
 import text_search
 import ../../share/lookup { number_in }
-import ../../share/regrouping { with_successors }
+import ../../share/regrouping { Chosen, with_successors }
 import ../../src/account
 import ../../src/floor { Workload }
 import ../../src/ranking { Summary }
@@ -11,6 +11,7 @@ import ../../src/state { Duty }
 import ./batch_parts { BatchNotes, LastStep, WashButtons, WashCount }
 import ./figures { count_of_pairs, MarginBadge }
 import ./layout { Shell }
+import ./split_dialog { SplitDialog }
 
 table Lane | title: Str   | when_empty: Str {
   waiting  | "To wash"    | "Nothing is waiting for a machine."
@@ -33,6 +34,9 @@ view FloorScreen(edit search: Text = "", edit lane: Lane? = none) at "/floor" in
   live me = await Server.account.me()
   live work = await Server.floor.work()
   live chosen = @lane else if @me.duties.has(:wash) { Lane.waiting } else { Lane.washed }
+
+  // A dialog belongs to the screen, so that it can say what happened to a batch whose row has gone.
+  var splitting: Chosen? = none
 
   <title>"Floor"</title>
   <header>
@@ -60,9 +64,11 @@ view FloorScreen(edit search: Text = "", edit lane: Lane? = none) at "/floor" in
         duties={@me.duties}
         is_searching={not @search.is_blank()}
         class.is-chosen={each_lane == @chosen}
+        on.split={@splitting = value}
       />
     }
   </div>
+  if @splitting is some(choice) { <SplitDialog choice={choice} on.close={@splitting = none}/> }
 }
 
 // The batches of one order that a lane shows. The first `wanted` of them were searched for by number.
@@ -99,6 +105,7 @@ view LaneColumn(
   work: List<Group>,
   duties: List<Duty>,
   is_searching: Bool,
+  on.split: Chosen,
   ...section,
 ) {
   live batch_count = work.sum(load => load.batches.size)
@@ -115,12 +122,12 @@ view LaneColumn(
       </p>
     }
     for load in work key load.order.number {
-      <OrderGroup load={load} duties={duties} may_fold={lane == :waiting}/>
+      <OrderGroup load={load} duties={duties} may_fold={lane == :waiting} on.split={on.split(value)}/>
     }
   </section>
 }
 
-view OrderGroup(load: Group, duties: List<Duty>, may_fold: Bool) {
+view OrderGroup(load: Group, duties: List<Duty>, may_fold: Bool, on.split: Chosen) {
   live order = load.order
   var is_unfolded = false
   live folded = if may_fold and not @is_unfolded {
@@ -139,7 +146,7 @@ view OrderGroup(load: Group, duties: List<Duty>, may_fold: Bool) {
     </header>
     <ul>
       for batch in load.batches[..load.batches.size - @folded] {
-        <BatchRow batch={batch} wash_limit={@order.terms.wash_limit} duties={duties}/>
+        <BatchRow batch={batch} wash_limit={@order.terms.wash_limit} duties={duties} on.split={on.split(value)}/>
       }
     </ul>
     if @folded > 0 {
@@ -150,7 +157,7 @@ view OrderGroup(load: Group, duties: List<Duty>, may_fold: Bool) {
   </article>
 }
 
-view BatchRow(batch: ShownBatch, wash_limit: Int, duties: List<Duty>) {
+view BatchRow(batch: ShownBatch, wash_limit: Int, duties: List<Duty>, on.split: Chosen) {
   <li class="batch" class.is-rewash={batch.wash > 1}>
     <div class="about">
       <p class="batch-name">
@@ -163,6 +170,15 @@ view BatchRow(batch: ShownBatch, wash_limit: Int, duties: List<Duty>) {
       </small>
       <BatchNotes batch={batch}/>
     </div>
+    if duties.has(:regroup) and batch.progress is :waiting(_) and batch.pairs > 1 {
+      <button
+        class="ghost"
+        aria-label="Split batch {batch.number}"
+        on.click={on.split(Chosen { number: batch.number, pairs: batch.pairs })}
+      >
+        "Split"
+      </button>
+    }
     <WashButtons batch={batch} duties={duties}/>
     if duties.has(:inspect) and batch.progress is :washed(_) {
       <a class="button" href="/batches/{batch.number}" aria-label="Inspect batch {batch.number}">

@@ -40,7 +40,7 @@ pub view DeliveryFields(edit delivery: Draft<Delivery>) {
   </p>
 }
 
-fn describe_batches(delivery: Delivery) -> Text {
+pub fn describe_batches(delivery: Delivery) -> Text {
   (full, rest) = (delivery.pairs / delivery.batch_size, delivery.pairs % delivery.batch_size)
   if full == 0 { return "1 batch of {count_of_pairs(rest)}" }
   full_batches = "{full.with_noun("batch", "batches")} of {count_of_pairs(delivery.batch_size)}"

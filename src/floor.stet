@@ -86,7 +86,12 @@ export query one(user: User, db: State, number: Int) -> BatchInOrder {
 
   viewer = as_viewer(user)
   saved = db.batch(viewer, number)
-  successors: List<Int> = if saved.stage is :replaced(it) { numbers_in(it.first, it.last) } else { [] }
+  successors: List<Int> = if saved.stage is :replaced(it) {
+    numbers_in(it.first, it.last)
+  } else {
+    []
+  }
+
   BatchInOrder {
     batch: shown.batch(db, viewer, number, saved, in_full: true),
     order: shown.summary(saved.order, db.order(viewer, saved.order)),
@@ -163,7 +168,12 @@ export mutation combine(edit db: State, edit tx: Tx, chosen: List<Chosen>) -> Re
   db.combine(tx, chosen)
 }
 
-export mutation split_batch(edit db: State, edit tx: Tx, choice: Chosen, batch_size: Pairs) -> Regrouping {
+export mutation split_batch(
+  edit db: State,
+  edit tx: Tx,
+  choice: Chosen,
+  batch_size: Pairs,
+) -> Regrouping {
   claim succeeds == (old db).allows_splitting(old tx, choice, batch_size)
 
   db.split(tx, choice, batch_size)

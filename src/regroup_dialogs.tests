@@ -91,3 +91,99 @@ test "a late Start for a replaced batch says where the pairs went" {
     expect tab.count(css(".lane-washing .batch")) == 0
   })
 }
+
+fn choose(tab: BrowserTab, batches: [Int]) {
+  tab.click("Combine batches of order 101")
+  for batch in batches { tab.click("Choose batch {batch}") }
+}
+
+test "a washer sees how many pairs are chosen, and is told the new batch's number" {
+  play(() => {
+    tab = three_rewashes().washer.open_tab("/floor")
+    choose(tab, [4])
+    expect tab.is_disabled("Combine them")
+    tab.click("Choose all 3")
+    tab.click("Choose batch 5")
+    expect tab.texts(css(".total")) == ["20 pairs chosen, in 2 batches."]
+    tab.click("Choose batch 5")
+    expect tab.texts(css(".total")) == ["40 pairs chosen, in 3 batches."]
+    tab.set_network(each(:ok, :lost_reply(1)))
+    tab.click("Combine them")
+    wait(5m)
+    expect tab.has_text(css(".toast"), "Combined into batch 7, of 40 pairs.")
+    expect waiting(tab) == ["Batch 7 40 pairs"] and tab.count(css("dialog, .combine")) == 0
+  })
+}
+
+test "only waiting batches on one wash can be chosen, whatever the search, and not by an inspector" {
+  play(() => {
+    team = crew()
+    _ = team.planner.send(Server.orders.enter(order_for("Harbor", 200, 240)))
+    team.wash_and_divide(1, 50, 10, 0)
+    team.washer.send(Server.floor.start_wash(2))
+    expect team.inspector.open_tab("/floor").count(css(".group button")) == 0
+    tab = team.planner.open_tab("/floor?search=3")
+    choose(tab, [3])
+    expect tab.texts(css(".choice b")) == ["Batch 5", "Batch 3", "Batch 4"]
+    expect tab.is_disabled("Choose batch 5") and not tab.is_disabled("Choose batch 4")
+  })
+}
+
+test "a combining that a recount overtakes is refused, and can be pressed again" {
+  play(() => {
+    team = crew()
+    _ = team.planner.send(Server.orders.enter(order_for("Harbor", 90, 100)))
+    tab = team.washer.open_tab("/floor")
+    choose(tab, [1, 2])
+    expect tab.is_visible("100 pairs chosen")
+    tab.set_network(:late_request(2s))
+    tab.click("Combine them")
+    _ = team.planner.send(recounting(2, 40, 38))
+    wait(10s)
+    tab.set_network(:ok)
+    expect refusals(tab) == ["Nothing was saved, since batch 2 has changed. Its count is now 38."]
+    expect tab.is_visible("98 pairs chosen") and team.on_floor() == [(1, 60), (2, 38)]
+    tab.click("Combine them")
+    expect waiting(tab) == ["Batch 3 98 pairs"]
+  })
+}
+
+test "a chosen batch that someone starts isn't left out until the washer has been told" {
+  play(() => {
+    team = three_rewashes()
+    tab = team.planner.open_tab("/floor")
+    choose(tab, [4, 5, 6])
+    team.washer.send(Server.floor.start_wash(5))
+    wait(3s)
+    tab.click("Combine them")
+    expect refusals(tab) is [refusal] and refusal.contains("batch 5 has changed")
+    expect tab.texts(css(".total")) == ["20 pairs chosen, in 2 batches."]
+    tab.click("Combine them")
+    expect team.on_floor() == [(7, 20), (5, 20)]
+  })
+}
+
+test "on a phone, 200 batches are combined and split again in a few presses" {
+  set_time_limit(2m)
+  play(() => {
+    team = crew()
+    _ = team.planner.send(Server.orders.enter(order_for("Harbor", 1, 2000, batch_size: 10)))
+    team.split(200, 5)
+    tab = team.washer.open_tab("/floor")
+    tab.resize(360, 700)
+    expect not tab.overflows_horizontally(css("html"))
+    choose(tab, [])
+    tab.click("Choose the first 200")
+    expect not tab.overflows_horizontally(css("dialog"))
+    tab.click("Combine them")
+    expect waiting(tab) == ["Batch 202 5 pairs", "Batch 203 1,995 pairs"]
+    tab.click("Split batch 203")
+    tab.type("Pairs per batch", "10")
+    tab.click("Split the batch")
+    expect tab.texts(css(".lane-waiting > header small")) == ["201 batches, 2,000 pairs"]
+    for screen in ["/batches/203", "/orders/101"] {
+      tab.visit(screen)
+      expect not tab.overflows_horizontally(css("html"))
+    }
+  })
+}

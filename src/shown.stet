@@ -79,11 +79,22 @@ pub spec fn is_batch_of(shown: ShownBatch, db: State, order: Int) -> Bool {
   db.batch_row(shown.number) is some(saved) and saved.order == order and is_view_of(shown, saved)
 }
 
-pub fn batch(db: State, viewer: Viewer, number: Int, saved: Batch, in_full: Bool = false) -> ShownBatch {
+pub fn batch(
+  db: State,
+  viewer: Viewer,
+  number: Int,
+  saved: Batch,
+  in_full: Bool = false,
+) -> ShownBatch {
   claim if succeeds { result.number == number and is_view_of(result, saved) }
 
   parent = saved.parent.map(it => db.batch(viewer, it))
-  note_count = if in_full { saved.notes_from.size } else { min(saved.notes_from.size, notes_in_a_list) }
+  note_count = if in_full {
+    saved.notes_from.size
+  } else {
+    min(saved.notes_from.size, notes_in_a_list)
+  }
+
   ShownBatch {
     number,
     pairs: saved.pairs,

@@ -43,7 +43,9 @@ view BatchTile(batch: ShownBatch) {
   >
     <b>"Batch {batch.number}"</b>
     <small>"{count_of_pairs(batch.pairs)}, wash {batch.wash}"</small>
-    if not batch.replaces.is_empty() { <small class="trail">"From {name_each(batch.replaces)}"</small> }
+    if not batch.replaces.is_empty() {
+      <small class="trail">"From {name_each(batch.replaces)}"</small>
+    }
     match batch.progress {
       :waiting(_) => <span class="key unfinished">"To wash"</span>
       :washing(_) => <span class="key unfinished">"Washing"</span>

@@ -45,7 +45,9 @@ pub view InspectorNote(note: Str, from: Int? = none) {
 // Why a batch's pairs were sent back.
 pub view BatchNotes(batch: ShownBatch) {
   <InspectorNote note={batch.sent_back_for}/>
-  for carried in batch.carried_notes { <InspectorNote note={carried.note} from={carried.batch}/> }
+  for carried in batch.carried_notes {
+    <InspectorNote note={carried.note} from={carried.batch}/>
+  }
   if batch.notes_left_out > 0 {
     <a class="note" href="/batches/{batch.number}">
       {batch.notes_left_out.with_noun("more note", "more notes")}

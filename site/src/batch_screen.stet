@@ -107,7 +107,9 @@ view Replaced(next: Successors, removed: List<Int>) {
 
 view Origins(replaces: List<Int>) {
   <div class="card stack origins">
-    <h2>if replaces.size == 1 { "Split from" } else { "Combined from" }</h2>
+    <h2>
+      if replaces.size == 1 { "Split from" } else { "Combined from" }
+    </h2>
     <BatchLinks numbers={replaces.sorted()}/>
   </div>
 }

@@ -13,7 +13,7 @@ small { color: var(--muted-foreground) }
 .group h3 { font-size: .9375rem }
 .group h3 a:not(:hover) { color: inherit; text-decoration: none }
 .group ul { padding: 0; list-style: none }
-.unfold { width: 100%; border-top: 1px solid var(--border); border-radius: 0 }
+.unfold, .combine { width: 100%; border-top: 1px solid var(--border); border-radius: 0 }
 
 .batch { display: flex; align-items: center; gap: .25rem; margin: 0; padding: .625rem .75rem; border-top: 1px solid var(--border) }
 .batch.is-rewash { box-shadow: inset 3px 0 var(--rewashed) }

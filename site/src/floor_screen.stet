@@ -9,6 +9,7 @@ import ../../src/ranking { Summary }
 import ../../src/shown { Progress, ShownBatch }
 import ../../src/state { Duty }
 import ./batch_parts { BatchNotes, LastStep, WashButtons, WashCount }
+import ./combine_dialog { CombineDialog, has_any_to_combine }
 import ./figures { count_of_pairs, MarginBadge }
 import ./layout { Shell }
 import ./split_dialog { SplitDialog }
@@ -37,6 +38,7 @@ view FloorScreen(edit search: Text = "", edit lane: Lane? = none) at "/floor" in
 
   // A dialog belongs to the screen, so that it can say what happened to a batch whose row has gone.
   var splitting: Chosen? = none
+  var combining: Workload? = none
 
   <title>"Floor"</title>
   <header>
@@ -65,14 +67,21 @@ view FloorScreen(edit search: Text = "", edit lane: Lane? = none) at "/floor" in
         is_searching={not @search.is_blank()}
         class.is-chosen={each_lane == @chosen}
         on.split={@splitting = value}
+        on.combine={@combining = @work.first_where(load => load.order.number == value)}
       />
     }
   </div>
-  if @splitting is some(choice) { <SplitDialog choice={choice} on.close={@splitting = none}/> }
+  if @splitting is some(choice) {
+    <SplitDialog choice={choice} on.close={@splitting = none}/>
+  }
+  if @combining is some(load) {
+    <CombineDialog load={load} on.close={@combining = none}/>
+  }
 }
 
-// The batches of one order that a lane shows. The first `wanted` of them were searched for by number.
-data Group { order: Summary, batches: List<ShownBatch>, wanted: Int }
+// The batches of one order that a lane shows. The first `wanted` of them were searched for by
+// number.
+data Group { order: Summary, batches: List<ShownBatch>, wanted: Int, may_combine: Bool }
 
 fn work_in(lane: Lane, work: [Workload], search: Str) -> List<Group> {
   number = number_in(search, "batch")
@@ -88,6 +97,7 @@ fn work_in(lane: Lane, work: [Workload], search: Str) -> List<Group> {
       order: load.order,
       batches: found.sorted_by(batch => not wanted.has(batch.number)),
       wanted: found.count(batch => wanted.has(batch.number)),
+      may_combine: lane == :waiting and has_any_to_combine(load),
     }
   })
 
@@ -106,6 +116,7 @@ view LaneColumn(
   duties: List<Duty>,
   is_searching: Bool,
   on.split: Chosen,
+  on.combine: Int,
   ...section,
 ) {
   live batch_count = work.sum(load => load.batches.size)
@@ -122,12 +133,18 @@ view LaneColumn(
       </p>
     }
     for load in work key load.order.number {
-      <OrderGroup load={load} duties={duties} may_fold={lane == :waiting} on.split={on.split(value)}/>
+      <OrderGroup
+        load={load}
+        duties={duties}
+        may_fold={lane == :waiting}
+        on.split={on.split(value)}
+        on.combine={on.combine(load.order.number)}
+      />
     }
   </section>
 }
 
-view OrderGroup(load: Group, duties: List<Duty>, may_fold: Bool, on.split: Chosen) {
+view OrderGroup(load: Group, duties: List<Duty>, may_fold: Bool, on.split: Chosen, on.combine) {
   live order = load.order
   var is_unfolded = false
   live folded = if may_fold and not @is_unfolded {
@@ -146,12 +163,26 @@ view OrderGroup(load: Group, duties: List<Duty>, may_fold: Bool, on.split: Chose
     </header>
     <ul>
       for batch in load.batches[..load.batches.size - @folded] {
-        <BatchRow batch={batch} wash_limit={@order.terms.wash_limit} duties={duties} on.split={on.split(value)}/>
+        <BatchRow
+          batch={batch}
+          wash_limit={@order.terms.wash_limit}
+          duties={duties}
+          on.split={on.split(value)}
+        />
       }
     </ul>
     if @folded > 0 {
       <button class="ghost small unfold" on.click={@is_unfolded = true}>
         <Icon name={icons.chevron_down}/>"Show {@folded} more"
+      </button>
+    }
+    if duties.has(:regroup) and load.may_combine {
+      <button
+        class="ghost combine"
+        aria-label="Combine batches of order {@order.number}"
+        on.click={on.combine()}
+      >
+        <Icon name={icons.merge}/>"Combine batches"
       </button>
     }
   </article>

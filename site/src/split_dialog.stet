@@ -19,7 +19,10 @@ pub view SplitDialog(choice: Chosen, on.close) {
 
   fn split(loading: Loading) {
     sizes = describe_batches(Delivery { pairs: @pairs, batch_size: loading.batch_size })
-    made = await Server.floor.split_batch(Chosen { ..choice, pairs: @pairs }, loading.batch_size) catch error {
+    made = await Server.floor.split_batch(
+      Chosen { ..choice, pairs: @pairs },
+      loading.batch_size,
+    ) catch error {
       if error.code == batch_changed {
         found = await Server.floor.one(choice.number) catch _ { fail error }
         @pairs = found.batch.pairs
@@ -42,7 +45,13 @@ pub view SplitDialog(choice: Chosen, on.close) {
       }
     >
       <h2>"Split batch {choice.number}, of {count_of_pairs(@pairs)}"</h2>
-      <Field label="Pairs per batch" inputmode="numeric" value={edit @draft.batch_size} required autofocus/>
+      <Field
+        label="Pairs per batch"
+        inputmode="numeric"
+        value={edit @draft.batch_size}
+        required
+        autofocus
+      />
       <p class="muted hint" role="status">{outlook(@pairs, @draft.batch_size.value())}</p>
       <footer>
         <button type="button" on.click={on.close()}>"Cancel"</button>

@@ -177,6 +177,9 @@ test "on a phone, 200 batches are combined and split again in a few presses" {
     expect not tab.overflows_horizontally(css("dialog"))
     tab.click("Combine them")
     expect waiting(tab) == ["Batch 202 5 pairs", "Batch 203 1,995 pairs"]
+
+    // The message stays, and mustn't cover the way to the other screens.
+    for screen in ["All orders", "Floor"] { tab.click(screen) }
     tab.click("Split batch 203")
     tab.type("Pairs per batch", "10")
     tab.click("Split the batch")

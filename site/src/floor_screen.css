@@ -15,8 +15,9 @@ small { color: var(--muted-foreground) }
 .group ul { padding: 0; list-style: none }
 .unfold, .combine { width: 100%; border-top: 1px solid var(--border); border-radius: 0 }
 
-.batch { display: flex; align-items: center; gap: .25rem; margin: 0; padding: .625rem .75rem; border-top: 1px solid var(--border) }
+.batch { display: flex; flex-wrap: wrap; align-items: center; gap: .25rem; margin: 0; padding: .625rem .75rem; border-top: 1px solid var(--border) }
 .batch.is-rewash { box-shadow: inset 3px 0 var(--rewashed) }
+.batch > :global(.note) { flex-basis: 100%; max-width: none }
 .about { display: grid; flex: 1; gap: .125rem; min-width: 0 }
 .batch-name a { margin-inline-end: .25rem; font-weight: 600 }
 

@@ -199,7 +199,6 @@ view BatchRow(batch: ShownBatch, wash_limit: Int, duties: List<Duty>, on.split: 
         <WashCount wash={batch.wash} limit={wash_limit}/>
         <LastStep progress={batch.progress}/>
       </small>
-      <BatchNotes batch={batch}/>
     </div>
     if duties.has(:regroup) and batch.progress is :waiting(_) and batch.pairs > 1 {
       <button
@@ -216,5 +215,6 @@ view BatchRow(batch: ShownBatch, wash_limit: Int, duties: List<Duty>, on.split: 
         <Icon name={icons.scan_search}/>"Inspect"
       </a>
     }
+    <BatchNotes batch={batch}/>
   </li>
 }

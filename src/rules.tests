@@ -322,3 +322,64 @@ test "pairs aren't moved between batches without a line" {
 
   expect broken == history_rule
 }
+
+// ## Combining and splitting
+
+// Splits batch 4, of 5 pairs on their second wash, into batches 5 and 6.
+fn State.split_rewash(edit self, role: Role) {
+  _ = @split(tx_of(role), Chosen { number: 4, pairs: 5 }, 3)
+}
+
+test "a batch is only replaced while it waits, by whoever has that duty, and for good" {
+  rule = "a batch moves one step at a time, by whoever has that duty"
+  role = each(Role.washer, Role.planner, Role.manager)
+  expect broken_rule(role, db => db.split_rewash(role)) is none
+  by_them = Stage.replaced(Replacement { first: 5, last: 6, stamp: stamp_of(role) })
+  by_inspector = Stage.replaced(Replacement { first: 5, last: 6, stamp: stamp_of(:inspector) })
+  expect broken_rule(role, db => db.set_stage(2, by_them)) == rule
+  expect broken_rule(role, db => db.set_stage(4, by_inspector)) == rule
+  expect broken_rule(:inspector, db => db.set_stage(4, by_inspector)) == rule
+
+  var later = sample_state()
+  later.split_rewash(role)
+  expect broken_rule_from(later, role, db => db.set_stage(4, :waiting)) == rule
+  expect broken_rule_from(later, role, db => db.batches.remove(4)) == rule
+  expect broken_rule_from(later, :inspector, db => { _ = db.add_batch(db.find_batch(5)) }) == rule
+}
+
+test "pairs that are combined or split keep their order and their wash" {
+  broken = broken_rule(:washer, db => {
+    db.split_rewash(:washer)
+    match each(0..8) {
+      0 => db.edit_batch(6, batch => { batch.wash = 1 })
+      1 => {
+        for number in [5, 6] {
+          db.edit_batch(number, batch => { batch.wash = 1 })
+        }
+      }
+      2 => db.edit_batch(6, batch => { batch.order = 102 })
+      3 => db.edit_batch(6, batch => { batch.replaces = [1] })
+      4 => db.set_stage(4, :waiting)
+      5 => db.set_stage(1, db.find_batch(4).stage)
+      6 => db.history.remove((101, 2))
+      else => { _ = db.add_batch(db.find_batch(6)) }
+    }
+  })
+
+  expect broken == "pairs that are combined or split keep their order and their wash"
+}
+
+test "a split can't lose a pair, even if its order's figures follow" {
+  figures_follow = each(true, false)
+  broken = broken_rule(:planner, db => {
+    _ = db.split(tx_of(:planner), Chosen { number: 1, pairs: 30 }, 20)
+    db.edit_batch(6, batch => { batch.pairs = 9 })
+    if figures_follow { db.add_received(101, -1) }
+  })
+
+  if figures_follow {
+    expect broken == history_rule
+  } else {
+    expect broken == "an order's figures are what its batches add up to"
+  }
+}

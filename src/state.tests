@@ -12,6 +12,8 @@ type Step =
   | wash(pick: Pick)
   | inspect(pick: Pick, rewashed: Few, spoiled: Few)
   | wash_and_inspect(pick: Pick, rewashed: Few, spoiled: Few)
+  | combine(pick: Pick, gap: Few, has_third: Bool)
+  | split(pick: Pick, extra_pairs: Few)
 
 type Fate = dirty | washed | passed | spoiled
 
@@ -77,6 +79,32 @@ fn Model.inspect(edit self, batch: Int, rewashed: Int, spoiled: Int) -> Bool {
   true
 }
 
+fn Model.combine(edit self, batches: [Int]) -> Bool {
+  if Set.of(batches).size < batches.size { return false }
+  if batches.any(batch => @in_batch(batch, :dirty) == 0) { return false }
+  heap = @pairs.filter(pair => batches.has(pair.batch))
+  if heap.any(pair => pair.washes != heap[0].washes) { return false }
+  @batch_count += 1
+  for edit pair in @pairs {
+    if batches.has(pair.batch) { pair.batch = @batch_count }
+  }
+
+  true
+}
+
+fn Model.split(edit self, batch: Int, size: Int) -> Bool {
+  if size >= @in_batch(batch, :dirty) { return false }
+  var moved = 0
+  for edit pair in @pairs {
+    if pair.batch != batch { continue }
+    if moved % size == 0 { @batch_count += 1 }
+    pair.batch = @batch_count
+    moved += 1
+  }
+
+  true
+}
+
 // ## Both together
 
 type Day { db: State = State {}, model: Model = Model {} }
@@ -119,6 +147,19 @@ fn Day.inspect(edit self, batch: Int, rewashed: Few, spoiled: Few) {
 // The newest batches are the likeliest to be picked, so that pairs often reach their last wash.
 fn Day.picked(self, pick: Pick) -> Int { @model.batch_count - pick / 3 }
 
+fn Day.chosen(self, number: Int) -> Chosen {
+  Chosen { number, pairs: @db.batches.get(number)?.pairs else 1 }
+}
+
+// Each unfinished pair's batch, and how many washes it has had.
+fn State.unfinished_pairs(self) -> List<(Int, Int)> {
+  @batches.all().to_list().flat_map(((number, batch)) => match batch.stage {
+    :waiting => List.filled(batch.pairs, (number, batch.wash - 1))
+    :washed(_) => List.filled(batch.pairs, (number, Int(batch.wash)))
+    else => List<(Int, Int)>()
+  })
+}
+
 fn Day.take_step(edit self, step: Step) {
   match step {
     :receive(extra) => {
@@ -144,6 +185,17 @@ fn Day.take_step(edit self, step: Step) {
       @wash(@picked(pick))
       @inspect(@picked(pick), rewashed, spoiled)
     }
+    :combine(pick, gap, has_third) => {
+      var batches: List<Int> = [@picked(pick), @picked(pick) - gap]
+      if has_third { batches.push(@picked(pick) - 2) }
+      chosen = batches.map(batch => @chosen(batch))
+      expect @db.accepts(db => { _ = db.combine(manager(), chosen) }) == @model.combine(batches)
+    }
+    :split(pick, extra) => {
+      choice = @chosen(@picked(pick))
+      expect @db.accepts(db => { _ = db.split(manager(), choice, 1 + extra) })
+        == @model.split(choice.number, 1 + extra)
+    }
   }
 }
 
@@ -155,6 +207,8 @@ test "an order's figures are what following each pair gives" (steps: List<Step>)
   for step in steps {
     day.take_step(step)
     expect day.model.pairs.all(pair => pair.washes <= day.model.wash_limit)
+    unfinished = day.model.pairs.filter(pair => pair.fate is :dirty | :washed)
+    expect day.db.unfinished_pairs() == unfinished.map(pair => (pair.batch, pair.washes)).sorted()
     expect day.db.find_order(101).tally == Tally {
       received: day.model.pairs.size,
       passed: day.model.with_fate(:passed),

@@ -3,54 +3,11 @@
 // one batch on its real cores and a recount race one for another, and checks the figures and a
 // changed name after killing it.
 import assert from "node:assert/strict";
-import { spawn } from "node:child_process";
-import { once } from "node:events";
-import { mkdtempSync, rmSync } from "node:fs";
-import { tmpdir } from "node:os";
-import { join } from "node:path";
-import { setTimeout as sleep } from "node:timers/promises";
-
-const { PROGRAM, URL } = process.env;
-const manager = { email: "manager@example.com", password: "a-long-password" };
-const folder = mkdtempSync(join(tmpdir(), "laundry-"));
-let server;
-let cookie = "";
-
-async function start() {
-  const settings = { ADMIN_EMAIL: manager.email, ADMIN_PASSWORD: manager.password };
-  server = spawn(PROGRAM, { cwd: folder, env: { ...process.env, ...settings }, stdio: "ignore" });
-  for (let tries = 0; tries < 600; tries++) {
-    if (await fetch(`${URL}/healthz`).then((reply) => reply.ok, () => false)) return;
-    await sleep(100);
-  }
-  throw new Error("the server didn't start");
-}
-
-async function kill() {
-  if (server.kill("SIGKILL")) await once(server, "exit");
-}
-
-function post(name, body) {
-  const headers = { "content-type": "application/json", origin: URL, cookie };
-  return fetch(`${URL}/_calls/${name}`, { method: "POST", headers, body: JSON.stringify(body) });
-}
-
-async function call(name, body = {}) {
-  const reply = await post(name, body);
-  const text = await reply.text();
-  assert.equal(reply.status, 200, `${name}: ${text}`);
-  return JSON.parse(text);
-}
-
-async function wash(number) {
-  await call("floor/start_wash", { number });
-  const { progress } = (await call("floor/one", { number })).batch;
-  await call("floor/finish_wash", { seen: { batch: number, started_at: progress.washing.at } });
-}
+import { call, cleanUp, kill, post, signIn, start, wash } from "./support/server.mjs";
 
 try {
   await start();
-  cookie = (await post("account/sign_in", manager)).headers.get("set-cookie").split(";")[0];
+  await signIn();
   for (let i = 0; i < 10; i++) {
     const terms = { customer: "é".repeat(80), style: "Slim", required: 999_990, wash_limit: 20 };
     await call("orders/enter", { order: { terms, delivery: { pairs: 1_000_000, batch_size: 5_000 } } });
@@ -90,6 +47,5 @@ try {
   assert.equal((await call("floor/one", { number: 201 })).batch.pairs, 4_999);
   assert.equal((await call("account/me")).name, name);
 } finally {
-  await kill();
-  rmSync(folder, { recursive: true });
+  await cleanUp();
 }

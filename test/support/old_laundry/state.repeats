@@ -1,0 +1,1 @@
+nўrгЎAX%YкѕЉ>пI{це[?KъЎщxUА–uZё

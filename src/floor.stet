@@ -164,6 +164,11 @@ export mutation divide(
 
 export mutation combine(edit db: State, edit tx: Tx, chosen: List<Chosen>) -> Regrouping {
   claim succeeds == (old db).allows_combining(old tx, chosen)
+  claim if succeeds {
+    pairs = chosen.sum(choice => Int(choice.pairs))
+    result.from == chosen.map(choice => choice.number)
+      and db.has_regrouped(old db, old tx, result, pairs, pairs)
+  }
 
   db.combine(tx, chosen)
 }
@@ -175,6 +180,10 @@ export mutation split_batch(
   batch_size: Pairs,
 ) -> Regrouping {
   claim succeeds == (old db).allows_splitting(old tx, choice, batch_size)
+  claim if succeeds {
+    result.from == [choice.number]
+      and db.has_regrouped(old db, old tx, result, choice.pairs, batch_size)
+  }
 
   db.split(tx, choice, batch_size)
 }

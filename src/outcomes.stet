@@ -192,6 +192,59 @@ pub spec fn State.has_divided(self, before: State, number: Int, split: Split, no
     and identical(@names, before.names)
 }
 
+// ## Combining and splitting
+
+// Whether just the batches that `made` names have been replaced, by new ones of the same order and
+// wash. Those hold `pairs` between them, and each is as full as it can be.
+pub spec fn State.has_regrouped(
+  self,
+  before: State,
+  tx: Tx,
+  made: Regrouping,
+  pairs: Int,
+  batch_size: Int,
+) -> Bool {
+  lead = @batches.row(made.first) else return false
+  rest = pairs - (made.last - made.first) * batch_size
+  stamp = Stamp { by: tx.user_id, at: tx.now }
+  stage = Stage.replaced(Replacement { first: made.first, last: made.last, stamp })
+  rows_fit = every number: Int {
+    if made.first <= number <= made.last {
+      before.batches.row(number) is none
+        and is_part_of(
+          @batches.row(number),
+          lead,
+          if number < made.last { batch_size } else { rest },
+        )
+    } else if made.from.has(number) {
+      before.batches.row(number) is some(was)
+        and (was.order, was.wash) == (lead.order, lead.wash)
+        and was.queued_at >= lead.queued_at
+        and @batches.row(number) == Batch { ..was, stage }
+    } else {
+      identical(@batches.row(number), before.batches.row(number))
+    }
+  }
+
+  keeps_place = any number in made.from { before.batches.row(number)?.queued_at == lead.queued_at }
+  (made.first, made.last) == (before.last_batch_number + 1, @last_batch_number)
+    and made.first <= made.last
+    and 1 <= rest <= batch_size
+    and lead.replaces == made.from
+    and rows_fit
+    and keeps_place
+    and has_gained(before.orders.row(lead.order), @orders.row(lead.order), 0)
+    and @has_amended_only(before, tx, lead.order, :regrouped(made))
+}
+
+// Whether a batch is waiting with this many pairs, and is otherwise like `whole`.
+spec fn is_part_of(row: Batch?, whole: Batch, pairs: Int) -> Bool {
+  row is some(batch)
+    and whole.stage is :waiting
+    and batch.pairs == pairs
+    and batch == Batch { ..whole, pairs: batch.pairs }
+}
+
 // ## A manager's change
 
 pub spec fn State.has_renamed(self, before: State, id: Text, name: UserName) -> Bool {

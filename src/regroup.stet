@@ -10,8 +10,11 @@ spec fn State.is_as_shown(self, choice: Chosen) -> Bool {
 }
 
 pub spec fn State.allows_combining(self, tx: Tx, chosen: [Chosen]) -> Bool {
-  may(tx, :regroup)
-    and 2 <= chosen.size <= 200
+  may(tx, :regroup) and @can_combine(chosen)
+}
+
+spec fn State.can_combine(self, chosen: [Chosen]) -> Bool {
+  2 <= chosen.size <= 200
     and chosen.all_distinct(choice => choice.number)
     and @batches.row(chosen[0].number) is some(first)
     and every choice in chosen {
@@ -28,8 +31,23 @@ pub spec fn State.allows_splitting(self, tx: Tx, choice: Chosen, batch_size: Pai
 // ## The changes
 
 pub fn State.combine(edit self, tx: Tx, chosen: [Chosen]) -> Regrouping {
+  claim succeeds == (old self).allows_combining(tx, chosen)
+
   permit(tx, :regroup)
+  whole = @combination_of(chosen)
+  @regroup(tx, whole, whole.pairs)
+}
+
+fn State.combination_of(self, chosen: [Chosen]) -> Batch {
+  claim succeeds == @can_combine(chosen)
+  claim if succeeds {
+    @can_give_way_to(result)
+      and result.replaces == chosen.map(choice => choice.number)
+      and result.pairs == chosen.sum(choice => Int(choice.pairs))
+  }
+
   has_repeats = Set.of(chosen.map(choice => choice.number)).size != chosen.size
+  prove has_repeats != chosen.all_distinct(choice => choice.number)
   if chosen.size < 2 or chosen.size > max_combined or has_repeats {
     fail calls.invalid("Choose from 2 to {max_combined} different batches.")
   }
@@ -43,8 +61,7 @@ pub fn State.combine(edit self, tx: Tx, chosen: [Chosen]) -> Regrouping {
     fail calls.invalid("Batches on different washes can't be combined.")
   }
 
-  pairs = chosen.sum(choice => Int(choice.pairs))
-  @regroup(tx, @successor(chosen, batches, pairs), pairs)
+  @successor(chosen, batches, chosen.sum(choice => Int(choice.pairs)))
 }
 
 pub fn State.split(edit self, tx: Tx, choice: Chosen, batch_size: Pairs) -> Regrouping {
@@ -61,6 +78,12 @@ pub fn State.split(edit self, tx: Tx, choice: Chosen, batch_size: Pairs) -> Regr
 // Changes take effect one at a time, so of two people who choose a batch together, the second finds
 // that it has changed.
 fn State.find_chosen(self, chosen: [Chosen]) -> List<Batch> {
+  claim succeeds == every choice in chosen { @is_as_shown(choice) }
+  claim if succeeds {
+    result.size == chosen.size
+      and every i in 0..chosen.size { @batches.row(chosen[i].number) == result[i] }
+  }
+
   changed = chosen.filter(choice => {
     batch = @batches.get(choice.number) else return true
     batch.stage is not :waiting or batch.pairs != choice.pairs
@@ -102,17 +125,98 @@ fn State.noted_divisions(self, batch: Batch) -> List<Int> {
   if has_note { [parent] } else { [] }
 }
 
-// Loads `whole` into new batches as a delivery is, in place of those that it replaces.
+// Empties the batches that `whole` replaces into one heap, and loads that as a delivery is. Each
+// pass of the loops only moves pairs from one batch to another, so the order's figures stay right.
 fn State.regroup(edit self, tx: Tx, whole: Batch, batch_size: Pairs) -> Regrouping {
-  first = @last_batch_number + 1
-  for pairs in Delivery { pairs: whole.pairs, batch_size }.batch_sizes() {
-    _ = @add_batch(Batch { ..whole, pairs })
+  proved require @can_give_way_to(whole)
+  claim succeeds
+  claim if succeeds {
+    identical(result.from, whole.replaces)
+      and @has_regrouped(old self, tx, result, whole.pairs, batch_size)
   }
 
-  stage = Stage.replaced(Replacement { first, last: @last_batch_number, stamp: stamp(tx) })
-  for number in whole.replaces { @batches.put(number, Batch { ..@find_batch(number), stage }) }
+  if whole.wash > @find_order(whole.order).highest_wash {
+    panic("an order records its highest wash")
+  }
 
-  regrouping = Regrouping { from: whole.replaces, first, last: @last_batch_number }
+  count = Delivery { pairs: whole.pairs, batch_size }.batch_count()
+  (first, last) = (@last_batch_number + 1, @last_batch_number + count)
+  if @batches.has(first) { panic("a batch's number is never used twice") }
+  @last_batch_number = first
+
+  stage = Stage.replaced(Replacement { first, last, stamp: stamp(tx) })
+  var heaped = 0
+  for done, number in whole.replaces {
+    invariant heaped == (old self).pairs_in(whole.replaces[..done])
+    invariant if done == 0 {
+      @batches.row(first) is none
+    } else {
+      is_part_of(@batches.row(first), whole, heaped)
+    }
+
+    invariant every other: Int {
+      if whole.replaces[..done].has(other) {
+        (old @batches).row(other) is some(was) and @batches.row(other) == Batch { ..was, stage }
+      } else {
+        other == first or identical(@batches.row(other), (old @batches).row(other))
+      }
+    }
+
+    batch = @find_batch(number)
+    prove batch.stage is :waiting
+      and batch.order == whole.order
+      and batch.wash == whole.wash
+      and number != first
+    heaped += batch.pairs
+    @batches.put(number, Batch { ..batch, stage })
+    @batches.put(first, Batch { ..whole, pairs: heaped })
+  }
+
+  spec emptied = self
+  for full in first..last {
+    invariant is_part_of(@batches.row(full), whole, heaped)
+    invariant @last_batch_number == full and heaped == whole.pairs - (full - first) * batch_size
+    invariant every number: Int {
+      if first <= number <= full {
+        (old @batches).row(number) is none
+          and is_part_of(
+            @batches.row(number),
+            whole,
+            if number < full { batch_size } else { heaped },
+          )
+      } else {
+        identical(@batches.row(number), emptied.batches.row(number))
+      }
+    }
+
+    heaped -= batch_size
+    @batches.put(full, Batch { ..whole, pairs: batch_size })
+    _ = @add_batch(Batch { ..whole, pairs: heaped })
+  }
+
+  regrouping = Regrouping { from: whole.replaces, first, last }
   @record(tx, whole.order, :regrouped(regrouping))
   regrouping
+}
+
+spec fn State.pairs_in(self, numbers: [Int]) -> Int {
+  numbers.sum(number => @batches.row(number)?.pairs else 0)
+}
+
+// Whether the batches that `whole` replaces are waiting for its wash, and hold just its pairs.
+spec fn State.can_give_way_to(self, whole: Batch) -> Bool {
+  are_alike = every number in whole.replaces {
+    @batches.row(number) is some(batch)
+      and batch.stage is :waiting
+      and (batch.order, batch.wash) == (whole.order, whole.wash)
+      and batch.queued_at >= whole.queued_at
+  }
+
+  keeps_place = any number in whole.replaces { @batches.row(number)?.queued_at == whole.queued_at }
+  are_alike
+    and keeps_place
+    and whole.stage is :waiting
+    and whole.replaces.all_distinct(number => number)
+    and @pairs_in(whole.replaces) == whole.pairs
+    and @open_order_row(whole.order) is not none
 }

@@ -190,3 +190,28 @@ test "on a phone, 200 batches are combined and split again in a few presses" {
     }
   })
 }
+
+test "a washer who closes a dialog while its press is on the way is still told how it ended" {
+  play(() => {
+    team = three_rewashes()
+    tab = team.washer.open_tab("/floor")
+    (is_split, is_overtaken) = (each(true, false), each(false, true))
+    if is_split {
+      tab.click("Split batch 5")
+      tab.type("Pairs per batch", "8")
+    } else {
+      choose(tab, [4, 5])
+    }
+
+    tab.set_network(:late_request(2s))
+    tab.click(if is_split { "Split the batch" } else { "Combine them" })
+    tab.press("escape")
+    if is_overtaken { team.split(5, 10) }
+    wait(10s)
+    if is_overtaken {
+      expect tab.has_text(css("body"), "since batch 5 has changed")
+    } else {
+      expect tab.has_text(css(".toast"), if is_split { "batches 7 to 9" } else { "batch 7" })
+    }
+  })
+}

@@ -48,8 +48,9 @@
 - Within an order, the floor lists the batches that have had the most washes first, then the longest queued, and then the lowest number. Batches that a search finds by a number come before them.
 - From 2 to 200 waiting batches of one open order, all on the same wash, can be combined into one. A waiting batch can be split at any size below its own, and is loaded as a delivery is, into 200 batches at most.
 - The new batches take the next numbers, and whoever made them is told those. They're ordinary batches, on the same wash as the old ones, and queued since the earliest of them.
-- Each new batch shows every note that the old ones showed, once, with the number of the batch whose division it came from. Pairs that are sent back again carry only the new note.
-- A replaced batch keeps its screen, which says who replaced it and when, and links to the new batches, or shows one as removed. Those link back. A late Start for it says where the pairs went.
+- The dialogs for combining and splitting keep the batches and sizes that they opened with. After a refusal because one has changed, they show the present ones, and can be pressed again. The message with the new numbers stays until it's dismissed.
+- Each new batch shows every note that the old ones showed, once, with the number of the batch whose division it came from. Pairs that are sent back again carry only the new note. The floor shows the first three notes, and links to the rest.
+- A replaced batch keeps its screen, which says who replaced it and when, and links to the new batches, or shows one as removed. Those link back. A late Start for it names the batches that its pairs went straight into, even if those have since been replaced too.
 - Searching the floor for a replaced batch finds the undivided ones that took its place, through any number of combinings and splits, but not past a division.
 - A search takes a number alone or with its label, as in "Batch 7" on the floor, or "Order 101" there and in All orders.
 - An inspector's empty box means 0, and `08` is a count. So is `1,200`, unless the browser's language uses a comma for decimals. A box that holds anything but a count keeps it, and says what's wanted. Until it's retyped, its own plus and minus, every "The rest" and "Divide the batch" are disabled, and the form doesn't say how many are left or what the order will have to spare.

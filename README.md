@@ -10,17 +10,20 @@ Open http://127.0.0.1:8081 and sign in. That account is a manager, who can do ev
 
 If a batch was miscounted, a planner can recount it from its screen, before its first wash or while it waits for its first inspection. A rewash can't be recounted, so count a pair that's missing from one as spoiled.
 
+To fit the machines, a washer, a planner or a manager can press Split beside a waiting batch on the floor, or "Combine batches" under its order. The new batches get new numbers, and searching the floor for an old one finds them.
+
 Managers can demote or disable each other, and change anyone's name with the pencil on People. [NOTES.md](NOTES.md) has the rules, and who may do what.
 
 ## What's proved
 The proofs are about the server and the arithmetic in share/, and stop short of the screens. They take Stet's store and sign-in on trust, and say nothing of a call that panics.
 
 **No mutation breaks these,** even one that's added later. The server also checks them on every change. Rows that another release saved are only checked when this one first starts, and only for their figures, washes and batch numbers.
-- An order's received, passed, spoiled and unfinished pairs are each what its batches add up to.
+- An order's received, passed, spoiled and unfinished pairs are each what its batches add up to, leaving out those that were combined or split. So the batches that are waiting, in a machine or waiting for an inspector hold just as many pairs as are unfinished.
 - A batch is divided only after its wash, and only once. Pairs that go back are all in one new batch of the same order, one wash further on.
+- Only a waiting batch is combined or split, and it never changes again. The batches that replace it are new, and have its order and its wash. The order's terms and figures stay as they are, and its history gains one line, which names just those batches.
 - No batch is past the highest wash that its order records.
 - No order is removed, and no batch's number is used twice, even after a recount has removed the batch.
-- Only a planner enters, changes or closes an order, only a washer starts or finishes a wash, and only an inspector divides a batch. A manager may do them all. Nothing is recorded under another person's account.
+- Only a planner enters, changes or closes an order, only a washer starts or finishes a wash, only one of those two combines or splits batches, and only an inspector divides a batch. A manager may do them all. Nothing is recorded under another person's account.
 - Only a manager changes or removes a name.
 - A batch's count is only changed by a planner or a manager, and never while it's in a machine, once it's divided or if it's a rewash. A washed batch isn't removed, and keeps its washer and time.
 - A closed order's terms, figures and batches stay as they are, and it gains no batch.
@@ -30,9 +33,11 @@ The proofs are about the server and the arithmetic in share/, and stop short of 
 - A new order has the terms and the number of pairs that were entered. A delivery adds just its pairs, in full batches and one more for what's left.
 - An edit changes just the terms, a recount just that batch and the pairs received and unfinished, and closing or reopening just that.
 - A wash moves just its batch. A division has the inspector's counts and note, and a second one is refused.
+- Combining replaces just the chosen batches, with one that holds all their pairs. A split replaces just its batch, with full ones and one more for what's left. The new batches take the next numbers, which are the ones in the reply, and are queued since the earliest of the old ones.
 - No division makes an order short unless it's marked as confirmed. That the screen asks the inspector first is only tested.
 - A wash is only finished or put back if it's the one that the washer was shown. An order is only closed or reopened if it's still as the planner saw it.
 - Starting, putting back, finishing and dividing are accepted exactly when the person's duty, the batch's stage, the order's being open, the counts, the wash limit and any confirmation allow it, unless the press was for an earlier wash. That's proved of the exports that the page calls.
+- Combining and splitting are accepted exactly when the person has that duty, the order is open, and each chosen batch is waiting and is the size that the request says. Combining also takes from 2 to 200 different batches of one order and one wash, and a split has to make from 2 to 200. That the page sends the sizes that it showed, and that a refusal names the batch that changed, are only tested.
 - The functions that make a planner's changes likewise accept all that's allowed. That their exports refuse nothing else, apart from a screen that's out of date, is only tested.
 
 **A manager's changes on People.**
@@ -43,7 +48,7 @@ The proofs are about the server and the arithmetic in share/, and stop short of 
 - Anyone with a role gets the board. It has every open order once, with its saved terms and figures, and no others.
 - Filled orders come last. Otherwise those with the fewest to spare come first, then those due first, with undated ones last, and then the oldest.
 - The count of short orders is the number on the board that couldn't be filled even if all that's unfinished passed.
-- The floor has the board's orders in the same order. Each has all its undivided batches once, with their saved pairs, wash and stage, and the most washed first. An order's or a batch's own screen gets its saved figures too. That these three answer at all is only tested.
+- The floor has the board's orders in the same order. Each has all its batches that aren't divided or replaced, once, with their saved pairs, wash and stage. The most washed come first, then the longest queued, and then the lowest number. An order's or a batch's own screen gets its saved figures too. That these three answer at all is only tested.
 - A newcomer's request about orders or batches is refused, in the same words whatever the laundry holds. That covers the exports listed in src/privacy.stet, and not how long they take.
 
 **The arithmetic is right.**
@@ -57,19 +62,21 @@ The proofs are about the server and the arithmetic in share/, and stop short of 
 ## What's only tested
 - Everything that the screens show and send, including that they work out each order's standing from the right figures.
 - That no button drops a typed count or takes a typo for 0, and that the counts sent to the server are those in the inspector's boxes. Random typing and pressing is compared with a model of the boxes, on a first wash, on a last one, while a planner changes the limit or recounts the batch, and across links and reloads. The model also says when the message about a wrong total is shown.
-- Searching, the table of all the orders, the lists of batches and history on an order's screen, and the names, times and notes that are shown.
+- Which notes a combined or split batch carries, the links between old and new batches, and that "Wash by wash" stays as it was.
+- That a laundry saved before there was combining or splitting still opens. test/support/old_laundry is one.
+- Searching, including for a replaced batch, the table of all the orders, the lists of batches and history on an order's screen, and the names, times and notes that are shown.
 - Whole days of work, which are drawn at random and compared with a model that follows each pair.
-- Inspectors or managers who submit together, a recount that arrives with a division, lost replies, screens that are out of date, crashes and restarts.
+- Inspectors or managers who submit together, a recount that arrives with a division, a combining that arrives with a Start, a split or another combining, lost replies, screens that are out of date, crashes and restarts.
 - That only a manager invites people, gives out roles or sees an email address, and that a visitor learns nothing about the orders.
 
 `stet test --scripts` runs it all, and needs Chromium for some tests. A page takes every open batch at once, which is tested with 2,000 of them, on the built server and in Chromium. Timed by hand on an eight-core machine, with all 2,000 drawn, the floor took about 2 seconds to open and up to 0.3 seconds to show a press. It hasn't been timed on a real phone. With Chromium slowed four times to stand in for one, it opened in about 1 second with all 2,000 waiting, 4 with 200 in the machines, and 20 with all 2,000 in them.
 
 ## Finding your way
 - share/ has the arithmetic that both sides use. Start with tally.stet and split.stet.
-- src/records.stet has the saved rows, src/rules.stet the rules on them, and src/access.stet who may do what. planning.stet and floor_work.stet make the changes, and orders.stet, floor.stet and order_book.stet are what the page calls. outcomes.stet says what each change should save, for the proofs.
+- src/records.stet has the saved rows, src/rules.stet the rules on them, and src/access.stet who may do what. planning.stet, floor_work.stet and regroup.stet make the changes, and orders.stet, floor.stet and order_book.stet are what the page calls. outcomes.stet says what each change should save, for the proofs.
 - site/src/ has the page, with a file for each screen.
 
-The page uses Stet's look, data table, dialogs, drafts, menus, toasts and tooltips. It leaves out extra/sortable, since the order of work is calculated and batches aren't dragged; extra/tree_view, since a batch has at most one rewash, so its family is a line; and widgets/tabs, since a wide screen shows all three lanes at once.
+The page uses Stet's look, data table, dialogs, drafts, menus, toasts and tooltips. It leaves out extra/sortable, since the order of work is calculated and batches aren't dragged; extra/tree_view, since a combined batch comes from several, and a tree would show it more than once; combobox's MultiSelect, since batches to combine are ticked with a thumb and not typed for; and widgets/tabs, since a wide screen shows all three lanes at once.
 
 ## Putting it online
 Stet's pages are experimental. After changing a saved type, run `stet accept` and commit saved/.

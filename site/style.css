@@ -60,6 +60,7 @@
 
 @media (width < 48rem) {
   .shell > header nav { background: var(--denim) }
+  .toasts { --toasts-inset: auto 1rem 4.5rem auto }
   .doorway { grid-template-columns: 1fr; align-content: start }
   .doorway > aside { padding: 2.5rem }
 }

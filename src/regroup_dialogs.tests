@@ -179,6 +179,7 @@ test "on a phone, 200 batches are combined and split again in a few presses" {
     expect waiting(tab) == ["Batch 202 5 pairs", "Batch 203 1,995 pairs"]
 
     // The message stays, and mustn't cover the way to the other screens.
+    expect not tab.bounding_box(css(".toast")).overlaps(tab.bounding_box(css("nav")))
     for screen in ["All orders", "Floor"] { tab.click(screen) }
     tab.click("Split batch 203")
     tab.type("Pairs per batch", "10")

@@ -1,18 +1,21 @@
 # Notes
 
+## Open questions
+- Should a washer be able to run a batch again on its last wash? The ticket for "Run again" doesn't mention the wash limit. Rule 2 does, so for now they can't, unless a planner raises the limit first.
+
 ## Rules that always hold
 
 ### The pairs
-1. An order's passed, spoiled and unfinished pairs add up to the number received, and each of those figures is what its batches add up to, leaving out those that were replaced.
-2. No batch goes back beyond its order's wash limit, even if the limit is changed later. The limit counts the first wash, so a limit of 3 is one wash and two rewashes.
+1. An order's passed, spoiled and unfinished pairs add up to the number received, and each of those figures is what its batches add up to, with no pair counted twice.
+2. No batch goes back or is run again beyond its order's wash limit, even if the limit is changed later. The limit counts the first wash, so a limit of 3 is one wash and two rewashes.
 3. A batch is divided only once, and only after its wash, even if two inspectors submit together. A saved division isn't corrected or changed, even by a recount that arrives with it.
 4. Dividing a batch accounts for every pair in it. The inspector enters all three counts, and they have to add up to the batch as it is when they arrive.
-5. Pairs that are sent back form one new batch, which carries their wash count.
+5. Pairs that an inspector sends back form one new batch, which carries their wash count.
 6. An order can take as many more losses as it has pairs that aren't spoiled, less the number required. When that falls below zero, everyone is warned that it can't be filled.
 7. The tightest orders come first, which are those with the fewest pairs to spare. Filled orders go last.
 
 ### The people
-| | Sees the orders and batches | Enters and changes orders | Starts and finishes washes | Combines and splits batches | Divides batches | Invites people, gives out roles and changes names |
+| | Sees the orders and batches | Enters and changes orders | Starts and finishes washes, and runs batches again | Combines and splits batches | Divides batches | Invites people, gives out roles and changes names |
 |-|-|-|-|-|-|-|
 | Newcomer | | | | | | |
 | Washer | yes | | yes | yes | | |
@@ -38,17 +41,24 @@
 17. A batch that was combined or split is **replaced** for good. It can't be started, recounted, combined or split.
 18. If a chosen batch is no longer waiting when the press arrives, or isn't the size that was shown, nothing is saved, and the person is told which batch changed.
 
+### Running a batch again
+19. Running a batch again never gains or loses a pair. Its order's figures and history stay as they were.
+20. It adds just one wash, even if the press is sent twice or two washers press together.
+
 ## Other rules
 - An order is **tight** if losing one in twenty of its unfinished pairs would leave it short, and **filled** once enough have passed.
 - Orders with the same number to spare go by due date, with undated ones last, and then oldest first.
 - An order may be entered with fewer pairs than are required, or with a due date that has passed. It's overdue from the day after that date, by the reader's calendar, unless it's filled or closed.
 - Pairs are loaded into full batches, and one more for what's left. A delivery makes at most 200 batches, an order has at most 1,000,000 pairs, and a wash limit is from 1 to 20.
 - Orders are numbered from 101 and batches from 1, and no number is used twice.
-- A wash is started and then finished, by any washer. One that was started by mistake can be put back, and doesn't count. Finishing can't be undone. A press is refused if the wash that it was meant for has since been put back, even if the batch has been started again.
+- A wash is started and then finished, by any washer. One that was started by mistake can be put back, and doesn't count. Finishing can't be undone. A press is refused if the wash that it was meant for has since been put back or run again, even if the batch is in a machine. One that's made once the screen shows the next wash is for that wash.
+- A batch that's in a machine can be **run again**, unless it's on its last wash, where the button isn't offered. The washer is asked first, and their answer is for the wash that they were asked about. That wash is over, and the next one is started by them at once. The batch keeps its number, its pairs and its notes.
+- From then on it's an ordinary rewash, queued since it was run again. Putting it back leaves it waiting for the wash that was under way.
+- "Wash by wash" shows its pairs as sent back from each earlier wash, and its screen says who ran it again and when, each time. Both still do once it's divided, combined or split.
 - Within an order, the floor lists the batches that have had the most washes first, then the longest queued, and then the lowest number. Batches that a search finds by a number come before them.
 - From 2 to 200 waiting batches of one open order, all on the same wash, can be combined into one. A waiting batch can be split at any size below its own, and is loaded as a delivery is, into 200 batches at most.
 - The new batches take the next numbers, and whoever made them is told those. They're ordinary batches, on the same wash as the old ones, and queued since the earliest of them.
-- The dialogs for combining and splitting keep the batches and sizes that they opened with. After a refusal because one has changed, they show the present ones, and can be pressed again. The message with the new numbers stays until it's dismissed.
+- The dialogs for combining and splitting keep the batches and sizes that they opened with. After a refusal because one has changed, they show the present ones, and can be pressed again. The message with the new numbers stays until it's dismissed or a newer one takes its place, and is out of sight while any dialog is open.
 - Each new batch shows every note that the old ones showed, once, with the number of the batch whose division it came from. Pairs that are sent back again carry only the new note. The floor shows the first three notes, and links to the rest.
 - A replaced batch keeps its screen, which says who replaced it and when, and links to the new batches, or shows one as removed. Those link back. A late Start for it names the batches that its pairs went straight into, even if those have since been replaced too.
 - Searching the floor for a replaced batch finds the undivided ones that took its place, through any number of combinings and splits, but not past a division.

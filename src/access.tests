@@ -7,7 +7,7 @@ import ../share/regrouping { Chosen }
 import ../share/terms { Terms }
 import ./account { joined, mailed_code, signed_in }
 import ./floor { Wash }
-import ./laundry { Crew, dividing, order_for, recounting, seen_wash, whole_order }
+import ./laundry { Crew, dividing, order_for, recounting, running_again, seen_wash, whole_order }
 import ./main { play }
 import ./orders
 import ./people { invited, seen_by }
@@ -65,6 +65,10 @@ test "only a manager can tell what someone's email address is" with scenarios {
 
       _ = outsider.post_call(Server.floor.split_batch(Chosen { number: 6, pairs: 20 }, 15))
     }
+
+    manager.send(Server.floor.start_wash(2))
+    rerun = running_again(bo, 2)
+    for outsider in [copy wes, copy wes, copy bo] { _ = outsider.post_call(rerun) }
   })
 }
 
@@ -86,6 +90,7 @@ test "a newcomer can't tell that there's an order" with scenarios {
     wash = Wash { batch: 1, started_at: none }
     _ = newcomer.post_call(Server.floor.put_back(Seen.of(wash)))
     _ = newcomer.post_call(Server.floor.finish_wash(Seen.of(wash)))
+    _ = newcomer.post_call(Server.floor.run_again(Seen.of(wash)))
     (first, second) = (Chosen { number: 1, pairs: 60 }, Chosen { number: 2, pairs: 40 })
     _ = newcomer.post_call(Server.floor.combine([first, second]))
     _ = newcomer.post_call(Server.floor.split_batch(first, 30))
@@ -105,7 +110,10 @@ const for_viewers = """
   /_calls/orders/short_count /_calls/floor/work /_calls/floor/one
   """
 
-const for_washers = "/_calls/floor/start_wash /_calls/floor/put_back /_calls/floor/finish_wash"
+const for_washers = """
+  /_calls/floor/start_wash /_calls/floor/put_back /_calls/floor/finish_wash /_calls/floor/run_again
+  """
+
 const for_regrouping = "/_calls/floor/combine /_calls/floor/split_batch"
 
 // This is called for each of two users, on one server.
@@ -152,6 +160,7 @@ fn try_each_job(name: Str, team: Crew) {
   team.planner.send(Server.orders.receive(number, Delivery { pairs: 20, batch_size: 20 }))
   team.combine([batch + 1, batch + 3])
   team.split(batch + 4, 30)
+  team.run_again_and_put_back(batch + 5)
   team.close(number, true)
   team.close(number, false)
 }

@@ -6,7 +6,7 @@ import ../share/split { Note, Split }
 import ../share/terms { Pairs }
 import ./orders
 import ./ranking { Summary }
-import ./records { Stamp }
+import ./records { Batch, Stamp }
 import ./shown
 import ./shown { ShownBatch }
 import ./state { as_viewer, State, Viewer }
@@ -110,15 +110,27 @@ export mutation start_wash(edit db: State, edit tx: Tx, number: Int) {
 }
 
 // One turn in a machine. `started_at` is none if the batch isn't in one. This leaves out the
-// washer's name, which can change while the wash goes on.
-pub data Wash { batch: Int, started_at: Moment? }
+// washer's name, which can change while the wash goes on. The clock may not have moved between one
+// wash and the next, so `times_run_again` tells those apart.
+pub data Wash { batch: Int, started_at: Moment?, times_run_again: Int = 0 }
+
+fn wash_of(number: Int, batch: Batch) -> Wash {
+  Wash {
+    batch: number,
+    started_at: if batch.stage is :washing(start) { start.at } else { none },
+    times_run_again: batch.reruns.size,
+  }
+}
 
 // Whether the wash that's under way is the one that a washer was shown, and not a later one.
 spec fn is_same_wash(wash: Wash, db: State) -> Bool {
-  db.batch_row(wash.batch)?.stage is some(:washing(start)) and wash.started_at == start.at
+  db.batch_row(wash.batch) is some(batch)
+    and batch.stage is :washing(start)
+    and wash.started_at == start.at
+    and wash.times_run_again == batch.reruns.size
 }
 
-// This and `put_back` go by what the washer saw, so that a late press can't end a newer wash.
+// This and the next two go by what the washer saw, so that a late press can't end a newer wash.
 // That's compared last, since the change's own refusals say more, and a failure saves nothing.
 export mutation finish_wash(edit db: State, edit tx: Tx, seen: Seen<Wash>) {
   claim succeeds
@@ -127,8 +139,8 @@ export mutation finish_wash(edit db: State, edit tx: Tx, seen: Seen<Wash>) {
     db.has_moved(old db, seen.value.batch, :washed(Stamp { by: tx.user_id, at: tx.now }))
   }
 
-  started_at = db.finish_wash(tx, seen.value.batch)
-  seen.check_unchanged(Wash { ..seen.value, started_at })
+  was = db.finish_wash(tx, seen.value.batch)
+  seen.check_unchanged(wash_of(seen.value.batch, was))
 }
 
 export mutation put_back(edit db: State, edit tx: Tx, seen: Seen<Wash>) {
@@ -136,8 +148,25 @@ export mutation put_back(edit db: State, edit tx: Tx, seen: Seen<Wash>) {
     == ((old db).allows_ending(old tx, seen.value.batch) and is_same_wash(seen.value, old db))
   claim if succeeds { db.has_moved(old db, seen.value.batch, :waiting) }
 
-  started_at = db.put_back(tx, seen.value.batch)
-  seen.check_unchanged(Wash { ..seen.value, started_at })
+  was = db.put_back(tx, seen.value.batch)
+  seen.check_unchanged(wash_of(seen.value.batch, was))
+}
+
+export mutation run_again(edit db: State, edit tx: Tx, seen: Seen<Wash>) {
+  claim succeeds
+    == ((old db).allows_running_again(old tx, seen.value.batch)
+      and is_same_wash(seen.value, old db))
+  claim if succeeds { db.has_run_again(old db, old tx, seen.value.batch) }
+
+  // No second press for this wash can add another, or end the new one, however soon it comes.
+  claim if succeeds { not is_same_wash(seen.value, db) }
+
+  number = seen.value.batch
+  was = db.run_again(tx, number)
+  seen.check_unchanged(
+    wash_of(number, was),
+    message: "Nothing was saved, since batch {number} has already been started again. It's on wash {was.wash}.",
+  )
 }
 
 // The counts have to add up to the batch as it is now, after any recount. Its order's margin can

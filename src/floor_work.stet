@@ -7,9 +7,16 @@ pub spec fn State.allows_starting(self, tx: Tx, number: Int) -> Bool {
   may(tx, :wash) and @open_batch_row(number)?.stage is some(:waiting)
 }
 
-// A wash ends by being finished or put back.
+// A wash ends by being finished, put back or run again.
 pub spec fn State.allows_ending(self, tx: Tx, number: Int) -> Bool {
   may(tx, :wash) and @open_batch_row(number)?.stage is some(:washing(_))
+}
+
+pub spec fn State.allows_running_again(self, tx: Tx, number: Int) -> Bool {
+  @allows_ending(tx, number)
+    and @batches.row(number) is some(batch)
+    and @orders.row(batch.order) is some(order)
+    and batch.wash + 1 <= order.terms.wash_limit
 }
 
 pub spec fn State.allows_dividing(
@@ -41,26 +48,53 @@ pub fn State.start_wash(edit self, tx: Tx, number: Int) {
   @batches.put(number, Batch { ..batch, stage: :washing(stamp(tx)) })
 }
 
-// For a batch that was started by mistake. This and `finish_wash` return when the wash was started.
-pub fn State.put_back(edit self, tx: Tx, number: Int) -> Moment {
+// For a batch that was started by mistake. Each way of ending a wash returns the batch as it was.
+pub fn State.put_back(edit self, tx: Tx, number: Int) -> Batch {
   claim succeeds == (old self).allows_ending(tx, number)
 
   permit(tx, :wash)
   batch = @find_open_batch(number)
-  :washing(started) = batch.stage else fail @out_of_turn(number, batch)
+  if batch.stage is not :washing(_) { fail @out_of_turn(number, batch) }
   @batches.put(number, Batch { ..batch, stage: :waiting })
-  started.at
+  batch
 }
 
 // Any washer may finish a wash, since it can outlast the shift of the one who started it.
-pub fn State.finish_wash(edit self, tx: Tx, number: Int) -> Moment {
+pub fn State.finish_wash(edit self, tx: Tx, number: Int) -> Batch {
   claim succeeds == (old self).allows_ending(tx, number)
 
   permit(tx, :wash)
   batch = @find_open_batch(number)
-  :washing(started) = batch.stage else fail @out_of_turn(number, batch)
+  if batch.stage is not :washing(_) { fail @out_of_turn(number, batch) }
   @batches.put(number, Batch { ..batch, stage: :washed(stamp(tx)) })
-  started.at
+  batch
+}
+
+// Like any rewash, the batch is queued from when it was sent to its new wash.
+pub fn State.run_again(edit self, tx: Tx, number: Int) -> Batch {
+  claim succeeds == (old self).allows_running_again(tx, number)
+
+  permit(tx, :wash)
+  batch = @find_open_batch(number)
+  if batch.stage is not :washing(_) { fail @out_of_turn(number, batch) }
+  order = @find_order(batch.order)
+  if batch.wash >= order.terms.wash_limit {
+    fail calls.invalid(
+      "Batch {number} is already on wash {batch.wash}, and its fabric can't bear another."
+    )
+  }
+
+  wash = batch.wash + 1
+  @orders.put(batch.order, Order { ..order, highest_wash: max(order.highest_wash, wash) })
+  @batches.put(number, Batch {
+    ..batch,
+    wash,
+    queued_at: tx.now,
+    stage: :washing(stamp(tx)),
+    reruns: batch.reruns + [stamp(tx)],
+  })
+
+  batch
 }
 
 // Changes take effect one at a time, so of two inspectors who submit together, the second finds
@@ -100,6 +134,7 @@ pub fn State.divide(edit self, tx: Tx, number: Int, split: Split, note: Note, is
       queued_at: tx.now,
       replaces: [],
       notes_from: [],
+      reruns: [],
     })
 
     order.highest_wash = max(order.highest_wash, wash)

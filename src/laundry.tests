@@ -43,13 +43,25 @@ pub fn recounting(batch: Int, was: Count, now: Count) -> ExportCall<Count> {
 }
 
 pub fn seen_wash(viewer: TestClient, batch: Int) -> Seen<Wash> {
-  progress = shown_batch(viewer, batch).progress
-  Seen.of(Wash { batch, started_at: if progress is :washing(start) { start.at } else { none } })
+  ShownBatch { progress, times_run_again, .. } = shown_batch(viewer, batch)
+  started_at: Moment? = if progress is :washing(start) { start.at } else { none }
+  Seen.of(Wash { batch, started_at, times_run_again })
 }
 
 // Finishes a batch's wash as `viewer` sees it now.
 pub fn finishing(viewer: TestClient, batch: Int) -> ExportCall<()> {
   Server.floor.finish_wash(seen_wash(viewer, batch))
+}
+
+pub fn running_again(viewer: TestClient, batch: Int) -> ExportCall<()> {
+  Server.floor.run_again(seen_wash(viewer, batch))
+}
+
+// Starts a batch, runs it again and puts it back, which leaves it waiting one wash further on.
+pub fn Crew.run_again_and_put_back(self, batch: Int) {
+  @washer.send(Server.floor.start_wash(batch))
+  @washer.send(running_again(@washer, batch))
+  @washer.send(Server.floor.put_back(seen_wash(@washer, batch)))
 }
 
 pub fn Crew.wash(self, batch: Int) {
@@ -116,6 +128,15 @@ pub fn three_rewashes() -> Crew {
   team.wash_and_divide(2, 79, 20, 1, note: "Streaks")
   wait(30m)
   team.wash_and_divide(3, 92, 8, 0)
+  team
+}
+
+// Order 101 has 20 to spare. Batch 1 is in a machine and batch 2 is waiting, each with 100 pairs.
+pub fn one_in_a_machine(wash_limit: Int = 5) -> Crew {
+  team = crew()
+  order = order_for("Harbor", 180, 200, batch_size: 100, wash_limit: wash_limit)
+  _ = team.planner.send(Server.orders.enter(order))
+  team.washer.send(Server.floor.start_wash(1))
   team
 }
 

@@ -171,6 +171,29 @@ pub spec fn State.has_moved(self, before: State, number: Int, stage: Stage) -> B
     and identical(self, State { ..before, batches: @batches })
 }
 
+// Whether this batch has begun its next wash, and nothing else has changed but the highest wash
+// that its order records.
+pub spec fn State.has_run_again(self, before: State, tx: Tx, number: Int) -> Bool {
+  was = before.batches.row(number) else return false
+  now = @batches.row(number) else return false
+  earlier = before.orders.row(was.order) else return false
+  stamp = Stamp { by: tx.user_id, at: tx.now }
+  now.wash == was.wash + 1
+    and now.reruns == was.reruns + [stamp]
+    and now == Batch {
+      ..was,
+      wash: now.wash,
+      reruns: now.reruns,
+      queued_at: tx.now,
+      stage: :washing(stamp),
+    }
+    and @orders.row(was.order)
+      == Order { ..earlier, highest_wash: max(earlier.highest_wash, now.wash) }
+    and @batches.differs_only_at(before.batches, number)
+    and @orders.differs_only_at(before.orders, was.order)
+    and identical(self, State { ..before, batches: @batches, orders: @orders })
+}
+
 // The rules say what the new batch holds, and how the order's figures follow.
 pub spec fn State.has_divided(self, before: State, number: Int, split: Split, note: Note) -> Bool {
   was = before.batches.row(number) else return false

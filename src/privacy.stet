@@ -32,6 +32,7 @@ pub type Request =
   | start_wash(Int)
   | finish_wash(Seen<Wash>)
   | put_back(Seen<Wash>)
+  | run_again(Seen<Wash>)
   | divide(Int, Split, Note, Bool)
   | combine(List<Chosen>)
   | split_batch(Chosen, Pairs)
@@ -81,6 +82,7 @@ fn send(user: User, edit db: State, edit tx: Tx, request: Request) {
     :start_wash(number) => floor.start_wash(edit db, edit tx, number)
     :finish_wash(seen) => floor.finish_wash(edit db, edit tx, seen)
     :put_back(seen) => floor.put_back(edit db, edit tx, seen)
+    :run_again(seen) => floor.run_again(edit db, edit tx, seen)
     :divide(number, split, note, is_confirmed) =>
       floor.divide(edit db, edit tx, number, split, note, is_confirmed)
     :combine(chosen) => { _ = floor.combine(edit db, edit tx, chosen) }

@@ -32,9 +32,9 @@ pub type Stage =
   | divided(Division)
   | replaced(Replacement)
 
-// A batch goes through just one wash, and `wash` says which of its pairs' washes that is. Those
-// that need another go on in a new batch, which has this one as its `parent`. One that was made
-// by combining or splitting has no parent, and names the batches that it `replaces`.
+// `wash` says which of its pairs' washes a batch is on, and only goes up if it's run again. Pairs
+// that an inspector sends back go on in a new batch, which has this one as its `parent`. One that
+// was made by combining or splitting has no parent, and names the batches that it `replaces`.
 pub data Batch {
   order: Int,
   pairs: Pairs,
@@ -44,7 +44,11 @@ pub data Batch {
   stage: Stage = :waiting,
   replaces: List<Int> = [],
   notes_from: List<Int> = [],  // The divided batches whose notes it has taken over from those.
-} where (parent is none) == (wash == 1 or not replaces.is_empty()) and accounts_for(stage, pairs)
+  reruns: List<Stamp> = [],    // Each time that it was run again, oldest first.
+}
+  where reruns.size < wash
+    and (parent is none) == (wash - reruns.size == 1 or not replaces.is_empty())
+    and accounts_for(stage, pairs)
 
 pub Batch is store.Row { queued_at as "made_at" }
 
@@ -64,10 +68,11 @@ pub fn Batch.is_on_floor(self) -> Bool { @stage is :waiting | :washing(_) | :was
 
 // ## What a batch adds to each of its order's figures
 
-// Pairs that were sent back were received with an earlier batch. Those of a replaced batch are
-// counted in the new ones.
+// Pairs are counted in the batch that has their first wash, even if it's then run again. One that
+// was replaced before that wash leaves them to the new ones.
 pub fn Batch.received(self) -> Int {
-  if @wash == 1 and @stage is not :replaced(_) { @pairs } else { 0 }
+  began_dry = @wash - @reruns.size == 1
+  if began_dry and (@wash > 1 or @stage is not :replaced(_)) { @pairs } else { 0 }
 }
 
 pub fn Batch.passed(self) -> Int {

@@ -115,6 +115,7 @@ fn State.successor(self, chosen: [Chosen], batches: [Batch], pairs: Pairs) -> Ba
     queued_at: batches.map(batch => batch.queued_at).min() else panic("a batch was chosen"),
     replaces: chosen.map(choice => choice.number),
     notes_from,
+    reruns: [],
   }
 }
 
@@ -216,6 +217,7 @@ spec fn State.can_give_way_to(self, whole: Batch) -> Bool {
   are_alike
     and keeps_place
     and whole.stage is :waiting
+    and whole.reruns.is_empty()
     and whole.replaces.all_distinct(number => number)
     and @pairs_in(whole.replaces) == whole.pairs
     and @open_order_row(whole.order) is not none

@@ -166,11 +166,16 @@ fn keeps_wash_limits(before: State, after: State) -> Bool {
 // a recount has removed it.
 fn is_step(tx: Tx, was: Batch?, now: Batch?) -> Bool {
   batch = now else return was?.is_dry() == true and may(tx, :plan)
-  earlier = was else return batch.stage is :waiting and may(tx, duty_to_make(batch))
+  earlier = was
+    else return batch.stage is :waiting and batch.reruns.is_empty() and may(tx, duty_to_make(batch))
 
   // A recount, which keeps a washed batch's washer and time.
   if batch.wash == 1 and batch.stage == earlier.stage and batch.stage is :waiting | :washed(_) {
     return batch == Batch { ..earlier, pairs: batch.pairs } and may(tx, :plan)
+  }
+
+  if batch.wash != earlier.wash {
+    return may(tx, :wash) and is_rerun(earlier, batch, stamp(tx))
   }
 
   if not identical_but_for_stage(earlier, batch) { return false }
@@ -185,6 +190,18 @@ fn is_step(tx: Tx, was: Batch?, now: Batch?) -> Bool {
   }
 }
 
+// Whether a batch has stayed in its machine, with the same pairs, for just one more wash.
+fn is_rerun(was: Batch, now: Batch, done: Stamp) -> Bool {
+  was.stage is :washing(_)
+    and now.stage == :washing(done)
+    and now.wash == was.wash + 1
+    and now.reruns == was.reruns + [done]
+    and (now.order, now.pairs, now.parent, now.queued_at)
+      == (was.order, was.pairs, was.parent, done.at)
+    and now.replaces == was.replaces
+    and now.notes_from == was.notes_from
+}
+
 fn duty_to_make(batch: Batch) -> Duty {
   if not batch.replaces.is_empty() { return :regroup }
   if batch.wash == 1 { :plan } else { :inspect }
@@ -195,6 +212,7 @@ fn identical_but_for_stage(a: Batch, b: Batch) -> Bool {
       == (b.order, b.pairs, b.wash, b.parent, b.queued_at)
     and a.replaces == b.replaces
     and a.notes_from == b.notes_from
+    and a.reruns == b.reruns
 }
 
 fn carries_rewashes(before: State, after: State) -> Bool {

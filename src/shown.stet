@@ -35,6 +35,7 @@ pub data ShownBatch {
   key number: Int,
   pairs: Pairs,
   wash: Washes,
+  times_run_again: Int,
   queued_at: Moment,
   parent: Int?,
   replaces: List<Int>,
@@ -71,7 +72,7 @@ pub spec fn is_view_of(shown: ShownBatch, saved: Batch) -> Bool {
 
   same_stage
     and (shown.pairs, shown.wash, shown.parent) == (saved.pairs, saved.wash, saved.parent)
-    and shown.queued_at == saved.queued_at
+    and (shown.queued_at, shown.times_run_again) == (saved.queued_at, saved.reruns.size)
 }
 
 // Whether this is one of the order's batches, as it's saved.
@@ -99,6 +100,7 @@ pub fn batch(
     number,
     pairs: saved.pairs,
     wash: saved.wash,
+    times_run_again: saved.reruns.size,
     queued_at: saved.queued_at,
     parent: saved.parent,
     replaces: saved.replaces,

@@ -58,7 +58,11 @@ pub view BatchNotes(batch: ShownBatch) {
 // What a washer can do with this batch now.
 pub view WashButtons(batch: ShownBatch, duties: List<Duty>) {
   live started_at: Moment? = if batch.progress is :washing(start) { start.at } else { none }
-  live decision = calls.deciding_on(Wash { batch: batch.number, started_at: @started_at })
+  live decision = calls.deciding_on(Wash {
+    batch: batch.number,
+    started_at: @started_at,
+    times_run_again: batch.times_run_again,
+  })
 
   if not duties.has(:wash) { return }
   if batch.progress is :waiting(_) {

@@ -383,3 +383,66 @@ test "a split can't lose a pair, even if its order's figures follow" {
     expect broken == "an order's figures are what its batches add up to"
   }
 }
+
+// ## Running a batch again
+
+// Batch 1 is in a machine.
+fn first_started() -> State {
+  var db = sample_state()
+  db.start_wash(tx_of(:washer), 1)
+  db
+}
+
+test "a batch is only run again in its machine, by a washer, and with nothing else changed" {
+  rule = "a batch moves one step at a time, by whoever has that duty"
+  (washer, other) = (stamp_of(:washer), stamp_of(:manager))
+  expect broken_rule_from(first_started(), :washer, db => { _ = db.run_again(tx_of(:washer), 1) })
+    is none
+  broken = broken_rule_from(first_started(), :washer, db => {
+    _ = db.run_again(tx_of(:washer), 1)
+    batch = db.find_batch(1)
+    db.batches.put(
+      1,
+      each(
+        Batch { ..batch, pairs: 29 },
+        Batch { ..batch, wash: 3, reruns: [washer, washer] },
+        Batch { ..batch, reruns: [other] },
+        Batch { ..batch, stage: :washing(other) },
+        Batch { ..batch, stage: :waiting },
+        Batch { ..batch, queued_at: batch.queued_at + 1s },
+        Batch { ..batch, notes_from: [3] },
+      ),
+    )
+  })
+
+  expect broken == rule
+  for (before, role) in [(sample_state(), Role.washer), (first_started(), Role.planner)] {
+    stamp = stamp_of(role)
+    rerun = Batch { ..before.find_batch(1), wash: 2, stage: :washing(stamp), reruns: [stamp] }
+    expect broken_rule_from(before, role, db => db.batches.put(1, rerun)) == rule
+  }
+}
+
+test "the record of who ran a batch again isn't rewritten, undone or given to a new batch" {
+  var later = first_started()
+  _ = later.run_again(tx_of(:washer), 1)
+  put_back = Batch { ..later.find_batch(1), stage: :waiting }
+  broken = broken_rule_from(later, :manager, db => match each(0..3) {
+    0 => db.batches.put(1, Batch { ..put_back, reruns: [stamp_of(:manager)] })
+    1 => db.batches.put(1, Batch { ..put_back, wash: 1, reruns: [] })
+    else => { _ = db.add_batch(put_back) }
+  })
+
+  expect broken == "a batch moves one step at a time, by whoever has that duty"
+}
+
+test "a batch isn't run again for a wash that its order doesn't record" {
+  var before = sample_state()
+  before.start_wash(tx_of(:washer), 4)
+  broken = broken_rule_from(before, :washer, db => {
+    _ = db.run_again(tx_of(:washer), 4)
+    db.edit_order(order => { order.highest_wash = 2 })
+  })
+
+  expect broken == "no batch goes beyond its wash limit"
+}

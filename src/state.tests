@@ -14,6 +14,7 @@ type Step =
   | wash_and_inspect(pick: Pick, rewashed: Few, spoiled: Few)
   | combine(pick: Pick, gap: Few, has_third: Bool)
   | split(pick: Pick, extra_pairs: Few)
+  | run_again(pick: Pick, extra_times: Few, is_put_back: Bool)
 
 type Fate = dirty | washed | passed | spoiled
 
@@ -55,6 +56,16 @@ fn Model.wash(edit self, batch: Int) -> Bool {
     if pair.batch == batch {
       pair = Pair { batch, washes: pair.washes + 1, fate: :washed }
     }
+  }
+
+  true
+}
+
+// The batch is in a machine. Its pairs have had that wash, and are dirty for the next.
+fn Model.run_again(edit self, batch: Int) -> Bool {
+  if @pairs.any(pair => pair.batch == batch and pair.washes + 2 > @wash_limit) { return false }
+  for edit pair in @pairs {
+    if pair.batch == batch { pair.washes += 1 }
   }
 
   true
@@ -133,6 +144,21 @@ fn Day.wash(edit self, batch: Int) {
   expect is_accepted == @model.wash(batch)
 }
 
+fn Day.run_again(edit self, batch: Int, times: Int, is_put_back: Bool) {
+  is_started = @db.accepts(db => db.start_wash(manager(), batch))
+  expect is_started == (@model.in_batch(batch, :dirty) > 0)
+  for _ in 0..times {
+    expect @db.accepts(db => { _ = db.run_again(manager(), batch) })
+      == (is_started and @model.run_again(batch))
+  }
+
+  if is_put_back {
+    expect @db.accepts(db => { _ = db.put_back(manager(), batch) }) == is_started
+  } else {
+    expect @db.accepts(db => { _ = db.finish_wash(manager(), batch) }) == @model.wash(batch)
+  }
+}
+
 fn Day.inspect(edit self, batch: Int, rewashed: Few, spoiled: Few) {
   split = Split {
     passed: max(0, @model.in_batch(batch, :washed) - rewashed - spoiled),
@@ -196,6 +222,7 @@ fn Day.take_step(edit self, step: Step) {
       expect @db.accepts(db => { _ = db.split(manager(), choice, 1 + extra) })
         == @model.split(choice.number, 1 + extra)
     }
+    :run_again(pick, extra, is_put_back) => @run_again(@picked(pick), 1 + extra / 2, is_put_back)
   }
 }
 

@@ -165,7 +165,7 @@ export mutation run_again(edit db: State, edit tx: Tx, seen: Seen<Wash>) {
   was = db.run_again(tx, number)
   seen.check_unchanged(
     wash_of(number, was),
-    message: "Nothing was saved, since batch {number} has already been started again. It's on wash {was.wash}.",
+    message: "Nothing was saved, since that wash is no longer under way. Batch {number} is now on wash {was.wash}.",
   )
 }
 

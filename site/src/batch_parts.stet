@@ -6,6 +6,7 @@ import ../../share/regrouping { verb_for }
 import ../../src/floor { Wash }
 import ../../src/shown { Progress, ShownBatch }
 import ../../src/state { Duty }
+import ./run_again_dialog { Rerun }
 
 // Which wash a batch is on, with a drop for each wash that the fabric can bear.
 pub view WashCount(wash: Int, limit: Int) {
@@ -55,14 +56,16 @@ pub view BatchNotes(batch: ShownBatch) {
   }
 }
 
-// What a washer can do with this batch now.
-pub view WashButtons(batch: ShownBatch, duties: List<Duty>) {
-  live started_at: Moment? = if batch.progress is :washing(start) { start.at } else { none }
-  live decision = calls.deciding_on(Wash {
+// What a washer can do with this batch now. Key it by the batch's wash, or the decision would stop
+// the first Finish after someone else has run the batch again.
+pub view WashButtons(batch: ShownBatch, wash_limit: Int, duties: List<Duty>, on.run_again: Rerun) {
+  live seen = Wash {
     batch: batch.number,
-    started_at: @started_at,
+    started_at: if batch.progress is :washing(start) { start.at } else { none },
     times_run_again: batch.times_run_again,
-  })
+  }
+
+  live decision = calls.deciding_on(@seen)
 
   if not duties.has(:wash) { return }
   if batch.progress is :waiting(_) {
@@ -74,19 +77,29 @@ pub view WashButtons(batch: ShownBatch, duties: List<Duty>) {
     </button>
   }
   if batch.progress is :washing(_) {
-    <button
-      class="ghost icon"
-      aria-label="Put back batch {batch.number}"
-      data-tip="Put it back, if it was started by mistake"
-      on.click={await Server.floor.put_back(@decision.seen)}
-    >
-      <Icon name={icons.undo_2}/>
-    </button>
-    <button
-      aria-label="Finish batch {batch.number}"
-      on.click={await Server.floor.finish_wash(@decision.seen)}
-    >
-      <Icon name={icons.check}/>"Finish"
-    </button>
+    <div class="endings">
+      <button
+        class="ghost icon put-back"
+        aria-label="Put back batch {batch.number}"
+        data-tip="Put it back, if it was started by mistake"
+        on.click={await Server.floor.put_back(@decision.seen)}
+      >
+        <Icon name={icons.undo_2}/>
+      </button>
+      if batch.wash < wash_limit {
+        <button
+          aria-label="Run again batch {batch.number}"
+          on.click={on.run_again(Rerun { seen: @seen, wash: batch.wash, wash_limit })}
+        >
+          "Run again"
+        </button>
+      }
+      <button
+        aria-label="Finish batch {batch.number}"
+        on.click={await Server.floor.finish_wash(@decision.seen)}
+      >
+        <Icon name={icons.check}/>"Finish"
+      </button>
+    </div>
   }
 }

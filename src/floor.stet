@@ -8,7 +8,7 @@ import ./orders
 import ./ranking { Summary }
 import ./records { Batch, Stamp }
 import ./shown
-import ./shown { ShownBatch }
+import ./shown { ShownBatch, Signature }
 import ./state { as_viewer, State, Viewer }
 
 // The search follows an old number through the order's `regroupings`, which have the oldest first.
@@ -73,7 +73,8 @@ pub data BatchInOrder {
   batch: ShownBatch,
   order: Summary,
   is_divided_by_me: Bool,
-  removed: List<Int>,  // The batches that replaced it, and that a recount has since removed.
+  removed: List<Int>,       // The batches that replaced it, and that a recount has since removed.
+  reruns: List<Signature>,  // Each time that it was run again, oldest first.
 }
 
 export query one(user: User, db: State, number: Int) -> BatchInOrder {
@@ -97,6 +98,7 @@ export query one(user: User, db: State, number: Int) -> BatchInOrder {
     order: shown.summary(saved.order, db.order(viewer, saved.order)),
     is_divided_by_me: saved.division()?.inspected.by == user.id,
     removed: successors.filter(it => not db.has_batch(viewer, it)),
+    reruns: saved.reruns.map(stamp => shown.signature(db, stamp)),
   }
 }
 

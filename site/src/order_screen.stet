@@ -16,9 +16,6 @@ view OrderScreen(number: Int) at "/orders/{number}" in Shell {
   live terms = @order.terms
   live standing = @order.tally.standing(@terms.required)
 
-  // A replaced batch's pairs are counted in the new ones.
-  live counted = @whole.batches.filter(batch => batch.progress is not :replaced(_))
-
   <title>"Order {number}"</title>
   <header>
     <hgroup>
@@ -47,10 +44,10 @@ view OrderScreen(number: Int) at "/orders/{number}" in Shell {
       if @whole.batches.is_empty() {
         <p class="empty">"This order has no batches."</p>
       } else {
-        if not @counted.is_empty() {
+        if @whole.batches.any(batch => batch.progress is not :replaced(_)) {
           <section>
             <h2>"Wash by wash"</h2>
-            <WashFlow batches={@counted} wash_limit={@terms.wash_limit}/>
+            <WashFlow batches={@whole.batches} wash_limit={@terms.wash_limit}/>
           </section>
         }
         <section>

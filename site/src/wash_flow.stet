@@ -16,6 +16,13 @@ fn rounds_of(batches: [ShownBatch]) -> List<Round> {
   wash_count = batches.map(batch => Int(batch.wash)).max() else 0
   var rounds = List.filled_by(wash_count, i => Round { wash: i + 1 })
   for batch in batches {
+    for wash in batch.wash - batch.times_run_again..batch.wash {
+      rounds[wash - 1].pairs += batch.pairs
+      rounds[wash - 1].rewashed += batch.pairs
+    }
+
+    // From here on, a replaced batch's pairs are counted in the new ones.
+    if batch.progress is :replaced(_) { continue }
     edit round = rounds[batch.wash - 1]
     round.pairs += batch.pairs
     if batch.progress is :divided(verdict) {

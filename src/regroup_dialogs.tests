@@ -1,8 +1,9 @@
 // Combining and splitting, from the floor.
 import test_tabs { BrowserTab, css }
 import server/scenarios { wait }
+import ./account { signed_in }
 import ./floor
-import ./laundry { crew, order_for, recounting, three_rewashes, whole_order }
+import ./laundry { Crew, crew, order_for, recounting, three_rewashes, whole_order }
 import ./main { play }
 import ./orders
 
@@ -214,5 +215,72 @@ test "a washer who closes a dialog while its press is on the way is still told h
     } else {
       expect tab.has_text(css(".toast"), if is_split { "batches 7 to 9" } else { "batch 7" })
     }
+  })
+}
+
+// ## The message with the new numbers
+
+fn ten_batches() -> Crew {
+  team = crew()
+  _ = team.planner.send(Server.orders.enter(order_for("Harbor", 1000, 1200, batch_size: 120)))
+  team
+}
+
+fn split_in_half(tab: BrowserTab, batch: Int) {
+  tab.click("Split batch {batch}")
+  tab.type("Pairs per batch", "60")
+  tab.click("Split the batch")
+}
+
+fn is_clear_of_messages(tab: BrowserTab, target: Str) -> Bool {
+  box = tab.bounding_box(target)
+  not tab.bounding_boxes(css(".toasts, .toast")).any(message => message.overlaps(box))
+}
+
+test "on a phone, only the newest message stays, and it covers nothing that's needed next" {
+  play(() => {
+    team = ten_batches()
+    tab = team.washer.open_tab("/floor")
+    tab.resize(390, 664)
+    for batch in [1, 2] { split_in_half(tab, batch) }
+    wait(1m)
+    expect tab.texts(css(".toast"))
+      == ["Split batch 2 into batches 13 and 14. That's 2 batches of 60 pairs. ×"]
+    tab.scroll_by(css("html"), 0.0, 2000.0)
+    expect is_clear_of_messages(tab, "Combine batches of order 101")
+
+    choose(tab, [3, 4])
+    for target in [css("b", text: "240 pairs chosen"), "Cancel", "Combine them", css("dialog")] {
+      expect is_clear_of_messages(tab, target)
+    }
+
+    tab.click("Combine them")
+    expect tab.texts(css(".toast")) == ["Combined into batch 15, of 240 pairs. ×"]
+    expect team.on_floor().has((15, 240))
+    tab.click("Dismiss")
+    expect tab.count(css(".toast, .has-message")) == 0
+  })
+}
+
+test "the message waits for any dialog to close, even one that was open before it came" {
+  play(() => {
+    team = ten_batches()
+    team.washer.send(Server.floor.start_wash(3))
+    tab = signed_in("manager").open_tab("/floor")
+    tab.set_network(:late_request(2s))
+    split_in_half(tab, 1)
+    tab.press("escape")
+    tab.click("Run again batch 3")
+    wait(10s)
+    tab.set_network(:ok)
+    expect not tab.is_visible(css(".toast"))
+    tab.click("Cancel")
+    expect tab.has_text(css(".toast"), "batches 11 and 12")
+
+    tab.click(css(".lane-waiting h3 a"))
+    tab.click(each("Receive more", "Close"))
+    expect not tab.is_visible(css(".toast"))
+    tab.click("Cancel")
+    expect tab.has_text(css(".toast"), "batches 11 and 12")
   })
 }

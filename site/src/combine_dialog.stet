@@ -1,11 +1,11 @@
 // Where an order's waiting batches are combined, to fill a machine.
 import widgets/dialog
-import widgets/toasts
 import ../../share/regrouping { batch_changed, Chosen, max_combined }
 import ../../src/floor { Workload }
 import ../../src/shown { ShownBatch }
 import ./batch_parts { WashCount }
 import ./figures { count_of_pairs }
+import ./new_numbers
 
 fn waiting_in(load: Workload) -> List<ShownBatch> {
   load.batches.filter(batch => batch.progress is :waiting(_))
@@ -46,7 +46,7 @@ pub view CombineDialog(load: Workload, on.close) {
       fail error
     }
 
-    toasts.show("Combined into batch {made.first}, of {size}.", kind: :success, duration: 0s)
+    new_numbers.announce("Combined into batch {made.first}, of {size}.")
   }
 
   <dialog.AlertDialog aria-label="Combine batches" on.close={on.close()}>

@@ -7,6 +7,7 @@ import widgets/toasts
 import widgets/tooltips
 import ../../src/account
 import ../../src/orders
+import ./new_numbers
 import ./sign_in { SignInAgain }
 
 // Goes around every screen.
@@ -61,7 +62,7 @@ pub view Shell(children: view()) in Layout {
         </button>
       </div>
     </header>
-    <main class="flow">children()</main>
+    <main class="flow" class.has-message={new_numbers.announce.running}>children()</main>
   </div>
 }
 

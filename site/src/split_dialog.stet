@@ -1,13 +1,13 @@
 // Where a waiting batch is split, to fit a smaller machine.
 import editing { Draft }
 import widgets/dialog
-import widgets/toasts
 import ../../share/delivery { Delivery, max_batches_at_once }
 import ../../share/regrouping { batch_changed, Chosen }
 import ../../share/terms { Pairs }
 import ../../src/floor
 import ./figures { count_of_pairs }
 import ./layout { Field }
+import ./new_numbers
 import ./order_forms { describe_batches }
 
 data Loading { batch_size: Pairs }
@@ -31,7 +31,7 @@ pub view SplitDialog(choice: Chosen, on.close) {
       fail error
     }
 
-    toasts.show("{made.describe()}. That's {sizes}.", kind: :success, duration: 0s)
+    new_numbers.announce("{made.describe()}. That's {sizes}.")
   }
 
   <dialog.AlertDialog aria-label="Split a batch" on.close={on.close()}>

@@ -57,8 +57,9 @@ fn State.combination_of(self, chosen: [Chosen]) -> Batch {
     fail calls.invalid("Batches of different orders can't be combined.")
   }
 
+  // The page only asks for this if one has been run again and put back since it was listed.
   if batches.any(batch => batch.wash != batches[0].wash) {
-    fail calls.invalid("Batches on different washes can't be combined.")
+    fail calls.invalid("Batches on different washes can't be combined.").with_code(batch_changed)
   }
 
   @successor(chosen, batches, chosen.sum(choice => Int(choice.pairs)))

@@ -164,6 +164,22 @@ test "a chosen batch that someone starts isn't left out until the washer has bee
   })
 }
 
+test "a combining is refused if a chosen batch has been run again, and then shows its new wash" {
+  play(() => {
+    team = three_rewashes()
+    tab = team.planner.open_tab("/floor")
+    choose(tab, [4, 5, 6])
+    team.run_again_and_put_back(5)
+    tab.click("Combine them")
+    expect refusals(tab) == ["Batches on different washes can't be combined."]
+    expect tab.texts(css(".choices .wash-count")) == ["Wash 3 of 3", "Wash 2 of 3"]
+    expect tab.is_enabled("Choose batch 4")
+    tab.click("Choose batch 5")
+    tab.click("Combine them")
+    expect team.on_floor() == [(5, 20), (7, 20)]
+  })
+}
+
 test "on a phone, 200 batches are combined and split again in a few presses" {
   set_time_limit(2m)
   play(() => {

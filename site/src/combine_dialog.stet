@@ -80,7 +80,10 @@ pub view CombineDialog(load: Workload, on.close) {
                   type="checkbox"
                   aria-label="Choose batch {batch.number}"
                   checked={@ticked.has(batch.number)}
-                  disabled={(@chosen.first()?.wash else batch.wash) != batch.wash}
+                  disabled={
+                    not @ticked.has(batch.number)
+                      and (@chosen.first()?.wash else batch.wash) != batch.wash
+                  }
                   on.change={
                     if checked {
                       @ticked.add(batch.number)

@@ -45,6 +45,11 @@ export async function wash(number) {
   await call("floor/finish_wash", { seen: { batch: number, started_at: progress.washing.at } });
 }
 
+export async function seenWash(number) {
+  const { progress, times_run_again } = (await call("floor/one", { number })).batch;
+  return { batch: number, started_at: progress.washing.at, times_run_again };
+}
+
 export async function signIn() {
   cookie = (await post("account/sign_in", manager)).headers.get("set-cookie").split(";")[0];
 }

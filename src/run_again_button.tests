@@ -71,6 +71,9 @@ test "of two washers who are asked together, the second to confirm is refused an
       },
     )
 
+    // Nor does insisting add a wash.
+    wait(5s)
+    second.click("Run it again")
     expect shown_batch(will, 1).wash == 2
   })
 }

@@ -12,14 +12,17 @@ If a batch was miscounted, a planner can recount it from its screen, before its 
 
 To fit the machines, a washer, a planner or a manager can press Split beside a waiting batch on the floor, or "Combine batches" under its order. The new batches get new numbers, and searching the floor for an old one finds them.
 
+If a whole load is still too dark, a washer or a manager can press "Run again" beside Finish, unless it's on its last wash. The batch stays in the machine and keeps its number.
+
 Managers can demote or disable each other, and change anyone's name with the pencil on People. [NOTES.md](NOTES.md) has the rules, and who may do what.
 
 ## What's proved
 The proofs are about the server and the arithmetic in share/, and stop short of the screens. They take Stet's store and sign-in on trust, and say nothing of a call that panics.
 
 **No mutation breaks these,** even one that's added later. The server also checks them on every change. Rows that another release saved are only checked when this one first starts, and only for their figures, washes and batch numbers.
-- An order's received, passed, spoiled and unfinished pairs are each what its batches add up to, leaving out those that were combined or split. So the batches that are waiting, in a machine or waiting for an inspector hold just as many pairs as are unfinished.
-- A batch is divided only after its wash, and only once. Pairs that go back are all in one new batch of the same order, one wash further on.
+- An order's received, passed, spoiled and unfinished pairs are each what its batches add up to. Pairs are received with the batch that has their first wash, and a batch that was combined or split adds nothing to the other three. So the batches that are waiting, in a machine or waiting for an inspector hold just as many pairs as are unfinished.
+- A batch is divided only after its wash, and only once. Pairs that an inspector sends back are all in one new batch of the same order, one wash further on.
+- A batch's wash only changes when a washer or a manager runs it again in its machine. It goes up by one, the batch keeps its pairs and its order, and who did it and when is recorded and never rewritten.
 - Only a waiting batch is combined or split, and it never changes again. The batches that replace it are new, and have its order and its wash. The order's terms and figures stay as they are, and its history gains one line, which names just those batches.
 - No batch is past the highest wash that its order records.
 - No order is removed, and no batch's number is used twice, even after a recount has removed the batch.
@@ -33,10 +36,11 @@ The proofs are about the server and the arithmetic in share/, and stop short of 
 - A new order has the terms and the number of pairs that were entered. A delivery adds just its pairs, in full batches and one more for what's left.
 - An edit changes just the terms, a recount just that batch and the pairs received and unfinished, and closing or reopening just that.
 - A wash moves just its batch. A division has the inspector's counts and note, and a second one is refused.
+- Running a batch again starts its next wash, by the caller at that time. The order's figures and history stay as they are, and only the highest wash that it records may go up. The same press doesn't fit the new wash, even if the clock hasn't moved.
 - Combining replaces just the chosen batches, with one that holds all their pairs. A split replaces just its batch, with full ones and one more for what's left. The new batches take the next numbers, which are the ones in the reply, and are queued since the earliest of the old ones.
 - No division makes an order short unless it's marked as confirmed. That the screen asks the inspector first is only tested.
-- A wash is only finished or put back if it's the one that the washer was shown. An order is only closed or reopened if it's still as the planner saw it.
-- Starting, putting back, finishing and dividing are accepted exactly when the person's duty, the batch's stage, the order's being open, the counts, the wash limit and any confirmation allow it, unless the press was for an earlier wash. That's proved of the exports that the page calls.
+- A wash is only finished, put back or run again if it's the one that the request names. That the page names the one that it showed, and asks before running it again, is only tested. An order is only closed or reopened if it's still as the planner saw it.
+- Starting, putting back, finishing, running again and dividing are accepted exactly when the person's duty, the batch's stage, the order's being open, the counts, the wash limit and any confirmation allow it, unless the press was for an earlier wash. That's proved of the exports that the page calls.
 - Combining and splitting are accepted exactly when the person has that duty, the order is open, and each chosen batch is waiting and is the size that the request says. Combining also takes from 2 to 200 different batches of one order and one wash, and a split has to make from 2 to 200. That the page sends the sizes that it showed, and that a refusal names the batch that changed, are only tested.
 - The functions that make a planner's changes likewise accept all that's allowed. That their exports refuse nothing else, apart from a screen that's out of date, is only tested.
 
@@ -63,10 +67,11 @@ The proofs are about the server and the arithmetic in share/, and stop short of 
 - Everything that the screens show and send, including that they work out each order's standing from the right figures.
 - That no button drops a typed count or takes a typo for 0, and that the counts sent to the server are those in the inspector's boxes. Random typing and pressing is compared with a model of the boxes, on a first wash, on a last one, while a planner changes the limit or recounts the batch, and across links and reloads. The model also says when the message about a wrong total is shown.
 - Which notes a combined or split batch carries, the links between old and new batches, and that "Wash by wash" stays as it was.
-- That a laundry saved before there was combining or splitting still opens. test/support/old_laundry is one.
+- How "Wash by wash" counts a batch that was run again, and the list of who did that on its screen.
+- That laundries saved by earlier versions still open. test/support/old_laundry is from before combining and splitting, and washing_laundry from before "Run again".
 - Searching, including for a replaced batch, the table of all the orders, the lists of batches and history on an order's screen, and the names, times and notes that are shown.
 - Whole days of work, which are drawn at random and compared with a model that follows each pair.
-- Inspectors or managers who submit together, a recount that arrives with a division, a combining that arrives with a Start, a split or another combining, lost replies, screens that are out of date, crashes and restarts.
+- Inspectors, washers or managers who submit together, a recount that arrives with a division, a combining that arrives with a Start, a split or another combining, lost replies, screens that are out of date, crashes and restarts.
 - That only a manager invites people, gives out roles or sees an email address, and that a visitor learns nothing about the orders.
 
 `stet test --scripts` runs it all, and needs Chromium for some tests. A page takes every open batch at once, which is tested with 2,000 of them, on the built server and in Chromium. Timed by hand on an eight-core machine, with all 2,000 drawn, the floor took about 2 seconds to open and up to 0.3 seconds to show a press. It hasn't been timed on a real phone. With Chromium slowed four times to stand in for one, it opened in about 1 second with all 2,000 waiting, 4 with 200 in the machines, and 20 with all 2,000 in them.
@@ -76,7 +81,7 @@ The proofs are about the server and the arithmetic in share/, and stop short of 
 - src/records.stet has the saved rows, src/rules.stet the rules on them, and src/access.stet who may do what. planning.stet, floor_work.stet and regroup.stet make the changes, and orders.stet, floor.stet and order_book.stet are what the page calls. outcomes.stet says what each change should save, for the proofs.
 - site/src/ has the page, with a file for each screen.
 
-The page uses Stet's look, data table, dialogs, drafts, menus, toasts and tooltips. It leaves out extra/sortable, since the order of work is calculated and batches aren't dragged; extra/tree_view, since a combined batch comes from several, and a tree would show it more than once; combobox's MultiSelect, since batches to combine are ticked with a thumb and not typed for; and widgets/tabs, since a wide screen shows all three lanes at once.
+The page uses Stet's look, data table, dialogs, drafts, menus, toasts and tooltips. It leaves out extra/sortable, since the order of work is calculated and batches aren't dragged; extra/tree_view, since a combined batch comes from several, and a tree would show it more than once; combobox's MultiSelect, since batches to combine are ticked with a thumb and not typed for; and widgets/tabs, since a wide screen shows all three lanes at once. "Run again" asks in a dialog of its own, since `dialog.confirm` drops its question when the batch leaves the lane, and can't say why.
 
 ## Putting it online
 Stet's pages are experimental. After changing a saved type, run `stet accept` and commit saved/.

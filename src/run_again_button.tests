@@ -47,7 +47,7 @@ test "it's only offered to washers and managers, in a machine and before the las
     expect tab.count(css("button", text: "Run again")) == 1
     tab.click("Run again batch 1")
     tab.click("Run it again")
-    expect tab.is_visible("Finish batch 1") and not tab.is_visible("Run again")
+    expect tab.is_visible("Finish batch 1") and tab.count(css("button", text: "Run again")) == 0
   })
 }
 

@@ -48,7 +48,6 @@ pub fn newcomer_learns_nothing(
   claim result
 
   if roles.with_rank(user.role) != :newcomer or tx.role != user.role { return proof_only(true) }
-  prove tx.role is not 10 | 20 | 30 | 50
   first = refusal_of(user, edit one, edit tx, request)
   second = refusal_of(user, edit other, edit tx, request)
   proof_only(first is not none and identical(first, second))

@@ -8,7 +8,7 @@ A board for a denim laundry. Planners enter orders, washers take batches through
 
 Open http://127.0.0.1:8081 and sign in. That account is a manager, who can do every job, so you can enter an order, wash a batch and divide it straight away. Invite the others from People, or let them join and then give them a role. `stet run` prints the mail that it would send. It and the tests need Node 22.15 or later.
 
-If a batch was miscounted, a planner can recount it from its screen, before its first wash or while it waits for its first inspection. A rewash can't be recounted, so count a pair that's missing from one as spoiled.
+If a batch was miscounted, a planner can recount it from its screen, before its first wash or while it waits to be inspected after that wash. A rewash can't be recounted, and that includes a batch that was run again, so count a pair that's missing from one as spoiled.
 
 To fit the machines, a washer, a planner or a manager can press Split beside a waiting batch on the floor, or "Combine batches" under its order. The new batches get new numbers, and searching the floor for an old one finds them.
 
@@ -17,14 +17,14 @@ If a whole load is still too dark, a washer or a manager can press "Run again" b
 Managers can demote or disable each other, and change anyone's name with the pencil on People. [NOTES.md](NOTES.md) has the rules, and who may do what.
 
 ## What's proved
-The proofs are about the server and the arithmetic in share/, and stop short of the screens. They take Stet's store and sign-in on trust, and say nothing of a call that panics.
+The proofs cover the server and the arithmetic in share/. What the screens show, ask and send is only tested, and a screen may stop a press that the server would accept. The proofs take Stet's store and sign-in on trust, and say nothing of a request that fails with an internal error.
 
-**No mutation breaks these,** even one that's added later. The server also checks them on every change. Rows that another release saved are only checked when this one first starts, and only for their figures, washes and batch numbers.
-- An order's received, passed, spoiled and unfinished pairs are each what its batches add up to. Pairs are received with the batch that has their first wash, and a batch that was combined or split adds nothing to the other three. So the batches that are waiting, in a machine or waiting for an inspector hold just as many pairs as are unfinished.
+**No change to the laundry breaks these,** even a kind that's added later. The server also checks them each time. What another version saved is only checked when this one first starts, and only for its figures, washes and batch numbers.
+- An order's received, passed, spoiled and unfinished pairs are each what its batches add up to. The unfinished pairs are those in batches that are waiting, in a machine or waiting for an inspector. The server checks as it runs that passed, spoiled and unfinished add up to received.
 - A batch is divided only after its wash, and only once. Pairs that an inspector sends back are all in one new batch of the same order, one wash further on.
 - A batch's wash only changes when a washer or a manager runs it again in its machine. It goes up by one, the batch keeps its pairs and its order, and who did it and when is recorded and never rewritten.
 - Only a waiting batch is combined or split, and it never changes again. The batches that replace it are new, and have its order and its wash. The order's terms and figures stay as they are, and its history gains one line, which names just those batches.
-- No batch is past the highest wash that its order records.
+- No batch goes beyond its order's wash limit. It's proved that none is past the highest wash that its order records, and the server checks that figure against the limit as it runs.
 - No order is removed, and no batch's number is used twice, even after a recount has removed the batch.
 - Only a planner enters, changes or closes an order, only a washer starts or finishes a wash, only one of those two combines or splits batches, and only an inspector divides a batch. A manager may do them all. Nothing is recorded under another person's account.
 - Only a manager changes or removes a name.
@@ -35,25 +35,28 @@ The proofs are about the server and the arithmetic in share/, and stop short of 
 **Each of today's changes to an order or a batch saves what it was sent,** and changes no other order or batch.
 - A new order has the terms and the number of pairs that were entered. A delivery adds just its pairs, in full batches and one more for what's left.
 - An edit changes just the terms, a recount just that batch and the pairs received and unfinished, and closing or reopening just that.
-- A wash moves just its batch. A division has the inspector's counts and note, and a second one is refused.
-- Running a batch again starts its next wash, by the caller at that time. The order's figures and history stay as they are, and only the highest wash that it records may go up. The same press doesn't fit the new wash, even if the clock hasn't moved.
+- Starting, putting back or finishing a wash moves just that batch. A division has the inspector's counts and note, and a second one is refused.
+- Running a batch again starts its next wash, under the name of whoever pressed. The order's figures and history stay as they are. A second press for the same wash is refused, however soon it comes.
 - Combining replaces just the chosen batches, with one that holds all their pairs. A split replaces just its batch, with full ones and one more for what's left. The new batches take the next numbers, which are the ones in the reply, and are queued since the earliest of the old ones.
-- No division makes an order short unless it's marked as confirmed. That the screen asks the inspector first is only tested.
-- A wash is only finished, put back or run again if it's the one that the request names. That the page names the one that it showed, and asks before running it again, is only tested. An order is only closed or reopened if it's still as the planner saw it.
-- Starting, putting back, finishing, running again and dividing are accepted exactly when the person's duty, the batch's stage, the order's being open, the counts, the wash limit and any confirmation allow it, unless the press was for an earlier wash. That's proved of the exports that the page calls.
-- Combining and splitting are accepted exactly when the person has that duty, the order is open, and each chosen batch is waiting and is the size that the request says. Combining also takes from 2 to 200 different batches of one order and one wash, and a split has to make from 2 to 200. That the page sends the sizes that it showed, and that a refusal names the batch that changed, are only tested.
-- The functions that make a planner's changes likewise accept all that's allowed. That their exports refuse nothing else, apart from a screen that's out of date, is only tested.
+- No division makes an order short unless it's marked as confirmed.
+- An order is only closed or reopened if it's still as the planner saw it.
+
+**The server accepts the work that's allowed.**
+- Starting, putting back, finishing, running again and dividing are accepted exactly when the person has that duty, the order is open, the batch is at the right stage, and the counts, the wash limit and any confirmation allow it. The one exception is the next rule.
+- A press that was meant for an earlier wash is refused. That's proved of Finish, Put back and "Run again". It doesn't hold for Start: a late one starts whichever wash the batch is then waiting for ([REVIEWS.md](REVIEWS.md)).
+- Combining and splitting are accepted exactly when the person has that duty, the order is open, and each chosen batch is waiting and is the size that the request says. Combining also takes from 2 to 200 different batches of one order and one wash, and a split has to make from 2 to 200. That a refusal names the batch that changed is only tested.
+- A planner's change is accepted whenever it's allowed, unless their screen is out of date. That's proved of the code that saves it, and only tested of the request as a whole.
 
 **A manager's changes on People.**
-- Nobody is given a role, disabled, enabled or has their invitation withdrawn unless their role, and whether they're disabled, are as the request says that they were. That the page sends what it showed when the menu opened is only tested. An invitation isn't covered: inviting someone again before they accept sets their name and role afresh.
+- A press in someone's menu is refused if their role, or whether they're disabled, is no longer as the manager saw it. That an accepted press gives the chosen role, or disables, enables or withdraws that person, is only tested. An invitation isn't covered: inviting someone again before they accept sets their name and role afresh.
 - Changing a name saves the one that was sent, and changes no other name, and no order, batch or history.
 
 **The server's answers match what's saved.**
 - Anyone with a role gets the board. It has every open order once, with its saved terms and figures, and no others.
 - Filled orders come last. Otherwise those with the fewest to spare come first, then those due first, with undated ones last, and then the oldest.
 - The count of short orders is the number on the board that couldn't be filled even if all that's unfinished passed.
-- The floor has the board's orders in the same order. Each has all its batches that aren't divided or replaced, once, with their saved pairs, wash and stage. The most washed come first, then the longest queued, and then the lowest number. An order's or a batch's own screen gets its saved figures too. That these three answer at all is only tested.
-- A newcomer's request about orders or batches is refused, in the same words whatever the laundry holds. That covers the exports listed in src/privacy.stet, and not how long they take.
+- The floor has the board's orders in the same order. Each has all its batches that aren't divided or replaced, once, with their saved pairs, wash and stage. The most washed come first, then the longest queued, and then the lowest number. An order's or a batch's own screen gets its saved figures too. That the floor and those two screens always get an answer is only tested.
+- A newcomer's request about orders or batches is refused, in the same words whatever the laundry holds. That covers each of today's requests, which src/privacy.stet lists, but not how long a refusal takes.
 
 **The arithmetic is right.**
 - An inspector's counts are found valid exactly when they add up, and send nothing back from a last wash.

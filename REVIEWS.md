@@ -32,3 +32,38 @@ Each starts from order 101, with 200 pairs in batches of 100 and a limit of 5 wa
 - **May a batch be run again on its last wash?** That's NOTES.md's open question. Refusing it fits SPEC.md.
 
 README.md names two more gaps, which earlier tickets chose to keep. Inviting someone again does undo a role that was given in between. I didn't time the floor on a slow phone again.
+
+## 2027-01-09, a second review, of commit cdbfcbe
+Three more bugs, all on the page. Nothing that I tried lost a pair, passed a wash limit or let anyone past their role. The code is as it was for the review above, so its bugs and questions still stand.
+
+**What I tried,** where that review didn't.
+- In Chromium, on the built server: second taps, a held Enter, and rows that someone else's change moves; half-typed dates; typing before the script has come; time zones; Back after signing out; and People, All orders and an order's screen at several widths.
+- Accounts: invitations that are repeated, late, withdrawn, disabled or accepted under an open menu; inviting or joining with an address that's taken; ADMIN_EMAIL set to a washer's address; and 1,000 people.
+- An inspector's unsaved counts: across a closed order, a sign-out, a closed tab, an outage and a second device. Also their buttons in five more languages, a question that's overtaken, and two planners' edits and recounts.
+- The data folder: shared by two servers, linked, missing, and with its log cut short, emptied, removed or altered. The server refused each damaged log, apart from a torn last line, which it set aside with a warning.
+- 216,600 batches, with a restart in under a second. An order with 16,600 of them took 9 seconds to open. With Chromium slowed four times, the link to a floor with 2,000 in the machines took 4.
+- Not tried: backups, since `stet deploy docker` can't run with this toolchain, and a session's expiry after 30 days.
+
+### Bugs, worst first
+Each starts from order 101, with 200 pairs in batches of 100 and a limit of 5 washes.
+
+1. **Pressing Finish twice finishes the next batch too.**
+   - Input: batches 1 and 2 are both in machines. On the floor, a washer presses Finish for batch 1, and the request takes 1.5 seconds. They press the same spot again, 1.6 seconds after the first time.
+   - Right: just batch 1 is finished, and batch 2 stays in its machine. Finishing can't be undone, and the washer had no time to see batch 2's button, which came under their finger a tenth of a second earlier. When someone else's Finish moves the rows in that way, the page does refuse the press and say why.
+   - Seen: both are finished, with no message, by touch and by mouse. Batch 2 is recorded as washed and goes to the inspector, and can't be put back or run again. On a fast network, two presses 0.6 seconds apart do the same.
+   - Likewise, two presses on Start start two batches. On a batch's own screen, on a tablet 820 wide, two taps on Start start the wash and then finish it.
+   - In a scene: start batch 2 after `one_in_a_machine()`, open the washer's floor, and wait 2 seconds. Then `point_at("Finish batch 1", 30.0, 15.0)`, set `:late_request(1500ms)`, and do `pointer_down` and `pointer_up` twice, 1600ms apart.
+
+2. **People cuts off addresses, so a stranger's row can look just like a colleague's.**
+   - Input: two newcomers join as Maria Hernandez, from maria.hernandez@harbordenim.example.com and maria.hernandez@harbordenim.example.net. A manager opens People to give the real one a role.
+   - Right: each address can be read in full. Anyone can join under any name, so the address is all that tells the manager whom they're letting in.
+   - Seen: at 1,280 and 1,920 wide, both rows read "maria.hernandez@harbordenim.…". At 820 they read "maria.hernande…", and even manager@example.com is cut off. Hovering shows no more, and the menu gives the role in one press without naming anyone. The whole address is only in the dialog for changing a name, or on a screen as narrow as a phone's.
+
+3. **On a tablet, an order's history runs off the side of the page.**
+   - Input: the order was entered by a planner called Maria Guadalupe Hernandez. Open its screen at 1,024 or 768 wide.
+   - Right: the history fits the page, as it does at 390 wide, or for a name as short as Manager.
+   - Seen: the line with the name doesn't wrap, so its time is past the right edge. The whole page scrolls sideways, by 55 pixels at 1,024 and 105 at 768. For Christopher Williams it's 7 and 58.
+
+### For the owner to decide
+- **Should Close work the first time, on a screen that's up to date?** A planner left an order's screen open, and an inspector divided a batch. After 40 minutes the planner pressed Close and confirmed, and got "That wasn't saved, because this has changed since you opened it". README.md allows a screen to stop such a press, but the question already gives the present figures, and closing can be undone.
+- **Should an inspector who has counted nothing be told that someone got there first?** One who opened a batch while it was waiting, and typed nothing, was later warned "Manager divided this batch first. These are their counts, and not yours."

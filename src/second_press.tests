@@ -1,14 +1,15 @@
 // A second press, which lands on whichever button the first has brought under the finger.
 import test_tabs { BrowserTab, css }
-import server/scenarios { wait }
+import server/scenarios { becomes_true, wait }
 import ./floor
-import ./laundry { Crew, one_in_a_machine, seen_wash, shown_batch }
+import ./laundry { Crew, crew, one_in_a_machine, order_for, seen_wash, shown_batch }
 import ./main { play }
+import ./orders
 import ./people { invited }
 
 with scenarios, test_tabs
 
-const why = "Nothing was saved by that press, since this screen had only just changed."
+const why = "That press wasn't saved, since the screen had only just changed."
 
 fn says_why(tab: BrowserTab) -> Bool { tab.has_text(css("body"), why) }
 
@@ -105,5 +106,89 @@ test "pressing Start twice on a batch's screen doesn't finish it" {
     wait(2s)
     press_twice(tab, "Start batch 1", 600ms, each(Pointer.all))
     expect stages(team) == ["washing", "waiting"]
+  })
+}
+
+// ## Any presses, at any pace
+
+// All that a washer can save from the floor or a batch's screen.
+table Press | label: Str        | is_held_up: Bool {
+  start     | "Start batch"     | true
+  put_back  | "Put back batch"  | true
+  finish    | "Finish batch"    | true
+  run_again | "Run again batch" | false
+  split     | "Split batch"     | false
+  combine   | "Combine batches" | false
+}
+
+type Network = fast | late_request | late_reply | lost_reply
+
+// Each beat is 150ms, so no press falls just on the second.
+type Beats = Int where 0 <= it <= 8
+
+data Step { after: Beats, press: Press, network: Network }
+
+// The name of the first such button on the screen.
+fn offered(tab: BrowserTab, press: Press) -> Text? {
+  selector = "button[aria-label^='{press.label}']"
+  first = css("{selector}:not(li:has({selector}) ~ li *)")
+  if tab.count(first) == 0 { none } else { tab.name_of(first) }
+}
+
+fn answer_dialog(tab: BrowserTab, press: Press) {
+  match press {
+    :start | :put_back | :finish => {}
+    :run_again => tab.click("Run it again")
+    :split => {
+      tab.type("Pairs per batch", "1")
+      tab.click("Split the batch")
+    }
+    :combine => {
+      tab.click(css("dialog [role=group]:not([role=group]:has(button) ~ *) button"))
+      tab.click("Combine them")
+    }
+  }
+}
+
+// Every change shows in one of these.
+fn summary(tab: BrowserTab) -> List<Text> {
+  tab.texts(css(".lane > header small, .facts .wash-count, .whereabouts"))
+}
+
+test "a press is held up just when its screen showed a change of its own under a second ago" (
+  is_on_floor: Bool,
+  steps: List<Step>,
+) {
+  set_time_limit(2m)
+  play(() => {
+    team = crew()
+    order = order_for("Harbor", 10, 16, batch_size: 2, wash_limit: 20)
+    _ = team.planner.send(Server.orders.enter(order))
+    for batch in 1..=3 { team.washer.send(Server.floor.start_wash(batch)) }
+    tab = team.washer.open_tab(if is_on_floor { "/floor" } else { "/batches/1" })
+    var still_since = Clock.now()
+    wait(2s)
+    for step in steps {
+      wait(150ms * step.after)
+      button = offered(tab, step.press) else continue
+      (saved, shown) = (team.washer.send(Server.floor.work()), summary(tab))
+      if step.press.is_held_up and Clock.now() - still_since < 1s {
+        tab.click(button)
+        expect team.washer.send(Server.floor.work()) == saved and says_why(tab)
+        continue
+      }
+
+      tab.set_network(match step.network {
+        :fast => :ok
+        :late_request => :late_request(1500ms)
+        :late_reply => :late_reply(1500ms)
+        :lost_reply => :lost_reply(1)
+      })
+
+      tab.click(button)
+      answer_dialog(tab, step.press)
+      expect becomes_true(10s, () => summary(tab) != shown) and not says_why(tab)
+      still_since = Clock.now()
+    }
   })
 }

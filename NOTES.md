@@ -33,7 +33,7 @@
 
 ### Presses
 13. Nobody's role or access is changed from a menu that's out of date. If the person's role, or whether they're disabled, isn't as it was when the menu was opened, the press saves nothing and the manager is told, even if it was already on its way.
-14. Work on the floor is accepted whenever the person's duty, the batch's stage, the order and the limits allow it, unless their screen is out of date.
+14. Work on the floor is accepted whenever the person's duty, the batch's stage, the order and the limits allow it, unless their screen is out of date or rule 21 holds it up.
 
 ### Combining and splitting
 15. Combining and splitting never gain or lose a pair, move one to another order, or change how many washes it has had. So an order's figures, standing and "Wash by wash" stay as they were.
@@ -45,6 +45,9 @@
 19. Running a batch again never gains or loses a pair. Its order's figures and history stay as they were.
 20. It adds just one wash, even if the press is sent twice or two washers press together.
 
+### Start, Put back and Finish
+21. In the second after a screen shows its own change, no press of these there saves anything.
+
 ## Other rules
 - An order is **tight** if losing one in twenty of its unfinished pairs would leave it short, and **filled** once enough have passed.
 - Orders with the same number to spare go by due date, with undated ones last, and then oldest first.
@@ -52,6 +55,7 @@
 - Pairs are loaded into full batches, and one more for what's left. A delivery makes at most 200 batches, an order has at most 1,000,000 pairs, and a wash limit is from 1 to 20.
 - Orders are numbered from 101 and batches from 1, and no number is used twice.
 - A wash is started and then finished, by any washer. One that was started by mistake can be put back, and doesn't count. Finishing can't be undone. A press is refused if the wash that it was meant for has since been put back or run again, even if the batch is in a machine. One that's made once the screen shows the next wash is for that wash.
+- Rule 21's second follows any change that was saved from that screen in that tab, including a split, a combining, a recount or "Run again". It doesn't hold up those four, which ask first, and a press that's refused doesn't lengthen it. A press that's made while an earlier one is still on its way waits its turn.
 - A batch that's in a machine can be **run again**, unless it's on its last wash, where the button isn't offered. The washer is asked first, and their answer is for the wash that they were asked about. That wash is over, and the next one is started by them at once. The batch keeps its number, its pairs and its notes.
 - From then on it's an ordinary rewash, queued since it was run again. Putting it back leaves it waiting for the wash that was under way.
 - "Wash by wash" shows its pairs as sent back from each earlier wash, and its screen says who ran it again and when, each time. Both still do once it's divided, combined or split.

@@ -14,6 +14,8 @@ To fit the machines, a washer, a planner or a manager can press Split beside a w
 
 If a whole load is still too dark, a washer or a manager can press "Run again" beside Finish, unless it's on its last wash. The batch stays in the machine and keeps its number.
 
+For one second after the floor or a batch's screen shows a change that was saved from it, its Start, Put back and Finish save nothing, and say why. A second tap may have landed on a button that the first one moved. Other people's screens aren't held up.
+
 Managers can demote or disable each other, and change anyone's name with the pencil on People. [NOTES.md](NOTES.md) has the rules, and who may do what.
 
 ## What's proved
@@ -68,6 +70,7 @@ The proofs cover the server and the arithmetic in share/. What the screens show,
 
 ## What's only tested
 - Everything that the screens show and send, including that they work out each order's standing from the right figures.
+- The second in which a screen takes no Start, Put back or Finish. It's tested with random presses at any pace, after each kind of change, on slow and lossy networks, and with a finger or a mouse that stays on one spot.
 - That no button drops a typed count or takes a typo for 0, and that the counts sent to the server are those in the inspector's boxes. Random typing and pressing is compared with a model of the boxes, on a first wash, on a last one, while a planner changes the limit or recounts the batch, and across links and reloads. The model also says when the message about a wrong total is shown.
 - Which notes a combined or split batch carries, the links between old and new batches, and that "Wash by wash" stays as it was.
 - How "Wash by wash" counts a batch that was run again, and the list of who did that on its screen.

@@ -68,12 +68,15 @@ test "a washer moves a batch along, while an inspector watches and has no washer
     team = busy_floor()
     (washer, inspector) = (team.washer.open_tab("/floor"), team.inspector.open_tab("/floor"))
     washer.click("Start batch 7")
+    wait(1s)
     washer.click("Put back batch 7")
     expect batches_in(washer, "washing").is_empty()
+    wait(1s)
     washer.click("Start batch 7")
     expect becomes_true(2s, () => batches_in(inspector, "washing") == ["Batch 7 40 pairs"])
     expect inspector.count(css(".batch button")) == 0
 
+    wait(1s)
     washer.click("Finish batch 7")
     expect becomes_true(2s, () => batches_in(inspector, "washed") == ["Batch 7 40 pairs"])
     expect inspector.has_text(css(".lane-washed"), "Washed by wes")

@@ -1,6 +1,7 @@
 // A second press, which lands on whichever button the first has brought under the finger.
 import test_tabs { BrowserTab, css }
-import server/scenarios { becomes_true, wait }
+import server/scenarios { wait }
+import ./account { signed_in }
 import ./floor
 import ./laundry { Crew, crew, one_in_a_machine, order_for, seen_wash, shown_batch }
 import ./main { play }
@@ -61,7 +62,7 @@ test "pressing Finish twice finishes one batch and says why, and a later press f
     team = both_in_machines()
     tab = team.washer.open_tab("/floor")
     wait(2s)
-    (delay, apart) = each((1500ms, 1600ms), (0s, 600ms))
+    (delay, apart) = each((1500ms, 1600ms), (0s, 600ms), (0s, 200ms))
     if delay > 0s { tab.set_network(:late_request(delay)) }
     press_twice(tab, "Finish batch 1", apart, each(Pointer.all))
     expect stages(team) == ["washed", "washing"] and says_why(tab)
@@ -109,6 +110,45 @@ test "pressing Start twice on a batch's screen doesn't finish it" {
   })
 }
 
+test "the pause lasts through a search, and doesn't follow a link to another screen" {
+  play(() => {
+    team = both_in_machines()
+    tab = team.washer.open_tab("/floor")
+    tab.click("Finish batch 1")
+    tab.type("Search", "2")
+    tab.click("Finish batch 2")
+    expect stages(team) == ["washed", "washing"] and says_why(tab)
+
+    tab.click("Batch 2")
+    tab.click("Finish batch 2")
+    expect stages(team) == ["washed", "washed"]
+  })
+}
+
+test "a press on another batch while the first is still on its way is saved too" {
+  play(() => {
+    team = both_in_machines()
+    tab = team.washer.open_tab("/floor")
+    tab.set_network(:late_request(1500ms))
+    for batch in [1, 2] { tab.click("Finish batch {batch}") }
+    wait(3s)
+    expect stages(team) == ["washed", "washed"] and not says_why(tab)
+  })
+}
+
+test "a recount holds up Start too, while the order's screen is on its way" {
+  play(() => {
+    team = both_waiting()
+    tab = signed_in("manager").open_tab("/batches/1")
+    tab.set_network(:late_request(1s), only: "orders/one")
+    tab.type("Pairs in this batch", "98")
+    tab.click("Save the count")
+    wait(600ms)
+    tab.click("Start batch 1")
+    expect stages(team) == ["waiting", "waiting"] and says_why(tab)
+  })
+}
+
 // ## Any presses, at any pace
 
 // All that a washer can save from the floor or a batch's screen.
@@ -123,10 +163,11 @@ table Press | label: Str        | is_held_up: Bool {
 
 type Network = fast | late_request | late_reply | lost_reply
 
-// Each beat is 150ms, so no press falls just on the second.
+// Each beat is 150ms.
 type Beats = Int where 0 <= it <= 8
 
 data Step { after: Beats, press: Press, network: Network }
+type Steps = List<Step> where it.size <= 8
 
 // The name of the first such button on the screen.
 fn offered(tab: BrowserTab, press: Press) -> Text? {
@@ -155,40 +196,72 @@ fn summary(tab: BrowserTab) -> List<Text> {
   tab.texts(css(".lane > header small, .facts .wash-count, .whereabouts"))
 }
 
-test "a press is held up just when its screen showed a change of its own under a second ago" (
-  is_on_floor: Bool,
-  steps: List<Step>,
-) {
-  set_time_limit(2m)
-  play(() => {
-    team = crew()
-    order = order_for("Harbor", 10, 16, batch_size: 2, wash_limit: 20)
-    _ = team.planner.send(Server.orders.enter(order))
-    for batch in 1..=3 { team.washer.send(Server.floor.start_wash(batch)) }
-    tab = team.washer.open_tab(if is_on_floor { "/floor" } else { "/batches/1" })
-    var still_since = Clock.now()
-    wait(2s)
-    for step in steps {
-      wait(150ms * step.after)
-      button = offered(tab, step.press) else continue
-      (saved, shown) = (team.washer.send(Server.floor.work()), summary(tab))
-      if step.press.is_held_up and Clock.now() - still_since < 1s {
+// A step takes time, so a test only knows that a change was shown between two moments.
+data Span { earliest: Moment, latest: Moment }
+
+fn press_until_shown(tab: BrowserTab, button: Str, press: Press) -> Span {
+  before = summary(tab)
+  var earliest = Clock.now()
+  tab.click(button)
+  answer_dialog(tab, press)
+  for _ in 0..100 {
+    if summary(tab) != before { return Span { earliest, latest: Clock.now() } }
+    earliest = Clock.now()
+    wait(50ms)
+  }
+
+  panic("the press changed nothing")
+}
+
+fn press_in_turn(screen: Str, steps: [Step]) {
+  team = crew()
+  order = order_for("Harbor", 10, 16, batch_size: 2, wash_limit: 20)
+  _ = team.planner.send(Server.orders.enter(order))
+  for batch in 1..=3 { team.washer.send(Server.floor.start_wash(batch)) }
+  tab = team.washer.open_tab(screen)
+  var shown = Span { earliest: Clock.now(), latest: Clock.now() }
+  wait(2s)
+  for step in steps {
+    wait(150ms * step.after)
+    button = offered(tab, step.press) else continue
+    if step.press.is_held_up {
+      saved = team.washer.send(Server.floor.work())
+      if Clock.now() < shown.earliest + 1s {
         tab.click(button)
         expect team.washer.send(Server.floor.work()) == saved and says_why(tab)
         continue
       }
 
-      tab.set_network(match step.network {
-        :fast => :ok
-        :late_request => :late_request(1500ms)
-        :late_reply => :late_reply(1500ms)
-        :lost_reply => :lost_reply(1)
-      })
-
-      tab.click(button)
-      answer_dialog(tab, step.press)
-      expect becomes_true(10s, () => summary(tab) != shown) and not says_why(tab)
-      still_since = Clock.now()
+      wait(max(0s, shown.latest + 1s - Clock.now()))
     }
-  })
+
+    tab.set_network(match step.network {
+      :fast => :ok
+      :late_request => :late_request(1500ms)
+      :late_reply => :late_reply(1500ms)
+      :lost_reply => :lost_reply(1)
+    })
+
+    shown = press_until_shown(tab, button, step.press)
+    expect not says_why(tab)
+  }
+}
+
+test "a press is held up just when its screen showed a change of its own under a second ago" (
+  is_on_floor: Bool,
+  steps: Steps,
+) {
+  set_time_limit(2m)
+  play(() => press_in_turn(if is_on_floor { "/floor" } else { "/batches/1" }, steps))
+}
+
+test "every kind of change holds up a press for the whole second, and no longer" {
+  set_time_limit(2m)
+  play(() => press_in_turn("/floor", [
+    Step { after: 0, press: each(Press.all), network: each(Network.all) },
+    Step { after: 0, press: :start, network: :fast },
+    Step { after: 3, press: :put_back, network: :fast },
+    Step { after: 3, press: :finish, network: :fast },
+    Step { after: 1, press: :finish, network: :fast },
+  ]))
 }

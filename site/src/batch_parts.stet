@@ -6,6 +6,7 @@ import ../../share/regrouping { verb_for }
 import ../../src/floor { Wash }
 import ../../src/shown { Progress, ShownBatch }
 import ../../src/state { Duty }
+import ./pause
 import ./run_again_dialog { Rerun }
 
 // Which wash a batch is on, with a drop for each wash that the fabric can bear.
@@ -56,6 +57,8 @@ pub view BatchNotes(batch: ShownBatch) {
   }
 }
 
+type Step = start | put_back | finish
+
 // What a washer can do with this batch now. Key it by the batch's wash, or the decision would stop
 // the first Finish after someone else has run the batch again.
 pub view WashButtons(batch: ShownBatch, wash_limit: Int, duties: List<Duty>, on.run_again: Rerun) {
@@ -67,11 +70,26 @@ pub view WashButtons(batch: ShownBatch, wash_limit: Int, duties: List<Duty>, on.
 
   live decision = calls.deciding_on(@seen)
 
+  // Stet would drop the quickest second press without a word. During a pause, `press` says why.
+  live quick_presses: Literal? = if pause.is_on { "" } else { none }
+
+  fn press(step: Step) {
+    pause.check()
+    match step {
+      :start => await Server.floor.start_wash(batch.number)
+      :put_back => await Server.floor.put_back(@decision.seen)
+      :finish => await Server.floor.finish_wash(@decision.seen)
+    }
+
+    pause.begin()
+  }
+
   if not duties.has(:wash) { return }
   if batch.progress is :waiting(_) {
     <button
       aria-label="Start batch {batch.number}"
-      on.click={await Server.floor.start_wash(batch.number)}
+      data-allow-double-press={@quick_presses}
+      on.click={await press(:start)}
     >
       <Icon name={icons.play}/>"Start"
     </button>
@@ -82,7 +100,8 @@ pub view WashButtons(batch: ShownBatch, wash_limit: Int, duties: List<Duty>, on.
         class="ghost icon put-back"
         aria-label="Put back batch {batch.number}"
         data-tip="Put it back, if it was started by mistake"
-        on.click={await Server.floor.put_back(@decision.seen)}
+        data-allow-double-press={@quick_presses}
+        on.click={await press(:put_back)}
       >
         <Icon name={icons.undo_2}/>
       </button>
@@ -96,7 +115,8 @@ pub view WashButtons(batch: ShownBatch, wash_limit: Int, duties: List<Duty>, on.
       }
       <button
         aria-label="Finish batch {batch.number}"
-        on.click={await Server.floor.finish_wash(@decision.seen)}
+        data-allow-double-press={@quick_presses}
+        on.click={await press(:finish)}
       >
         <Icon name={icons.check}/>"Finish"
       </button>

@@ -6,6 +6,7 @@ import ../../src/shown { ShownBatch }
 import ./batch_parts { WashCount }
 import ./figures { count_of_pairs }
 import ./new_numbers
+import ./pause
 
 fn waiting_in(load: Workload) -> List<ShownBatch> {
   load.batches.filter(batch => batch.progress is :waiting(_))
@@ -46,6 +47,7 @@ pub view CombineDialog(load: Workload, on.close) {
       fail error
     }
 
+    pause.begin()
     new_numbers.announce("Combined into batch {made.first}, of {size}.")
   }
 

@@ -5,6 +5,7 @@ import ../../share/tally { Count }
 import ../../src/orders
 import ../../src/shown { ShownBatch }
 import ./layout { Field }
+import ./pause
 
 pub view RecountForm(batch: ShownBatch, on.saved) {
   live counted: Count = batch.pairs
@@ -16,6 +17,7 @@ pub view RecountForm(batch: ShownBatch, on.saved) {
     key={batch.number}
     on.submit={
       await Server.orders.recount(batch.number, form)
+      pause.begin()
       await on.saved()
     }
   >

@@ -2,6 +2,7 @@
 import calls { Seen }
 import widgets/dialog
 import ../../src/floor { Wash }
+import ./pause
 
 // The wash that was under way when they pressed. Their answer is for that one, whatever the screen
 // shows by then.
@@ -15,6 +16,7 @@ pub view RunAgainDialog(rerun: Rerun, on.close) {
       on.submit={
         // allow(unchecked-edit): no refresh changes `rerun`, which is what the question shows.
         await Server.floor.run_again(Seen.of(rerun.seen))
+        pause.begin()
         on.close()
       }
     >

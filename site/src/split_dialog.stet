@@ -8,6 +8,7 @@ import ../../src/floor
 import ./figures { count_of_pairs }
 import ./layout { Field }
 import ./new_numbers
+import ./pause
 import ./order_forms { describe_batches }
 
 data Loading { batch_size: Pairs }
@@ -31,6 +32,7 @@ pub view SplitDialog(choice: Chosen, on.close) {
       fail error
     }
 
+    pause.begin()
     new_numbers.announce("{made.describe()}. That's {sizes}.")
   }
 

@@ -3,6 +3,7 @@ import test_tabs { BrowserTab, css }
 import server/scenarios
 import ./account { join_from, signed_in }
 import ./main { play }
+import ./people
 
 with scenarios, test_tabs
 
@@ -12,6 +13,12 @@ fn is_readable(tab: BrowserTab, text: Str) -> Bool {
   around = css(":not(div:has(div > table))", showing: text)
   tab.has_text(css("main"), text) and not tab.overflows_horizontally(around)
 }
+
+// From 360 to 1,920, with both sides of each width at which the layout changes.
+const widths = [
+  360, 390, 430, 479, 480, 560, 639, 640, 700, 767, 768, 820, 900, 959, 960, 991, 992, 1024, 1150,
+  1280, 1440, 1920,
+]
 
 // ## Addresses on People
 
@@ -34,6 +41,23 @@ test "a manager can tell apart two newcomers with one name, and read the longest
     tab = signed_in("manager").open_tab("/people")
     for width in [360, 820, 1280, 1920] {
       tab.resize(width, 900)
+      for address in addresses { expect is_readable(tab, address) }
+    }
+  })
+}
+
+test "no address of any length is cut off at any width, whatever the name beside it" {
+  set_time_limit(2m)
+  play(() => {
+    manager = signed_in("manager")
+    (name, addresses) = (each(Text("Al"), "W".repeat(100)), [1, 4, 9, 25, 62].map(address_of))
+    for address in addresses {
+      manager.send(Server.people.invite(name, address, :inspector))
+    }
+
+    tab = manager.open_tab("/people")
+    for width in widths {
+      tab.resize(width, 3000)
       for address in addresses { expect is_readable(tab, address) }
     }
   })

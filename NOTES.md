@@ -48,6 +48,9 @@
 ### Start, Put back and Finish
 21. In the second after a screen shows its own change, no press of these there saves anything.
 
+### What can be read
+22. From 360 to 1,920 wide, no address on People is cut off.
+
 ## Other rules
 - An order is **tight** if losing one in twenty of its unfinished pairs would leave it short, and **filled** once enough have passed.
 - Orders with the same number to spare go by due date, with undated ones last, and then oldest first.

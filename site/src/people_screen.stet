@@ -42,6 +42,7 @@ view PeopleScreen() at "/people" in Shell {
       <data_table.Table table={@table} label="People">
         view cell(person, field) {
           match field {
+            "email" => <div class="address">{person.email}</div>
             "role" => <RoleBadges person={person}/>
             "actions" => <span class="changes">
               <button

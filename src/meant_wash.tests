@@ -1,0 +1,46 @@
+// Start, Put back and Finish act on the wash that they were pressed for, and on no other.
+import test_tabs { css }
+import server/scenarios { wait }
+import ./floor
+import ./laundry { one_in_a_machine, seen_wash, shown_batch }
+import ./main { play }
+import ./people { invited }
+
+with scenarios, test_tabs
+
+test "a late Start doesn't begin the next wash, and the washer is told" {
+  play(() => {
+    (team, (will, _)) = (one_in_a_machine(), invited("will", :washer))
+    tab = will.open_tab(each("/floor", "/batches/2"))
+    tab.set_network(:late_request(8s))
+    tab.click("Start batch 2")
+    team.run_again_and_put_back(2)
+    wait(10s)
+    late = shown_batch(will, 2)
+    expect late.wash == 2 and late.progress is :waiting(_)
+    expect tab.has_text(
+      css("body"),
+      "Nothing was saved, since that Start was for an earlier wash. Batch 2 is now waiting for wash 2.",
+    )
+
+    wait(2s)
+    tab.click("Start batch 2")
+    next = shown_batch(will, 2)
+    expect next.wash == 2 and next.progress is :washing(start) and start.name == "will"
+  })
+}
+
+test "a late Start is accepted if the batch was only started and put back" {
+  play(() => {
+    (team, (will, _)) = (one_in_a_machine(), invited("will", :washer))
+    tab = will.open_tab(each("/floor", "/batches/2"))
+    tab.set_network(:late_request(8s))
+    tab.click("Start batch 2")
+    team.washer.send(Server.floor.start_wash(2))
+    team.washer.send(Server.floor.put_back(seen_wash(team.washer, 2)))
+    wait(10s)
+    batch = shown_batch(will, 2)
+    expect batch.wash == 1 and batch.progress is :washing(start) and start.name == "will"
+    expect tab.count(css("[role=alert]")) == 0
+  })
+}

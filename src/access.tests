@@ -7,7 +7,9 @@ import ../share/regrouping { Chosen }
 import ../share/terms { Terms }
 import ./account { joined, mailed_code, signed_in }
 import ./floor { Wash }
-import ./laundry { Crew, dividing, order_for, recounting, running_again, seen_wash, whole_order }
+import ./laundry {
+  Crew, dividing, order_for, recounting, running_again, seen_wash, starting, whole_order,
+}
 import ./main { play }
 import ./orders
 import ./people { invited, seen_by }
@@ -49,7 +51,7 @@ test "only a manager can tell what someone's email address is" with scenarios {
     })))
 
     _ = bo.post_call(recounting(2, 40, 41))
-    manager.send(Server.floor.start_wash(1))
+    manager.send(starting(1))
     started = seen_wash(bo, 1)
     for outsider in [copy wes, copy bo] { _ = outsider.post_call(Server.floor.put_back(started)) }
     Crew { planner: copy bo, washer: copy wes, inspector: copy ida }.wash_and_divide(1, 50, 8, 2)
@@ -66,7 +68,7 @@ test "only a manager can tell what someone's email address is" with scenarios {
       _ = outsider.post_call(Server.floor.split_batch(Chosen { number: 6, pairs: 20 }, 15))
     }
 
-    manager.send(Server.floor.start_wash(2))
+    manager.send(starting(2))
     rerun = running_again(bo, 2)
     for outsider in [copy wes, copy wes, copy bo] { _ = outsider.post_call(rerun) }
   })
@@ -88,6 +90,7 @@ test "a newcomer can't tell that there's an order" with scenarios {
     _ = newcomer.post_call(Server.orders.revise(101, Edit.of(order.terms, order.terms)))
     _ = newcomer.post_call(recounting(1, 60, 61))
     wash = Wash { batch: 1, started_at: none }
+    _ = newcomer.post_call(Server.floor.start_wash(Seen.of(wash)))
     _ = newcomer.post_call(Server.floor.put_back(Seen.of(wash)))
     _ = newcomer.post_call(Server.floor.finish_wash(Seen.of(wash)))
     _ = newcomer.post_call(Server.floor.run_again(Seen.of(wash)))
@@ -148,7 +151,7 @@ fn try_each_job(name: Str, team: Crew) {
   number = team.planner.send(Server.orders.enter(order_for(name, 90, 100)))
   batch = whole_order(team.planner, number).batches[0].number
   _ = team.planner.send(recounting(batch + 1, 40, 41))
-  team.washer.send(Server.floor.start_wash(batch))
+  team.washer.send(starting(batch))
   team.washer.send(Server.floor.put_back(seen_wash(team.washer, batch)))
   team.wash_and_divide(batch, 50, 8, 2)
   order = whole_order(team.planner, number).summary

@@ -7,7 +7,7 @@ import ../share/tally { Tally }
 import ../share/terms { Terms }
 import ./batch_screen { washed_batch }
 import ./floor
-import ./laundry { Crew, crew, dividing, order_for, recounting, shown_batch, whole_order }
+import ./laundry { Crew, crew, dividing, order_for, recounting, shown_batch, starting, whole_order }
 import ./main { play }
 import ./orders
 
@@ -118,7 +118,7 @@ test "a washed batch isn't removed, and one that's washing, divided or a rewash 
     expect team.planner.send(recounting(1, 54, 0)) fails e
       and e.message == "A washed batch can't be removed, so its count has to be at least 1."
     expect team.inspector.send(recounting(1, 54, 55)) fails e and e.kind is :forbidden
-    team.washer.send(Server.floor.start_wash(2))
+    team.washer.send(starting(2))
     expect team.planner.send(recounting(2, 40, 41)) fails e
       and e.message == "Batch 2 is in the machine. wes started it."
     team.inspector.send(dividing(1, 50, 4, 0))
@@ -165,7 +165,7 @@ test "nothing happens to a closed order until it's reopened" {
     expect team.washer.send(Server.orders.board()).is_empty()
     expect team.washer.send(Server.floor.work()).is_empty()
     for reply in [
-      team.washer.post_call(Server.floor.start_wash(2)),
+      team.washer.post_call(starting(2)),
       team.inspector.post_call(dividing(1, 60, 0, 0)),
       team.planner.post_call(receiving(5)),
       team.planner.post_call(recounting(1, 60, 58)),

@@ -1,8 +1,7 @@
 // The floor with 2,000 open batches. Asking about the layout makes these run in Chromium.
 import test_tabs { BrowserTab, css }
 import server/scenarios { becomes_true }
-import ./floor
-import ./laundry { Crew, crew, finishing, order_for }
+import ./laundry { Crew, crew, finishing, order_for, starting }
 import ./main { play }
 import ./orders
 
@@ -47,7 +46,7 @@ test "a floor of 2,000 batches in the machines draws them all, and follows a cha
   set_time_limit(2m)
   play(() => {
     team = full_laundry()
-    for batch in 1..=2000 { team.washer.send(Server.floor.start_wash(batch)) }
+    for batch in 1..=2000 { team.washer.send(starting(batch)) }
     tab = team.inspector.open_tab("/floor")
     expect not tab.overflows_horizontally(css("html"))
     expect tab.count(css(".lane-washing .batch")) == 2000

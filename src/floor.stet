@@ -102,15 +102,6 @@ export query one(user: User, db: State, number: Int) -> BatchInOrder {
   }
 }
 
-export mutation start_wash(edit db: State, edit tx: Tx, number: Int) {
-  claim succeeds == (old db).allows_starting(old tx, number)
-  claim if succeeds {
-    db.has_moved(old db, number, :washing(Stamp { by: tx.user_id, at: tx.now }))
-  }
-
-  db.start_wash(tx, number)
-}
-
 // One turn in a machine. `started_at` is none if the batch isn't in one. This leaves out the
 // washer's name, which can change while the wash goes on. The clock may not have moved between one
 // wash and the next, so `times_run_again` tells those apart.
@@ -132,8 +123,31 @@ spec fn is_same_wash(wash: Wash, db: State) -> Bool {
     and wash.times_run_again == batch.reruns.size
 }
 
-// This and the next two go by what the washer saw, so that a late press can't end a newer wash.
-// That's compared last, since the change's own refusals say more, and a failure saves nothing.
+// Whether the batch is waiting for the wash that a washer was shown. Only running it again moves it
+// on to another, so it may have been started and put back since.
+spec fn is_awaited_wash(wash: Wash, db: State) -> Bool {
+  db.batch_row(wash.batch) is some(batch)
+    and batch.stage is :waiting
+    and wash.started_at is none
+    and wash.times_run_again == batch.reruns.size
+}
+
+// This and the next three go by what the washer saw, so that a late press can't act on a newer
+// wash. That's compared last, since the change's own refusals say more, and a failure saves
+// nothing.
+export mutation start_wash(edit db: State, edit tx: Tx, seen: Seen<Wash>) {
+  claim succeeds
+    == ((old db).allows_starting(old tx, seen.value.batch) and is_awaited_wash(seen.value, old db))
+  claim if succeeds {
+    db.has_moved(old db, seen.value.batch, :washing(Stamp { by: tx.user_id, at: tx.now }))
+  }
+
+  // The wash that's now under way is the one that was pressed for.
+  claim if succeeds { is_same_wash(Wash { ..seen.value, started_at: tx.now }, db) }
+
+  db.start_wash(tx, seen.value.batch)
+}
+
 export mutation finish_wash(edit db: State, edit tx: Tx, seen: Seen<Wash>) {
   claim succeeds
     == ((old db).allows_ending(old tx, seen.value.batch) and is_same_wash(seen.value, old db))

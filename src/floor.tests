@@ -1,7 +1,9 @@
 import tasks
 import server/scenarios { kill, start }
 import ../share/tally { Tally }
-import ./laundry { ask_for_recount, crew, dividing, finishing, order_for, seen_wash, shown_batch }
+import ./laundry {
+  ask_for_recount, crew, dividing, finishing, order_for, seen_wash, shown_batch, starting,
+}
 import ./main { play }
 import ./people { invited }
 
@@ -13,8 +15,8 @@ test "a batch is started and then finished, and a washer who's behind is told wh
     _ = team.planner.send(Server.orders.enter(order_for("Harbor", 90, 100)))
     expect will.send(finishing(will, 1)) fails e
       and e.message == "Batch 1 is still waiting to be washed."
-    team.washer.send(Server.floor.start_wash(1))
-    expect will.send(Server.floor.start_wash(1)) fails e
+    team.washer.send(starting(1))
+    expect will.send(starting(1)) fails e
       and e.message == "Batch 1 is in the machine. wes started it."
     late_finish = finishing(team.washer, 1)
     will.send(finishing(will, 1))
@@ -22,7 +24,7 @@ test "a batch is started and then finished, and a washer who's behind is told wh
       and e.message == "will has already finished washing batch 1."
     expect will.send(Server.floor.put_back(seen_wash(will, 1))) fails e
       and e.message == "will has already finished washing batch 1."
-    expect will.send(Server.floor.start_wash(3)) fails e and e.message == "There's no batch 3."
+    expect will.send(starting(3)) fails e and e.message == "There's no batch 3."
   })
 }
 
@@ -30,10 +32,10 @@ test "putting a batch back doesn't undo someone's newer start" {
   play(() => {
     (team, (will, _)) = (crew(), invited("will", :washer))
     _ = team.planner.send(Server.orders.enter(order_for("Harbor", 90, 100)))
-    team.washer.send(Server.floor.start_wash(1))
+    team.washer.send(starting(1))
     putting_back = Server.floor.put_back(seen_wash(will, 1))
     team.washer.send(putting_back)
-    will.send(Server.floor.start_wash(1))
+    will.send(starting(1))
     expect team.washer.send(putting_back) fails e and e.code == "changed_elsewhere"
     expect shown_batch(will, 1).progress is :washing(started) and started.name == "will"
   })
@@ -43,14 +45,10 @@ test "only a washer can start, put back or finish a wash" {
   play(() => {
     team = crew()
     _ = team.planner.send(Server.orders.enter(order_for("Harbor", 90, 100)))
-    team.washer.send(Server.floor.start_wash(1))
+    team.washer.send(starting(1))
     seen = seen_wash(team.washer, 1)
     for other in [copy team.planner, copy team.inspector] {
-      for call in [
-        Server.floor.start_wash(2),
-        Server.floor.put_back(seen),
-        Server.floor.finish_wash(seen),
-      ] {
+      for call in [starting(2), Server.floor.put_back(seen), Server.floor.finish_wash(seen)] {
         expect other.send(call) fails e and e.message == "Only a washer can start or finish a wash."
       }
     }
@@ -87,7 +85,7 @@ test "a pair can be started, put back, finished and divided on each of twenty wa
     _ = team.planner.send(Server.orders.enter(order_for("Harbor", 1, 1, wash_limit: 20)))
     for batch in 1..=20 {
       expect shown_batch(team.washer, batch).wash == batch
-      team.washer.send(Server.floor.start_wash(batch))
+      team.washer.send(starting(batch))
       team.washer.send(Server.floor.put_back(seen_wash(team.washer, batch)))
       team.wash(batch)
       passed = if batch == 20 { 1 } else { 0 }
@@ -105,7 +103,7 @@ test "a batch is only divided after its wash, by an inspector, and with every pa
     _ = team.planner.send(Server.orders.enter(order_for("Harbor", 90, 100)))
     expect team.inspector.send(dividing(1, 60, 0, 0)) fails e
       and e.message == "Batch 1 is still waiting to be washed."
-    team.washer.send(Server.floor.start_wash(1))
+    team.washer.send(starting(1))
     expect team.inspector.send(dividing(1, 60, 0, 0)) fails e
       and e.message == "Batch 1 is in the machine. wes started it."
     team.washer.send(finishing(team.washer, 1))
@@ -123,8 +121,7 @@ test "a batch is only divided after its wash, by an inspector, and with every pa
     expect team.inspector.post("/_calls/floor/divide", negative).contains("from 0 to 1,000,000")
 
     team.inspector.send(dividing(1, 60, 0, 0))
-    expect team.washer.send(Server.floor.start_wash(1)) fails e
-      and e.message == "ida has already divided batch 1."
+    expect team.washer.send(starting(1)) fails e and e.message == "ida has already divided batch 1."
   })
 }
 

@@ -1,7 +1,7 @@
 import test_tabs { BrowserTab, css, role }
 import server/scenarios { becomes_true, wait }
 import ./account { signed_in }
-import ./laundry { Crew, crew, order_for, recounting, seen_wash, shown_batch }
+import ./laundry { Crew, crew, order_for, recounting, seen_wash, shown_batch, starting }
 import ./main { play }
 import ./orders
 import ./floor
@@ -89,7 +89,7 @@ test "a washer whose press arrives second is told who has the batch" {
     slow = signed_in("manager").open_tab("/floor")
     slow.set_network(:late_request(2s))
     slow.click("Start batch 7")
-    team.washer.send(Server.floor.start_wash(7))
+    team.washer.send(starting(7))
     wait(5s)
     expect slow.has_text(css("body"), "Batch 7 is in the machine. wes started it.")
   })
@@ -98,12 +98,12 @@ test "a washer whose press arrives second is told who has the batch" {
 test "a late press doesn't end a wash that has been put back and started again" {
   play(() => {
     team = busy_floor()
-    team.washer.send(Server.floor.start_wash(7))
+    team.washer.send(starting(7))
     slow = signed_in("manager").open_tab(each("/floor", "/batches/7"))
     slow.set_network(:late_request(1s))
     slow.click(each("Finish batch 7", "Put back batch 7"))
     team.washer.send(Server.floor.put_back(seen_wash(team.washer, 7)))
-    team.washer.send(Server.floor.start_wash(7))
+    team.washer.send(starting(7))
     wait(5s)
     expect shown_batch(team.washer, 7).progress is :washing(_)
   })
@@ -115,7 +115,7 @@ test "a washer's first press finishes a wash that someone else started while the
     tab = signed_in("manager").open_tab(each("/floor", "/batches/7"))
     _ = team.planner.send(recounting(7, 40, 41))
     wait(3s)
-    team.washer.send(Server.floor.start_wash(7))
+    team.washer.send(starting(7))
     wait(3s)
     tab.click("Finish batch 7")
     expect shown_batch(team.washer, 7).progress is :washed(_)
@@ -149,7 +149,7 @@ test "only a last wash is marked as one, and no batch that's washing is folded a
   play(() => {
     team = busy_floor()
     team.wash_and_divide(1, 43, 7, 0)
-    for batch in 2..=5 { team.washer.send(Server.floor.start_wash(batch)) }
+    for batch in 2..=5 { team.washer.send(starting(batch)) }
     tab = team.washer.open_tab("/floor")
     expect tab.texts(css(".is-rewash .wash-count")) == ["Wash 2 of 2", "Wash 2 of 3"]
     expect tab.texts(css(".wash-count.is-last")) == ["Wash 2 of 2"]

@@ -48,6 +48,11 @@ pub fn seen_wash(viewer: TestClient, batch: Int) -> Seen<Wash> {
   Seen.of(Wash { batch, started_at, times_run_again })
 }
 
+// Starts a batch that has never been run again.
+pub fn starting(batch: Int) -> ExportCall<()> {
+  Server.floor.start_wash(Seen.of(Wash { batch, started_at: none }))
+}
+
 // Finishes a batch's wash as `viewer` sees it now.
 pub fn finishing(viewer: TestClient, batch: Int) -> ExportCall<()> {
   Server.floor.finish_wash(seen_wash(viewer, batch))
@@ -59,13 +64,13 @@ pub fn running_again(viewer: TestClient, batch: Int) -> ExportCall<()> {
 
 // Starts a batch, runs it again and puts it back, which leaves it waiting one wash further on.
 pub fn Crew.run_again_and_put_back(self, batch: Int) {
-  @washer.send(Server.floor.start_wash(batch))
+  @washer.send(Server.floor.start_wash(seen_wash(@washer, batch)))
   @washer.send(running_again(@washer, batch))
   @washer.send(Server.floor.put_back(seen_wash(@washer, batch)))
 }
 
 pub fn Crew.wash(self, batch: Int) {
-  @washer.send(Server.floor.start_wash(batch))
+  @washer.send(Server.floor.start_wash(seen_wash(@washer, batch)))
   @washer.send(finishing(@washer, batch))
 }
 
@@ -136,7 +141,7 @@ pub fn one_in_a_machine(wash_limit: Int = 5) -> Crew {
   team = crew()
   order = order_for("Harbor", 180, 200, batch_size: 100, wash_limit: wash_limit)
   _ = team.planner.send(Server.orders.enter(order))
-  team.washer.send(Server.floor.start_wash(1))
+  team.washer.send(starting(1))
   team
 }
 

@@ -2,7 +2,7 @@
 import test_tabs { css }
 import server/scenarios { wait }
 import ./floor
-import ./laundry { one_in_a_machine, seen_wash, shown_batch }
+import ./laundry { one_in_a_machine, seen_wash, shown_batch, starting }
 import ./main { play }
 import ./people { invited }
 
@@ -36,7 +36,7 @@ test "a late Start is accepted if the batch was only started and put back" {
     tab = will.open_tab(each("/floor", "/batches/2"))
     tab.set_network(:late_request(8s))
     tab.click("Start batch 2")
-    team.washer.send(Server.floor.start_wash(2))
+    team.washer.send(starting(2))
     team.washer.send(Server.floor.put_back(seen_wash(team.washer, 2)))
     wait(10s)
     batch = shown_batch(will, 2)

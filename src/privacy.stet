@@ -29,7 +29,7 @@ pub type Request =
   | revise(Int, Edit<Terms>)
   | recount(Int, Edit<Count>)
   | set_closed(Seen<Summary>, Bool)
-  | start_wash(Int)
+  | start_wash(Seen<Wash>)
   | finish_wash(Seen<Wash>)
   | put_back(Seen<Wash>)
   | run_again(Seen<Wash>)
@@ -79,7 +79,7 @@ fn send(user: User, edit db: State, edit tx: Tx, request: Request) {
     :revise(number, change) => { _ = orders.revise(user, edit db, edit tx, number, change) }
     :recount(batch, change) => { _ = orders.recount(user, edit db, edit tx, batch, change) }
     :set_closed(seen, is_closed) => orders.set_closed(user, edit db, edit tx, seen, is_closed)
-    :start_wash(number) => floor.start_wash(edit db, edit tx, number)
+    :start_wash(seen) => floor.start_wash(edit db, edit tx, seen)
     :finish_wash(seen) => floor.finish_wash(edit db, edit tx, seen)
     :put_back(seen) => floor.put_back(edit db, edit tx, seen)
     :run_again(seen) => floor.run_again(edit db, edit tx, seen)

@@ -3,8 +3,7 @@ import test_tabs { css }
 import server/scenarios { wait }
 import ./account { signed_in }
 import ./batch_screen { forecast, outcome, refusals, washed_batch }
-import ./floor
-import ./laundry { ask_for_recount, dividing, recounting, shown_batch }
+import ./laundry { ask_for_recount, dividing, recounting, shown_batch, starting }
 import ./main { play }
 
 with scenarios, test_tabs
@@ -72,7 +71,7 @@ test "a recount can make an order short with no question, but can't remove a was
 test "no recount is offered for a batch that's in a machine, is divided or is a rewash" {
   play(() => {
     team = washed_batch()
-    team.washer.send(Server.floor.start_wash(2))
+    team.washer.send(starting(2))
     team.inspector.send(dividing(1, 56, 4, 0))
     if each(false, true) { team.wash(3) }
     tab = team.planner.open_tab("/")

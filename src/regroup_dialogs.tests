@@ -2,8 +2,7 @@
 import test_tabs { BrowserTab, css }
 import server/scenarios { wait }
 import ./account { signed_in }
-import ./floor
-import ./laundry { Crew, crew, order_for, recounting, three_rewashes, whole_order }
+import ./laundry { Crew, crew, order_for, recounting, starting, three_rewashes, whole_order }
 import ./main { play }
 import ./orders
 
@@ -121,7 +120,7 @@ test "only waiting batches on one wash can be chosen, whatever the search, and n
     team = crew()
     _ = team.planner.send(Server.orders.enter(order_for("Harbor", 200, 240)))
     team.wash_and_divide(1, 50, 10, 0)
-    team.washer.send(Server.floor.start_wash(2))
+    team.washer.send(starting(2))
     expect team.inspector.open_tab("/floor").count(css(".group button")) == 0
     tab = team.planner.open_tab("/floor?search=3")
     choose(tab, [3])
@@ -154,7 +153,7 @@ test "a chosen batch that someone starts isn't left out until the washer has bee
     team = three_rewashes()
     tab = team.planner.open_tab("/floor")
     choose(tab, [4, 5, 6])
-    team.washer.send(Server.floor.start_wash(5))
+    team.washer.send(starting(5))
     wait(3s)
     tab.click("Combine them")
     expect refusals(tab) is [refusal] and refusal.contains("batch 5 has changed")
@@ -281,7 +280,7 @@ test "on a phone, only the newest message stays, and it covers nothing that's ne
 test "the message waits for any dialog to close, even one that was open before it came" {
   play(() => {
     team = ten_batches()
-    team.washer.send(Server.floor.start_wash(3))
+    team.washer.send(starting(3))
     tab = signed_in("manager").open_tab("/floor")
     tab.set_network(:late_request(2s))
     split_in_half(tab, 1)

@@ -9,7 +9,8 @@ import ../share/terms { Terms }
 import ./account { signed_in }
 import ./floor
 import ./laundry {
-  Crew, crew, dividing, order_for, recounting, seen_wash, shown_batch, three_rewashes, whole_order,
+  Crew, crew, dividing, order_for, recounting, seen_wash, shown_batch, starting, three_rewashes,
+  whole_order,
 }
 import ./main { play }
 import ./orders
@@ -70,7 +71,7 @@ test "batches aren't regrouped by an inspector, in a closed order or from a mach
     expect team.washer.send(call) fails e
       and e.message == "Order 101 has been closed. A planner can reopen it."
     team.close(101, false)
-    team.washer.send(Server.floor.start_wash(6))
+    team.washer.send(starting(6))
     expect team.washer.send(call) fails e
       and e.message
         == "Nothing was saved, since batch 6 has changed. Batch 6 is in the machine. wes started it."
@@ -112,7 +113,7 @@ test "a replaced batch can't be started, recounted or regrouped, and says where 
     _ = team.planner.send(Server.orders.enter(order_for("Harbor", 90, 100)))
     team.combine([1, 2])
     news = "wes has put the pairs of batch 1 into batch 3."
-    expect team.washer.send(Server.floor.start_wash(1)) fails e and e.message == news
+    expect team.washer.send(starting(1)) fails e and e.message == news
     for count in [0, 59, 60] {
       expect team.planner.send(recounting(1, 60, count)) fails e and e.message == news
     }
@@ -201,7 +202,7 @@ test "of a combining and another press for one of its batches, just one is saved
     presses = [
       team.washer.new_call(team.combining([4, 5])),
       match rival {
-        :start => will.new_call(Server.floor.start_wash(5))
+        :start => will.new_call(starting(5))
         :combine => will.new_call(team.combining([5, 6]))
         :split => will.new_call(team.splitting(5, 15))
       },

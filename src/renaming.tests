@@ -3,8 +3,7 @@ import test_tabs { BrowserTab, css }
 import server/scenarios { kill, start, wait }
 import ./account { signed_in }
 import ./batch_screen { washed_batch }
-import ./floor
-import ./laundry { order_for, shown_batch }
+import ./laundry { order_for, shown_batch, starting }
 import ./main { play }
 import ./orders
 import ./people { id_of, invited, listed, seen_by }
@@ -100,7 +99,7 @@ test "a late change doesn't undo a newer name, or name someone whose invitation 
 test "a washer's new name doesn't stop a press on the wash that they started" {
   play(() => {
     (team, manager) = (washed_batch(), signed_in("manager"))
-    team.washer.send(Server.floor.start_wash(2))
+    team.washer.send(starting(2))
     (tab, wes) = (team.washer.open_tab("/floor"), id_of(manager, "wes"))
     _ = manager.send(renaming(wes, "wes", "Wesley"))
     wait(3s)

@@ -3,7 +3,7 @@ import test_tabs { BrowserTab, css }
 import server/scenarios { wait }
 import ./account { signed_in }
 import ./floor
-import ./laundry { Crew, crew, one_in_a_machine, order_for, seen_wash, shown_batch }
+import ./laundry { Crew, crew, one_in_a_machine, order_for, seen_wash, shown_batch, starting }
 import ./main { play }
 import ./orders
 import ./people { invited }
@@ -22,7 +22,7 @@ fn both_waiting() -> Crew {
 
 fn both_in_machines() -> Crew {
   team = one_in_a_machine()
-  team.washer.send(Server.floor.start_wash(2))
+  team.washer.send(starting(2))
   team
 }
 
@@ -217,7 +217,7 @@ fn press_in_turn(screen: Str, steps: [Step]) {
   team = crew()
   order = order_for("Harbor", 10, 16, batch_size: 2, wash_limit: 20)
   _ = team.planner.send(Server.orders.enter(order))
-  for batch in 1..=3 { team.washer.send(Server.floor.start_wash(batch)) }
+  for batch in 1..=3 { team.washer.send(starting(batch)) }
   tab = team.washer.open_tab(screen)
   var shown = Span { earliest: Clock.now(), latest: Clock.now() }
   wait(2s)

@@ -38,7 +38,7 @@ try {
   const replies = await Promise.all(others.slice(0, 7).flatMap((other) => [
     post("floor/combine", { chosen: [choice, other] }),
     post("floor/split_batch", { choice, batch_size: 25 }),
-    post("floor/start_wash", { number: choice.number }),
+    post("floor/start_wash", { seen: { batch: choice.number } }),
   ]));
   assert.deepEqual(replies.map((reply) => reply.status).sort(), [200, ...Array(20).fill(400)]);
 

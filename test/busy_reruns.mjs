@@ -7,7 +7,7 @@ import { call, cleanUp, kill, post, seenWash, signIn, start } from "./support/se
 const numbers = Array.from({ length: 200 }, (_, i) => i + 1);
 
 async function runToLimit(number) {
-  await call("floor/start_wash", { number });
+  await call("floor/start_wash", { seen: { batch: number } });
   for (let wash = 2; wash <= 20; wash++) {
     const seen = await seenWash(number);
     const presses = number === 1 ? 20 : 1;

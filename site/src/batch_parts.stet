@@ -1,5 +1,5 @@
 // The pieces that describe a batch, wherever it's drawn.
-import calls
+import calls { Seen }
 import icons { Icon }
 import widgets/relative_time { RelativeTime }
 import ../../share/regrouping { verb_for }
@@ -76,7 +76,8 @@ pub view WashButtons(batch: ShownBatch, wash_limit: Int, duties: List<Duty>, on.
   fn press(step: Step) {
     pause.check()
     match step {
-      :start => await Server.floor.start_wash(batch.number)
+      // allow(unchecked-edit): a press is for the wash that the screen shows.
+      :start => await Server.floor.start_wash(Seen.of(@seen))
       :put_back => await Server.floor.put_back(@decision.seen)
       :finish => await Server.floor.finish_wash(@decision.seen)
     }

@@ -13,9 +13,7 @@ pub fn begin() { hold(@screen) }
 
 pub fn check() {
   if @is_on {
-    fail calls.invalid(
-      "That press wasn't saved, since the screen had only just changed."
-    )
+    fail calls.invalid("That press wasn't saved, since the screen had only just changed.")
   }
 }
 

@@ -40,7 +40,7 @@ export async function call(name, body = {}) {
 }
 
 export async function wash(number) {
-  await call("floor/start_wash", { number });
+  await call("floor/start_wash", { seen: { batch: number } });
   const { progress } = (await call("floor/one", { number })).batch;
   await call("floor/finish_wash", { seen: { batch: number, started_at: progress.washing.at } });
 }

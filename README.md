@@ -45,7 +45,7 @@ The proofs cover the server and the arithmetic in share/. What the screens show,
 
 **The server accepts the work that's allowed.**
 - Starting, putting back, finishing, running again and dividing are accepted exactly when the person has that duty, the order is open, the batch is at the right stage, and the counts, the wash limit and any confirmation allow it. The one exception is the next rule.
-- A press that was meant for an earlier wash is refused. That's proved of Finish, Put back and "Run again". It doesn't hold for Start: a late one starts whichever wash the batch is then waiting for ([REVIEWS.md](REVIEWS.md)).
+- A Start, Put back, Finish or "Run again" that names an earlier wash is refused. A Start is still accepted if its wash was only started and put back meanwhile. That the page names the wash that it showed is only tested.
 - Combining and splitting are accepted exactly when the person has that duty, the order is open, and each chosen batch is waiting and is the size that the request says. Combining also takes from 2 to 200 different batches of one order and one wash, and a split has to make from 2 to 200. That a refusal names the batch that changed is only tested.
 - A planner's change is accepted whenever it's allowed, unless their screen is out of date. That's proved of the code that saves it, and only tested of the request as a whole.
 

@@ -145,7 +145,12 @@ export mutation start_wash(edit db: State, edit tx: Tx, seen: Seen<Wash>) {
   // The wash that's now under way is the one that was pressed for.
   claim if succeeds { is_same_wash(Wash { ..seen.value, started_at: tx.now }, db) }
 
-  db.start_wash(tx, seen.value.batch)
+  number = seen.value.batch
+  was = db.start_wash(tx, number)
+  seen.check_unchanged(
+    wash_of(number, was),
+    message: "Nothing was saved, since that Start was for an earlier wash. Batch {number} is now waiting for wash {was.wash}.",
+  )
 }
 
 export mutation finish_wash(edit db: State, edit tx: Tx, seen: Seen<Wash>) {

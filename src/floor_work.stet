@@ -39,16 +39,18 @@ pub spec fn State.allows_dividing(
 
 // ## The changes
 
-pub fn State.start_wash(edit self, tx: Tx, number: Int) {
+// This and the next three return the batch as it was.
+pub fn State.start_wash(edit self, tx: Tx, number: Int) -> Batch {
   claim succeeds == (old self).allows_starting(tx, number)
 
   permit(tx, :wash)
   batch = @find_open_batch(number)
   if batch.stage is not :waiting { fail @out_of_turn(number, batch) }
   @batches.put(number, Batch { ..batch, stage: :washing(stamp(tx)) })
+  batch
 }
 
-// For a batch that was started by mistake. Each way of ending a wash returns the batch as it was.
+// For a batch that was started by mistake.
 pub fn State.put_back(edit self, tx: Tx, number: Int) -> Batch {
   claim succeeds == (old self).allows_ending(tx, number)
 

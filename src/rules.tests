@@ -15,7 +15,7 @@ fn sample_state() -> State {
   var db = State {}
   _ = db.enter_order(tx_of(:planner), first_terms(), Delivery { pairs: 90, batch_size: 30 })
   for number in [2, 3] {
-    db.start_wash(tx_of(:washer), number)
+    _ = db.start_wash(tx_of(:washer), number)
     _ = db.finish_wash(tx_of(:washer), number)
   }
 
@@ -389,7 +389,7 @@ test "a split can't lose a pair, even if its order's figures follow" {
 // Batch 1 is in a machine.
 fn first_started() -> State {
   var db = sample_state()
-  db.start_wash(tx_of(:washer), 1)
+  _ = db.start_wash(tx_of(:washer), 1)
   db
 }
 
@@ -438,7 +438,7 @@ test "the record of who ran a batch again isn't rewritten, undone or given to a 
 
 test "a batch isn't run again for a wash that its order doesn't record" {
   var before = sample_state()
-  before.start_wash(tx_of(:washer), 4)
+  _ = before.start_wash(tx_of(:washer), 4)
   broken = broken_rule_from(before, :washer, db => {
     _ = db.run_again(tx_of(:washer), 4)
     db.edit_order(order => { order.highest_wash = 2 })

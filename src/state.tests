@@ -139,13 +139,13 @@ fn State.accepts(edit self, change: fn(edit State) fails calls.CallError) -> Boo
 }
 
 fn Day.wash(edit self, batch: Int) {
-  is_accepted = @db.accepts(db => db.start_wash(manager(), batch))
+  is_accepted = @db.accepts(db => { _ = db.start_wash(manager(), batch) })
     and @db.accepts(db => { _ = db.finish_wash(manager(), batch) })
   expect is_accepted == @model.wash(batch)
 }
 
 fn Day.run_again(edit self, batch: Int, times: Int, is_put_back: Bool) {
-  is_started = @db.accepts(db => db.start_wash(manager(), batch))
+  is_started = @db.accepts(db => { _ = db.start_wash(manager(), batch) })
   expect is_started == (@model.in_batch(batch, :dirty) > 0)
   for _ in 0..times {
     expect @db.accepts(db => { _ = db.run_again(manager(), batch) })

@@ -1,6 +1,7 @@
 #!/usr/bin/env node
 // On the built server, a million pairs in 200 batches are run again up to their twentieth wash, by
 // someone with the longest name. Twenty presses race for each of the first batch's washes.
+// Each batch is then put back, and only a Start for its last wash is accepted.
 import assert from "node:assert/strict";
 import { call, cleanUp, kill, post, seenWash, signIn, start } from "./support/server.mjs";
 
@@ -15,6 +16,10 @@ async function runToLimit(number) {
     assert.deepEqual(replies.map((reply) => reply.status).sort(), [200, ...Array(presses - 1).fill(400)]);
   }
   assert.equal((await post("floor/run_again", { seen: await seenWash(number) })).status, 400);
+
+  await call("floor/put_back", { seen: await seenWash(number) });
+  assert.equal((await post("floor/start_wash", { seen: { batch: number, times_run_again: 18 } })).status, 400);
+  await call("floor/start_wash", { seen: { batch: number, times_run_again: 19 } });
 }
 
 try {

@@ -2,7 +2,9 @@
 import test_tabs { BrowserTab, css }
 import server/scenarios { wait }
 import ./floor
-import ./laundry { one_in_a_machine, seen_wash, shown_batch, starting }
+import ./laundry {
+  Crew, one_in_a_machine, recounting, running_again, seen_wash, shown_batch, starting,
+}
 import ./main { play }
 import ./people { invited }
 
@@ -31,5 +33,67 @@ test "Finish and Put back work the first time, after someone else's put back and
     }
 
     expect warnings(tab).is_empty()
+  })
+}
+
+// ## Whatever happened meanwhile
+
+type Deed = start_or_put_back | run_again | recount | close_and_reopen
+
+// A hidden tab gets all that it missed at once, when it's shown again.
+data Event { deed: Deed, is_hidden: Bool, is_long_ago: Bool }
+type Events = List<Event> where it.size <= 6
+
+fn do_to_batch_1(team: Crew, deed: Deed) {
+  (batch, seen) = (shown_batch(team.washer, 1), seen_wash(team.washer, 1))
+  is_waiting = batch.progress is :waiting(_)
+  match deed {
+    :start_or_put_back if is_waiting => team.washer.send(Server.floor.start_wash(seen))
+    :start_or_put_back => team.washer.send(Server.floor.put_back(seen))
+    :run_again if is_waiting => team.run_again_and_put_back(1)
+    :run_again => team.washer.send(running_again(team.washer, 1))
+    :recount if is_waiting and batch.wash == 1 => {
+      _ = team.planner.send(recounting(1, batch.pairs, batch.pairs + 1))
+    }
+    :recount => {}
+    :close_and_reopen => for is_closed in [true, false] { team.close(101, is_closed) }
+  }
+}
+
+// This leaves the tab up to date, and still for a second.
+fn watch(tab: BrowserTab, team: Crew, events: [Event]) {
+  for event in events {
+    if event.is_hidden { tab.hide() } else { tab.show() }
+    do_to_batch_1(team, event.deed)
+    wait(if event.is_long_ago { 40m } else { 1s })
+  }
+
+  tab.show()
+  wait(1200ms)
+}
+
+test "Start, Put back and Finish work the first time, on the wash that's shown" (
+  is_on_floor: Bool,
+  events: Events,
+  is_finishing: Bool,
+) {
+  set_time_limit(2m)
+  play(() => {
+    (team, (will, _)) = (one_in_a_machine(wash_limit: 20), invited("will", :washer))
+    tab = will.open_tab(if is_on_floor { "/floor" } else { "/batches/1" })
+    watch(tab, team, events)
+    before = shown_batch(will, 1)
+    if before.progress is :waiting(_) {
+      tab.click("Start batch 1")
+      expect shown_batch(will, 1).progress is :washing(_)
+    } else if is_finishing {
+      tab.click("Finish batch 1")
+      expect shown_batch(will, 1).progress is :washed(_)
+    } else {
+      tab.click("Put back batch 1")
+      expect shown_batch(will, 1).progress is :waiting(_)
+    }
+
+    expect shown_batch(will, 1).wash == before.wash and warnings(tab).is_empty()
   })
 }

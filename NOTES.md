@@ -47,7 +47,7 @@
 
 ### Start, Put back and Finish
 21. In the second after a screen shows its own change, no press of these there saves anything.
-22. They act only on the wash that they were pressed for.
+22. They act only on the wash that they were pressed for. On an up-to-date screen that has been still for a second, one press is enough.
 
 ### What can be read
 23. From 360 to 1,920 wide, no address on People is cut off.

@@ -2,7 +2,7 @@
 import test_tabs { css }
 import server/scenarios { wait }
 import ./floor
-import ./laundry { one_in_a_machine, seen_wash, shown_batch, starting }
+import ./laundry { one_in_a_machine, running_again, seen_wash, shown_batch, starting }
 import ./main { play }
 import ./people { invited }
 
@@ -42,5 +42,19 @@ test "a late Start is accepted if the batch was only started and put back" {
     batch = shown_batch(will, 2)
     expect batch.wash == 1 and batch.progress is :washing(start) and start.name == "will"
     expect tab.count(css("[role=alert]")) == 0
+  })
+}
+
+test "a Finish that's held down while the batch is run again doesn't end the new wash" {
+  play(() => {
+    (team, (will, _)) = (one_in_a_machine(), invited("will", :washer))
+    tab = will.open_tab(each("/floor", "/batches/1"))
+    box = tab.bounding_box("Finish batch 1")
+    tab.point_at("Finish batch 1", box.width / 2.0, box.height / 2.0)
+    tab.pointer_down()
+    team.washer.send(running_again(team.washer, 1))
+    wait(2s)
+    tab.pointer_up()
+    expect shown_batch(will, 1).progress is :washing(_)
   })
 }

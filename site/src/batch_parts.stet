@@ -59,8 +59,8 @@ pub view BatchNotes(batch: ShownBatch) {
 
 type Step = start | put_back | finish
 
-// What a washer can do with this batch now. Key it by the batch's wash, or the decision would stop
-// the first Finish after someone else has run the batch again.
+// What a washer can do with this batch now. Key it by the batch's wash, so that a button that's
+// held down during one wash can't be let go on the next.
 pub view WashButtons(batch: ShownBatch, wash_limit: Int, duties: List<Duty>, on.run_again: Rerun) {
   live seen = Wash {
     batch: batch.number,
@@ -68,18 +68,18 @@ pub view WashButtons(batch: ShownBatch, wash_limit: Int, duties: List<Duty>, on.
     times_run_again: batch.times_run_again,
   }
 
-  live decision = calls.deciding_on(@seen)
-
   // Stet would drop the quickest second press without a word. During a pause, `press` says why.
   live quick_presses: Literal? = if pause.is_on { "" } else { none }
 
   fn press(step: Step) {
     pause.check()
+
+    // allow(unchecked-edit): a press is for the wash that's shown, whatever was shown before.
+    wash = Seen.of(@seen)
     match step {
-      // allow(unchecked-edit): a press is for the wash that the screen shows.
-      :start => await Server.floor.start_wash(Seen.of(@seen))
-      :put_back => await Server.floor.put_back(@decision.seen)
-      :finish => await Server.floor.finish_wash(@decision.seen)
+      :start => await Server.floor.start_wash(wash)
+      :put_back => await Server.floor.put_back(wash)
+      :finish => await Server.floor.finish_wash(wash)
     }
 
     pause.begin()

@@ -3,7 +3,8 @@ import test_tabs { BrowserTab, css }
 import server/scenarios { wait }
 import ./floor
 import ./laundry {
-  Crew, one_in_a_machine, recounting, running_again, seen_wash, shown_batch, starting,
+  Crew, dividing, finishing, one_in_a_machine, recounting, running_again, seen_wash, shown_batch,
+  starting, whole_order,
 }
 import ./main { play }
 import ./people { invited }
@@ -36,6 +37,32 @@ test "Finish and Put back work the first time, after someone else's put back and
   })
 }
 
+fn is_closed(team: Crew) -> Bool { whole_order(team.planner, 101).summary.is_closed }
+
+test "Close works the first time, unless the order has changed since the planner was asked" {
+  play(() => {
+    team = one_in_a_machine()
+    tab = team.planner.open_tab("/orders/101")
+    team.washer.send(finishing(team.washer, 1))
+    team.inspector.send(dividing(1, 90, 7, 3))
+    wait(40m)
+    tab.click("Close")
+    question = "90 pairs passed, of 180 required. Nobody will be able to work on the unfinished 107"
+    expect tab.has_text(css("dialog"), question)
+    if each(false, true) {
+      team.wash_and_divide(2, 95, 4, 1)
+      wait(each(0s, 5s, 40m))
+      tab.click("Close the order")
+      expect not is_closed(team) and tab.has_text(css("[role=alert]"), "wasn't saved")
+      tab.click("Close")
+      expect tab.has_text(css("dialog"), "185 pairs passed")
+    }
+
+    tab.click("Close the order")
+    expect is_closed(team) and warnings(tab).is_empty()
+  })
+}
+
 // ## Whatever happened meanwhile
 
 type Deed = start_or_put_back | run_again | recount | close_and_reopen
@@ -56,7 +83,7 @@ fn do_to_batch_1(team: Crew, deed: Deed) {
       _ = team.planner.send(recounting(1, batch.pairs, batch.pairs + 1))
     }
     :recount => {}
-    :close_and_reopen => for is_closed in [true, false] { team.close(101, is_closed) }
+    :close_and_reopen => for closes in [true, false] { team.close(101, closes) }
   }
 }
 

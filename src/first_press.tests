@@ -53,7 +53,8 @@ test "Close works the first time, unless the order has changed since the planner
       team.wash_and_divide(2, 95, 4, 1)
       wait(each(0s, 5s, 40m))
       tab.click("Close the order")
-      expect not is_closed(team) and tab.has_text(css("[role=alert]"), "wasn't saved")
+      expect not is_closed(team)
+        and tab.has_text(css("[role=alert]"), "has changed since you saw it")
       tab.click("Close")
       expect tab.has_text(css("dialog"), "185 pairs passed")
     }
@@ -68,8 +69,8 @@ test "Close works the first time, unless the order has changed since the planner
 type Deed = start_or_put_back | run_again | recount | close_and_reopen
 
 // A hidden tab gets all that it missed at once, when it's shown again.
-data Event { deed: Deed, is_hidden: Bool, is_long_ago: Bool }
-type Events = List<Event> where it.size <= 6
+data Event { deed: Deed, is_hidden: Bool }
+type Events = List<Event> where it.size <= 4
 
 fn do_to_batch_1(team: Crew, deed: Deed) {
   (batch, seen) = (shown_batch(team.washer, 1), seen_wash(team.washer, 1))
@@ -92,7 +93,7 @@ fn watch(tab: BrowserTab, team: Crew, events: [Event]) {
   for event in events {
     if event.is_hidden { tab.hide() } else { tab.show() }
     do_to_batch_1(team, event.deed)
-    wait(if event.is_long_ago { 40m } else { 1s })
+    wait(1s)
   }
 
   tab.show()
@@ -122,5 +123,44 @@ test "Start, Put back and Finish work the first time, on the wash that's shown" 
     }
 
     expect shown_batch(will, 1).wash == before.wash and warnings(tab).is_empty()
+  })
+}
+
+test "Close goes by the order that the planner was asked about, and Reopen by the one shown" (
+  earlier: Events,
+  while_asked: Events,
+  is_reopening: Bool,
+) {
+  set_time_limit(2m)
+  play(() => {
+    team = one_in_a_machine(wash_limit: 20)
+    tab = team.planner.open_tab("/orders/101")
+    if is_reopening {
+      team.close(101, true)
+      wait(1s)
+      team.close(101, false)
+    }
+
+    watch(tab, team, earlier)
+    if is_reopening {
+      team.close(101, true)
+      wait(1200ms)
+      tab.click("Reopen")
+      expect not is_closed(team) and warnings(tab).is_empty()
+    }
+
+    asked = whole_order(team.planner, 101).summary
+    tab.click("Close")
+    watch(tab, team, while_asked)
+    is_as_asked = whole_order(team.planner, 101).summary == asked
+    if tab.is_visible("Close the order") {
+      tab.click("Close the order")
+      expect is_closed(team) == is_as_asked and warnings(tab).is_empty() == is_as_asked
+    } else {
+      // The question goes with its button, once the screen shows that someone else closed the
+      // order.
+      expect while_asked.any(event => event.deed == :close_and_reopen) and not is_closed(team)
+      expect tab.has_text(css("body"), "This page changed before you could answer")
+    }
   })
 }

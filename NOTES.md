@@ -1,7 +1,7 @@
 # Notes
 
 ## Open questions
-- Should a washer be able to run a batch again on its last wash? The ticket for "Run again" doesn't mention the wash limit. Rule 2 does, so for now they can't, unless a planner raises the limit first.
+None.
 
 ## Rules that always hold
 
@@ -80,6 +80,6 @@
 - A planner can recount a batch before its first wash starts, or once that has finished and until the batch is divided. A batch that's in a machine, is divided or is a rewash can't be recounted.
 - A recount corrects the pairs received and unfinished, and may make the order short with no question asked. A count of 0 removes an unwashed batch. A washed one needs at least 1, and stays washed, by the same washer at the same time.
 - After a recount, an inspector's open form shows the new size, and keeps their counts and note.
-- An order is never deleted. A planner can close it at any time, even with pairs unfinished. It then leaves the board and the floor, and nothing can be done to it or its batches until it's reopened.
+- An order is never deleted. A planner can close it at any time, even with pairs unfinished. It then leaves the board and the floor, and nothing can be done to it or its batches until it's reopened. Close goes by the order's terms, figures and history as they were when the planner was asked, and is refused if those have changed since.
 - Each thing that a planner does to an order is kept in its history, and so is each combining or split, whoever did it.
 - A manager can change anyone's name, including their own, but can't change their own role or disable themselves. A name isn't blank and has up to 100 characters, and two people may share one.

@@ -1,5 +1,5 @@
 // What a planner can do to an order.
-import calls
+import calls { Seen }
 import editing { Draft }
 import icons { Icon }
 import widgets/dialog
@@ -12,19 +12,24 @@ import ./order_forms { DeliveryFields, TermsFields }
 type OpenForm = delivery | terms
 
 pub view OrderActions(order: Summary) {
-  live decision = calls.deciding_on(order)
   var open_form: OpenForm? = none
+
+  // A handler keeps the `order` that it began with, so Close is for the one that was asked about.
+  fn set_closed(is_closed: Bool) {
+    // allow(unchecked-edit): what the screen showed before that doesn't matter.
+    await Server.orders.set_closed(Seen.of(order), is_closed)
+  }
 
   <div class="row">
     if order.is_closed {
-      <button on.click={await Server.orders.set_closed(@decision.seen, false)}>
+      <button on.click={await set_closed(false)}>
         <Icon name={icons.archive_restore}/>"Reopen"
       </button>
     } else {
       <button
         class="ghost"
         on.click={
-          if await confirm_closing(order) { await Server.orders.set_closed(@decision.seen, true) }
+          if await confirm_closing(order) { await set_closed(true) }
         }
       >
         <Icon name={icons.archive}/>"Close"

@@ -1,9 +1,11 @@
 // What people have to read stays whole, however long it is and however wide the window.
+import calls { Edit }
 import test_tabs { BrowserTab, css }
-import server/scenarios
-import ./account { join_from, signed_in }
+import server/scenarios { wait }
+import ./account { join_from, signed_in, UserName }
+import ./laundry { one_in_a_machine, running_again }
 import ./main { play }
-import ./people
+import ./people { id_of, listed }
 
 with scenarios, test_tabs
 
@@ -59,6 +61,33 @@ test "no address of any length is cut off at any width, whatever the name beside
     for width in widths {
       tab.resize(width, 3000)
       for address in addresses { expect is_readable(tab, address) }
+    }
+  })
+}
+
+// ## The time beside a name
+
+fn rename(account: Str, name: Str) {
+  manager = signed_in("manager")
+  id = id_of(manager, account)
+  _ = manager.send(Server.people.rename(id, Edit<UserName>.of(listed(manager, id).name, name)))
+}
+
+test "on a phone, a long name doesn't hide when a batch was run again" {
+  play(() => {
+    team = one_in_a_machine()
+    rename("wes", each(Text("Night Shift Wash Room Two"), "Night Shift ".repeat(8) + "Room"))
+    for _ in 0..2 {
+      wait(40m)
+      team.washer.send(running_again(team.washer, 1))
+    }
+
+    tab = team.washer.open_tab("/batches/1")
+    for width in [390, 360] {
+      tab.resize(width, 664)
+      for time in ["Mar 1, 2027, 9:40 AM", "Mar 1, 2027, 10:20 AM"] {
+        expect is_readable(tab, time)
+      }
     }
   })
 }

@@ -3,8 +3,11 @@ import calls { Edit }
 import test_tabs { BrowserTab, css }
 import server/scenarios { wait }
 import ./account { join_from, signed_in, UserName }
-import ./laundry { one_in_a_machine, running_again }
+import ./laundry {
+  Crew, crew, dividing, finishing, one_in_a_machine, order_for, running_again, starting,
+}
 import ./main { play }
+import ./orders
 import ./people { id_of, listed }
 
 with scenarios, test_tabs
@@ -12,7 +15,7 @@ with scenarios, test_tabs
 // Whether the text is there, and nothing around it is cut off, spills out or scrolls sideways.
 fn is_readable(tab: BrowserTab, text: Str) -> Bool {
   // A data table reaches into the margin on purpose, so the boxes that only hold it are left out.
-  around = css(":not(div:has(div > table))", showing: text)
+  around = css("html, main, main :not(div:has(div > table))", showing: text)
   tab.has_text(css("main"), text) and not tab.overflows_horizontally(around)
 }
 
@@ -88,6 +91,35 @@ test "on a phone, a long name doesn't hide when a batch was run again" {
       for time in ["Mar 1, 2027, 9:40 AM", "Mar 1, 2027, 10:20 AM"] {
         expect is_readable(tab, time)
       }
+    }
+  })
+}
+
+// Each screen that signs something with a name and a time, in each of its forms.
+const signed_screens = [
+  "/batches/1", "/batches/2", "/batches/3", "/batches/4", "/floor?lane=washing",
+  "/floor?lane=washed", "/orders/101",
+]
+
+test "no name is cut off or pushes its time out of sight, on any screen at any width" {
+  set_time_limit(3m)
+  play(() => {
+    // Batch 1 is run again and divided, 2 is washed, 3 is in a machine and 4 is split.
+    manager = signed_in("manager")
+    team = Crew { planner: copy manager, washer: copy manager, inspector: copy manager }
+    _ = manager.send(Server.orders.enter(order_for("Harbor", 180, 240, wash_limit: 5)))
+    team.run_again_and_put_back(1)
+    team.wash_and_divide(1, 50, 7, 3)
+    team.wash(2)
+    manager.send(starting(3))
+    team.split(4, 30)
+
+    name = each("Night Shift ".repeat(8) + "Room", "W".repeat(100))
+    rename("manager", name)
+    tab = manager.open_tab(each(signed_screens))
+    for width in widths {
+      tab.resize(width, 900)
+      expect is_readable(tab, name)
     }
   })
 }

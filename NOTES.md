@@ -50,7 +50,7 @@ None.
 22. They act only on the wash that they were pressed for. On an up-to-date screen that has been still for a second, one press is enough.
 
 ### What can be read
-23. From 360 to 1,920 wide, no address on People is cut off.
+23. From 360 to 1,920 wide, no address on People is cut off, and no name hides the time beside it.
 
 ## Other rules
 - An order is **tight** if losing one in twenty of its unfinished pairs would leave it short, and **filled** once enough have passed.
@@ -82,4 +82,4 @@ None.
 - After a recount, an inspector's open form shows the new size, and keeps their counts and note.
 - An order is never deleted. A planner can close it at any time, even with pairs unfinished. It then leaves the board and the floor, and nothing can be done to it or its batches until it's reopened. Close goes by the order's terms, figures and history as they were when the planner was asked, and is refused if those have changed since.
 - Each thing that a planner does to an order is kept in its history, and so is each combining or split, whoever did it.
-- A manager can change anyone's name, including their own, but can't change their own role or disable themselves. A name isn't blank and has up to 100 characters, and two people may share one.
+- A manager can change anyone's name, including their own, but can't change their own role or disable themselves. A name isn't blank and has up to 100 characters, and two people may share one. The bar at the top shortens a long one.

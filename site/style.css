@@ -22,8 +22,13 @@
 .bar > span { background: var(--kind); transition: width .4s }
 .legend { display: flex; flex-wrap: wrap; gap: .125rem 1rem; font-size: .8125rem; color: var(--muted-foreground) }
 .key { display: inline-flex; align-items: center; gap: .375rem; white-space: nowrap }
-.key::before { content: ""; width: .625rem; height: .625rem; border-radius: 2px; background: var(--kind) }
+.legend .key { white-space: normal }
+.key::before { content: ""; flex: none; width: .625rem; height: .625rem; border-radius: 2px; background: var(--kind) }
 .facts { display: flex; flex-wrap: wrap; gap: 0 .75rem; color: var(--muted-foreground) }
+
+/* A name may be one word of 100 letters, and mustn't push the time after it out of sight. The look
+   keeps a list's small print to one line. */
+.facts, .list small { white-space: normal; overflow-wrap: anywhere }
 
 .denim {
   color: white;
@@ -41,6 +46,7 @@
 .shell > header nav [aria-current] svg { color: var(--thread) }
 .short-count { margin-inline-start: .375rem; padding: .0625rem .375rem; border-radius: 1rem; background: #c9372c; color: white; font-size: .85em; font-weight: 600; white-space: nowrap }
 .me { display: flex; align-items: center; gap: .5rem; color: inherit; text-decoration: none; line-height: 1.2 }
+.my-name { max-width: 12rem; overflow: hidden; text-overflow: ellipsis; white-space: nowrap }
 .me small { display: block; color: var(--muted-foreground) }
 .short-form { max-width: 28rem }
 .long-form { max-width: 42rem }

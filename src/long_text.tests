@@ -1,10 +1,11 @@
 // What people have to read stays whole, however long it is and however wide the window.
 import calls { Edit }
-import test_tabs { BrowserTab, css }
+import test_tabs { BrowserTab, css, role }
 import server/scenarios { wait }
 import ./account { join_from, signed_in, UserName }
 import ./laundry {
   Crew, crew, dividing, finishing, one_in_a_machine, order_for, running_again, starting,
+  whole_order,
 }
 import ./main { play }
 import ./orders
@@ -121,5 +122,35 @@ test "no name is cut off or pushes its time out of sight, on any screen at any w
       tab.resize(width, 900)
       expect is_readable(tab, name)
     }
+  })
+}
+
+// ## The inspector's boxes
+
+fn a_million_washed() -> Crew {
+  team = crew()
+  order = order_for("Harbor", 900_000, 1_000_000, batch_size: 1_000_000)
+  _ = team.planner.send(Server.orders.enter(order))
+  team.wash(1)
+  team
+}
+
+// Whether the box shows all that's in it, and its buttons are within the window's width.
+fn shows_whole(tab: BrowserTab, box: Str, width: Int) -> Bool {
+  buttons = ["one fewer", "one more", "the rest"].map(name => tab.bounding_box("{box}: {name}"))
+  not tab.overflows_horizontally(role(:field, box))
+    and buttons.all(it => 0.0 <= it.x and it.x + it.width <= F64(width))
+    and not buttons.any(it => it.overlaps(tab.bounding_box(role(:field, box))))
+}
+
+test "on a phone, an inspector's box shows all of 1,000,000" {
+  play(() => {
+    team = a_million_washed()
+    tab = team.inspector.open_tab("/batches/1")
+    tab.resize(390, 664)
+    tab.type("Passed", "1,000,000")
+    expect shows_whole(tab, "Passed", 390)
+    tab.click("Divide the batch")
+    expect whole_order(team.planner, 101).summary.tally.passed == 1_000_000
   })
 }

@@ -1,8 +1,8 @@
 // What people have to read stays whole, however long it is and however wide the window.
 import calls { Edit }
-import test_tabs { BrowserTab, css, role }
+import test_tabs { BrowserTab, css, open_blank_tab, role }
 import server/scenarios { wait }
-import ./account { join_from, signed_in, UserName }
+import ./account { join_from, sign_in_by_form, signed_in, UserName }
 import ./laundry {
   Crew, crew, dividing, finishing, one_in_a_machine, order_for, running_again, starting,
   whole_order,
@@ -152,5 +152,23 @@ test "on a phone, an inspector's box shows all of 1,000,000" {
     expect shows_whole(tab, "Passed", 390)
     tab.click("Divide the batch")
     expect whole_order(team.planner, 101).summary.tally.passed == 1_000_000
+  })
+}
+
+test "each box shows the largest count whole at any width, for a mouse or a finger" {
+  set_time_limit(2m)
+  play(() => {
+    _ = a_million_washed()
+    tab = open_blank_tab()
+    if each(false, true) { tab.add_touch_screen() }
+    tab.visit("/batches/1")
+    sign_in_by_form(tab, "ida", "a-password")
+    boxes = ["Spoiled", "Wash again", "Passed"]
+    for box in boxes { tab.type(box, "1,000,000") }
+    for width in widths {
+      tab.resize(width, 900)
+      for box in boxes { expect shows_whole(tab, box, width) }
+      expect not tab.overflows_horizontally(css("html"))
+    }
   })
 }

@@ -72,6 +72,7 @@ None.
 - Searching the floor for a replaced batch finds the undivided ones that took its place, through any number of combinings and splits, but not past a division.
 - A search takes a number alone or with its label, as in "Batch 7" on the floor, or "Order 101" there and in All orders.
 - An inspector's empty box means 0, and `08` is a count. So is `1,200`, unless the browser's language uses a comma for decimals. A box that holds anything but a count keeps it, and says what's wanted. Until it's retyped, its own plus and minus, every "The rest" and "Divide the batch" are disabled, and the form doesn't say how many are left or what the order will have to spare.
+- Each box shows the largest count whole, with its buttons in sight, from 360 wide.
 - The message about a wrong total goes as soon as a count or the batch's size changes. On a first wash, it says to ask a planner for a recount.
 - An inspector's unsaved counts and note are kept on their device, for that batch and their account, and are back after a link or a reload.
 - If a planner lowers the wash limit so that a batch can't go back, its Wash again box goes. Whatever was in it isn't counted, and stops nothing.

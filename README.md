@@ -72,7 +72,7 @@ The proofs cover the server and the arithmetic in share/. What the screens show,
 - Everything that the screens show and send, including that they work out each order's standing from the right figures.
 - The second in which a screen takes no Start, Put back or Finish. It's tested with random presses at any pace, after each kind of change, on slow and lossy networks, and with a finger or a mouse that stays on one spot.
 - That one Start, Put back, Finish, Close or Reopen is enough on an up-to-date screen, after random changes by other people, with the tab showing or hidden.
-- That no address on People is cut off, and no name hides the time beside it. That's measured in Chromium, at 22 widths from 360 to 1,920.
+- That no address on People is cut off, no name hides the time beside it, and an inspector's boxes show all of 1,000,000. That's measured in Chromium, at 22 widths from 360 to 1,920.
 - That no button drops a typed count or takes a typo for 0, and that the counts sent to the server are those in the inspector's boxes. Random typing and pressing is compared with a model of the boxes, on a first wash, on a last one, while a planner changes the limit or recounts the batch, and across links and reloads. The model also says when the message about a wrong total is shown.
 - Which notes a combined or split batch carries, the links between old and new batches, and that "Wash by wash" stays as it was.
 - How "Wash by wash" counts a batch that was run again, and the list of who did that on its screen.

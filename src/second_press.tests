@@ -74,6 +74,19 @@ test "pressing Finish twice finishes one batch and says why, and a later press f
   })
 }
 
+test "even the second tap of a double tap is told why" {
+  play(() => {
+    button = each("Start", "Put back", "Finish")
+    team = if button == "Start" { both_waiting() } else { both_in_machines() }
+    tab = team.washer.open_tab("/floor")
+    expect not tab.overflows_horizontally(css("html"))  // This has it run in Chromium.
+    tab.tap("{button} batch 1")
+    wait(200ms)
+    tab.tap("{button} batch 2")
+    expect says_why(tab)
+  })
+}
+
 test "another washer's screen isn't held up" {
   play(() => {
     (team, (will, _)) = (both_in_machines(), invited("will", :washer))

@@ -69,7 +69,10 @@ pub view WashButtons(batch: ShownBatch, wash_limit: Int, duties: List<Duty>, on.
   }
 
   // Stet would drop the quickest second press without a word. During a pause, `press` says why.
-  live quick_presses: Literal? = if pause.is_on { "" } else { none }
+  // This is set as a pointer goes down, so that a pause doesn't redraw every row on the floor.
+  var quick_presses: Literal? = none
+
+  fn expect_press() { @quick_presses = if pause.is_on { "" } else { none } }
 
   fn press(step: Step) {
     pause.check()
@@ -90,13 +93,14 @@ pub view WashButtons(batch: ShownBatch, wash_limit: Int, duties: List<Duty>, on.
     <button
       aria-label="Start batch {batch.number}"
       data-allow-double-press={@quick_presses}
+      on.pointerdown={expect_press()}
       on.click={await press(:start)}
     >
       <Icon name={icons.play}/>"Start"
     </button>
   }
   if batch.progress is :washing(_) {
-    <div class="endings">
+    <div class="endings" on.pointerdown={expect_press()}>
       <button
         class="ghost icon put-back"
         aria-label="Put back batch {batch.number}"

@@ -1,6 +1,6 @@
 // A second press, which lands on whichever button the first has brought under the finger.
 import test_tabs { BrowserTab, css }
-import server/scenarios { wait }
+import server/scenarios { becomes_true, wait }
 import ./account { signed_in }
 import ./floor
 import ./laundry { Crew, crew, one_in_a_machine, order_for, seen_wash, shown_batch, starting }
@@ -146,6 +146,18 @@ test "a press on another batch while the first is still on its way is saved too"
     for batch in [1, 2] { tab.click("Finish batch {batch}") }
     wait(3s)
     expect stages(team) == ["washed", "washed"] and not says_why(tab)
+  })
+}
+
+test "a change that's shown holds up the next press, even if no reply ever said that it was saved" {
+  play(() => {
+    team = both_in_machines()
+    tab = team.washer.open_tab("/floor")
+    tab.set_network(:lost_reply(1000))
+    tab.click("Finish batch 1")
+    expect becomes_true(1m, () => not tab.is_visible("Finish batch 1"))
+    tab.click("Finish batch 2")
+    expect stages(team) == ["washed", "washing"] and says_why(tab)
   })
 }
 

@@ -59,7 +59,7 @@ None.
 - Pairs are loaded into full batches, and one more for what's left. A delivery makes at most 200 batches, an order has at most 1,000,000 pairs, and a wash limit is from 1 to 20.
 - Orders are numbered from 101 and batches from 1, and no number is used twice.
 - A wash is started and then finished, by any washer. One that was started by mistake can be put back, and doesn't count. Finishing can't be undone. A Finish, Put back or "Run again" is refused if its wash has since been put back or run again, even if the batch is in a machine. A Start is refused if the batch has since been run again, but not if it was only started and put back. A press that's made once the screen shows the next wash is for that wash.
-- Rule 21's second follows any change that was saved from that screen in that tab, including a split, a combining, a recount or "Run again". It doesn't hold up those four, which ask first, and a press that's refused doesn't lengthen it. A press that's made while an earlier one is still on its way waits its turn.
+- Rule 21's second follows any change that was saved from that screen in that tab, including a split, a combining, a recount or "Run again". It doesn't hold up those four, and a press that's refused doesn't lengthen it. A press that's made while an earlier one is still on its way waits its turn.
 - A batch that's in a machine can be **run again**, unless it's on its last wash, where the button isn't offered. The washer is asked first, and their answer is for the wash that they were asked about. That wash is over, and the next one is started by them at once. The batch keeps its number, its pairs and its notes.
 - From then on it's an ordinary rewash, queued since it was run again. Putting it back leaves it waiting for the wash that was under way.
 - "Wash by wash" shows its pairs as sent back from each earlier wash, and its screen says who ran it again and when, each time. Both still do once it's divided, combined or split.

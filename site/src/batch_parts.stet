@@ -79,13 +79,11 @@ pub view WashButtons(batch: ShownBatch, wash_limit: Int, duties: List<Duty>, on.
 
     // allow(unchecked-edit): a press is for the wash that's shown, whatever was shown before.
     wash = Seen.of(@seen)
-    match step {
+    await pause.after(() => match step {
       :start => await Server.floor.start_wash(wash)
       :put_back => await Server.floor.put_back(wash)
       :finish => await Server.floor.finish_wash(wash)
-    }
-
-    pause.begin()
+    })
   }
 
   if not duties.has(:wash) { return }

@@ -38,7 +38,7 @@ pub view CombineDialog(load: Workload, on.close) {
   fn combine() {
     choices = @chosen.map(batch => Chosen { number: batch.number, pairs: batch.pairs })
     size = count_of_pairs(@pairs)
-    made = await Server.floor.combine(choices) catch error {
+    made = await pause.after(() => await Server.floor.combine(choices)) catch error {
       if error.code == batch_changed {
         work = await Server.floor.work() catch _ { fail error }
         @listed = work.filter(it => it.order.number == load.order.number).flat_map(waiting_in)
@@ -47,7 +47,6 @@ pub view CombineDialog(load: Workload, on.close) {
       fail error
     }
 
-    pause.begin()
     new_numbers.announce("Combined into batch {made.first}, of {size}.")
   }
 

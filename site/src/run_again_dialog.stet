@@ -15,8 +15,7 @@ pub view RunAgainDialog(rerun: Rerun, on.close) {
       key={rerun.seen.batch}
       on.submit={
         // allow(unchecked-edit): no refresh changes `rerun`, which is what the question shows.
-        await Server.floor.run_again(Seen.of(rerun.seen))
-        pause.begin()
+        await pause.after(() => await Server.floor.run_again(Seen.of(rerun.seen)))
         on.close()
       }
     >

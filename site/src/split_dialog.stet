@@ -8,8 +8,8 @@ import ../../src/floor
 import ./figures { count_of_pairs }
 import ./layout { Field }
 import ./new_numbers
-import ./pause
 import ./order_forms { describe_batches }
+import ./pause
 
 data Loading { batch_size: Pairs }
 
@@ -20,10 +20,8 @@ pub view SplitDialog(choice: Chosen, on.close) {
 
   fn split(loading: Loading) {
     sizes = describe_batches(Delivery { pairs: @pairs, batch_size: loading.batch_size })
-    made = await Server.floor.split_batch(
-      Chosen { ..choice, pairs: @pairs },
-      loading.batch_size,
-    ) catch error {
+    chosen = Chosen { ..choice, pairs: @pairs }
+    made = await pause.after(() => await Server.floor.split_batch(chosen, loading.batch_size)) catch error {
       if error.code == batch_changed {
         found = await Server.floor.one(choice.number) catch _ { fail error }
         @pairs = found.batch.pairs
@@ -32,7 +30,6 @@ pub view SplitDialog(choice: Chosen, on.close) {
       fail error
     }
 
-    pause.begin()
     new_numbers.announce("{made.describe()}. That's {sizes}.")
   }
 

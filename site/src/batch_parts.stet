@@ -72,7 +72,9 @@ pub view WashButtons(batch: ShownBatch, wash_limit: Int, duties: List<Duty>, on.
   // This is set as a pointer goes down, so that a pause doesn't redraw every row on the floor.
   var quick_presses: Literal? = none
 
-  fn expect_press() { @quick_presses = if pause.is_on { "" } else { none } }
+  fn expect_press() {
+    @quick_presses = if pause.is_on { "" } else { none }
+  }
 
   fn press(step: Step) {
     pause.check()

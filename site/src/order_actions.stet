@@ -26,12 +26,7 @@ pub view OrderActions(order: Summary) {
         <Icon name={icons.archive_restore}/>"Reopen"
       </button>
     } else {
-      <button
-        class="ghost"
-        on.click={
-          if await confirm_closing(order) { await set_closed(true) }
-        }
-      >
+      <button class="ghost" on.click={if await confirm_closing(order) { await set_closed(true) }}>
         <Icon name={icons.archive}/>"Close"
       </button>
       <button class="ghost" on.click={@open_form = :terms}>

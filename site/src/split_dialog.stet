@@ -21,7 +21,9 @@ pub view SplitDialog(choice: Chosen, on.close) {
   fn split(loading: Loading) {
     sizes = describe_batches(Delivery { pairs: @pairs, batch_size: loading.batch_size })
     chosen = Chosen { ..choice, pairs: @pairs }
-    made = await pause.after(() => await Server.floor.split_batch(chosen, loading.batch_size)) catch error {
+    made = await pause.after(
+      () => await Server.floor.split_batch(chosen, loading.batch_size)
+    ) catch error {
       if error.code == batch_changed {
         found = await Server.floor.one(choice.number) catch _ { fail error }
         @pairs = found.batch.pairs

@@ -14,7 +14,7 @@ To fit the machines, a washer, a planner or a manager can press Split beside a w
 
 If a whole load is still too dark, a washer or a manager can press "Run again" beside Finish, unless it's on its last wash. The batch stays in the machine and keeps its number.
 
-For one second after the floor or a batch's screen shows a change that was saved from it, its Start, Put back and Finish save nothing, and say why. A second tap may have landed on a button that the first one moved. Other people's screens aren't held up.
+For one second after the floor or a batch's screen shows a change that was saved from it, its Start, Put back and Finish save nothing, and say why. A second tap may have landed on a button that the first one moved. That follows any change, including a split, a combining, a recount or "Run again", but it doesn't hold up those four, and a press that's refused doesn't lengthen it. Other tabs and other people's screens aren't held up.
 
 Managers can demote or disable each other, and change anyone's name with the pencil on People. [NOTES.md](NOTES.md) has the rules, and who may do what.
 

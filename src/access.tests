@@ -2,18 +2,17 @@ import calls { Edit, Seen }
 import server/access_test { Customer }
 import server/scenarios { anonymous, checkpoint }
 import server/two_worlds
-import ../share/delivery { Delivery }
 import ../share/regrouping { Chosen }
-import ../share/terms { Terms }
 import ./account { joined, mailed_code, signed_in }
 import ./floor { Wash }
-import ./laundry {
-  Crew, dividing, order_for, recounting, running_again, seen_wash, starting, whole_order,
-}
 import ./main { play }
 import ./orders
 import ./people { invited, seen_by }
 import ./reset
+import ./support/crew {
+  Crew, dividing, order_for, receiving, recounting, requiring, running_again, seen_wash, starting,
+  whole_order,
+}
 
 // This fails if a user can see or change what's another's, or use what's only for another role. It
 // finds each export by itself. What the app is meant to share is listed here.
@@ -45,11 +44,7 @@ test "only a manager can tell what someone's email address is" with scenarios {
     // The test can't make up arguments for these, which have to agree with what's saved.
     order = order_for("Harbor", 90, 100)
     _ = bo.send(Server.orders.enter(order))
-    _ = bo.post_call(Server.orders.revise(101, Edit.of(order.terms, Terms {
-      ..order.terms,
-      required: 91,
-    })))
-
+    _ = bo.post_call(requiring(101, order.terms, 91))
     _ = bo.post_call(recounting(2, 40, 41))
     manager.send(starting(1))
     started = seen_wash(bo, 1)
@@ -58,7 +53,7 @@ test "only a manager can tell what someone's email address is" with scenarios {
     for outsider in [copy ida, copy bo] { _ = outsider.post_call(dividing(1, 60, 0, 0)) }
 
     // The second of these is told who came first.
-    bo.send(Server.orders.receive(101, Delivery { pairs: 20, batch_size: 10 }))
+    bo.send(receiving(101, 20, batch_size: 10))
     for outsider in [copy wes, copy bo, copy ida] {
       _ = outsider.post_call(Server.floor.combine([4, 5].map(number => Chosen {
         number,
@@ -150,17 +145,13 @@ fn set_up_users(name: Str) -> Customer {
 fn try_each_job(name: Str, team: Crew) {
   number = team.planner.send(Server.orders.enter(order_for(name, 90, 100)))
   batch = whole_order(team.planner, number).batches[0].number
-  _ = team.planner.send(recounting(batch + 1, 40, 41))
-  team.washer.send(starting(batch))
-  team.washer.send(Server.floor.put_back(seen_wash(team.washer, batch)))
+  team.recount(batch + 1, 40, 41)
+  team.start(batch)
+  team.put_back(batch)
   team.wash_and_divide(batch, 50, 8, 2)
   order = whole_order(team.planner, number).summary
-  _ = team.planner.send(Server.orders.revise(number, Edit.of(order.terms, Terms {
-    ..order.terms,
-    required: 91,
-  })))
-
-  team.planner.send(Server.orders.receive(number, Delivery { pairs: 20, batch_size: 20 }))
+  _ = team.planner.send(requiring(number, order.terms, 91))
+  team.planner.send(receiving(number, 20, batch_size: 20))
   team.combine([batch + 1, batch + 3])
   team.split(batch + 4, 30)
   team.run_again_and_put_back(batch + 5)

@@ -1,59 +1,41 @@
 // What a planner can do to an order once it's in the laundry.
-import calls { Edit, ExportCall, Seen }
 import tasks
 import server/scenarios
-import ../share/delivery { Delivery }
 import ../share/tally { Tally }
-import ../share/terms { Terms }
-import ./batch_screen { washed_batch }
 import ./floor
-import ./laundry { Crew, crew, dividing, order_for, recounting, shown_batch, starting, whole_order }
 import ./main { play }
 import ./orders
+import ./support/crew {
+  crew_with, dividing, order_for, receiving, recounting, shown_batch, starting, whole_order,
+}
+import ./support/laundries { washed_batch }
 
 with scenarios
 
-// Order 101 needs 90 of its 100 pairs, which are in batches 1 and 2.
-fn one_order() -> Crew {
-  team = crew()
-  _ = team.planner.send(Server.orders.enter(order_for("Harbor", 90, 100)))
-  team
-}
-
-fn changing_limit(was: Int, now: Int) -> ExportCall<Terms> {
-  terms = order_for("Harbor", 90, 100).terms
-  Server.orders.revise(
-    101,
-    Edit.of(Terms { ..terms, wash_limit: was }, Terms { ..terms, wash_limit: now }),
-  )
-}
-
-fn receiving(pairs: Int, batch_size: Int = 60) -> ExportCall<()> {
-  Server.orders.receive(101, Delivery { pairs, batch_size })
-}
-
 test "the wash limit can be raised, but never set below a wash that pairs have been sent to" {
   play(() => {
-    team = one_order()
+    team = crew_with(order_for("Harbor", 90, 100))
     team.wash_and_divide(1, 50, 10, 0)
-    expect team.planner.send(changing_limit(2, 1)) fails e
+    expect team.set_wash_limit(1) fails e
       and e.message == "Some pairs have already been sent to wash 2, so the limit can't be lower."
     team.wash(3)
-    _ = team.planner.send(changing_limit(2, 3))
+    late_change = team.changing_limit(5)
+    team.set_wash_limit(3)
     team.inspector.send(dividing(3, 6, 4, 0))
     expect shown_batch(team.washer, 4).wash == 3
-    expect team.planner.send(changing_limit(2, 5)) fails e and e.code == "changed_elsewhere"
+    expect team.planner.send(late_change) fails e and e.code == "changed_elsewhere"
   })
 }
 
 test "if the limit is lowered just as pairs are sent back, only one of those happens" {
   play(() => {
-    team = one_order()
+    team = crew_with(order_for("Harbor", 90, 100))
     team.wash(1)
+    lowering = team.changing_limit(1)
     simulate(only: [], () => {
       replies = tasks.map_index(2, i => {
         if i == 0 {
-          team.planner.post_call(changing_limit(2, 1))
+          team.planner.post_call(lowering)
         } else {
           team.inspector.post_call(dividing(1, 50, 10, 0))
         }
@@ -68,21 +50,21 @@ test "if the limit is lowered just as pairs are sent back, only one of those hap
 
 test "more pairs can be received, up to the most that an order can have" {
   play(() => {
-    team = one_order()
-    team.planner.send(receiving(999_900, batch_size: 5_000))
+    team = crew_with(order_for("Harbor", 90, 100))
+    team.planner.send(receiving(101, 999_900, batch_size: 5_000))
     order = whole_order(team.washer, 101)
     expect order.summary.tally.unfinished == 1_000_000 and order.batches.size == 202
-    expect team.planner.send(receiving(1)) fails e
+    expect team.planner.send(receiving(101, 1)) fails e
       and e.message == "An order can't have more than 1,000,000 pairs."
   })
 }
 
 test "an unwashed batch can be recounted or removed, and its number isn't used again" {
   play(() => {
-    team = one_order()
-    _ = team.planner.send(recounting(1, 60, 63))
+    team = crew_with(order_for("Harbor", 90, 100))
+    team.recount(1, 60, 63)
     expect team.planner.send(recounting(1, 60, 58)) fails e and e.code == "changed_elsewhere"
-    _ = team.planner.send(recounting(2, 40, 0))
+    team.recount(2, 40, 0)
     expect whole_order(team.washer, 101).summary.tally == Tally { received: 63, unfinished: 63 }
 
     team.wash_and_divide(1, 60, 3, 0)
@@ -97,7 +79,7 @@ test "a washed batch can be recounted, up to the order's limit, and stays washed
     for (was, now, received, spare) in [
       (60, 62, 102, 7), (62, 54, 94, -1), (54, 1, 41, -54), (1, 999_960, 1_000_000, 999_905),
     ] {
-      _ = team.planner.send(recounting(1, was, now))
+      team.recount(1, was, now)
       order = whole_order(team.washer, 101)
       expect order.summary.tally == Tally { received, unfinished: received }
       expect order.summary.tally.spare(95) == spare
@@ -114,11 +96,11 @@ test "a washed batch can be recounted, up to the order's limit, and stays washed
 test "a washed batch isn't removed, and one that's washing, divided or a rewash isn't recounted" {
   play(() => {
     team = washed_batch()
-    _ = team.planner.send(recounting(1, 60, 54))
+    team.recount(1, 60, 54)
     expect team.planner.send(recounting(1, 54, 0)) fails e
       and e.message == "A washed batch can't be removed, so its count has to be at least 1."
     expect team.inspector.send(recounting(1, 54, 55)) fails e and e.kind is :forbidden
-    team.washer.send(starting(2))
+    team.start(2)
     expect team.planner.send(recounting(2, 40, 41)) fails e
       and e.message == "Batch 2 is in the machine. wes started it."
     team.inspector.send(dividing(1, 50, 4, 0))
@@ -159,7 +141,7 @@ test "of a recount and a division that arrive together, just one is saved" {
 
 test "nothing happens to a closed order until it's reopened" {
   play(() => {
-    team = one_order()
+    team = crew_with(order_for("Harbor", 90, 100))
     team.wash(1)
     team.close(101, true)
     expect team.washer.send(Server.orders.board()).is_empty()
@@ -167,10 +149,10 @@ test "nothing happens to a closed order until it's reopened" {
     for reply in [
       team.washer.post_call(starting(2)),
       team.inspector.post_call(dividing(1, 60, 0, 0)),
-      team.planner.post_call(receiving(5)),
+      team.planner.post_call(receiving(101, 5)),
       team.planner.post_call(recounting(1, 60, 58)),
       team.planner.post_call(recounting(2, 40, 41)),
-      team.planner.post_call(changing_limit(2, 3)),
+      team.planner.post_call(team.changing_limit(3)),
     ] {
       expect reply.contains("Order 101 has been closed. A planner can reopen it.")
     }
@@ -182,8 +164,8 @@ test "nothing happens to a closed order until it's reopened" {
 
 test "an order isn't closed from a screen that's out of date" {
   play(() => {
-    team = one_order()
-    closing = Server.orders.set_closed(Seen.of(whole_order(team.planner, 101).summary), true)
+    team = crew_with(order_for("Harbor", 90, 100))
+    closing = team.closing(101, true)
     if each(true, false) {
       team.wash_and_divide(1, 60, 0, 0)
     } else {
@@ -197,13 +179,13 @@ test "an order isn't closed from a screen that's out of date" {
 
 test "only a planner can change an order" {
   play(() => {
-    team = one_order()
-    closing = Server.orders.set_closed(Seen.of(whole_order(team.planner, 101).summary), true)
+    team = crew_with(order_for("Harbor", 90, 100))
+    closing = team.closing(101, true)
     for other in [copy team.washer, copy team.inspector] {
       for reply in [
-        other.post_call(receiving(5)),
+        other.post_call(receiving(101, 5)),
         other.post_call(recounting(2, 40, 41)),
-        other.post_call(changing_limit(2, 3)),
+        other.post_call(team.changing_limit(3)),
         other.post_call(closing),
       ] {
         expect reply.contains("Only a planner can enter or change an order.")

@@ -1,22 +1,12 @@
-import calls { Edit }
 import test_tabs { BrowserTab, css }
 import server/scenarios { becomes_true, wait }
-import ../share/terms { Terms }
 import ./account { signed_in }
-import ./laundry { ask_for_recount, Crew, crew, dividing, order_for, recounting, shown_batch }
 import ./main { play }
-import ./orders
 import ./people { invited }
+import ./support/crew { ask_for_recount, Crew, dividing, requiring, shown_batch }
+import ./support/laundries { washed_batch }
 
 with scenarios, test_tabs
-
-// The order has 5 pairs to spare, and batch 1, of 60, is ready to inspect.
-pub fn washed_batch() -> Crew {
-  team = crew()
-  _ = team.planner.send(Server.orders.enter(order_for("Harbor", 95, 100)))
-  team.wash(1)
-  team
-}
 
 pub fn forecast(tab: BrowserTab) -> List<Text> { tab.texts(css(".forecast p")) }
 
@@ -120,16 +110,12 @@ test "the message about a wrong total goes once the counts are mended" {
 
 test "an inspector is told if the limit is lowered before their counts arrive" {
   play(() => {
-    (team, terms) = (washed_batch(), order_for("Harbor", 95, 100).terms)
+    team = washed_batch()
     tab = team.inspector.open_tab("/batches/1")
     tab.click("Wash again: the rest")
     tab.set_network(:late_request(1s))
     tab.click("Divide the batch")
-    _ = team.planner.send(Server.orders.revise(101, Edit.of(terms, Terms {
-      ..terms,
-      wash_limit: 1,
-    })))
-
+    team.set_wash_limit(1)
     wait(5s)
     expect refusals(tab)
       == ["This fabric can't bear another wash. Each pair has to pass or be spoiled."]
@@ -162,13 +148,10 @@ test "an inspector is asked before they sink an order, and the planner's board t
 type Setback = spoiled_elsewhere | recounted | more_required
 
 fn Crew.set_back(self, setback: Setback) {
-  terms = order_for("Harbor", 95, 100).terms
   match setback {
     :spoiled_elsewhere => @wash_and_divide(2, 37, 0, 3)
-    :recounted => { _ = @planner.send(recounting(2, 40, 37)) }
-    :more_required => {
-      _ = @planner.send(Server.orders.revise(101, Edit.of(terms, Terms { ..terms, required: 98 })))
-    }
+    :recounted => @recount(2, 40, 37)
+    :more_required => { _ = @planner.send(requiring(101, @terms(), 98)) }
   }
 }
 

@@ -1,9 +1,8 @@
 // The floor with 2,000 open batches. Asking about the layout makes these run in Chromium.
 import test_tabs { BrowserTab, css }
 import server/scenarios { becomes_true }
-import ./laundry { Crew, crew, finishing, order_for, starting }
 import ./main { play }
-import ./orders
+import ./support/crew { Crew, crew, order_for, starting }
 
 with scenarios, test_tabs
 
@@ -12,7 +11,7 @@ fn full_laundry() -> Crew {
   team = crew()
   for i in 0..10 {
     order = order_for("Customer {i}", 9_900 + 10 * i, 10_000, batch_size: 50)
-    _ = team.planner.send(Server.orders.enter(order))
+    team.enter(order)
   }
 
   team
@@ -51,7 +50,7 @@ test "a floor of 2,000 batches in the machines draws them all, and follows a cha
     expect not tab.overflows_horizontally(css("html"))
     expect tab.count(css(".lane-washing .batch")) == 2000
 
-    team.washer.send(finishing(team.washer, 1))
+    team.finish(1)
     expect becomes_true(
       2s,
       () => tab.texts(css(".lane-washed .batch-name")) == ["Batch 1 50 pairs"],

@@ -1,14 +1,12 @@
 // Random typing and pressing in the form that divides a batch, compared with a plain model of its
 // three boxes. The model is told what each entry means, so it shares no reading with the page.
-import calls { Edit }
 import test_tabs { BrowserTab, css }
 import server/scenarios { wait }
-import ../share/terms { Terms }
-import ./batch_screen { forecast, refusals, washed_batch }
-import ./laundry { ask_for_recount, Crew, dividing, recounting, shown_batch, whole_order }
-import ./main { play }
+import ./batch_screen { forecast, refusals }
 import ./mistyped_counts { messages, no_forecast, press, wanted }
-import ./orders
+import ./main { play }
+import ./support/crew { ask_for_recount, Crew, dividing, recounting, shown_batch }
+import ./support/laundries { washed_batch }
 
 with scenarios, test_tabs
 
@@ -146,13 +144,7 @@ fn Model.take_step(edit self, team: Crew, tab: BrowserTab, step: Step) {
       }
     }
     :change_limit => {
-      terms = whole_order(team.planner, 101).summary.terms
-      wash_limit = terms.wash_limit + if @may_rewash { -1 } else { 1 }
-      _ = team.planner.send(Server.orders.revise(101, Edit.of(terms, Terms {
-        ..terms,
-        wash_limit,
-      })))
-
+      team.set_wash_limit(team.terms().wash_limit + if @may_rewash { -1 } else { 1 })
       wait(3s)  // Keys are ignored just after the box that has the focus goes.
       @may_rewash = not @may_rewash
     }

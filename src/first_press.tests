@@ -1,13 +1,10 @@
 // On a screen that's up to date, one press is enough, whatever other people did while it was open.
 import test_tabs { BrowserTab, css }
 import server/scenarios { wait }
-import ./floor
-import ./laundry {
-  Crew, dividing, finishing, one_in_a_machine, recounting, running_again, seen_wash, shown_batch,
-  starting, whole_order,
-}
 import ./main { play }
 import ./people { invited }
+import ./support/crew { Crew, dividing, shown_batch, whole_order }
+import ./support/laundries { one_in_a_machine }
 
 with scenarios, test_tabs
 
@@ -19,9 +16,9 @@ test "Finish and Put back work the first time, after someone else's put back and
     (screen, is_hidden) = each(("/batches/1", false), ("/floor", true))
     tab = will.open_tab(screen)
     if is_hidden { tab.hide() }
-    team.washer.send(Server.floor.put_back(seen_wash(team.washer, 1)))
+    team.put_back(1)
     wait(1m)
-    team.washer.send(starting(1))
+    team.start(1)
     wait(40m)
     if is_hidden { tab.show() }
     wait(10s)
@@ -43,7 +40,7 @@ test "Close works the first time, unless the order has changed since the planner
   play(() => {
     team = one_in_a_machine()
     tab = team.planner.open_tab("/orders/101")
-    team.washer.send(finishing(team.washer, 1))
+    team.finish(1)
     team.inspector.send(dividing(1, 90, 7, 3))
     wait(40m)
     tab.click("Close")
@@ -73,16 +70,14 @@ data Event { deed: Deed, is_hidden: Bool }
 type Events = List<Event> where it.size <= 4
 
 fn do_to_batch_1(team: Crew, deed: Deed) {
-  (batch, seen) = (shown_batch(team.washer, 1), seen_wash(team.washer, 1))
+  batch = shown_batch(team.washer, 1)
   is_waiting = batch.progress is :waiting(_)
   match deed {
-    :start_or_put_back if is_waiting => team.washer.send(Server.floor.start_wash(seen))
-    :start_or_put_back => team.washer.send(Server.floor.put_back(seen))
+    :start_or_put_back if is_waiting => team.start(1)
+    :start_or_put_back => team.put_back(1)
     :run_again if is_waiting => team.run_again_and_put_back(1)
-    :run_again => team.washer.send(running_again(team.washer, 1))
-    :recount if is_waiting and batch.wash == 1 => {
-      _ = team.planner.send(recounting(1, batch.pairs, batch.pairs + 1))
-    }
+    :run_again => team.run_again(1)
+    :recount if is_waiting and batch.wash == 1 => team.recount(1, batch.pairs, batch.pairs + 1)
     :recount => {}
     :close_and_reopen => for closes in [true, false] { team.close(101, closes) }
   }

@@ -1,28 +1,29 @@
 import tasks
 import server/scenarios { kill, start }
 import ../share/tally { Tally }
-import ./laundry {
-  ask_for_recount, crew, dividing, finishing, order_for, seen_wash, shown_batch, starting,
-}
 import ./main { play }
 import ./people { invited }
+import ./support/crew {
+  ask_for_recount, crew, crew_with, dividing, finishing, order_for, putting_back, seen_wash,
+  shown_batch, starting,
+}
 
 with scenarios
 
 test "a batch is started and then finished, and a washer who's behind is told where it is" {
   play(() => {
     (team, (will, _)) = (crew(), invited("will", :washer))
-    _ = team.planner.send(Server.orders.enter(order_for("Harbor", 90, 100)))
+    team.enter(order_for("Harbor", 90, 100))
     expect will.send(finishing(will, 1)) fails e
       and e.message == "Batch 1 is still waiting to be washed."
-    team.washer.send(starting(1))
+    team.start(1)
     expect will.send(starting(1)) fails e
       and e.message == "Batch 1 is in the machine. wes started it."
     late_finish = finishing(team.washer, 1)
     will.send(finishing(will, 1))
     expect team.washer.send(late_finish) fails e
       and e.message == "will has already finished washing batch 1."
-    expect will.send(Server.floor.put_back(seen_wash(will, 1))) fails e
+    expect will.send(putting_back(will, 1)) fails e
       and e.message == "will has already finished washing batch 1."
     expect will.send(starting(3)) fails e and e.message == "There's no batch 3."
   })
@@ -31,21 +32,20 @@ test "a batch is started and then finished, and a washer who's behind is told wh
 test "putting a batch back doesn't undo someone's newer start" {
   play(() => {
     (team, (will, _)) = (crew(), invited("will", :washer))
-    _ = team.planner.send(Server.orders.enter(order_for("Harbor", 90, 100)))
-    team.washer.send(starting(1))
-    putting_back = Server.floor.put_back(seen_wash(will, 1))
-    team.washer.send(putting_back)
+    team.enter(order_for("Harbor", 90, 100))
+    team.start(1)
+    late_press = putting_back(will, 1)
+    team.washer.send(late_press)
     will.send(starting(1))
-    expect team.washer.send(putting_back) fails e and e.code == "changed_elsewhere"
+    expect team.washer.send(late_press) fails e and e.code == "changed_elsewhere"
     expect shown_batch(will, 1).progress is :washing(started) and started.name == "will"
   })
 }
 
 test "only a washer can start, put back or finish a wash" {
   play(() => {
-    team = crew()
-    _ = team.planner.send(Server.orders.enter(order_for("Harbor", 90, 100)))
-    team.washer.send(starting(1))
+    team = crew_with(order_for("Harbor", 90, 100))
+    team.start(1)
     seen = seen_wash(team.washer, 1)
     for other in [copy team.planner, copy team.inspector] {
       for call in [starting(2), Server.floor.put_back(seen), Server.floor.finish_wash(seen)] {
@@ -57,8 +57,7 @@ test "only a washer can start, put back or finish a wash" {
 
 test "pairs that are sent back form a new batch, until the fabric can bear no more" {
   play(() => {
-    team = crew()
-    _ = team.planner.send(Server.orders.enter(order_for("Harbor", 90, 100, wash_limit: 3)))
+    team = crew_with(order_for("Harbor", 90, 100, wash_limit: 3))
     team.wash_and_divide(1, 45, 12, 3, note: "Too dark")
     second = shown_batch(team.washer, 3)
     expect (second.pairs, second.wash, second.parent) == (12, 2, 1)
@@ -81,12 +80,11 @@ test "pairs that are sent back form a new batch, until the fabric can bear no mo
 
 test "a pair can be started, put back, finished and divided on each of twenty washes" {
   play(() => {
-    team = crew()
-    _ = team.planner.send(Server.orders.enter(order_for("Harbor", 1, 1, wash_limit: 20)))
+    team = crew_with(order_for("Harbor", 1, 1, wash_limit: 20))
     for batch in 1..=20 {
       expect shown_batch(team.washer, batch).wash == batch
-      team.washer.send(starting(batch))
-      team.washer.send(Server.floor.put_back(seen_wash(team.washer, batch)))
+      team.start(batch)
+      team.put_back(batch)
       team.wash(batch)
       passed = if batch == 20 { 1 } else { 0 }
       team.inspector.send(dividing(batch, passed, 1 - passed, 0, is_confirmed: false))
@@ -99,14 +97,13 @@ test "a pair can be started, put back, finished and divided on each of twenty wa
 
 test "a batch is only divided after its wash, by an inspector, and with every pair counted" {
   play(() => {
-    team = crew()
-    _ = team.planner.send(Server.orders.enter(order_for("Harbor", 90, 100)))
+    team = crew_with(order_for("Harbor", 90, 100))
     expect team.inspector.send(dividing(1, 60, 0, 0)) fails e
       and e.message == "Batch 1 is still waiting to be washed."
-    team.washer.send(starting(1))
+    team.start(1)
     expect team.inspector.send(dividing(1, 60, 0, 0)) fails e
       and e.message == "Batch 1 is in the machine. wes started it."
-    team.washer.send(finishing(team.washer, 1))
+    team.finish(1)
     for other in [copy team.planner, copy team.washer] {
       expect other.send(dividing(1, 60, 0, 0)) fails e
         and e.message == "Only an inspector can divide a batch."
@@ -129,7 +126,7 @@ test "of three inspectors who submit together, exactly one divides the batch" {
   play(() => {
     team = crew()
     inspectors = ["ivy", "ian", "ike"].map(name => invited(name, :inspector).0)
-    _ = team.planner.send(Server.orders.enter(order_for("Harbor", 50, 60)))
+    team.enter(order_for("Harbor", 50, 60))
     team.wash(1)
     simulate(only: [], () => {
       replies =
@@ -146,7 +143,7 @@ test "of three inspectors who submit together, exactly one divides the batch" {
 test "of two unconfirmed divisions that would make an order short together, only one is saved" {
   play(() => {
     (team, (ivy, _)) = (crew(), invited("ivy", :inspector))
-    _ = team.planner.send(Server.orders.enter(order_for("Harbor", 115, 120)))
+    team.enter(order_for("Harbor", 115, 120))
     for batch in [1, 2] { team.wash(batch) }
     inspectors = [copy team.inspector, ivy]
     simulate(only: [], () => {
@@ -162,8 +159,7 @@ test "of two unconfirmed divisions that would make an order short together, only
 
 test "a division is saved once, even if the server crashes or its disk fails" {
   play(() => {
-    team = crew()
-    _ = team.planner.send(Server.orders.enter(order_for("Harbor", 50, 60)))
+    team = crew_with(order_for("Harbor", 50, 60))
     team.wash(1)
     same_call = team.inspector.with_header("idempotency-key", "first-division")
     _ = simulate(() => same_call.post_call(dividing(1, 48, 10, 2)))

@@ -1,10 +1,8 @@
 import test_tabs { BrowserTab, css, role }
 import server/scenarios { becomes_true, wait }
 import ./account { signed_in }
-import ./laundry { Crew, crew, order_for, recounting, seen_wash, shown_batch, starting }
 import ./main { play }
-import ./orders
-import ./floor
+import ./support/crew { Crew, crew_with, order_for, shown_batch }
 
 with scenarios, test_tabs
 
@@ -14,11 +12,8 @@ fn batches_in(tab: BrowserTab, lane: Str) -> List<Text> {
 
 // Roomy has batches 1 to 5, and Harbor 6 and 7. Batch 6 has sent 12 pairs back, as batch 8.
 fn busy_floor() -> Crew {
-  team = crew()
-  _ = team.planner.send(
-    Server.orders.enter(order_for("Roomy", 200, 250, batch_size: 50, wash_limit: 3))
-  )
-  _ = team.planner.send(Server.orders.enter(order_for("Harbor", 96, 100)))
+  team = crew_with(order_for("Roomy", 200, 250, batch_size: 50, wash_limit: 3))
+  team.enter(order_for("Harbor", 96, 100))
   team.wash_and_divide(6, 45, 12, 3, note: "Too dark")
   team
 }
@@ -55,8 +50,7 @@ test "a search finds a batch by its number, its order or its customer" {
 
 test "a search shows a batch that has its order's number, or is asked for as it's labeled" {
   play(() => {
-    team = crew()
-    _ = team.planner.send(Server.orders.enter(order_for("Harbor", 90, 1200, batch_size: 10)))
+    team = crew_with(order_for("Harbor", 90, 1200, batch_size: 10))
     tab = team.washer.open_tab("/floor")
     tab.type("Search", each("101", "Batch 101"))
     expect batches_in(tab, "waiting").has("Batch 101 10 pairs")
@@ -89,7 +83,7 @@ test "a washer whose press arrives second is told who has the batch" {
     slow = signed_in("manager").open_tab("/floor")
     slow.set_network(:late_request(2s))
     slow.click("Start batch 7")
-    team.washer.send(starting(7))
+    team.start(7)
     wait(5s)
     expect slow.has_text(css("body"), "Batch 7 is in the machine. wes started it.")
   })
@@ -98,12 +92,12 @@ test "a washer whose press arrives second is told who has the batch" {
 test "a late press doesn't end a wash that has been put back and started again" {
   play(() => {
     team = busy_floor()
-    team.washer.send(starting(7))
+    team.start(7)
     slow = signed_in("manager").open_tab(each("/floor", "/batches/7"))
     slow.set_network(:late_request(1s))
     slow.click(each("Finish batch 7", "Put back batch 7"))
-    team.washer.send(Server.floor.put_back(seen_wash(team.washer, 7)))
-    team.washer.send(starting(7))
+    team.put_back(7)
+    team.start(7)
     wait(5s)
     expect shown_batch(team.washer, 7).progress is :washing(_)
   })
@@ -113,9 +107,9 @@ test "a washer's first press finishes a wash that someone else started while the
   play(() => {
     team = busy_floor()
     tab = signed_in("manager").open_tab(each("/floor", "/batches/7"))
-    _ = team.planner.send(recounting(7, 40, 41))
+    team.recount(7, 40, 41)
     wait(3s)
-    team.washer.send(starting(7))
+    team.start(7)
     wait(3s)
     tab.click("Finish batch 7")
     expect shown_batch(team.washer, 7).progress is :washed(_)
@@ -149,7 +143,7 @@ test "only a last wash is marked as one, and no batch that's washing is folded a
   play(() => {
     team = busy_floor()
     team.wash_and_divide(1, 43, 7, 0)
-    for batch in 2..=5 { team.washer.send(starting(batch)) }
+    for batch in 2..=5 { team.start(batch) }
     tab = team.washer.open_tab("/floor")
     expect tab.texts(css(".is-rewash .wash-count")) == ["Wash 2 of 2", "Wash 2 of 3"]
     expect tab.texts(css(".wash-count.is-last")) == ["Wash 2 of 2"]

@@ -1,15 +1,12 @@
 // What people have to read stays whole, however long it is and however wide the window.
-import calls { Edit }
 import test_tabs { BrowserTab, css, open_blank_tab, role }
 import server/scenarios { wait }
-import ./account { join_from, sign_in_by_form, signed_in, UserName }
-import ./laundry {
-  Crew, crew, dividing, finishing, one_in_a_machine, order_for, running_again, starting,
-  whole_order,
-}
+import ./account { join_from, sign_in_by_form, signed_in }
 import ./main { play }
 import ./orders
-import ./people { id_of, listed }
+import ./people { id_of, listed, renaming }
+import ./support/crew { Crew, crew_with, order_for, starting, whole_order }
+import ./support/laundries { one_in_a_machine }
 
 with scenarios, test_tabs
 
@@ -74,7 +71,7 @@ test "no address of any length is cut off at any width, whatever the name beside
 fn rename(account: Str, name: Str) {
   manager = signed_in("manager")
   id = id_of(manager, account)
-  _ = manager.send(Server.people.rename(id, Edit<UserName>.of(listed(manager, id).name, name)))
+  _ = manager.send(renaming(id, listed(manager, id).name, name))
 }
 
 test "on a phone, a long name doesn't hide when a batch was run again" {
@@ -83,7 +80,7 @@ test "on a phone, a long name doesn't hide when a batch was run again" {
     rename("wes", each(Text("Night Shift Wash Room Two"), "Night Shift ".repeat(8) + "Room"))
     for _ in 0..2 {
       wait(40m)
-      team.washer.send(running_again(team.washer, 1))
+      team.run_again(1)
     }
 
     tab = team.washer.open_tab("/batches/1")
@@ -128,9 +125,7 @@ test "no name is cut off or pushes its time out of sight, on any screen at any w
 // ## The inspector's boxes
 
 fn a_million_washed() -> Crew {
-  team = crew()
-  order = order_for("Harbor", 900_000, 1_000_000, batch_size: 1_000_000)
-  _ = team.planner.send(Server.orders.enter(order))
+  team = crew_with(order_for("Harbor", 900_000, 1_000_000, batch_size: 1_000_000))
   team.wash(1)
   team
 }

@@ -1,10 +1,10 @@
 // Start, Put back and Finish act on the wash that they were pressed for, and on no other.
 import test_tabs { css }
 import server/scenarios { wait }
-import ./floor
-import ./laundry { one_in_a_machine, running_again, seen_wash, shown_batch, starting }
 import ./main { play }
 import ./people { invited }
+import ./support/crew { shown_batch }
+import ./support/laundries { one_in_a_machine }
 
 with scenarios, test_tabs
 
@@ -36,8 +36,8 @@ test "a late Start is accepted if the batch was only started and put back" {
     tab = will.open_tab(each("/floor", "/batches/2"))
     tab.set_network(:late_request(8s))
     tab.click("Start batch 2")
-    team.washer.send(starting(2))
-    team.washer.send(Server.floor.put_back(seen_wash(team.washer, 2)))
+    team.start(2)
+    team.put_back(2)
     wait(10s)
     batch = shown_batch(will, 2)
     expect batch.wash == 1 and batch.progress is :washing(start) and start.name == "will"
@@ -52,7 +52,7 @@ test "a Finish that's held down while the batch is run again doesn't end the new
     box = tab.bounding_box("Finish batch 1")
     tab.point_at("Finish batch 1", box.width / 2.0, box.height / 2.0)
     tab.pointer_down()
-    team.washer.send(running_again(team.washer, 1))
+    team.run_again(1)
     wait(2s)
     tab.pointer_up()
     expect shown_batch(will, 1).progress is :washing(_)

@@ -1,12 +1,11 @@
 // What happens while a box holds something that isn't a count.
-import calls { Edit }
 import test_tabs { BrowserTab, css }
 import server/scenarios { wait }
-import ../share/terms { Terms }
-import ./batch_screen { forecast, outcome, washed_batch }
-import ./laundry { Crew, crew, order_for, shown_batch }
+import ./batch_screen { forecast, outcome }
 import ./main { play }
 import ./orders
+import ./support/crew { Crew, crew_with, order_for, shown_batch }
+import ./support/laundries { washed_batch }
 
 with scenarios, test_tabs
 
@@ -108,8 +107,7 @@ test "a mistyped count isn't taken for 0, but an empty box is" {
 
 test "a count may have a comma or a leading zero" {
   play(() => {
-    team = crew()
-    _ = team.planner.send(Server.orders.enter(order_for("Harbor", 1400, 1500, batch_size: 1500)))
+    team = crew_with(order_for("Harbor", 1400, 1500, batch_size: 1500))
     team.wash(1)
     tab = team.inspector.open_tab("/batches/1")
     tab.type("Passed", "1,200")
@@ -126,12 +124,7 @@ test "what was typed under Wash again stops nothing once a lower limit takes tha
     team = washed_batch()
     tab = team.inspector.open_tab("/batches/1")
     tab.type("Wash again", each("12", "12."))
-    terms = order_for("Harbor", 95, 100).terms
-    _ = team.planner.send(Server.orders.revise(101, Edit.of(terms, Terms {
-      ..terms,
-      wash_limit: 1,
-    })))
-
+    team.set_wash_limit(1)
     wait(3s)  // Keys are ignored just after the box that has the focus goes.
     expect forecast(tab) == ["60 pairs left to count."] and not tab.is_visible("Wash again")
     tab.type("Passed", "60")

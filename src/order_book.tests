@@ -1,8 +1,7 @@
 import test_tabs { css }
 import server/scenarios { becomes_true }
-import ./laundry { Crew, crew, order_for }
 import ./main { play }
-import ./orders
+import ./support/crew { Crew, crew, order_for }
 
 with scenarios
 
@@ -12,7 +11,7 @@ fn three_orders() -> Crew {
   for order in [
     order_for("harbor", 58, 60), order_for("Juno", 20, 50), order_for("Émile", 35, 40),
   ] {
-    _ = team.planner.send(Server.orders.enter(order))
+    team.enter(order)
   }
 
   team.wash_and_divide(1, 45, 10, 5)

@@ -1,20 +1,16 @@
 import test_tabs { BrowserTab, css }
 import server/scenarios { becomes_true }
 import ./account { signed_in }
-import ./laundry { Crew, crew, order_for }
 import ./main { play }
-import ./orders
+import ./support/crew { Crew, crew_with, order_for }
 
 with scenarios, test_tabs
 
 // Order 101 has batches 1 to 4, and order 102 has batch 5. Batch 2 goes on as 6 and then 8, and
 // batch 1 as 7.
 fn order_under_way() -> Crew {
-  team = crew()
-  _ = team.planner.send(
-    Server.orders.enter(order_for("Harbor", 190, 200, batch_size: 50, wash_limit: 3))
-  )
-  _ = team.planner.send(Server.orders.enter(order_for("Other", 10, 20)))
+  team = crew_with(order_for("Harbor", 190, 200, batch_size: 50, wash_limit: 3))
+  team.enter(order_for("Other", 10, 20))
   team.wash_and_divide(2, 32, 16, 2)
   team.wash_and_divide(1, 42, 4, 4)
   team.wash_and_divide(6, 10, 5, 1)

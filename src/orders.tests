@@ -1,10 +1,10 @@
 import test_tabs { BrowserTab, css, open_blank_tab }
 import server/scenarios { becomes_true, kill, start, wait }
 import ./account { sign_in_by_form, signed_in }
-import ./laundry { crew, order_for }
 import ./main { play }
 import ./people { invited }
 import ./roles { Role }
+import ./support/crew { crew_with, order_for }
 
 with scenarios
 
@@ -123,9 +123,8 @@ test "only a planner is offered a new order, or can enter one" with test_tabs {
 test "a bar leaves room for pairs that never came, and a filled order isn't overdue"
     with test_tabs {
   play(() => {
-    team = crew()
-    _ = team.planner.send(Server.orders.enter(order_for("Done", 10, 10, due: "2027-02-01")))
-    _ = team.planner.send(Server.orders.enter(order_for("Few", 50, 40, due: "2027-02-02")))
+    team = crew_with(order_for("Done", 10, 10, due: "2027-02-01"))
+    team.enter(order_for("Few", 50, 40, due: "2027-02-02"))
     team.wash_and_divide(1, 10, 0, 0)
     tab = team.washer.open_tab("/")
     expect tab.texts(css(".due")) == ["Overdue since Feb 2, 2027", "Due Feb 1, 2027"]

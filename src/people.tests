@@ -1,3 +1,4 @@
+import calls { ExportCall }
 import tasks
 import test_tabs { css, open_tab }
 import server/scenarios { TestClient, anonymous, becomes_true, checkpoint }
@@ -29,6 +30,10 @@ pub fn seen_by(staff: TestClient, id: Str) -> Seen<Access> {
 pub fn id_of(staff: TestClient, name: Str) -> Text {
   everyone = staff.send(Server.people.list())
   copy (everyone.first_where(it => it.email == "{name}@example.com") else panic("not listed")).id
+}
+
+pub fn renaming(id: Str, was: Str, now: Str) -> ExportCall<UserName> {
+  Server.people.rename(id, Edit<UserName>.of(was, now))
 }
 
 test "a manager invites another, demotes them, and disables them" with scenarios, test_tabs {

@@ -1,9 +1,8 @@
 // The menus on People, while another manager changes the same account.
 import test_tabs { BrowserTab, css }
-import server/scenarios { TestClient, wait }
+import server/scenarios { wait }
 import ./account { signed_in }
 import ./main { play }
-import ./people
 import ./people { id_of, invited, listed, seen_by }
 
 with scenarios, test_tabs

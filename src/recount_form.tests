@@ -2,9 +2,10 @@
 import test_tabs { css }
 import server/scenarios { wait }
 import ./account { signed_in }
-import ./batch_screen { forecast, outcome, refusals, washed_batch }
-import ./laundry { ask_for_recount, dividing, recounting, shown_batch, starting }
+import ./batch_screen { forecast, outcome, refusals }
 import ./main { play }
+import ./support/crew { ask_for_recount, dividing, shown_batch }
+import ./support/laundries { washed_batch }
 
 with scenarios, test_tabs
 
@@ -71,7 +72,7 @@ test "a recount can make an order short with no question, but can't remove a was
 test "no recount is offered for a batch that's in a machine, is divided or is a rewash" {
   play(() => {
     team = washed_batch()
-    team.washer.send(starting(2))
+    team.start(2)
     team.inspector.send(dividing(1, 56, 4, 0))
     if each(false, true) { team.wash(3) }
     tab = team.planner.open_tab("/")
@@ -91,7 +92,7 @@ test "an inspector whose division loses to a recount is told, even once the new 
     tab.click("Passed: the rest")
     if not is_asked { tab.set_network(:late_request(1s)) }
     tab.click("Divide the batch")
-    _ = team.planner.send(recounting(1, 60, 58))
+    team.recount(1, 60, 58)
     wait(5s)
     if is_asked { tab.click("Spoil them") }
     expect refusals(tab) == ["Those add up to 60, but the batch has 58.{ask_for_recount}"]
@@ -107,7 +108,7 @@ test "they're also told if they've left the screen by then" {
     tab.click("Passed: the rest")
     tab.set_network(:late_request(1500ms))
     tab.click("Divide the batch")
-    _ = team.planner.send(recounting(1, 60, 58))
+    team.recount(1, 60, 58)
     tab.click("Back to the floor")
     wait(5s)
     expect tab.has_text(css("body"), "Those add up to 60, but the batch has 58.")

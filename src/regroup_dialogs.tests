@@ -2,9 +2,9 @@
 import test_tabs { BrowserTab, css }
 import server/scenarios { wait }
 import ./account { signed_in }
-import ./laundry { Crew, crew, order_for, recounting, starting, three_rewashes, whole_order }
 import ./main { play }
-import ./orders
+import ./support/crew { Crew, crew_with, order_for, whole_order }
+import ./support/laundries { three_rewashes }
 
 with scenarios, test_tabs
 
@@ -31,8 +31,7 @@ test "a split shows its sizes first, is saved once if its reply is lost, and tel
 
 test "a size that won't do is kept, and splits nothing" {
   play(() => {
-    team = crew()
-    _ = team.planner.send(Server.orders.enter(order_for("Harbor", 240, 251, batch_size: 250)))
+    team = crew_with(order_for("Harbor", 240, 251, batch_size: 250))
     tab = team.washer.open_tab("/floor")
     expect not tab.is_visible("Split batch 2")
     tab.click("Split batch 1")
@@ -49,12 +48,11 @@ test "a size that won't do is kept, and splits nothing" {
 
 test "a split of a batch that was recounted is refused, and then goes by its new size" {
   play(() => {
-    team = crew()
-    _ = team.planner.send(Server.orders.enter(order_for("Harbor", 50, 60)))
+    team = crew_with(order_for("Harbor", 50, 60))
     tab = team.washer.open_tab("/floor")
     tab.click("Split batch 1")
     tab.type("Pairs per batch", "30")
-    _ = team.planner.send(recounting(1, 60, 58))
+    team.recount(1, 60, 58)
     wait(3s)
     tab.click("Split the batch")
     expect refusals(tab) == ["Nothing was saved, since batch 1 has changed. Its count is now 58."]
@@ -66,12 +64,11 @@ test "a split of a batch that was recounted is refused, and then goes by its new
 
 test "a split of a batch that has been removed says so" {
   play(() => {
-    team = crew()
-    _ = team.planner.send(Server.orders.enter(order_for("Harbor", 50, 60)))
+    team = crew_with(order_for("Harbor", 50, 60))
     tab = team.washer.open_tab("/floor")
     tab.click("Split batch 1")
     tab.type("Pairs per batch", "30")
-    _ = team.planner.send(recounting(1, 60, 0))
+    team.recount(1, 60, 0)
     wait(3s)
     tab.click("Split the batch")
     expect refusals(tab)
@@ -117,10 +114,9 @@ test "a washer sees how many pairs are chosen, and is told the new batch's numbe
 
 test "only waiting batches on one wash can be chosen, whatever the search, and not by an inspector" {
   play(() => {
-    team = crew()
-    _ = team.planner.send(Server.orders.enter(order_for("Harbor", 200, 240)))
+    team = crew_with(order_for("Harbor", 200, 240))
     team.wash_and_divide(1, 50, 10, 0)
-    team.washer.send(starting(2))
+    team.start(2)
     expect team.inspector.open_tab("/floor").count(css(".group button")) == 0
     tab = team.planner.open_tab("/floor?search=3")
     choose(tab, [3])
@@ -131,14 +127,13 @@ test "only waiting batches on one wash can be chosen, whatever the search, and n
 
 test "a combining that a recount overtakes is refused, and can be pressed again" {
   play(() => {
-    team = crew()
-    _ = team.planner.send(Server.orders.enter(order_for("Harbor", 90, 100)))
+    team = crew_with(order_for("Harbor", 90, 100))
     tab = team.washer.open_tab("/floor")
     choose(tab, [1, 2])
     expect tab.is_visible("100 pairs chosen")
     tab.set_network(:late_request(2s))
     tab.click("Combine them")
-    _ = team.planner.send(recounting(2, 40, 38))
+    team.recount(2, 40, 38)
     wait(10s)
     tab.set_network(:ok)
     expect refusals(tab) == ["Nothing was saved, since batch 2 has changed. Its count is now 38."]
@@ -153,7 +148,7 @@ test "a chosen batch that someone starts isn't left out until the washer has bee
     team = three_rewashes()
     tab = team.planner.open_tab("/floor")
     choose(tab, [4, 5, 6])
-    team.washer.send(starting(5))
+    team.start(5)
     wait(3s)
     tab.click("Combine them")
     expect refusals(tab) is [refusal] and refusal.contains("batch 5 has changed")
@@ -182,8 +177,7 @@ test "a combining is refused if a chosen batch has been run again, and then show
 test "on a phone, 200 batches are combined and split again in a few presses" {
   set_time_limit(2m)
   play(() => {
-    team = crew()
-    _ = team.planner.send(Server.orders.enter(order_for("Harbor", 1, 2000, batch_size: 10)))
+    team = crew_with(order_for("Harbor", 1, 2000, batch_size: 10))
     team.split(200, 5)
     tab = team.washer.open_tab("/floor")
     tab.resize(360, 700)
@@ -236,8 +230,7 @@ test "a washer who closes a dialog while its press is on the way is still told h
 // ## The message with the new numbers
 
 fn ten_batches() -> Crew {
-  team = crew()
-  _ = team.planner.send(Server.orders.enter(order_for("Harbor", 1000, 1200, batch_size: 120)))
+  team = crew_with(order_for("Harbor", 1000, 1200, batch_size: 120))
   team
 }
 
@@ -280,7 +273,7 @@ test "on a phone, only the newest message stays, and it covers nothing that's ne
 test "the message waits for any dialog to close, even one that was open before it came" {
   play(() => {
     team = ten_batches()
-    team.washer.send(starting(3))
+    team.start(3)
     tab = signed_in("manager").open_tab("/floor")
     tab.set_network(:late_request(2s))
     split_in_half(tab, 1)

@@ -2,9 +2,9 @@
 import test_tabs { BrowserTab, css }
 import server/scenarios { kill, start }
 import ./account { signed_in }
-import ./laundry { Crew, crew, order_for, recounting, shown_batch, three_rewashes }
 import ./main { play }
-import ./orders
+import ./support/crew { Crew, crew_with, order_for, shown_batch }
+import ./support/laundries { three_rewashes }
 
 with scenarios, test_tabs
 
@@ -52,8 +52,7 @@ test "pairs that are sent back again carry only the new note" {
 
 test "the floor shortens a long list of notes, and the batch's screen has them all" {
   play(() => {
-    team = crew()
-    _ = team.planner.send(Server.orders.enter(order_for("Harbor", 250, 300)))
+    team = crew_with(order_for("Harbor", 250, 300))
     for batch in 1..=5 { team.wash_and_divide(batch, 50, 10, 0, note: "Dark") }
     team.combine([6, 7, 8, 9, 10])
     notes: List<Text> = List.filled_by(5, i => "Dark (from batch {i + 1})")
@@ -97,8 +96,7 @@ test "combining leaves the order's figures and the divisions, and adds a line to
 
 test "pairs that were split on their last wash are warned of once" {
   play(() => {
-    team = crew()
-    _ = team.planner.send(Server.orders.enter(order_for("Harbor", 55, 60)))
+    team = crew_with(order_for("Harbor", 55, 60))
     team.wash_and_divide(1, 48, 12, 0)
     team.split(2, 6)
     expect team.washer.open_tab("/orders/101").texts(css(".alert"))
@@ -126,17 +124,16 @@ test "an order's screen shows every batch once, and which went into which" {
 
 test "a replaced batch's screen offers no work, and shows a batch that was removed" {
   play(() => {
-    team = crew()
-    _ = team.planner.send(Server.orders.enter(order_for("Harbor", 240, 250, batch_size: 250)))
+    team = crew_with(order_for("Harbor", 240, 250, batch_size: 250))
     team.split(1, 120)
-    _ = team.planner.send(recounting(4, 10, 0))
+    team.recount(4, 10, 0)
     tab = signed_in("manager").open_tab("/batches/1")
     expect tab.texts(css(".replaced li")) == ["Batch 2", "Batch 3", "Batch 4 (removed)"]
     expect tab.count(css(".replaced a")) == 2 and tab.count(css("main button")) == 0
     tab.click("Batch 2")
     expect tab.is_visible("Was it miscounted?") and tab.texts(css(".origins a")) == ["Batch 1"]
 
-    for batch in [2, 3] { _ = team.planner.send(recounting(batch, 120, 0)) }
+    for batch in [2, 3] { team.recount(batch, 120, 0) }
     order = team.washer.open_tab("/orders/101")
     expect order.texts(css(".tile b")) == ["Batch 1"] and not order.is_visible("Wash by wash")
   })

@@ -1,20 +1,15 @@
 // Combining and splitting, by the exports.
-import calls { Edit }
 import tasks
 import server/scenarios
-import ../share/delivery { Delivery }
 import ../share/regrouping { numbers_in, Regrouping }
 import ../share/tally { Tally }
-import ../share/terms { Terms }
 import ./account { signed_in }
-import ./floor
-import ./laundry {
-  Crew, crew, dividing, order_for, recounting, seen_wash, shown_batch, starting, three_rewashes,
-  whole_order,
-}
 import ./main { play }
-import ./orders
 import ./people { invited }
+import ./support/crew {
+  Crew, crew_with, dividing, order_for, receiving, recounting, shown_batch, starting, whole_order,
+}
+import ./support/laundries { three_rewashes }
 
 with scenarios
 
@@ -36,8 +31,8 @@ test "a washer, a planner or a manager combines batches into one that keeps thei
 fn mixed_floor() -> Crew {
   team = three_rewashes()
   team.wash_and_divide(4, 8, 4, 0)
-  team.planner.send(Server.orders.receive(101, Delivery { pairs: 10, batch_size: 10 }))
-  _ = team.planner.send(Server.orders.enter(order_for("Juno", 10, 60)))
+  team.planner.send(receiving(101, 10, batch_size: 10))
+  team.enter(order_for("Juno", 10, 60))
   team.wash_and_divide(9, 50, 10, 0)
   team
 }
@@ -71,20 +66,19 @@ test "batches aren't regrouped by an inspector, in a closed order or from a mach
     expect team.washer.send(call) fails e
       and e.message == "Order 101 has been closed. A planner can reopen it."
     team.close(101, false)
-    team.washer.send(starting(6))
+    team.start(6)
     expect team.washer.send(call) fails e
       and e.message
         == "Nothing was saved, since batch 6 has changed. Batch 6 is in the machine. wes started it."
-    team.washer.send(Server.floor.put_back(seen_wash(team.washer, 6)))
+    team.put_back(6)
     expect team.washer.send(call).first == 11
   })
 }
 
 test "200 batches can be combined, and no more" {
   play(() => {
-    team = crew()
-    _ = team.planner.send(Server.orders.enter(order_for("Harbor", 1, 200, batch_size: 1)))
-    team.planner.send(Server.orders.receive(101, Delivery { pairs: 1, batch_size: 1 }))
+    team = crew_with(order_for("Harbor", 1, 200, batch_size: 1))
+    team.planner.send(receiving(101, 1, batch_size: 1))
     expect team.washer.send(team.combining(numbers_in(1, 201))) fails e
       and e.message == wrong_number
     team.combine(numbers_in(1, 200))
@@ -94,13 +88,12 @@ test "200 batches can be combined, and no more" {
 
 test "a refusal names every chosen batch that has changed" {
   play(() => {
-    team = crew()
-    _ = team.planner.send(Server.orders.enter(order_for("Harbor", 90, 160)))
+    team = crew_with(order_for("Harbor", 90, 160))
     call = team.combining([1, 2, 3])
-    _ = team.planner.send(recounting(3, 40, 0))
+    team.recount(3, 40, 0)
     expect team.washer.send(call) fails e
       and e.message == "Nothing was saved, since batch 3 has changed. There's no such batch now."
-    _ = team.planner.send(recounting(1, 60, 61))
+    team.recount(1, 60, 61)
     expect team.washer.send(call) fails e
       and e.message == "Nothing was saved, since batches 1 and 3 have changed."
     expect team.on_floor() == [(1, 61), (2, 60)]
@@ -109,8 +102,7 @@ test "a refusal names every chosen batch that has changed" {
 
 test "a replaced batch can't be started, recounted or regrouped, and says where its pairs went" {
   play(() => {
-    team = crew()
-    _ = team.planner.send(Server.orders.enter(order_for("Harbor", 90, 100)))
+    team = crew_with(order_for("Harbor", 90, 100))
     team.combine([1, 2])
     news = "wes has put the pairs of batch 1 into batch 3."
     expect team.washer.send(starting(1)) fails e and e.message == news
@@ -143,8 +135,7 @@ test "a batch is split at any size from 1 to one fewer than it holds" {
 
 test "a split makes 200 batches, and no more" {
   play(() => {
-    team = crew()
-    _ = team.planner.send(Server.orders.enter(order_for("Harbor", 1, 401, batch_size: 201)))
+    team = crew_with(order_for("Harbor", 1, 401, batch_size: 201))
     expect team.washer.send(team.splitting(1, 1)) fails e
       and e.message == "That would make 201 batches, and the most at once is 200."
     expect team.washer.send(team.splitting(2, 1)) == Regrouping { from: [2], first: 3, last: 202 }
@@ -153,8 +144,7 @@ test "a split makes 200 batches, and no more" {
 
 test "batches that are split before their first wash can be recounted" {
   play(() => {
-    team = crew()
-    _ = team.planner.send(Server.orders.enter(order_for("Harbor", 240, 250, batch_size: 250)))
+    team = crew_with(order_for("Harbor", 240, 250, batch_size: 250))
     expect team.washer.send(team.splitting(1, 1)) fails e
       and e.message == "That would make 250 batches, and the most at once is 200."
     team.split(1, 120)
@@ -162,8 +152,8 @@ test "batches that are split before their first wash can be recounted" {
     expect whole_order(team.washer, 101).summary.tally == Tally { received: 250, unfinished: 250 }
     expect team.planner.send(recounting(1, 250, 249)) fails e
       and e.message == "pia has put the pairs of batch 1 into batches 2 to 4."
-    _ = team.planner.send(recounting(2, 120, 118))
-    _ = team.planner.send(recounting(4, 10, 0))
+    team.recount(2, 120, 118)
+    team.recount(4, 10, 0)
     tally = whole_order(team.washer, 101).summary.tally
     expect tally == Tally { received: 238, unfinished: 238 } and tally.spare(240) == -2
   })
@@ -187,8 +177,7 @@ test "pairs keep their wash count through combining and splitting" {
         and e.message.starts_with("This fabric can't bear another wash.")
     }
 
-    lowering = Edit.of(order.terms, Terms { ..order.terms, wash_limit: 2 })
-    expect team.planner.send(Server.orders.revise(101, lowering)) fails e
+    expect team.set_wash_limit(2) fails e
       and e.message.starts_with("Some pairs have already been sent to wash 3")
   })
 }

@@ -1,19 +1,14 @@
-import calls { Edit, ExportCall }
 import test_tabs { BrowserTab, css }
 import server/scenarios { kill, start, wait }
 import ./account { signed_in }
-import ./batch_screen { washed_batch }
-import ./laundry { order_for, shown_batch, starting }
 import ./main { play }
 import ./orders
-import ./people { id_of, invited, listed, seen_by }
+import ./people { id_of, invited, listed, renaming, seen_by }
 import ./roles { Role }
+import ./support/crew { order_for, shown_batch }
+import ./support/laundries { washed_batch }
 
 with scenarios, test_tabs
-
-fn renaming(id: Str, was: Str, now: Str) -> ExportCall<account.UserName> {
-  Server.people.rename(id, Edit<account.UserName>.of(was, now))
-}
 
 fn expect_named(tab: BrowserTab, name: Str) {
   expect tab.has_text(css(".my-name"), name) and tab.has_text(css(".history small"), name)
@@ -99,7 +94,7 @@ test "a late change doesn't undo a newer name, or name someone whose invitation 
 test "a washer's new name doesn't stop a press on the wash that they started" {
   play(() => {
     (team, manager) = (washed_batch(), signed_in("manager"))
-    team.washer.send(starting(2))
+    team.start(2)
     (tab, wes) = (team.washer.open_tab("/floor"), id_of(manager, "wes"))
     _ = manager.send(renaming(wes, "wes", "Wesley"))
     wait(3s)

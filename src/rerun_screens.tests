@@ -2,13 +2,10 @@
 import test_tabs { BrowserTab, css }
 import server/scenarios { kill, start, wait }
 import ../share/tally { Tally }
-import ./floor
-import ./laundry {
-  Crew, dividing, finishing, one_in_a_machine, running_again, seen_wash, shown_batch,
-  three_rewashes, whole_order,
-}
 import ./main { play }
 import ./people { invited }
+import ./support/crew { Crew, dividing, finishing, running_again, whole_order }
+import ./support/laundries { one_in_a_machine, three_rewashes }
 
 with scenarios, test_tabs
 
@@ -26,7 +23,7 @@ fn reruns(tab: BrowserTab) -> List<Text> { tab.texts(css(".reruns li")) }
 test "the order's figures and history stay, and its pairs are sent back from the earlier wash" {
   play(() => {
     team = one_in_a_machine()
-    team.washer.send(running_again(team.washer, 1))
+    team.run_again(1)
     kill()
     start([])
     expect wash_by_wash(team) == [[200, 0, 0, 100, 100], [100, 0, 0, 100, 0]]
@@ -66,8 +63,8 @@ test "a batch that's run again twice and then divided still shows both times" {
 test "the earlier wash still counts once the batch has been put back and combined, and then split" {
   play(() => {
     team = one_in_a_machine()
-    team.washer.send(running_again(team.washer, 1))
-    team.washer.send(Server.floor.put_back(seen_wash(team.washer, 1)))
+    team.run_again(1)
+    team.put_back(1)
     tab = team.planner.open_tab("/batches/1")
     expect tab.is_visible("Wash 2 of 5") and not tab.is_visible("Was it miscounted?")
 

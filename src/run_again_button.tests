@@ -2,10 +2,10 @@
 import test_tabs { BrowserTab, css }
 import server/scenarios { wait }
 import ./account { signed_in }
-import ./floor
-import ./laundry { finishing, one_in_a_machine, running_again, seen_wash, shown_batch }
 import ./main { play }
 import ./people { invited }
+import ./support/crew { shown_batch }
+import ./support/laundries { one_in_a_machine }
 
 with scenarios, test_tabs
 
@@ -87,8 +87,8 @@ test "a washer is told if the batch has left the lane while they were being aske
     tab.click("Run again batch 1")
     meanwhile = each(Meanwhile.all)
     match meanwhile {
-      :finished => team.washer.send(finishing(team.washer, 1))
-      :put_back => team.washer.send(Server.floor.put_back(seen_wash(team.washer, 1)))
+      :finished => team.finish(1)
+      :put_back => team.put_back(1)
       :closed => team.close(101, true)
     }
 
@@ -110,7 +110,7 @@ test "a late Finish or Put back for the earlier wash is refused, and the washer 
     slow = signed_in("manager").open_tab(each("/floor", "/batches/1"))
     slow.set_network(:late_request(2s))
     slow.click(each("Finish batch 1", "Put back batch 1"))
-    team.washer.send(running_again(team.washer, 1))
+    team.run_again(1)
     wait(5s)
     expect is_told(slow, "this has changed since you saw it")
     batch = shown_batch(team.washer, 1)

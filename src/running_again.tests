@@ -1,25 +1,16 @@
 // Running a batch again, as the server sees it.
-import calls { Edit }
+import calls { Seen }
 import tasks
 import server/scenarios { kill, start, wait }
 import ../share/tally { Tally }
-import ../share/terms { Terms }
 import ./account { signed_in }
-import ./floor
-import ./laundry {
-  Crew, finishing, one_in_a_machine, recounting, running_again, seen_wash, shown_batch,
-  three_rewashes, whole_order,
-}
+import ./floor { Wash }
 import ./main { play }
-import ./orders
 import ./people { invited }
+import ./support/crew { finishing, recounting, running_again, seen_wash, shown_batch, whole_order }
+import ./support/laundries { one_in_a_machine, three_rewashes }
 
 with scenarios
-
-fn set_wash_limit(team: Crew, wash_limit: Int) {
-  terms = whole_order(team.planner, 101).summary.terms
-  _ = team.planner.send(Server.orders.revise(101, Edit.of(terms, Terms { ..terms, wash_limit })))
-}
 
 test "a batch that's run again begins its next wash, and its order stays as it was" {
   play(() => {
@@ -58,7 +49,7 @@ test "only a washer or a manager runs a batch again, in a machine and of an open
 
     signed_in("manager").send(press)
     late_press = running_again(team.washer, 1)
-    team.washer.send(finishing(team.washer, 1))
+    team.finish(1)
     expect team.washer.send(late_press) fails e
       and e.message == "wes has already finished washing batch 1."
     expect shown_batch(team.washer, 1).wash == 2
@@ -69,15 +60,15 @@ test "a batch isn't run again beyond its wash limit, and the limit can't then go
   play(() => {
     team = one_in_a_machine()
     press = running_again(team.washer, 1)
-    set_wash_limit(team, 1)
+    team.set_wash_limit(1)
     expect team.washer.send(press) fails e
       and e.message == "Batch 1 is already on wash 1, and its fabric can't bear another."
-    set_wash_limit(team, 2)
+    team.set_wash_limit(2)
     team.washer.send(press)
     expect team.washer.send(running_again(team.washer, 1)) fails e
       and e.message == "Batch 1 is already on wash 2, and its fabric can't bear another."
-    team.washer.send(Server.floor.put_back(seen_wash(team.washer, 1)))
-    expect set_wash_limit(team, 1) fails e and e.message.contains("already been sent to wash 2")
+    team.put_back(1)
+    expect team.set_wash_limit(1) fails e and e.message.contains("already been sent to wash 2")
   })
 }
 
@@ -89,7 +80,7 @@ test "a press for the earlier wash is refused, and the batch stays in the machin
 
     // The second is the earlier wash as it would be if the clock hadn't moved.
     started_at = seen_wash(team.washer, 1).value.started_at
-    late = each(seen, calls.Seen.of(floor.Wash { ..seen.value, started_at }))
+    late = each(seen, Seen.of(Wash { ..seen.value, started_at }))
     for call in [
       Server.floor.run_again(late),
       Server.floor.finish_wash(late),
@@ -139,8 +130,8 @@ test "a press adds one wash, even if the server crashes or its disk fails" {
 test "put back, it's a rewash that can't be recounted, and can be combined with another" {
   play(() => {
     team = one_in_a_machine()
-    team.washer.send(running_again(team.washer, 1))
-    team.washer.send(Server.floor.put_back(seen_wash(team.washer, 1)))
+    team.run_again(1)
+    team.put_back(1)
     waiting = shown_batch(team.washer, 1)
     expect waiting.wash == 2 and waiting.progress is :waiting(_)
     expect team.planner.send(recounting(1, 100, each(0, 99))) fails e

@@ -1,9 +1,9 @@
 // Whatever an order is called, it and each of its batches are found as the screens name them.
 import test_tabs { BrowserTab, css }
 import server/scenarios { becomes_true }
-import ./laundry { Crew, crew, order_for, three_rewashes }
 import ./main { play }
-import ./orders
+import ./support/crew { Crew, crew, order_for }
+import ./support/laundries { three_rewashes }
 
 with scenarios, test_tabs
 
@@ -14,8 +14,8 @@ fn two_orders(digits: Int) -> Crew {
   team = crew()
   var order = order_for("Harbor", 90, 1200, batch_size: 10)
   order.terms.style = "{digits}0 stonewash"
-  _ = team.planner.send(Server.orders.enter(order))
-  _ = team.planner.send(Server.orders.enter(order_for("Juno", 50, 50, batch_size: 10)))
+  team.enter(order)
+  team.enter(order_for("Juno", 50, 50, batch_size: 10))
   team
 }
 

@@ -3,28 +3,16 @@ import test_tabs { BrowserTab, css }
 import server/scenarios { becomes_true, wait }
 import ./account { signed_in }
 import ./floor
-import ./laundry { Crew, crew, one_in_a_machine, order_for, seen_wash, shown_batch, starting }
 import ./main { play }
-import ./orders
 import ./people { invited }
+import ./support/crew { Crew, crew_with, order_for, shown_batch }
+import ./support/laundries { both_in_machines, both_waiting }
 
 with scenarios, test_tabs
 
 const why = "That press wasn't saved, since the screen had only just changed."
 
 fn says_why(tab: BrowserTab) -> Bool { tab.has_text(css("body"), why) }
-
-fn both_waiting() -> Crew {
-  team = one_in_a_machine()
-  team.washer.send(Server.floor.put_back(seen_wash(team.washer, 1)))
-  team
-}
-
-fn both_in_machines() -> Crew {
-  team = one_in_a_machine()
-  team.washer.send(starting(2))
-  team
-}
 
 fn stages(team: Crew) -> List<Text> {
   [1, 2].map(number => match shown_batch(team.washer, number).progress {
@@ -239,10 +227,8 @@ fn press_until_shown(tab: BrowserTab, button: Str, press: Press) -> Span {
 }
 
 fn press_in_turn(screen: Str, steps: [Step]) {
-  team = crew()
-  order = order_for("Harbor", 10, 16, batch_size: 2, wash_limit: 20)
-  _ = team.planner.send(Server.orders.enter(order))
-  for batch in 1..=3 { team.washer.send(starting(batch)) }
+  team = crew_with(order_for("Harbor", 10, 16, batch_size: 2, wash_limit: 20))
+  for batch in 1..=3 { team.start(batch) }
   tab = team.washer.open_tab(screen)
   var shown = Span { earliest: Clock.now(), latest: Clock.now() }
   wait(2s)

@@ -39,15 +39,14 @@ export async function call(name, body = {}) {
   return JSON.parse(text);
 }
 
-export async function wash(number) {
-  await call("floor/start_wash", { seen: { batch: number } });
-  const { progress } = (await call("floor/one", { number })).batch;
-  await call("floor/finish_wash", { seen: { batch: number, started_at: progress.washing.at } });
-}
-
 export async function seenWash(number) {
   const { progress, times_run_again } = (await call("floor/one", { number })).batch;
   return { batch: number, started_at: progress.washing.at, times_run_again };
+}
+
+export async function wash(number) {
+  await call("floor/start_wash", { seen: { batch: number } });
+  await call("floor/finish_wash", { seen: await seenWash(number) });
 }
 
 export async function signIn() {

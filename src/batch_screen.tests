@@ -1,18 +1,13 @@
-import test_tabs { BrowserTab, css }
+import test_tabs { css }
 import server/scenarios { becomes_true, wait }
 import ./account { signed_in }
 import ./main { play }
 import ./people { invited }
 import ./support/crew { ask_for_recount, Crew, dividing, requiring, shown_batch }
 import ./support/laundries { washed_batch }
+import ./support/screens { forecast, form_errors, is_told, legend, margins, note_box, outcome }
 
 with scenarios, test_tabs
-
-pub fn forecast(tab: BrowserTab) -> List<Text> { tab.texts(css(".forecast p")) }
-
-pub fn refusals(tab: BrowserTab) -> List<Text> { tab.texts(css(".form-error")) }
-
-pub fn outcome(tab: BrowserTab) -> List<Text> { tab.texts(css(".outcome dd")) }
 
 test "an inspector divides a batch once, whatever the network does, and sees what that did" {
   play(() => {
@@ -25,15 +20,14 @@ test "an inspector divides a batch once, whatever the network does, and sees wha
     expect forecast(tab) == ["46 pairs left to count.", "The order will have 3 pairs to spare."]
     tab.click("Passed: the rest")
     expect tab.value("Passed") == "46" and forecast(tab)[0] == "Every pair is counted."
-    tab.type("What was wrong (optional)", "Streaks")
+    tab.type(note_box, "Streaks")
     tab.set_network(each(:ok, :lost_reply(1), :repeat(5s)))
     tab.click("Divide the batch")
     wait(45s)
 
     expect outcome(tab) == ["46", "12", "2"] and tab.count(css(".alert")) == 0
-    expect tab.texts(css(".margin b")) == ["3"]
-    expect tab.texts(css(".legend .key"))
-      == ["46 passed", "52 unfinished", "2 spoiled", "95 required of 100 received"]
+    expect margins(tab) == ["3"]
+    expect legend(tab) == ["46 passed", "52 unfinished", "2 spoiled", "95 required of 100 received"]
     expect tab.attribute(css(".bar .spoiled"), "style") == "width: 2%;"
     tab.click("batch 3")
     expect tab.is_visible("12 pairs")
@@ -48,7 +42,7 @@ test "counts and a note are still there after a look at the order" {
     tab = team.inspector.open_tab("/batches/1")
     for _ in 0..3 { tab.click("Spoiled: one more") }
     tab.type("Wash again", "12")
-    tab.type("What was wrong (optional)", "Streaks")
+    tab.type(note_box, "Streaks")
     tab.click("Harbor")
     tab.back()
     expect tab.value("Spoiled") == "3" and tab.value("Wash again") == "12"
@@ -102,9 +96,9 @@ test "the message about a wrong total goes once the counts are mended" {
     tab.type("Spoiled", "3")
     tab.type("Passed", "50")
     tab.click("Divide the batch")
-    expect refusals(tab) == ["Those add up to 53, but the batch has 60.{ask_for_recount}"]
+    expect form_errors(tab) == ["Those add up to 53, but the batch has 60.{ask_for_recount}"]
     if each(true, false) { tab.type("Passed", "57") } else { tab.click("Passed: the rest") }
-    expect forecast(tab)[0] == "Every pair is counted." and refusals(tab).is_empty()
+    expect forecast(tab)[0] == "Every pair is counted." and form_errors(tab).is_empty()
   })
 }
 
@@ -117,10 +111,10 @@ test "an inspector is told if the limit is lowered before their counts arrive" {
     tab.click("Divide the batch")
     team.set_wash_limit(1)
     wait(5s)
-    expect refusals(tab)
+    expect form_errors(tab)
       == ["This fabric can't bear another wash. Each pair has to pass or be spoiled."]
     tab.click("Passed: the rest")
-    expect refusals(tab).is_empty()
+    expect form_errors(tab).is_empty()
   })
 }
 
@@ -181,8 +175,7 @@ test "an inspector who leaves before they can be asked is told that nothing was 
     tab.click("Divide the batch")
     tab.click("Back to the floor")
     wait(5s)
-    expect tab.has_text(css("body"), "Batch 1 wasn't divided.")
-      and tab.is_visible("Inspect batch 1")
+    expect is_told(tab, "Batch 1 wasn't divided.") and tab.is_visible("Inspect batch 1")
   })
 }
 
@@ -244,7 +237,7 @@ test "an inspector isn't asked again about an order that's already short" {
     tab.type("Spoiled", "1")
     tab.click("Passed: the rest")
     tab.click("Divide the batch")
-    expect outcome(tab) == ["59", "0", "1"] and tab.texts(css(".margin b")) == ["2"]
+    expect outcome(tab) == ["59", "0", "1"] and margins(tab) == ["2"]
   })
 }
 

@@ -1,8 +1,9 @@
 // The floor with 2,000 open batches. Asking about the layout makes these run in Chromium.
-import test_tabs { BrowserTab, css }
+import test_tabs { css }
 import server/scenarios { becomes_true }
 import ./main { play }
 import ./support/crew { Crew, crew, order_for, starting }
+import ./support/screens { batches_in, lane_sizes }
 
 with scenarios, test_tabs
 
@@ -16,8 +17,6 @@ fn full_laundry() -> Crew {
 
   team
 }
-
-fn lane_sizes(tab: BrowserTab) -> List<Text> { tab.texts(css(".lane > header small")) }
 
 test "a floor of 2,000 waiting batches can be unfolded, searched and worked" {
   set_time_limit(2m)
@@ -35,7 +34,7 @@ test "a floor of 2,000 waiting batches can be unfolded, searched and worked" {
     expect tab.count(css(".batch")) == 2000
 
     tab.click("Start batch 200")
-    expect tab.texts(css(".lane-washing .batch-name")) == ["Batch 200 50 pairs"]
+    expect batches_in(tab, "washing") == ["Batch 200 50 pairs"]
     tab.type("Search", "1999")
     expect tab.texts(css(".batch-name")) == ["Batch 1999 50 pairs"]
   })
@@ -51,10 +50,7 @@ test "a floor of 2,000 batches in the machines draws them all, and follows a cha
     expect tab.count(css(".lane-washing .batch")) == 2000
 
     team.finish(1)
-    expect becomes_true(
-      2s,
-      () => tab.texts(css(".lane-washed .batch-name")) == ["Batch 1 50 pairs"],
-    )
+    expect becomes_true(2s, () => batches_in(tab, "washed") == ["Batch 1 50 pairs"])
     expect lane_sizes(tab)
       == ["0 batches, 0 pairs", "1,999 batches, 99,950 pairs", "1 batch, 50 pairs"]
     tab.click("Inspect batch 1")

@@ -2,11 +2,12 @@
 // three boxes. The model is told what each entry means, so it shares no reading with the page.
 import test_tabs { BrowserTab, css }
 import server/scenarios { wait }
-import ./batch_screen { forecast, refusals }
-import ./mistyped_counts { messages, no_forecast, press, wanted }
 import ./main { play }
 import ./support/crew { ask_for_recount, Crew, dividing, recounting, shown_batch }
 import ./support/laundries { washed_batch }
+import ./support/screens {
+  box_errors, count_wanted, forecast, form_errors, no_forecast, press_if_enabled,
+}
 
 with scenarios, test_tabs
 
@@ -125,15 +126,15 @@ fn Model.take_step(edit self, team: Crew, tab: BrowserTab, step: Step) {
       @boxes[Int(pile)] = typed(entry)
     }
     :one_more(pile) => {
-      press(tab, "{pile.label}: one more")
+      press_if_enabled(tab, "{pile.label}: one more")
       @add(pile, 1)
     }
     :one_fewer(pile) => {
-      press(tab, "{pile.label}: one fewer")
+      press_if_enabled(tab, "{pile.label}: one fewer")
       @add(pile, -1)
     }
     :the_rest(pile) => {
-      press(tab, "{pile.label}: the rest")
+      press_if_enabled(tab, "{pile.label}: the rest")
       if @uncounted() is some(rest) and rest > 0 { @add(pile, rest) }
     }
     :divide_early => {
@@ -163,7 +164,7 @@ fn Model.take_step(edit self, team: Crew, tab: BrowserTab, step: Step) {
   }
 
   if (@counts(), @size) != before { @refusals.clear() }
-  expect refusals(tab) == @refusals and tab.is_visible("Divide its {@size} pairs")
+  expect form_errors(tab) == @refusals and tab.is_visible("Divide its {@size} pairs")
   @expect_boxes(tab)
   expect (forecast(tab) == [no_forecast]) == (@uncounted() is none)
   expect tab.is_visible("Every pair is counted.") == (@uncounted() == 0)
@@ -178,7 +179,7 @@ fn Model.expect_boxes(self, tab: BrowserTab) {
       expect text == box.text or (box.may_be_emptied and text.is_empty())
     }
 
-    expect messages(tab, pile.name) == (if box.count is none { [wanted] } else { [] })
+    expect box_errors(tab, pile.name) == (if box.count is none { [count_wanted] } else { [] })
   }
 }
 
@@ -188,7 +189,7 @@ fn compare_with_model(team: Crew, batch: Int, may_rewash: Bool, steps: [Step], l
   var model = Model { batch, may_rewash }
   for step in steps { model.take_step(team, tab, step) }
   model.take_step(team, tab, :the_rest(last))
-  press(tab, "Divide the batch")
+  press_if_enabled(tab, "Divide the batch")
   if tab.is_visible("Spoil them") { tab.click("Spoil them") }
 
   if shown_batch(team.washer, batch).progress is :divided(verdict) {

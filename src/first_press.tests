@@ -5,10 +5,9 @@ import ./main { play }
 import ./people { invited }
 import ./support/crew { Crew, dividing, shown_batch, whole_order }
 import ./support/laundries { one_in_a_machine }
+import ./support/screens { is_told, warnings }
 
 with scenarios, test_tabs
-
-fn warnings(tab: BrowserTab) -> List<Text> { tab.texts(css("[role=alert]")) }
 
 test "Finish and Put back work the first time, after someone else's put back and start" {
   play(() => {
@@ -155,7 +154,7 @@ test "Close goes by the order that the planner was asked about, and Reopen by th
       // The question goes with its button, once the screen shows that someone else closed the
       // order.
       expect while_asked.any(event => event.deed == :close_and_reopen) and not is_closed(team)
-      expect tab.has_text(css("body"), "This page changed before you could answer")
+      expect is_told(tab, "This page changed before you could answer")
     }
   })
 }

@@ -1,14 +1,11 @@
-import test_tabs { BrowserTab, css, role }
+import test_tabs { css, role }
 import server/scenarios { becomes_true, wait }
 import ./account { signed_in }
 import ./main { play }
 import ./support/crew { Crew, crew_with, order_for, shown_batch }
+import ./support/screens { batches_in, is_told, lane_sizes }
 
 with scenarios, test_tabs
-
-fn batches_in(tab: BrowserTab, lane: Str) -> List<Text> {
-  tab.texts(css(".lane-{lane} .batch-name"))
-}
 
 // Roomy has batches 1 to 5, and Harbor 6 and 7. Batch 6 has sent 12 pairs back, as batch 8.
 fn busy_floor() -> Crew {
@@ -29,8 +26,7 @@ test "the floor has the tightest order first, and its rewashes before its other 
     expect tab.texts(css(".wash-count"))[..3] == ["Wash 2 of 2", "Wash 1 of 2", "Wash 1 of 3"]
     expect tab.count(css(".drops i")) == 13 and tab.count(css(".drops i.is-used")) == 6
     expect tab.texts(css(".note")) == ["Too dark"]
-    expect tab.texts(css(".lane > header small"))
-      == ["7 batches, 302 pairs", "0 batches, 0 pairs", "0 batches, 0 pairs"]
+    expect lane_sizes(tab) == ["7 batches, 302 pairs", "0 batches, 0 pairs", "0 batches, 0 pairs"]
 
     tab.click("Show 2 more")
     expect batches_in(tab, "waiting").size == 7
@@ -85,7 +81,7 @@ test "a washer whose press arrives second is told who has the batch" {
     slow.click("Start batch 7")
     team.start(7)
     wait(5s)
-    expect slow.has_text(css("body"), "Batch 7 is in the machine. wes started it.")
+    expect is_told(slow, "Batch 7 is in the machine. wes started it.")
   })
 }
 

@@ -1,10 +1,11 @@
 // Start, Put back and Finish act on the wash that they were pressed for, and on no other.
-import test_tabs { css }
+import test_tabs
 import server/scenarios { wait }
 import ./main { play }
 import ./people { invited }
 import ./support/crew { shown_batch }
 import ./support/laundries { one_in_a_machine }
+import ./support/screens { is_told, warnings }
 
 with scenarios, test_tabs
 
@@ -18,8 +19,8 @@ test "a late Start doesn't begin the next wash, and the washer is told" {
     wait(10s)
     late = shown_batch(will, 2)
     expect late.wash == 2 and late.progress is :waiting(_)
-    expect tab.has_text(
-      css("body"),
+    expect is_told(
+      tab,
       "Nothing was saved, since that Start was for an earlier wash. Batch 2 is now waiting for wash 2.",
     )
 
@@ -41,7 +42,7 @@ test "a late Start is accepted if the batch was only started and put back" {
     wait(10s)
     batch = shown_batch(will, 2)
     expect batch.wash == 1 and batch.progress is :washing(start) and start.name == "will"
-    expect tab.count(css("[role=alert]")) == 0
+    expect warnings(tab).is_empty()
   })
 }
 

@@ -1,28 +1,16 @@
 // What happens while a box holds something that isn't a count.
-import test_tabs { BrowserTab, css }
+import test_tabs { BrowserTab }
 import server/scenarios { wait }
-import ./batch_screen { forecast, outcome }
 import ./main { play }
 import ./orders
 import ./support/crew { Crew, crew_with, order_for, shown_batch }
 import ./support/laundries { washed_batch }
+import ./support/screens {
+  all_errors, box_errors, count_wanted, field_errors, forecast, legend, margins, no_forecast,
+  outcome, press_if_enabled,
+}
 
 with scenarios, test_tabs
-
-pub const wanted = "Enter a whole number of pairs, from 0 to 1,000,000."
-pub const no_forecast = "A count needs retyping."
-
-// A person can press a disabled button, but a test's tab won't.
-pub fn press(tab: BrowserTab, button: Str) {
-  if tab.is_enabled(button) { tab.click(button) }
-}
-
-// `kind` is the class of the box's pile.
-pub fn messages(tab: BrowserTab, kind: Str) -> List<Text> {
-  tab.texts(css(".pile.{kind} .field-error"))
-}
-
-fn figures(tab: BrowserTab) -> List<Text> { tab.texts(css(".legend .key"))[..3] }
 
 fn is_undivided(team: Crew) -> Bool { shown_batch(team.washer, 1).progress is :washed(_) }
 
@@ -32,20 +20,20 @@ test "a mistyped count stays in its box, and nothing is saved until it's retyped
     tab = team.inspector.open_tab("/batches/1")
     typo = each("8.", "8,", "8-", "1 2", "1O", "3+5", "1.5", "-1", "1000001")
     tab.type("Spoiled", typo)
-    press(tab, "Passed: the rest")
-    press(tab, "Divide the batch")
+    press_if_enabled(tab, "Passed: the rest")
+    press_if_enabled(tab, "Divide the batch")
     tab.press_in("Spoiled", "enter")
     expect tab.value("Spoiled") == typo and tab.value("Passed") == ""
-    expect messages(tab, "spoiled") == [wanted] and is_undivided(team)
+    expect box_errors(tab, "spoiled") == [count_wanted] and is_undivided(team)
 
     tab.type("Spoiled", "8")
-    expect tab.count(css(".field-error, .form-error")) == 0
+    expect all_errors(tab).is_empty()
     tab.click("Passed: the rest")
     expect tab.value("Passed") == "52"
     tab.click("Divide the batch")
     tab.click("Spoil them")
-    expect figures(tab) == ["52 passed", "40 unfinished", "8 spoiled"]
-    expect tab.texts(css(".margin b")) == ["3"] and tab.is_visible("Can't be filled")
+    expect legend(tab)[..3] == ["52 passed", "40 unfinished", "8 spoiled"]
+    expect margins(tab) == ["3"] and tab.is_visible("Can't be filled")
   })
 }
 
@@ -55,14 +43,14 @@ test "pairs that were mistyped under Wash again aren't passed" {
     tab = team.inspector.open_tab("/batches/1")
     tab.type("Wash again", "12.")
     tab.type("Spoiled", "2")
-    press(tab, "Passed: the rest")
-    press(tab, "Divide the batch")
+    press_if_enabled(tab, "Passed: the rest")
+    press_if_enabled(tab, "Divide the batch")
     expect is_undivided(team) and forecast(tab) == [no_forecast]
 
     tab.type("Wash again", "12")
     tab.click("Passed: the rest")
     tab.click("Divide the batch")
-    expect figures(tab) == ["46 passed", "52 unfinished", "2 spoiled"]
+    expect legend(tab)[..3] == ["46 passed", "52 unfinished", "2 spoiled"]
     tab.click("batch 3")
     expect tab.is_visible("12 pairs") and tab.is_visible("Wash 2 of 2")
   })
@@ -72,7 +60,7 @@ test "pairs that were mistyped under Passed aren't spoiled" {
   play(() => {
     tab = washed_batch().inspector.open_tab("/batches/1")
     tab.type("Passed", "50.")
-    press(tab, "Spoiled: the rest")
+    press_if_enabled(tab, "Spoiled: the rest")
     expect tab.value("Spoiled") == "" and tab.value("Passed") == "50."
   })
 }
@@ -81,7 +69,7 @@ test "a mistyped box's own plus and minus do nothing, but the others' work" {
   play(() => {
     tab = washed_batch().inspector.open_tab("/batches/1")
     tab.type("Spoiled", "8.")
-    press(tab, each("Spoiled: one more", "Spoiled: one fewer"))
+    press_if_enabled(tab, each("Spoiled: one more", "Spoiled: one fewer"))
     expect tab.value("Spoiled") == "8."
     tab.click("Wash again: one more")
     expect tab.value("Wash again") == "1" and tab.value("Spoiled") == "8."
@@ -95,7 +83,7 @@ test "a mistyped count isn't taken for 0, but an empty box is" {
     tab.type("Spoiled", "8.")
     tab.type("Passed", "60")
     expect forecast(tab) == [no_forecast]
-    press(tab, "Divide the batch")
+    press_if_enabled(tab, "Divide the batch")
     expect is_undivided(team)
 
     tab.type("Spoiled", "")
@@ -141,8 +129,7 @@ fn expect_typo_to_stop(tab: BrowserTab, labels: [Str], save: Str) {
     }
 
     tab.click(save)
-    expect tab.value(mistyped) == "8."
-      and tab.texts(css(".field-error")) == ["Enter a whole number."]
+    expect tab.value(mistyped) == "8." and field_errors(tab) == ["Enter a whole number."]
   }
 }
 

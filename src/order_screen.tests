@@ -3,6 +3,7 @@ import server/scenarios { becomes_true }
 import ./account { signed_in }
 import ./main { play }
 import ./support/crew { Crew, crew_with, order_for }
+import ./support/screens { history, legend, margins }
 
 with scenarios, test_tabs
 
@@ -18,7 +19,7 @@ fn order_under_way() -> Crew {
   team
 }
 
-fn widths(tab: BrowserTab, bar: Str) -> List<Text> {
+fn bar_styles(tab: BrowserTab, bar: Str) -> List<Text> {
   List.filled_by(4, i => tab.attribute(css("{bar} > :nth-child({i + 1})"), "style") else "")
 }
 
@@ -26,10 +27,10 @@ test "an order's screen follows its pairs through each wash" {
   play(() => {
     tab = order_under_way().washer.open_tab("/")
     tab.click("Harbor")
-    expect tab.texts(css(".margin b")) == ["3"]
-    expect tab.texts(css(".tally .key"))
+    expect margins(tab) == ["3"]
+    expect legend(tab)
       == ["84 passed", "109 unfinished", "7 spoiled", "190 required of 200 received"]
-    expect widths(tab, ".tally .bar")
+    expect bar_styles(tab, ".tally .bar")
       == ["width: 42%;", "width: 54.5%;", "width: 3.5%;", "inset-inline-start: 95%;"]
 
     expect tab.texts(css(".round-name"))
@@ -39,7 +40,7 @@ test "an order's screen follows its pairs through each wash" {
       "10 passed", "1 spoiled", "4 unfinished", "5 sent back",
       "0 passed", "0 spoiled", "5 unfinished",
     ]
-    expect widths(tab, ".round:nth-child(2) .bar")
+    expect bar_styles(tab, ".round:nth-child(2) .bar")
       == ["width: 50%;", "width: 5%;", "width: 20%;", "width: 25%;"]
     expect tab.attribute(css(".round:nth-child(2) path"), "d") is some(path)
       and path.starts_with("M 75 0")
@@ -79,19 +80,17 @@ test "an order warns of pairs on their last wash, and then that it's short" {
   })
 }
 
-fn history(tab: BrowserTab) -> List<Text> { tab.texts(css(".history span")) }
-
 test "a planner rescues a short order with more pairs, and a lower number required" {
   play(() => {
     team = order_under_way()
     team.wash_and_divide(4, 40, 0, 10)
     tab = team.planner.open_tab("/orders/101")
-    expect tab.texts(css(".margin b")) == ["7"] and tab.is_visible("Can't be filled")
+    expect margins(tab) == ["7"] and tab.is_visible("Can't be filled")
     tab.click("Receive more")
     tab.type("Pairs received", "5")
     tab.type("Pairs to a batch", "50")
     tab.click("Add to the order")
-    expect tab.texts(css(".margin b")) == ["2"] and tab.is_visible("Can't be filled")
+    expect margins(tab) == ["2"] and tab.is_visible("Can't be filled")
 
     tab.click("Edit")
     tab.type("Pairs required", "120")
@@ -102,7 +101,7 @@ test "a planner rescues a short order with more pairs, and a lower number requir
     )
     tab.type("Washes it can bear", "4")
     tab.click("Save")
-    expect tab.is_visible("Filled") and tab.texts(css(".margin b")) == ["4"]
+    expect tab.is_visible("Filled") and margins(tab) == ["4"]
     expect history(tab) == [
       "Changed the number required from 190 to 120 and the wash limit from 3 to 4",
       "Received another 5 pairs",

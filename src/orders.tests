@@ -5,6 +5,7 @@ import ./main { play }
 import ./people { invited }
 import ./roles { Role }
 import ./support/crew { crew_with, order_for }
+import ./support/screens { margins }
 
 with scenarios
 
@@ -37,7 +38,7 @@ test "the board has the tightest orders first, and warns of those that are short
     _ = planner.send(Server.orders.enter(order_for("Few", 42, 40)))
     _ = planner.send(Server.orders.enter(order_for("Fewer", 30, 25)))
     expect becomes_true(2s, () => tab.count(css(".order")) == 5)
-    expect tab.texts(css(".margin b")) == ["5", "2", "0", "3", "200"]
+    expect margins(tab) == ["5", "2", "0", "3", "200"]
     expect tab.texts(css(".order .badge"))
       == ["Can't be filled", "Can't be filled", "Tight", "Tight", "On track"]
     expect tab.texts(css(".alert")) == [

@@ -4,17 +4,17 @@ import server/scenarios { wait }
 import ./account { signed_in }
 import ./main { play }
 import ./people { id_of, invited, listed, seen_by }
+import ./support/screens { is_told }
 
 with scenarios, test_tabs
 
 const wes_menu = "Change wes@example.com"
+const out_of_date = "That account has just changed"
 
 fn items(tab: BrowserTab) -> List<Text> { tab.texts(css("[role=menuitem]")) }
 
 // A hand goes to where an item was, whatever it says by now.
 fn press_item(tab: BrowserTab, position: Int) { tab.click(items(tab)[position]) }
-
-fn is_told(tab: BrowserTab) -> Bool { tab.has_text(css("body"), "That account has just changed") }
 
 test "a press on Disable doesn't let in someone whom another manager has just disabled" {
   play(() => {
@@ -25,11 +25,11 @@ test "a press on Disable doesn't let in someone whom another manager has just di
     ann.send(Server.people.set_disabled(seen_by(ann, wes), true))
     wait(3s)
     press_item(tab, position)
-    expect listed(ann, wes).is_disabled and is_told(tab)
+    expect listed(ann, wes).is_disabled and is_told(tab, out_of_date)
 
     tab.click(wes_menu)
     tab.click("Enable")
-    expect not listed(ann, wes).is_disabled and not is_told(tab)
+    expect not listed(ann, wes).is_disabled and not is_told(tab, out_of_date)
   })
 }
 
@@ -42,7 +42,7 @@ test "a new role that arrives late doesn't replace the one that another manager 
     tab.click("Make inspector")
     ann.send(Server.people.set_role(seen_by(ann, wes), :planner))
     wait(5s)
-    expect listed(ann, wes).role == :planner and is_told(tab)
+    expect listed(ann, wes).role == :planner and is_told(tab, out_of_date)
   })
 }
 
@@ -84,7 +84,7 @@ test "no item of a menu that's out of date saves anything, and each says so" {
       press_item(tab, position)
     }
 
-    expect ann.send(Server.people.list()) == everyone and is_told(tab)
+    expect ann.send(Server.people.list()) == everyone and is_told(tab, out_of_date)
   })
 }
 
@@ -103,9 +103,9 @@ test "a change from before the menu was opened stops nothing, and nor does a los
     tab.set_network(each(:ok, :lost_reply(1)))
     tab.click("Make washer")
     wait(45s)
-    expect listed(ann, wes).role == :washer and not is_told(tab)
+    expect listed(ann, wes).role == :washer and not is_told(tab, out_of_date)
     tab.click(wes_menu)
     tab.click("Withdraw the invitation")
-    expect not tab.is_visible(wes_menu) and not is_told(tab)
+    expect not tab.is_visible(wes_menu) and not is_told(tab, out_of_date)
   })
 }

@@ -2,14 +2,12 @@
 import test_tabs { css }
 import server/scenarios { wait }
 import ./account { signed_in }
-import ./batch_screen { forecast, outcome, refusals }
 import ./main { play }
 import ./support/crew { ask_for_recount, dividing, shown_batch }
 import ./support/laundries { washed_batch }
+import ./support/screens { forecast, form_errors, is_told, legend, margins, note_box, outcome }
 
 with scenarios, test_tabs
-
-const note = "What was wrong (optional)"
 
 test "an inspector's counts and note outlast a recount, and then divide the batch" {
   play(() => {
@@ -17,26 +15,24 @@ test "an inspector's counts and note outlast a recount, and then divide the batc
     (tab, office) = (team.inspector.open_tab("/batches/1"), team.planner.open_tab("/batches/1"))
     tab.type("Spoiled", "3")
     tab.type("Passed", "55")
-    tab.type(note, "Streaks")
+    tab.type(note_box, "Streaks")
     tab.click("Divide the batch")
-    expect refusals(tab).size == 1 and not tab.is_visible("Save the count")
+    expect form_errors(tab).size == 1 and not tab.is_visible("Save the count")
 
     office.type("Pairs in this batch", "58")
     office.click("Save the count")
     expect office.is_visible("Recounted batch 1 from 60 to 58")
     wait(3s)
-    expect tab.texts(css(".legend .key"))
-      == ["0 passed", "98 unfinished", "0 spoiled", "95 required of 98 received"]
-    expect tab.texts(css(".margin b")) == ["3"] and tab.is_visible("Divide its 58 pairs")
+    expect legend(tab) == ["0 passed", "98 unfinished", "0 spoiled", "95 required of 98 received"]
+    expect margins(tab) == ["3"] and tab.is_visible("Divide its 58 pairs")
     expect tab.value("Spoiled") == "3"
       and tab.value("Passed") == "55"
-      and tab.value(note) == "Streaks"
-    expect forecast(tab)[0] == "Every pair is counted." and refusals(tab).is_empty()
+      and tab.value(note_box) == "Streaks"
+    expect forecast(tab)[0] == "Every pair is counted." and form_errors(tab).is_empty()
 
     tab.click("Divide the batch")
-    expect tab.texts(css(".legend .key"))
-      == ["55 passed", "40 unfinished", "3 spoiled", "95 required of 98 received"]
-    expect tab.texts(css(".margin b")) == ["0"] and tab.is_visible("Streaks")
+    expect legend(tab) == ["55 passed", "40 unfinished", "3 spoiled", "95 required of 98 received"]
+    expect margins(tab) == ["0"] and tab.is_visible("Streaks")
   })
 }
 
@@ -95,7 +91,7 @@ test "an inspector whose division loses to a recount is told, even once the new 
     team.recount(1, 60, 58)
     wait(5s)
     if is_asked { tab.click("Spoil them") }
-    expect refusals(tab) == ["Those add up to 60, but the batch has 58.{ask_for_recount}"]
+    expect form_errors(tab) == ["Those add up to 60, but the batch has 58.{ask_for_recount}"]
     expect forecast(tab) == ["That's 2 pairs too many."]
     expect shown_batch(team.washer, 1).progress is :washed(_)
   })
@@ -111,7 +107,7 @@ test "they're also told if they've left the screen by then" {
     team.recount(1, 60, 58)
     tab.click("Back to the floor")
     wait(5s)
-    expect tab.has_text(css("body"), "Those add up to 60, but the batch has 58.")
+    expect is_told(tab, "Those add up to 60, but the batch has 58.")
     expect tab.is_visible("Inspect batch 1")
   })
 }
@@ -125,7 +121,7 @@ test "a planner whose recount loses to a division is told" {
     tab.click("Save the count")
     team.inspector.send(dividing(1, 57, 0, 3))
     wait(5s)
-    expect tab.has_text(css("body"), "ida has already divided batch 1.")
+    expect is_told(tab, "ida has already divided batch 1.")
     expect outcome(tab) == ["57", "0", "3"]
   })
 }

@@ -5,12 +5,9 @@ import ./account { signed_in }
 import ./main { play }
 import ./support/crew { Crew, crew_with, order_for, whole_order }
 import ./support/laundries { three_rewashes }
+import ./support/screens { all_errors, batches_in, is_told }
 
 with scenarios, test_tabs
-
-fn waiting(tab: BrowserTab) -> List<Text> { tab.texts(css(".lane-waiting .batch-name")) }
-
-fn refusals(tab: BrowserTab) -> List<Text> { tab.texts(css(".form-error, .field-error")) }
 
 test "a split shows its sizes first, is saved once if its reply is lost, and tells the numbers" {
   play(() => {
@@ -39,7 +36,7 @@ test "a size that won't do is kept, and splits nothing" {
       tab.type("Pairs per batch", typed)
       expect tab.is_visible("Enter from 2 to 249.")
       tab.click("Split the batch")
-      expect refusals(tab).size == 1 and tab.value("Pairs per batch") == typed
+      expect all_errors(tab).size == 1 and tab.value("Pairs per batch") == typed
     }
 
     expect team.on_floor() == [(1, 250), (2, 1)]
@@ -55,10 +52,10 @@ test "a split of a batch that was recounted is refused, and then goes by its new
     team.recount(1, 60, 58)
     wait(3s)
     tab.click("Split the batch")
-    expect refusals(tab) == ["Nothing was saved, since batch 1 has changed. Its count is now 58."]
+    expect all_errors(tab) == ["Nothing was saved, since batch 1 has changed. Its count is now 58."]
     expect tab.is_visible("That makes 1 batch of 30 pairs, and 1 of 28.")
     tab.click("Split the batch")
-    expect waiting(tab) == ["Batch 2 30 pairs", "Batch 3 28 pairs"]
+    expect batches_in(tab, "waiting") == ["Batch 2 30 pairs", "Batch 3 28 pairs"]
   })
 }
 
@@ -71,7 +68,7 @@ test "a split of a batch that has been removed says so" {
     team.recount(1, 60, 0)
     wait(3s)
     tab.click("Split the batch")
-    expect refusals(tab)
+    expect all_errors(tab)
       == ["Nothing was saved, since batch 1 has changed. There's no such batch now."]
   })
 }
@@ -84,7 +81,7 @@ test "a late Start for a replaced batch says where the pairs went" {
     tab.click("Start batch 5")
     team.split(5, 8)
     wait(5s)
-    expect tab.has_text(css("body"), "pia has put the pairs of batch 5 into batches 7 to 9.")
+    expect is_told(tab, "pia has put the pairs of batch 5 into batches 7 to 9.")
     expect tab.count(css(".lane-washing .batch")) == 0
   })
 }
@@ -108,7 +105,8 @@ test "a washer sees how many pairs are chosen, and is told the new batch's numbe
     tab.click("Combine them")
     wait(5m)
     expect tab.has_text(css(".toast"), "Combined into batch 7, of 40 pairs.")
-    expect waiting(tab) == ["Batch 7 40 pairs"] and tab.count(css("dialog, .combine")) == 0
+    expect batches_in(tab, "waiting") == ["Batch 7 40 pairs"]
+      and tab.count(css("dialog, .combine")) == 0
   })
 }
 
@@ -136,10 +134,10 @@ test "a combining that a recount overtakes is refused, and can be pressed again"
     team.recount(2, 40, 38)
     wait(10s)
     tab.set_network(:ok)
-    expect refusals(tab) == ["Nothing was saved, since batch 2 has changed. Its count is now 38."]
+    expect all_errors(tab) == ["Nothing was saved, since batch 2 has changed. Its count is now 38."]
     expect tab.is_visible("98 pairs chosen") and team.on_floor() == [(1, 60), (2, 38)]
     tab.click("Combine them")
-    expect waiting(tab) == ["Batch 3 98 pairs"]
+    expect batches_in(tab, "waiting") == ["Batch 3 98 pairs"]
   })
 }
 
@@ -151,7 +149,7 @@ test "a chosen batch that someone starts isn't left out until the washer has bee
     team.start(5)
     wait(3s)
     tab.click("Combine them")
-    expect refusals(tab) is [refusal] and refusal.contains("batch 5 has changed")
+    expect all_errors(tab) is [refusal] and refusal.contains("batch 5 has changed")
     expect tab.texts(css(".total")) == ["20 pairs chosen, in 2 batches."]
     tab.click("Combine them")
     expect team.on_floor() == [(7, 20), (5, 20)]
@@ -165,7 +163,7 @@ test "a combining is refused if a chosen batch has been run again, and then show
     choose(tab, [4, 5, 6])
     team.run_again_and_put_back(5)
     tab.click("Combine them")
-    expect refusals(tab) == ["Batches on different washes can't be combined."]
+    expect all_errors(tab) == ["Batches on different washes can't be combined."]
     expect tab.texts(css(".choices .wash-count")) == ["Wash 3 of 3", "Wash 2 of 3"]
     expect tab.is_enabled("Choose batch 4")
     tab.click("Choose batch 5")
@@ -186,7 +184,7 @@ test "on a phone, 200 batches are combined and split again in a few presses" {
     tab.click("Choose the first 200")
     expect not tab.overflows_horizontally(css("dialog"))
     tab.click("Combine them")
-    expect waiting(tab) == ["Batch 202 5 pairs", "Batch 203 1,995 pairs"]
+    expect batches_in(tab, "waiting") == ["Batch 202 5 pairs", "Batch 203 1,995 pairs"]
 
     // The message stays, and mustn't cover the way to the other screens.
     expect not tab.bounding_box(css(".toast")).overlaps(tab.bounding_box(css("nav")))
@@ -220,7 +218,7 @@ test "a washer who closes a dialog while its press is on the way is still told h
     if is_overtaken { team.split(5, 10) }
     wait(10s)
     if is_overtaken {
-      expect tab.has_text(css("body"), "since batch 5 has changed")
+      expect is_told(tab, "since batch 5 has changed")
     } else {
       expect tab.has_text(css(".toast"), if is_split { "batches 7 to 9" } else { "batch 7" })
     }

@@ -5,6 +5,7 @@ import ./account { signed_in }
 import ./main { play }
 import ./support/crew { Crew, crew_with, order_for, shown_batch }
 import ./support/laundries { three_rewashes }
+import ./support/screens { history, margins, outcome }
 
 with scenarios, test_tabs
 
@@ -63,12 +64,12 @@ test "the floor shortens a long list of notes, and the batch's screen has them a
   })
 }
 
-fn figures(tab: BrowserTab) -> List<Text> { tab.texts(css(".alert, .overview, .round")) }
+fn figures_and_rounds(tab: BrowserTab) -> List<Text> { tab.texts(css(".alert, .overview, .round")) }
 
 test "combining leaves the order's figures and the divisions, and adds a line to the history" {
   play(() => {
     team = three_rewashes()
-    before = figures(team.planner.open_tab("/orders/101"))
+    before = figures_and_rounds(team.planner.open_tab("/orders/101"))
     team.combine([4, 5, 6])
     if each(false, true) {
       kill()
@@ -76,14 +77,13 @@ test "combining leaves the order's figures and the divisions, and adds a line to
     }
 
     tab = team.inspector.open_tab("/orders/101")
-    expect figures(tab) == before and tab.texts(css(".margin b")) == ["17"]
+    expect figures_and_rounds(tab) == before and margins(tab) == ["17"]
     expect tab.texts(css(".round-name")) == ["Wash 1 300 pairs", "Wash 2 40 pairs"]
-    expect tab.texts(css(".history span"))
-      == ["Combined batches 4, 5 and 6 into batch 7", "Entered with 300 pairs"]
+    expect history(tab) == ["Combined batches 4, 5 and 6 into batch 7", "Entered with 300 pairs"]
     expect tab.texts(css(".history small"))[0].starts_with("wes, ")
 
     tab.visit("/batches/1")
-    expect tab.texts(css(".outcome dd")) == ["86", "12", "2"]
+    expect outcome(tab) == ["86", "12", "2"]
     tab.click("batch 4")
     expect tab.texts(css(".replaced small"))[0].starts_with("Combined by wes, Mar 1, 2027")
     tab.click("Batch 7")
@@ -113,7 +113,7 @@ test "an order's screen shows every batch once, and which went into which" {
     expect tab.texts(css(".tile[href='/batches/9'] .trail"))
       == ["From batch 7", "Combined into batch 11"]
     expect tab.texts(css(".tile.is-open b")) == ["Batch 8", "Batch 11"]
-    expect tab.texts(css(".history span"))[..3] == [
+    expect history(tab)[..3] == [
       "Combined batches 6, 9 and 10 into batch 11",
       "Split batch 7 into batches 8 to 10",
       "Combined batches 4 and 5 into batch 7",

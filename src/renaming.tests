@@ -7,6 +7,7 @@ import ./people { id_of, invited, listed, renaming, seen_by }
 import ./roles { Role }
 import ./support/crew { order_for, shown_batch }
 import ./support/laundries { washed_batch }
+import ./support/screens { field_errors }
 
 with scenarios, test_tabs
 
@@ -24,7 +25,7 @@ test "a manager changes their own name, on past work too, and it outlasts a rest
     for unfit in [Text("  "), "é".repeat(101)] {
       tab.type("Name", unfit)
       tab.click("Save")
-      expect tab.texts(css(".field-error")) == ["Enter a name of up to 100 characters."]
+      expect field_errors(tab) == ["Enter a name of up to 100 characters."]
     }
 
     tab.type("Name", "Works manager")

@@ -4,19 +4,11 @@ import server/scenarios { kill, start, wait }
 import ../share/tally { Tally }
 import ./main { play }
 import ./people { invited }
-import ./support/crew { Crew, dividing, finishing, running_again, whole_order }
+import ./support/crew { dividing, finishing, running_again, whole_order }
 import ./support/laundries { one_in_a_machine, three_rewashes }
+import ./support/screens { wash_by_wash }
 
 with scenarios, test_tabs
-
-// Each wash's pairs, and then how many passed, were spoiled, are unfinished and were sent back.
-fn wash_by_wash(team: Crew) -> List<List<Int>> {
-  tab = team.planner.open_tab("/orders/101")
-  List.filled_by(tab.count(css(".round")), i => {
-    tab.texts(css(".round:nth-child({i + 1}) :is(small, .key)"))
-      .map(text => text.cut(' ').0.to_int() else panic("each begins with a count"))
-  })
-}
 
 fn reruns(tab: BrowserTab) -> List<Text> { tab.texts(css(".reruns li")) }
 

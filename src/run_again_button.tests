@@ -1,15 +1,14 @@
 // Running a batch again, from the floor and from its own screen.
-import test_tabs { BrowserTab, css }
+import test_tabs { css }
 import server/scenarios { wait }
 import ./account { signed_in }
 import ./main { play }
 import ./people { invited }
 import ./support/crew { shown_batch }
 import ./support/laundries { one_in_a_machine }
+import ./support/screens { batches_in, is_told }
 
 with scenarios, test_tabs
-
-fn is_told(tab: BrowserTab, message: Str) -> Bool { tab.has_text(css("body"), message) }
 
 test "a washer is asked first, and the batch then stays under Washing on its next wash" {
   play(() => {
@@ -28,7 +27,7 @@ test "a washer is asked first, and the batch then stays under Washing on its nex
     wait(20s)
     expect tab.is_visible("Wash 2 of 5") and not is_told(tab, "Nothing was saved")
     tab.visit("/floor")
-    expect tab.texts(css(".lane-washing .batch-name")) == ["Batch 1 100 pairs"]
+    expect batches_in(tab, "washing") == ["Batch 1 100 pairs"]
     expect tab.texts(css(".lane-washing .wash-count")) == ["Wash 2 of 5"]
     expect tab.has_text(css(".lane-washing"), "Started by will")
     expect team.on_floor() == [(1, 100), (2, 100)]

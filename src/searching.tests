@@ -10,7 +10,7 @@ with scenarios, test_tabs
 type BatchNumber = Int where 1 <= it <= 120
 
 // Order 101 has batches 1 to 120, and a style that has `digits` in it. Order 102 is tighter.
-fn two_orders(digits: Int) -> Crew {
+fn many_batches(digits: Int) -> Crew {
   team = crew()
   var order = order_for("Harbor", 90, 1200, batch_size: 10)
   order.terms.style = "{digits}0 stonewash"
@@ -22,7 +22,7 @@ fn two_orders(digits: Int) -> Crew {
 test "any batch that's searched for is shown without another press" (batch: BatchNumber) {
   set_time_limit(2m)
   play(() => {
-    tab = two_orders(batch).washer.open_tab("/floor")
+    tab = many_batches(batch).washer.open_tab("/floor")
     for label in ["", "Batch ", " batch "] {
       tab.type("Search", "{label}{batch}")
       shown = tab.texts(css(".batch-name a"))
@@ -33,7 +33,7 @@ test "any batch that's searched for is shown without another press" (batch: Batc
 
 test "an order is found by its label, on the floor and among all the orders" {
   play(() => {
-    tab = two_orders(102).washer.open_tab(each("/floor", "/orders"))
+    tab = many_batches(102).washer.open_tab(each("/floor", "/orders"))
     tab.type("Search", each("Order 102", " order 102 "))
     expect becomes_true(2s, () => tab.texts(css(".group h3, .customer a")) == ["Juno"])
   })

@@ -7,12 +7,11 @@ import ./main { play }
 import ./people { invited }
 import ./support/crew { Crew, crew_with, order_for, shown_batch }
 import ./support/laundries { both_in_machines, both_waiting }
+import ./support/screens { is_told }
 
 with scenarios, test_tabs
 
-const why = "That press wasn't saved, since the screen had only just changed."
-
-fn says_why(tab: BrowserTab) -> Bool { tab.has_text(css("body"), why) }
+const too_soon = "That press wasn't saved, since the screen had only just changed."
 
 fn stages(team: Crew) -> List<Text> {
   [1, 2].map(number => match shown_batch(team.washer, number).progress {
@@ -53,12 +52,12 @@ test "pressing Finish twice finishes one batch and says why, and a later press f
     (delay, apart) = each((1500ms, 1600ms), (0s, 600ms), (0s, 200ms))
     if delay > 0s { tab.set_network(:late_request(delay)) }
     press_twice(tab, "Finish batch 1", apart, each(Pointer.all))
-    expect stages(team) == ["washed", "washing"] and says_why(tab)
+    expect stages(team) == ["washed", "washing"] and is_told(tab, too_soon)
 
     wait(2s)
-    expect stages(team) == ["washed", "washing"] and says_why(tab)
+    expect stages(team) == ["washed", "washing"] and is_told(tab, too_soon)
     tab.click("Finish batch 2")
-    expect stages(team) == ["washed", "washed"] and not says_why(tab)
+    expect stages(team) == ["washed", "washed"] and not is_told(tab, too_soon)
   })
 }
 
@@ -71,7 +70,7 @@ test "even the second tap of a double tap is told why" {
     tab.tap("{button} batch 1")
     wait(200ms)
     tab.tap("{button} batch 2")
-    expect says_why(tab)
+    expect is_told(tab, too_soon)
   })
 }
 
@@ -96,7 +95,7 @@ test "pressing Start or Put back twice on the floor moves one batch" {
     button = if is_starting { "Start batch 1" } else { "Put back batch 1" }
     press_twice(tab, button, 600ms, each(Pointer.all))
     expect stages(team) == if is_starting { ["washing", "waiting"] } else { ["waiting", "washing"] }
-    expect says_why(tab)
+    expect is_told(tab, too_soon)
   })
 }
 
@@ -118,7 +117,7 @@ test "the pause lasts through a search, and doesn't follow a link to another scr
     tab.click("Finish batch 1")
     tab.type("Search", "2")
     tab.click("Finish batch 2")
-    expect stages(team) == ["washed", "washing"] and says_why(tab)
+    expect stages(team) == ["washed", "washing"] and is_told(tab, too_soon)
 
     tab.click("Batch 2")
     tab.click("Finish batch 2")
@@ -133,7 +132,7 @@ test "a press on another batch while the first is still on its way is saved too"
     tab.set_network(:late_request(1500ms))
     for batch in [1, 2] { tab.click("Finish batch {batch}") }
     wait(3s)
-    expect stages(team) == ["washed", "washed"] and not says_why(tab)
+    expect stages(team) == ["washed", "washed"] and not is_told(tab, too_soon)
   })
 }
 
@@ -145,7 +144,7 @@ test "a change that's shown holds up the next press, even if no reply ever said 
     tab.click("Finish batch 1")
     expect becomes_true(1m, () => not tab.is_visible("Finish batch 1"))
     tab.click("Finish batch 2")
-    expect stages(team) == ["washed", "washing"] and says_why(tab)
+    expect stages(team) == ["washed", "washing"] and is_told(tab, too_soon)
   })
 }
 
@@ -158,7 +157,7 @@ test "a recount holds up Start too, while the order's screen is on its way" {
     tab.click("Save the count")
     wait(600ms)
     tab.click("Start batch 1")
-    expect stages(team) == ["waiting", "waiting"] and says_why(tab)
+    expect stages(team) == ["waiting", "waiting"] and is_told(tab, too_soon)
   })
 }
 
@@ -239,7 +238,7 @@ fn press_in_turn(screen: Str, steps: [Step]) {
       saved = team.washer.send(Server.floor.work())
       if Clock.now() < shown.earliest + 1s {
         tab.click(button)
-        expect team.washer.send(Server.floor.work()) == saved and says_why(tab)
+        expect team.washer.send(Server.floor.work()) == saved and is_told(tab, too_soon)
         continue
       }
 
@@ -254,7 +253,7 @@ fn press_in_turn(screen: Str, steps: [Step]) {
     })
 
     shown = press_until_shown(tab, button, step.press)
-    expect not says_why(tab)
+    expect not is_told(tab, too_soon)
   }
 }
 

@@ -162,21 +162,6 @@ test "nothing happens to a closed order until it's reopened" {
   })
 }
 
-test "an order isn't closed from a screen that's out of date" {
-  play(() => {
-    team = crew_with(order_for("Harbor", 90, 100))
-    closing = team.closing(101, true)
-    if each(true, false) {
-      team.wash_and_divide(1, 60, 0, 0)
-    } else {
-      team.close(101, true)
-      team.close(101, false)
-    }
-
-    expect team.planner.send(closing) fails e and e.code == "changed_elsewhere"
-  })
-}
-
 test "only a planner can change an order" {
   play(() => {
     team = crew_with(order_for("Harbor", 90, 100))

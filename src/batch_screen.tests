@@ -219,16 +219,6 @@ test "a washer gets no form, and a batch that doesn't exist is explained" {
   })
 }
 
-test "a double click on Start doesn't finish the wash too" {
-  play(() => {
-    team = washed_batch()
-    tab = team.washer.open_tab("/batches/2")
-    tab.double_click("Start batch 2")
-    wait(2s)
-    expect tab.is_visible("This batch is being washed.")
-  })
-}
-
 test "an inspector isn't asked again about an order that's already short" {
   play(() => {
     team = washed_batch()

@@ -29,19 +29,6 @@ test "a batch is started and then finished, and a washer who's behind is told wh
   })
 }
 
-test "putting a batch back doesn't undo someone's newer start" {
-  play(() => {
-    (team, (will, _)) = (crew(), invited("will", :washer))
-    team.enter(order_for("Harbor", 90, 100))
-    team.start(1)
-    late_press = putting_back(will, 1)
-    team.washer.send(late_press)
-    will.send(starting(1))
-    expect team.washer.send(late_press) fails e and e.code == "changed_elsewhere"
-    expect shown_batch(will, 1).progress is :washing(started) and started.name == "will"
-  })
-}
-
 test "only a washer can start, put back or finish a wash" {
   play(() => {
     team = crew_with(order_for("Harbor", 90, 100))

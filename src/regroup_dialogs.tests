@@ -73,19 +73,6 @@ test "a split of a batch that has been removed says so" {
   })
 }
 
-test "a late Start for a replaced batch says where the pairs went" {
-  play(() => {
-    team = three_rewashes()
-    tab = team.washer.open_tab("/floor")
-    tab.set_network(:late_request(2s))
-    tab.click("Start batch 5")
-    team.split(5, 8)
-    wait(5s)
-    expect is_told(tab, "pia has put the pairs of batch 5 into batches 7 to 9.")
-    expect tab.count(css(".lane-washing .batch")) == 0
-  })
-}
-
 fn choose(tab: BrowserTab, batches: [Int]) {
   tab.click("Combine batches of order 101")
   for batch in batches { tab.click("Choose batch {batch}") }

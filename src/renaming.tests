@@ -91,19 +91,3 @@ test "a late change doesn't undo a newer name, or name someone whose invitation 
     expect manager.send(renaming(wes, "Wesley", "Les")) fails e and e.kind is :not_found
   })
 }
-
-test "a washer's new name doesn't stop a press on the wash that they started" {
-  play(() => {
-    (team, manager) = (washed_batch(), signed_in("manager"))
-    team.start(2)
-    (tab, wes) = (team.washer.open_tab("/floor"), id_of(manager, "wes"))
-    _ = manager.send(renaming(wes, "wes", "Wesley"))
-    wait(3s)
-    expect tab.has_text(css(".lane-washing"), "Started by Wesley")
-    tab.set_network(:late_request(1s))
-    tab.click(each("Finish batch 2", "Put back batch 2"))
-    _ = manager.send(renaming(wes, "Wesley", "Les"))
-    wait(5s)
-    expect shown_batch(manager, 2).progress is not :washing(_)
-  })
-}

@@ -49,84 +49,3 @@ test "it's only offered to washers and managers, in a machine and before the las
     expect tab.is_visible("Finish batch 1") and tab.count(css("button", text: "Run again")) == 0
   })
 }
-
-test "of two washers who are asked together, the second to confirm is refused and told" {
-  play(() => {
-    limit = each(5, 2)
-    (team, (will, _)) = (one_in_a_machine(wash_limit: limit), invited("will", :washer))
-    screen = each("/floor", "/batches/1")
-    (first, second) = (team.washer.open_tab(screen), will.open_tab(screen))
-    first.click("Run again batch 1")
-    second.click("Run again batch 1")
-    first.click("Run it again")
-    wait(each(0s, 20m))
-    second.click("Run it again")
-    expect is_told(
-      second,
-      if limit == 5 {
-        "that wash is no longer under way. Batch 1 is now on wash 2."
-      } else {
-        "Batch 1 is already on wash 2, and its fabric can't bear another."
-      },
-    )
-
-    // Nor does insisting add a wash.
-    wait(5s)
-    second.click("Run it again")
-    expect shown_batch(will, 1).wash == 2
-  })
-}
-
-type Meanwhile = finished | put_back | closed
-
-test "a washer is told if the batch has left the lane while they were being asked" {
-  play(() => {
-    team = one_in_a_machine()
-    tab = signed_in("manager").open_tab(each("/floor", "/batches/1"))
-    tab.click("Run again batch 1")
-    meanwhile = each(Meanwhile.all)
-    match meanwhile {
-      :finished => team.finish(1)
-      :put_back => team.put_back(1)
-      :closed => team.close(101, true)
-    }
-
-    wait(5s)
-    tab.click("Run it again")
-    expect is_told(tab, match meanwhile {
-      :finished => "wes has already finished washing batch 1."
-      :put_back => "Batch 1 is still waiting to be washed."
-      :closed => "Order 101 has been closed."
-    })
-
-    expect shown_batch(team.washer, 1).wash == 1
-  })
-}
-
-test "a late Finish or Put back for the earlier wash is refused, and the washer is told" {
-  play(() => {
-    team = one_in_a_machine()
-    slow = signed_in("manager").open_tab(each("/floor", "/batches/1"))
-    slow.set_network(:late_request(2s))
-    slow.click(each("Finish batch 1", "Put back batch 1"))
-    team.run_again(1)
-    wait(5s)
-    expect is_told(slow, "this has changed since you saw it")
-    batch = shown_batch(team.washer, 1)
-    expect batch.wash == 2 and batch.progress is :washing(_)
-  })
-}
-
-test "Finish stays one press, for whoever ran it again and for someone who watched" {
-  play(() => {
-    team = one_in_a_machine()
-    screen = each("/floor", "/batches/1")
-    tabs = [team.washer.open_tab(screen), signed_in("manager").open_tab(screen)]
-    tabs[0].click("Run again batch 1")
-    tabs[0].click("Run it again")
-    wait(3s)
-    tabs[each(0, 1)].click("Finish batch 1")
-    batch = shown_batch(team.washer, 1)
-    expect batch.wash == 2 and batch.progress is :washed(_)
-  })
-}

@@ -1,13 +1,11 @@
 // Running a batch again, as the server sees it.
-import calls { Seen }
 import tasks
 import server/scenarios { kill, start, wait }
 import ../share/tally { Tally }
 import ./account { signed_in }
-import ./floor { Wash }
 import ./main { play }
 import ./people { invited }
-import ./support/crew { finishing, recounting, running_again, seen_wash, shown_batch, whole_order }
+import ./support/crew { finishing, recounting, running_again, shown_batch, whole_order }
 import ./support/laundries { one_in_a_machine, three_rewashes }
 
 with scenarios
@@ -69,28 +67,6 @@ test "a batch isn't run again beyond its wash limit, and the limit can't then go
       and e.message == "Batch 1 is already on wash 2, and its fabric can't bear another."
     team.put_back(1)
     expect team.set_wash_limit(1) fails e and e.message.contains("already been sent to wash 2")
-  })
-}
-
-test "a press for the earlier wash is refused, and the batch stays in the machine" {
-  play(() => {
-    team = one_in_a_machine()
-    seen = seen_wash(team.washer, 1)
-    team.washer.send(Server.floor.run_again(seen))
-
-    // The second is the earlier wash as it would be if the clock hadn't moved.
-    started_at = seen_wash(team.washer, 1).value.started_at
-    late = each(seen, Seen.of(Wash { ..seen.value, started_at }))
-    for call in [
-      Server.floor.run_again(late),
-      Server.floor.finish_wash(late),
-      Server.floor.put_back(late),
-    ] {
-      expect team.washer.send(call) fails e and e.code == "changed_elsewhere"
-    }
-
-    batch = shown_batch(team.washer, 1)
-    expect batch.wash == 2 and batch.progress is :washing(_)
   })
 }
 

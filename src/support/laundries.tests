@@ -38,3 +38,11 @@ pub fn three_rewashes() -> Crew {
   team.wash_and_divide(3, 92, 8, 0)
   team
 }
+
+// Roomy has batches 1 to 5, and Harbor 6 and 7. Batch 6 has sent 12 pairs back, as batch 8.
+pub fn roomy_and_harbor() -> Crew {
+  team = crew_with(order_for("Roomy", 200, 250, batch_size: 50, wash_limit: 3))
+  team.enter(order_for("Harbor", 96, 100))
+  team.wash_and_divide(6, 45, 12, 3, note: "Too dark")
+  team
+}

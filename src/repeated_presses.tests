@@ -1,4 +1,5 @@
-// A second press, which lands on whichever button the first has brought under the finger.
+// A second press lands on whichever button the first has brought under the finger. So a screen
+// takes no Start, Put back or Finish for a second after a change of its own.
 import test_tabs { BrowserTab, css }
 import server/scenarios { becomes_true, wait }
 import ./account { signed_in }
@@ -6,7 +7,7 @@ import ./floor
 import ./main { play }
 import ./people { invited }
 import ./support/crew { Crew, crew_with, order_for, shown_batch }
-import ./support/laundries { both_in_machines, both_waiting }
+import ./support/laundries { both_in_machines, both_waiting, washed_batch }
 import ./support/screens { is_told }
 
 with scenarios, test_tabs
@@ -107,6 +108,16 @@ test "pressing Start twice on a batch's screen doesn't finish it" {
     wait(2s)
     press_twice(tab, "Start batch 1", 600ms, each(Pointer.all))
     expect stages(team) == ["washing", "waiting"]
+  })
+}
+
+test "a double click on Start doesn't finish the wash too" {
+  play(() => {
+    team = washed_batch()
+    tab = team.washer.open_tab("/batches/2")
+    tab.double_click("Start batch 2")
+    wait(2s)
+    expect tab.is_visible("This batch is being washed.")
   })
 }
 

@@ -1,274 +1,344 @@
-// Random typing and pressing in the form that divides a batch, compared with a plain model of its
-// three boxes. The model is told what each entry means, so it shares no reading with the page.
-import test_tabs { BrowserTab, css }
-import server/scenarios { wait }
+// The form in which an inspector divides a batch. divide_form_model.tests uses it at random.
+import test_tabs { css }
+import server/scenarios { becomes_true, wait }
+import ./account { signed_in }
 import ./main { play }
-import ./support/crew { ask_for_recount, Crew, dividing, recounting, shown_batch }
+import ./people { invited }
+import ./support/crew {
+  ask_for_recount, Crew, crew_with, dividing, order_for, requiring, shown_batch,
+}
 import ./support/laundries { washed_batch }
 import ./support/screens {
-  box_errors, count_wanted, forecast, form_errors, no_forecast, press_if_enabled,
+  all_errors, box_errors, count_wanted, forecast, form_errors, is_told, legend, margins,
+  no_forecast, note_box, outcome, press_if_enabled,
 }
 
 with scenarios, test_tabs
 
-const batch_size = 60
+fn is_undivided(team: Crew) -> Bool { shown_batch(team.washer, 1).progress is :washed(_) }
 
-table Pile | label: Str {
-  spoiled  | "Spoiled"
-  rewashed | "Wash again"
-  passed   | "Passed"
+test "an inspector divides a batch once, whatever the network does, and sees what that did" {
+  play(() => {
+    tab = washed_batch().inspector.open_tab("/floor")
+    tab.click("Inspect batch 1")
+    expect forecast(tab) == ["60 pairs left to count."]
+    tab.type("Wash again", "12")
+    for _ in 0..3 { tab.click("Spoiled: one more") }
+    tab.click("Spoiled: one fewer")
+    expect forecast(tab) == ["46 pairs left to count.", "The order will have 3 pairs to spare."]
+    tab.click("Passed: the rest")
+    expect tab.value("Passed") == "46" and forecast(tab)[0] == "Every pair is counted."
+    tab.type(note_box, "Streaks")
+    tab.set_network(each(:ok, :lost_reply(1), :repeat(5s)))
+    tab.click("Divide the batch")
+    wait(45s)
+
+    expect outcome(tab) == ["46", "12", "2"] and tab.count(css(".alert")) == 0
+    expect margins(tab) == ["3"]
+    expect legend(tab) == ["46 passed", "52 unfinished", "2 spoiled", "95 required of 100 received"]
+    expect tab.attribute(css(".bar .spoiled"), "style") == "width: 2%;"
+    tab.click("batch 3")
+    expect tab.is_visible("12 pairs")
+      and tab.is_visible("Wash 2 of 2")
+      and tab.is_visible("Streaks")
+  })
 }
 
-type Digits = Int where 0 <= it <= 40
-
-// What turns some digits into something that isn't a count.
-table Slip  | before: Str | after: Str {
-  full_stop | ""          | "."
-  comma     | ""          | ","
-  dash      | ""          | "-"
-  gap       | ""          | " 2"
-  letter    | ""          | "O"
-  sum       | ""          | "+5"
-  fraction  | ""          | ".5"
-  unit      | ""          | " pairs"
-  guess     | "~"         | ""
-  negative  | "-1"        | ""
-  too_large | "1000001"   | ""
+test "nothing can be sent back from a last wash, and losing just the spare pairs needs no question" {
+  play(() => {
+    team = washed_batch()
+    team.inspector.send(dividing(1, 50, 10, 0))
+    team.wash(3)
+    tab = team.inspector.open_tab("/batches/3")
+    expect tab.is_visible("This fabric can't bear another wash.")
+      and not tab.is_visible("Wash again")
+    tab.type("Spoiled", "5")
+    tab.type("Passed", "5")
+    tab.click("Divide the batch")
+    expect outcome(tab) == ["5", "0", "5"] and tab.is_visible("Tight")
+  })
 }
 
-type Entry = empty | spaces | plain(Digits) | padded(Digits) | mistyped(Digits, Slip)
+test "an inspector whose counts arrive second is told, and shown the other's" {
+  play(() => {
+    team = washed_batch()
+    slow = invited("ivy", :inspector).0.open_tab("/batches/1")
+    slow.click("Passed: the rest")
+    slow.set_network(:late_request(2s))
+    slow.click("Divide the batch")
+    team.inspector.send(dividing(1, 50, 9, 1))
+    wait(10s)
+    expect slow.is_visible("ida divided this batch first. These are their counts, and not yours.")
+    expect outcome(slow) == ["50", "9", "1"]
+  })
+}
 
-// A way of leaving the form and coming back to it.
-type Trip = reload | to_the_order | by_the_floor
+// ## Counts that are kept
 
-// With `change_limit`, a planner makes this the batch's last wash, or else allows it one more.
-// `divide_early` presses Divide, unless the counts add up. `recount` makes a first wash 40 to 80.
-type Step =
-  | enter(Pile, Entry)
-  | one_more(Pile)
-  | one_fewer(Pile)
-  | the_rest(Pile)
-  | divide_early
-  | change_limit
-  | recount(Digits)
-  | leave(Trip)
+test "counts and a note are still there after a look at the order" {
+  play(() => {
+    team = washed_batch()
+    tab = team.inspector.open_tab("/batches/1")
+    for _ in 0..3 { tab.click("Spoiled: one more") }
+    tab.type("Wash again", "12")
+    tab.type(note_box, "Streaks")
+    tab.click("Harbor")
+    tab.back()
+    expect tab.value("Spoiled") == "3" and tab.value("Wash again") == "12"
 
-// That's enough to fill each box and press several buttons, and a page's steps are slow.
-type Steps = List<Step> where it.size <= 10
+    tab.click("Passed: the rest")
+    tab.press_in("Passed", "enter")
+    expect outcome(tab) == ["45", "12", "3"] and tab.is_visible("Streaks")
+  })
+}
 
-// `count` is none if the text isn't a count.
-data Shown { text: Text = "", count: Int? = 0, may_be_emptied: Bool = false }
+const unsaved = "You typed this earlier, and it hasn't been saved."
 
-fn typed(entry: Entry) -> Shown {
-  match entry {
-    :empty => Shown {}
-    :spaces => Shown { text: "  " }
-    :plain(count) => Shown { text: "{count}", count }
-    :padded(count) => Shown { text: " 0{count} ", count }
-    :mistyped(digits, slip) => Shown { text: "{slip.before}{digits}{slip.after}", count: none }
+test "kept counts stay with their batch, and are only called unsaved if they are" {
+  play(() => {
+    team = washed_batch()
+    team.wash(2)
+    tab = team.inspector.open_tab("/batches/1")
+    tab.click("Spoiled: one more")
+    tab.visit("/batches/2")
+    expect tab.value("Spoiled") == ""
+
+    tab.click("Passed: the rest")
+    tab.set_network(:late_reply(1s))
+    tab.click("Divide the batch")
+    tab.reload()
+    wait(5s)
+    expect outcome(tab) == ["40", "0", "0"] and not tab.is_visible(unsaved)
+
+    signed_in("manager").send(dividing(1, 60, 0, 0))
+    tab.visit("/batches/1")
+    expect outcome(tab) == ["60", "0", "0"] and tab.is_visible(unsaved)
+  })
+}
+
+// ## Counts that are refused
+
+test "counts that don't add up aren't saved" {
+  play(() => {
+    team = washed_batch()
+    tab = team.inspector.open_tab("/batches/1")
+    tab.type("Passed", "56")
+    tab.type("Spoiled", "40")
+    expect forecast(tab) == ["That's 36 pairs too many."]
+    tab.click("Divide the batch")
+    expect tab.is_visible("Those add up to 96, but the batch has 60.{ask_for_recount}")
+    expect is_undivided(team)
+  })
+}
+
+test "the message about a wrong total goes once the counts are mended" {
+  play(() => {
+    tab = washed_batch().inspector.open_tab("/batches/1")
+    tab.type("Spoiled", "3")
+    tab.type("Passed", "50")
+    tab.click("Divide the batch")
+    expect form_errors(tab) == ["Those add up to 53, but the batch has 60.{ask_for_recount}"]
+    if each(true, false) { tab.type("Passed", "57") } else { tab.click("Passed: the rest") }
+    expect forecast(tab)[0] == "Every pair is counted." and form_errors(tab).is_empty()
+  })
+}
+
+test "an inspector is told if the limit is lowered before their counts arrive" {
+  play(() => {
+    team = washed_batch()
+    tab = team.inspector.open_tab("/batches/1")
+    tab.click("Wash again: the rest")
+    tab.set_network(:late_request(1s))
+    tab.click("Divide the batch")
+    team.set_wash_limit(1)
+    wait(5s)
+    expect form_errors(tab)
+      == ["This fabric can't bear another wash. Each pair has to pass or be spoiled."]
+    tab.click("Passed: the rest")
+    expect form_errors(tab).is_empty()
+  })
+}
+
+// ## A box that holds something that isn't a count
+
+test "a mistyped count stays in its box, and nothing is saved until it's retyped" {
+  play(() => {
+    team = washed_batch()
+    tab = team.inspector.open_tab("/batches/1")
+    typo = each("8.", "8,", "8-", "1 2", "1O", "3+5", "1.5", "-1", "1000001")
+    tab.type("Spoiled", typo)
+    press_if_enabled(tab, "Passed: the rest")
+    press_if_enabled(tab, "Divide the batch")
+    tab.press_in("Spoiled", "enter")
+    expect tab.value("Spoiled") == typo and tab.value("Passed") == ""
+    expect box_errors(tab, "spoiled") == [count_wanted] and is_undivided(team)
+
+    tab.type("Spoiled", "8")
+    expect all_errors(tab).is_empty()
+    tab.click("Passed: the rest")
+    expect tab.value("Passed") == "52"
+    tab.click("Divide the batch")
+    tab.click("Spoil them")
+    expect legend(tab)[..3] == ["52 passed", "40 unfinished", "8 spoiled"]
+    expect margins(tab) == ["3"] and tab.is_visible("Can't be filled")
+  })
+}
+
+test "pairs that were mistyped under Wash again aren't passed" {
+  play(() => {
+    team = washed_batch()
+    tab = team.inspector.open_tab("/batches/1")
+    tab.type("Wash again", "12.")
+    tab.type("Spoiled", "2")
+    press_if_enabled(tab, "Passed: the rest")
+    press_if_enabled(tab, "Divide the batch")
+    expect is_undivided(team) and forecast(tab) == [no_forecast]
+
+    tab.type("Wash again", "12")
+    tab.click("Passed: the rest")
+    tab.click("Divide the batch")
+    expect legend(tab)[..3] == ["46 passed", "52 unfinished", "2 spoiled"]
+    tab.click("batch 3")
+    expect tab.is_visible("12 pairs") and tab.is_visible("Wash 2 of 2")
+  })
+}
+
+test "pairs that were mistyped under Passed aren't spoiled" {
+  play(() => {
+    tab = washed_batch().inspector.open_tab("/batches/1")
+    tab.type("Passed", "50.")
+    press_if_enabled(tab, "Spoiled: the rest")
+    expect tab.value("Spoiled") == "" and tab.value("Passed") == "50."
+  })
+}
+
+test "a mistyped box's own plus and minus do nothing, but the others' work" {
+  play(() => {
+    tab = washed_batch().inspector.open_tab("/batches/1")
+    tab.type("Spoiled", "8.")
+    press_if_enabled(tab, each("Spoiled: one more", "Spoiled: one fewer"))
+    expect tab.value("Spoiled") == "8."
+    tab.click("Wash again: one more")
+    expect tab.value("Wash again") == "1" and tab.value("Spoiled") == "8."
+  })
+}
+
+test "a mistyped count isn't taken for 0, but an empty box is" {
+  play(() => {
+    team = washed_batch()
+    tab = team.inspector.open_tab("/batches/1")
+    tab.type("Spoiled", "8.")
+    tab.type("Passed", "60")
+    expect forecast(tab) == [no_forecast]
+    press_if_enabled(tab, "Divide the batch")
+    expect is_undivided(team)
+
+    tab.type("Spoiled", "")
+    expect forecast(tab) == ["Every pair is counted."]
+    tab.click("Divide the batch")
+    expect outcome(tab) == ["60", "0", "0"]
+  })
+}
+
+test "a count may have a comma or a leading zero" {
+  play(() => {
+    team = crew_with(order_for("Harbor", 1400, 1500, batch_size: 1500))
+    team.wash(1)
+    tab = team.inspector.open_tab("/batches/1")
+    tab.type("Passed", "1,200")
+    tab.type("Spoiled", "08")
+    tab.click("Wash again: the rest")
+    expect tab.value("Wash again") == "292"
+    tab.click("Divide the batch")
+    expect outcome(tab) == ["1,200", "292", "8"]
+  })
+}
+
+test "what was typed under Wash again stops nothing once a lower limit takes that box away" {
+  play(() => {
+    team = washed_batch()
+    tab = team.inspector.open_tab("/batches/1")
+    tab.type("Wash again", each("12", "12."))
+    team.set_wash_limit(1)
+    wait(3s)  // Keys are ignored just after the box that has the focus goes.
+    expect forecast(tab) == ["60 pairs left to count."] and not tab.is_visible("Wash again")
+    tab.type("Passed", "60")
+    tab.click("Divide the batch")
+    expect outcome(tab) == ["60", "0", "0"]
+  })
+}
+
+// ## A division that makes the order short
+
+test "an inspector is asked before they sink an order, and the planner's board then warns" {
+  play(() => {
+    team = washed_batch()
+    (tab, board) = (team.inspector.open_tab("/batches/1"), team.planner.open_tab("/"))
+    tab.type("Spoiled", "6")
+    tab.click("Passed: the rest")
+    expect forecast(tab)[1] == "The order will be 1 pair short."
+    tab.click("Divide the batch")
+    tab.click("Count again")
+    expect is_undivided(team) and board.count(css(".alert")) == 0
+
+    tab.click("Divide the batch")
+    tab.set_network(each(:ok, :lost_reply(1)))
+    tab.click("Spoil them")
+    wait(5s)
+    expect outcome(tab) == ["54", "0", "6"] and tab.is_visible("Can't be filled")
+    expect becomes_true(2s, () => board.is_visible("1 order can no longer be filled."))
+  })
+}
+
+// Each of these takes 3 of the order's 5 spare pairs.
+type Setback = spoiled_elsewhere | recounted | more_required
+
+fn Crew.set_back(self, setback: Setback) {
+  match setback {
+    :spoiled_elsewhere => @wash_and_divide(2, 37, 0, 3)
+    :recounted => @recount(2, 40, 37)
+    :more_required => { _ = @planner.send(requiring(101, @terms(), 98)) }
   }
 }
 
-type Model {
-  batch: Int,
-  may_rewash: Bool,
-  size: Int = batch_size,
-  boxes: List<Shown> = [Shown {}, Shown {}, Shown {}],
-  refusals: List<Text> = [],
+test "an inspector is also asked if the order loses its margin while their counts are on the way" {
+  play(() => {
+    team = washed_batch()
+    tab = invited("ivy", :inspector).0.open_tab("/batches/1")
+    tab.type("Spoiled", "3")
+    tab.click("Passed: the rest")
+    tab.set_network(:late_request(1s))
+    tab.click("Divide the batch")
+    team.set_back(each(Setback.all))
+    wait(5s)
+    expect is_undivided(team)
+
+    tab.click("Spoil them")
+    expect outcome(tab) == ["57", "0", "3"] and tab.is_visible("Can't be filled")
+  })
 }
 
-fn Model.has_box(self, pile: Pile) -> Bool { pile != :rewashed or @may_rewash }
-
-// A box that has been taken away counts as empty, but has its text again if it comes back.
-fn Model.box(self, pile: Pile) -> Shown {
-  if @has_box(pile) { @boxes[Int(pile)] } else { Shown {} }
+test "an inspector who leaves before they can be asked is told that nothing was saved" {
+  play(() => {
+    tab = washed_batch().inspector.open_tab("/batches/1")
+    tab.type("Spoiled", "6")
+    tab.click("Passed: the rest")
+    tab.set_network(:late_request(1s))
+    tab.click("Divide the batch")
+    tab.click("Back to the floor")
+    wait(5s)
+    expect is_told(tab, "Batch 1 wasn't divided.") and tab.is_visible("Inspect batch 1")
+  })
 }
 
-fn Model.counts(self) -> List<Int?> { Pile.all.map(pile => @box(pile).count) }
-
-fn Model.uncounted(self) -> Int? {
-  var left = @size
-  for pile in Pile.all { left -= try @box(pile).count }
-  left
-}
-
-fn Model.add(edit self, pile: Pile, pairs: Int) {
-  count = @box(pile).count else return
-  if count + pairs >= 0 {
-    @boxes[Int(pile)] = Shown { text: "{count + pairs}", count: count + pairs }
-  }
-}
-
-fn take_trip(tab: BrowserTab, trip: Trip, batch: Int) {
-  match trip {
-    :reload => tab.reload()
-    :to_the_order => {
-      tab.click("Harbor")
-      tab.back()
-    }
-    :by_the_floor => {
-      tab.click("Back to the floor")
-      tab.click("Inspect batch {batch}")
-    }
-  }
-}
-
-fn Model.take_step(edit self, team: Crew, tab: BrowserTab, step: Step) {
-  before = (@counts(), @size)
-  match step {
-    :enter(pile, _) | :one_more(pile) | :one_fewer(pile) | :the_rest(pile) if not @has_box(pile) =>
-      return
-    :enter(pile, entry) => {
-      // Retyping a count changes it on the way, since the box is emptied first.
-      if @box(pile).count != 0 { @refusals.clear() }
-      tab.type(pile.label, "")
-      tab.type(pile.label, typed(entry).text)
-      @boxes[Int(pile)] = typed(entry)
-    }
-    :one_more(pile) => {
-      press_if_enabled(tab, "{pile.label}: one more")
-      @add(pile, 1)
-    }
-    :one_fewer(pile) => {
-      press_if_enabled(tab, "{pile.label}: one fewer")
-      @add(pile, -1)
-    }
-    :the_rest(pile) => {
-      press_if_enabled(tab, "{pile.label}: the rest")
-      if @uncounted() is some(rest) and rest > 0 { @add(pile, rest) }
-    }
-    :divide_early => {
-      if @uncounted() is some(rest) and rest != 0 {
-        tab.click("Divide the batch")
-        advice = if @batch == 1 { ask_for_recount } else { "" }
-        @refusals = ["Those add up to {@size - rest}, but the batch has {@size}.{advice}"]
-      }
-    }
-    :change_limit => {
-      team.set_wash_limit(team.terms().wash_limit + if @may_rewash { -1 } else { 1 })
-      wait(3s)  // Keys are ignored just after the box that has the focus goes.
-      @may_rewash = not @may_rewash
-    }
-    :recount(extra) => {
-      if @batch != 1 { return }
-      @size = team.planner.send(recounting(1, @size, 40 + extra))
-      wait(3s)
-    }
-    :leave(trip) => {
-      take_trip(tab, trip, @batch)
-      @refusals.clear()
-
-      // Spaces alone mean the same as an empty box, so a draft needn't keep them.
-      for edit box in @boxes { box.may_be_emptied = box.text.is_blank() }
-    }
-  }
-
-  if (@counts(), @size) != before { @refusals.clear() }
-  expect form_errors(tab) == @refusals and tab.is_visible("Divide its {@size} pairs")
-  @expect_boxes(tab)
-  expect (forecast(tab) == [no_forecast]) == (@uncounted() is none)
-  expect tab.is_visible("Every pair is counted.") == (@uncounted() == 0)
-}
-
-fn Model.expect_boxes(self, tab: BrowserTab) {
-  expect tab.count(css(".pile input")) == Pile.all.count(pile => @has_box(pile))
-  for pile in Pile.all {
-    box = @box(pile)
-    if @has_box(pile) {
-      text = tab.value(pile.label)
-      expect text == box.text or (box.may_be_emptied and text.is_empty())
-    }
-
-    expect box_errors(tab, pile.name) == (if box.count is none { [count_wanted] } else { [] })
-  }
-}
-
-// Takes the steps, gives the rest to the `last` pile and tries to divide the batch.
-fn compare_with_model(team: Crew, batch: Int, may_rewash: Bool, steps: [Step], last: Pile) {
-  tab = team.inspector.open_tab("/batches/{batch}")
-  var model = Model { batch, may_rewash }
-  for step in steps { model.take_step(team, tab, step) }
-  model.take_step(team, tab, :the_rest(last))
-  press_if_enabled(tab, "Divide the batch")
-  if tab.is_visible("Spoil them") { tab.click("Spoil them") }
-
-  if shown_batch(team.washer, batch).progress is :divided(verdict) {
-    expect verdict.split.passed == model.box(:passed).count
-    expect verdict.split.rewashed == model.box(:rewashed).count
-    expect verdict.split.spoiled == model.box(:spoiled).count
-  } else {
-    expect model.uncounted() != 0
-    model.expect_boxes(tab)
-  }
-}
-
-// All of batch 1 has gone back, as batch 3, and has had the second of its two washes.
-fn rewashed_batch() -> Crew {
-  team = washed_batch()
-  team.inspector.send(dividing(1, 0, batch_size, 0))
-  team.wash(3)
-  team
-}
-
-test "no button drops or misreads a count, and what's saved is what the boxes showed" (
-  steps: Steps,
-  last: Pile,
-) {
-  set_time_limit(2m)
-  play(() => compare_with_model(washed_batch(), 1, true, steps, last))
-}
-
-test "that's also so for a batch on its last wash" (steps: Steps, last: Pile) {
-  set_time_limit(2m)
-  play(() => compare_with_model(rewashed_batch(), 3, false, steps, last))
-}
-
-test "a Wash again box that goes and comes back has what was typed, and counts again" {
-  entry = each(Entry.plain(12), Entry.mistyped(12, :full_stop))
-  steps: List<Step> = [
-    :change_limit,
-    :enter(:rewashed, entry),
-    :change_limit,
-    :one_more(:spoiled),
-    :change_limit,
-  ]
-  play(() => compare_with_model(rewashed_batch(), 3, false, steps, :passed))
-}
-
-test "every way of filling a box outlasts every way of leaving the screen" {
-  set_time_limit(2m)
-  step = each(
-    Step.enter(:rewashed, :plain(12)),
-    Step.enter(:rewashed, :mistyped(12, :full_stop)),
-    Step.enter(:passed, :spaces),
-    Step.one_more(:spoiled),
-    Step.one_fewer(:passed),
-    Step.the_rest(:rewashed),
-  )
-  steps: List<Step> = [:enter(:passed, :plain(40)), step, :leave(each(Trip.all))]
-  play(() => compare_with_model(washed_batch(), 1, true, steps, :passed))
-}
-
-test "a refusal lasts until a count or the size changes, however that happens" {
-  set_time_limit(2m)
-  step = each(
-    Step.enter(:passed, :plain(7)),
-    Step.enter(:rewashed, :empty),
-    Step.enter(:rewashed, :padded(12)),
-    Step.enter(:spoiled, :mistyped(0, :letter)),
-    Step.one_more(:spoiled),
-    Step.one_fewer(:rewashed),
-    Step.the_rest(:passed),
-    Step.change_limit,
-    Step.recount(18),
-  )
-
-  // The last step may bring back the counts that were refused, but not the message.
-  steps: List<Step> = [
-    :enter(:rewashed, :plain(12)),
-    :divide_early,
-    step,
-    :enter(:rewashed, :plain(12)),
-  ]
-  play(() => compare_with_model(washed_batch(), 1, true, steps, :passed))
+test "an inspector isn't asked again about an order that's already short" {
+  play(() => {
+    team = washed_batch()
+    team.wash_and_divide(2, 34, 0, 6)
+    tab = team.inspector.open_tab("/batches/1")
+    tab.type("Spoiled", "1")
+    tab.click("Passed: the rest")
+    tab.click("Divide the batch")
+    expect outcome(tab) == ["59", "0", "1"] and margins(tab) == ["2"]
+  })
 }

@@ -5,7 +5,8 @@ import ./main { play }
 import ./people { invited }
 import ./roles { Role }
 import ./support/crew { crew_with, order_for }
-import ./support/screens { margins }
+import ./support/laundries { washed_batch }
+import ./support/screens { field_errors, margins }
 
 with scenarios
 
@@ -131,5 +132,40 @@ test "a bar leaves room for pairs that never came, and a filled order isn't over
     expect tab.texts(css(".due")) == ["Overdue since Feb 2, 2027", "Due Feb 1, 2027"]
     expect tab.attribute(css(".is-short .bar .unfinished"), "style") == "width: 80%;"
     expect tab.attribute(css(".is-short .bar .mark"), "style") == "inset-inline-start: 100%;"
+  })
+}
+
+// Fills in each number of the form that's open, with a typo in one, and tries to save it.
+fn expect_typo_to_stop(tab: BrowserTab, labels: [Str], save: Str) {
+  for mistyped in labels {
+    for label in labels {
+      tab.type(label, if label == mistyped { "8." } else { "8" })
+    }
+
+    tab.click(save)
+    expect tab.value(mistyped) == "8." and field_errors(tab) == ["Enter a whole number."]
+  }
+}
+
+test "a planner's forms keep a mistyped number too, and save nothing" with test_tabs {
+  play(() => {
+    planner = washed_batch().planner
+    board = planner.send(Server.orders.board())
+    terms: [Str] = ["Pairs required", "Washes it can bear"]
+    delivery: [Str] = ["Pairs received", "Pairs to a batch"]
+
+    tab = planner.open_tab("/orders/new")
+    tab.type("Customer", "Quay")
+    tab.type("Style and finish", "Raw")
+    expect_typo_to_stop(tab, terms + delivery, "Enter the order")
+    tab.visit("/orders/101")
+    tab.click("Edit")
+    expect_typo_to_stop(tab, terms, "Save")
+    tab.click("Cancel")
+    tab.click("Receive more")
+    expect_typo_to_stop(tab, delivery, "Add to the order")
+    tab.visit("/batches/2")
+    expect_typo_to_stop(tab, ["Pairs in this batch"], "Save the count")
+    expect planner.send(Server.orders.board()) == board
   })
 }

@@ -1,16 +1,20 @@
-// What a planner can do to an order once it's in the laundry.
+// Receiving more pairs for an order, changing its terms, and closing it.
 import tasks
-import server/scenarios
-import ../share/tally { Tally }
+import test_tabs { css }
+import server/scenarios { becomes_true }
+import ./account { signed_in }
 import ./floor
 import ./main { play }
 import ./orders
 import ./support/crew {
   crew_with, dividing, order_for, receiving, recounting, shown_batch, starting, whole_order,
 }
-import ./support/laundries { washed_batch }
+import ./support/laundries { order_under_way }
+import ./support/screens { history, margins }
 
-with scenarios
+with scenarios, test_tabs
+
+// ## On the server
 
 test "the wash limit can be raised, but never set below a wash that pairs have been sent to" {
   play(() => {
@@ -59,86 +63,6 @@ test "more pairs can be received, up to the most that an order can have" {
   })
 }
 
-test "an unwashed batch can be recounted or removed, and its number isn't used again" {
-  play(() => {
-    team = crew_with(order_for("Harbor", 90, 100))
-    team.recount(1, 60, 63)
-    expect team.planner.send(recounting(1, 60, 58)) fails e and e.code == "changed_elsewhere"
-    team.recount(2, 40, 0)
-    expect whole_order(team.washer, 101).summary.tally == Tally { received: 63, unfinished: 63 }
-
-    team.wash_and_divide(1, 60, 3, 0)
-    expect whole_order(team.washer, 101).batches.map(batch => batch.number) == [1, 3]
-  })
-}
-
-test "a washed batch can be recounted, up to the order's limit, and stays washed" {
-  play(() => {
-    team = washed_batch()
-    washed = shown_batch(team.washer, 1).progress
-    for (was, now, received, spare) in [
-      (60, 62, 102, 7), (62, 54, 94, -1), (54, 1, 41, -54), (1, 999_960, 1_000_000, 999_905),
-    ] {
-      team.recount(1, was, now)
-      order = whole_order(team.washer, 101)
-      expect order.summary.tally == Tally { received, unfinished: received }
-      expect order.summary.tally.spare(95) == spare
-      expect team.washer.send(Server.orders.short_count()) == (if spare < 0 { 1 } else { 0 })
-      expect order.history[0].amendment == :recounted(1, was, now)
-      expect order.batches[0].pairs == now and order.batches[0].progress == washed
-    }
-
-    expect team.planner.send(recounting(1, 999_960, 999_961)) fails e
-      and e.message == "An order can't have more than 1,000,000 pairs."
-  })
-}
-
-test "a washed batch isn't removed, and one that's washing, divided or a rewash isn't recounted" {
-  play(() => {
-    team = washed_batch()
-    team.recount(1, 60, 54)
-    expect team.planner.send(recounting(1, 54, 0)) fails e
-      and e.message == "A washed batch can't be removed, so its count has to be at least 1."
-    expect team.inspector.send(recounting(1, 54, 55)) fails e and e.kind is :forbidden
-    team.start(2)
-    expect team.planner.send(recounting(2, 40, 41)) fails e
-      and e.message == "Batch 2 is in the machine. wes started it."
-    team.inspector.send(dividing(1, 50, 4, 0))
-    expect team.planner.send(recounting(1, 54, 55)) fails e
-      and e.message == "ida has already divided batch 1."
-
-    if each(false, true) { team.wash(3) }
-    expect team.planner.send(recounting(3, 4, each(0, 3))) fails e
-      and e.message
-        == "A rewash can't be recounted. A pair that's missing from it is counted as spoiled."
-  })
-}
-
-test "of a recount and a division that arrive together, just one is saved" {
-  play(() => {
-    team = washed_batch()
-    simulate(only: [], () => {
-      replies = tasks.map_index(2, i => {
-        if i == 0 {
-          team.planner.post_call(recounting(1, 60, 58))
-        } else {
-          team.inspector.post_call(dividing(1, 57, 0, 3, is_confirmed: false))
-        }
-      })
-
-      expect replies.map(reply => reply.status()).sorted() == [200, 400]
-      tally = whole_order(team.washer, 101).summary.tally
-      if replies[0].status() == 200 {
-        expect replies[1].contains("Those add up to 60, but the batch has 58.")
-        expect tally == Tally { received: 98, unfinished: 98 }
-      } else {
-        expect replies[0].contains("ida has already divided batch 1.")
-        expect tally == Tally { received: 100, passed: 57, spoiled: 3, unfinished: 40 }
-      }
-    })
-  })
-}
-
 test "nothing happens to a closed order until it's reopened" {
   play(() => {
     team = crew_with(order_for("Harbor", 90, 100))
@@ -176,5 +100,77 @@ test "only a planner can change an order" {
         expect reply.contains("Only a planner can enter or change an order.")
       }
     }
+  })
+}
+
+// ## On the screens
+
+test "a planner rescues a short order with more pairs, and a lower number required" {
+  play(() => {
+    team = order_under_way()
+    team.wash_and_divide(4, 40, 0, 10)
+    tab = team.planner.open_tab("/orders/101")
+    expect margins(tab) == ["7"] and tab.is_visible("Can't be filled")
+    tab.click("Receive more")
+    tab.type("Pairs received", "5")
+    tab.type("Pairs to a batch", "50")
+    tab.click("Add to the order")
+    expect margins(tab) == ["2"] and tab.is_visible("Can't be filled")
+
+    tab.click("Edit")
+    tab.type("Pairs required", "120")
+    tab.type("Washes it can bear", "2")
+    tab.click("Save")
+    expect tab.is_visible(
+      "Some pairs have already been sent to wash 3, so the limit can't be lower."
+    )
+    tab.type("Washes it can bear", "4")
+    tab.click("Save")
+    expect tab.is_visible("Filled") and margins(tab) == ["4"]
+    expect history(tab) == [
+      "Changed the number required from 190 to 120 and the wash limit from 3 to 4",
+      "Received another 5 pairs",
+      "Entered with 200 pairs",
+    ]
+    expect tab.texts(css(".history small"))[0] == "pia, Mar 1, 2027, 9:00 AM"
+  })
+}
+
+test "two planners' edits don't overwrite each other" {
+  play(() => {
+    first = order_under_way().planner.open_tab("/orders/101")
+    second = signed_in("manager").open_tab("/orders/101")
+    for (tab, required) in [(first, "180"), (second, "185")] {
+      tab.click("Edit")
+      tab.type("Pairs required", required)
+    }
+
+    first.click("Save")
+    second.click("Save")
+    expect second.has_text(css("dialog"), "while you were editing")
+    expect history(first)[0] == "Changed the number required from 190 to 180"
+  })
+}
+
+test "closing an order takes it from an inspector, until it's reopened" {
+  play(() => {
+    team = order_under_way()
+    (tab, bench) = (team.planner.open_tab("/orders/101"), team.inspector.open_tab("/batches/3"))
+    tab.click("Close")
+    expect tab.is_visible(
+      "84 pairs passed, of 190 required. Nobody will be able to work on the unfinished 109 pairs. You can reopen it."
+    )
+    tab.click("Close the order")
+    expect not tab.is_visible("Edit")
+    expect becomes_true(
+      2s,
+      () => bench.is_visible("Order 101 is closed, so nobody can work on this batch."),
+    )
+    tab.click("Reopen")
+    expect history(tab)[..2] == ["Reopened", "Closed"]
+    expect becomes_true(2s, () => bench.is_visible("Divide the batch"))
+
+    bench.visit("/orders/101")
+    expect bench.count(css("main button")) == 0
   })
 }

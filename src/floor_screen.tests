@@ -1,7 +1,7 @@
+// What the floor shows. Its buttons are tested with their jobs, and its search in searching.tests.
 import test_tabs { css, role }
-import server/scenarios { becomes_true, wait }
+import server/scenarios { becomes_true }
 import ./main { play }
-import ./support/crew { crew_with, order_for }
 import ./support/laundries { roomy_and_harbor }
 import ./support/screens { batches_in, lane_sizes }
 
@@ -22,46 +22,6 @@ test "the floor has the tightest order first, and its rewashes before its other 
 
     tab.click("Show 2 more")
     expect batches_in(tab, "waiting").size == 7
-  })
-}
-
-test "a search finds a batch by its number, its order or its customer" {
-  play(() => {
-    tab = roomy_and_harbor().washer.open_tab("/floor")
-    tab.type("Search", "5")
-    expect batches_in(tab, "waiting") == ["Batch 5 50 pairs"]
-    tab.type("Search", each("102", " harb"))
-    expect batches_in(tab, "waiting") == ["Batch 8 12 pairs", "Batch 7 40 pairs"]
-    expect tab.count(css(".empty", text: "Nothing here matches.")) == 2
-  })
-}
-
-test "a search shows a batch that has its order's number, or is asked for as it's labeled" {
-  play(() => {
-    team = crew_with(order_for("Harbor", 90, 1200, batch_size: 10))
-    tab = team.washer.open_tab("/floor")
-    tab.type("Search", each("101", "Batch 101"))
-    expect batches_in(tab, "waiting").has("Batch 101 10 pairs")
-  })
-}
-
-test "a washer moves a batch along, while an inspector watches and has no washer's buttons" {
-  play(() => {
-    team = roomy_and_harbor()
-    (washer, inspector) = (team.washer.open_tab("/floor"), team.inspector.open_tab("/floor"))
-    washer.click("Start batch 7")
-    wait(1s)
-    washer.click("Put back batch 7")
-    expect batches_in(washer, "washing").is_empty()
-    wait(1s)
-    washer.click("Start batch 7")
-    expect becomes_true(2s, () => batches_in(inspector, "washing") == ["Batch 7 40 pairs"])
-    expect inspector.count(css(".batch button")) == 0
-
-    wait(1s)
-    washer.click("Finish batch 7")
-    expect becomes_true(2s, () => batches_in(inspector, "washed") == ["Batch 7 40 pairs"])
-    expect inspector.has_text(css(".lane-washed"), "Washed by wes")
   })
 }
 

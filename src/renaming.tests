@@ -1,3 +1,4 @@
+// A manager's change to someone's name.
 import test_tabs { BrowserTab, css }
 import server/scenarios { kill, start, wait }
 import ./account { signed_in }

@@ -1,14 +1,18 @@
-// Running a batch again, as the server sees it.
+// Running a batch again. late_presses.tests has the presses that it overtakes, or that overtake it.
 import tasks
+import test_tabs { BrowserTab, css }
 import server/scenarios { kill, start, wait }
 import ../share/tally { Tally }
 import ./account { signed_in }
 import ./main { play }
 import ./people { invited }
-import ./support/crew { finishing, recounting, running_again, shown_batch, whole_order }
+import ./support/crew { dividing, finishing, recounting, running_again, shown_batch, whole_order }
 import ./support/laundries { one_in_a_machine, three_rewashes }
+import ./support/screens { batches_in, is_told, wash_by_wash }
 
-with scenarios
+with scenarios, test_tabs
+
+// ## On the server
 
 test "a batch that's run again begins its next wash, and its order stays as it was" {
   play(() => {
@@ -135,5 +139,120 @@ test "a rewash that's run again keeps its notes, and queues from then" {
     expect (sent_back.wash, sent_back.parent, sent_back.sent_back_for) == (3, 1, "Too dark")
     expect combined.wash == 3 and combined.replaces == [5, 6]
     expect combined.carried_notes.map(it => it.note) == ["Streaks"]
+  })
+}
+
+// ## The button, on the floor and on the batch's screen
+
+test "a washer is asked first, and the batch then stays under Washing on its next wash" {
+  play(() => {
+    (team, (will, _)) = (one_in_a_machine(), invited("will", :washer))
+    before = shown_batch(will, 1)
+    wait(40m)
+    tab = will.open_tab(each("/floor", "/batches/1"))
+    tab.click("Run again batch 1")
+    expect tab.is_visible("That ends wash 1, and starts wash 2 of 5. This can't be undone.")
+    tab.click("Cancel")
+    expect shown_batch(will, 1) == before
+
+    tab.click("Run again batch 1")
+    tab.set_network(each(:ok, :lost_reply(1)))
+    tab.click("Run it again")
+    wait(20s)
+    expect tab.is_visible("Wash 2 of 5") and not is_told(tab, "Nothing was saved")
+    tab.visit("/floor")
+    expect batches_in(tab, "washing") == ["Batch 1 100 pairs"]
+    expect tab.texts(css(".lane-washing .wash-count")) == ["Wash 2 of 5"]
+    expect tab.has_text(css(".lane-washing"), "Started by will")
+    expect team.on_floor() == [(1, 100), (2, 100)]
+  })
+}
+
+test "it's only offered to washers and managers, in a machine and before the last wash" {
+  play(() => {
+    team = one_in_a_machine(wash_limit: 2)
+    screen = each("/floor", "/batches/1")
+    for other in [copy team.planner, copy team.inspector] {
+      expect not other.open_tab(screen).is_visible("Run again")
+    }
+
+    tab = signed_in("manager").open_tab(screen)
+    expect tab.count(css("button", text: "Run again")) == 1
+    tab.click("Run again batch 1")
+    tab.click("Run it again")
+    expect tab.is_visible("Finish batch 1") and tab.count(css("button", text: "Run again")) == 0
+  })
+}
+
+// ## What the screens show afterward
+
+fn reruns(tab: BrowserTab) -> List<Text> { tab.texts(css(".reruns li")) }
+
+test "the order's figures and history stay, and its pairs are sent back from the earlier wash" {
+  play(() => {
+    team = one_in_a_machine()
+    team.run_again(1)
+    kill()
+    start([])
+    expect wash_by_wash(team) == [[200, 0, 0, 100, 100], [100, 0, 0, 100, 0]]
+    order = whole_order(team.planner, 101)
+    expect order.summary.tally == Tally { received: 200, unfinished: 200 }
+    expect order.history.size == 1 and order.batches.size == 2
+    expect team.washer.open_tab("/floor").texts(css(".lane-washing .badge")) == ["20 to spare"]
+  })
+}
+
+test "a batch that's run again twice and then divided still shows both times" {
+  play(() => {
+    (team, (will, _)) = (one_in_a_machine(), invited("will", :washer))
+    expect reruns(will.open_tab("/batches/1")).is_empty()
+    for washer in [copy will, copy team.washer] {
+      wait(40m)
+      washer.send(running_again(washer, 1))
+    }
+
+    will.send(finishing(will, 1))
+    team.inspector.send(dividing(1, 90, 7, 3))
+    tab = team.inspector.open_tab("/batches/3")
+    expect tab.is_visible("7 pairs") and tab.is_visible("Wash 4 of 5") and reruns(tab).is_empty()
+    tally = whole_order(will, 101).summary.tally
+    expect tally == Tally { received: 200, passed: 90, spoiled: 3, unfinished: 107 }
+    expect tally.spare(180) == 17
+    expect wash_by_wash(team)
+      == [[200, 0, 0, 100, 100], [100, 0, 0, 0, 100], [100, 90, 3, 0, 7], [7, 0, 0, 7, 0]]
+    tab.visit("/batches/1")
+    expect reruns(tab) == [
+      "For wash 2 Run again by will, Mar 1, 2027, 9:40 AM",
+      "For wash 3 Run again by wes, Mar 1, 2027, 10:20 AM",
+    ]
+  })
+}
+
+test "the earlier wash still counts once the batch has been put back and combined, and then split" {
+  play(() => {
+    team = one_in_a_machine()
+    team.run_again(1)
+    team.put_back(1)
+    tab = team.planner.open_tab("/batches/1")
+    expect tab.is_visible("Wash 2 of 5") and not tab.is_visible("Was it miscounted?")
+
+    team.wash_and_divide(2, 88, 12, 0)
+    team.combine([1, 3])
+    expect wash_by_wash(team) == [[200, 88, 0, 0, 112], [112, 0, 0, 112, 0]]
+    team.split(4, 100)
+    expect wash_by_wash(team) == [[200, 88, 0, 0, 112], [112, 0, 0, 112, 0]]
+    tab.visit("/batches/1")
+    expect reruns(tab).size == 1 and tab.is_visible("Where its pairs went")
+  })
+}
+
+test "a rewash that's run again is only counted from its own first wash" {
+  play(() => {
+    team = three_rewashes()
+    team.combine([5, 6])
+    for batch in [4, 7] { team.run_again_and_put_back(batch) }
+    team.split(7, 20)
+    expect wash_by_wash(team) == [[300, 257, 3, 0, 40], [40, 0, 0, 0, 40], [40, 0, 0, 40]]
+    expect reruns(team.washer.open_tab("/batches/4")) is [only] and only.starts_with("For wash 3")
   })
 }

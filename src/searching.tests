@@ -2,10 +2,31 @@
 import test_tabs { BrowserTab, css }
 import server/scenarios { becomes_true }
 import ./main { play }
-import ./support/crew { Crew, crew, order_for }
-import ./support/laundries { three_rewashes }
+import ./support/crew { Crew, crew, crew_with, order_for }
+import ./support/laundries { roomy_and_harbor, three_rewashes }
+import ./support/screens { batches_in }
 
 with scenarios, test_tabs
+
+test "a search finds a batch by its number, its order or its customer" {
+  play(() => {
+    tab = roomy_and_harbor().washer.open_tab("/floor")
+    tab.type("Search", "5")
+    expect batches_in(tab, "waiting") == ["Batch 5 50 pairs"]
+    tab.type("Search", each("102", " harb"))
+    expect batches_in(tab, "waiting") == ["Batch 8 12 pairs", "Batch 7 40 pairs"]
+    expect tab.count(css(".empty", text: "Nothing here matches.")) == 2
+  })
+}
+
+test "a search shows a batch that has its order's number, or is asked for as it's labeled" {
+  play(() => {
+    team = crew_with(order_for("Harbor", 90, 1200, batch_size: 10))
+    tab = team.washer.open_tab("/floor")
+    tab.type("Search", each("101", "Batch 101"))
+    expect batches_in(tab, "waiting").has("Batch 101 10 pairs")
+  })
+}
 
 type BatchNumber = Int where 1 <= it <= 120
 

@@ -46,3 +46,15 @@ pub fn roomy_and_harbor() -> Crew {
   team.wash_and_divide(6, 45, 12, 3, note: "Too dark")
   team
 }
+
+// Order 101 has batches 1 to 4, and order 102 has batch 5. Batch 2 goes on as 6 and then 8, and
+// batch 1 as 7.
+pub fn order_under_way() -> Crew {
+  team = crew_with(order_for("Harbor", 190, 200, batch_size: 50, wash_limit: 3))
+  team.enter(order_for("Other", 10, 20))
+  team.wash_and_divide(2, 32, 16, 2)
+  team.wash_and_divide(1, 42, 4, 4)
+  team.wash_and_divide(6, 10, 5, 1)
+  team.wash(3)
+  team
+}

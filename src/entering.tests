@@ -1,14 +1,16 @@
-import test_tabs { BrowserTab, css, open_blank_tab }
-import server/scenarios { becomes_true, kill, start, wait }
-import ./account { sign_in_by_form, signed_in }
+// Entering an order.
+import test_tabs { BrowserTab, css }
+import server/scenarios { kill, start, wait }
+import ./account { signed_in }
 import ./main { play }
+import ./orders
 import ./people { invited }
 import ./roles { Role }
-import ./support/crew { crew_with, order_for }
+import ./support/crew { order_for }
 import ./support/laundries { washed_batch }
-import ./support/screens { field_errors, margins }
+import ./support/screens { field_errors }
 
-with scenarios
+with scenarios, test_tabs
 
 test "an order is entered once, even if it's sent again after a crash" {
   play(() => {
@@ -22,48 +24,6 @@ test "an order is entered once, even if it's sent again after a crash" {
   })
 }
 
-test "the board has the tightest orders first, and warns of those that are short" with test_tabs {
-  play(() => {
-    planner = signed_in("manager")
-    tab = planner.open_tab("/")
-    expect tab.has_text(css(".empty"), "There are no open orders.")
-    for (customer, required, received) in [
-      ("Roomy", 1_000, 1_200), ("Exact", 50, 50), ("Near", 97, 100),
-    ] {
-      _ = planner.send(Server.orders.enter(order_for(customer, required, received)))
-    }
-
-    expect becomes_true(2s, () => tab.texts(css(".order h2")) == ["Exact", "Near", "Roomy"])
-    expect tab.count(css(".alert")) == 0
-
-    _ = planner.send(Server.orders.enter(order_for("Few", 42, 40)))
-    _ = planner.send(Server.orders.enter(order_for("Fewer", 30, 25)))
-    expect becomes_true(2s, () => tab.count(css(".order")) == 5)
-    expect margins(tab) == ["5", "2", "0", "3", "200"]
-    expect tab.texts(css(".order .badge"))
-      == ["Can't be filled", "Can't be filled", "Tight", "Tight", "On track"]
-    expect tab.texts(css(".alert")) == [
-      "2 orders can no longer be filled. It would take another 7 pairs, even if nothing else is spoiled.",
-    ]
-  })
-}
-
-test "an order becomes overdue on the day after it's due, with no reload" with test_tabs {
-  play(() => {
-    planner = signed_in("manager")
-    _ = planner.send(Server.orders.enter(order_for("Harbor", 90, 100, due: "2027-03-01")))
-    tab = open_blank_tab()
-    tab.set_time_zone("Pacific/Kiritimati")  // It's an hour before midnight there.
-    tab.visit("/")
-    sign_in_by_form(tab, "manager", "a-password")
-    expect tab.texts(css(".due")) == ["Due Mar 1, 2027"]
-    tab.hide()
-    wait(62m)
-    tab.show()
-    expect tab.texts(css(".due")) == ["Overdue since Mar 1, 2027"]
-  })
-}
-
 fn fill_in_order(tab: BrowserTab) {
   tab.click("New order")
   tab.type("Customer", "Harbor")
@@ -74,7 +34,7 @@ fn fill_in_order(tab: BrowserTab) {
   tab.type("Pairs to a batch", "60")
 }
 
-test "a planner enters an order once, whatever the network does" with test_tabs {
+test "a planner enters an order once, whatever the network does" {
   play(() => {
     tab = invited("pia", :planner).0.open_tab("/")
     fill_in_order(tab)
@@ -93,7 +53,7 @@ test "a planner enters an order once, whatever the network does" with test_tabs 
   })
 }
 
-test "a planner's mistakes are explained, and what they typed stays" with test_tabs {
+test "a planner's mistakes are explained, and what they typed stays" {
   play(() => {
     tab = invited("pia", :planner).0.open_tab("/")
     fill_in_order(tab)
@@ -112,26 +72,13 @@ test "a planner's mistakes are explained, and what they typed stays" with test_t
   })
 }
 
-test "only a planner is offered a new order, or can enter one" with test_tabs {
+test "only a planner is offered a new order, or can enter one" {
   play(() => {
     (worker, _) = invited("wes", each(Role.washer, Role.inspector))
     expect not worker.open_tab("/").is_visible("New order")
     expect worker.open_tab("/orders/new").is_visible("Only a planner can enter an order.")
     expect worker.send(Server.orders.enter(order_for("Harbor", 90, 100))) fails e
       and e.message == "Only a planner can enter or change an order."
-  })
-}
-
-test "a bar leaves room for pairs that never came, and a filled order isn't overdue"
-    with test_tabs {
-  play(() => {
-    team = crew_with(order_for("Done", 10, 10, due: "2027-02-01"))
-    team.enter(order_for("Few", 50, 40, due: "2027-02-02"))
-    team.wash_and_divide(1, 10, 0, 0)
-    tab = team.washer.open_tab("/")
-    expect tab.texts(css(".due")) == ["Overdue since Feb 2, 2027", "Due Feb 1, 2027"]
-    expect tab.attribute(css(".is-short .bar .unfinished"), "style") == "width: 80%;"
-    expect tab.attribute(css(".is-short .bar .mark"), "style") == "inset-inline-start: 100%;"
   })
 }
 
@@ -147,7 +94,7 @@ fn expect_typo_to_stop(tab: BrowserTab, labels: [Str], save: Str) {
   }
 }
 
-test "a planner's forms keep a mistyped number too, and save nothing" with test_tabs {
+test "a planner's forms keep a mistyped number too, and save nothing" {
   play(() => {
     planner = washed_batch().planner
     board = planner.send(Server.orders.board())

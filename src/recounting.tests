@@ -1,13 +1,120 @@
-// Recounting a batch that's already on the inspection table.
+// A planner's recount of a batch.
+import tasks
 import test_tabs { css }
 import server/scenarios { wait }
+import ../share/tally { Tally }
 import ./account { signed_in }
 import ./main { play }
-import ./support/crew { ask_for_recount, dividing, shown_batch }
-import ./support/laundries { washed_batch }
-import ./support/screens { forecast, form_errors, is_told, legend, margins, note_box, outcome }
+import ./orders
+import ./support/crew {
+  ask_for_recount, crew_with, dividing, order_for, recounting, shown_batch, whole_order,
+}
+import ./support/laundries { order_under_way, washed_batch }
+import ./support/screens {
+  forecast, form_errors, history, is_told, legend, margins, note_box, outcome,
+}
 
 with scenarios, test_tabs
+
+// ## On the server
+
+test "an unwashed batch can be recounted or removed, and its number isn't used again" {
+  play(() => {
+    team = crew_with(order_for("Harbor", 90, 100))
+    team.recount(1, 60, 63)
+    expect team.planner.send(recounting(1, 60, 58)) fails e and e.code == "changed_elsewhere"
+    team.recount(2, 40, 0)
+    expect whole_order(team.washer, 101).summary.tally == Tally { received: 63, unfinished: 63 }
+
+    team.wash_and_divide(1, 60, 3, 0)
+    expect whole_order(team.washer, 101).batches.map(batch => batch.number) == [1, 3]
+  })
+}
+
+test "a washed batch can be recounted, up to the order's limit, and stays washed" {
+  play(() => {
+    team = washed_batch()
+    washed = shown_batch(team.washer, 1).progress
+    for (was, now, received, spare) in [
+      (60, 62, 102, 7), (62, 54, 94, -1), (54, 1, 41, -54), (1, 999_960, 1_000_000, 999_905),
+    ] {
+      team.recount(1, was, now)
+      order = whole_order(team.washer, 101)
+      expect order.summary.tally == Tally { received, unfinished: received }
+      expect order.summary.tally.spare(95) == spare
+      expect team.washer.send(Server.orders.short_count()) == (if spare < 0 { 1 } else { 0 })
+      expect order.history[0].amendment == :recounted(1, was, now)
+      expect order.batches[0].pairs == now and order.batches[0].progress == washed
+    }
+
+    expect team.planner.send(recounting(1, 999_960, 999_961)) fails e
+      and e.message == "An order can't have more than 1,000,000 pairs."
+  })
+}
+
+test "a washed batch isn't removed, and one that's washing, divided or a rewash isn't recounted" {
+  play(() => {
+    team = washed_batch()
+    team.recount(1, 60, 54)
+    expect team.planner.send(recounting(1, 54, 0)) fails e
+      and e.message == "A washed batch can't be removed, so its count has to be at least 1."
+    expect team.inspector.send(recounting(1, 54, 55)) fails e and e.kind is :forbidden
+    team.start(2)
+    expect team.planner.send(recounting(2, 40, 41)) fails e
+      and e.message == "Batch 2 is in the machine. wes started it."
+    team.inspector.send(dividing(1, 50, 4, 0))
+    expect team.planner.send(recounting(1, 54, 55)) fails e
+      and e.message == "ida has already divided batch 1."
+
+    if each(false, true) { team.wash(3) }
+    expect team.planner.send(recounting(3, 4, each(0, 3))) fails e
+      and e.message
+        == "A rewash can't be recounted. A pair that's missing from it is counted as spoiled."
+  })
+}
+
+test "of a recount and a division that arrive together, just one is saved" {
+  play(() => {
+    team = washed_batch()
+    simulate(only: [], () => {
+      replies = tasks.map_index(2, i => {
+        if i == 0 {
+          team.planner.post_call(recounting(1, 60, 58))
+        } else {
+          team.inspector.post_call(dividing(1, 57, 0, 3, is_confirmed: false))
+        }
+      })
+
+      expect replies.map(reply => reply.status()).sorted() == [200, 400]
+      tally = whole_order(team.washer, 101).summary.tally
+      if replies[0].status() == 200 {
+        expect replies[1].contains("Those add up to 60, but the batch has 58.")
+        expect tally == Tally { received: 98, unfinished: 98 }
+      } else {
+        expect replies[0].contains("ida has already divided batch 1.")
+        expect tally == Tally { received: 100, passed: 57, spoiled: 3, unfinished: 40 }
+      }
+    })
+  })
+}
+
+// ## On the screens
+
+test "a planner recounts a dry batch or removes it, and can't recount a rewash" {
+  play(() => {
+    tab = order_under_way().planner.open_tab("/batches/4")
+    tab.type("Pairs in this batch", "48")
+    tab.click("Save the count")
+    expect tab.address() == "/orders/101" and tab.is_visible("190 required of 198 received")
+    tab.visit("/batches/4")
+    tab.type("Pairs in this batch", "0")
+    tab.click("Save the count")
+    expect tab.address() == "/orders/101" and tab.is_visible("190 required of 150 received")
+    expect history(tab)[..2] == ["Removed batch 4, of 48 pairs", "Recounted batch 4 from 50 to 48"]
+    tab.visit("/batches/7")
+    expect not tab.is_visible("Save the count")
+  })
+}
 
 test "an inspector's counts and note outlast a recount, and then divide the batch" {
   play(() => {

@@ -1,46 +1,16 @@
+// Dividing a batch, on the server. divide_form.tests has the inspector's form.
 import tasks
 import server/scenarios { kill, start }
 import ../share/tally { Tally }
+import ./floor
 import ./main { play }
+import ./orders
 import ./people { invited }
 import ./support/crew {
-  ask_for_recount, crew, crew_with, dividing, finishing, order_for, putting_back, seen_wash,
-  shown_batch, starting,
+  ask_for_recount, crew, crew_with, dividing, order_for, shown_batch, starting,
 }
 
 with scenarios
-
-test "a batch is started and then finished, and a washer who's behind is told where it is" {
-  play(() => {
-    (team, (will, _)) = (crew(), invited("will", :washer))
-    team.enter(order_for("Harbor", 90, 100))
-    expect will.send(finishing(will, 1)) fails e
-      and e.message == "Batch 1 is still waiting to be washed."
-    team.start(1)
-    expect will.send(starting(1)) fails e
-      and e.message == "Batch 1 is in the machine. wes started it."
-    late_finish = finishing(team.washer, 1)
-    will.send(finishing(will, 1))
-    expect team.washer.send(late_finish) fails e
-      and e.message == "will has already finished washing batch 1."
-    expect will.send(putting_back(will, 1)) fails e
-      and e.message == "will has already finished washing batch 1."
-    expect will.send(starting(3)) fails e and e.message == "There's no batch 3."
-  })
-}
-
-test "only a washer can start, put back or finish a wash" {
-  play(() => {
-    team = crew_with(order_for("Harbor", 90, 100))
-    team.start(1)
-    seen = seen_wash(team.washer, 1)
-    for other in [copy team.planner, copy team.inspector] {
-      for call in [starting(2), Server.floor.put_back(seen), Server.floor.finish_wash(seen)] {
-        expect other.send(call) fails e and e.message == "Only a washer can start or finish a wash."
-      }
-    }
-  })
-}
 
 test "pairs that are sent back form a new batch, until the fabric can bear no more" {
   play(() => {
@@ -62,23 +32,6 @@ test "pairs that are sent back form a new batch, until the fabric can bear no mo
     work = team.washer.send(Server.floor.work())
     expect work[0].order.tally == Tally { received: 100, passed: 56, spoiled: 4, unfinished: 40 }
     expect work[0].batches.map(batch => batch.number) == [2]
-  })
-}
-
-test "a pair can be started, put back, finished and divided on each of twenty washes" {
-  play(() => {
-    team = crew_with(order_for("Harbor", 1, 1, wash_limit: 20))
-    for batch in 1..=20 {
-      expect shown_batch(team.washer, batch).wash == batch
-      team.start(batch)
-      team.put_back(batch)
-      team.wash(batch)
-      passed = if batch == 20 { 1 } else { 0 }
-      team.inspector.send(dividing(batch, passed, 1 - passed, 0, is_confirmed: false))
-    }
-
-    tally = team.washer.send(Server.orders.board())[0].tally
-    expect tally == Tally { received: 1, passed: 1 } and tally.standing(1) == :filled
   })
 }
 

@@ -9,7 +9,7 @@ import ./orders
 import ./support/crew {
   crew_with, dividing, order_for, receiving, recounting, shown_batch, starting, whole_order,
 }
-import ./support/laundries { order_under_way }
+import ./support/laundries { both_waiting, order_under_way }
 import ./support/screens { history, margins }
 
 with scenarios, test_tabs
@@ -172,5 +172,30 @@ test "closing an order takes it from an inspector, until it's reopened" {
 
     bench.visit("/orders/101")
     expect bench.count(css("main button")) == 0
+  })
+}
+
+test "an edit adds a line only if it changes something, and a closed order isn't overdue" {
+  play(() => {
+    tab = both_waiting().planner.open_tab("/orders/101")
+    tab.click("Edit")
+    tab.click("Save")
+    expect not tab.is_visible("Save") and history(tab) == ["Entered with 200 pairs"]
+
+    tab.click("Edit")
+    tab.type("Customer", "Quay")
+    tab.type("Due (optional)", "2027-02-26")
+    tab.click("Save")
+    expect history(tab) == [
+      "Changed the customer from “Harbor” to “Quay” and the due date from none to Feb 26, 2027",
+      "Entered with 200 pairs",
+    ]
+    expect tab.texts(css(".due")) == ["Overdue since Feb 26, 2027"]
+
+    tab.click("Close")
+    tab.click("Close the order")
+    expect tab.texts(css(".due")) == ["Due Feb 26, 2027"]
+    tab.click("Reopen")
+    expect tab.texts(css(".due")) == ["Overdue since Feb 26, 2027"]
   })
 }

@@ -1,13 +1,14 @@
 // The form in which an inspector divides a batch. divide_form_model.tests uses it at random.
-import test_tabs { css }
+import test_tabs { css, open_blank_tab }
 import server/scenarios { becomes_true, wait }
-import ./account { signed_in }
+import ../share/tally { Tally }
+import ./account { sign_in_by_form, signed_in }
 import ./main { play }
 import ./people { invited }
 import ./support/crew {
-  ask_for_recount, Crew, crew_with, dividing, order_for, requiring, shown_batch,
+  ask_for_recount, Crew, crew_with, dividing, order_for, requiring, shown_batch, whole_order,
 }
-import ./support/laundries { washed_batch }
+import ./support/laundries { both_waiting, washed_batch }
 import ./support/screens {
   all_errors, box_errors, count_wanted, forecast, form_errors, is_told, legend, margins,
   no_forecast, note_box, outcome, press_if_enabled,
@@ -89,6 +90,26 @@ test "counts and a note are still there after a look at the order" {
     tab.click("Passed: the rest")
     tab.press_in("Passed", "enter")
     expect outcome(tab) == ["45", "12", "3"] and tab.is_visible("Streaks")
+  })
+}
+
+test "counts and a note are back after a reload, until they're discarded" {
+  play(() => {
+    team = both_waiting()
+    team.wash(1)
+    tab = team.inspector.open_tab("/batches/1")
+    tab.type("Spoiled", "3")
+    tab.type("Wash again", "7")
+    tab.type(note_box, "Streaks")
+    tab.reload()
+    boxes: [Str] = ["Spoiled", "Wash again", "Passed", note_box]
+    expect boxes.map(box => tab.value(box)) == ["3", "7", "", "Streaks"]
+
+    tab.click("Discard")
+    expect boxes.all(box => tab.value(box).is_empty())
+    expect forecast(tab) == ["100 pairs left to count."] and is_undivided(team)
+    tab.reload()
+    expect boxes.all(box => tab.value(box).is_empty()) and not tab.is_visible("Discard")
   })
 }
 
@@ -251,6 +272,28 @@ test "a count may have a comma or a leading zero" {
     expect tab.value("Wash again") == "292"
     tab.click("Divide the batch")
     expect outcome(tab) == ["1,200", "292", "8"]
+  })
+}
+
+test "a count can't have a comma in a language that uses one for decimals" {
+  play(() => {
+    team = crew_with(order_for("Harbor", 1400, 1500, batch_size: 1500, wash_limit: 5))
+    team.wash(1)
+    tab = open_blank_tab()
+    tab.set_language("de")
+    tab.visit("/batches/1")
+    sign_in_by_form(tab, "ida", "a-password")
+    tab.type("Passed", "1,200")
+    expect tab.value("Passed") == "1,200" and forecast(tab) == [no_forecast]
+    expect tab.is_disabled("Divide the batch")
+
+    tab.type("Passed", "1200")
+    tab.click("Wash again: the rest")
+    expect tab.value("Wash again") == "300"
+    tab.click("Divide the batch")
+    expect whole_order(team.washer, 101).summary.tally
+      == Tally { received: 1500, passed: 1200, unfinished: 300 }
+    expect team.on_floor() == [(2, 300)]
   })
 }
 

@@ -9,7 +9,7 @@ import ./orders
 import ./support/crew {
   ask_for_recount, crew_with, dividing, order_for, recounting, shown_batch, whole_order,
 }
-import ./support/laundries { order_under_way, washed_batch }
+import ./support/laundries { both_waiting, order_under_way, washed_batch }
 import ./support/screens {
   forecast, form_errors, history, is_told, legend, margins, note_box, outcome,
 }
@@ -113,6 +113,24 @@ test "a planner recounts a dry batch or removes it, and can't recount a rewash" 
     expect history(tab)[..2] == ["Removed batch 4, of 48 pairs", "Recounted batch 4 from 50 to 48"]
     tab.visit("/batches/7")
     expect not tab.is_visible("Save the count")
+  })
+}
+
+test "an order whose batches have all been removed is short, until more pairs are received" {
+  play(() => {
+    team = both_waiting()
+    for batch in [1, 2] { team.recount(batch, 100, 0) }
+    tab = team.planner.open_tab("/orders/101")
+    expect tab.is_visible("This order has no batches.")
+      and tab.texts(css(".margin")) == ["180 short"]
+
+    tab.click("Receive more")
+    tab.type("Pairs received", "190")
+    tab.type("Pairs to a batch", "100")
+    tab.click("Add to the order")
+    expect tab.texts(css(".tile :is(b, small)"))
+      == ["Batch 3", "100 pairs, wash 1", "Batch 4", "90 pairs, wash 1"]
+    expect tab.texts(css(".margin")) == ["10 more can be lost"] and tab.is_visible("On track")
   })
 }
 

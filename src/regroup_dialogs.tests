@@ -4,8 +4,8 @@ import server/scenarios { wait }
 import ./account { signed_in }
 import ./main { play }
 import ./support/crew { Crew, crew_with, order_for, whole_order }
-import ./support/laundries { three_rewashes }
-import ./support/screens { all_errors, batches_in, is_told }
+import ./support/laundries { both_waiting, three_rewashes }
+import ./support/screens { all_errors, batches_in, is_told, wash_by_wash }
 
 with scenarios, test_tabs
 
@@ -275,5 +275,23 @@ test "the message waits for any dialog to close, even one that was open before i
     expect not tab.is_visible(css(".toast"))
     tab.click("Cancel")
     expect tab.has_text(css(".toast"), "batches 11 and 12")
+  })
+}
+
+test "batches that were all run again are combined on their new wash, and the message stays" {
+  play(() => {
+    team = both_waiting()
+    tab = team.washer.open_tab("/floor")
+    choose(tab, [1, 2])
+    for batch in [1, 2] { team.run_again_and_put_back(batch) }
+    tab.click("Combine them")
+    message = "Combined into batch 3, of 200 pairs."
+    expect tab.has_text(css(".toast"), message)
+
+    wait(10m)
+    tab.click("Batch 3")
+    expect tab.has_text(css(".toast"), message) and tab.is_visible("Wash 2 of 5")
+    expect tab.texts(css(".origins :is(h2, a)")) == ["Combined from", "Batch 1", "Batch 2"]
+    expect wash_by_wash(team) == [[200, 0, 0, 0, 200], [200, 0, 0, 200, 0]]
   })
 }

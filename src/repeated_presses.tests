@@ -8,7 +8,7 @@ import ./main { play }
 import ./people { invited }
 import ./support/crew { Crew, crew_with, order_for, shown_batch }
 import ./support/laundries { both_in_machines, both_waiting, washed_batch }
-import ./support/screens { is_told }
+import ./support/screens { is_told, warnings }
 
 with scenarios, test_tabs
 
@@ -84,6 +84,19 @@ test "another washer's screen isn't held up" {
     wait(500ms)
     second.click("Finish batch 2")
     expect stages(team) == ["washed", "washed"]
+  })
+}
+
+test "the same washer's other tab isn't held up" {
+  play(() => {
+    team = both_in_machines()
+    (first, second) = (team.washer.open_tab("/floor"), team.washer.open_tab("/floor"))
+    wait(2s)
+    first.click("Finish batch 1")
+    wait(500ms)
+    second.click("Finish batch 2")
+    expect stages(team) == ["washed", "washed"]
+    expect warnings(first).is_empty() and warnings(second).is_empty()
   })
 }
 

@@ -10,7 +10,7 @@ import ./people { invited }
 import ./support/crew {
   crew, crew_with, dividing, finishing, order_for, putting_back, seen_wash, shown_batch, starting,
 }
-import ./support/laundries { roomy_and_harbor }
+import ./support/laundries { one_in_a_machine, roomy_and_harbor }
 import ./support/screens { batches_in }
 
 with scenarios, test_tabs
@@ -81,5 +81,23 @@ test "a washer moves a batch along, while an inspector watches and has no washer
     washer.click("Finish batch 7")
     expect becomes_true(2s, () => batches_in(inspector, "washed") == ["Batch 7 40 pairs"])
     expect inspector.has_text(css(".lane-washed"), "Washed by wes")
+  })
+}
+
+test "with a limit of one wash, each screen treats the first as the last" {
+  play(() => {
+    team = one_in_a_machine(wash_limit: 1)
+    machines = team.washer.open_tab("/floor")
+    expect not machines.is_visible("Run again")
+    machines.click("Finish batch 1")
+
+    bench = team.inspector.open_tab("/batches/1")
+    expect bench.is_visible("Passed") and not bench.is_visible("Wash again")
+
+    office = team.planner.open_tab("/orders/101")
+    expect office.texts(css(".alert"))
+      == ["200 pairs are on the last wash. At least 180 must pass, or the order will be short."]
+    expect office.texts(css(".round-name b")) == ["Wash 1 (last)"]
+    expect office.texts(css(".round .key")) == ["0 passed", "0 spoiled", "200 unfinished"]
   })
 }

@@ -2,7 +2,7 @@
 // screen that's up to date, one press is enough, whatever other people did while it was open.
 import calls { Seen }
 import test_tabs { BrowserTab, css }
-import server/scenarios { wait }
+import server/scenarios { becomes_true, wait }
 import ./account { signed_in }
 import ./floor { Wash }
 import ./main { play }
@@ -11,7 +11,9 @@ import ./support/crew {
   Crew, crew, crew_with, dividing, order_for, putting_back, seen_wash, shown_batch, starting,
   whole_order,
 }
-import ./support/laundries { one_in_a_machine, roomy_and_harbor, three_rewashes, washed_batch }
+import ./support/laundries {
+  both_waiting, one_in_a_machine, roomy_and_harbor, three_rewashes, washed_batch,
+}
 import ./support/screens { is_told, warnings }
 
 with scenarios, test_tabs
@@ -77,6 +79,29 @@ test "a late Start for a replaced batch says where the pairs went" {
     wait(5s)
     expect is_told(tab, "pia has put the pairs of batch 5 into batches 7 to 9.")
     expect tab.count(css(".lane-washing .batch")) == 0
+  })
+}
+
+fn hold_down(tab: BrowserTab, button: Str) {
+  box = tab.bounding_box(button)
+  tab.point_at(button, box.width / 2.0, box.height / 2.0)
+  tab.pointer_down()
+}
+
+test "a Start that's held down while the batch moves on a wash doesn't begin the new one" {
+  play(() => {
+    (team, (will, _)) = (both_waiting(), invited("will", :washer))
+    tab = will.open_tab(each("/floor", "/batches/1"))
+    hold_down(tab, "Start batch 1")
+
+    // A hidden tab misses the turn in the machine, so it offers Start both before and after.
+    tab.hide()
+    team.run_again_and_put_back(1)
+    tab.show()
+    expect becomes_true(10s, () => tab.is_visible("Wash 2 of 5"))
+    wait(2s)
+    tab.pointer_up()
+    expect shown_batch(will, 1).progress is :waiting(_)
   })
 }
 
@@ -149,9 +174,7 @@ test "a Finish that's held down while the batch is run again doesn't end the new
   play(() => {
     (team, (will, _)) = (one_in_a_machine(), invited("will", :washer))
     tab = will.open_tab(each("/floor", "/batches/1"))
-    box = tab.bounding_box("Finish batch 1")
-    tab.point_at("Finish batch 1", box.width / 2.0, box.height / 2.0)
-    tab.pointer_down()
+    hold_down(tab, "Finish batch 1")
     team.run_again(1)
     wait(2s)
     tab.pointer_up()

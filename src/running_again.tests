@@ -1,13 +1,13 @@
 // Running a batch again. late_presses.tests has the presses that it overtakes, or that overtake it.
 import tasks
 import test_tabs { BrowserTab, css }
-import server/scenarios { kill, start, wait }
+import server/scenarios { becomes_true, kill, start, wait }
 import ../share/tally { Tally }
 import ./account { signed_in }
 import ./main { play }
 import ./people { invited }
 import ./support/crew { dividing, finishing, recounting, running_again, shown_batch, whole_order }
-import ./support/laundries { one_in_a_machine, three_rewashes }
+import ./support/laundries { both_in_machines, one_in_a_machine, three_rewashes }
 import ./support/screens { batches_in, is_told, wash_by_wash }
 
 with scenarios, test_tabs
@@ -181,6 +181,47 @@ test "it's only offered to washers and managers, in a machine and before the las
     tab.click("Run again batch 1")
     tab.click("Run it again")
     expect tab.is_visible("Finish batch 1") and tab.count(css("button", text: "Run again")) == 0
+  })
+}
+
+test "the question goes with its screen, and doesn't come back with it" {
+  play(() => {
+    team = one_in_a_machine()
+    (first, link) = each(("/floor", "Batch 1"), ("/batches/1", "Back to the floor"))
+    tab = team.washer.open_tab(first)
+    tab.click(link)
+    tab.click("Run again batch 1")
+    tab.back()
+    expect tab.address() == first and not tab.is_visible("Run it again")
+    tab.forward()
+    expect tab.is_visible("Run again batch 1") and not tab.is_visible("Run it again")
+  })
+}
+
+test "the question also goes if its batch is removed from under its screen" {
+  play(() => {
+    team = both_in_machines()
+    tab = team.washer.open_tab("/batches/1")
+    tab.click("Run again batch 1")
+    team.put_back(1)
+    team.recount(1, 100, 0)
+    expect becomes_true(5s, () => tab.is_visible("There's no batch 1."))
+    tab.click("Go to the board")
+    expect tab.is_visible("Orders in the laundry") and not tab.is_visible("Run it again")
+  })
+}
+
+test "a slow answer about one batch doesn't close the question about the next" {
+  play(() => {
+    team = both_in_machines()
+    tab = team.washer.open_tab("/floor")
+    tab.set_network(:late_request(3s))
+    tab.click("Run again batch 1")
+    tab.click("Run it again")
+    tab.press("escape")
+    tab.click("Run again batch 2")
+    wait(10s)
+    expect shown_batch(team.washer, 1).wash == 2 and tab.is_visible("Run batch 2 again?")
   })
 }
 

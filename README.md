@@ -85,7 +85,7 @@ The proofs cover the server and the arithmetic in share/. What the screens show,
 `stet test --scripts` runs it all, and needs Chromium for some tests. A page takes every open batch at once, which is tested with 2,000 of them, on the built server and in Chromium. Timed by hand on an eight-core machine, with all 2,000 drawn, the floor took about 2 seconds to open and up to 0.3 seconds to show a press. It hasn't been timed on a real phone. With Chromium slowed four times to stand in for one, it opened in about 1 second with all 2,000 waiting, 4 with 200 in the machines, and 20 with all 2,000 in them.
 
 ## Finding your way
-- share/ has the arithmetic that both sides use. Start with tally.stet and split.stet.
+- share/ has the arithmetic that both sides use. Start with tally.stet and counts.stet.
 - src/records.stet has the saved rows, src/rules.stet the rules on them, and src/access.stet who may do what. planning.stet, floor_work.stet and regroup.stet make the changes, and orders.stet, floor.stet and order_book.stet are what the page calls. outcomes.stet says what each change should save, for the proofs.
 - site/src/ has the page, with a file for each screen.
 

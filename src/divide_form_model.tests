@@ -193,9 +193,9 @@ fn compare_with_model(team: Crew, batch: Int, may_rewash: Bool, steps: [Step], l
   if tab.is_visible("Spoil them") { tab.click("Spoil them") }
 
   if shown_batch(team.washer, batch).progress is :divided(verdict) {
-    expect verdict.split.passed == model.box(:passed).count
-    expect verdict.split.rewashed == model.box(:rewashed).count
-    expect verdict.split.spoiled == model.box(:spoiled).count
+    expect verdict.counts.passed == model.box(:passed).count
+    expect verdict.counts.rewashed == model.box(:rewashed).count
+    expect verdict.counts.spoiled == model.box(:spoiled).count
   } else {
     expect model.uncounted() != 0
     model.expect_boxes(tab)

@@ -1,8 +1,8 @@
 // The batches on the laundry's floor, and what people do to them.
 import calls { Seen }
 import server/backend { Tx, User }
+import ../share/counts { Counts, Note }
 import ../share/regrouping { Chosen, numbers_in, Regrouping }
-import ../share/split { Note, Split }
 import ../share/terms { Pairs }
 import ./orders
 import ./ranking { Summary }
@@ -192,12 +192,12 @@ export mutation run_again(edit db: State, edit tx: Tx, seen: Seen<Wash>) {
 
 // The counts have to add up to the batch as it is now, after any recount. Its order's margin can
 // change too, so the server says when to ask the inspector, and `is_confirmed` that they've
-// agreed to make the order short.
+// agreed to make the order short. The counts are called `split` in what pages send.
 export mutation divide(
   edit db: State,
   edit tx: Tx,
   number: Int,
-  split: Split,
+  split: Counts,
   note: Note,
   is_confirmed: Bool,
 ) {

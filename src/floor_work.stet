@@ -23,18 +23,18 @@ pub spec fn State.allows_dividing(
   self,
   tx: Tx,
   number: Int,
-  split: Split,
+  counts: Counts,
   is_confirmed: Bool,
 ) -> Bool {
   may(tx, :inspect)
     and @open_batch_row(number) is some(batch)
     and batch.stage is :washed(_)
-    and split.passed + split.rewashed + split.spoiled == batch.pairs
+    and counts.passed + counts.rewashed + counts.spoiled == batch.pairs
     and @orders.row(batch.order) is some(order)
-    and (split.rewashed == 0 or batch.wash < order.terms.wash_limit)
+    and (counts.rewashed == 0 or batch.wash < order.terms.wash_limit)
     and (is_confirmed
       or @is_short(batch.order)
-      or order.tally.received - order.tally.spoiled - split.spoiled >= order.terms.required)
+      or order.tally.received - order.tally.spoiled - counts.spoiled >= order.terms.required)
 }
 
 // ## The changes
@@ -101,24 +101,31 @@ pub fn State.run_again(edit self, tx: Tx, number: Int) -> Batch {
 
 // Changes take effect one at a time, so of two inspectors who submit together, the second finds
 // the batch already divided.
-pub fn State.divide(edit self, tx: Tx, number: Int, split: Split, note: Note, is_confirmed: Bool) {
+pub fn State.divide(
+  edit self,
+  tx: Tx,
+  number: Int,
+  counts: Counts,
+  note: Note,
+  is_confirmed: Bool,
+) {
   // The rules can't see what was asked for. What's recorded is what the inspector counted.
-  claim if succeeds { @batches.row(number)?.division()?.split == split }
+  claim if succeeds { @batches.row(number)?.division()?.counts == counts }
 
   // A second inspector is refused, and isn't led to think that their counts were saved.
   claim if (old @batches).row(number)?.division() is not none { fails }
 
-  claim succeeds == (old self).allows_dividing(tx, number, split, is_confirmed)
+  claim succeeds == (old self).allows_dividing(tx, number, counts, is_confirmed)
 
   permit(tx, :inspect)
   batch = @find_open_batch(number)
   :washed(washed) = batch.stage else fail @out_of_turn(number, batch)
   var order = @find_order(batch.order)
-  if split.refusal(batch.pairs, batch.wash, order.terms.wash_limit) is some(reason) {
+  if counts.refusal(batch.pairs, batch.wash, order.terms.wash_limit) is some(reason) {
     fail calls.invalid(reason).with_code(counts_refused)
   }
 
-  if not is_confirmed and 0 <= order.tally.spare(order.terms.required) < split.spoiled {
+  if not is_confirmed and 0 <= order.tally.spare(order.terms.required) < counts.spoiled {
     // The page asks in its own words. These are for an inspector who has left the screen.
     fail calls.invalid(
       "Batch {number} wasn't divided. It would make its order short, so open it to confirm."
@@ -126,7 +133,7 @@ pub fn State.divide(edit self, tx: Tx, number: Int, split: Split, note: Note, is
   }
 
   var rewash_batch: Int? = none
-  if Pairs.of(split.rewashed) is some(pairs) {
+  if Pairs.of(counts.rewashed) is some(pairs) {
     wash = batch.wash + 1
     rewash_batch = @add_batch(Batch {
       order: batch.order,
@@ -142,9 +149,9 @@ pub fn State.divide(edit self, tx: Tx, number: Int, split: Split, note: Note, is
     order.highest_wash = max(order.highest_wash, wash)
   }
 
-  order.tally = split.applied_to(order.tally)
+  order.tally = counts.applied_to(order.tally)
   @orders.put(batch.order, order)
-  division = Division { split, note, rewash_batch, washed, inspected: stamp(tx) }
+  division = Division { counts, note, rewash_batch, washed, inspected: stamp(tx) }
   @batches.put(number, Batch { ..batch, stage: :divided(division) })
 }
 

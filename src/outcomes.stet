@@ -195,7 +195,13 @@ pub spec fn State.has_run_again(self, before: State, tx: Tx, number: Int) -> Boo
 }
 
 // The rules say what the new batch holds, and how the order's figures follow.
-pub spec fn State.has_divided(self, before: State, number: Int, split: Split, note: Note) -> Bool {
+pub spec fn State.has_divided(
+  self,
+  before: State,
+  number: Int,
+  counts: Counts,
+  note: Note,
+) -> Bool {
   was = before.batches.row(number) else return false
   division = @batches.row(number)?.division() else return false
   others_left = every other: Int {
@@ -205,8 +211,8 @@ pub spec fn State.has_divided(self, before: State, number: Int, split: Split, no
   }
 
   (earlier, later) = (before.orders.row(was.order), @orders.row(was.order))
-  furthest_wash = if split.rewashed > 0 { was.wash + 1 } else { 1 }
-  (division.split, division.note) == (split, note)
+  furthest_wash = if counts.rewashed > 0 { was.wash + 1 } else { 1 }
+  (division.counts, division.note) == (counts, note)
     and others_left
     and @orders.differs_only_at(before.orders, was.order)
     and (later?.terms, later?.is_closed) == (earlier?.terms, earlier?.is_closed)

@@ -3,9 +3,9 @@ import calls { CallError, Edit, Seen }
 import error
 import extra/data_table { Query }
 import server/backend { Tx, User }
+import ../share/counts { Counts, Note }
 import ../share/delivery { Delivery }
 import ../share/regrouping { Chosen }
-import ../share/split { Note, Split }
 import ../share/tally { Count }
 import ../share/terms { Pairs, Terms }
 import ./floor { Wash }
@@ -33,7 +33,7 @@ pub type Request =
   | finish_wash(Seen<Wash>)
   | put_back(Seen<Wash>)
   | run_again(Seen<Wash>)
-  | divide(Int, Split, Note, Bool)
+  | divide(Int, Counts, Note, Bool)
   | combine(List<Chosen>)
   | split_batch(Chosen, Pairs)
 
@@ -83,8 +83,8 @@ fn send(user: User, edit db: State, edit tx: Tx, request: Request) {
     :finish_wash(seen) => floor.finish_wash(edit db, edit tx, seen)
     :put_back(seen) => floor.put_back(edit db, edit tx, seen)
     :run_again(seen) => floor.run_again(edit db, edit tx, seen)
-    :divide(number, split, note, is_confirmed) =>
-      floor.divide(edit db, edit tx, number, split, note, is_confirmed)
+    :divide(number, counts, note, is_confirmed) =>
+      floor.divide(edit db, edit tx, number, counts, note, is_confirmed)
     :combine(chosen) => { _ = floor.combine(edit db, edit tx, chosen) }
     :split_batch(choice, size) => { _ = floor.split_batch(edit db, edit tx, choice, size) }
   }

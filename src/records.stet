@@ -1,7 +1,7 @@
 // The rows that the server saves about the laundry's work.
 import server/store
 import ../share/amendment { Amendment }
-import ../share/split { Note, Split }
+import ../share/counts { Counts, Note }
 import ../share/tally { Tally }
 import ../share/terms { Pairs, Terms, Washes }
 
@@ -19,8 +19,15 @@ pub data Stamp { by: Text, at: Moment }
 // A line of an order's history. Its batches' washes and divisions are in their stages.
 pub data Entry { amendment: Amendment, stamp: Stamp }
 
-pub data Division { split: Split, note: Note, rewash_batch: Int?, washed: Stamp, inspected: Stamp }
-  where (rewash_batch is none) == (split.rewashed == 0)
+pub data Division {
+  counts: Counts,
+  note: Note,
+  rewash_batch: Int?,
+  washed: Stamp,
+  inspected: Stamp,
+} where (rewash_batch is none) == (counts.rewashed == 0)
+
+pub Division is store.Row { counts as "split" }
 
 // A batch was combined or split, and its pairs went into those numbered `first` to `last`.
 pub data Replacement { first: Int, last: Int, stamp: Stamp }
@@ -53,7 +60,7 @@ pub data Batch {
 pub Batch is store.Row { queued_at as "made_at" }
 
 fn accounts_for(stage: Stage, pairs: Pairs) -> Bool {
-  if stage is :divided(division) { division.split.total() == pairs } else { true }
+  if stage is :divided(division) { division.counts.total() == pairs } else { true }
 }
 
 pub fn Batch.division(self) -> Division? {
@@ -76,11 +83,11 @@ pub fn Batch.received(self) -> Int {
 }
 
 pub fn Batch.passed(self) -> Int {
-  if @stage is :divided(it) { it.split.passed } else { 0 }
+  if @stage is :divided(it) { it.counts.passed } else { 0 }
 }
 
 pub fn Batch.spoiled(self) -> Int {
-  if @stage is :divided(it) { it.split.spoiled } else { 0 }
+  if @stage is :divided(it) { it.counts.spoiled } else { 0 }
 }
 
 pub fn Batch.unfinished(self) -> Int {

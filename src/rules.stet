@@ -231,7 +231,7 @@ fn hands_on(before: State, after: State, number: Int, batch: Batch) -> Bool {
   not before.batches.has(next_number)
     and next.parent == number
     and next.order == batch.order
-    and next.pairs == division.split.rewashed
+    and next.pairs == division.counts.rewashed
     and next.wash == batch.wash + 1
 }
 

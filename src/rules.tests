@@ -19,7 +19,7 @@ fn sample_state() -> State {
     _ = db.finish_wash(tx_of(:washer), number)
   }
 
-  db.divide(tx_of(:inspector), 3, Split { passed: 24, rewashed: 5, spoiled: 1 }, "", true)
+  db.divide(tx_of(:inspector), 3, Counts { passed: 24, rewashed: 5, spoiled: 1 }, "", true)
   db
 }
 
@@ -51,7 +51,7 @@ fn State.set_stage(edit self, number: Int, stage: Stage) {
 
 // Divides batch 2 as an inspector would, which makes batch 5.
 fn State.divide_second(edit self) {
-  @divide(tx_of(:inspector), 2, Split { passed: 20, rewashed: 10, spoiled: 0 }, "", true)
+  @divide(tx_of(:inspector), 2, Counts { passed: 20, rewashed: 10, spoiled: 0 }, "", true)
 }
 
 test "only a manager can set someone else's name" {
@@ -213,7 +213,7 @@ test "no batch goes beyond its wash limit" {
   var before = sample_state()
   before.set_stage(4, :washed(stamp_of(:washer)))
   broken = broken_rule_from(before, :inspector, db => {
-    db.divide(tx_of(:inspector), 4, Split { passed: 0, rewashed: 5, spoiled: 0 }, "", true)
+    db.divide(tx_of(:inspector), 4, Counts { passed: 0, rewashed: 5, spoiled: 0 }, "", true)
     db.edit_order(order => { order.highest_wash = 2 })
   })
 

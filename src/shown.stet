@@ -1,5 +1,6 @@
 // Saved rows as the page gets them, with names in place of user ids.
-import ../share/split { Split }
+import json { Json }
+import ../share/counts { Counts }
 import ../share/terms { Pairs, Washes }
 import ./ranking { Summary }
 import ./records { Batch, Order, Stamp }
@@ -8,12 +9,14 @@ import ./state { State, Viewer }
 pub data Signature { name: Text, at: Moment }
 
 pub data Verdict {
-  split: Split,
+  counts: Counts,
   note: Text,
   rewash_batch: Int?,
   washed: Signature,
   inspected: Signature,
 }
+
+pub Verdict is Json { counts as "split" }
 
 // The batches that a replaced one's pairs went into.
 pub data Successors { first: Int, last: Int, made: Signature }
@@ -65,7 +68,7 @@ pub spec fn is_view_of(shown: ShownBatch, saved: Batch) -> Bool {
     (:waiting(_), :waiting) | (:washed(_), :washed(_)) => true
     (:washing(shown_start), :washing(start)) => shown_start.at == start.at
     (:divided(verdict), :divided(division)) =>
-      (verdict.split, verdict.rewash_batch) == (division.split, division.rewash_batch)
+      (verdict.counts, verdict.rewash_batch) == (division.counts, division.rewash_batch)
     (:replaced(next), :replaced(it)) => (next.first, next.last) == (it.first, it.last)
     else => false
   }
@@ -140,7 +143,7 @@ fn progress(db: State, saved: Batch) -> Progress {
     :washing(started) => :washing(signature(db, started))
     :washed(finished) => :washed(signature(db, finished))
     :divided(division) => :divided(Verdict {
-      split: division.split,
+      counts: division.counts,
       note: division.note,
       rewash_batch: division.rewash_batch,
       washed: signature(db, division.washed),

@@ -8,11 +8,11 @@ import server/members
 import server/saved_state
 import server/store
 import ../share/amendment { Amendment }
+import ../share/counts { Counts, counts_refused, needs_confirming, Note }
 import ../share/delivery { Delivery, max_batches_at_once }
 import ../share/regrouping {
   batch_changed, Chosen, max_combined, name_each, name_run, numbers_in, Regrouping,
 }
-import ../share/split { counts_refused, needs_confirming, Note, Split }
 import ../share/tally { Count, Tally }
 import ../share/terms { max_pairs, Pairs, Terms }
 import ./records { Batch, Division, Entry, Order, Replacement, Stage, Stamp }

@@ -160,13 +160,13 @@ fn Day.run_again(edit self, batch: Int, times: Int, is_put_back: Bool) {
 }
 
 fn Day.inspect(edit self, batch: Int, rewashed: Few, spoiled: Few) {
-  split = Split {
+  counts = Counts {
     passed: max(0, @model.in_batch(batch, :washed) - rewashed - spoiled),
     rewashed,
     spoiled,
   }
 
-  expect @db.accepts(db => db.divide(manager(), batch, split, "", true))
+  expect @db.accepts(db => db.divide(manager(), batch, counts, "", true))
     == @model.inspect(batch, rewashed, spoiled)
 }
 

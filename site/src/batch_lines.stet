@@ -51,9 +51,9 @@ view BatchTile(batch: ShownBatch) {
       :washing(_) => <span class="key unfinished">"Washing"</span>
       :washed(_) => <span class="key unfinished">"To inspect"</span>
       :divided(verdict) => <span class="counts">
-        <Portion count={verdict.split.passed} kind="passed" label="passed"/>
-        <Portion count={verdict.split.spoiled} kind="spoiled" label="spoiled"/>
-        <Portion count={verdict.split.rewashed} kind="rewashed" label="sent back"/>
+        <Portion count={verdict.counts.passed} kind="passed" label="passed"/>
+        <Portion count={verdict.counts.spoiled} kind="spoiled" label="spoiled"/>
+        <Portion count={verdict.counts.rewashed} kind="rewashed" label="sent back"/>
       </span>
       :replaced(next) => <span class="trail">
         "{verb_for(next.first, next.last)} into {name_run(next.first, next.last)}"

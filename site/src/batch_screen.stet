@@ -166,12 +166,12 @@ view Outcome(verdict: Verdict) {
   <div class="card stack outcome">
     <h2>"How it was divided"</h2>
     <dl class="stats">
-      <div><dt class="key passed">"Passed"</dt><dd>{verdict.split.passed.with_commas()}</dd></div>
+      <div><dt class="key passed">"Passed"</dt><dd>{verdict.counts.passed.with_commas()}</dd></div>
       <div>
-        <dt class="key rewashed">"Sent back"</dt><dd>{verdict.split.rewashed.with_commas()}</dd>
+        <dt class="key rewashed">"Sent back"</dt><dd>{verdict.counts.rewashed.with_commas()}</dd>
       </div>
       <div>
-        <dt class="key spoiled">"Spoiled"</dt><dd>{verdict.split.spoiled.with_commas()}</dd>
+        <dt class="key spoiled">"Spoiled"</dt><dd>{verdict.counts.spoiled.with_commas()}</dd>
       </div>
     </dl>
     <InspectorNote note={verdict.note}/>

@@ -5,7 +5,7 @@ import drafts
 import editing { Draft }
 import icons { Icon }
 import widgets/dialog
-import ../../share/split { counts_refused, needs_confirming, Note, Split }
+import ../../share/counts { Counts, counts_refused, needs_confirming, Note }
 import ../../share/tally { Count }
 import ../../src/floor
 import ../../src/ranking { Summary }
@@ -25,12 +25,12 @@ pub view DivideForm(batch: ShownBatch, order: Summary) {
   live may_rewash = batch.wash < order.terms.wash_limit
 
   // These two are none while any box can't be read.
-  live split = split_in(@boxes, @may_rewash)
-  live uncounted = @split.map(split => batch.pairs - split.total())
+  live counts = counts_in(@boxes, @may_rewash)
+  live uncounted = @counts.map(counts => batch.pairs - counts.total())
 
   live spare = order.tally.spare(order.terms.required)
 
-  live objection = @split?.refusal(batch.pairs, batch.wash, order.terms.wash_limit)
+  live objection = @counts?.refusal(batch.pairs, batch.wash, order.terms.wash_limit)
 
   task drop_refusal {
     restart on count_in(@boxes.passed), count_in(@boxes.rewashed), count_in(@boxes.spoiled)
@@ -43,14 +43,14 @@ pub view DivideForm(batch: ShownBatch, order: Summary) {
   task drop_untrue_refusal {
     restart on batch.pairs, @may_rewash
 
-    of_all_boxes = split_in(@boxes, true)?.refusal(batch.pairs, batch.wash, order.terms.wash_limit)
+    of_all_boxes = counts_in(@boxes, true)?.refusal(batch.pairs, batch.wash, order.terms.wash_limit)
     if @refusal != @objection and @refusal != of_all_boxes { @refusal = none }
   }
 
   // Returns whether the division was saved. This doesn't take `form`, which a typo would stop even
   // in a box that has been taken away.
   fn divide() -> Bool {
-    counted = @split else return false
+    counted = @counts else return false
     note = @boxes.note.value() else fail calls.invalid("Keep the note to 200 characters.")
     @refusal = @objection
     if @refusal is not none { return false }
@@ -61,7 +61,7 @@ pub view DivideForm(batch: ShownBatch, order: Summary) {
     }
   }
 
-  fn send(counted: Split, note: Note) -> Bool {
+  fn send(counted: Counts, note: Note) -> Bool {
     await Server.floor.divide(batch.number, counted, note, false) catch error {
       if error.code != needs_confirming { fail error }
       is_sure = await dialog.confirm(
@@ -97,12 +97,12 @@ pub view DivideForm(batch: ShownBatch, order: Summary) {
       <Pile label="Passed" kind="passed" box={edit @boxes.passed} uncounted={@uncounted}/>
     </div>
     <div class="forecast compact" role="status">
-      if @split is some(split) and @uncounted is some(uncounted) {
+      if @counts is some(counts) and @uncounted is some(uncounted) {
         <p class.success={uncounted == 0} class.danger={uncounted < 0}>
           <b>{describe_count(uncounted)}</b>
         </p>
-        if split.spoiled > 0 and uncounted >= 0 {
-          <p class.danger={@spare < split.spoiled}>{describe_margin(@spare - split.spoiled)}</p>
+        if counts.spoiled > 0 and uncounted >= 0 {
+          <p class.danger={@spare < counts.spoiled}>{describe_margin(@spare - counts.spoiled)}</p>
         }
       } else {
         <p class="danger"><b>"A count needs retyping."</b></p>
@@ -115,7 +115,7 @@ pub view DivideForm(batch: ShownBatch, order: Summary) {
       autocomplete="off"
     />
     <drafts.Autosave name="division"/>
-    <footer><button class="primary" disabled={@split is none}>"Divide the batch"</button></footer>
+    <footer><button class="primary" disabled={@counts is none}>"Divide the batch"</button></footer>
     if @refusal is some(reason) { <p class="form-error" role="alert">{reason}</p> }
   </form>
 }
@@ -125,8 +125,8 @@ fn count_in(box: Draft<Count?>) -> Count? {
   if box.is_on() { box.value() } else { 0 }
 }
 
-fn split_in(boxes: Draft<Boxes>, may_rewash: Bool) -> Split? {
-  Split {
+fn counts_in(boxes: Draft<Boxes>, may_rewash: Bool) -> Counts? {
+  Counts {
     passed: try count_in(boxes.passed),
     rewashed: if may_rewash { try count_in(boxes.rewashed) } else { 0 },
     spoiled: try count_in(boxes.spoiled),

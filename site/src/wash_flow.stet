@@ -26,9 +26,9 @@ fn rounds_of(batches: [ShownBatch]) -> List<Round> {
     edit round = rounds[batch.wash - 1]
     round.pairs += batch.pairs
     if batch.progress is :divided(verdict) {
-      round.passed += verdict.split.passed
-      round.rewashed += verdict.split.rewashed
-      round.spoiled += verdict.split.spoiled
+      round.passed += verdict.counts.passed
+      round.rewashed += verdict.counts.rewashed
+      round.spoiled += verdict.counts.spoiled
     } else {
       round.unfinished += batch.pairs
     }

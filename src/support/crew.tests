@@ -3,9 +3,9 @@
 import calls { Edit, ExportCall, Seen }
 import time
 import server/scenarios { TestClient }
+import ../../share/counts { Counts }
 import ../../share/delivery { Delivery }
 import ../../share/regrouping { Chosen, Regrouping }
-import ../../share/split { Split }
 import ../../share/tally { Count }
 import ../../share/terms { Terms }
 import ../floor { Wash }
@@ -164,7 +164,7 @@ pub fn dividing(
   note: Str = "",
   is_confirmed: Bool = true,
 ) -> ExportCall<()> {
-  Server.floor.divide(batch, Split { passed, rewashed, spoiled }, note, is_confirmed)
+  Server.floor.divide(batch, Counts { passed, rewashed, spoiled }, note, is_confirmed)
 }
 
 pub fn Crew.wash_and_divide(

@@ -3,12 +3,12 @@ import calls { Seen }
 import server/backend { Tx, User }
 import ../share/counts { Counts, Note }
 import ../share/regrouping { Chosen, numbers_in, Regrouping }
+import ../share/shown_batch { ShownBatch, Signature }
 import ../share/terms { Pairs }
 import ./orders
 import ./ranking { Summary }
 import ./records { Batch, Stamp }
 import ./shown
-import ./shown { ShownBatch, Signature }
 import ./state { as_viewer, State, Viewer }
 
 // The search follows an old number through the order's `regroupings`, which have the oldest first.
@@ -65,7 +65,7 @@ fn queue(db: State, viewer: Viewer, order: Int) -> List<ShownBatch> {
 
   every_batch = shown.batches_of(db, viewer, order)
   prove every_batch.all_distinct(batch => batch.number)
-  batches = every_batch.filter(it => it.progress is not :divided(_) | :replaced(_))
+  batches = every_batch.filter(it => it.is_on_floor())
   batches.sorted_by(batch => (-batch.wash, batch.queued_at, batch.number))
 }
 

@@ -39,7 +39,7 @@ pub spec fn State.allows_dividing(
 
 // ## The changes
 
-// This and the next three return the batch as it was.
+// Each change to a wash returns the batch as it was.
 pub fn State.start_wash(edit self, tx: Tx, number: Int) -> Batch {
   claim succeeds == (old self).allows_starting(tx, number)
 
@@ -50,13 +50,19 @@ pub fn State.start_wash(edit self, tx: Tx, number: Int) -> Batch {
   batch
 }
 
+// Returns the batch, if it's in a machine and the caller may end its wash.
+fn State.permit_ending(self, tx: Tx, number: Int) -> Batch {
+  permit(tx, :wash)
+  batch = @find_open_batch(number)
+  if batch.stage is not :washing(_) { fail @out_of_turn(number, batch) }
+  batch
+}
+
 // For a batch that was started by mistake.
 pub fn State.put_back(edit self, tx: Tx, number: Int) -> Batch {
   claim succeeds == (old self).allows_ending(tx, number)
 
-  permit(tx, :wash)
-  batch = @find_open_batch(number)
-  if batch.stage is not :washing(_) { fail @out_of_turn(number, batch) }
+  batch = @permit_ending(tx, number)
   @batches.put(number, Batch { ..batch, stage: :waiting })
   batch
 }
@@ -65,9 +71,7 @@ pub fn State.put_back(edit self, tx: Tx, number: Int) -> Batch {
 pub fn State.finish_wash(edit self, tx: Tx, number: Int) -> Batch {
   claim succeeds == (old self).allows_ending(tx, number)
 
-  permit(tx, :wash)
-  batch = @find_open_batch(number)
-  if batch.stage is not :washing(_) { fail @out_of_turn(number, batch) }
+  batch = @permit_ending(tx, number)
   @batches.put(number, Batch { ..batch, stage: :washed(stamp(tx)) })
   batch
 }
@@ -76,9 +80,7 @@ pub fn State.finish_wash(edit self, tx: Tx, number: Int) -> Batch {
 pub fn State.run_again(edit self, tx: Tx, number: Int) -> Batch {
   claim succeeds == (old self).allows_running_again(tx, number)
 
-  permit(tx, :wash)
-  batch = @find_open_batch(number)
-  if batch.stage is not :washing(_) { fail @out_of_turn(number, batch) }
+  batch = @permit_ending(tx, number)
   order = @find_order(batch.order)
   if batch.wash >= order.terms.wash_limit {
     fail calls.invalid(

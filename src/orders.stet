@@ -3,13 +3,13 @@ import calls { Edit, Seen }
 import server/backend { Tx, User }
 import ../share/amendment { Amendment }
 import ../share/delivery { Delivery }
+import ../share/shown_batch { ShownBatch, Signature }
 import ../share/tally { Count }
 import ../share/terms { Terms }
 import ./ranking
 import ./ranking { Summary }
 import ./roles
 import ./shown
-import ./shown { ShownBatch, Signature }
 import ./state { as_viewer, State }
 
 // Whether this has each open order once, as it's saved, and in the right order.

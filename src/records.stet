@@ -4,6 +4,7 @@ import ../share/amendment { Amendment }
 import ../share/counts { Counts, Note }
 import ../share/tally { Tally }
 import ../share/terms { Pairs, Terms, Washes }
+import ../share/wash_count { began_on }
 
 pub data Order {
   terms: Terms,
@@ -54,7 +55,7 @@ pub data Batch {
   reruns: List<Stamp> = [],    // Each time that it was run again, oldest first.
 }
   where reruns.size < wash
-    and (parent is none) == (wash - reruns.size == 1 or not replaces.is_empty())
+    and (parent is none) == (began_on(wash, reruns.size) == 1 or not replaces.is_empty())
     and accounts_for(stage, pairs)
 
 pub Batch is store.Row { queued_at as "made_at" }
@@ -78,7 +79,7 @@ pub fn Batch.is_on_floor(self) -> Bool { @stage is :waiting | :washing(_) | :was
 // Pairs are counted in the batch that has their first wash, even if it's then run again. One that
 // was replaced before that wash leaves them to the new ones.
 pub fn Batch.received(self) -> Int {
-  began_dry = @wash - @reruns.size == 1
+  began_dry = began_on(@wash, @reruns.size) == 1
   if began_dry and (@wash > 1 or @stage is not :replaced(_)) { @pairs } else { 0 }
 }
 

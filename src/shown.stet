@@ -1,52 +1,11 @@
 // Saved rows as the page gets them, with names in place of user ids.
-import json { Json }
-import ../share/counts { Counts }
-import ../share/terms { Pairs, Washes }
+import ../share/shown_batch { CarriedNote, Progress, ShownBatch, Signature, Successors, Verdict }
 import ./ranking { Summary }
 import ./records { Batch, Order, Stamp }
 import ./state { State, Viewer }
 
-pub data Signature { name: Text, at: Moment }
-
-pub data Verdict {
-  counts: Counts,
-  note: Text,
-  rewash_batch: Int?,
-  washed: Signature,
-  inspected: Signature,
-}
-
-pub Verdict is Json { counts as "split" }
-
-// The batches that a replaced one's pairs went into.
-pub data Successors { first: Int, last: Int, made: Signature }
-
-pub type Progress =
-  | waiting(since: Moment)
-  | washing(Signature)
-  | washed(Signature)
-  | divided(Verdict)
-  | replaced(Successors)
-
-// A note that has come through combining or splitting, and the batch whose division it's from.
-pub data CarriedNote { key batch: Int, note: Text }
-
 // Each of 200 batches may carry hundreds of notes, so only a batch's own screen gets them all.
 const notes_in_a_list = 3
-
-pub data ShownBatch {
-  key number: Int,
-  pairs: Pairs,
-  wash: Washes,
-  times_run_again: Int,
-  queued_at: Moment,
-  parent: Int?,
-  replaces: List<Int>,
-  sent_back_for: Text,  // The note from its parent's inspection.
-  carried_notes: List<CarriedNote>,
-  notes_left_out: Int,
-  progress: Progress,
-}
 
 pub spec fn is_summary_of(shown: Summary, saved: Order) -> Bool {
   (shown.terms, shown.tally, shown.is_closed, shown.revision)

@@ -2,7 +2,7 @@
 // or split from others begins a line, and names them.
 import icons { Icon }
 import ../../share/regrouping { name_each, name_run, verb_for }
-import ../../src/shown { ShownBatch }
+import ../../share/shown_batch { ShownBatch }
 import ./figures { count_of_pairs }
 
 // `batches` has the oldest first, so a parent always comes before its rewash.
@@ -36,11 +36,7 @@ pub view BatchLines(batches: List<ShownBatch>) {
 }
 
 view BatchTile(batch: ShownBatch) {
-  <a
-    class="tile"
-    class.is-open={batch.progress is not :divided(_) | :replaced(_)}
-    href="/batches/{batch.number}"
-  >
+  <a class="tile" class.is-open={batch.is_on_floor()} href="/batches/{batch.number}">
     <b>"Batch {batch.number}"</b>
     <small>"{count_of_pairs(batch.pairs)}, wash {batch.wash}"</small>
     if not batch.replaces.is_empty() {

@@ -3,8 +3,8 @@ import calls { Seen }
 import icons { Icon }
 import widgets/relative_time { RelativeTime }
 import ../../share/regrouping { verb_for }
+import ../../share/shown_batch { Progress, ShownBatch }
 import ../../src/floor { Wash }
-import ../../src/shown { Progress, ShownBatch }
 import ../../src/state { Duty }
 import ./pause
 import ./run_again_dialog { Rerun }

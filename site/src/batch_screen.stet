@@ -4,10 +4,10 @@ import icons { Icon }
 import locale
 import router
 import ../../share/regrouping { numbers_in, verb_for }
+import ../../share/shown_batch { ShownBatch, Signature, Successors, Verdict }
 import ../../src/account
 import ../../src/floor
 import ../../src/ranking { Summary }
-import ../../src/shown { ShownBatch, Signature, Successors, Verdict }
 import ../../src/state { Duty }
 import ./batch_parts { BatchNotes, InspectorNote, LastStep, WashButtons, WashCount }
 import ./divide_form { DivideForm }
@@ -80,7 +80,9 @@ view BatchScreen(number: Int) at "/batches/{number}" in Shell {
         }
       }
 
-      if not @found.reruns.is_empty() { <Reruns reruns={@found.reruns} wash={@batch.wash}/> }
+      if not @found.reruns.is_empty() {
+        <Reruns reruns={@found.reruns} began_on={@batch.began_on()}/>
+      }
       if not @batch.replaces.is_empty() { <Origins replaces={@batch.replaces}/> }
 
       // Counts whose form has gone. A reload during their own save can leave a draft of it behind.
@@ -122,15 +124,14 @@ view Replaced(next: Successors, removed: List<Int>) {
   </div>
 }
 
-// The last of these started `wash`.
-view Reruns(reruns: List<Signature>, wash: Int) {
+view Reruns(reruns: List<Signature>, began_on: Int) {
   <div class="card stack reruns">
     <h2>"When it was run again"</h2>
     <ul class="list">
       for i, rerun in reruns key i {
         <li>
           <div>
-            "For wash {wash - reruns.size + i + 1}"
+            "For wash {began_on + i + 1}"
             <small>"Run again by {rerun.name}, {locale.date_time(rerun.at)}"</small>
           </div>
         </li>

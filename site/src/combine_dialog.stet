@@ -1,8 +1,8 @@
 // Where an order's waiting batches are combined, to fill a machine.
 import widgets/dialog
 import ../../share/regrouping { batch_changed, Chosen, max_combined }
+import ../../share/shown_batch { ShownBatch }
 import ../../src/floor { Workload }
-import ../../src/shown { ShownBatch }
 import ./batch_parts { WashCount }
 import ./figures { count_of_pairs }
 import ./new_numbers

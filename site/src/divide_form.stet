@@ -6,10 +6,10 @@ import editing { Draft }
 import icons { Icon }
 import widgets/dialog
 import ../../share/counts { Counts, counts_refused, needs_confirming, Note }
+import ../../share/shown_batch { ShownBatch }
 import ../../share/tally { Count }
 import ../../src/floor
 import ../../src/ranking { Summary }
-import ../../src/shown { ShownBatch }
 import ./figures { count_of_pairs }
 import ./layout { Field }
 

@@ -3,10 +3,10 @@ import icons { Icon }
 import text_search
 import ../../share/lookup { number_in }
 import ../../share/regrouping { Chosen, with_successors }
+import ../../share/shown_batch { Progress, ShownBatch }
 import ../../src/account
 import ../../src/floor { Workload }
 import ../../src/ranking { Summary }
-import ../../src/shown { Progress, ShownBatch }
 import ../../src/state { Duty }
 import ./batch_parts { BatchNotes, LastStep, WashButtons, WashCount }
 import ./combine_dialog { CombineDialog, has_any_to_combine }

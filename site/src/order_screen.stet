@@ -67,10 +67,7 @@ view Warning(whole: WholeOrder) {
   live order = whole.summary
   live spare = @order.tally.spare(@order.terms.required)
   live on_last_wash = whole.batches
-    .filter(
-      batch => batch.wash == @order.terms.wash_limit
-        and batch.progress is not :divided(_) | :replaced(_)
-    )
+    .filter(batch => batch.wash == @order.terms.wash_limit and batch.is_on_floor())
     .sum(batch => Int(batch.pairs))
 
   if @order.is_closed {

@@ -1,9 +1,9 @@
 // Where a planner corrects the count of a batch, before or after its first wash.
 import calls { Edit }
 import editing { Draft }
+import ../../share/shown_batch { ShownBatch }
 import ../../share/tally { Count }
 import ../../src/orders
-import ../../src/shown { ShownBatch }
 import ./layout { Field }
 import ./pause
 

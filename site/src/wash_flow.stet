@@ -1,6 +1,6 @@
 // A drawing of what each wash has done to an order's pairs. Each wash has a bar, and the part of it
 // that was sent back widens into the next one.
-import ../../src/shown { ShownBatch }
+import ../../share/shown_batch { ShownBatch }
 import ./figures { count_of_pairs, percent }
 
 data Round {
@@ -16,7 +16,7 @@ fn rounds_of(batches: [ShownBatch]) -> List<Round> {
   wash_count = batches.map(batch => Int(batch.wash)).max() else 0
   var rounds = List.filled_by(wash_count, i => Round { wash: i + 1 })
   for batch in batches {
-    for wash in batch.wash - batch.times_run_again..batch.wash {
+    for wash in batch.began_on()..batch.wash {
       rounds[wash - 1].pairs += batch.pairs
       rounds[wash - 1].rewashed += batch.pairs
     }

@@ -6,12 +6,12 @@ import server/scenarios { TestClient }
 import ../../share/counts { Counts }
 import ../../share/delivery { Delivery }
 import ../../share/regrouping { Chosen, Regrouping }
+import ../../share/shown_batch { ShownBatch }
 import ../../share/tally { Count }
 import ../../share/terms { Terms }
 import ../floor { Wash }
 import ../orders { NewOrder, WholeOrder }
 import ../people { invited }
-import ../shown { ShownBatch }
 
 pub data Crew { planner: TestClient, washer: TestClient, inspector: TestClient }
 

@@ -7,7 +7,3 @@
 .note { display: flex; gap: .375rem; font-size: .8125rem; font-style: italic; overflow-wrap: anywhere }
 .note :global(svg) { flex: none; margin-top: .125rem; color: var(--rewashed) }
 .origin { color: var(--muted-foreground); font-style: normal; white-space: nowrap }
-
-/* These have a line to themselves, where neither end moves when "Run again" goes. */
-.endings { display: flex; flex-basis: 100%; flex-wrap: wrap; justify-content: end; gap: .5rem }
-.put-back { margin-inline-end: auto }

@@ -1,13 +1,8 @@
 // The pieces that describe a batch, wherever it's drawn.
-import calls { Seen }
 import icons { Icon }
 import widgets/relative_time { RelativeTime }
 import ../../share/regrouping { verb_for }
 import ../../share/shown_batch { Progress, ShownBatch }
-import ../../src/floor { Wash }
-import ../../src/state { Duty }
-import ./pause
-import ./run_again_dialog { Rerun }
 
 // Which wash a batch is on, with a drop for each wash that the fabric can bear.
 pub view WashCount(wash: Int, limit: Int) {
@@ -54,77 +49,5 @@ pub view BatchNotes(batch: ShownBatch) {
     <a class="note" href="/batches/{batch.number}">
       {batch.notes_left_out.with_noun("more note", "more notes")}
     </a>
-  }
-}
-
-type Step = start | put_back | finish
-
-// What a washer can do with this batch now. Key it by the batch's wash, so that a button that's
-// held down during one wash can't be let go on the next.
-pub view WashButtons(batch: ShownBatch, wash_limit: Int, duties: List<Duty>, on.run_again: Rerun) {
-  live seen = Wash {
-    batch: batch.number,
-    started_at: if batch.progress is :washing(start) { start.at } else { none },
-    times_run_again: batch.times_run_again,
-  }
-
-  // Stet would drop the quickest second press without a word. During a pause, `press` says why.
-  // This is set as a pointer goes down, so that a pause doesn't redraw every row on the floor.
-  var quick_presses: Literal? = none
-
-  fn expect_press() {
-    @quick_presses = if pause.is_on { "" } else { none }
-  }
-
-  fn press(step: Step) {
-    pause.check()
-
-    // allow(unchecked-edit): a press is for the wash that's shown, whatever was shown before.
-    wash = Seen.of(@seen)
-    await pause.after(() => match step {
-      :start => await Server.floor.start_wash(wash)
-      :put_back => await Server.floor.put_back(wash)
-      :finish => await Server.floor.finish_wash(wash)
-    })
-  }
-
-  if not duties.has(:wash) { return }
-  if batch.progress is :waiting(_) {
-    <button
-      aria-label="Start batch {batch.number}"
-      data-allow-double-press={@quick_presses}
-      on.pointerdown={expect_press()}
-      on.click={await press(:start)}
-    >
-      <Icon name={icons.play}/>"Start"
-    </button>
-  }
-  if batch.progress is :washing(_) {
-    <div class="endings" on.pointerdown={expect_press()}>
-      <button
-        class="ghost icon put-back"
-        aria-label="Put back batch {batch.number}"
-        data-tip="Put it back, if it was started by mistake"
-        data-allow-double-press={@quick_presses}
-        on.click={await press(:put_back)}
-      >
-        <Icon name={icons.undo_2}/>
-      </button>
-      if batch.wash < wash_limit {
-        <button
-          aria-label="Run again batch {batch.number}"
-          on.click={on.run_again(Rerun { seen: @seen, wash: batch.wash, wash_limit })}
-        >
-          "Run again"
-        </button>
-      }
-      <button
-        aria-label="Finish batch {batch.number}"
-        data-allow-double-press={@quick_presses}
-        on.click={await press(:finish)}
-      >
-        <Icon name={icons.check}/>"Finish"
-      </button>
-    </div>
   }
 }

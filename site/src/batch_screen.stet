@@ -9,12 +9,13 @@ import ../../src/account
 import ../../src/floor
 import ../../src/ranking { Summary }
 import ../../src/state { Duty }
-import ./batch_parts { BatchNotes, InspectorNote, LastStep, WashButtons, WashCount }
+import ./batch_parts { BatchNotes, InspectorNote, LastStep, WashCount }
 import ./divide_form { DivideForm }
 import ./figures { count_of_pairs, Margin, StandingBadge, TallyBar }
 import ./layout { Shell }
 import ./recount_form { RecountForm }
 import ./run_again_dialog { Rerun, RunAgainDialog }
+import ./wash_buttons { WashButtons }
 
 view BatchScreen(number: Int) at "/batches/{number}" in Shell {
   live me = await Server.account.me()
@@ -105,7 +106,6 @@ view Undivided(batch: ShownBatch, wash_limit: Int, duties: List<Duty>, on.run_ag
       }
     </p>
     <WashButtons
-      key={batch.wash}
       batch={batch}
       wash_limit={wash_limit}
       duties={duties}

@@ -8,12 +8,13 @@ import ../../src/account
 import ../../src/floor { Workload }
 import ../../src/ranking { Summary }
 import ../../src/state { Duty }
-import ./batch_parts { BatchNotes, LastStep, WashButtons, WashCount }
+import ./batch_parts { BatchNotes, LastStep, WashCount }
 import ./combine_dialog { CombineDialog, has_any_to_combine }
 import ./figures { count_of_pairs, MarginBadge }
 import ./layout { Shell }
 import ./run_again_dialog { Rerun, RunAgainDialog }
 import ./split_dialog { SplitDialog }
+import ./wash_buttons { WashButtons }
 
 table Lane | title: Str   | when_empty: Str {
   waiting  | "To wash"    | "Nothing is waiting for a machine."
@@ -232,7 +233,6 @@ view BatchRow(
       </button>
     }
     <WashButtons
-      key={batch.wash}
       batch={batch}
       wash_limit={wash_limit}
       duties={duties}

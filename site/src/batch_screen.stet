@@ -14,7 +14,7 @@ import ./divide_form { DivideForm }
 import ./figures { count_of_pairs, Margin, StandingBadge, TallyBar }
 import ./layout { Shell }
 import ./recount_form { RecountForm }
-import ./run_again_dialog { Rerun, RunAgainDialog }
+import ./run_again_dialog { RunAgainDialog }
 import ./wash_buttons { WashButtons }
 
 view BatchScreen(number: Int) at "/batches/{number}" in Shell {
@@ -24,7 +24,6 @@ view BatchScreen(number: Int) at "/batches/{number}" in Shell {
   live may_divide = @me.duties.has(:inspect)
   live is_dividing = @may_divide and @batch.progress is :washed(_)
   var came_to_divide = @may_divide and @batch.progress is not :divided(_)
-  var running_again: Rerun? = none
 
   <title>"Batch {number}"</title>
   <header>
@@ -64,12 +63,7 @@ view BatchScreen(number: Int) at "/batches/{number}" in Shell {
         if @is_dividing {
           <DivideForm batch={@batch} order={@found.order}/>
         } else {
-          <Undivided
-            batch={@batch}
-            wash_limit={@found.order.terms.wash_limit}
-            duties={@me.duties}
-            on.run_again={@running_again = value}
-          />
+          <Undivided batch={@batch} wash_limit={@found.order.terms.wash_limit} duties={@me.duties}/>
         }
 
         // A manager who is dividing the batch stays to finish that.
@@ -91,12 +85,10 @@ view BatchScreen(number: Int) at "/batches/{number}" in Shell {
     </div>
     <OrderPanel order={@found.order}/>
   </div>
-  if @running_again is some(rerun) {
-    <RunAgainDialog rerun={rerun} on.close={@running_again = none}/>
-  }
+  <RunAgainDialog/>
 }
 
-view Undivided(batch: ShownBatch, wash_limit: Int, duties: List<Duty>, on.run_again: Rerun) {
+view Undivided(batch: ShownBatch, wash_limit: Int, duties: List<Duty>) {
   <div class="card row">
     <p class="whereabouts">
       match batch.progress {
@@ -105,12 +97,7 @@ view Undivided(batch: ShownBatch, wash_limit: Int, duties: List<Duty>, on.run_ag
         else => "This batch is waiting for an inspector."
       }
     </p>
-    <WashButtons
-      batch={batch}
-      wash_limit={wash_limit}
-      duties={duties}
-      on.run_again={on.run_again(value)}
-    />
+    <WashButtons batch={batch} wash_limit={wash_limit} duties={duties}/>
   </div>
 }
 

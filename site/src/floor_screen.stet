@@ -12,7 +12,7 @@ import ./batch_parts { BatchNotes, LastStep, WashCount }
 import ./combine_dialog { CombineDialog, has_any_to_combine }
 import ./figures { count_of_pairs, MarginBadge }
 import ./layout { Shell }
-import ./run_again_dialog { Rerun, RunAgainDialog }
+import ./run_again_dialog { RunAgainDialog }
 import ./split_dialog { SplitDialog }
 import ./wash_buttons { WashButtons }
 
@@ -41,7 +41,6 @@ view FloorScreen(edit search: Text = "", edit lane: Lane? = none) at "/floor" in
   // A dialog belongs to the screen, so that it can say what happened to a batch whose row has gone.
   var splitting: Chosen? = none
   var combining: Workload? = none
-  var running_again: Rerun? = none
 
   <title>"Floor"</title>
   <header>
@@ -71,7 +70,6 @@ view FloorScreen(edit search: Text = "", edit lane: Lane? = none) at "/floor" in
         class.is-chosen={each_lane == @chosen}
         on.split={@splitting = value}
         on.combine={@combining = @work.first_where(load => load.order.number == value)}
-        on.run_again={@running_again = value}
       />
     }
   </div>
@@ -81,9 +79,7 @@ view FloorScreen(edit search: Text = "", edit lane: Lane? = none) at "/floor" in
   if @combining is some(load) {
     <CombineDialog load={load} on.close={@combining = none}/>
   }
-  if @running_again is some(rerun) {
-    <RunAgainDialog rerun={rerun} on.close={@running_again = none}/>
-  }
+  <RunAgainDialog/>
 }
 
 // The batches of one order that a lane shows. The first `wanted` of them were searched for by
@@ -124,7 +120,6 @@ view LaneColumn(
   is_searching: Bool,
   on.split: Chosen,
   on.combine: Int,
-  on.run_again: Rerun,
   ...section,
 ) {
   live batch_count = work.sum(load => load.batches.size)
@@ -147,20 +142,12 @@ view LaneColumn(
         may_fold={lane == :waiting}
         on.split={on.split(value)}
         on.combine={on.combine(load.order.number)}
-        on.run_again={on.run_again(value)}
       />
     }
   </section>
 }
 
-view OrderGroup(
-  load: Group,
-  duties: List<Duty>,
-  may_fold: Bool,
-  on.split: Chosen,
-  on.combine,
-  on.run_again: Rerun,
-) {
+view OrderGroup(load: Group, duties: List<Duty>, may_fold: Bool, on.split: Chosen, on.combine) {
   live order = load.order
   var is_unfolded = false
   live folded = if may_fold and not @is_unfolded {
@@ -184,7 +171,6 @@ view OrderGroup(
           wash_limit={@order.terms.wash_limit}
           duties={duties}
           on.split={on.split(value)}
-          on.run_again={on.run_again(value)}
         />
       }
     </ul>
@@ -205,13 +191,7 @@ view OrderGroup(
   </article>
 }
 
-view BatchRow(
-  batch: ShownBatch,
-  wash_limit: Int,
-  duties: List<Duty>,
-  on.split: Chosen,
-  on.run_again: Rerun,
-) {
+view BatchRow(batch: ShownBatch, wash_limit: Int, duties: List<Duty>, on.split: Chosen) {
   <li class="batch" class.is-rewash={batch.wash > 1}>
     <div class="about">
       <p class="batch-name">
@@ -232,12 +212,7 @@ view BatchRow(
         "Split"
       </button>
     }
-    <WashButtons
-      batch={batch}
-      wash_limit={wash_limit}
-      duties={duties}
-      on.run_again={on.run_again(value)}
-    />
+    <WashButtons batch={batch} wash_limit={wash_limit} duties={duties}/>
     if duties.has(:inspect) and batch.progress is :washed(_) {
       <a class="button" href="/batches/{batch.number}" aria-label="Inspect batch {batch.number}">
         <Icon name={icons.scan_search}/>"Inspect"

@@ -5,9 +5,9 @@ import ../../share/shown_batch { ShownBatch }
 import ../../src/floor { Wash }
 import ../../src/state { Duty }
 import ./pause
-import ./run_again_dialog { Rerun }
+import ./run_again_dialog
 
-pub view WashButtons(batch: ShownBatch, wash_limit: Int, duties: List<Duty>, on.run_again: Rerun) {
+pub view WashButtons(batch: ShownBatch, wash_limit: Int, duties: List<Duty>) {
   if not duties.has(:wash) { return }
 
   // Each wash gets new buttons, so one that's held down during a wash can't be let go on the next.
@@ -33,11 +33,7 @@ pub view WashButtons(batch: ShownBatch, wash_limit: Int, duties: List<Duty>, on.
       if batch.wash < wash_limit {
         <button
           aria-label="Run again batch {batch.number}"
-          on.click={on.run_again(Rerun {
-            seen: shown_wash(batch).value,
-            wash: batch.wash,
-            wash_limit,
-          })}
+          on.click={run_again_dialog.ask(shown_wash(batch), batch.wash, wash_limit)}
         >
           "Run again"
         </button>

@@ -54,12 +54,6 @@
 .fields { display: grid; grid-template-columns: repeat(auto-fit, minmax(9rem, 1fr)); gap: 1rem }
 .hint { margin-block: -.5rem 0; font-size: .8125rem }
 
-/* The message with new numbers is the one toast that has a button before its ×. It waits while a
-   dialog is open, and the end of a screen can be scrolled clear of it. */
-.toast > button:has(~ button), .toast > kbd { display: none }
-dialog .toast:has(> button ~ button) { display: none }
-.has-message { padding-bottom: 8rem }
-
 .doorway { display: grid; grid-template-columns: 1fr 1fr; min-height: 100dvh }
 .doorway > aside { display: grid; align-content: center; gap: 1rem; padding: 4rem; font-size: 1.125rem; outline: 2px dashed var(--thread); outline-offset: -1rem }
 .doorway > aside svg { width: 3.5rem; height: 3.5rem; color: var(--thread) }

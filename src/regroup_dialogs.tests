@@ -239,6 +239,7 @@ test "on a phone, only the newest message stays, and it covers nothing that's ne
     wait(1m)
     expect tab.texts(css(".toast"))
       == ["Split batch 2 into batches 13 and 14. That's 2 batches of 60 pairs. ×"]
+    expect not tab.is_visible(css(".toast > :not(span, [aria-label=Dismiss])"))
     tab.scroll_by(css("html"), 0.0, 2000.0)
     expect is_clear_of_messages(tab, "Combine batches of order 101")
 

@@ -62,7 +62,7 @@ pub view Shell(children: view()) in Layout {
         </button>
       </div>
     </header>
-    <main class="flow" class.has-message={new_numbers.announce.running}>children()</main>
+    <new_numbers.Main class="flow">children()</new_numbers.Main>
   </div>
 }
 

@@ -7,11 +7,11 @@
 4. **Pairs keep count of their washes.** Those that an inspector sends back form one new batch, a wash further on. Running a batch again adds just one wash, even if the press is sent twice or two washers press together. Combining and splitting add none.
 5. **A batch that was combined or split is replaced for good.** It can't be started, recounted, combined or split.
 6. **An order can take as many more losses as it has pairs that aren't spoiled, less the number required.** When that falls below zero, everyone is warned that it can't be filled. Orders with the fewest to spare come first, and filled ones last.
-7. **A press acts only on what it was pressed for.** If that has changed by the time the press arrives, nothing is saved, and the person is told. Otherwise one press is enough, whenever the person's duty, the batch's stage, the order and the limits allow it, except in the second after a screen's own change (README.md).
+7. **Each of these presses acts only on what it was pressed for.** If that has changed by the time the press arrives, nothing is saved, and the person is told. Otherwise one press is enough, whenever the person's duty, the batch's stage, the order and the limits allow it, except in the second after a screen's own change (README.md).
 
    | Press | It's refused if |
    |-|-|
-   | Start | the batch has been run again since the press, but not if it was only started and put back |
+   | Start | the batch has been run again since it was shown, but not if it was only started and put back |
    | Finish, Put back | the wash that was shown has been put back or run again, even if the batch is in a machine now |
    | Run again | the same has happened to the wash that the washer was asked about |
    | Combine, Split | a chosen batch is no longer waiting, or isn't the size that was shown. The refusal says which |
@@ -56,7 +56,7 @@
 - A press that's made while an earlier one is still on its way waits its turn.
 
 ### Combining and splitting
-- From 2 to 200 waiting batches of one open order, all on the same wash, can be combined into one. A waiting batch can be split at any size below its own, and is loaded as a delivery is.
+- From 2 to 200 waiting batches of one open order, all on the same wash, can be combined into one. A waiting batch can be split at any size below its own, and is loaded as a delivery is, into 200 batches at most.
 - The new batches take the next numbers. They're ordinary batches, queued since the earliest of the old ones, and "Wash by wash" stays as it was.
 - Whoever made them is told their numbers. That message stays until it's dismissed or a newer one takes its place, and is out of sight while any dialog is open.
 - The two dialogs keep the batches and sizes that they opened with. After a refusal because one has changed, they show the present ones, and can be pressed again.
